@@ -3,7 +3,121 @@
 
 pub module
 
+import ./src/edges { Edges, Ruler, gather }
 import ./src/fraction
+import ./src/subpixels
 
 pub type Fraction = fraction.Fraction
 pub type FractionError = fraction.FractionError
+
+// A rectangle in layout units. Its x and y are measured from its parent's top left corner.
+pub data Rect { x: Fraction, y: Fraction, width: Fraction, height: Fraction }
+
+// Makes a rectangle from four numbers with one denominator, as in `Rect(100, 0, 100, 60, over: 3)`.
+pub fn Rect.new(x: Int, y: Int, width: Int, height: Int, over: Int = 1) -> Rect
+    fails fraction.FractionError {
+  Rect {
+    x: Fraction(x, over),
+    y: Fraction(y, over),
+    width: Fraction(width, over),
+    height: Fraction(height, over),
+  }
+}
+
+// A rectangle in device pixels. Its x and y are measured from the device's origin, not its parent.
+pub data PixelRect { x: Int, y: Int, width: Int, height: Int }
+
+pub type Dimension = width | height
+
+pub type LayoutError = negative_size | scale_not_positive | too_large
+
+pub LayoutError is Shown {
+  fn text(self) -> Text {
+    match self {
+      :negative_size => "a width or a height is negative"
+      :scale_not_positive => "the scale has to be more than zero"
+      :too_large => "a position or a size is more than 2^40 device pixels"
+    }
+  }
+}
+
+// A tree of rectangles. Build it once, and snap it at as many scales as you like.
+pub type Layout { items: List<Item> }
+
+// Use an id only with the layout that it came from, and with what that layout's `snap` returns.
+pub type ItemId = index of Layout.items
+
+// The item that a layout starts with, which is usually the window.
+pub const root: ItemId = ItemId(0)
+
+type Item { horizontal: Extent, vertical: Extent }
+
+// Where an item lies along one axis, measured from the origin.
+type Extent { start: Fraction, end: Fraction, size: Fraction }
+
+fn Extent.new(start: Fraction, size: Fraction) -> Extent {
+  if size.numerator < 0 { fail LayoutError.negative_size }
+  Extent { start, end: start.plus(size), size }
+}
+
+fn Item.along(self, dimension: Dimension) -> edit Extent {
+  match dimension {
+    :width => @horizontal
+    :height => @vertical
+  }
+}
+
+pub fn Layout.new(root_rect: Rect) -> Layout fails LayoutError | fraction.FractionError {
+  horizontal = Extent(root_rect.x, root_rect.width)
+  vertical = Extent(root_rect.y, root_rect.height)
+  Layout { items: [Item { horizontal, vertical }] }
+}
+
+// Adds a child, which may stick out of its parent or overlap other items.
+pub fn Layout.add(edit self, parent: ItemId, rect: Rect) -> ItemId
+    fails LayoutError | fraction.FractionError {
+  horizontal = Extent(parent.horizontal.start.plus(rect.x), rect.width)
+  vertical = Extent(parent.vertical.start.plus(rect.y), rect.height)
+  @items.push(Item { horizontal, vertical })
+  ItemId(@items.size - 1)
+}
+
+pub data Snapped {
+  // One for each item, in the order that they were added, starting with the root.
+  rects: List<PixelRect>,
+}
+
+pub fn Snapped.rect(self, item: ItemId) -> PixelRect { @rects[Int(item)] }
+
+// Rounds every item to whole pixels. The scale is the number of device pixels in a layout unit.
+pub fn Layout.snap(self, scale: Fraction) -> Snapped fails LayoutError {
+  if scale.numerator <= 0 { fail :scale_not_positive }
+
+  across = nearest_pixels(@edges(:width), scale)
+  down = nearest_pixels(@edges(:height), scale)
+  Snapped { rects: @items.map(item => item.on_pixels(across, down)) }
+}
+
+fn Layout.edges(self, dimension: Dimension) -> Edges {
+  gather(@items.flat_map(item => [item.along(dimension).start, item.along(dimension).end]))
+}
+
+fn nearest_pixels(take edges: Edges, scale: Fraction) -> Ruler fails LayoutError {
+  pixels = edges.positions.map(position => subpixels.nearest(scaled(position, scale)))
+  Ruler { edges, pixels }
+}
+
+fn scaled(length: Fraction, scale: Fraction) -> Int fails LayoutError {
+  subpixels.of(length, scale) else fail LayoutError.too_large
+}
+
+fn Item.on_pixels(self, across: Ruler, down: Ruler) -> PixelRect {
+  x = across.pixel(@horizontal.start)
+  y = down.pixel(@vertical.start)
+  PixelRect {
+    x,
+    y,
+    width: across.pixel(@horizontal.end) - x,
+    height: down.pixel(@vertical.end) - y,
+  }
+}

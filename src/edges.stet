@@ -1,0 +1,26 @@
+// Gathers the edges that coincide, and maps them to pixels in a way that can't split or swap them.
+import ./fraction { Fraction, is_at_most }
+
+// The distinct positions along one axis. An edge is known by its rank among them.
+pub type Edges { pub readonly positions: List<Fraction> }
+  claim every j in 0..@positions.size {
+    every i in 0..j { is_at_most(@positions[i], @positions[j]) }
+  }
+
+pub fn gather(positions: [Fraction]) -> Edges {
+  var distinct = Set.of(positions).keys()
+  distinct.sort_with((a, b) => a.is_less_than(b))
+  Edges { positions: distinct }
+}
+
+// Returns how many edges come before a position.
+pub fn Edges.rank(self, position: Fraction) -> Size {
+  @positions.partition_point(edge => edge.is_less_than(position))
+}
+
+// A pixel for each edge. The `where` checks the solver's answer on every call.
+pub data Ruler { edges: Edges, pixels: List<Int> }
+  where pixels.size == edges.positions.size and pixels.is_sorted()
+
+// The position has to be one of those that were gathered.
+pub fn Ruler.pixel(self, position: Fraction) -> Int { @pixels[@edges.rank(position)] }

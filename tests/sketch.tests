@@ -1,0 +1,101 @@
+// Random layouts, described in whole numbers so that tests can work out what's right without the
+// package's fractions. Lengths are in twelfths of a unit, and scales are in quarters.
+import pixelsnap { Dimension, Fraction, ItemId, Layout, PixelRect, Rect, Snapped, root }
+import random { Rng }
+
+// A length times a scale is in 48ths of a pixel.
+pub const pixel = 48
+
+pub data Interval { start: Int, end: Int }
+
+pub fn Interval.size(self) -> Int { @end - @start }
+
+// Its intervals are measured from the origin.
+pub data Part { parent: Int, across: Interval, down: Interval }
+
+pub fn Part.along(self, dimension: Dimension) -> Interval {
+  if dimension == :width { @across } else { @down }
+}
+
+// The first part is the root.
+pub data Sketch { scale: Int, parts: List<Part> }
+
+pub fn nearest(length: Int) -> Int { (length + pixel / 2).floor_div(pixel) }
+
+// Returns a part's exact place on the device, in 48ths of a pixel.
+pub fn Sketch.exact(self, part: Int, dimension: Dimension) -> Interval {
+  interval = @parts[part].along(dimension)
+  Interval { start: interval.start * @scale, end: interval.end * @scale }
+}
+
+pub fn placed(snapped: Snapped, part: Int, dimension: Dimension) -> Interval {
+  PixelRect { x, y, width, height } = snapped.rects[part]
+  if dimension == :width {
+    Interval { start: x, end: x + width }
+  } else {
+    Interval { start: y, end: y + height }
+  }
+}
+
+// Returns every edge on an axis, as its exact place and its pixel.
+pub fn Sketch.edges(self, snapped: Snapped, dimension: Dimension) -> List<(Int, Int)> {
+  var edges = List<(Int, Int)>()
+  for part in 0..@parts.size {
+    (exact, pixels) = (@exact(part, dimension), placed(snapped, part, dimension))
+    edges.extend([(exact.start, pixels.start), (exact.end, pixels.end)])
+  }
+
+  edges
+}
+
+pub fn Sketch.snap(self) -> Snapped {
+  var layout = Layout(rect(@parts[0], 0, 0))
+  for part in @parts[1..] {
+    parent = @parts[part.parent]
+    _ = layout.add(ItemId(part.parent), rect(part, parent.across.start, parent.down.start))
+  }
+
+  layout.snap(Fraction(@scale, 4))
+}
+
+fn rect(part: Part, left: Int, top: Int) -> Rect {
+  Rect(part.across.start - left, part.down.start - top, part.across.size(), part.down.size(), 12)
+}
+
+// Most parts have one of three sizes and start at another's edge, so that their marks interact.
+pub fn random_sketch(edit rng: Rng, max_parts: Int, max_size: Int) -> Sketch {
+  frame = Part {
+    parent: 0,
+    across: random_frame(edit rng, max_size),
+    down: random_frame(edit rng, max_size),
+  }
+
+  sizes = [1 + rng.below(8), 1 + rng.below(24), 1 + rng.below(max_size / 2)]
+  var parts: List<Part> = [frame]
+  for _ in 0..rng.below(max_parts + 1) {
+    across = random_interval(edit rng, parts.map(part => part.across), sizes)
+    down = random_interval(edit rng, parts.map(part => part.down), sizes)
+    parts.push(Part { parent: rng.below(parts.size), across, down })
+  }
+
+  Sketch { scale: 2 + rng.below(7), parts }
+}
+
+fn random_frame(edit rng: Rng, max_size: Int) -> Interval {
+  start = rng.below(24) - 12
+  Interval { start, end: start + rng.below(max_size + 1) }
+}
+
+fn random_interval(edit rng: Rng, others: [Interval], sizes: [Int]) -> Interval {
+  size = if rng.below(5) == 0 { rng.below(sizes[2] + 1) } else { sizes[rng.below(3)] }
+  frame = others[0]
+  other = others[rng.below(others.size)]
+  start = match rng.below(6) {
+    0 => other.start
+    1 => other.end - size
+    2 => other.end
+    else => frame.start + rng.below(max(frame.size() - size, 0) + 1)
+  }
+
+  Interval { start, end: start + size }
+}
