@@ -4,7 +4,7 @@
 pub module
 
 import ./src/edges { Edges, Ruler, gather }
-import ./src/fraction
+import ./src/fraction { is_at_most }
 import ./src/subpixels
 
 pub type Fraction = fraction.Fraction
@@ -91,11 +91,26 @@ pub fn Snapped.rect(self, item: ItemId) -> PixelRect { @rects[Int(item)] }
 
 // Rounds every item to whole pixels. The scale is the number of device pixels in a layout unit.
 pub fn Layout.snap(self, scale: Fraction) -> Snapped fails LayoutError {
+  claim if succeeds { result.rects.size == @items.size }
+  claim if succeeds {
+    @keeps_order(result.rects, :width) and @keeps_order(result.rects, :height)
+  }
+
   if scale.numerator <= 0 { fail :scale_not_positive }
 
   across = nearest_pixels(@edges(:width), scale)
   down = nearest_pixels(@edges(:height), scale)
-  Snapped { rects: @items.map(item => item.on_pixels(across, down)) }
+  Snapped { rects: @rects(across, down) }
+}
+
+fn Layout.rects(self, across: Ruler, down: Ruler) -> List<PixelRect> {
+  claim result.size == @items.size
+  claim @keeps_order(result, :width) and @keeps_order(result, :height)
+
+  rects = @items.map(item => item.on_pixels(across, down))
+  proof @measuring_keeps_order(rects, :width, across)
+  proof @measuring_keeps_order(rects, :height, down)
+  rects
 }
 
 fn Layout.edges(self, dimension: Dimension) -> Edges {
@@ -120,4 +135,51 @@ fn Item.on_pixels(self, across: Ruler, down: Ruler) -> PixelRect {
     width: across.pixel(@horizontal.end) - x,
     height: down.pixel(@vertical.end) - y,
   }
+}
+
+// The claims above are written in terms of these definitions.
+
+type Side = start | end
+
+spec fn Extent.edge(self, side: Side) -> Fraction {
+  if side == :start { @start } else { @end }
+}
+
+spec fn PixelRect.edge(self, dimension: Dimension, side: Side) -> Int {
+  match dimension {
+    :width => if side == :start { @x } else { @x + @width }
+    :height => if side == :start { @y } else { @y + @height }
+  }
+}
+
+// An edge that was at or before another still is. Edges that coincided are each at or before the
+// other, so they still coincide.
+spec fn Layout.keeps_order(self, rects: [PixelRect], dimension: Dimension) -> Bool {
+  every i in 0..@items.size {
+    every j in 0..@items.size {
+      every a: Side, b: Side {
+        if is_at_most(@items[i].along(dimension).edge(a), @items[j].along(dimension).edge(b)) {
+          rects[i].edge(dimension, a) <= rects[j].edge(dimension, b)
+        }
+      }
+    }
+  }
+}
+
+proof fn Layout.measuring_keeps_order(
+  self,
+  rects: [PixelRect],
+  dimension: Dimension,
+  ruler: Ruler,
+) {
+  require rects.size == @items.size
+  require every i in 0..@items.size {
+    every side: Side {
+      ruler.puts(@items[i].along(dimension).edge(side), rects[i].edge(dimension, side))
+    }
+  }
+
+  claim @keeps_order(rects, dimension)
+
+  ruler.keeps_order()
 }

@@ -23,4 +23,26 @@ pub data Ruler { edges: Edges, pixels: List<Int> }
   where pixels.size == edges.positions.size and pixels.is_sorted()
 
 // The position has to be one of those that were gathered.
-pub fn Ruler.pixel(self, position: Fraction) -> Int { @pixels[@edges.rank(position)] }
+pub fn Ruler.pixel(self, position: Fraction) -> Int {
+  claim @puts(position, result)
+
+  @pixels[@edges.rank(position)]
+}
+
+proof fn Edges.ranks_keep_order(self) {
+  claim every a: Fraction, b: Fraction {
+    if is_at_most(a, b) { @rank(a) <= @rank(b) }
+  }
+}
+
+pub spec fn Ruler.puts(self, position: Fraction, pixel: Int) -> Bool {
+  @edges.rank(position) < @pixels.size and @pixels[@edges.rank(position)] == pixel
+}
+
+pub proof fn Ruler.keeps_order(self) {
+  claim every a: Fraction, b: Fraction, a_pixel: Int, b_pixel: Int {
+    if @puts(a, a_pixel) and @puts(b, b_pixel) and is_at_most(a, b) { a_pixel <= b_pixel }
+  }
+
+  @edges.ranks_keep_order()
+}
