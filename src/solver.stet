@@ -1,0 +1,173 @@
+// Decides whether demands on the distances between one axis's edges can all be met in whole pixels.
+//
+// The demands form a system of difference constraints. The solver keeps one solution at all times,
+// and meets a new demand by pushing aside only the edges that are in its way. No link is violated
+// beforehand, so Dijkstra's algorithm finds how far each of those has to go.
+
+// Two edges, by their ranks.
+pub data Span { start: Size, end: Size }
+
+pub type Fit = at_least | exactly
+pub data Demand { span: Span, fit: Fit, size: Int }
+
+// The pixels that an edge may take, including both ends.
+pub data Window { low: Int, high: Int }
+
+// Why some demands can't be met: a chain of links needs `excess` more pixels than it has. If each
+// of those demands' sizes were a pixel larger, the excess would change by `growth`.
+pub data Conflict { excess: Int, growth: Int }
+
+// Keeps `to` at least `length` after `from`. The length changes by `growth` with its demand's size.
+type Link { from: Size, to: Size, length: Int, growth: Int }
+
+table Direction | sign: Int {
+  forward       | 1
+  backward      | -1
+}
+
+pub type Solver {
+  // These are always in order, inside their windows, and meet every demand that was granted.
+  pub readonly pixels: List<Int>,
+  windows: List<Window>,
+  links: List<Link> = [],
+  outgoing: List<List<Size>>,
+  incoming: List<List<Size>>,
+
+  // What `undo` needs: the first link of the latest grant, and where it moved edges from.
+  first_new_link: Size = 0,
+  moved: List<(Size, Int)> = [],
+}
+
+pub fn Solver.new(take pixels: List<Int>, take windows: List<Window>) -> Solver {
+  require pixels.is_sorted() and windows.size == pixels.size
+
+  no_links = List.filled(pixels.size, List<Size>())
+  var solver = Solver { pixels, windows, outgoing: no_links, incoming: no_links }
+  for edge in 1..solver.pixels.size {
+    solver.record(Link { from: edge - 1, to: edge, length: 0, growth: 0 })
+  }
+
+  solver.first_new_link = solver.links.size
+  solver
+}
+
+// Grants all of the demands for good and returns none, or changes nothing and says why not.
+pub fn Solver.grant(edit self, demands: [Demand]) -> Conflict? {
+  @first_new_link = @links.size
+  @moved.clear()
+  for demand in demands {
+    if @add_demand(demand) is some(conflict) {
+      @undo()
+      return conflict
+    }
+  }
+
+  none
+}
+
+// Takes back the latest grant.
+pub fn Solver.undo(edit self) {
+  while @moved.pop() is some((edge, pixel)) { @pixels[edge] = pixel }
+  while @links.size > @first_new_link and @links.pop() is some(link) {
+    _ = @outgoing[link.from].pop()
+    _ = @incoming[link.to].pop()
+  }
+}
+
+fn Solver.add_demand(edit self, demand: Demand) -> Conflict? {
+  Span { start, end } = demand.span
+
+  // Either way the span's end moves first. Demands come from left to right, so there's usually
+  // nothing rigid attached to it yet.
+  long_enough = Link { from: start, to: end, length: demand.size, growth: 1 }
+  short_enough = Link { from: end, to: start, length: -demand.size, growth: -1 }
+  if @add_link(long_enough, :forward) is some(conflict) { return conflict }
+  if demand.fit == :exactly { @add_link(short_enough, :backward) } else { none }
+}
+
+// Opens the link up in one direction, and makes up what's still missing in the other.
+fn Solver.add_link(edit self, link: Link, first: Direction) -> Conflict? {
+  var growth = link.growth
+  for direction in [first, first.opposite()] {
+    if @slack(link) >= 0 { break }
+    match @push(link, direction) {
+      :cycle(cycle) => return Conflict { excess: cycle.excess, growth: link.growth + cycle.growth }
+      :moved(window_growth) => growth += window_growth
+    }
+  }
+
+  if @slack(link) < 0 { return Conflict { excess: -@slack(link), growth } }
+  @record(link)
+  none
+}
+
+// An edge that has to move, and the total growth of the new links that pass the push on to it.
+type Move { edge: Size, distance: Int, growth: Int }
+
+// A push either comes around to the link's other edge, or moves as far as the windows allow. If a
+// window stopped it, :moved has the growth of the chain that leads there.
+type Pushed = cycle(Conflict) | moved(Int)
+
+fn Solver.push(edit self, link: Link, direction: Direction) -> Pushed {
+  var pending = Heap<Move>(), moves = Map<Size, Int>()
+  var shortfall = Conflict { excess: 0, growth: 0 }
+  pending.push(Move { edge: link.head(direction), distance: -@slack(link), growth: 0 }, is_further)
+  while pending.pop(is_further) is some(move) and move.distance > shortfall.excess {
+    if move.edge == link.head(direction.opposite()) {
+      return :cycle(Conflict { excess: move.distance, growth: move.growth })
+    }
+
+    if moves.has(move.edge) { continue }
+    moves[move.edge] = move.distance
+    excess = move.distance - @room(move.edge, direction)
+    if excess > shortfall.excess { shortfall = Conflict { excess, growth: move.growth } }
+
+    for index in @links_from(move.edge, direction) {
+      next = @links[index]
+      distance = move.distance - @slack(next)
+      if distance <= shortfall.excess { continue }
+      growth = move.growth + (if index >= @first_new_link { next.growth } else { 0 })
+      pending.push(Move { edge: next.head(direction), distance, growth }, is_further)
+    }
+  }
+
+  for edge, distance in moves {
+    if distance <= shortfall.excess { continue }
+    @moved.push((edge, @pixels[edge]))
+    @pixels[edge] += direction.sign * (distance - shortfall.excess)
+  }
+
+  :moved(shortfall.growth)
+}
+
+fn is_further(a: Move, b: Move) -> Bool { a.distance > b.distance }
+
+fn Solver.record(edit self, link: Link) {
+  @outgoing[link.from].push(@links.size)
+  @incoming[link.to].push(@links.size)
+  @links.push(link)
+}
+
+// How much closer a link's edges may get. It's negative if they're already too close.
+fn Solver.slack(self, link: Link) -> Int { @pixels[link.to] - @pixels[link.from] - link.length }
+
+fn Solver.room(self, edge: Size, direction: Direction) -> Int {
+  match direction {
+    :forward => @windows[edge].high - @pixels[edge]
+    :backward => @pixels[edge] - @windows[edge].low
+  }
+}
+
+// The links through which an edge pushes others, when it moves in this direction.
+fn Solver.links_from(self, edge: Size, direction: Direction) -> [Size] {
+  if direction == :forward { @outgoing[edge] } else { @incoming[edge] }
+}
+
+// The edge that a link pushes in this direction.
+fn Link.head(self, direction: Direction) -> Size {
+  if direction == :forward { @to } else { @from }
+}
+
+fn Direction.opposite(self) -> Direction {
+  if self == :forward { :backward } else { :forward }
+}

@@ -1,0 +1,86 @@
+import random { Rng }
+
+const pixel_count = 7
+
+// Every way to put the edges in order inside their windows.
+fn arrangements(windows: [Window]) -> List<List<Int>> {
+  var found: List<List<Int>> = [[]]
+  for window in windows {
+    var longer = List<List<Int>>()
+    for start in found {
+      for pixel in window.low..=window.high {
+        if start.all(earlier => earlier <= pixel) { longer.push(start + [pixel]) }
+      }
+    }
+
+    found = longer
+  }
+
+  found
+}
+
+fn meets(pixels: [Int], demands: [Demand]) -> Bool {
+  demands.all(demand => {
+    size = pixels[demand.span.end] - pixels[demand.span.start]
+    size == demand.size or (demand.fit == :at_least and size > demand.size)
+  })
+}
+
+fn random_solver(edit rng: Rng) -> Solver {
+  pixels = List.filled_by(2 + rng.below(4), _ => Int(rng.below(pixel_count))).sorted()
+  windows = pixels.map(pixel => Window {
+    low: max(pixel - rng.below(pixel_count), 0),
+    high: min(pixel + rng.below(pixel_count), pixel_count - 1),
+  })
+
+  Solver(pixels, windows)
+}
+
+fn random_demands(edit rng: Rng, edge_count: Size) -> List<Demand> {
+  List.filled_by(1 + rng.below(3), _ => {
+    (a, b) = (rng.below(edge_count), rng.below(edge_count))
+    fit: Fit = if rng.below(2) == 0 { :exactly } else { :at_least }
+    Demand { span: Span { start: min(a, b), end: max(a, b) }, fit, size: rng.below(4) }
+  })
+}
+
+test "demands are granted exactly when some arrangement meets them" (seed: u64) {
+  var rng = random.new(seed)
+  var solver = random_solver(edit rng)
+  var possible = arrangements(solver.windows)
+  for _ in 0..12 {
+    demands = random_demands(edit rng, solver.pixels.size)
+    before = copy solver.pixels
+    is_granted = solver.grant(demands) is none
+    expect is_granted == possible.any(pixels => meets(pixels, demands))
+
+    if is_granted and rng.below(3) > 0 {
+      possible.retain(pixels => meets(pixels, demands))
+    } else {
+      if is_granted { solver.undo() }
+      expect solver.pixels == before
+    }
+
+    expect possible.has(solver.pixels)
+  }
+}
+
+test "a conflict rules out every change of size that leaves it an excess" (seed: u64) {
+  var rng = random.new(seed)
+  var solver = random_solver(edit rng)
+  var possible = arrangements(solver.windows)
+  for _ in 0..12 {
+    demands = random_demands(edit rng, solver.pixels.size)
+    conflict = solver.grant(demands) else {
+      possible.retain(pixels => meets(pixels, demands))
+      continue
+    }
+
+    expect conflict.excess > 0
+    for change in -4..=4 {
+      if conflict.excess + change * conflict.growth <= 0 { continue }
+      changed = demands.map(demand => Demand { ..demand, size: demand.size + change })
+      expect not possible.any(pixels => meets(pixels, changed))
+    }
+  }
+}
