@@ -3,6 +3,9 @@
 // The demands form a system of difference constraints. The solver keeps one solution at all times,
 // and meets a new demand by pushing aside only the edges that are in its way. No link is violated
 // beforehand, so Dijkstra's algorithm finds how far each of those has to go.
+part settling
+
+import ./subpixels { per_pixel }
 
 // Two edges, by their ranks.
 pub data Span { start: Size, end: Size }
@@ -47,14 +50,13 @@ pub fn Solver.new(take pixels: List<Int>, take windows: List<Window>) -> Solver 
     solver.record(Link { from: edge - 1, to: edge, length: 0, growth: 0 })
   }
 
-  solver.first_new_link = solver.links.size
+  solver.keep_latest_grant()
   solver
 }
 
-// Grants all of the demands for good and returns none, or changes nothing and says why not.
+// Grants all of the demands and returns none, or changes nothing and says why not.
 pub fn Solver.grant(edit self, demands: [Demand]) -> Conflict? {
-  @first_new_link = @links.size
-  @moved.clear()
+  @keep_latest_grant()
   for demand in demands {
     if @add_demand(demand) is some(conflict) {
       @undo()
@@ -72,6 +74,11 @@ pub fn Solver.undo(edit self) {
     _ = @outgoing[link.from].pop()
     _ = @incoming[link.to].pop()
   }
+}
+
+fn Solver.keep_latest_grant(edit self) {
+  @first_new_link = @links.size
+  @moved.clear()
 }
 
 fn Solver.add_demand(edit self, demand: Demand) -> Conflict? {
@@ -102,7 +109,7 @@ fn Solver.add_link(edit self, link: Link, first: Direction) -> Conflict? {
 }
 
 // An edge that has to move, and the total growth of the new links that pass the push on to it.
-type Move { edge: Size, distance: Int, growth: Int }
+type Move { edge: Size, distance: Int, growth: Int = 0 }
 
 // A push either comes around to the link's other edge, or moves as far as the windows allow. If a
 // window stopped it, :moved has the growth of the chain that leads there.
@@ -111,7 +118,7 @@ type Pushed = cycle(Conflict) | moved(Int)
 fn Solver.push(edit self, link: Link, direction: Direction) -> Pushed {
   var pending = Heap<Move>(), moves = Map<Size, Int>()
   var shortfall = Conflict { excess: 0, growth: 0 }
-  pending.push(Move { edge: link.head(direction), distance: -@slack(link), growth: 0 }, is_further)
+  pending.push(Move { edge: link.head(direction), distance: -@slack(link) }, is_further)
   while pending.pop(is_further) is some(move) and move.distance > shortfall.excess {
     if move.edge == link.head(direction.opposite()) {
       return :cycle(Conflict { excess: move.distance, growth: move.growth })

@@ -84,3 +84,27 @@ test "a conflict rules out every change of size that leaves it an excess" (seed:
     }
   }
 }
+
+fn largest_error(pixels: [Int], targets: [Int]) -> Int {
+  errors = List.filled_by(pixels.size, edge => (pixels[edge] * per_pixel - targets[edge]).abs())
+  errors.max() else panic("there are edges")
+}
+
+test "settling picks a solution that's within half a pixel of the best" (seed: u64) {
+  var rng = random.new(seed)
+  var solver = random_solver(edit rng)
+  var possible = arrangements(solver.windows)
+  targets = solver.pixels.map(pixel => pixel * per_pixel + rng.below(per_pixel) - per_pixel / 2)
+  for _ in 0..6 {
+    demands = random_demands(edit rng, solver.pixels.size)
+    if solver.grant(demands) is none { possible.retain(pixels => meets(pixels, demands)) }
+
+    solver.settle(targets)
+    expect possible.has(solver.pixels)
+    error = largest_error(solver.pixels, targets)
+    expect possible.all(pixels => error <= largest_error(pixels, targets) + per_pixel / 2)
+
+    nearest = targets.map(subpixels.nearest)
+    if possible.has(nearest) { expect solver.pixels == nearest }
+  }
+}
