@@ -3,8 +3,11 @@
 
 pub module
 
+import ./src/axis { Axis }
 import ./src/edges { Edges, Ruler, gather }
 import ./src/fraction { is_at_most }
+import ./src/solver { Span }
+import ./src/strokes { Family, fix_widths }
 import ./src/subpixels
 
 pub type Fraction = fraction.Fraction
@@ -28,6 +31,10 @@ pub fn Rect.new(x: Int, y: Int, width: Int, height: Int, over: Int = 1) -> Rect
 pub data PixelRect { x: Int, y: Int, width: Int, height: Int }
 
 pub type Dimension = width | height
+
+pub fn PixelRect.size(self, dimension: Dimension) -> Int {
+  if dimension == :width { @width } else { @height }
+}
 
 pub type LayoutError = negative_size | scale_not_positive | too_large
 
@@ -53,7 +60,7 @@ pub const root: ItemId = ItemId(0)
 type Item { horizontal: Extent, vertical: Extent }
 
 // Where an item lies along one axis, measured from the origin.
-type Extent { start: Fraction, end: Fraction, size: Fraction }
+type Extent { start: Fraction, end: Fraction, size: Fraction, is_stroke: Bool = false }
 
 fn Extent.new(start: Fraction, size: Fraction) -> Extent {
   if size.numerator < 0 { fail LayoutError.negative_size }
@@ -82,9 +89,20 @@ pub fn Layout.add(edit self, parent: ItemId, rect: Rect) -> ItemId
   ItemId(@items.size - 1)
 }
 
+// Marks an item as a line, whose thickness is its width if it's upright and its height if it's
+// level.
+pub fn Layout.mark_stroke(edit self, item: ItemId, thickness: Dimension) {
+  @items[item].along(thickness).is_stroke = true
+}
+
+pub data Stroke { item: ItemId, thickness: Dimension }
+
 pub data Snapped {
   // One for each item, in the order that they were added, starting with the root.
   rects: List<PixelRect>,
+
+  // The strokes that didn't get the thickness that others like them did. They may be invisible.
+  lacking_room: List<Stroke>,
 }
 
 pub fn Snapped.rect(self, item: ItemId) -> PixelRect { @rects[Int(item)] }
@@ -98,9 +116,28 @@ pub fn Layout.snap(self, scale: Fraction) -> Snapped fails LayoutError {
 
   if scale.numerator <= 0 { fail :scale_not_positive }
 
-  across = nearest_pixels(@edges(:width), scale)
-  down = nearest_pixels(@edges(:height), scale)
-  Snapped { rects: @rects(across, down) }
+  edges = [@edges(:width), @edges(:height)]
+  var axes = [@axis(edges[0], :width, scale), @axis(edges[1], :height, scale)]
+
+  strokes = @strokes()
+  thicknesses = gather(strokes.map(stroke => @extent(stroke).size))
+  widths = fix_widths(edit axes, @families(strokes, thicknesses, edges, scale))
+
+  across = Ruler { edges: edges[0], pixels: axes[0].place() }
+  down = Ruler { edges: edges[1], pixels: axes[1].place() }
+  rects = @rects(across, down)
+  Snapped { rects, lacking_room: @lacking_room(rects, thicknesses, widths) }
+}
+
+fn Layout.lacking_room(
+  self,
+  rects: [PixelRect],
+  thicknesses: Edges,
+  widths: [Int],
+) -> List<Stroke> {
+  @strokes().filter(stroke => {
+    rects[Int(stroke.item)].size(stroke.thickness) != widths[thicknesses.rank(@extent(stroke).size)]
+  })
 }
 
 fn Layout.rects(self, across: Ruler, down: Ruler) -> List<PixelRect> {
@@ -117,9 +154,50 @@ fn Layout.edges(self, dimension: Dimension) -> Edges {
   gather(@items.flat_map(item => [item.along(dimension).start, item.along(dimension).end]))
 }
 
-fn nearest_pixels(take edges: Edges, scale: Fraction) -> Ruler fails LayoutError {
-  pixels = edges.positions.map(position => subpixels.nearest(scaled(position, scale)))
-  Ruler { edges, pixels }
+fn Layout.axis(self, edges: Edges, dimension: Dimension, scale: Fraction) -> Axis
+    fails LayoutError {
+  exact = edges.positions.map(position => scaled(position, scale))
+  Axis(exact, @items[root].along(dimension).span(edges))
+}
+
+fn Extent.span(self, edges: Edges) -> Span {
+  Span { start: edges.rank(@start), end: edges.rank(@end) }
+}
+
+fn Layout.strokes(self) -> List<Stroke> {
+  var strokes = List<Stroke>()
+  for id: ItemId, item in @items {
+    if item.horizontal.is_stroke { strokes.push(Stroke { item: id, thickness: :width }) }
+    if item.vertical.is_stroke { strokes.push(Stroke { item: id, thickness: :height }) }
+  }
+
+  strokes
+}
+
+fn Layout.extent(self, stroke: Stroke) -> read Extent {
+  @items[stroke.item].along(stroke.thickness)
+}
+
+// Returns a family for each thickness, thinnest first.
+fn Layout.families(
+  self,
+  strokes: [Stroke],
+  thicknesses: Edges,
+  edges: [Edges; 2],
+  scale: Fraction,
+) -> List<Family> fails LayoutError {
+  var families =
+    thicknesses.positions.map(size => Family { thickness: scaled(size, scale), spans: [[], []] })
+
+  for stroke in strokes {
+    (extent, axis) = (@extent(stroke), Int(stroke.thickness))
+
+    // The edges of a stroke with no thickness coincide, so there's no use in looking for room.
+    if extent.size.numerator == 0 { continue }
+    families[thicknesses.rank(extent.size)].spans[axis].push(extent.span(edges[axis]))
+  }
+
+  families
 }
 
 fn scaled(length: Fraction, scale: Fraction) -> Int fails LayoutError {

@@ -10,8 +10,13 @@ import ./subpixels { per_pixel }
 // Two edges, by their ranks.
 pub data Span { start: Size, end: Size }
 
-pub type Fit = at_least | exactly
+pub type Fit = at_least | at_most | exactly
 pub data Demand { span: Span, fit: Fit, size: Int }
+
+// Makes one demand for each distinct span, from left to right.
+pub fn demands(spans: [Span], fit: Fit, size: Int) -> List<Demand> {
+  Set.of(spans).keys().sorted_by(span => span.end).map(span => Demand { span, fit, size })
+}
 
 // The pixels that an edge may take, including both ends.
 pub data Window { low: Int, high: Int }
@@ -55,9 +60,9 @@ pub fn Solver.new(take pixels: List<Int>, take windows: List<Window>) -> Solver 
 }
 
 // Grants all of the demands and returns none, or changes nothing and says why not.
-pub fn Solver.grant(edit self, demands: [Demand]) -> Conflict? {
+pub fn Solver.grant(edit self, wanted: [Demand]) -> Conflict? {
   @keep_latest_grant()
-  for demand in demands {
+  for demand in wanted {
     if @add_demand(demand) is some(conflict) {
       @undo()
       return conflict
@@ -65,6 +70,19 @@ pub fn Solver.grant(edit self, demands: [Demand]) -> Conflict? {
   }
 
   none
+}
+
+// Grants each demand that can be met with no edge moving more than a pixel. This is for demands
+// that can't all be met, where the first of them would otherwise push everything else aside.
+pub fn Solver.grant_by_nudging(edit self, wanted: [Demand]) {
+  windows = copy @windows
+  for edge, edit window in @windows {
+    window.low = max(window.low, @pixels[edge] - 1)
+    window.high = min(window.high, @pixels[edge] + 1)
+  }
+
+  for demand in wanted { _ = @grant([demand]) }
+  @windows = windows
 }
 
 // Takes back the latest grant.
@@ -88,8 +106,11 @@ fn Solver.add_demand(edit self, demand: Demand) -> Conflict? {
   // nothing rigid attached to it yet.
   long_enough = Link { from: start, to: end, length: demand.size, growth: 1 }
   short_enough = Link { from: end, to: start, length: -demand.size, growth: -1 }
-  if @add_link(long_enough, :forward) is some(conflict) { return conflict }
-  if demand.fit == :exactly { @add_link(short_enough, :backward) } else { none }
+  match demand.fit {
+    :at_least => @add_link(long_enough, :forward)
+    :at_most => @add_link(short_enough, :backward)
+    :exactly => @add_link(long_enough, :forward) else @add_link(short_enough, :backward)
+  }
 }
 
 // Opens the link up in one direction, and makes up what's still missing in the other.

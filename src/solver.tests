@@ -19,10 +19,14 @@ fn arrangements(windows: [Window]) -> List<List<Int>> {
   found
 }
 
-fn meets(pixels: [Int], demands: [Demand]) -> Bool {
-  demands.all(demand => {
+fn meets(pixels: [Int], wanted: [Demand]) -> Bool {
+  wanted.all(demand => {
     size = pixels[demand.span.end] - pixels[demand.span.start]
-    size == demand.size or (demand.fit == :at_least and size > demand.size)
+    match demand.fit {
+      :at_least => size >= demand.size
+      :at_most => size <= demand.size
+      :exactly => size == demand.size
+    }
   })
 }
 
@@ -39,7 +43,7 @@ fn random_solver(edit rng: Rng) -> Solver {
 fn random_demands(edit rng: Rng, edge_count: Size) -> List<Demand> {
   List.filled_by(1 + rng.below(3), _ => {
     (a, b) = (rng.below(edge_count), rng.below(edge_count))
-    fit: Fit = if rng.below(2) == 0 { :exactly } else { :at_least }
+    fit = Fit.all[rng.below(3)]
     Demand { span: Span { start: min(a, b), end: max(a, b) }, fit, size: rng.below(4) }
   })
 }
@@ -49,13 +53,13 @@ test "demands are granted exactly when some arrangement meets them" (seed: u64) 
   var solver = random_solver(edit rng)
   var possible = arrangements(solver.windows)
   for _ in 0..12 {
-    demands = random_demands(edit rng, solver.pixels.size)
+    wanted = random_demands(edit rng, solver.pixels.size)
     before = copy solver.pixels
-    is_granted = solver.grant(demands) is none
-    expect is_granted == possible.any(pixels => meets(pixels, demands))
+    is_granted = solver.grant(wanted) is none
+    expect is_granted == possible.any(pixels => meets(pixels, wanted))
 
     if is_granted and rng.below(3) > 0 {
-      possible.retain(pixels => meets(pixels, demands))
+      possible.retain(pixels => meets(pixels, wanted))
     } else {
       if is_granted { solver.undo() }
       expect solver.pixels == before
@@ -70,16 +74,16 @@ test "a conflict rules out every change of size that leaves it an excess" (seed:
   var solver = random_solver(edit rng)
   var possible = arrangements(solver.windows)
   for _ in 0..12 {
-    demands = random_demands(edit rng, solver.pixels.size)
-    conflict = solver.grant(demands) else {
-      possible.retain(pixels => meets(pixels, demands))
+    wanted = random_demands(edit rng, solver.pixels.size)
+    conflict = solver.grant(wanted) else {
+      possible.retain(pixels => meets(pixels, wanted))
       continue
     }
 
     expect conflict.excess > 0
     for change in -4..=4 {
       if conflict.excess + change * conflict.growth <= 0 { continue }
-      changed = demands.map(demand => Demand { ..demand, size: demand.size + change })
+      changed = wanted.map(demand => Demand { ..demand, size: demand.size + change })
       expect not possible.any(pixels => meets(pixels, changed))
     }
   }
@@ -96,8 +100,8 @@ test "settling picks a solution that's within half a pixel of the best" (seed: u
   var possible = arrangements(solver.windows)
   targets = solver.pixels.map(pixel => pixel * per_pixel + rng.below(per_pixel) - per_pixel / 2)
   for _ in 0..6 {
-    demands = random_demands(edit rng, solver.pixels.size)
-    if solver.grant(demands) is none { possible.retain(pixels => meets(pixels, demands)) }
+    wanted = random_demands(edit rng, solver.pixels.size)
+    if solver.grant(wanted) is none { possible.retain(pixels => meets(pixels, wanted)) }
 
     solver.settle(targets)
     expect possible.has(solver.pixels)

@@ -20,5 +20,7 @@ pub fn of(length: Fraction, scale: Fraction) -> Int? {
 
 pub fn floor(subpixels: Int) -> Int { subpixels.floor_div(per_pixel) }
 
+pub fn ceil(subpixels: Int) -> Int { subpixels.ceil_div(per_pixel) }
+
 // Halves round up on both sides of zero, so moving a layout by whole pixels changes no size.
 pub fn nearest(subpixels: Int) -> Int { floor(subpixels + per_pixel / 2) }

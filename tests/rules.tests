@@ -2,14 +2,34 @@
 import pixelsnap { Dimension, Snapped }
 import random
 
-import ./sketch { Sketch, nearest, random_sketch }
+import ./sketch { Sketch, nearest, pixel, placed, random_sketch }
 
 fn expect_order_is_kept(sketch: Sketch, snapped: Snapped) {
   for dimension in Dimension.all {
     edges = sketch.edges(snapped, dimension)
-    for (exact, pixel) in edges {
-      expect edges.all(((other, other_pixel)) => exact > other or pixel <= other_pixel)
+    for (exact, at) in edges {
+      expect edges.all(((other, other_at)) => exact > other or at <= other_at)
     }
+  }
+}
+
+fn expect_root_is_on_nearest_pixels(sketch: Sketch, snapped: Snapped) {
+  for dimension in Dimension.all {
+    (exact, pixels) = (sketch.exact(0, dimension), placed(snapped, 0, dimension))
+    expect pixels.start == nearest(exact.start) and pixels.end == nearest(exact.end)
+  }
+}
+
+fn expect_strokes_match(sketch: Sketch, snapped: Snapped) {
+  expect snapped.lacking_room.all(stroke => sketch.strokes.has(stroke))
+
+  var widths = Map<Int, Int>()
+  for stroke in sketch.strokes {
+    if snapped.lacking_room.has(stroke) { continue }
+    exact = sketch.exact(Int(stroke.item), stroke.thickness).size()
+    width = placed(snapped, Int(stroke.item), stroke.thickness).size()
+    expect width >= 1 and (width * pixel - exact).abs() < pixel
+    expect widths.get_or_insert(exact, width) == width
   }
 }
 
@@ -19,6 +39,18 @@ test "with no marks, every edge goes to its nearest pixel" (seed: u64) {
   snapped = sketch.snap()
   expect_order_is_kept(sketch, snapped)
   for dimension in Dimension.all {
-    for (exact, pixel) in sketch.edges(snapped, dimension) { expect pixel == nearest(exact) }
+    for (exact, at) in sketch.edges(snapped, dimension) { expect at == nearest(exact) }
+  }
+}
+
+test "the rules hold whatever is marked" (seed: u64) {
+  var rng = random.new(seed)
+  for max_size in [40, 120, 600] {
+    var sketch = random_sketch(edit rng, max_parts: 20, max_size)
+    sketch.mark_random_strokes(edit rng)
+    snapped = sketch.snap()
+    expect_order_is_kept(sketch, snapped)
+    expect_root_is_on_nearest_pixels(sketch, snapped)
+    expect_strokes_match(sketch, snapped)
   }
 }

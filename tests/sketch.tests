@@ -1,6 +1,6 @@
 // Random layouts, described in whole numbers so that tests can work out what's right without the
 // package's fractions. Lengths are in twelfths of a unit, and scales are in quarters.
-import pixelsnap { Dimension, Fraction, ItemId, Layout, PixelRect, Rect, Snapped, root }
+import pixelsnap { Dimension, Fraction, ItemId, Layout, PixelRect, Rect, Snapped, Stroke }
 import random { Rng }
 
 // A length times a scale is in 48ths of a pixel.
@@ -18,7 +18,7 @@ pub fn Part.along(self, dimension: Dimension) -> Interval {
 }
 
 // The first part is the root.
-pub data Sketch { scale: Int, parts: List<Part> }
+pub data Sketch { scale: Int, parts: List<Part>, strokes: List<Stroke> = [] }
 
 pub fn nearest(length: Int) -> Int { (length + pixel / 2).floor_div(pixel) }
 
@@ -55,6 +55,7 @@ pub fn Sketch.snap(self) -> Snapped {
     _ = layout.add(ItemId(part.parent), rect(part, parent.across.start, parent.down.start))
   }
 
+  for stroke in @strokes { layout.mark_stroke(stroke.item, stroke.thickness) }
   layout.snap(Fraction(@scale, 4))
 }
 
@@ -79,6 +80,15 @@ pub fn random_sketch(edit rng: Rng, max_parts: Int, max_size: Int) -> Sketch {
   }
 
   Sketch { scale: 2 + rng.below(7), parts }
+}
+
+pub fn Sketch.mark_random_strokes(edit self, edit rng: Rng) {
+  for part in 0..@parts.size {
+    for thickness in Dimension.all {
+      if rng.below(if part == 0 { 20 } else { 3 }) > 0 { continue }
+      @strokes.push(Stroke { item: ItemId(part), thickness })
+    }
+  }
 }
 
 fn random_frame(edit rng: Rng, max_size: Int) -> Interval {
