@@ -3,6 +3,8 @@
 
 pub module
 
+part snapping, claims
+
 import ./src/axis { Axis }
 import ./src/edges { Edges, Ruler, gather }
 import ./src/fraction { is_at_most }
@@ -106,158 +108,3 @@ pub data Snapped {
 }
 
 pub fn Snapped.rect(self, item: ItemId) -> PixelRect { @rects[Int(item)] }
-
-// Rounds every item to whole pixels. The scale is the number of device pixels in a layout unit.
-pub fn Layout.snap(self, scale: Fraction) -> Snapped fails LayoutError {
-  claim if succeeds { result.rects.size == @items.size }
-  claim if succeeds {
-    @keeps_order(result.rects, :width) and @keeps_order(result.rects, :height)
-  }
-
-  if scale.numerator <= 0 { fail :scale_not_positive }
-
-  edges = [@edges(:width), @edges(:height)]
-  var axes = [@axis(edges[0], :width, scale), @axis(edges[1], :height, scale)]
-
-  strokes = @strokes()
-  thicknesses = gather(strokes.map(stroke => @extent(stroke).size))
-  widths = fix_widths(edit axes, @families(strokes, thicknesses, edges, scale))
-
-  across = Ruler { edges: edges[0], pixels: axes[0].place() }
-  down = Ruler { edges: edges[1], pixels: axes[1].place() }
-  rects = @rects(across, down)
-  Snapped { rects, lacking_room: @lacking_room(rects, thicknesses, widths) }
-}
-
-fn Layout.lacking_room(
-  self,
-  rects: [PixelRect],
-  thicknesses: Edges,
-  widths: [Int],
-) -> List<Stroke> {
-  @strokes().filter(stroke => {
-    rects[Int(stroke.item)].size(stroke.thickness) != widths[thicknesses.rank(@extent(stroke).size)]
-  })
-}
-
-fn Layout.rects(self, across: Ruler, down: Ruler) -> List<PixelRect> {
-  claim result.size == @items.size
-  claim @keeps_order(result, :width) and @keeps_order(result, :height)
-
-  rects = @items.map(item => item.on_pixels(across, down))
-  proof @measuring_keeps_order(rects, :width, across)
-  proof @measuring_keeps_order(rects, :height, down)
-  rects
-}
-
-fn Layout.edges(self, dimension: Dimension) -> Edges {
-  gather(@items.flat_map(item => [item.along(dimension).start, item.along(dimension).end]))
-}
-
-fn Layout.axis(self, edges: Edges, dimension: Dimension, scale: Fraction) -> Axis
-    fails LayoutError {
-  exact = edges.positions.map(position => scaled(position, scale))
-  Axis(exact, @items[root].along(dimension).span(edges))
-}
-
-fn Extent.span(self, edges: Edges) -> Span {
-  Span { start: edges.rank(@start), end: edges.rank(@end) }
-}
-
-fn Layout.strokes(self) -> List<Stroke> {
-  var strokes = List<Stroke>()
-  for id: ItemId, item in @items {
-    if item.horizontal.is_stroke { strokes.push(Stroke { item: id, thickness: :width }) }
-    if item.vertical.is_stroke { strokes.push(Stroke { item: id, thickness: :height }) }
-  }
-
-  strokes
-}
-
-fn Layout.extent(self, stroke: Stroke) -> read Extent {
-  @items[stroke.item].along(stroke.thickness)
-}
-
-// Returns a family for each thickness, thinnest first.
-fn Layout.families(
-  self,
-  strokes: [Stroke],
-  thicknesses: Edges,
-  edges: [Edges; 2],
-  scale: Fraction,
-) -> List<Family> fails LayoutError {
-  var families =
-    thicknesses.positions.map(size => Family { thickness: scaled(size, scale), spans: [[], []] })
-
-  for stroke in strokes {
-    (extent, axis) = (@extent(stroke), Int(stroke.thickness))
-
-    // The edges of a stroke with no thickness coincide, so there's no use in looking for room.
-    if extent.size.numerator == 0 { continue }
-    families[thicknesses.rank(extent.size)].spans[axis].push(extent.span(edges[axis]))
-  }
-
-  families
-}
-
-fn scaled(length: Fraction, scale: Fraction) -> Int fails LayoutError {
-  subpixels.of(length, scale) else fail LayoutError.too_large
-}
-
-fn Item.on_pixels(self, across: Ruler, down: Ruler) -> PixelRect {
-  x = across.pixel(@horizontal.start)
-  y = down.pixel(@vertical.start)
-  PixelRect {
-    x,
-    y,
-    width: across.pixel(@horizontal.end) - x,
-    height: down.pixel(@vertical.end) - y,
-  }
-}
-
-// The claims above are written in terms of these definitions.
-
-type Side = start | end
-
-spec fn Extent.edge(self, side: Side) -> Fraction {
-  if side == :start { @start } else { @end }
-}
-
-spec fn PixelRect.edge(self, dimension: Dimension, side: Side) -> Int {
-  match dimension {
-    :width => if side == :start { @x } else { @x + @width }
-    :height => if side == :start { @y } else { @y + @height }
-  }
-}
-
-// An edge that was at or before another still is. Edges that coincided are each at or before the
-// other, so they still coincide.
-spec fn Layout.keeps_order(self, rects: [PixelRect], dimension: Dimension) -> Bool {
-  every i in 0..@items.size {
-    every j in 0..@items.size {
-      every a: Side, b: Side {
-        if is_at_most(@items[i].along(dimension).edge(a), @items[j].along(dimension).edge(b)) {
-          rects[i].edge(dimension, a) <= rects[j].edge(dimension, b)
-        }
-      }
-    }
-  }
-}
-
-proof fn Layout.measuring_keeps_order(
-  self,
-  rects: [PixelRect],
-  dimension: Dimension,
-  ruler: Ruler,
-) {
-  require rects.size == @items.size
-  require every i in 0..@items.size {
-    every side: Side {
-      ruler.puts(@items[i].along(dimension).edge(side), rects[i].edge(dimension, side))
-    }
-  }
-
-  claim @keeps_order(rects, dimension)
-
-  ruler.keeps_order()
-}
