@@ -87,6 +87,10 @@ pub fn Layout.add(edit self, parent: ItemId, rect: Rect) -> ItemId
     fails LayoutError | fraction.FractionError {
   horizontal = Extent(parent.horizontal.start.plus(rect.x), rect.width)
   vertical = Extent(parent.vertical.start.plus(rect.y), rect.height)
+  @push(horizontal, vertical)
+}
+
+fn Layout.push(edit self, horizontal: Extent, vertical: Extent) -> ItemId {
   @items.push(Item { horizontal, vertical })
   ItemId(@items.size - 1)
 }
@@ -95,6 +99,31 @@ pub fn Layout.add(edit self, parent: ItemId, rect: Rect) -> ItemId
 // level.
 pub fn Layout.mark_stroke(edit self, item: ItemId, thickness: Dimension) {
   @items[item].along(thickness).is_stroke = true
+}
+
+pub data Border { top: ItemId, right: ItemId, bottom: ItemId, left: ItemId }
+
+// Adds four strokes just inside an item's edges. Each runs the whole length of its side, so they
+// overlap at the corners.
+pub fn Layout.add_border(edit self, item: ItemId, thickness: Fraction) -> Border
+    fails LayoutError | FractionError {
+  Item { horizontal, vertical } = @items[item]
+  (left, right) = horizontal.end_strokes(thickness)
+  (top, bottom) = vertical.end_strokes(thickness)
+  across = Extent { ..horizontal, is_stroke: false }
+  down = Extent { ..vertical, is_stroke: false }
+  Border {
+    top: @push(across, top),
+    right: @push(right, down),
+    bottom: @push(across, bottom),
+    left: @push(left, down),
+  }
+}
+
+fn Extent.end_strokes(self, thickness: Fraction) -> (Extent, Extent) {
+  first = Extent(@start, thickness)
+  last = Extent(@end.minus(thickness), thickness)
+  (Extent { ..first, is_stroke: true }, Extent { ..last, is_stroke: true })
 }
 
 pub data Stroke { item: ItemId, thickness: Dimension }

@@ -1,4 +1,4 @@
-import pixelsnap { Fraction, ItemId, Layout, Rect, Stroke, root }
+import pixelsnap { Fraction, ItemId, Layout, PixelRect, Rect, Stroke, root }
 
 // Adds an upright line, measured in tenths.
 fn line(edit layout: Layout, x: Int, width: Int) -> ItemId {
@@ -68,4 +68,26 @@ test "a stroke that's marked twice is reported once" {
   var layout = Layout(Rect(0, 0, 1, 100, over: 10))
   for _ in 0..2 { layout.mark_stroke(root, :width) }
   expect layout.snap(Fraction(1)).lacking_room == [Stroke { item: root, thickness: :width }]
+}
+
+test "a border is even on all four sides, and meets its item's edges" {
+  (quarters, width) = each((1, 1), (4, 1), (5, 1), (6, 2), (7, 2), (10, 3))
+  var layout = Layout(Rect(0, 0, 200, 200))
+  card = layout.add(root, Rect(each(10..14), each(20..24), 301, 202, over: 3))
+  border = layout.add_border(card, Fraction(1))
+  snapped = layout.snap(Fraction(quarters, 4))
+  outer = snapped.rect(card)
+  (right, bottom) = (outer.x + outer.width - width, outer.y + outer.height - width)
+  expect snapped.rect(border.top) == PixelRect { ..outer, height: width }
+  expect snapped.rect(border.left) == PixelRect { ..outer, width }
+  expect snapped.rect(border.right) == PixelRect { ..outer, x: right, width }
+  expect snapped.rect(border.bottom) == PixelRect { ..outer, y: bottom, height: width }
+  expect snapped.lacking_room.is_empty()
+}
+
+test "a border that's refused adds none of its sides" {
+  var layout = Layout(Rect(0, Int.max_value() - 1, 1, 1))
+  expect layout.add_border(root, Fraction(-1)) fails :negative_size
+  expect layout.add_border(root, Fraction(1, 2)) fails :overflow
+  expect layout.add(root, Rect(0, 0, 0, 0)) == ItemId(1)
 }
