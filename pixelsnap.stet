@@ -8,6 +8,7 @@ part snapping, claims
 import ./src/axis { Axis }
 import ./src/edges { Edges, Ruler, gather }
 import ./src/fraction { is_at_most }
+import ./src/matching { Group, equalize }
 import ./src/solver { Span }
 import ./src/strokes { Family, fix_widths }
 import ./src/subpixels
@@ -51,13 +52,17 @@ pub LayoutError is Shown {
 }
 
 // A tree of rectangles. Build it once, and snap it at as many scales as you like.
-pub type Layout { items: List<Item> }
+pub type Layout { items: List<Item>, requests: List<Request> = [] }
 
 // Use an id only with the layout that it came from, and with what that layout's `snap` returns.
 pub type ItemId = index of Layout.items
 
+pub type RequestId = index of Layout.requests
+
 // The item that a layout starts with, which is usually the window.
 pub const root: ItemId = ItemId(0)
+
+type Request { items: List<ItemId>, dimension: Dimension }
 
 type Item { horizontal: Extent, vertical: Extent }
 
@@ -126,6 +131,15 @@ fn Extent.end_strokes(self, thickness: Fraction) -> (Extent, Extent) {
   (Extent { ..first, is_stroke: true }, Extent { ..last, is_stroke: true })
 }
 
+// Asks for items to have the same width, or the same height. Strokes get room first, and then
+// requests in the order that they were made.
+pub fn Layout.request_equal(edit self, items: [ItemId], dimension: Dimension) -> RequestId {
+  require items.all(item => Int(item) < @items.size)
+
+  @requests.push(Request { items: copy items, dimension })
+  RequestId(@requests.size - 1)
+}
+
 pub data Stroke { item: ItemId, thickness: Dimension }
 
 pub data Snapped {
@@ -134,6 +148,9 @@ pub data Snapped {
 
   // The strokes that didn't get the thickness that others like them did. They may be invisible.
   lacking_room: List<Stroke>,
+
+  // The requests whose items didn't all come out the same size.
+  unmet_requests: List<RequestId>,
 }
 
 pub fn Snapped.rect(self, item: ItemId) -> PixelRect { @rects[Int(item)] }

@@ -17,10 +17,29 @@ pub fn Layout.snap(self, scale: Fraction) -> Snapped fails LayoutError {
   thicknesses = gather(strokes.map(stroke => @extent(stroke).size))
   widths = fix_widths(edit axes, @families(strokes, thicknesses, edges, scale))
 
+  for at, dimension in Dimension.all {
+    spans = @items.map(item => item.along(dimension).span(edges[at]))
+    equalize(edit axes[at], @groups(dimension, spans), spans)
+  }
+
   across = Ruler { edges: edges[0], pixels: axes[0].place() }
   down = Ruler { edges: edges[1], pixels: axes[1].place() }
   rects = @rects(across, down)
-  Snapped { rects, lacking_room: @lacking_room(rects, thicknesses, widths) }
+  Snapped {
+    rects,
+    lacking_room: @lacking_room(rects, thicknesses, widths),
+    unmet_requests: @unmet_requests(rects),
+  }
+}
+
+fn Layout.unmet_requests(self, rects: [PixelRect]) -> List<RequestId> {
+  var unmet = List<RequestId>()
+  for id: RequestId, request in @requests {
+    sizes = request.items.map(item => rects[Int(item)].size(request.dimension))
+    if sizes.any(size => size != sizes[0]) { unmet.push(id) }
+  }
+
+  unmet
 }
 
 fn Layout.lacking_room(
@@ -92,6 +111,12 @@ fn Layout.families(
   }
 
   families
+}
+
+// `spans` has a span for each item.
+fn Layout.groups(self, dimension: Dimension, spans: [Span]) -> List<Group> {
+  requests = @requests.filter(request => request.dimension == dimension)
+  requests.map(request => Group { spans: request.items.map(item => spans[Int(item)]) })
 }
 
 fn scaled(length: Fraction, scale: Fraction) -> Int fails LayoutError {

@@ -1,5 +1,5 @@
 // The edges along one axis, while they're being fitted to pixels.
-import ./solver { Solver, Span, Window }
+import ./solver { Demand, Solver, Span, Window }
 import ./subpixels { max_pixel }
 
 // `exact` has each edge's place in subpixels.
@@ -14,6 +14,24 @@ pub fn Axis.new(take exact: List<Int>, root: Span) -> Axis {
   }
 
   Axis { exact, solver: Solver(pixels, windows) }
+}
+
+// In subpixels.
+pub fn Axis.exact_size(self, span: Span) -> Int { @exact[span.end] - @exact[span.start] }
+
+// Stops later demands from taking more than half of any item, or of any gap between neighboring
+// edges. A sliver that only got a pixel by rounding up may lose it.
+pub fn Axis.prevent_crushing(edit self, items: [Span]) {
+  pixels = @place()
+  var spans = Set.of(items)
+  for end in 1..pixels.size { spans.add(Span { start: end - 1, end }) }
+
+  halves = spans.filter_map(span => {
+    size = min(pixels[span.end] - pixels[span.start], subpixels.floor(@exact_size(span)))
+    if size > 0 { Demand { span, fit: :at_least, size: size.ceil_div(2) } } else { none }
+  })
+
+  if @solver.grant(halves) is not none { panic("the edges already meet these demands") }
 }
 
 // Returns a pixel for each edge, which meets every demand that was granted.

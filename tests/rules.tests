@@ -1,5 +1,5 @@
 // The rules in NOTES.md, tried on random layouts.
-import pixelsnap { Dimension, Snapped }
+import pixelsnap { Dimension, RequestId, Snapped }
 import random
 
 import ./sketch { Sketch, nearest, pixel, placed, random_sketch }
@@ -33,6 +33,28 @@ fn expect_strokes_match(sketch: Sketch, snapped: Snapped) {
   }
 }
 
+fn expect_unequal_requests_are_listed(sketch: Sketch, snapped: Snapped) {
+  var unequal = List<RequestId>()
+  for at, request in sketch.requests {
+    sizes = request.parts.map(part => placed(snapped, part, request.dimension).size())
+    if Set.of(sizes).size > 1 { unequal.push(RequestId(at)) }
+  }
+
+  expect snapped.unmet_requests == unequal
+}
+
+fn expect_requests_do_no_harm(sketch: Sketch, snapped: Snapped) {
+  without = Sketch { ..sketch, requests: [] }.snap()
+  expect snapped.lacking_room.all(stroke => without.lacking_room.has(stroke))
+  for dimension in Dimension.all {
+    for part in 0..sketch.parts.size {
+      whole =
+        min(placed(without, part, dimension).size(), sketch.exact(part, dimension).size() / pixel)
+      expect 2 * placed(snapped, part, dimension).size() >= whole
+    }
+  }
+}
+
 test "with no marks, every edge goes to its nearest pixel" (seed: u64) {
   var rng = random.new(seed)
   sketch = random_sketch(edit rng, max_parts: 12, max_size: 400)
@@ -48,9 +70,12 @@ test "the rules hold whatever is marked" (seed: u64) {
   for max_size in [40, 120, 600] {
     var sketch = random_sketch(edit rng, max_parts: 20, max_size)
     sketch.mark_random_strokes(edit rng)
+    for _ in 0..rng.below(6) { sketch.add_random_request(edit rng) }
     snapped = sketch.snap()
     expect_order_is_kept(sketch, snapped)
     expect_root_is_on_nearest_pixels(sketch, snapped)
     expect_strokes_match(sketch, snapped)
+    expect_unequal_requests_are_listed(sketch, snapped)
+    expect_requests_do_no_harm(sketch, snapped)
   }
 }

@@ -17,8 +17,15 @@ pub fn Part.along(self, dimension: Dimension) -> Interval {
   if dimension == :width { @across } else { @down }
 }
 
+pub data Request { parts: List<Int>, dimension: Dimension }
+
 // The first part is the root.
-pub data Sketch { scale: Int, parts: List<Part>, strokes: List<Stroke> = [] }
+pub data Sketch {
+  scale: Int,
+  parts: List<Part>,
+  strokes: List<Stroke> = [],
+  requests: List<Request> = [],
+}
 
 pub fn nearest(length: Int) -> Int { (length + pixel / 2).floor_div(pixel) }
 
@@ -56,6 +63,10 @@ pub fn Sketch.snap(self) -> Snapped {
   }
 
   for stroke in @strokes { layout.mark_stroke(stroke.item, stroke.thickness) }
+  for request in @requests {
+    _ = layout.request_equal(request.parts.map(part => ItemId(part)), request.dimension)
+  }
+
   layout.snap(Fraction(@scale, 4))
 }
 
@@ -89,6 +100,19 @@ pub fn Sketch.mark_random_strokes(edit self, edit rng: Rng) {
       @strokes.push(Stroke { item: ItemId(part), thickness })
     }
   }
+}
+
+// Picks most of the parts that are about as large as some part, and now and then one that isn't.
+pub fn Sketch.add_random_request(edit self, edit rng: Rng) {
+  dimension = Dimension.all[rng.below(2)]
+  size = @exact(rng.below(@parts.size), dimension).size()
+  var parts = List<Int>()
+  for part in 0..@parts.size {
+    is_close = (@exact(part, dimension).size() - size).abs() <= pixel / 4
+    if rng.below(100) < (if is_close { 80 } else { 2 }) { parts.push(part) }
+  }
+
+  @requests.push(Request { parts, dimension })
 }
 
 fn random_frame(edit rng: Rng, max_size: Int) -> Interval {

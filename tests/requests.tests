@@ -1,0 +1,72 @@
+import pixelsnap { Fraction, ItemId, Layout, Rect, Snapped, root }
+
+// A layout whose parts are all measured in tenths of a pixel.
+fn bar(width: Int) -> Layout { Layout(Rect(0, 0, width, 100, over: 10)) }
+
+fn columns(edit layout: Layout, xs: [Int], width: Int) -> List<ItemId> {
+  xs.map(x => layout.add(root, Rect(x, 0, width, 100, over: 10)))
+}
+
+fn widths(snapped: Snapped, items: [ItemId]) -> List<Int> {
+  items.map(item => snapped.rect(item).width)
+}
+
+test "cards come out equal, and the gaps take the error" {
+  var layout = bar(412)
+  cards = columns(edit layout, [0, 154, 308], 104)
+  expect widths(layout.snap(Fraction(1)), cards) == [10, 11, 10]
+
+  _ = layout.request_equal(cards, :width)
+  snapped = layout.snap(Fraction(1))
+  expect cards.map(card => snapped.rect(card).x) == [0, 16, 31]
+  expect widths(snapped, cards) == [10, 10, 10] and snapped.unmet_requests.is_empty()
+}
+
+test "thirds that fill 100 pixels can't be equal, and stay as close as they can" {
+  var layout = Layout(Rect(0, 0, 100, 10))
+  thirds = [0, 100, 200].map(x => layout.add(root, Rect(x, 0, 100, 30, over: 3)))
+  _ = layout.request_equal(thirds, :height)
+  same_width = layout.request_equal(thirds, :width)
+  snapped = layout.snap(Fraction(1))
+  expect widths(snapped, thirds) == [33, 34, 33] and snapped.unmet_requests == [same_width]
+  expect layout.snap(Fraction(3, 2)).unmet_requests.is_empty()
+}
+
+test "items round down if rounding up would crush a neighbor" {
+  var layout = bar(1110)
+  tabs = columns(edit layout, List.filled_by(10, at => at * 106), 106)
+  button = columns(edit layout, [1060], 50)
+  _ = layout.request_equal(tabs, :width)
+  expect widths(layout.snap(Fraction(1)), tabs + button) == List.filled(10, 10) + [11]
+}
+
+test "items shrink by as many pixels as the strokes need" {
+  var layout = bar(1000)
+  halves = columns(edit layout, [0, 504], 496)
+  for line in columns(edit layout, List.filled_by(8, at => 496 + at), 1) {
+    layout.mark_stroke(line, :width)
+  }
+
+  _ = layout.request_equal(halves, :width)
+  snapped = layout.snap(Fraction(1))
+  expect widths(snapped, halves) == [46, 46] and snapped.lacking_room.is_empty()
+}
+
+test "sizes are evened out only if they're within a pixel" {
+  var layout = bar(1000)
+  items = columns(edit layout, [0], 100) + columns(edit layout, [200], 110)
+  others = columns(edit layout, [400], 100) + columns(edit layout, [600], 111)
+  _ = layout.request_equal(items, :width)
+  too_different = layout.request_equal(others, :width)
+  snapped = layout.snap(Fraction(1))
+  expect widths(snapped, items + others) == [11, 11, 10, 11]
+  expect snapped.unmet_requests == [too_different]
+}
+
+test "a request for no items, or for one, changes nothing" {
+  var layout = bar(1000)
+  item = columns(edit layout, [4], 102)
+  before = layout.snap(Fraction(1))
+  for items in [List<ItemId>(), item, item + item] { _ = layout.request_equal(items, :width) }
+  expect layout.snap(Fraction(1)) == before
+}
