@@ -19,8 +19,6 @@ pub fn Solver.settle(edit self, targets: [Int]) {
     halfway = (before[edge] + after[edge]).floor_div(2)
     pixel = subpixels.nearest(halfway.clamp(earliest[edge], latest[edge]))
   }
-
-  @keep_latest_grant()
 }
 
 // Moves positions in one direction, as little as the links allow. It works in subpixels, and

@@ -5,7 +5,7 @@
 // beforehand, so Dijkstra's algorithm finds how far each of those has to go.
 part settling
 
-import ./subpixels { per_pixel }
+import ./subpixels { max_pixel, per_pixel }
 
 // Two edges, by their ranks.
 pub data Span { start: Size, end: Size }
@@ -21,12 +21,22 @@ pub fn demands(spans: [Span], fit: Fit, size: Int) -> List<Demand> {
 // The pixels that an edge may take, including both ends.
 pub data Window { low: Int, high: Int }
 
-// Why some demands can't be met: a chain of links needs `excess` more pixels than it has. If each
-// of those demands' sizes were a pixel larger, the excess would change by `growth`.
-pub data Conflict { excess: Int, growth: Int }
+// Each call of `grant` takes the next number. The edges' order counts as grant 0.
+pub type Grant = Size
+
+// Why some demands can't be met: a chain of links needs `excess` more pixels than it has.
+pub data Conflict { excess: Int, chain: Chain }
+
+pub data Chain {
+  // How much longer the chain would be if each of the new demands' sizes were a pixel larger.
+  growth: Int = 0,
+
+  // The latest of the earlier grants that has a link in the chain.
+  blocker: Grant = 0,
+}
 
 // Keeps `to` at least `length` after `from`. The length changes by `growth` with its demand's size.
-type Link { from: Size, to: Size, length: Int, growth: Int }
+type Link { from: Size, to: Size, length: Int, growth: Int, grant: Grant }
 
 table Direction | sign: Int {
   forward       | 1
@@ -41,8 +51,9 @@ pub type Solver {
   outgoing: List<List<Size>>,
   incoming: List<List<Size>>,
 
-  // What `undo` needs: the first link of the latest grant, and where it moved edges from.
-  first_new_link: Size = 0,
+  pub readonly latest_grant: Grant = 0,
+
+  // Where the latest grant moved edges from, for `undo`.
   moved: List<(Size, Int)> = [],
 }
 
@@ -52,16 +63,16 @@ pub fn Solver.new(take pixels: List<Int>, take windows: List<Window>) -> Solver 
   no_links = List.filled(pixels.size, List<Size>())
   var solver = Solver { pixels, windows, outgoing: no_links, incoming: no_links }
   for edge in 1..solver.pixels.size {
-    solver.record(Link { from: edge - 1, to: edge, length: 0, growth: 0 })
+    solver.record(Link { from: edge - 1, to: edge, length: 0, growth: 0, grant: 0 })
   }
 
-  solver.keep_latest_grant()
   solver
 }
 
 // Grants all of the demands and returns none, or changes nothing and says why not.
 pub fn Solver.grant(edit self, wanted: [Demand]) -> Conflict? {
-  @keep_latest_grant()
+  @latest_grant += 1
+  @moved.clear()
   for demand in wanted {
     if @add_demand(demand) is some(conflict) {
       @undo()
@@ -85,27 +96,34 @@ pub fn Solver.grant_by_nudging(edit self, wanted: [Demand]) {
   @windows = windows
 }
 
-// Takes back the latest grant.
+// Takes back the grant that was just made, and puts the edges back.
 pub fn Solver.undo(edit self) {
   while @moved.pop() is some((edge, pixel)) { @pixels[edge] = pixel }
-  while @links.size > @first_new_link and @links.pop() is some(link) {
+  while @links.last()?.grant == @latest_grant and @links.pop() is some(link) {
     _ = @outgoing[link.from].pop()
     _ = @incoming[link.to].pop()
   }
 }
 
-fn Solver.keep_latest_grant(edit self) {
-  @first_new_link = @links.size
-  @moved.clear()
+// Takes back any grant, and leaves the edges where they are.
+pub fn Solver.revoke(edit self, grant: Grant) {
+  first = @links.partition_point(link => link.grant < grant)
+  for edit link in @links[first..] {
+    if link.grant != grant { break }
+
+    // No two edges are this far apart, so the link never binds again.
+    link.length = -8 * max_pixel
+  }
 }
 
 fn Solver.add_demand(edit self, demand: Demand) -> Conflict? {
   Span { start, end } = demand.span
+  grant = @latest_grant
 
   // Either way the span's end moves first. Demands come from left to right, so there's usually
   // nothing rigid attached to it yet.
-  long_enough = Link { from: start, to: end, length: demand.size, growth: 1 }
-  short_enough = Link { from: end, to: start, length: -demand.size, growth: -1 }
+  long_enough = Link { from: start, to: end, length: demand.size, growth: 1, grant }
+  short_enough = Link { from: end, to: start, length: -demand.size, growth: -1, grant }
   match demand.fit {
     :at_least => @add_link(long_enough, :forward)
     :at_most => @add_link(short_enough, :backward)
@@ -115,47 +133,47 @@ fn Solver.add_demand(edit self, demand: Demand) -> Conflict? {
 
 // Opens the link up in one direction, and makes up what's still missing in the other.
 fn Solver.add_link(edit self, link: Link, first: Direction) -> Conflict? {
-  var growth = link.growth
+  var chain = @extended(Chain {}, link)
   for direction in [first, first.opposite()] {
     if @slack(link) >= 0 { break }
     match @push(link, direction) {
-      :cycle(cycle) => return Conflict { excess: cycle.excess, growth: link.growth + cycle.growth }
-      :moved(window_growth) => growth += window_growth
+      :cycle(conflict) => return conflict
+      :moved(rest) => chain = chain.joined(rest)
     }
   }
 
-  if @slack(link) < 0 { return Conflict { excess: -@slack(link), growth } }
+  if @slack(link) < 0 { return Conflict { excess: -@slack(link), chain } }
   @record(link)
   none
 }
 
-// An edge that has to move, and the total growth of the new links that pass the push on to it.
-type Move { edge: Size, distance: Int, growth: Int = 0 }
+// An edge that has to move, and the chain of links that passes the push on to it.
+type Move { edge: Size, distance: Int, chain: Chain = Chain {} }
 
 // A push either comes around to the link's other edge, or moves as far as the windows allow. If a
-// window stopped it, :moved has the growth of the chain that leads there.
-type Pushed = cycle(Conflict) | moved(Int)
+// window stopped it, :moved has the chain that leads there.
+type Pushed = cycle(Conflict) | moved(Chain)
 
 fn Solver.push(edit self, link: Link, direction: Direction) -> Pushed {
   var pending = Heap<Move>(), moves = Map<Size, Int>()
-  var shortfall = Conflict { excess: 0, growth: 0 }
+  var shortfall = Conflict { excess: 0, chain: Chain {} }
   pending.push(Move { edge: link.head(direction), distance: -@slack(link) }, is_further)
   while pending.pop(is_further) is some(move) and move.distance > shortfall.excess {
     if move.edge == link.head(direction.opposite()) {
-      return :cycle(Conflict { excess: move.distance, growth: move.growth })
+      return :cycle(Conflict { excess: move.distance, chain: @extended(move.chain, link) })
     }
 
     if moves.has(move.edge) { continue }
     moves[move.edge] = move.distance
     excess = move.distance - @room(move.edge, direction)
-    if excess > shortfall.excess { shortfall = Conflict { excess, growth: move.growth } }
+    if excess > shortfall.excess { shortfall = Conflict { excess, chain: move.chain } }
 
     for index in @links_from(move.edge, direction) {
       next = @links[index]
       distance = move.distance - @slack(next)
       if distance <= shortfall.excess { continue }
-      growth = move.growth + (if index >= @first_new_link { next.growth } else { 0 })
-      pending.push(Move { edge: next.head(direction), distance, growth }, is_further)
+      chain = @extended(move.chain, next)
+      pending.push(Move { edge: next.head(direction), distance, chain }, is_further)
     }
   }
 
@@ -165,7 +183,16 @@ fn Solver.push(edit self, link: Link, direction: Direction) -> Pushed {
     @pixels[edge] += direction.sign * (distance - shortfall.excess)
   }
 
-  :moved(shortfall.growth)
+  :moved(shortfall.chain)
+}
+
+fn Solver.extended(self, chain: Chain, link: Link) -> Chain {
+  is_new = link.grant == @latest_grant
+  chain.joined(if is_new { Chain { growth: link.growth } } else { Chain { blocker: link.grant } })
+}
+
+fn Chain.joined(self, other: Chain) -> Chain {
+  Chain { growth: @growth + other.growth, blocker: max(@blocker, other.blocker) }
 }
 
 fn is_further(a: Move, b: Move) -> Bool { a.distance > b.distance }

@@ -82,11 +82,23 @@ test "a conflict rules out every change of size that leaves it an excess" (seed:
 
     expect conflict.excess > 0
     for change in -4..=4 {
-      if conflict.excess + change * conflict.growth <= 0 { continue }
+      if conflict.excess + change * conflict.chain.growth <= 0 { continue }
       changed = wanted.map(demand => Demand { ..demand, size: demand.size + change })
       expect not possible.any(pixels => meets(pixels, changed))
     }
   }
+}
+
+test "a conflict names the grant that's in the way, and revoking that makes room" {
+  var solver = Solver([0, 2, 4, 6], [0, 2, 4, 6].map(_ => Window { low: 0, high: 6 }))
+  expect solver.grant(demands([Span { start: 0, end: 1 }], :exactly, 4)) is none
+  in_the_way = solver.latest_grant
+  expect solver.grant(demands([Span { start: 2, end: 3 }], :at_most, 5)) is none
+
+  wanted = demands([Span { start: 1, end: 2 }], :exactly, 3)
+  expect solver.grant(wanted)?.chain.blocker == in_the_way
+  solver.revoke(in_the_way)
+  expect solver.grant(wanted) is none
 }
 
 fn largest_error(pixels: [Int], targets: [Int]) -> Int {

@@ -70,3 +70,26 @@ test "a request for no items, or for one, changes nothing" {
   for items in [List<ItemId>(), item, item + item] { _ = layout.request_equal(items, :width) }
   expect layout.snap(Fraction(1)) == before
 }
+
+test "columns round the other way if that lets their gutters be equal too" {
+  // Three columns of 10 would leave 9 pixels for two gutters.
+  var layout = bar(392)
+  cards = columns(edit layout, [0, 144, 288], 104)
+  gutters = columns(edit layout, [104, 248], 40)
+  _ = layout.request_equal(cards, :width)
+  _ = layout.request_equal(gutters, :width)
+  snapped = layout.snap(Fraction(1))
+  expect widths(snapped, cards + gutters) == [11, 11, 11, 3, 3]
+  expect snapped.unmet_requests.is_empty()
+}
+
+test "if only one of two requests can be met, it's the first" {
+  // Two pairs can't fill an odd number of pixels.
+  var layout = bar(310)
+  wide = columns(edit layout, [0, 155], 102)
+  narrow = columns(edit layout, [102, 257], 53)
+  _ = layout.request_equal(wide, :width)
+  second = layout.request_equal(narrow, :width)
+  snapped = layout.snap(Fraction(1))
+  expect widths(snapped, wide) == [10, 10] and snapped.unmet_requests == [second]
+}
