@@ -1,4 +1,6 @@
 // Gives matching items one size, in the room that the strokes left.
+import graph { UnionFind }
+
 import ./axis { Axis }
 import ./solver { Grant, Solver, Span, demands }
 import ./subpixels { per_pixel }
@@ -11,6 +13,9 @@ type Wish { spans: List<Span>, mean: Int }
 
 type Granted { wish: Wish, size: Int }
 
+// The grants whose size may still change. Each gets one chance, which keeps the work in proportion.
+type Negotiable = Map<Grant, Granted>
+
 type Outcome = granted(Int) | blocked_by(Grant)
 
 // Groups that come earlier get room first. `items` is the span of every item on the axis.
@@ -18,17 +23,42 @@ pub fn equalize(edit axis: Axis, groups: [Group], items: [Span]) {
   if groups.is_empty() { return }
 
   axis.prevent_crushing(items)
+  wishes = groups.filter_map(group => wish_of(axis, group.spans))
+  leaders = leaders_of(wishes)
+  var linked = List.filled(wishes.size, List<Span>())
+  for at, wish in wishes { linked[leaders[at]].extend(wish.spans) }
 
-  // A group is asked to change its size only once, which keeps the work in proportion.
-  var negotiable = Map<Grant, Granted>()
-  for group in groups {
-    wish = wish_of(axis, group.spans) else continue
-    match grant_closest_size(edit axis.solver, wish) {
-      :granted(size) => negotiable[axis.solver.latest_grant] = Granted { wish, size }
-      :blocked_by(grant) => if negotiable.swap_remove(grant) is some(earlier) {
-        axis.solver.revoke(grant)
-        negotiate(edit axis.solver, earlier, wish)
-      }
+  // Wishes that share a span can only all be met at one size, so they're first tried as one.
+  var negotiable = Negotiable(), is_met = List.filled(wishes.size, false)
+  for at, wish in wishes {
+    if linked[at].size > wish.spans.size and wish_of(axis, linked[at]) is some(merged) {
+      is_met[at] = grant_wish(edit axis.solver, edit negotiable, merged)
+    }
+
+    if not is_met[leaders[at]] { _ = grant_wish(edit axis.solver, edit negotiable, wish) }
+  }
+}
+
+// For each wish, returns the first one that it shares a span with, directly or through others.
+fn leaders_of(wishes: [Wish]) -> List<Size> {
+  var sets = UnionFind(), owners = Map<Span, Size>()
+  for at, wish in wishes {
+    for span in wish.spans { _ = sets.union(at, owners.get_or_insert(span, at)) }
+  }
+
+  List.filled_by(wishes.size, at => sets.find(at))
+}
+
+fn grant_wish(edit solver: Solver, edit negotiable: Negotiable, wish: Wish) -> Bool {
+  match grant_closest_size(edit solver, wish) {
+    :granted(size) => {
+      negotiable[solver.latest_grant] = Granted { wish, size }
+      true
+    }
+    :blocked_by(grant) => {
+      earlier = negotiable.swap_remove(grant) else return false
+      solver.revoke(grant)
+      negotiate(edit solver, earlier, wish)
     }
   }
 }
@@ -61,16 +91,18 @@ fn grant_closest_size(edit solver: Solver, wish: Wish) -> Outcome {
 
 // Grants a revoked group again, a pixel larger or smaller if that makes room for another. Equal
 // columns with equal gutters often fill their row at only one of those sizes.
-fn negotiate(edit solver: Solver, earlier: Granted, wish: Wish) {
+fn negotiate(edit solver: Solver, earlier: Granted, wish: Wish) -> Bool {
   step = if earlier.wish.mean > earlier.size * per_pixel { 1 } else { -1 }
   for size in [earlier.size + step, earlier.size - step] {
     if solver.grant(demands(earlier.wish.spans, :exactly, size)) is not none { continue }
     trial = solver.latest_grant
-    if grant_closest_size(edit solver, wish) is :granted(_) { return }
+    if grant_closest_size(edit solver, wish) is :granted(_) { return true }
     solver.revoke(trial)
   }
 
   if solver.grant(demands(earlier.wish.spans, :exactly, earlier.size)) is not none {
     panic("this size fitted before")
   }
+
+  false
 }

@@ -93,3 +93,22 @@ test "if only one of two requests can be met, it's the first" {
   snapped = layout.snap(Fraction(1))
   expect widths(snapped, wide) == [10, 10] and snapped.unmet_requests == [second]
 }
+
+test "requests that share items settle on one size" {
+  // The first pair alone would round up, and leave too little for the last.
+  var layout = bar(430)
+  [a, b, c, d] = columns(edit layout, [0, 106, 212, 318], 106) else panic("there are four")
+  for pair in [[a, b], [c, d], [b, c]] { _ = layout.request_equal(pair, :width) }
+  snapped = layout.snap(Fraction(1))
+  expect widths(snapped, [a, b, c, d]) == [10, 10, 10, 10] and snapped.unmet_requests.is_empty()
+}
+
+test "if requests that share items can't all be met, those that can be still are" {
+  var layout = bar(310)
+  [a, b] = columns(edit layout, [0, 103], 103) else panic("there are two")
+  [c] = columns(edit layout, [206], 104) else panic("there is one")
+  _ = layout.request_equal([a, b], :width)
+  second = layout.request_equal([b, c], :width)
+  snapped = layout.snap(Fraction(1))
+  expect widths(snapped, [a, b, c]) == [10, 10, 11] and snapped.unmet_requests == [second]
+}
