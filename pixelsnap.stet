@@ -8,7 +8,7 @@ part snapping, claims
 import ./src/axis { Axis }
 import ./src/edges { Edges, Ruler, gather }
 import ./src/fraction { is_at_most }
-import ./src/matching { Group, equalize }
+import ./src/matching { Group, Member, equalize }
 import ./src/solver { Span }
 import ./src/strokes { Family, fix_widths }
 import ./src/subpixels

@@ -19,7 +19,7 @@ pub fn Layout.snap(self, scale: Fraction) -> Snapped fails LayoutError {
 
   for at, dimension in Dimension.all {
     spans = @items.map(item => item.along(dimension).span(edges[at]))
-    equalize(edit axes[at], @groups(dimension, spans), spans)
+    equalize(edit axes[at], @groups(dimension, spans, scale), spans)
   }
 
   across = Ruler { edges: edges[0], pixels: axes[0].place() }
@@ -114,9 +114,15 @@ fn Layout.families(
 }
 
 // `spans` has a span for each item.
-fn Layout.groups(self, dimension: Dimension, spans: [Span]) -> List<Group> {
+fn Layout.groups(self, dimension: Dimension, spans: [Span], scale: Fraction) -> List<Group>
+    fails LayoutError {
   requests = @requests.filter(request => request.dimension == dimension)
-  requests.map(request => Group { spans: request.items.map(item => spans[Int(item)]) })
+  requests.map(request => Group {
+    members: request.items.map(item => Member {
+      span: spans[Int(item)],
+      size: scaled(@items[item].along(dimension).size, scale),
+    }),
+  })
 }
 
 fn scaled(length: Fraction, scale: Fraction) -> Int fails LayoutError {

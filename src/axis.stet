@@ -16,9 +16,6 @@ pub fn Axis.new(take exact: List<Int>, root: Span) -> Axis {
   Axis { exact, solver: Solver(pixels, windows) }
 }
 
-// In subpixels.
-pub fn Axis.exact_size(self, span: Span) -> Int { @exact[span.end] - @exact[span.start] }
-
 // Stops later demands from taking more than half of any item, or of any gap between neighboring
 // edges. A sliver that only got a pixel by rounding up may lose it.
 pub fn Axis.prevent_crushing(edit self, items: [Span]) {
@@ -27,7 +24,8 @@ pub fn Axis.prevent_crushing(edit self, items: [Span]) {
   for end in 1..pixels.size { spans.add(Span { start: end - 1, end }) }
 
   halves = spans.filter_map(span => {
-    size = min(pixels[span.end] - pixels[span.start], subpixels.floor(@exact_size(span)))
+    whole = subpixels.floor(@exact[span.end] - @exact[span.start])
+    size = min(pixels[span.end] - pixels[span.start], whole)
     if size > 0 { Demand { span, fit: :at_least, size: size.ceil_div(2) } } else { none }
   })
 

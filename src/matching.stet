@@ -2,14 +2,18 @@
 import graph { UnionFind }
 
 import ./axis { Axis }
-import ./solver { Grant, Solver, Span, demands }
+import ./solver { Demand, Grant, Solver, Span, demands }
 import ./subpixels { per_pixel }
 
-// Spans that should come out the same size.
-pub data Group { spans: List<Span> }
+// Items that should come out the same size.
+pub data Group { members: List<Member> }
 
-// A group that could be evened out, and its spans' mean size in subpixels.
-type Wish { spans: List<Span>, mean: Int }
+// The size is in subpixels. It's scaled from the item's own size, as the distance between its
+// scaled edges can be a subpixel off.
+pub data Member { span: Span, size: Int }
+
+// A group that could be evened out, with its mean size in subpixels.
+type Wish { members: List<Member>, mean: Int }
 
 type Granted { wish: Wish, size: Int }
 
@@ -23,15 +27,15 @@ pub fn equalize(edit axis: Axis, groups: [Group], items: [Span]) {
   if groups.is_empty() { return }
 
   axis.prevent_crushing(items)
-  wishes = groups.filter_map(group => wish_of(axis, group.spans))
+  wishes = groups.filter_map(group => wish_of(group.members))
   leaders = leaders_of(wishes)
-  var linked = List.filled(wishes.size, List<Span>())
-  for at, wish in wishes { linked[leaders[at]].extend(wish.spans) }
+  var linked = List.filled(wishes.size, List<Member>())
+  for at, wish in wishes { linked[leaders[at]].extend(wish.members) }
 
   // Wishes that share a span can only all be met at one size, so they're first tried as one.
   var negotiable = Negotiable(), is_met = List.filled(wishes.size, false)
   for at, wish in wishes {
-    if linked[at].size > wish.spans.size and wish_of(axis, linked[at]) is some(merged) {
+    if linked[at].size > wish.members.size and wish_of(linked[at]) is some(merged) {
       is_met[at] = grant_wish(edit axis.solver, edit negotiable, merged)
     }
 
@@ -43,7 +47,7 @@ pub fn equalize(edit axis: Axis, groups: [Group], items: [Span]) {
 fn leaders_of(wishes: [Wish]) -> List<Size> {
   var sets = UnionFind(), owners = Map<Span, Size>()
   for at, wish in wishes {
-    for span in wish.spans { _ = sets.union(at, owners.get_or_insert(span, at)) }
+    for member in wish.members { _ = sets.union(at, owners.get_or_insert(member.span, at)) }
   }
 
   List.filled_by(wishes.size, at => sets.find(at))
@@ -63,15 +67,19 @@ fn grant_wish(edit solver: Solver, edit negotiable: Negotiable, wish: Wish) -> B
   }
 }
 
-// Returns none if the spans are bound to be equal anyway, or if their sizes are over a pixel apart,
-// since evening those out would change the layout and not just round it.
-fn wish_of(axis: Axis, spans: [Span]) -> Wish? {
-  if spans.all(span => span == spans[0]) { return none }
+// Returns none if the members are bound to be equal anyway, or if their sizes are over a pixel
+// apart, since evening those out would change the layout and not just round it.
+fn wish_of(members: [Member]) -> Wish? {
+  if members.all(member => member.span == members[0].span) { return none }
 
-  sizes = spans.map(span => axis.exact_size(span))
+  sizes = members.map(member => member.size)
   (smallest, largest) = (try sizes.min(), try sizes.max())
   if largest - smallest > per_pixel { return none }
-  Wish { spans: copy spans, mean: smallest + sizes.sum(size => size - smallest) / sizes.size }
+  Wish { members: copy members, mean: smallest + sizes.sum(size => size - smallest) / sizes.size }
+}
+
+fn Wish.at_size(self, size: Int) -> List<Demand> {
+  demands(@members.map(member => member.span), :exactly, size)
 }
 
 // The sizes that fit have no gaps between them, so each conflict shows which way to go and how far.
@@ -79,7 +87,7 @@ fn wish_of(axis: Axis, spans: [Span]) -> Wish? {
 fn grant_closest_size(edit solver: Solver, wish: Wish) -> Outcome {
   ideal = subpixels.nearest(wish.mean)
   var size = ideal, blocker: Grant = 0
-  while solver.grant(demands(wish.spans, :exactly, size)) is some(conflict) {
+  while solver.grant(wish.at_size(size)) is some(conflict) {
     blocker = max(blocker, conflict.chain.blocker)
     direction = -conflict.chain.growth.sign()
     if direction == 0 or direction == (ideal - size).sign() { return :blocked_by(blocker) }
@@ -94,13 +102,13 @@ fn grant_closest_size(edit solver: Solver, wish: Wish) -> Outcome {
 fn negotiate(edit solver: Solver, earlier: Granted, wish: Wish) -> Bool {
   step = if earlier.wish.mean > earlier.size * per_pixel { 1 } else { -1 }
   for size in [earlier.size + step, earlier.size - step] {
-    if solver.grant(demands(earlier.wish.spans, :exactly, size)) is not none { continue }
+    if solver.grant(earlier.wish.at_size(size)) is not none { continue }
     trial = solver.latest_grant
     if grant_closest_size(edit solver, wish) is :granted(_) { return true }
     solver.revoke(trial)
   }
 
-  if solver.grant(demands(earlier.wish.spans, :exactly, earlier.size)) is not none {
+  if solver.grant(earlier.wish.at_size(earlier.size)) is not none {
     panic("this size fitted before")
   }
 

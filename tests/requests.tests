@@ -112,3 +112,10 @@ test "if requests that share items can't all be met, those that can be still are
   snapped = layout.snap(Fraction(1))
   expect widths(snapped, [a, b, c]) == [10, 10, 11] and snapped.unmet_requests == [second]
 }
+
+test "sizes that are exactly a pixel apart are evened out, wherever they lie" {
+  var layout = Layout(Rect(0, 0, 4, 1))
+  items = [(10, 8), (6, 2)].map(((x, width)) => layout.add(root, Rect(x, 0, width, 6, over: 6)))
+  _ = layout.request_equal(items, :width)
+  expect widths(layout.snap(Fraction(1)), items) == [1, 1]
+}

@@ -1,0 +1,109 @@
+// Nothing is reported when there was room for it. The model here tries every arrangement of a small
+// layout's edges.
+import pixelsnap { Dimension, ItemId, Stroke }
+import random { Rng }
+
+import ./sketch { Interval, Request, Sketch, nearest, pixel, random_sketch }
+
+// Maps each edge's exact place to a pixel.
+type Arrangement = Map<Int, Int>
+
+fn size_in(arrangement: Arrangement, interval: Interval) -> Int {
+  arrangement[interval.end] - arrangement[interval.start]
+}
+
+fn intervals(sketch: Sketch, dimension: Dimension) -> List<Interval> {
+  List.filled_by(sketch.parts.size, part => sketch.exact(part, dimension))
+}
+
+fn distinct_edges(parts: [Interval]) -> List<Int> {
+  Set.of(parts.flat_map(part => [part.start, part.end])).keys().sorted()
+}
+
+// Every way to put the edges in order, with the root's on their nearest pixels.
+fn arrangements(parts: [Interval]) -> List<Arrangement> {
+  frame = parts[0]
+  var found: List<Arrangement> = [Map()]
+  for edge in distinct_edges(parts) {
+    var longer = List<Arrangement>()
+    for start in found {
+      for at in nearest(frame.start)..=nearest(frame.end) {
+        if (edge == frame.start or edge == frame.end) and at != nearest(edge) { continue }
+        if start.any((_, earlier) => earlier > at) { continue }
+        var next = start
+        next[edge] = at
+        longer.push(next)
+      }
+    }
+
+    found = longer
+  }
+
+  found
+}
+
+// The model doesn't look outside the root, so parts that stick out are dropped.
+fn small_sketch(edit rng: Rng) -> Sketch {
+  var sketch = random_sketch(edit rng, max_parts: 4, max_size: 48)
+  frame = sketch.parts[0]
+  sketch.parts.retain(part => Dimension.all.all(dimension => {
+    (inner, outer) = (part.along(dimension), frame.along(dimension))
+    outer.start <= inner.start and inner.end <= outer.end
+  }))
+
+  for edit part in sketch.parts { part.parent = 0 }
+  sketch
+}
+
+// Marks every part that's as thick as some part, in either dimension, and returns that thickness.
+fn mark_one_thickness(edit sketch: Sketch, edit rng: Rng) -> Int {
+  exact = sketch.exact(rng.below(sketch.parts.size), :width).size()
+  for thickness in Dimension.all {
+    for part, interval in intervals(sketch, thickness) {
+      if interval.size() == exact {
+        sketch.strokes.push(Stroke { item: ItemId(part), thickness })
+      }
+    }
+  }
+
+  exact
+}
+
+test "strokes of one thickness lack room only if no arrangement has it" (seed: u64) {
+  var rng = random.new(seed)
+  var sketch = small_sketch(edit rng)
+  exact = mark_one_thickness(edit sketch, edit rng)
+  widths = [max(exact / pixel, 1), max(exact.ceil_div(pixel), 1)]
+  has_room = widths.any(width => Dimension.all.all(dimension => {
+    parts = intervals(sketch, dimension)
+    strokes = parts.filter(part => part.size() == exact)
+    strokes.is_empty()
+      or arrangements(parts).any(way => strokes.all(stroke => size_in(way, stroke) == width))
+  }))
+
+  expect sketch.snap().lacking_room.is_empty() == has_room
+}
+
+// Whether every part, and every gap between neighboring edges, keeps half of its whole pixels.
+fn crushes_nothing(way: Arrangement, parts: [Interval]) -> Bool {
+  edges = distinct_edges(parts)
+  gaps = List.filled_by(edges.size - 1, at => Interval { start: edges[at], end: edges[at + 1] })
+  (parts + gaps).all(interval => 2 * size_in(way, interval) >= interval.size() / pixel)
+}
+
+test "a request is listed only if no arrangement meets it" (seed: u64) {
+  var rng = random.new(seed)
+  var sketch = small_sketch(edit rng)
+  parts = intervals(sketch, :width)
+  smallest = parts[rng.below(parts.size)].size()
+  members = List
+    .filled_by(parts.size, part => part)
+    .filter(part => smallest <= parts[part].size() <= smallest + pixel)
+
+  sketch.requests.push(Request { parts: members, dimension: :width })
+  has_room = arrangements(parts).any(way => {
+    Set.of(members.map(part => size_in(way, parts[part]))).size == 1 and crushes_nothing(way, parts)
+  })
+
+  expect sketch.snap().unmet_requests.is_empty() == has_room
+}
