@@ -1,19 +1,27 @@
 // The edges along one axis, while they're being fitted to pixels.
+import ./drift { carry_along, drifting_runs }
 import ./solver { Demand, Solver, Span, Window }
-import ./subpixels { max_pixel }
+import ./subpixels { max_pixel, per_pixel }
 
-// `exact` has each edge's place in subpixels.
-pub type Axis { exact: List<Int>, pub solver: Solver }
+pub type Axis {
+  // Each edge's place in subpixels.
+  exact: List<Int>,
+  root: Span,
+  pub solver: Solver,
+
+  // An edge of each item that's meant to match others, and so may drift with its contents.
+  pub carriers: Set<Size> = Set(),
+}
 
 // Starts each edge on its nearest pixel. The root's edges have to stay there.
 pub fn Axis.new(take exact: List<Int>, root: Span) -> Axis {
   pixels = exact.map(subpixels.nearest)
-  var windows = List.filled(pixels.size, Window { low: -2 * max_pixel, high: 2 * max_pixel })
+  var windows = pixels.map(pixel => Window { low: pixel - max_pixel, high: pixel + max_pixel })
   for edge in [root.start, root.end] {
     windows[edge] = Window { low: pixels[edge], high: pixels[edge] }
   }
 
-  Axis { exact, solver: Solver(pixels, windows) }
+  Axis { exact, root, solver: Solver(pixels, windows) }
 }
 
 // Stops later demands from taking more than half of any item, or of any gap between neighboring
@@ -34,6 +42,21 @@ pub fn Axis.prevent_crushing(edit self, items: [Span]) {
 
 // Returns a pixel for each edge, which meets every demand that was granted.
 pub fn Axis.place(edit self) -> List<Int> {
+  var shifts = List<Int?>.filled(@exact.size, none), held = List<Size>()
+  for edge in [@root.start, @root.end] { shifts[edge] = 0 }
   @solver.settle(@exact)
+
+  // The runs that drift most are placed first, and carry the others. Those within a factor of two
+  // are placed together, so there are only a few rounds.
+  runs = drifting_runs(@solver, @exact, @carriers)
+  for round in runs.chunks_by(run => run.drift.bit_width()) {
+    for edge in round.flat_map(run => run.edges) {
+      shifts[edge] = @solver.pixels[edge] * per_pixel - @exact[edge]
+      held.push(edge)
+    }
+
+    @solver.settle(carry_along(@exact, shifts), held)
+  }
+
   @solver.pixels
 }

@@ -41,6 +41,10 @@ pub fn equalize(edit axis: Axis, groups: [Group], items: [Span]) {
 
     if not is_met[leaders[at]] { _ = grant_wish(edit axis.solver, edit negotiable, wish) }
   }
+
+  for wish in wishes {
+    axis.carriers.extend(wish.members.map(member => member.span.start))
+  }
 }
 
 // For each wish, returns the first one that it shares a span with, directly or through others.

@@ -4,17 +4,23 @@ part of solver
 // Moves the edges close to their targets, which are in subpixels, so that the largest error is
 // within half a pixel of the best possible. Targets whose nearest pixels meet the demands get
 // those.
+// The held edges stay where they are.
 //
 // This goes halfway between the first solution after the targets and the last one before them,
 // which splits each error evenly and keeps a stroke on its center. Solutions stay solutions when
 // they're averaged, clamped between two others, or rounded, since every link's length is whole.
-pub fn Solver.settle(edit self, targets: [Int]) {
+pub fn Solver.settle(edit self, targets: [Int], held: [Size] = []) {
   require targets.size == @pixels.size
+
+  var windows = copy @windows
+  for edge in held {
+    windows[edge] = Window { low: @pixels[edge], high: @pixels[edge] }
+  }
 
   after = @closest_solution(targets, :forward)
   before = @closest_solution(targets, :backward)
-  earliest = @closest_solution(@windows.map(window => window.low * per_pixel), :forward)
-  latest = @closest_solution(@windows.map(window => window.high * per_pixel), :backward)
+  earliest = @closest_solution(windows.map(window => window.low * per_pixel), :forward)
+  latest = @closest_solution(windows.map(window => window.high * per_pixel), :backward)
   for edge, edit pixel in @pixels {
     halfway = (before[edge] + after[edge]).floor_div(2)
     pixel = subpixels.nearest(halfway.clamp(earliest[edge], latest[edge]))

@@ -36,7 +36,7 @@ pub data Chain {
 }
 
 // Keeps `to` at least `length` after `from`. The length changes by `growth` with its demand's size.
-type Link { from: Size, to: Size, length: Int, growth: Int, grant: Grant }
+type Link { from: Size, to: Size, length: Int, growth: Int, grant: Grant, is_exact: Bool = false }
 
 table Direction | sign: Int {
   forward       | 1
@@ -113,16 +113,22 @@ pub fn Solver.revoke(edit self, grant: Grant) {
 
     // No two edges are this far apart, so the link never binds again.
     link.length = -8 * max_pixel
+    link.is_exact = false
   }
+}
+
+// Returns the spans that have been granted an exact size.
+pub fn Solver.fixed_spans(self) -> List<Span> {
+  @links.filter(link => link.is_exact).map(link => Span { start: link.from, end: link.to })
 }
 
 fn Solver.add_demand(edit self, demand: Demand) -> Conflict? {
   Span { start, end } = demand.span
-  grant = @latest_grant
+  (grant, is_exact) = (@latest_grant, demand.fit == :exactly)
 
   // Either way the span's end moves first. Demands come from left to right, so there's usually
   // nothing rigid attached to it yet.
-  long_enough = Link { from: start, to: end, length: demand.size, growth: 1, grant }
+  long_enough = Link { from: start, to: end, length: demand.size, growth: 1, grant, is_exact }
   short_enough = Link { from: end, to: start, length: -demand.size, growth: -1, grant }
   match demand.fit {
     :at_least => @add_link(long_enough, :forward)

@@ -119,3 +119,25 @@ test "sizes that are exactly a pixel apart are evened out, wherever they lie" {
   _ = layout.request_equal(items, :width)
   expect widths(layout.snap(Fraction(1)), items) == [1, 1]
 }
+
+test "what's inside a row moves with it, however far the rows drift" {
+  // At this scale a row is 22.5 pixels, so the last of these ends 20 pixels below its exact place.
+  var layout = Layout(Rect(0, 0, 100, 1000))
+  rows = List.filled_by(40, at => layout.add(root, Rect(0, 18 * at, 100, 18)))
+  labels = rows.map(row => layout.add(row, Rect(20, 4, 60, 10)))
+  icons = rows.map(row => layout.add(row, Rect(4, 5, 8, 8)))
+  button = layout.add(root, Rect(0, 728, 40, 24))
+  _ = layout.request_equal(rows, :height)
+  _ = layout.request_equal(icons, :height)
+
+  snapped = layout.snap(Fraction(5, 4))
+  for at, id in rows {
+    (row, label, icon) = (snapped.rect(id), snapped.rect(labels[at]), snapped.rect(icons[at]))
+    expect row.y == 23 * at and row.height == 23
+    expect label.y - row.y == 5 and label.height == 13
+    expect 6 <= icon.y - row.y <= 7 and icon.height == 10
+  }
+
+  // The empty space below the button gives up those 20 pixels.
+  expect snapped.rect(button).y == 930 and snapped.rect(button).height == 30
+}

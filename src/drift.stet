@@ -1,0 +1,60 @@
+// Rounding errors add up along a run of fixed sizes, so that the last of many equal rows can be
+// several pixels from its exact place. What lies in and around the run has to move with it.
+import graph { UnionFind }
+
+import ./solver { Solver }
+import ./subpixels { per_pixel }
+
+// Edges at fixed distances from each other. `drift` is how far their errors differ, in subpixels.
+pub data Run { edges: List<Size>, drift: Int }
+
+// Returns the runs that drift by more than a pixel, starting with the worst. A run with no carrier
+// is only strokes, which have nothing inside them, so it needn't disturb any other edge.
+pub fn drifting_runs(solver: Solver, exact: [Int], carriers: Set<Size>) -> List<Run> {
+  var sets = UnionFind()
+  for span in solver.fixed_spans() { _ = sets.union(span.start, span.end) }
+
+  labels = sets.labels(exact.size)
+  var runs = List<Run>()
+  for _, edges in List.filled_by(exact.size, edge => Size(edge)).group_by(edge => labels[edge]) {
+    if not edges.any(edge => carriers.has(edge)) { continue }
+    errors = edges.map(edge => solver.pixels[edge] * per_pixel - exact[edge]).sorted()
+    drift = errors[errors.size - 1] - errors[0]
+    if drift > per_pixel { runs.push(Run { edges, drift }) }
+  }
+
+  runs.sort_by_int(run => -run.drift)
+  runs
+}
+
+// Moves each edge by its shift if it has one, and at least one edge has to. The gaps between two of
+// those share the difference by the squares of their sizes, so that wide open spaces take most of
+// it and small items keep their shape.
+pub fn carry_along(exact: [Int], shifts: [Int?]) -> List<Int> {
+  var anchors = List<Anchor>()
+  for edge, shift in shifts {
+    if shift is some(distance) { anchors.push(Anchor { edge, shift: distance }) }
+  }
+
+  // The total weight of the gaps before each edge.
+  var weights = List.filled(exact.size, i128(0))
+  for edge in 1..exact.size {
+    gap = i128(exact[edge] - exact[edge - 1])
+    weights[edge] = weights[edge - 1] + gap * gap
+  }
+
+  List.filled_by(exact.size, edge => {
+    next = anchors.partition_point(anchor => anchor.edge < edge)
+    (before, after) = (anchors[max(next - 1, 0)], anchors[min(next, anchors.size - 1)])
+    total = weights[after.edge] - weights[before.edge]
+    if total == 0 { return exact[edge] + after.shift }
+
+    part = weights[edge] - weights[before.edge]
+    share = i128(after.shift - before.shift).mul_div(part, total, :half_even)
+      else panic("a share is no larger than the whole")
+
+    exact[edge] + before.shift + Int(share)
+  })
+}
+
+type Anchor { edge: Size, shift: Int }
