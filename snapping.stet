@@ -2,7 +2,10 @@
 part of pixelsnap
 
 // Rounds every item to whole pixels. The scale is the number of device pixels in a layout unit.
-pub fn Layout.snap(self, scale: Fraction) -> Snapped fails LayoutError {
+//
+// An edge moves as far as the strokes and requests need. If you'd rather have those reported than
+// have any edge more than a few pixels from its nearest one, give that number as max_shift.
+pub fn Layout.snap(self, scale: Fraction, max_shift: Size? = none) -> Snapped fails LayoutError {
   claim if succeeds { result.rects.size == @items.size }
   claim if succeeds {
     @keeps_order(result.rects, :width) and @keeps_order(result.rects, :height)
@@ -11,7 +14,7 @@ pub fn Layout.snap(self, scale: Fraction) -> Snapped fails LayoutError {
   if scale.numerator <= 0 { fail :scale_not_positive }
 
   edges = [@edges(:width), @edges(:height)]
-  var axes = [@axis(edges[0], :width, scale), @axis(edges[1], :height, scale)]
+  var axes = [@axis(edges[0], :width, scale, max_shift), @axis(edges[1], :height, scale, max_shift)]
 
   strokes = @strokes()
   thicknesses = gather(strokes.map(stroke => @extent(stroke).size))
@@ -67,10 +70,10 @@ fn Layout.edges(self, dimension: Dimension) -> Edges {
   gather(@items.flat_map(item => [item.along(dimension).start, item.along(dimension).end]))
 }
 
-fn Layout.axis(self, edges: Edges, dimension: Dimension, scale: Fraction) -> Axis
+fn Layout.axis(self, edges: Edges, dimension: Dimension, scale: Fraction, max_shift: Size?) -> Axis
     fails LayoutError {
   exact = edges.positions.map(position => scaled(position, scale))
-  Axis(exact, @items[root].along(dimension).span(edges))
+  Axis(exact, @items[root].along(dimension).span(edges), max_shift)
 }
 
 fn Extent.span(self, edges: Edges) -> Span {

@@ -13,10 +13,12 @@ pub type Axis {
   pub carriers: Set<Size> = Set(),
 }
 
-// Starts each edge on its nearest pixel. The root's edges have to stay there.
-pub fn Axis.new(take exact: List<Int>, root: Span) -> Axis {
+// Starts each edge on its nearest pixel. The root's edges have to stay there, and the rest within
+// max_shift of it.
+pub fn Axis.new(take exact: List<Int>, root: Span, max_shift: Size?) -> Axis {
   pixels = exact.map(subpixels.nearest)
-  var windows = pixels.map(pixel => Window { low: pixel - max_pixel, high: pixel + max_pixel })
+  reach = min(max_shift else max_pixel, max_pixel)
+  var windows = pixels.map(pixel => Window { low: pixel - reach, high: pixel + reach })
   for edge in [root.start, root.end] {
     windows[edge] = Window { low: pixels[edge], high: pixels[edge] }
   }

@@ -141,3 +141,17 @@ test "what's inside a row moves with it, however far the rows drift" {
   // The empty space below the button gives up those 20 pixels.
   expect snapped.rect(button).y == 930 and snapped.rect(button).height == 30
 }
+
+test "max_shift refuses a request that would move an edge too far" {
+  // Ten tabs of 10.5 pixels end 5 pixels from their exact place, whichever way they round.
+  var layout = bar(2000)
+  tabs = columns(edit layout, List.filled_by(10, at => at * 105), 105)
+  request = layout.request_equal(tabs, :width)
+  expect layout.snap(Fraction(1), max_shift: 5).unmet_requests.is_empty()
+  expect layout.snap(Fraction(1), max_shift: 1 << 56) == layout.snap(Fraction(1))
+
+  // They can't slide back by half of that, since they start at the root's edge.
+  snapped = layout.snap(Fraction(1), max_shift: 4)
+  expect snapped.unmet_requests == [request]
+  expect widths(snapped, tabs) == [11, 10, 11, 10, 11, 10, 11, 10, 11, 10]
+}

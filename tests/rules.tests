@@ -20,6 +20,14 @@ fn expect_root_is_on_nearest_pixels(sketch: Sketch, snapped: Snapped) {
   }
 }
 
+fn expect_shifts_are_within_limit(sketch: Sketch, snapped: Snapped) {
+  limit = sketch.max_shift else return
+  for dimension in Dimension.all {
+    edges = sketch.edges(snapped, dimension)
+    expect edges.all(((exact, at)) => (at - nearest(exact)).abs() <= limit)
+  }
+}
+
 fn expect_strokes_match(sketch: Sketch, snapped: Snapped) {
   expect snapped.lacking_room.all(stroke => sketch.strokes.has(stroke))
 
@@ -71,7 +79,9 @@ test "the rules hold whatever is marked" (seed: u64) {
     var sketch = random_sketch(edit rng, max_parts: 20, max_size)
     sketch.mark_random_strokes(edit rng)
     for _ in 0..rng.below(6) { sketch.add_random_request(edit rng) }
+    if rng.below(3) == 0 { sketch.max_shift = rng.below(3) }
     snapped = sketch.snap()
+    expect_shifts_are_within_limit(sketch, snapped)
     expect_order_is_kept(sketch, snapped)
     expect_root_is_on_nearest_pixels(sketch, snapped)
     expect_strokes_match(sketch, snapped)

@@ -25,6 +25,7 @@ pub data Sketch {
   parts: List<Part>,
   strokes: List<Stroke> = [],
   requests: List<Request> = [],
+  max_shift: Size? = none,
 }
 
 pub fn nearest(length: Int) -> Int { (length + pixel / 2).floor_div(pixel) }
@@ -67,7 +68,7 @@ pub fn Sketch.snap(self) -> Snapped {
     _ = layout.request_equal(request.parts.map(part => ItemId(part)), request.dimension)
   }
 
-  layout.snap(Fraction(@scale, 4))
+  layout.snap(Fraction(@scale, 4), @max_shift)
 }
 
 fn rect(part: Part, left: Int, top: Int) -> Rect {
