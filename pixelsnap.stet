@@ -134,8 +134,7 @@ fn Extent.end_strokes(self, thickness: Fraction) -> (Extent, Extent) {
 // Asks for items to have the same width, or the same height. Strokes get room first, and then
 // requests in the order that they were made.
 pub fn Layout.request_equal(edit self, items: [ItemId], dimension: Dimension) -> RequestId {
-  require items.all(item => Int(item) < @items.size)
-
+  if items.any(item => Int(item) >= @items.size) { panic("an ItemId is from another layout") }
   @requests.push(Request { items: copy items, dimension })
   RequestId(@requests.size - 1)
 }

@@ -1,9 +1,8 @@
 // Decides whether demands on the distances between one axis's edges can all be met in whole pixels.
 //
 // The demands form a system of difference constraints. The solver keeps one solution at all times,
-// and meets a new demand by pushing aside only the edges that are in its way. No link is violated
-// beforehand, so Dijkstra's algorithm finds how far each of those has to go.
-part settling
+// and meets a new demand by pushing aside only the edges that are in its way.
+part pushing, settling
 
 import ./subpixels { max_pixel, per_pixel }
 
@@ -55,13 +54,19 @@ pub type Solver {
 
   // Where the latest grant moved edges from, for `undo`.
   moved: List<(Size, Int)> = [],
+  marks: List<Marks>,
+  search_count: Size = 0,
 }
+
+// The last search that reached an edge, and the last grant that moved it.
+type Marks { search: Size = 0, grant: Grant = 0 }
 
 pub fn Solver.new(take pixels: List<Int>, take windows: List<Window>) -> Solver {
   require pixels.is_sorted() and windows.size == pixels.size
 
   no_links = List.filled(pixels.size, List<Size>())
-  var solver = Solver { pixels, windows, outgoing: no_links, incoming: no_links }
+  marks = List.filled(pixels.size, Marks {})
+  var solver = Solver { pixels, windows, marks, outgoing: no_links, incoming: no_links }
   for edge in 1..solver.pixels.size {
     solver.record(Link { from: edge - 1, to: edge, length: 0, growth: 0, grant: 0 })
   }
@@ -126,8 +131,8 @@ fn Solver.add_demand(edit self, demand: Demand) -> Conflict? {
   Span { start, end } = demand.span
   (grant, is_exact) = (@latest_grant, demand.fit == :exactly)
 
-  // Either way the span's end moves first. Demands come from left to right, so there's usually
-  // nothing rigid attached to it yet.
+  // Either way it's best to move the span's end. Demands come from left to right, so there's
+  // usually nothing rigid attached to it yet.
   long_enough = Link { from: start, to: end, length: demand.size, growth: 1, grant, is_exact }
   short_enough = Link { from: end, to: start, length: -demand.size, growth: -1, grant }
   match demand.fit {
@@ -136,72 +141,6 @@ fn Solver.add_demand(edit self, demand: Demand) -> Conflict? {
     :exactly => @add_link(long_enough, :forward) else @add_link(short_enough, :backward)
   }
 }
-
-// Opens the link up in one direction, and makes up what's still missing in the other.
-fn Solver.add_link(edit self, link: Link, first: Direction) -> Conflict? {
-  var chain = @extended(Chain {}, link)
-  for direction in [first, first.opposite()] {
-    if @slack(link) >= 0 { break }
-    match @push(link, direction) {
-      :cycle(conflict) => return conflict
-      :moved(rest) => chain = chain.joined(rest)
-    }
-  }
-
-  if @slack(link) < 0 { return Conflict { excess: -@slack(link), chain } }
-  @record(link)
-  none
-}
-
-// An edge that has to move, and the chain of links that passes the push on to it.
-type Move { edge: Size, distance: Int, chain: Chain = Chain {} }
-
-// A push either comes around to the link's other edge, or moves as far as the windows allow. If a
-// window stopped it, :moved has the chain that leads there.
-type Pushed = cycle(Conflict) | moved(Chain)
-
-fn Solver.push(edit self, link: Link, direction: Direction) -> Pushed {
-  var pending = Heap<Move>(), moves = Map<Size, Int>()
-  var shortfall = Conflict { excess: 0, chain: Chain {} }
-  pending.push(Move { edge: link.head(direction), distance: -@slack(link) }, is_further)
-  while pending.pop(is_further) is some(move) and move.distance > shortfall.excess {
-    if move.edge == link.head(direction.opposite()) {
-      return :cycle(Conflict { excess: move.distance, chain: @extended(move.chain, link) })
-    }
-
-    if moves.has(move.edge) { continue }
-    moves[move.edge] = move.distance
-    excess = move.distance - @room(move.edge, direction)
-    if excess > shortfall.excess { shortfall = Conflict { excess, chain: move.chain } }
-
-    for index in @links_from(move.edge, direction) {
-      next = @links[index]
-      distance = move.distance - @slack(next)
-      if distance <= shortfall.excess { continue }
-      chain = @extended(move.chain, next)
-      pending.push(Move { edge: next.head(direction), distance, chain }, is_further)
-    }
-  }
-
-  for edge, distance in moves {
-    if distance <= shortfall.excess { continue }
-    @moved.push((edge, @pixels[edge]))
-    @pixels[edge] += direction.sign * (distance - shortfall.excess)
-  }
-
-  :moved(shortfall.chain)
-}
-
-fn Solver.extended(self, chain: Chain, link: Link) -> Chain {
-  is_new = link.grant == @latest_grant
-  chain.joined(if is_new { Chain { growth: link.growth } } else { Chain { blocker: link.grant } })
-}
-
-fn Chain.joined(self, other: Chain) -> Chain {
-  Chain { growth: @growth + other.growth, blocker: max(@blocker, other.blocker) }
-}
-
-fn is_further(a: Move, b: Move) -> Bool { a.distance > b.distance }
 
 fn Solver.record(edit self, link: Link) {
   @outgoing[link.from].push(@links.size)
