@@ -54,6 +54,7 @@ fn Solver.search(edit self, link: Link, direction: Direction, budget: Int) -> Se
     if @marks[move.edge].search == @search_count { continue }
     if push.moves.size == budget { return :over_budget }
     @marks[move.edge].search = @search_count
+    @edges_searched += 1
     push.moves.push((move.edge, move.distance))
     excess = move.distance - @room(move.edge, direction)
     if excess > push.shortfall.excess { push.shortfall = Conflict { excess, chain: move.chain } }

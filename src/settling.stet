@@ -19,12 +19,20 @@ pub fn Solver.settle(edit self, targets: [Int], held: [Size] = []) {
 
   after = @closest_solution(targets, :forward)
   before = @closest_solution(targets, :backward)
+  for edge, window in @tightened(windows) {
+    halfway = (before[edge] + after[edge]).floor_div(2)
+    @pixels[edge] = subpixels.nearest(halfway).clamp(window.low, window.high)
+  }
+}
+
+// Narrows each window to the pixels that its edge has in some solution.
+fn Solver.tightened(self, windows: [Window]) -> List<Window> {
   earliest = @closest_solution(windows.map(window => window.low * per_pixel), :forward)
   latest = @closest_solution(windows.map(window => window.high * per_pixel), :backward)
-  for edge, edit pixel in @pixels {
-    halfway = (before[edge] + after[edge]).floor_div(2)
-    pixel = subpixels.nearest(halfway.clamp(earliest[edge], latest[edge]))
-  }
+  List.filled_by(windows.size, edge => Window {
+    low: subpixels.floor(earliest[edge]),
+    high: subpixels.floor(latest[edge]),
+  })
 }
 
 // Moves positions in one direction, as little as the links allow. It works in subpixels, and

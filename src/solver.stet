@@ -56,6 +56,7 @@ pub type Solver {
   moved: List<(Size, Int)> = [],
   marks: List<Marks>,
   search_count: Size = 0,
+  edges_searched: Size = 0,
 }
 
 // The last search that reached an edge, and the last grant that moved it.
@@ -97,7 +98,17 @@ pub fn Solver.grant_by_nudging(edit self, wanted: [Demand]) {
     window.high = min(window.high, @pixels[edge] + 1)
   }
 
-  for demand in wanted { _ = @grant([demand]) }
+  // In a packed stretch, every refusal would search all the way to its ends. So once searching has
+  // cost about as much as tightening the windows does, they're tightened, and refuse at once.
+  var tightened_at = @edges_searched
+  for demand in wanted {
+    _ = @grant([demand])
+    if @edges_searched - tightened_at > 8 * @pixels.size {
+      @windows = @tightened(@windows)
+      tightened_at = @edges_searched
+    }
+  }
+
   @windows = windows
 }
 

@@ -124,3 +124,22 @@ test "settling picks a solution that's within half a pixel of the best" (seed: u
     if possible.has(nearest) { expect solver.pixels == nearest }
   }
 }
+
+test "nudging grants each demand that needs no edge to move over a pixel" (seed: u64) {
+  var rng = random.new(seed)
+  var solver = random_solver(edit rng)
+  (before, windows) = (copy solver.pixels, copy solver.windows)
+  var possible = arrangements(windows)
+  possible.retain(pixels => largest_error(pixels, before.map(at => at * per_pixel)) <= per_pixel)
+
+  // There are enough of these for the windows to be tightened along the way.
+  wanted = List.filled_by(30, _ => random_demands(edit rng, before.size)).flat_map(few => few)
+  for demand in wanted {
+    if possible.any(pixels => meets(pixels, [demand])) {
+      possible.retain(pixels => meets(pixels, [demand]))
+    }
+  }
+
+  solver.grant_by_nudging(wanted)
+  expect possible.has(solver.pixels) and solver.windows == windows
+}
