@@ -11,6 +11,9 @@ pub fn Layout.snap(self, scale: Fraction, max_shift: Size? = none) -> Snapped fa
     @keeps_order(result.rects, :width) and @keeps_order(result.rects, :height)
   }
 
+  claim if succeeds { @strokes_match(result.rects, result.lacking_room) }
+  claim if succeeds { @lists_unmet_requests(result.rects, result.unmet_requests) }
+
   if scale.numerator <= 0 { fail :scale_not_positive }
 
   edges = [@edges(:width), @edges(:height)]
@@ -36,13 +39,30 @@ pub fn Layout.snap(self, scale: Fraction, max_shift: Size? = none) -> Snapped fa
 }
 
 fn Layout.unmet_requests(self, rects: [PixelRect]) -> List<RequestId> {
+  claim @lists_unmet_requests(rects, result)
+
   var unmet = List<RequestId>()
-  for id: RequestId, request in @requests {
-    sizes = request.items.map(item => rects[Int(item)].size(request.dimension))
-    if sizes.any(size => size != sizes[0]) { unmet.push(id) }
+  for at, request in @requests {
+    invariant every id: RequestId {
+      unmet.has(id) == (Int(id) < at and not @requests[Int(id)].is_met(rects))
+    }
+
+    if not request.has_one_size(rects) { unmet.push(RequestId(at)) }
   }
 
   unmet
+}
+
+fn Request.has_one_size(self, rects: [PixelRect]) -> Bool {
+  claim result == @is_met(rects)
+
+  first = @items.first() else return true
+  size = rects[Int(first)].size(@dimension)
+  for item in @items {
+    if rects[Int(item)].size(@dimension) != size { return false }
+  }
+
+  true
 }
 
 fn Layout.lacking_room(
@@ -51,9 +71,22 @@ fn Layout.lacking_room(
   thicknesses: Edges,
   widths: [Int],
 ) -> List<Stroke> {
-  @strokes().filter(stroke => {
-    rects[Int(stroke.item)].size(stroke.thickness) != widths[thicknesses.rank(@extent(stroke).size)]
-  })
+  proved require rects.size == @items.size and widths.all(width => width >= 1)
+  claim @strokes_match(rects, result)
+
+  strokes = @strokes()
+  var lacking = List<Stroke>()
+  for at, stroke in strokes {
+    invariant every done in strokes[..at] {
+      lacking.has(done) or @has_family_width(done, rects, thicknesses, widths)
+    }
+
+    width = widths[thicknesses.rank(@extent(stroke).size)]
+    if rects[Int(stroke.item)].size(stroke.thickness) != width { lacking.push(stroke) }
+  }
+
+  proof thicknesses.ranks_keep_order()
+  lacking
 }
 
 fn Layout.rects(self, across: Ruler, down: Ruler) -> List<PixelRect> {
@@ -81,8 +114,15 @@ fn Extent.span(self, edges: Edges) -> Span {
 }
 
 fn Layout.strokes(self) -> List<Stroke> {
+  claim every stroke: Stroke { result.has(stroke) == @is_marked(stroke) }
+
   var strokes = List<Stroke>()
-  for id: ItemId, item in @items {
+  for at, item in @items {
+    invariant every stroke: Stroke {
+      strokes.has(stroke) == (Int(stroke.item) < at and @is_marked(stroke))
+    }
+
+    id = ItemId(at)
     if item.horizontal.is_stroke { strokes.push(Stroke { item: id, thickness: :width }) }
     if item.vertical.is_stroke { strokes.push(Stroke { item: id, thickness: :height }) }
   }

@@ -29,7 +29,7 @@ pub fn Ruler.pixel(self, position: Fraction) -> Int {
   @pixels[@edges.rank(position)]
 }
 
-proof fn Edges.ranks_keep_order(self) {
+pub proof fn Edges.ranks_keep_order(self) {
   claim every a: Fraction, b: Fraction {
     if is_at_most(a, b) { @rank(a) <= @rank(b) }
   }
