@@ -1,13 +1,27 @@
 # Notes
 
 ## Open questions about the spec
-- **What is "room"?** The spec doesn't say what may give way. Here the root's four edges go to their nearest pixels and stay there, and everything else may move.
-- **Does order hold between unrelated items?** "No two edges swap order" is taken at its word: it covers every pair of edges on an axis, wherever they are in the tree. Edges that were apart may come to coincide.
+- **What is "room"?** The spec doesn't say what may give way. Here the root's four edges go to their nearest pixels and stay there, and everything else may move, so a small parent can grow to hold its strokes. There's no limit on how far unless the caller gives `max_shift`.
+- **Does order hold between unrelated items?** "No two edges swap order" is taken at its word: it covers every pair of edges on an axis, wherever they are in the tree. Edges that were apart may come to coincide. So a mark in one panel can move an edge in another, and rows that scroll past the root's edge can't drift across it.
+- **What if items that are "meant to be the same size" aren't?** They're evened out if their exact sizes are within one device pixel of each other. Otherwise they're left alone, and the request is listed.
 
 ## Rules that must always hold
 1. No cracks: edges that coincided still coincide.
 2. No two edges swap order, so a child that was inside its parent stays inside.
 3. Strokes of equal width come out equal and at least a pixel wide, or I'm told that they lack room.
 4. Items that I asked to be the same size are the same size, or my request is listed.
-5. I'm not told that a stroke or a request failed when there was room for it.
+5. I'm not told that strokes of one thickness, or a request, failed if there was room for them once the rules below had their share.
 6. The layout still fills its window: the root's edges go to their nearest pixels.
+7. Asking for equal sizes never crushes something else. Every item, and every gap between neighboring edges, keeps at least half of its whole pixels, unless the strokes took them.
+
+## Other rules
+- Halves round up, to the right and down, on both sides of zero.
+- Every stroke is given one pixel before any is given two. Then thinner strokes get their widths first.
+- Strokes of one thickness take the nearest whole width, or round the other way if only that fits them all.
+- If neither fits them all, those that can get the nearest width by a nudge of a pixel do, from left to right and top to bottom. The rest are reported, and may be too thin, too thick or invisible.
+- A stroke with no thickness stays invisible, since its edges coincide, and is reported.
+- A border's sides overlap at the corners, and stick out if they're thicker than their item.
+- A request takes the size that fits and is closest to its items' mean, rounded.
+- Requests get room in the order that they were made, except that those that share items are first tried as one. A request may change its size by a pixel, once, to make room for a later one.
+- An unmarked item is as flexible as a gap. Where equal items drift, the largest spaces take most of the error.
+- An unmarked item that's under a pixel may come out with no size.
