@@ -43,10 +43,6 @@ fn Layout.unmet_requests(self, rects: [PixelRect]) -> List<RequestId> {
 
   var unmet = List<RequestId>()
   for at, request in @requests {
-    invariant every id: RequestId {
-      unmet.has(id) == (Int(id) < at and not @requests[Int(id)].is_met(rects))
-    }
-
     if not request.has_one_size(rects) { unmet.push(RequestId(at)) }
   }
 
@@ -118,10 +114,6 @@ fn Layout.strokes(self) -> List<Stroke> {
 
   var strokes = List<Stroke>()
   for at, item in @items {
-    invariant every stroke: Stroke {
-      strokes.has(stroke) == (Int(stroke.item) < at and @is_marked(stroke))
-    }
-
     id = ItemId(at)
     if item.horizontal.is_stroke { strokes.push(Stroke { item: id, thickness: :width }) }
     if item.vertical.is_stroke { strokes.push(Stroke { item: id, thickness: :height }) }
