@@ -3,21 +3,9 @@
 import pixelsnap { Dimension, ItemId, Stroke }
 import random { Rng }
 
-import ./sketch { Interval, Request, Sketch, nearest, pixel, random_sketch }
-
-// Maps each edge's exact place to a pixel.
-type Arrangement = Map<Int, Int>
-
-fn size_in(arrangement: Arrangement, interval: Interval) -> Int {
-  arrangement[interval.end] - arrangement[interval.start]
-}
-
-fn intervals(sketch: Sketch, dimension: Dimension) -> List<Interval> {
-  List.filled_by(sketch.parts.size, part => sketch.exact(part, dimension))
-}
-
-fn distinct_edges(parts: [Interval]) -> List<Int> {
-  Set.of(parts.flat_map(part => [part.start, part.end])).keys().sorted()
+import ./sketch {
+  Arrangement, Interval, Request, Sketch, distinct_edges, nearest, pixel, random_sketch, size_in,
+  with_gaps,
 }
 
 // Every way to put the edges in order, with the root's on their nearest pixels.
@@ -59,7 +47,7 @@ fn small_sketch(edit rng: Rng) -> Sketch {
 fn mark_one_thickness(edit sketch: Sketch, edit rng: Rng) -> Int {
   exact = sketch.exact(rng.below(sketch.parts.size), :width).size()
   for thickness in Dimension.all {
-    for part, interval in intervals(sketch, thickness) {
+    for part, interval in sketch.intervals(thickness) {
       if interval.size() == exact {
         sketch.strokes.push(Stroke { item: ItemId(part), thickness })
       }
@@ -75,7 +63,7 @@ test "strokes of one thickness lack room only if no arrangement has it" (seed: u
   exact = mark_one_thickness(edit sketch, edit rng)
   widths = [max(exact / pixel, 1), max(exact.ceil_div(pixel), 1)]
   has_room = widths.any(width => Dimension.all.all(dimension => {
-    parts = intervals(sketch, dimension)
+    parts = sketch.intervals(dimension)
     strokes = parts.filter(part => part.size() == exact)
     strokes.is_empty()
       or arrangements(parts).any(way => strokes.all(stroke => size_in(way, stroke) == width))
@@ -86,15 +74,13 @@ test "strokes of one thickness lack room only if no arrangement has it" (seed: u
 
 // Whether every part, and every gap between neighboring edges, keeps half of its whole pixels.
 fn crushes_nothing(way: Arrangement, parts: [Interval]) -> Bool {
-  edges = distinct_edges(parts)
-  gaps = List.filled_by(edges.size - 1, at => Interval { start: edges[at], end: edges[at + 1] })
-  (parts + gaps).all(interval => 2 * size_in(way, interval) >= interval.size() / pixel)
+  with_gaps(parts).all(interval => 2 * size_in(way, interval) >= interval.size() / pixel)
 }
 
 test "a request is listed only if no arrangement meets it" (seed: u64) {
   var rng = random.new(seed)
   var sketch = small_sketch(edit rng)
-  parts = intervals(sketch, :width)
+  parts = sketch.intervals(:width)
   smallest = parts[rng.below(parts.size)].size()
   members = List
     .filled_by(parts.size, part => part)

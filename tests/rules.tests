@@ -2,7 +2,7 @@
 import pixelsnap { Dimension, RequestId, Snapped }
 import random
 
-import ./sketch { Sketch, nearest, pixel, placed, random_sketch }
+import ./sketch { Sketch, nearest, pixel, placed, random_sketch, size_in, with_gaps }
 
 fn expect_order_is_kept(sketch: Sketch, snapped: Snapped) {
   for dimension in Dimension.all {
@@ -55,10 +55,11 @@ fn expect_requests_do_no_harm(sketch: Sketch, snapped: Snapped) {
   without = Sketch { ..sketch, requests: [] }.snap()
   expect snapped.lacking_room.all(stroke => without.lacking_room.has(stroke))
   for dimension in Dimension.all {
-    for part in 0..sketch.parts.size {
-      whole =
-        min(placed(without, part, dimension).size(), sketch.exact(part, dimension).size() / pixel)
-      expect 2 * placed(snapped, part, dimension).size() >= whole
+    (before, after) =
+      (sketch.arrangement(without, dimension), sketch.arrangement(snapped, dimension))
+    for interval in with_gaps(sketch.intervals(dimension)) {
+      whole = min(size_in(before, interval), interval.size() / pixel)
+      expect 2 * size_in(after, interval) >= whole
     }
   }
 }
@@ -77,6 +78,7 @@ test "the rules hold whatever is marked" (seed: u64) {
   var rng = random.new(seed)
   for max_size in [40, 120, 600] {
     var sketch = random_sketch(edit rng, max_parts: 20, max_size)
+    for _ in 0..rng.below(4) { sketch.add_random_border(edit rng) }
     sketch.mark_random_strokes(edit rng)
     for _ in 0..rng.below(6) { sketch.add_random_request(edit rng) }
     if rng.below(3) == 0 { sketch.max_shift = rng.below(3) }

@@ -23,6 +23,11 @@ pub data Request { parts: List<Int>, dimension: Dimension }
 pub data Sketch {
   scale: Int,
   parts: List<Part>,
+
+  // A border is four parts in a row, and this has its thickness under the first of them.
+  borders: Map<Int, Int> = Map(),
+
+  // These include the borders' sides.
   strokes: List<Stroke> = [],
   requests: List<Request> = [],
   max_shift: Size? = none,
@@ -45,6 +50,28 @@ pub fn placed(snapped: Snapped, part: Int, dimension: Dimension) -> Interval {
   }
 }
 
+// Returns every part's exact place on an axis.
+pub fn Sketch.intervals(self, dimension: Dimension) -> List<Interval> {
+  List.filled_by(@parts.size, part => @exact(part, dimension))
+}
+
+pub fn distinct_edges(parts: [Interval]) -> List<Int> {
+  Set.of(parts.flat_map(part => [part.start, part.end])).keys().sorted()
+}
+
+// Returns the parts, and then the gaps between neighboring edges.
+pub fn with_gaps(parts: [Interval]) -> List<Interval> {
+  edges = distinct_edges(parts)
+  parts + List.filled_by(edges.size - 1, at => Interval { start: edges[at], end: edges[at + 1] })
+}
+
+// Maps each edge's exact place to a pixel.
+pub type Arrangement = Map<Int, Int>
+
+pub fn size_in(arrangement: Arrangement, interval: Interval) -> Int {
+  arrangement[interval.end] - arrangement[interval.start]
+}
+
 // Returns every edge on an axis, as its exact place and its pixel.
 pub fn Sketch.edges(self, snapped: Snapped, dimension: Dimension) -> List<(Int, Int)> {
   var edges = List<(Int, Int)>()
@@ -56,14 +83,32 @@ pub fn Sketch.edges(self, snapped: Snapped, dimension: Dimension) -> List<(Int, 
   edges
 }
 
+pub fn Sketch.arrangement(self, snapped: Snapped, dimension: Dimension) -> Arrangement {
+  Map.of_pairs(@edges(snapped, dimension))
+}
+
 pub fn Sketch.snap(self) -> Snapped {
-  var layout = Layout(rect(@parts[0], 0, 0))
-  for part in @parts[1..] {
+  var layout = Layout(rect(@parts[0], 0, 0)), sides = List<Stroke>()
+  for at, part in @parts {
     parent = @parts[part.parent]
-    _ = layout.add(ItemId(part.parent), rect(part, parent.across.start, parent.down.start))
+    if @borders.get(at) is some(thickness) {
+      border = layout.add_border(ItemId(part.parent), Fraction(thickness, 12))
+      expect [border.top, border.right, border.bottom, border.left].map(side => Int(side))
+        == [at, at + 1, at + 2, at + 3]
+
+      sides = border_strokes(at)
+    } else if at > 0 and not sides.any(side => Int(side.item) == at) {
+      _ = layout.add(ItemId(part.parent), rect(part, parent.across.start, parent.down.start))
+    }
+
+    // Each part is marked before it's given a border, which mustn't inherit the mark.
+    for stroke in @strokes {
+      if Int(stroke.item) == at and not sides.has(stroke) {
+        layout.mark_stroke(stroke.item, stroke.thickness)
+      }
+    }
   }
 
-  for stroke in @strokes { layout.mark_stroke(stroke.item, stroke.thickness) }
   for request in @requests {
     _ = layout.request_equal(request.parts.map(part => ItemId(part)), request.dimension)
   }
@@ -101,6 +146,28 @@ pub fn Sketch.mark_random_strokes(edit self, edit rng: Rng) {
       @strokes.push(Stroke { item: ItemId(part), thickness })
     }
   }
+}
+
+// The border may be on another's side, have no thickness, or be thicker than its part.
+pub fn Sketch.add_random_border(edit self, edit rng: Rng) {
+  parent = rng.below(@parts.size)
+  Part { across, down, .. } = @parts[parent]
+  thickness = [3, 6, 12, rng.below(30)][rng.below(4)]
+  @borders[@parts.size] = thickness
+  @strokes.extend(border_strokes(@parts.size))
+  @parts.extend([
+    Part { parent, across, down: Interval { start: down.start, end: down.start + thickness } },
+    Part { parent, across: Interval { start: across.end - thickness, end: across.end }, down },
+    Part { parent, across, down: Interval { start: down.end - thickness, end: down.end } },
+    Part { parent, across: Interval { start: across.start, end: across.start + thickness }, down },
+  ])
+}
+
+fn border_strokes(first: Int) -> List<Stroke> {
+  List.filled_by(4, side => Stroke {
+    item: ItemId(first + side),
+    thickness: if side % 2 == 0 { :height } else { :width },
+  })
 }
 
 // Picks most of the parts that are about as large as some part, and now and then one that isn't.
