@@ -22,6 +22,9 @@ type Negotiable = Map<Grant, Granted>
 
 type Outcome = granted(Int) | blocked_by(Grant)
 
+// A wish that's `negotiated` was granted by changing an earlier one's size.
+type Answer = granted | negotiated | refused
+
 // Groups that come earlier get room first. `items` is the span of every item on the axis.
 pub fn equalize(edit axis: Axis, groups: [Group], items: [Span]) {
   if groups.is_empty() { return }
@@ -33,13 +36,24 @@ pub fn equalize(edit axis: Axis, groups: [Group], items: [Span]) {
   for at, wish in wishes { linked[leaders[at]].extend(wish.members) }
 
   // Wishes that share a span can only all be met at one size, so they're first tried as one.
-  var negotiable = Negotiable(), is_met = List.filled(wishes.size, false)
+  var negotiable = Negotiable(), answers = List.filled(wishes.size, Answer.refused)
+  var is_merged = List.filled(wishes.size, false)
   for at, wish in wishes {
     if linked[at].size > wish.members.size and wish_of(linked[at]) is some(merged) {
-      is_met[at] = grant_wish(edit axis.solver, edit negotiable, merged)
+      answers[at] = grant_wish(edit axis.solver, edit negotiable, merged)
+      is_merged[at] = answers[at] != :refused
     }
 
-    if not is_met[leaders[at]] { _ = grant_wish(edit axis.solver, edit negotiable, wish) }
+    if not is_merged[leaders[at]] {
+      answers[at] = grant_wish(edit axis.solver, edit negotiable, wish)
+    }
+  }
+
+  // A size that changed may have been what was in an earlier wish's way.
+  for at in 0..(answers.find_last_where(answer => answer == :negotiated) else 0) {
+    if answers[at] == :refused and not is_merged[leaders[at]] {
+      _ = grant_closest_size(edit axis.solver, wishes[at])
+    }
   }
 
   for wish in wishes {
@@ -57,16 +71,16 @@ fn leaders_of(wishes: [Wish]) -> List<Size> {
   List.filled_by(wishes.size, at => sets.find(at))
 }
 
-fn grant_wish(edit solver: Solver, edit negotiable: Negotiable, wish: Wish) -> Bool {
+fn grant_wish(edit solver: Solver, edit negotiable: Negotiable, wish: Wish) -> Answer {
   match grant_closest_size(edit solver, wish) {
     :granted(size) => {
       negotiable[solver.latest_grant] = Granted { wish, size }
-      true
+      :granted
     }
     :blocked_by(grant) => {
-      earlier = negotiable.swap_remove(grant) else return false
+      earlier = negotiable.swap_remove(grant) else return :refused
       solver.revoke(grant)
-      negotiate(edit solver, earlier, wish)
+      if negotiate(edit solver, earlier, wish) { :negotiated } else { :refused }
     }
   }
 }

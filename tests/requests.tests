@@ -155,3 +155,17 @@ test "max_shift refuses a request that would move an edge too far" {
   expect snapped.unmet_requests == [request]
   expect widths(snapped, tabs) == [11, 10, 11, 10, 11, 10, 11, 10, 11, 10]
 }
+
+test "a refused request gets the room that's made for a later one" {
+  // Both rows have 59 pixels, so neither can be evened out while the cards have 10.
+  var layout = bar(590)
+  cards = columns(edit layout, [0], 104) + columns(edit layout, [0, 243, 486], 104)
+  labels = columns(edit layout, [104, 184], 80)
+  fields = columns(edit layout, [264], 158) + columns(edit layout, [422], 168)
+  gutters = columns(edit layout, [104, 347], 139)
+  for items in [cards, labels, fields, gutters] { _ = layout.request_equal(items, :width) }
+  snapped = layout.snap(Fraction(1))
+  expect snapped.unmet_requests.is_empty()
+  expect widths(snapped, cards + labels + fields + gutters)
+    == [11, 11, 11, 11, 8, 8, 16, 16, 13, 13]
+}

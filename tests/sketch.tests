@@ -139,6 +139,42 @@ pub fn random_sketch(edit rng: Rng, max_parts: Int, max_size: Int) -> Sketch {
   Sketch { scale: 2 + rng.below(7), parts }
 }
 
+// Rows that are filled by a few kinds of parts, with a request for each kind and for some pairs.
+// There's nothing to spare, so the requests get in each other's way.
+pub fn random_rows(edit rng: Rng) -> Sketch {
+  sizes = List.filled_by(1 + rng.below(3), _ => 24 + rng.below(150))
+  width = sizes.sum() * 3 + 60 + rng.below(400)
+  down = Interval { start: 0, end: 12 }
+  var parts: List<Part> = [Part { parent: 0, across: Interval { start: 0, end: width }, down }]
+  var kinds = List.filled(sizes.size, List<Int>())
+  for _ in 0..1 + rng.below(3) {
+    // The row's own kind shares out what the common ones leave.
+    var row = List<(Int, Int)>()
+    for kind, size in sizes { row.grow_by(rng.below(4), (kind, size)) }
+    (left, count) = (width - row.sum(((_, size)) => size), 2 + rng.below(3))
+    for at in 0..count { row.push((kinds.size, (left + at) / count)) }
+    kinds.push([])
+    rng.shuffle(edit row)
+
+    var start = 0
+    for (kind, size) in row {
+      kinds[kind].push(parts.size)
+      parts.push(Part { parent: 0, across: Interval { start, end: start + size }, down })
+      start += size
+    }
+  }
+
+  var requests = List<Request>()
+  for alike in kinds {
+    pair = Request { parts: copy alike.first_items(2), dimension: :width }
+    if rng.below(4) == 0 { requests.push(pair) }
+    requests.push(Request { parts: alike, dimension: :width })
+  }
+
+  if rng.below(2) == 0 { rng.shuffle(edit requests) }
+  Sketch { scale: 2 + rng.below(7), parts, requests, max_shift: Size.of(rng.below(8) - 4) }
+}
+
 pub fn Sketch.mark_random_strokes(edit self, edit rng: Rng) {
   for part in 0..@parts.size {
     for thickness in Dimension.all {

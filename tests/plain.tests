@@ -1,0 +1,47 @@
+// A slow, plain way to tell whether there's room, for layouts too large to try every arrangement.
+import pixelsnap { Dimension }
+
+import ./sketch { Interval, Sketch, distinct_edges, nearest }
+
+// The sizes that an interval may have, in pixels.
+pub data Limit { interval: Interval, low: Int, high: Int }
+
+// No sketch comes near this many pixels.
+pub const far = 1_000_000
+
+pub fn exactly(interval: Interval, size: Int) -> Limit { Limit { interval, low: size, high: size } }
+
+// Whether the edges can keep to the limits while they stay in order, the root's stay on their
+// nearest pixels, and the rest stay within max_shift of theirs.
+pub fn has_room(sketch: Sketch, dimension: Dimension, limits: [Limit]) -> Bool {
+  edges = distinct_edges(sketch.intervals(dimension))
+  frame = sketch.exact(0, dimension)
+  reaches = edges.map(edge => {
+    if edge == frame.start or edge == frame.end { 0 } else { sketch.max_shift else far }
+  })
+
+  ends = limits.map(limit => {
+    (
+      edges.count(edge => edge < limit.interval.start),
+      edges.count(edge => edge < limit.interval.end),
+    )
+  })
+
+  // This is Bellman and Ford's algorithm. Each edge starts as early as it may, and only moves when
+  // it has to. If they're still moving after a round for each, they're pushing in a circle.
+  var pixels = List.filled_by(edges.size, at => nearest(edges[at]) - reaches[at])
+  for _ in 0..=edges.size {
+    before = copy pixels
+    for at in 1..edges.size { pixels[at] = max(pixels[at], pixels[at - 1]) }
+    for at, (start, end) in ends {
+      pixels[end] = max(pixels[end], pixels[start] + limits[at].low)
+      pixels[start] = max(pixels[start], pixels[end] - limits[at].high)
+    }
+
+    if pixels == before {
+      return every at, edge in edges { pixels[at] <= nearest(edge) + reaches[at] }
+    }
+  }
+
+  false
+}

@@ -1,0 +1,181 @@
+// Who gets room when several thicknesses and requests compete for it, in layouts that may have
+// borders, a max_shift and parts that stick out.
+import pixelsnap { Dimension, RequestId, Snapped, Stroke }
+import random { Rng }
+
+import ./plain { Limit, exactly, far, has_room }
+import ./sketch {
+  Interval, Request, Sketch, nearest, pixel, placed, random_rows, random_sketch, size_in, with_gaps,
+}
+
+fn stroked_sketch(edit rng: Rng) -> Sketch {
+  var sketch = random_sketch(edit rng, max_parts: 8, max_size: [40, 120, 300][rng.below(3)])
+  for _ in 0..rng.below(3) { sketch.add_random_border(edit rng) }
+  sketch.mark_random_strokes(edit rng)
+  if rng.below(2) == 0 { sketch.max_shift = rng.below(3) }
+  sketch
+}
+
+fn place_of(sketch: Sketch, stroke: Stroke) -> Interval {
+  sketch.exact(Int(stroke.item), stroke.thickness)
+}
+
+fn width_of(snapped: Snapped, stroke: Stroke) -> Int {
+  placed(snapped, Int(stroke.item), stroke.thickness).size()
+}
+
+// Returns the strokes' exact thicknesses, thinnest first, without those that have none.
+fn thicknesses(sketch: Sketch) -> List<Int> {
+  Set.of(sketch.strokes.map(stroke => place_of(sketch, stroke).size()))
+    .keys()
+    .filter(size => size > 0)
+    .sorted()
+}
+
+fn strokes_of(sketch: Sketch, thickness: Int) -> List<Stroke> {
+  sketch.strokes.filter(stroke => place_of(sketch, stroke).size() == thickness)
+}
+
+// The least and the greatest width that each stroke may have.
+type Widths = Map<Stroke, (Int, Int)>
+
+fn strokes_fit(sketch: Sketch, widths: Widths) -> Bool {
+  Dimension.all.all(
+    dimension => has_room(sketch, dimension, widths.filter_map((stroke, (low, high)) => {
+      if stroke.thickness == dimension {
+        Limit { interval: place_of(sketch, stroke), low, high }
+      } else {
+        none
+      }
+    }))
+  )
+}
+
+fn with_width(widths: Widths, strokes: [Stroke], width: Int) -> Widths {
+  var changed = widths
+  for stroke in strokes { changed[stroke] = (width, width) }
+  changed
+}
+
+fn rounded_both_ways(thickness: Int) -> (Int, Int) {
+  (max(thickness / pixel, 1), thickness.ceil_div(pixel))
+}
+
+test "strokes lack room only if there's none beside the other strokes" (seed: u64) {
+  var rng = random.new(seed)
+  var sketch = stroked_sketch(edit rng)
+  for _ in 0..rng.below(3) { sketch.add_random_request(edit rng) }
+  snapped = sketch.snap()
+  widths = Map.of(
+    sketch.strokes,
+    stroke => (stroke, (width_of(snapped, stroke), width_of(snapped, stroke))),
+  )
+  for thickness in thicknesses(sketch) {
+    strokes = strokes_of(sketch, thickness)
+    (thinner, thicker) = rounded_both_ways(thickness)
+    fits = [thinner, thicker].any(width => strokes_fit(sketch, with_width(widths, strokes, width)))
+    expect strokes.any(stroke => snapped.lacking_room.has(stroke)) == not fits
+  }
+}
+
+test "if there's a pixel for every stroke, they all show" (seed: u64) {
+  var rng = random.new(seed)
+  sketch = stroked_sketch(edit rng)
+  snapped = sketch.snap()
+  strokes = sketch.strokes.filter(stroke => place_of(sketch, stroke).size() > 0)
+  expect strokes.all(stroke => width_of(snapped, stroke) >= 1)
+    == strokes_fit(sketch, Map.of(strokes, stroke => (stroke, (1, far))))
+}
+
+test "thinner strokes choose first, and take the nearest width that fits" (seed: u64) {
+  var rng = random.new(seed)
+  sketch = stroked_sketch(edit rng)
+  snapped = sketch.snap()
+  var widths = Widths()
+  for thickness in thicknesses(sketch) {
+    for stroke in strokes_of(sketch, thickness) { widths[stroke] = rounded_both_ways(thickness) }
+  }
+
+  // Once some strokes don't fit, the rest have what's left after those are nudged.
+  for thickness in thicknesses(sketch) {
+    strokes = strokes_of(sketch, thickness)
+    (thinner, thicker) = rounded_both_ways(thickness)
+    choices = [max(nearest(thickness), 1), thinner, thicker]
+    width = choices.first_where(choice => strokes_fit(sketch, with_width(widths, strokes, choice)))
+      else return
+    expect strokes.all(stroke => width_of(snapped, stroke) == width)
+    widths = with_width(widths, strokes, width)
+  }
+}
+
+// What no request may take: the strokes' widths, and half of every part and gap.
+fn reserved(sketch: Sketch, snapped: Snapped, dimension: Dimension) -> List<Limit> {
+  unrequested = sketch.arrangement(Sketch { ..sketch, requests: [] }.snap(), dimension)
+  halves = with_gaps(sketch.intervals(dimension)).map(interval => {
+    whole = min(size_in(unrequested, interval), interval.size() / pixel)
+    Limit { interval, low: whole.ceil_div(2), high: far }
+  })
+
+  strokes = sketch.strokes.filter(stroke => stroke.thickness == dimension)
+  halves + strokes.map(stroke => exactly(place_of(sketch, stroke), width_of(snapped, stroke)))
+}
+
+fn members(sketch: Sketch, request: Request) -> List<Interval> {
+  request.parts.map(part => sketch.exact(part, request.dimension))
+}
+
+fn is_within_a_pixel(parts: [Interval]) -> Bool {
+  parts.all(a => parts.all(b => a.size() - b.size() <= pixel))
+}
+
+fn can_be_met(sketch: Sketch, request: Request, limits: [Limit]) -> Bool {
+  parts = members(sketch, request)
+  largest = 2 * parts[0].size() / pixel + sketch.parts.size
+  any size in 0..=largest {
+    has_room(sketch, request.dimension, limits + parts.map(part => exactly(part, size)))
+  }
+}
+
+fn expect_no_room_for_listed_requests(sketch: Sketch) {
+  snapped = sketch.snap()
+  for id in snapped.unmet_requests {
+    request = sketch.requests[Int(id)]
+    if not is_within_a_pixel(members(sketch, request)) { continue }
+
+    var limits = reserved(sketch, snapped, request.dimension)
+    got = sketch.arrangement(snapped, request.dimension)
+    for at, other in sketch.requests {
+      if other.dimension != request.dimension or snapped.unmet_requests.has(RequestId(at)) {
+        continue
+      }
+
+      limits.extend(members(sketch, other).map(part => exactly(part, size_in(got, part))))
+    }
+
+    expect not can_be_met(sketch, request, limits)
+  }
+}
+
+test "a request is listed only if there's no room beside the strokes and the other requests" (
+  seed: u64,
+) {
+  var rng = random.new(seed)
+  var sketch = stroked_sketch(edit rng)
+  for _ in 0..1 + rng.below(6) { sketch.add_random_request(edit rng) }
+  expect_no_room_for_listed_requests(sketch)
+}
+
+test "in full rows, a request is listed only if there's no room beside the others" (seed: u64) {
+  var rng = random.new(seed)
+  expect_no_room_for_listed_requests(random_rows(edit rng))
+}
+
+test "later requests never take the first one's room" (seed: u64) {
+  var rng = random.new(seed)
+  sketch = random_rows(edit rng)
+  snapped = sketch.snap()
+  first = sketch.requests[0]
+  if first.parts.is_empty() { return }
+  expect snapped.unmet_requests.has(RequestId(0))
+    == not can_be_met(sketch, first, reserved(sketch, snapped, :width))
+}
