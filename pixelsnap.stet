@@ -3,11 +3,11 @@
 
 pub module
 
-part snapping, claims
+part snapping, building_claims, claims
 
 import ./src/axis { Axis }
 import ./src/edges { Edges, Ruler, gather }
-import ./src/fraction { is_at_most }
+import ./src/fraction { is_at_most, is_same, is_sum }
 import ./src/matching { Group, Member, equalize }
 import ./src/solver { Span }
 import ./src/strokes { Family, fix_widths }
@@ -22,6 +22,11 @@ pub data Rect { x: Fraction, y: Fraction, width: Fraction, height: Fraction }
 // Makes a rectangle from four numbers with one denominator, as in `Rect(100, 0, 100, 60, over: 3)`.
 pub fn Rect.new(x: Int, y: Int, width: Int, height: Int, over: Int = 1) -> Rect
     fails fraction.FractionError {
+  claim if succeeds { result.x.equals(x, over) and result.y.equals(y, over) }
+  claim if succeeds {
+    result.width.equals(width, over) and result.height.equals(height, over)
+  }
+
   Rect {
     x: Fraction(x, over),
     y: Fraction(y, over),
@@ -68,6 +73,7 @@ type Item { horizontal: Extent, vertical: Extent }
 
 // Where an item lies along one axis, measured from the origin.
 type Extent { start: Fraction, end: Fraction, size: Fraction, is_stroke: Bool = false }
+  claim @size.numerator >= 0 and is_sum(@end, @start, @size)
 
 fn Extent.new(start: Fraction, size: Fraction) -> Extent {
   if size.numerator < 0 { fail LayoutError.negative_size }
@@ -82,6 +88,13 @@ fn Item.along(self, dimension: Dimension) -> edit Extent {
 }
 
 pub fn Layout.new(root_rect: Rect) -> Layout fails LayoutError | fraction.FractionError {
+  claim if succeeds { result.items.size == 1 and result.requests.is_empty() }
+  claim if succeeds {
+    result.items[0].is_at(root_rect, fraction.zero, fraction.zero)
+  }
+
+  claim if fails LayoutError(_) { root_rect.has_negative_size() }
+
   horizontal = Extent(root_rect.x, root_rect.width)
   vertical = Extent(root_rect.y, root_rect.height)
   Layout { items: [Item { horizontal, vertical }] }
@@ -90,6 +103,16 @@ pub fn Layout.new(root_rect: Rect) -> Layout fails LayoutError | fraction.Fracti
 // Adds a child, which may stick out of its parent or overlap other items.
 pub fn Layout.add(edit self, parent: ItemId, rect: Rect) -> ItemId
     fails LayoutError | fraction.FractionError {
+  spec corner = (old @items)[Int(parent)]
+
+  claim if succeeds { @has_added(old self, 1) and Int(result) == old @items.size }
+  claim if succeeds {
+    @items[Int(result)].is_at(rect, corner.horizontal.start, corner.vertical.start)
+  }
+
+  claim if fails LayoutError(_) { rect.has_negative_size() }
+  claim if fails { self == old self }
+
   horizontal = Extent(parent.horizontal.start.plus(rect.x), rect.width)
   vertical = Extent(parent.vertical.start.plus(rect.y), rect.height)
   @push(horizontal, vertical)
@@ -103,6 +126,12 @@ fn Layout.push(edit self, horizontal: Extent, vertical: Extent) -> ItemId {
 // Marks an item as a line, whose thickness is its width if it's upright and its height if it's
 // level.
 pub fn Layout.mark_stroke(edit self, item: ItemId, thickness: Dimension) {
+  claim every stroke: Stroke {
+    @is_marked(stroke) == ((old self).is_marked(stroke) or stroke == Stroke { item, thickness })
+  }
+
+  claim @has_same_places(old self) and @requests == old @requests
+
   @items[item].along(thickness).is_stroke = true
 }
 
@@ -112,6 +141,24 @@ pub data Border { top: ItemId, right: ItemId, bottom: ItemId, left: ItemId }
 // overlap at the corners.
 pub fn Layout.add_border(edit self, item: ItemId, thickness: Fraction) -> Border
     fails LayoutError | FractionError {
+  spec outer = (old @items)[Int(item)]
+  spec first = old @items.size
+
+  claim if succeeds { @has_added(old self, 4) }
+  claim if succeeds {
+    Int(result.top) == first
+      and @items[first].is_side_of(outer, :height, :start, thickness)
+      and Int(result.right) == first + 1
+      and @items[first + 1].is_side_of(outer, :width, :end, thickness)
+      and Int(result.bottom) == first + 2
+      and @items[first + 2].is_side_of(outer, :height, :end, thickness)
+      and Int(result.left) == first + 3
+      and @items[first + 3].is_side_of(outer, :width, :start, thickness)
+  }
+
+  claim if fails LayoutError(_) { thickness.numerator < 0 }
+  claim if fails { self == old self }
+
   Item { horizontal, vertical } = @items[item]
   (left, right) = horizontal.end_strokes(thickness)
   (top, bottom) = vertical.end_strokes(thickness)
@@ -126,14 +173,24 @@ pub fn Layout.add_border(edit self, item: ItemId, thickness: Fraction) -> Border
 }
 
 fn Extent.end_strokes(self, thickness: Fraction) -> (Extent, Extent) {
+  claim if succeeds {
+    result.0.is_stroke_at(self, :start, thickness) and result.1.is_stroke_at(self, :end, thickness)
+  }
+
+  claim if fails LayoutError(_) { thickness.numerator < 0 }
+
   first = Extent(@start, thickness)
   last = Extent(@end.minus(thickness), thickness)
+  proof fraction.sums_agree(last.end, @end, last.start, thickness)
   (Extent { ..first, is_stroke: true }, Extent { ..last, is_stroke: true })
 }
 
 // Asks for items to have the same width, or the same height. Strokes get room first, and then
 // requests in the order that they were made.
 pub fn Layout.request_equal(edit self, items: [ItemId], dimension: Dimension) -> RequestId {
+  claim Int(result) == old @requests.size and @items == old @items
+  claim @requests == old @requests + [Request { items: copy items, dimension }]
+
   if items.any(item => Int(item) >= @items.size) { panic("an ItemId is from another layout") }
   @requests.push(Request { items: copy items, dimension })
   RequestId(@requests.size - 1)
