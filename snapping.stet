@@ -28,8 +28,8 @@ pub fn Layout.snap(self, scale: Fraction, max_shift: Size? = none) -> Snapped fa
     equalize(edit axes[at], @groups(dimension, spans, scale), spans)
   }
 
-  across = Ruler { edges: edges[0], pixels: axes[0].place() }
-  down = Ruler { edges: edges[1], pixels: axes[1].place() }
+  across = Ruler(edges[0], axes[0].place())
+  down = Ruler(edges[1], axes[1].place())
   rects = @rects(across, down)
   Snapped {
     rects,

@@ -44,6 +44,8 @@ pub fn Axis.prevent_crushing(edit self, items: [Span]) {
 
 // Returns a pixel for each edge, which meets every demand that was granted.
 pub fn Axis.place(edit self) -> List<Int> {
+  claim result.is_sorted()
+
   var shifts = List<Int?>.filled(@exact.size, none), held = List<Size>()
   for edge in [@root.start, @root.end] { shifts[edge] = 0 }
   @solver.settle(@exact)

@@ -18,9 +18,16 @@ pub fn Edges.rank(self, position: Fraction) -> Size {
   @positions.partition_point(edge => edge.is_less_than(position))
 }
 
-// A pixel for each edge. The `where` checks the solver's answer on every call.
-pub data Ruler { edges: Edges, pixels: List<Int> }
-  where pixels.size == edges.positions.size and pixels.is_sorted()
+// A pixel for each edge.
+pub type Ruler { pub readonly edges: Edges, pub readonly pixels: List<Int> }
+  where pixels.size == edges.positions.size
+  claim @pixels.is_sorted()
+
+pub fn Ruler.new(take edges: Edges, take pixels: List<Int>) -> Ruler {
+  proved require pixels.is_sorted()
+
+  Ruler { edges, pixels }
+}
 
 // The position has to be one of those that were gathered.
 pub fn Ruler.pixel(self, position: Fraction) -> Int {

@@ -72,6 +72,9 @@ fn leaders_of(wishes: [Wish]) -> List<Size> {
 }
 
 fn grant_wish(edit solver: Solver, edit negotiable: Negotiable, wish: Wish) -> Answer {
+  proved require not negotiable.has(0)
+  claim not negotiable.has(0)
+
   match grant_closest_size(edit solver, wish) {
     :granted(size) => {
       negotiable[solver.latest_grant] = Granted { wish, size }

@@ -11,6 +11,7 @@ part of solver
 // they're averaged, clamped between two others, or rounded, since every link's length is whole.
 pub fn Solver.settle(edit self, targets: [Int], held: [Size] = []) {
   require targets.size == @pixels.size
+  claim all_hold(@links, @pixels) and @pixels.is_sorted()
 
   var windows = copy @windows
   for edge in held {
@@ -19,14 +20,26 @@ pub fn Solver.settle(edit self, targets: [Int], held: [Size] = []) {
 
   after = @closest_solution(targets, :forward)
   before = @closest_solution(targets, :backward)
-  for edge, window in @tightened(windows) {
-    halfway = (before[edge] + after[edge]).floor_div(2)
-    @pixels[edge] = subpixels.nearest(halfway).clamp(window.low, window.high)
-  }
+  tight = @tightened(windows)
+  pixels = List.filled_by(tight.size, edge => halfway(before[edge], after[edge], tight[edge]))
+  prove every link in @links { link.holds(pixels) }
+  proof order_is_kept(@links, pixels)
+  @pixels = pixels
+}
+
+fn halfway(before: Int, after: Int, window: Window) -> Int {
+  subpixels.nearest((before + after).floor_div(2)).clamp(window.low, window.high)
 }
 
 // Narrows each window to the pixels that its edge has in some solution.
 fn Solver.tightened(self, windows: [Window]) -> List<Window> {
+  proved require windows.size == @pixels.size
+  claim are_narrower(result, windows)
+  claim every link in @links {
+    result[link.to].low - result[link.from].low >= link.length
+      and result[link.to].high - result[link.from].high >= link.length
+  }
+
   earliest = @closest_solution(windows.map(window => window.low * per_pixel), :forward)
   latest = @closest_solution(windows.map(window => window.high * per_pixel), :backward)
   List.filled_by(windows.size, edge => Window {
@@ -38,6 +51,14 @@ fn Solver.tightened(self, windows: [Window]) -> List<Window> {
 // Moves positions in one direction, as little as the links allow. It works in subpixels, and
 // ignores the windows.
 fn Solver.closest_solution(self, positions: [Int], direction: Direction) -> List<Int> {
+  proved require positions.size == @pixels.size
+  claim result.size == positions.size
+  claim every link in @links {
+    result[link.to] - result[link.from] >= link.length * per_pixel
+  }
+
+  claim every edge, position in positions { direction.sign * (result[edge] - position) >= 0 }
+
   // These are measured from the current solution, where no link has negative slack.
   var distances = List.filled_by(positions.size, edge => {
     direction.sign * (positions[edge] - @pixels[edge] * per_pixel)
@@ -45,9 +66,27 @@ fn Solver.closest_solution(self, positions: [Int], direction: Direction) -> List
 
   moves = List.filled_by(positions.size, edge => Move { edge, distance: distances[edge] })
   var pending = Heap.of(moves, is_further)
+  spec starts = distances
   while pending.pop(is_further) is some(move) {
+    invariant distances.size == starts.size
+      and every edge, start in starts { distances[edge] >= start }
+    invariant every link in @links {
+      @passes_on(link, distances, direction)
+        or is_waiting(pending.items(), distances, link.tail(direction))
+    }
+
     if move.distance < distances[move.edge] { continue }
-    for index in @links_from(move.edge, direction) {
+    for at, index in @links_from(move.edge, direction) {
+      invariant distances.size == starts.size
+        and every edge, start in starts { distances[edge] >= start }
+      invariant every i, link in @links {
+        @passes_on(link, distances, direction)
+          or is_waiting(pending.items(), distances, link.tail(direction))
+          or (link.tail(direction) == move.edge
+            and distances[move.edge] <= move.distance
+            and not @links_from(move.edge, direction)[..at].has(i))
+      }
+
       edge = @links[index].head(direction)
       distance = move.distance - @slack(@links[index]) * per_pixel
       if distance > distances[edge] {

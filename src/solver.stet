@@ -2,7 +2,7 @@
 //
 // The demands form a system of difference constraints. The solver keeps one solution at all times,
 // and meets a new demand by pushing aside only the edges that are in its way.
-part pushing, settling
+part pushing, settling, solver_claims
 
 import ./subpixels { max_pixel, per_pixel }
 
@@ -58,6 +58,11 @@ pub type Solver {
   search_count: Size = 0,
   edges_searched: Size = 0,
 }
+  claim @windows.size == @pixels.size
+    and @outgoing.size == @pixels.size
+    and @incoming.size == @pixels.size
+  claim is_index(@outgoing, @links, :forward) and is_index(@incoming, @links, :backward)
+  claim orders_edges(@links, @pixels.size)
 
 // The last search that reached an edge, and the last grant that moved it.
 type Marks { search: Size = 0, grant: Grant = 0 }
@@ -65,18 +70,35 @@ type Marks { search: Size = 0, grant: Grant = 0 }
 pub fn Solver.new(take pixels: List<Int>, take windows: List<Window>) -> Solver {
   require pixels.is_sorted() and windows.size == pixels.size
 
-  no_links = List.filled(pixels.size, List<Size>())
-  marks = List.filled(pixels.size, Marks {})
-  var solver = Solver { pixels, windows, marks, outgoing: no_links, incoming: no_links }
-  for edge in 1..solver.pixels.size {
-    solver.record(Link { from: edge - 1, to: edge, length: 0, growth: 0, grant: 0 })
+  last = pixels.size - 1
+  Solver {
+    links: List.filled_by(max(last, 0), from => Link {
+      from,
+      to: from + 1,
+      length: 0,
+      growth: 0,
+      grant: 0,
+    }),
+    outgoing: List.filled_by(pixels.size, edge => if edge < last {
+      [Size(edge)]
+    } else {
+      List<Size>()
+    }),
+    incoming: List.filled_by(pixels.size, edge => if edge > 0 {
+      [Size(edge - 1)]
+    } else {
+      List<Size>()
+    }),
+    marks: List.filled(pixels.size, Marks {}),
+    pixels,
+    windows,
   }
-
-  solver
 }
 
 // Grants all of the demands and returns none, or changes nothing and says why not.
 pub fn Solver.grant(edit self, wanted: [Demand]) -> Conflict? {
+  claim @latest_grant == old @latest_grant + 1
+
   @latest_grant += 1
   @moved.clear()
   for demand in wanted {
@@ -114,8 +136,13 @@ pub fn Solver.grant_by_nudging(edit self, wanted: [Demand]) {
 
 // Takes back the grant that was just made, and puts the edges back.
 pub fn Solver.undo(edit self) {
+  proved require @latest_grant > 0
+
   while @moved.pop() is some((edge, pixel)) { @pixels[edge] = pixel }
   while @links.last()?.grant == @latest_grant and @links.pop() is some(link) {
+    invariant is_index(@outgoing, @links, :forward) and is_index(@incoming, @links, :backward)
+    invariant orders_edges(@links, @pixels.size)
+
     _ = @outgoing[link.from].pop()
     _ = @incoming[link.to].pop()
   }
@@ -123,6 +150,8 @@ pub fn Solver.undo(edit self) {
 
 // Takes back any grant, and leaves the edges where they are.
 pub fn Solver.revoke(edit self, grant: Grant) {
+  proved require grant > 0
+
   first = @links.partition_point(link => link.grant < grant)
   for edit link in @links[first..] {
     if link.grant != grant { break }
