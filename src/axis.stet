@@ -16,6 +16,8 @@ pub type Axis {
 // Starts each edge on its nearest pixel. The root's edges have to stay there, and the rest within
 // max_shift of it.
 pub fn Axis.new(take exact: List<Int>, root: Span, max_shift: Size?) -> Axis {
+  proved require exact.all(subpixels.is_in_range)
+
   pixels = exact.map(subpixels.nearest)
   reach = min(max_shift else max_pixel, max_pixel)
   var windows = pixels.map(pixel => Window { low: pixel - reach, high: pixel + reach })

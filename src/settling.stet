@@ -11,10 +11,12 @@ part of solver
 // they're averaged, clamped between two others, or rounded, since every link's length is whole.
 pub fn Solver.settle(edit self, targets: [Int], held: [Size] = []) {
   require targets.size == @pixels.size
-  claim all_hold(@links, @pixels) and @pixels.is_sorted()
+  claim @pixels.is_sorted()
 
   var windows = copy @windows
   for edge in held {
+    invariant is_inside(windows, @pixels) and are_narrower(windows, @windows)
+
     windows[edge] = Window { low: @pixels[edge], high: @pixels[edge] }
   }
 
@@ -28,13 +30,15 @@ pub fn Solver.settle(edit self, targets: [Int], held: [Size] = []) {
 }
 
 fn halfway(before: Int, after: Int, window: Window) -> Int {
+  proved require window.low <= window.high
+
   subpixels.nearest((before + after).floor_div(2)).clamp(window.low, window.high)
 }
 
 // Narrows each window to the pixels that its edge has in some solution.
 fn Solver.tightened(self, windows: [Window]) -> List<Window> {
-  proved require windows.size == @pixels.size
-  claim are_narrower(result, windows)
+  proved require is_inside(windows, @pixels)
+  claim are_narrower(result, windows) and is_inside(result, @pixels)
   claim every link in @links {
     result[link.to].low - result[link.from].low >= link.length
       and result[link.to].high - result[link.from].high >= link.length
@@ -59,6 +63,9 @@ fn Solver.closest_solution(self, positions: [Int], direction: Direction) -> List
 
   claim every edge, position in positions { direction.sign * (result[edge] - position) >= 0 }
 
+  // The current solution is as far as any edge could need to go.
+  claim if @is_beyond(positions, direction) { @is_beyond(result, direction) }
+
   // These are measured from the current solution, where no link has negative slack.
   var distances = List.filled_by(positions.size, edge => {
     direction.sign * (positions[edge] - @pixels[edge] * per_pixel)
@@ -70,18 +77,26 @@ fn Solver.closest_solution(self, positions: [Int], direction: Direction) -> List
   while pending.pop(is_further) is some(move) {
     invariant distances.size == starts.size
       and every edge, start in starts { distances[edge] >= start }
+    invariant if @is_beyond(positions, direction) {
+      distances.all(distance => distance <= 0) and pending.items().all(next => next.distance <= 0)
+    }
+
     invariant every link in @links {
       @passes_on(link, distances, direction)
-        or is_waiting(pending.items(), distances, link.tail(direction))
+        or is_waiting(pending.items(), link.tail(direction), distances[link.tail(direction)])
     }
 
     if move.distance < distances[move.edge] { continue }
     for at, index in @links_from(move.edge, direction) {
       invariant distances.size == starts.size
         and every edge, start in starts { distances[edge] >= start }
+      invariant if @is_beyond(positions, direction) {
+        distances.all(distance => distance <= 0) and pending.items().all(next => next.distance <= 0)
+      }
+
       invariant every i, link in @links {
         @passes_on(link, distances, direction)
-          or is_waiting(pending.items(), distances, link.tail(direction))
+          or is_waiting(pending.items(), link.tail(direction), distances[link.tail(direction)])
           or (link.tail(direction) == move.edge
             and distances[move.edge] <= move.distance
             and not @links_from(move.edge, direction)[..at].has(i))

@@ -43,7 +43,6 @@ table Direction | sign: Int {
 }
 
 pub type Solver {
-  // These are always in order, inside their windows, and meet every demand that was granted.
   pub readonly pixels: List<Int>,
   windows: List<Window>,
   links: List<Link> = [],
@@ -54,6 +53,7 @@ pub type Solver {
 
   // Where the latest grant moved edges from, for `undo`.
   moved: List<(Size, Int)> = [],
+  checkpoint: ProofOnly<Checkpoint>,
   marks: List<Marks>,
   search_count: Size = 0,
   edges_searched: Size = 0,
@@ -63,12 +63,20 @@ pub type Solver {
     and @incoming.size == @pixels.size
   claim is_index(@outgoing, @links, :forward) and is_index(@incoming, @links, :backward)
   claim orders_edges(@links, @pixels.size)
+  claim is_inside(@windows, @pixels) and all_hold(@links, @pixels)
+  claim are_in_range(@windows)
+  claim every link in @links { link.grant <= @latest_grant }
+  claim @marks.size == @pixels.size
+  claim every marks in @marks {
+    marks.search <= @search_count and marks.grant <= @latest_grant
+  }
 
 // The last search that reached an edge, and the last grant that moved it.
 type Marks { search: Size = 0, grant: Grant = 0 }
 
 pub fn Solver.new(take pixels: List<Int>, take windows: List<Window>) -> Solver {
   require pixels.is_sorted() and windows.size == pixels.size
+  proved require is_inside(windows, pixels) and are_in_range(windows)
 
   last = pixels.size - 1
   Solver {
@@ -89,6 +97,7 @@ pub fn Solver.new(take pixels: List<Int>, take windows: List<Window>) -> Solver 
     } else {
       List<Size>()
     }),
+    checkpoint: proof_only(Checkpoint { pixels, links: [] }),
     marks: List.filled(pixels.size, Marks {}),
     pixels,
     windows,
@@ -98,10 +107,14 @@ pub fn Solver.new(take pixels: List<Int>, take windows: List<Window>) -> Solver 
 // Grants all of the demands and returns none, or changes nothing and says why not.
 pub fn Solver.grant(edit self, wanted: [Demand]) -> Conflict? {
   claim @latest_grant == old @latest_grant + 1
+  claim result is not none or @can_undo()
 
   @latest_grant += 1
   @moved.clear()
+  @checkpoint = proof_only(Checkpoint { pixels: @pixels, links: @links })
   for demand in wanted {
+    invariant @can_undo()
+
     if @add_demand(demand) is some(conflict) {
       @undo()
       return conflict
@@ -124,6 +137,8 @@ pub fn Solver.grant_by_nudging(edit self, wanted: [Demand]) {
   // cost about as much as tightening the windows does, they're tightened, and refuse at once.
   var tightened_at = @edges_searched
   for demand in wanted {
+    invariant are_narrower(@windows, windows)
+
     _ = @grant([demand])
     if @edges_searched - tightened_at > 8 * @pixels.size {
       @windows = @tightened(@windows)
@@ -136,12 +151,18 @@ pub fn Solver.grant_by_nudging(edit self, wanted: [Demand]) {
 
 // Takes back the grant that was just made, and puts the edges back.
 pub fn Solver.undo(edit self) {
-  proved require @latest_grant > 0
+  proved require @can_undo()
+  claim @pixels == @checkpoint.pixels and @links == @checkpoint.links
 
-  while @moved.pop() is some((edge, pixel)) { @pixels[edge] = pixel }
+  while @moved.pop() is some((edge, pixel)) {
+    invariant restores(@moved, @pixels, @checkpoint.pixels)
+
+    @pixels[edge] = pixel
+  }
+
   while @links.last()?.grant == @latest_grant and @links.pop() is some(link) {
     invariant is_index(@outgoing, @links, :forward) and is_index(@incoming, @links, :backward)
-    invariant orders_edges(@links, @pixels.size)
+    invariant adds_only(@links, @checkpoint.links, @latest_grant)
 
     _ = @outgoing[link.from].pop()
     _ = @incoming[link.to].pop()
@@ -168,6 +189,9 @@ pub fn Solver.fixed_spans(self) -> List<Span> {
 }
 
 fn Solver.add_demand(edit self, demand: Demand) -> Conflict? {
+  proved require @can_undo()
+  claim @can_undo()
+
   Span { start, end } = demand.span
   (grant, is_exact) = (@latest_grant, demand.fit == :exactly)
 
@@ -183,6 +207,9 @@ fn Solver.add_demand(edit self, demand: Demand) -> Conflict? {
 }
 
 fn Solver.record(edit self, link: Link) {
+  proved require link.holds(@pixels) and link.grant == @latest_grant
+  claim @links == old @links + [link]
+
   @outgoing[link.from].push(@links.size)
   @incoming[link.to].push(@links.size)
   @links.push(link)

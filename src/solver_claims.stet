@@ -61,8 +61,8 @@ spec fn Solver.passes_on(self, link: Link, distances: [Int], direction: Directio
   distances[link.head(direction)] >= distances[link.tail(direction)] - slack * per_pixel
 }
 
-spec fn is_waiting(moves: [Move], distances: [Int], edge: Size) -> Bool {
-  any move in moves { move.edge == edge and move.distance >= distances[edge] }
+spec fn is_waiting(moves: [Move], edge: Size, distance: Int) -> Bool {
+  any move in moves { move.edge == edge and move.distance >= distance }
 }
 
 proof fn order_is_kept(links: [Link], pixels: [Int]) {
@@ -77,4 +77,92 @@ proof fn order_is_kept(links: [Link], pixels: [Int]) {
   prove every edge in 1..pixels.size { pixels[edge - 1] <= pixels[edge] } by {
     prove pixels[edge - 1] <= pixels[edge - 1 + 1]
   }
+}
+
+// The current solution is at or beyond each position, which is in subpixels.
+spec fn Solver.is_beyond(self, positions: [Int], direction: Direction) -> Bool {
+  positions.size == @pixels.size and every edge, position in positions {
+    direction.sign * (position - @pixels[edge] * per_pixel) <= 0
+  }
+}
+
+pub spec fn are_in_range(windows: [Window]) -> Bool {
+  every window in windows {
+    -4 * max_pixel <= window.low and window.high <= 4 * max_pixel
+  }
+}
+
+// How things stood before the latest grant.
+spec data Checkpoint { pixels: List<Int>, links: List<Link> }
+
+// Putting the moved edges back would give the earlier pixels.
+spec fn restores(moved: [(Size, Int)], pixels: [Int], earlier: [Int]) -> Bool {
+  pixels.size == earlier.size
+    and (every entry in moved { entry.0 < earlier.size and entry.1 == earlier[entry.0] })
+    and every edge, pixel in pixels { pixel == earlier[edge] or has_edge(moved, edge) }
+}
+
+spec fn has_edge(entries: [(Size, Int)], edge: Int) -> Bool {
+  any entry in entries { entry.0 == edge }
+}
+
+// The links are the earlier ones, followed by all of one grant's.
+spec fn adds_only(links: [Link], earlier: [Link], grant: Grant) -> Bool {
+  earlier.is_prefix_of(links)
+    and every at, link in links { (link.grant == grant) == (at >= earlier.size) }
+}
+
+pub spec fn Solver.can_undo(self) -> Bool {
+  @latest_grant > 0
+    and is_inside(@windows, @checkpoint.pixels)
+    and all_hold(@checkpoint.links, @checkpoint.pixels)
+    and adds_only(@links, @checkpoint.links, @latest_grant)
+    and restores(@moved, @pixels, @checkpoint.pixels)
+    and every edge, marks in @marks { (marks.grant == @latest_grant) == has_edge(@moved, edge) }
+}
+
+// How far a push moves an edge, once the tightest window has cut it short.
+spec fn Push.shift(self, edge: Int) -> Int {
+  if 0 <= edge < @distances.size { max(@distances[edge] - @shortfall.excess, 0) } else { 0 }
+}
+
+// The moves list each edge that has a distance, once.
+spec fn lists_distances(moves: [(Size, Int)], distances: [Int]) -> Bool {
+  (every entry in moves {
+    entry.0 < distances.size and entry.1 == distances[entry.0] and entry.1 > 0
+  })
+    and (every edge, distance in distances { distance == 0 or has_edge(moves, edge) })
+    and every j in 0..moves.size {
+      every i in 0..j { moves[i].0 != moves[j].0 }
+    }
+}
+
+spec fn Link.slack_in(self, pixels: [Int]) -> Int {
+  if @from < pixels.size and @to < pixels.size { pixels[@to] - pixels[@from] - @length } else { 0 }
+}
+
+// The push keeps every edge in its window, and violates no link.
+spec fn Solver.is_safe(self, push: Push) -> Bool {
+  push.distances.size == @pixels.size
+    and push.shortfall.excess >= 0
+    and lists_distances(push.moves, push.distances)
+    and (every edge, window in @windows {
+      push.shift(edge) <= window.room(@pixels[edge], push.direction)
+    })
+    and every link in @links {
+      push.shift(link.head(push.direction))
+        >= push.shift(link.tail(push.direction)) - link.slack_in(@pixels)
+    }
+}
+
+spec fn Window.room(self, pixel: Int, direction: Direction) -> Int {
+  if direction == :forward { @high - pixel } else { pixel - @low }
+}
+
+// The edge has been, or will be, moved at least this far. A distance that's within the excess needs
+// no move.
+spec fn is_covered(push: Push, waiting: [Move], edge: Size, distance: Int) -> Bool {
+  distance <= push.shortfall.excess
+    or (edge < push.distances.size and distance <= push.distances[edge])
+    or is_waiting(waiting, edge, distance)
 }

@@ -24,3 +24,7 @@ pub fn ceil(subpixels: Int) -> Int { subpixels.ceil_div(per_pixel) }
 
 // Halves round up on both sides of zero, so moving a layout by whole pixels changes no size.
 pub fn nearest(subpixels: Int) -> Int { floor(subpixels + per_pixel / 2) }
+
+pub spec fn is_in_range(subpixels: Int) -> Bool {
+  -max_pixel * per_pixel <= subpixels <= max_pixel * per_pixel
+}
