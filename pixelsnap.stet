@@ -5,13 +5,13 @@ pub module
 
 part snapping, building_claims, claims
 
-import ./src/axis { Axis }
+import ./src/axis { Axis, is_arrangement }
 import ./src/edges { Edges, Ruler, gather }
 import ./src/fraction { is_at_most, is_same, is_sum }
 import ./src/matching { Group, Member, equalize }
 import ./src/solver { Span }
-import ./src/strokes { Family, fix_widths }
-import ./src/subpixels
+import ./src/strokes { Family, build_on, fix_widths }
+import ./src/subpixels { nearest_pixel }
 
 pub type Fraction = fraction.Fraction
 pub type FractionError = fraction.FractionError
@@ -58,6 +58,7 @@ pub LayoutError is Shown {
 
 // A tree of rectangles. Build it once, and snap it at as many scales as you like.
 pub type Layout { items: List<Item>, requests: List<Request> = [] }
+  claim @items.size >= 1
 
 // Use an id only with the layout that it came from, and with what that layout's `snap` returns.
 pub type ItemId = index of Layout.items

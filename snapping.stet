@@ -11,6 +11,11 @@ pub fn Layout.snap(self, scale: Fraction, max_shift: Size? = none) -> Snapped fa
     @keeps_order(result.rects, :width) and @keeps_order(result.rects, :height)
   }
 
+  claim if succeeds {
+    @stays_close(result.rects, :width, scale, max_shift)
+      and @stays_close(result.rects, :height, scale, max_shift)
+  }
+
   claim if succeeds { @strokes_match(result.rects, result.lacking_room) }
   claim if succeeds { @lists_unmet_requests(result.rects, result.unmet_requests) }
 
@@ -19,11 +24,15 @@ pub fn Layout.snap(self, scale: Fraction, max_shift: Size? = none) -> Snapped fa
   edges = [@edges(:width), @edges(:height)]
   var axes = [@axis(edges[0], :width, scale, max_shift), @axis(edges[1], :height, scale, max_shift)]
 
+  spec unmarked = axes
+
   strokes = @strokes()
   thicknesses = gather(strokes.map(stroke => @extent(stroke).size))
   widths = fix_widths(edit axes, @families(strokes, thicknesses, edges, scale))
 
   for at, dimension in Dimension.all {
+    invariant build_on(axes, unmarked)
+
     spans = @items.map(item => item.along(dimension).span(edges[at]))
     equalize(edit axes[at], @groups(dimension, spans, scale), spans)
   }
@@ -31,6 +40,10 @@ pub fn Layout.snap(self, scale: Fraction, max_shift: Size? = none) -> Snapped fa
   across = Ruler(edges[0], axes[0].place())
   down = Ruler(edges[1], axes[1].place())
   rects = @rects(across, down)
+  proof axes[0].solver.meets_earlier(unmarked[0].solver)
+  proof axes[1].solver.meets_earlier(unmarked[1].solver)
+  proof @arranging_stays_close(rects, :width, across, scale, max_shift)
+  proof @arranging_stays_close(rects, :height, down, scale, max_shift)
   Snapped {
     rects,
     lacking_room: @lacking_room(rects, thicknesses, widths),
@@ -88,6 +101,7 @@ fn Layout.lacking_room(
 fn Layout.rects(self, across: Ruler, down: Ruler) -> List<PixelRect> {
   claim result.size == @items.size
   claim @keeps_order(result, :width) and @keeps_order(result, :height)
+  claim @is_measured(result, :width, across) and @is_measured(result, :height, down)
 
   rects = @items.map(item => item.on_pixels(across, down))
   proof @measuring_keeps_order(rects, :width, across)
@@ -96,12 +110,25 @@ fn Layout.rects(self, across: Ruler, down: Ruler) -> List<PixelRect> {
 }
 
 fn Layout.edges(self, dimension: Dimension) -> Edges {
+  claim @has_edges(result, dimension)
+
   gather(@items.flat_map(item => [item.along(dimension).start, item.along(dimension).end]))
 }
 
 fn Layout.axis(self, edges: Edges, dimension: Dimension, scale: Fraction, max_shift: Size?) -> Axis
     fails LayoutError {
+  proved require scale.numerator > 0
+  claim if succeeds {
+    every way: List<Int> {
+      result.solver.allows(way) == @can_place(way, edges, dimension, scale, max_shift)
+    }
+  }
+
   exact = edges.positions.map(position => scaled(position, scale))
+  prove every at in 1..exact.size { exact[at - 1] <= exact[at] } by {
+    subpixels.scaling_keeps_order(edges.positions[at - 1], edges.positions[at], scale)
+  }
+
   Axis(exact, @items[root].along(dimension).span(edges), max_shift)
 }
 

@@ -13,10 +13,28 @@ pub type Axis {
   pub carriers: Set<Size> = Set(),
 }
 
+// The pixels are in order, the root's are its nearest, and the rest are within reach of theirs.
+pub spec fn is_arrangement(pixels: [Int], exact: [Int], root: Span, max_shift: Size?) -> Bool {
+  pixels.size == exact.size
+    and (every edge in 1..pixels.size { pixels[edge - 1] <= pixels[edge] })
+    and every edge, pixel in pixels {
+      reach = if edge == root.start or edge == root.end {
+        0
+      } else {
+        min(max_shift else max_pixel, max_pixel)
+      }
+
+      -reach <= pixel - subpixels.rounded(exact[edge]) <= reach
+    }
+}
+
 // Starts each edge on its nearest pixel. The root's edges have to stay there, and the rest within
 // max_shift of it.
 pub fn Axis.new(take exact: List<Int>, root: Span, max_shift: Size?) -> Axis {
-  proved require exact.all(subpixels.is_in_range)
+  proved require exact.is_sorted() and exact.all(subpixels.is_in_range)
+  claim every way: List<Int> {
+    result.solver.allows(way) == is_arrangement(way, old exact, root, max_shift)
+  }
 
   pixels = exact.map(subpixels.nearest)
   reach = min(max_shift else max_pixel, max_pixel)
@@ -31,6 +49,8 @@ pub fn Axis.new(take exact: List<Int>, root: Span, max_shift: Size?) -> Axis {
 // Stops later demands from taking more than half of any item, or of any gap between neighboring
 // edges. A sliver that only got a pixel by rounding up may lose it.
 pub fn Axis.prevent_crushing(edit self, items: [Span]) {
+  claim @solver.builds_on(old @solver)
+
   pixels = @place()
   var spans = Set.of(items)
   for end in 1..pixels.size { spans.add(Span { start: end - 1, end }) }
@@ -46,7 +66,7 @@ pub fn Axis.prevent_crushing(edit self, items: [Span]) {
 
 // Returns a pixel for each edge, which meets every demand that was granted.
 pub fn Axis.place(edit self) -> List<Int> {
-  claim result.is_sorted()
+  claim @solver.builds_on(old @solver) and result == @solver.pixels
 
   var shifts = List<Int?>.filled(@exact.size, none), held = List<Size>()
   for edge in [@root.start, @root.end] { shifts[edge] = 0 }

@@ -8,6 +8,8 @@ pub type Edges { pub readonly positions: List<Fraction> }
   }
 
 pub fn gather(positions: [Fraction]) -> Edges {
+  claim every position: Fraction { result.positions.has(position) == positions.has(position) }
+
   var distinct = Set.of(positions).keys()
   distinct.sort_with((a, b) => a.is_less_than(b))
   Edges { positions: distinct }
@@ -20,11 +22,10 @@ pub fn Edges.rank(self, position: Fraction) -> Size {
 
 // A pixel for each edge.
 pub type Ruler { pub readonly edges: Edges, pub readonly pixels: List<Int> }
-  where pixels.size == edges.positions.size
-  claim @pixels.is_sorted()
+  claim @pixels.size == @edges.positions.size and @pixels.is_sorted()
 
 pub fn Ruler.new(take edges: Edges, take pixels: List<Int>) -> Ruler {
-  proved require pixels.is_sorted()
+  proved require pixels.size == edges.positions.size and pixels.is_sorted()
 
   Ruler { edges, pixels }
 }
@@ -34,6 +35,13 @@ pub fn Ruler.pixel(self, position: Fraction) -> Int {
   claim @puts(position, result)
 
   @pixels[@edges.rank(position)]
+}
+
+pub proof fn Edges.rank_finds(self, position: Fraction) {
+  require @positions.has(position)
+  claim @rank(position) < @positions.size
+  claim is_at_most(position, @positions[@rank(position)])
+    and is_at_most(@positions[@rank(position)], position)
 }
 
 pub proof fn Edges.ranks_keep_order(self) {

@@ -25,8 +25,15 @@ type Outcome = granted(Int) | blocked_by(Grant)
 // A wish that's `negotiated` was granted by changing an earlier one's size.
 type Answer = granted | negotiated | refused
 
+// Nothing that the base had granted has been revoked, or can be.
+spec fn can_negotiate(solver: Solver, negotiable: Negotiable, base: Solver) -> Bool {
+  solver.builds_on(base) and every grant, _ in negotiable { grant > base.latest_grant }
+}
+
 // Groups that come earlier get room first. `items` is the span of every item on the axis.
 pub fn equalize(edit axis: Axis, groups: [Group], items: [Span]) {
+  claim axis.solver.builds_on(old axis.solver)
+
   if groups.is_empty() { return }
 
   axis.prevent_crushing(items)
@@ -39,6 +46,8 @@ pub fn equalize(edit axis: Axis, groups: [Group], items: [Span]) {
   var negotiable = Negotiable(), answers = List.filled(wishes.size, Answer.refused)
   var is_merged = List.filled(wishes.size, false)
   for at, wish in wishes {
+    invariant can_negotiate(axis.solver, negotiable, old axis.solver)
+
     if linked[at].size > wish.members.size and wish_of(linked[at]) is some(merged) {
       answers[at] = grant_wish(edit axis.solver, edit negotiable, merged)
       is_merged[at] = answers[at] != :refused
@@ -73,7 +82,9 @@ fn leaders_of(wishes: [Wish]) -> List<Size> {
 
 fn grant_wish(edit solver: Solver, edit negotiable: Negotiable, wish: Wish) -> Answer {
   proved require not negotiable.has(0)
-  claim not negotiable.has(0)
+  claim every base: Solver {
+    if can_negotiate(old solver, old negotiable, base) { can_negotiate(solver, negotiable, base) }
+  }
 
   match grant_closest_size(edit solver, wish) {
     :granted(size) => {
@@ -106,6 +117,8 @@ fn Wish.at_size(self, size: Int) -> List<Demand> {
 // The sizes that fit have no gaps between them, so each conflict shows which way to go and how far.
 // If one points nowhere, or back the way we came, then no size fits.
 fn grant_closest_size(edit solver: Solver, wish: Wish) -> Outcome {
+  claim solver.builds_on(old solver) and solver.latest_grant > old solver.latest_grant
+
   ideal = subpixels.nearest(wish.mean)
   var size = ideal, blocker: Grant = 0
   while solver.grant(wish.at_size(size)) is some(conflict) {
@@ -121,6 +134,8 @@ fn grant_closest_size(edit solver: Solver, wish: Wish) -> Outcome {
 // Grants a revoked group again, a pixel larger or smaller if that makes room for another. Equal
 // columns with equal gutters often fill their row at only one of those sizes.
 fn negotiate(edit solver: Solver, earlier: Granted, wish: Wish) -> Bool {
+  claim solver.builds_on(old solver)
+
   step = if earlier.wish.mean > earlier.size * per_pixel { 1 } else { -1 }
   for size in [earlier.size + step, earlier.size - step] {
     if solver.grant(earlier.wish.at_size(size)) is not none { continue }

@@ -11,7 +11,6 @@ part of solver
 // they're averaged, clamped between two others, or rounded, since every link's length is whole.
 pub fn Solver.settle(edit self, targets: [Int], held: [Size] = []) {
   require targets.size == @pixels.size
-  claim @pixels.is_sorted()
 
   var windows = copy @windows
   for edge in held {
@@ -25,7 +24,6 @@ pub fn Solver.settle(edit self, targets: [Int], held: [Size] = []) {
   tight = @tightened(windows)
   pixels = List.filled_by(tight.size, edge => halfway(before[edge], after[edge], tight[edge]))
   prove every link in @links { link.holds(pixels) }
-  proof order_is_kept(@links, pixels)
   @pixels = pixels
 }
 

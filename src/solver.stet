@@ -75,8 +75,10 @@ pub type Solver {
 type Marks { search: Size = 0, grant: Grant = 0 }
 
 pub fn Solver.new(take pixels: List<Int>, take windows: List<Window>) -> Solver {
-  require pixels.is_sorted() and windows.size == pixels.size
-  proved require is_inside(windows, pixels) and are_in_range(windows)
+  proved require pixels.is_sorted() and is_inside(windows, pixels) and are_in_range(windows)
+  claim every way: List<Int> {
+    result.allows(way) == (way.is_sorted() and is_inside(old windows, way))
+  }
 
   last = pixels.size - 1
   Solver {
@@ -106,8 +108,8 @@ pub fn Solver.new(take pixels: List<Int>, take windows: List<Window>) -> Solver 
 
 // Grants all of the demands and returns none, or changes nothing and says why not.
 pub fn Solver.grant(edit self, wanted: [Demand]) -> Conflict? {
-  claim @latest_grant == old @latest_grant + 1
-  claim result is not none or @can_undo()
+  claim @latest_grant == old @latest_grant + 1 and @builds_on(old self)
+  claim result is not none or (@can_undo() and @checkpoint.links == old @links)
 
   @latest_grant += 1
   @moved.clear()
@@ -127,6 +129,8 @@ pub fn Solver.grant(edit self, wanted: [Demand]) -> Conflict? {
 // Grants each demand that can be met with no edge moving more than a pixel. This is for demands
 // that can't all be met, where the first of them would otherwise push everything else aside.
 pub fn Solver.grant_by_nudging(edit self, wanted: [Demand]) {
+  claim @builds_on(old self)
+
   windows = copy @windows
   for edge, edit window in @windows {
     window.low = max(window.low, @pixels[edge] - 1)
@@ -138,6 +142,7 @@ pub fn Solver.grant_by_nudging(edit self, wanted: [Demand]) {
   var tightened_at = @edges_searched
   for demand in wanted {
     invariant are_narrower(@windows, windows)
+    invariant (old @links).is_prefix_of(@links) and @latest_grant >= old @latest_grant
 
     _ = @grant([demand])
     if @edges_searched - tightened_at > 8 * @pixels.size {
@@ -172,6 +177,9 @@ pub fn Solver.undo(edit self) {
 // Takes back any grant, and leaves the edges where they are.
 pub fn Solver.revoke(edit self, grant: Grant) {
   proved require grant > 0
+  claim every earlier: Solver {
+    if (old self).builds_on(earlier) and grant > earlier.latest_grant { @builds_on(earlier) }
+  }
 
   first = @links.partition_point(link => link.grant < grant)
   for edit link in @links[first..] {

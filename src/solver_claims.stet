@@ -55,6 +55,18 @@ pub spec fn Solver.allows(self, pixels: [Int]) -> Bool {
   is_inside(@windows, pixels) and all_hold(@links, pixels)
 }
 
+// All that the earlier solver had granted is still granted.
+pub spec fn Solver.builds_on(self, earlier: Solver) -> Bool {
+  @windows == earlier.windows
+    and earlier.links.is_prefix_of(@links)
+    and @latest_grant >= earlier.latest_grant
+}
+
+pub proof fn Solver.meets_earlier(self, earlier: Solver) {
+  require @builds_on(earlier)
+  claim earlier.allows(@pixels)
+}
+
 // The link's head moves far enough to make room for its tail. Distances are in subpixels.
 spec fn Solver.passes_on(self, link: Link, distances: [Int], direction: Direction) -> Bool {
   slack = @pixels[link.to] - @pixels[link.from] - link.length
@@ -63,20 +75,6 @@ spec fn Solver.passes_on(self, link: Link, distances: [Int], direction: Directio
 
 spec fn is_waiting(moves: [Move], edge: Size, distance: Int) -> Bool {
   any move in moves { move.edge == edge and move.distance >= distance }
-}
-
-proof fn order_is_kept(links: [Link], pixels: [Int]) {
-  require orders_edges(links, pixels.size) and all_hold(links, pixels)
-  claim every edge in 1..pixels.size { pixels[edge - 1] <= pixels[edge] }
-
-  prove every at in 0..pixels.size - 1 { pixels[at] <= pixels[at + 1] } by {
-    prove links[at].from == at and links[at].to == at + 1 and links[at].length == 0
-    prove links[at].holds(pixels)
-  }
-
-  prove every edge in 1..pixels.size { pixels[edge - 1] <= pixels[edge] } by {
-    prove pixels[edge - 1] <= pixels[edge - 1 + 1]
-  }
 }
 
 // The current solution is at or beyond each position, which is in subpixels.

@@ -9,6 +9,7 @@ pub data Family { thickness: Int, spans: [List<Span>; 2] }
 // Returns the width in pixels that each family was given. Any that come earlier get room first.
 pub fn fix_widths(edit axes: [Axis; 2], families: [Family]) -> List<Int> {
   claim result.size == families.size and result.all(width => width >= 1)
+  claim build_on(axes, old axes)
 
   // Every stroke gets one pixel before any gets two. Then each is held between its thickness
   // rounded down and rounded up, so that the way one family rounds can't force another out of that
@@ -24,12 +25,15 @@ pub fn fix_widths(edit axes: [Axis; 2], families: [Family]) -> List<Int> {
 }
 
 fn reserve(edit axis: Axis, take wanted: List<Demand>) {
+  claim axis.solver.builds_on(old axis.solver)
+
   wanted.sort_by_int(demand => demand.span.end)
   if axis.solver.grant(wanted) is not none { axis.solver.grant_by_nudging(wanted) }
 }
 
 fn fix_width(edit axes: [Axis; 2], family: Family) -> Int {
   claim result >= 1
+  claim build_on(axes, old axes)
 
   nearest = max(subpixels.nearest(family.thickness), 1)
   if grant_width(edit axes, family, nearest) { return nearest }
@@ -46,6 +50,8 @@ fn fix_width(edit axes: [Axis; 2], family: Family) -> Int {
 
 // Gives the width to the whole family, on both axes, or to none of it.
 fn grant_width(edit axes: [Axis; 2], family: Family, width: Int) -> Bool {
+  claim build_on(axes, old axes)
+
   if axes[0].solver.grant(demands(family.spans[0], :exactly, width)) is not none { return false }
   if axes[1].solver.grant(demands(family.spans[1], :exactly, width)) is none { return true }
   axes[0].solver.undo()
@@ -60,3 +66,7 @@ fn Family.bounds(self, axis: Size) -> List<Demand> {
 fn Family.thinner(self) -> Int { max(subpixels.floor(@thickness), 1) }
 
 fn Family.thicker(self) -> Int { max(subpixels.ceil(@thickness), 1) }
+
+pub spec fn build_on(axes: [Axis; 2], earlier: [Axis; 2]) -> Bool {
+  axes[0].solver.builds_on(earlier[0].solver) and axes[1].solver.builds_on(earlier[1].solver)
+}

@@ -2,7 +2,7 @@
 // come in. Subpixels only decide which pixel is nearest, and rounding down to one never changes
 // that.
 import big { Integer }
-import ./fraction { Fraction }
+import ./fraction { Fraction, is_at_most }
 
 pub const per_pixel = 1 << 16
 
@@ -11,9 +11,13 @@ pub const max_pixel = 1 << 40
 
 // Returns `length * scale` in subpixels, rounded down, or none if it's beyond max_pixel.
 pub fn of(length: Fraction, scale: Fraction) -> Int? {
+  claim if result is some(subpixels) { subpixels == exactly(length, scale) }
+  claim (result is not none) == is_in_range(exactly(length, scale))
+
   top = Integer.from_i128(i128(length.numerator) * scale.numerator).mul_int(per_pixel)
   bottom = Integer.from_i128(i128(length.denominator) * scale.denominator)
   division = top.div_rem_floor(bottom) else panic("denominators are positive")
+  prove division.quotient.value() == exactly(length, scale)
   subpixels = try division.quotient.to_int()
   if -max_pixel * per_pixel <= subpixels <= max_pixel * per_pixel { subpixels } else { none }
 }
@@ -27,4 +31,32 @@ pub fn nearest(subpixels: Int) -> Int { floor(subpixels + per_pixel / 2) }
 
 pub spec fn is_in_range(subpixels: Int) -> Bool {
   -max_pixel * per_pixel <= subpixels <= max_pixel * per_pixel
+}
+
+pub spec fn exactly(length: Fraction, scale: Fraction) -> Int {
+  (length.numerator * scale.numerator * per_pixel).floor_div(length.denominator * scale.denominator)
+}
+
+// The pixel that's nearest to `position * scale`, where halves round up.
+pub spec fn nearest_pixel(position: Fraction, scale: Fraction) -> Int {
+  bottom = position.denominator * scale.denominator
+  (2 * position.numerator * scale.numerator + bottom).floor_div(2 * bottom)
+}
+
+pub spec fn rounded(subpixels: Int) -> Int { (subpixels + per_pixel / 2).floor_div(per_pixel) }
+
+pub proof fn rounding_twice_is_harmless(position: Fraction, scale: Fraction) {
+  claim rounded(exactly(position, scale)) == nearest_pixel(position, scale)
+}
+
+pub proof fn scaling_keeps_order(a: Fraction, b: Fraction, scale: Fraction) {
+  require is_at_most(a, b) and scale.numerator > 0
+  claim exactly(a, scale) <= exactly(b, scale)
+
+  (low, factor) = (exactly(a, scale), scale.numerator * per_pixel)
+  prove low * scale.denominator * a.denominator <= a.numerator * factor
+  prove a.numerator * b.denominator * factor <= b.numerator * a.denominator * factor
+  prove low * scale.denominator * a.denominator * b.denominator
+    <= a.numerator * factor * b.denominator
+  prove low * scale.denominator * b.denominator <= b.numerator * factor
 }
