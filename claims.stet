@@ -83,6 +83,97 @@ spec fn Layout.strokes_match(self, rects: [PixelRect], reported: [Stroke]) -> Bo
   }
 }
 
+// A stroke that isn't reported has its exact thickness, rounded down or up, and never down to
+// nothing.
+spec fn Layout.strokes_are_rounded(
+  self,
+  rects: [PixelRect],
+  reported: [Stroke],
+  scale: Fraction,
+) -> Bool {
+  every stroke: Stroke {
+    if @is_marked(stroke) and not reported.has(stroke) {
+      subpixels.is_rounding(stroke.pixels(rects), @thickness(stroke), scale)
+    }
+  }
+}
+
+// What's reported is a stroke, and isn't as wide as any unreported stroke of its thickness.
+spec fn Layout.reports_only_odd_strokes(self, rects: [PixelRect], reported: [Stroke]) -> Bool {
+  every a in reported {
+    @is_marked(a) and every b: Stroke {
+      if @is_marked(b) and not reported.has(b) and @are_as_thick(a, b) {
+        a.pixels(rects) != b.pixels(rects)
+      }
+    }
+  }
+}
+
+spec fn Layout.thickness(self, stroke: Stroke) -> Fraction {
+  @items[Int(stroke.item)].along(stroke.thickness).size
+}
+
+// Every position and size is within 2^40 pixels of zero.
+spec fn Layout.is_in_range(self, scale: Fraction) -> Bool {
+  every item in @items {
+    every dimension: Dimension {
+      extent = item.along(dimension)
+      subpixels.is_in_range(subpixels.exactly(extent.start, scale))
+        and subpixels.is_in_range(subpixels.exactly(extent.end, scale))
+        and subpixels.is_in_range(subpixels.exactly(extent.size, scale))
+    }
+  }
+}
+
+// These are the strokes' thicknesses, and no others.
+spec fn Layout.has_thicknesses(self, thicknesses: Edges) -> Bool {
+  (every stroke: Stroke {
+    if @is_marked(stroke) { thicknesses.positions.has(@thickness(stroke)) }
+  })
+    and every size in thicknesses.positions {
+      any stroke: Stroke { @is_marked(stroke) and @thickness(stroke) == size }
+    }
+}
+
+spec fn Layout.lists_other_widths(
+  self,
+  rects: [PixelRect],
+  reported: [Stroke],
+  thicknesses: Edges,
+  widths: [Int],
+) -> Bool {
+  every stroke: Stroke {
+    reported.has(stroke)
+      == (@is_marked(stroke) and not @has_family_width(stroke, rects, thicknesses, widths))
+  }
+}
+
+proof fn Layout.widths_are_rounded(
+  self,
+  rects: [PixelRect],
+  reported: [Stroke],
+  thicknesses: Edges,
+  widths: [Int],
+  scale: Fraction,
+) {
+  require scale.numerator > 0 and rects.size == @items.size and @has_thicknesses(thicknesses)
+  require @lists_other_widths(rects, reported, thicknesses, widths)
+  require widths.size == thicknesses.positions.size and every at, width in widths {
+    is_rounded(width, subpixels.exactly(thicknesses.positions[at], scale))
+  }
+
+  claim @strokes_are_rounded(rects, reported, scale)
+
+  prove every stroke: Stroke {
+    if @is_marked(stroke) and not reported.has(stroke) {
+      subpixels.is_rounding(stroke.pixels(rects), @thickness(stroke), scale)
+    }
+  } by {
+    rank_keeps_place(thicknesses, @thickness(stroke), scale)
+    subpixels.rounds_the_exact_length(stroke.pixels(rects), @thickness(stroke), scale)
+  }
+}
+
 spec fn Layout.has_family_width(
   self,
   stroke: Stroke,

@@ -11,7 +11,7 @@ import ./src/fraction { is_at_most, is_same, is_sum }
 import ./src/matching { Group, Member, equalize }
 import ./src/solver { Span }
 import ./src/strokes { Family, build_on, fix_widths }
-import ./src/subpixels { nearest_pixel }
+import ./src/subpixels { is_rounded, nearest_pixel }
 
 pub type Fraction = fraction.Fraction
 pub type FractionError = fraction.FractionError

@@ -17,7 +17,14 @@ pub fn Layout.snap(self, scale: Fraction, max_shift: Size? = none) -> Snapped fa
   }
 
   claim if succeeds { @strokes_match(result.rects, result.lacking_room) }
+  claim if succeeds {
+    @strokes_are_rounded(result.rects, result.lacking_room, scale)
+  }
+
+  claim if succeeds { @reports_only_odd_strokes(result.rects, result.lacking_room) }
   claim if succeeds { @lists_unmet_requests(result.rects, result.unmet_requests) }
+
+  claim if fails { scale.numerator <= 0 or not @is_in_range(scale) }
 
   if scale.numerator <= 0 { fail :scale_not_positive }
 
@@ -27,8 +34,9 @@ pub fn Layout.snap(self, scale: Fraction, max_shift: Size? = none) -> Snapped fa
   spec unmarked = axes
 
   strokes = @strokes()
-  thicknesses = gather(strokes.map(stroke => @extent(stroke).size))
-  widths = fix_widths(edit axes, @families(strokes, thicknesses, edges, scale))
+  thicknesses = @thicknesses(strokes)
+  families = @families(strokes, thicknesses, edges, scale)
+  widths = fix_widths(edit axes, families)
 
   for at, dimension in Dimension.all {
     invariant build_on(axes, unmarked)
@@ -44,11 +52,9 @@ pub fn Layout.snap(self, scale: Fraction, max_shift: Size? = none) -> Snapped fa
   proof axes[1].solver.meets_earlier(unmarked[1].solver)
   proof @arranging_stays_close(rects, :width, across, scale, max_shift)
   proof @arranging_stays_close(rects, :height, down, scale, max_shift)
-  Snapped {
-    rects,
-    lacking_room: @lacking_room(rects, thicknesses, widths),
-    unmet_requests: @unmet_requests(rects),
-  }
+  lacking_room = @lacking_room(rects, thicknesses, widths)
+  proof @widths_are_rounded(rects, lacking_room, thicknesses, widths, scale)
+  Snapped { rects, lacking_room, unmet_requests: @unmet_requests(rects) }
 }
 
 fn Layout.unmet_requests(self, rects: [PixelRect]) -> List<RequestId> {
@@ -81,13 +87,18 @@ fn Layout.lacking_room(
   widths: [Int],
 ) -> List<Stroke> {
   proved require rects.size == @items.size and widths.all(width => width >= 1)
-  claim @strokes_match(rects, result)
+  claim @strokes_match(rects, result) and @reports_only_odd_strokes(rects, result)
+  claim @lists_other_widths(rects, result, thicknesses, widths)
 
   strokes = @strokes()
   var lacking = List<Stroke>()
   for at, stroke in strokes {
     invariant every done in strokes[..at] {
       lacking.has(done) or @has_family_width(done, rects, thicknesses, widths)
+    }
+
+    invariant every listed in lacking {
+      strokes.has(listed) and not @has_family_width(listed, rects, thicknesses, widths)
     }
 
     width = widths[thicknesses.rank(@extent(stroke).size)]
@@ -117,7 +128,8 @@ fn Layout.edges(self, dimension: Dimension) -> Edges {
 
 fn Layout.axis(self, edges: Edges, dimension: Dimension, scale: Fraction, max_shift: Size?) -> Axis
     fails LayoutError {
-  proved require scale.numerator > 0
+  proved require scale.numerator > 0 and @has_edges(edges, dimension)
+  claim if fails { not @is_in_range(scale) }
   claim if succeeds {
     every way: List<Int> {
       result.solver.allows(way) == @can_place(way, edges, dimension, scale, max_shift)
@@ -153,6 +165,13 @@ fn Layout.extent(self, stroke: Stroke) -> read Extent {
   @items[stroke.item].along(stroke.thickness)
 }
 
+fn Layout.thicknesses(self, strokes: [Stroke]) -> Edges {
+  proved require every stroke: Stroke { strokes.has(stroke) == @is_marked(stroke) }
+  claim @has_thicknesses(result)
+
+  gather(strokes.map(stroke => @extent(stroke).size))
+}
+
 // Returns a family for each thickness, thinnest first.
 fn Layout.families(
   self,
@@ -161,6 +180,14 @@ fn Layout.families(
   edges: [Edges; 2],
   scale: Fraction,
 ) -> List<Family> fails LayoutError {
+  proved require @has_thicknesses(thicknesses)
+  claim if fails { not @is_in_range(scale) }
+  claim if succeeds {
+    result.size == thicknesses.positions.size and every at, family in result {
+      family.thickness == subpixels.exactly(thicknesses.positions[at], scale)
+    }
+  }
+
   var families =
     thicknesses.positions.map(size => Family { thickness: scaled(size, scale), spans: [[], []] })
 
@@ -178,6 +205,8 @@ fn Layout.families(
 // `spans` has a span for each item.
 fn Layout.groups(self, dimension: Dimension, spans: [Span], scale: Fraction) -> List<Group>
     fails LayoutError {
+  claim if fails { not @is_in_range(scale) }
+
   requests = @requests.filter(request => request.dimension == dimension)
   requests.map(request => Group {
     members: request.items.map(item => Member {

@@ -1,14 +1,15 @@
 // Gives strokes their widths, before anything else is given room.
 import ./axis { Axis }
 import ./solver { Demand, Span, demands }
-import ./subpixels
+import ./subpixels { is_rounded }
 
 // The strokes of one exact thickness, which is in subpixels. There's a list of spans for each axis.
 pub data Family { thickness: Int, spans: [List<Span>; 2] }
 
 // Returns the width in pixels that each family was given. Any that come earlier get room first.
 pub fn fix_widths(edit axes: [Axis; 2], families: [Family]) -> List<Int> {
-  claim result.size == families.size and result.all(width => width >= 1)
+  claim result.size == families.size
+  claim every at, width in result { is_rounded(width, families[at].thickness) }
   claim build_on(axes, old axes)
 
   // Every stroke gets one pixel before any gets two. Then each is held between its thickness
@@ -32,7 +33,7 @@ fn reserve(edit axis: Axis, take wanted: List<Demand>) {
 }
 
 fn fix_width(edit axes: [Axis; 2], family: Family) -> Int {
-  claim result >= 1
+  claim is_rounded(result, family.thickness)
   claim build_on(axes, old axes)
 
   nearest = max(subpixels.nearest(family.thickness), 1)

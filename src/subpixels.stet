@@ -60,3 +60,21 @@ pub proof fn scaling_keeps_order(a: Fraction, b: Fraction, scale: Fraction) {
     <= a.numerator * factor * b.denominator
   prove low * scale.denominator * b.denominator <= b.numerator * factor
 }
+
+// The pixels are `length * scale` rounded down or up, but are at least one.
+pub spec fn is_rounding(pixels: Int, length: Fraction, scale: Fraction) -> Bool {
+  (top, bottom) = (length.numerator * scale.numerator, length.denominator * scale.denominator)
+  pixels >= 1 and top < (pixels + 1) * bottom and (pixels == 1 or (pixels - 1) * bottom < top)
+}
+
+// The same, of a length in subpixels.
+pub spec fn is_rounded(pixels: Int, subpixels: Int) -> Bool {
+  pixels >= 1
+    and subpixels < (pixels + 1) * per_pixel
+    and (pixels == 1 or (pixels - 1) * per_pixel < subpixels)
+}
+
+pub proof fn rounds_the_exact_length(pixels: Int, length: Fraction, scale: Fraction) {
+  require is_rounded(pixels, exactly(length, scale))
+  claim is_rounding(pixels, length, scale)
+}
