@@ -61,10 +61,18 @@ type Search = found(Push) | cycle(Conflict) | over_budget
 fn Solver.add_link(edit self, link: Link, preferred: Direction) -> Conflict? {
   proved require @can_undo() and link.grant == @latest_grant
   claim @can_undo()
+  claim if result is none {
+    @links == old @links + [link]
+  } else {
+    @links == old @links and @rules_out(link)
+  }
 
   var chain = @extended(Chain {}, link), direction = preferred, budget = 16, has_pushed = false
   while @slack(link) < 0 {
     invariant @can_undo()
+    invariant if has_pushed and link.slack_in(@pixels) < 0 {
+      @stops(link.tail(direction), direction.opposite(), 0)
+    }
 
     match @search(link, direction, if has_pushed { Int.max_value() } else { budget }) {
       // One side is often a long rigid run, so the two take turns until the cheaper one is done.
@@ -90,6 +98,16 @@ fn Solver.search(edit self, link: Link, direction: Direction, budget: Int) -> Se
   proved require link.slack_in(@pixels) < 0
   claim every edge, marks in @marks { marks.grant == (old @marks)[edge].grant }
   claim if result is :found(push) { push.direction == direction and @is_safe(push) }
+
+  // The link's head goes as far as it can, and its tail stays.
+  claim if result is :found(push) {
+    push.shift(link.tail(direction)) == 0
+      and (push.shift(link.head(direction)) >= -link.slack_in(@pixels)
+        or @stops(link.head(direction), direction, push.shift(link.head(direction))))
+  }
+
+  claim if result is :cycle(_) { @rules_out(link) }
+  claim if result is :over_budget { budget < Int.max_value() }
 
   @search_count += 1
   var push = Push {
@@ -128,6 +146,12 @@ fn Solver.search(edit self, link: Link, direction: Direction, budget: Int) -> Se
       )
     }
 
+    invariant push.shift(link.tail(direction)) == 0
+    invariant is_covered(push, frontier.moves(), link.head(direction), -link.slack_in(@pixels))
+    invariant push.shortfall.excess == 0
+      or @stops(link.head(direction), direction, -link.slack_in(@pixels) - push.shortfall.excess)
+    invariant every next in frontier.moves() { is_forced(next, @links, @pixels, link, direction) }
+
     if move.distance <= push.shortfall.excess { break }
     if move.edge == link.head(direction.opposite()) {
       return :cycle(Conflict { excess: move.distance, chain: @extended(move.chain, link) })
@@ -153,6 +177,14 @@ fn Solver.pass_on(self, edit frontier: Frontier, move: Move, direction: Directio
   proved require move.distance == frontier.current
   claim frontier.current == move.distance
   claim every other in (old frontier).moves() { frontier.moves().has(other) }
+  claim every next in frontier.moves() {
+    (old frontier).moves().has(next) or any link in @links {
+      link.tail(direction) == move.edge
+        and link.head(direction) == next.edge
+        and next.distance == move.distance - link.slack_in(@pixels)
+    }
+  }
+
   claim every link in @links {
     link.tail(direction) != move.edge
       or move.distance - link.slack_in(@pixels) <= excess

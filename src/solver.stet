@@ -111,11 +111,19 @@ pub fn Solver.grant(edit self, wanted: [Demand]) -> Conflict? {
   claim @latest_grant == old @latest_grant + 1 and @builds_on(old self)
   claim result is not none or (@can_undo() and @checkpoint.links == old @links)
 
+  // Demands are refused only if no arrangement meets them, and once granted, every one does.
+  claim every way: List<Int> {
+    ((old self).allows(way) and meets_all(way, wanted)) == (result is none and @allows(way))
+  }
+
   @latest_grant += 1
   @moved.clear()
   @checkpoint = proof_only(Checkpoint { pixels: @pixels, links: @links })
-  for demand in wanted {
+  for at, demand in wanted {
     invariant @can_undo()
+    invariant every way: List<Int> {
+      @allows(way) == ((old self).allows(way) and meets_all(way, wanted[..at]))
+    }
 
     if @add_demand(demand) is some(conflict) {
       @undo()
@@ -199,6 +207,9 @@ pub fn Solver.fixed_spans(self) -> List<Span> {
 fn Solver.add_demand(edit self, demand: Demand) -> Conflict? {
   proved require @can_undo()
   claim @can_undo()
+  claim every way: List<Int> {
+    ((old self).allows(way) and demand.is_met(way)) == (result is none and @allows(way))
+  }
 
   Span { start, end } = demand.span
   (grant, is_exact) = (@latest_grant, demand.fit == :exactly)

@@ -55,6 +55,18 @@ pub spec fn Solver.allows(self, pixels: [Int]) -> Bool {
   is_inside(@windows, pixels) and all_hold(@links, pixels)
 }
 
+pub spec fn Demand.is_met(self, pixels: [Int]) -> Bool {
+  @span.start < pixels.size and @span.end < pixels.size and match @fit {
+    :at_least => pixels[@span.end] - pixels[@span.start] >= @size
+    :at_most => pixels[@span.end] - pixels[@span.start] <= @size
+    :exactly => pixels[@span.end] - pixels[@span.start] == @size
+  }
+}
+
+pub spec fn meets_all(pixels: [Int], wanted: [Demand]) -> Bool {
+  every demand in wanted { demand.is_met(pixels) }
+}
+
 // All that the earlier solver had granted is still granted.
 pub spec fn Solver.builds_on(self, earlier: Solver) -> Bool {
   @windows == earlier.windows
@@ -163,4 +175,37 @@ spec fn is_covered(push: Push, waiting: [Move], edge: Size, distance: Int) -> Bo
   distance <= push.shortfall.excess
     or (edge < push.distances.size and distance <= push.distances[edge])
     or is_waiting(waiting, edge, distance)
+}
+
+// How far an edge would move in this direction, if the edges were put another way.
+spec fn travel(pixels: [Int], way: [Int], edge: Size, direction: Direction) -> Int {
+  if edge >= pixels.size or edge >= way.size { return 0 }
+  if direction == :forward { way[edge] - pixels[edge] } else { pixels[edge] - way[edge] }
+}
+
+// Whenever a new link's head moves far enough to close its shortage, the links force this move.
+spec fn is_forced(
+  move: Move,
+  links: [Link],
+  pixels: [Int],
+  link: Link,
+  direction: Direction,
+) -> Bool {
+  every way: List<Int> {
+    if way.size == pixels.size and all_hold(links, way) {
+      travel(pixels, way, move.edge, direction) - move.distance
+        >= travel(pixels, way, link.head(direction), direction) + link.slack_in(pixels)
+    }
+  }
+}
+
+// No arrangement has the edge more than this far in this direction.
+spec fn Solver.stops(self, edge: Size, direction: Direction, distance: Int) -> Bool {
+  every way: List<Int> {
+    if @allows(way) { travel(@pixels, way, edge, direction) <= distance }
+  }
+}
+
+spec fn Solver.rules_out(self, link: Link) -> Bool {
+  every way: List<Int> { not (@allows(way) and link.holds(way)) }
 }
