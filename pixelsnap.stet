@@ -3,14 +3,14 @@
 
 pub module
 
-part snapping, building_claims, claims
+part snapping, building_claims, claims, room_claims
 
 import ./src/axis { Axis, is_arrangement }
 import ./src/edges { Edges, Ruler, gather }
 import ./src/fraction { is_at_most, is_same, is_sum }
 import ./src/matching { Group, Member, equalize }
-import ./src/solver { Span }
-import ./src/strokes { Family, build_on, fix_widths }
+import ./src/solver { Solver, Span }
+import ./src/strokes { Family, all_fit, build_on, fix_widths, has_room }
 import ./src/subpixels { is_rounded, nearest_pixel }
 
 pub type Fraction = fraction.Fraction

@@ -22,6 +22,12 @@ pub fn Layout.snap(self, scale: Fraction, max_shift: Size? = none) -> Snapped fa
   }
 
   claim if succeeds { @reports_only_odd_strokes(result.rects, result.lacking_room) }
+  claim if succeeds and @has_room_for_strokes(scale, max_shift) {
+    result.lacking_room.is_empty()
+      and @has_nearest_widths(result.rects, :width, scale)
+      and @has_nearest_widths(result.rects, :height, scale)
+  }
+
   claim if succeeds { @lists_unmet_requests(result.rects, result.unmet_requests) }
 
   claim if fails { scale.numerator <= 0 or not @is_in_range(scale) }
@@ -37,9 +43,10 @@ pub fn Layout.snap(self, scale: Fraction, max_shift: Size? = none) -> Snapped fa
   thicknesses = @thicknesses(strokes)
   families = @families(strokes, thicknesses, edges, scale)
   widths = fix_widths(edit axes, families)
+  spec stroked = axes
 
   for at, dimension in Dimension.all {
-    invariant build_on(axes, unmarked)
+    invariant build_on(axes, stroked)
 
     spans = @items.map(item => item.along(dimension).span(edges[at]))
     equalize(edit axes[at], @groups(dimension, spans, scale), spans)
@@ -54,6 +61,22 @@ pub fn Layout.snap(self, scale: Fraction, max_shift: Size? = none) -> Snapped fa
   proof @arranging_stays_close(rects, :height, down, scale, max_shift)
   lacking_room = @lacking_room(rects, thicknesses, widths)
   proof @widths_are_rounded(rects, lacking_room, thicknesses, widths, scale)
+  prove if @has_room_for_strokes(scale, max_shift) {
+    @has_nearest_widths(rects, :width, scale)
+      and @has_nearest_widths(rects, :height, scale)
+      and lacking_room.is_empty()
+  } by {
+    @solver_has_room(unmarked[0].solver, families, thicknesses, edges[0], :width, scale, max_shift)
+    @solver_has_room(unmarked[1].solver, families, thicknesses, edges[1], :height, scale, max_shift)
+    axes[0].solver.meets_earlier(stroked[0].solver)
+    axes[1].solver.meets_earlier(stroked[1].solver)
+    prove all_fit(families, 0, across.pixels) and all_fit(families, 1, down.pixels)
+    @fitting_gives_nearest_widths(rects, families, thicknesses, across, :width, scale, max_shift)
+    @fitting_gives_nearest_widths(rects, families, thicknesses, down, :height, scale, max_shift)
+    prove every stroke: Stroke { not lacking_room.has(stroke) }
+    prove lacking_room.is_empty() or lacking_room.has(lacking_room[0])
+  }
+
   Snapped { rects, lacking_room, unmet_requests: @unmet_requests(rects) }
 }
 
@@ -131,6 +154,10 @@ fn Layout.axis(self, edges: Edges, dimension: Dimension, scale: Fraction, max_sh
   proved require scale.numerator > 0 and @has_edges(edges, dimension)
   claim if fails { not @is_in_range(scale) }
   claim if succeeds {
+    every position in edges.positions { subpixels.is_in_range(subpixels.exactly(position, scale)) }
+  }
+
+  claim if succeeds {
     every way: List<Int> {
       result.solver.allows(way) == @can_place(way, edges, dimension, scale, max_shift)
     }
@@ -181,17 +208,32 @@ fn Layout.families(
   scale: Fraction,
 ) -> List<Family> fails LayoutError {
   proved require @has_thicknesses(thicknesses)
-  claim if fails { not @is_in_range(scale) }
+  proved require every stroke: Stroke { strokes.has(stroke) == @is_marked(stroke) }
   claim if succeeds {
-    result.size == thicknesses.positions.size and every at, family in result {
-      family.thickness == subpixels.exactly(thicknesses.positions[at], scale)
-    }
+    @groups_strokes(result, thicknesses, edges[0], :width, scale)
+      and @groups_strokes(result, thicknesses, edges[1], :height, scale)
   }
+
+  claim if fails { not @is_in_range(scale) }
 
   var families =
     thicknesses.positions.map(size => Family { thickness: scaled(size, scale), spans: [[], []] })
 
-  for stroke in strokes {
+  for at, stroke in strokes {
+    invariant families.size == thicknesses.positions.size and every rank, family in families {
+      family.thickness == subpixels.exactly(thicknesses.positions[rank], scale)
+    }
+
+    invariant every rank, family in families {
+      every dimension: Dimension {
+        every span: Span {
+          family.spans[Int(dimension)].has(span) == any done in strokes[..at] {
+            @is_member(done, rank, span, thicknesses, edges[Int(dimension)], dimension)
+          }
+        }
+      }
+    }
+
     (extent, axis) = (@extent(stroke), Int(stroke.thickness))
 
     // The edges of a stroke with no thickness coincide, so there's no use in looking for room.

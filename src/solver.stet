@@ -14,6 +14,10 @@ pub data Demand { span: Span, fit: Fit, size: Int }
 
 // Makes one demand for each distinct span, from left to right.
 pub fn demands(spans: [Span], fit: Fit, size: Int) -> List<Demand> {
+  claim every demand: Demand {
+    result.has(demand) == (spans.has(demand.span) and demand.fit == fit and demand.size == size)
+  }
+
   Set.of(spans).keys().sorted_by(span => span.end).map(span => Demand { span, fit, size })
 }
 

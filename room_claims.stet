@@ -1,0 +1,279 @@
+// What it means to have room for the strokes, and why none is reported when there is.
+part of pixelsnap
+
+// Every stroke across this axis has the whole width that's nearest to its thickness, or one pixel.
+spec fn Layout.has_nearest_widths(
+  self,
+  rects: [PixelRect],
+  dimension: Dimension,
+  scale: Fraction,
+) -> Bool {
+  rects.size == @items.size and every stroke: Stroke {
+    if @is_marked(stroke) and stroke.thickness == dimension {
+      stroke.pixels(rects) == max(nearest_pixel(@thickness(stroke), scale), 1)
+    }
+  }
+}
+
+spec fn Layout.is_ideal(
+  self,
+  rects: [PixelRect],
+  dimension: Dimension,
+  scale: Fraction,
+  max_shift: Size?,
+) -> Bool {
+  @stays_close(rects, dimension, scale, max_shift)
+    and @keeps_order(rects, dimension)
+    and @has_nearest_widths(rects, dimension, scale)
+}
+
+// Some rectangles would give every stroke its nearest width, and keep to all of the other rules.
+spec fn Layout.has_room_for_strokes(self, scale: Fraction, max_shift: Size?) -> Bool {
+  every dimension: Dimension {
+    any rects: List<PixelRect> { @is_ideal(rects, dimension, scale, max_shift) }
+  }
+}
+
+// The stroke belongs in the family of this rank, and has this span.
+spec fn Layout.is_member(
+  self,
+  stroke: Stroke,
+  rank: Int,
+  span: Span,
+  thicknesses: Edges,
+  edges: Edges,
+  dimension: Dimension,
+) -> Bool {
+  @is_marked(stroke)
+    and stroke.thickness == dimension
+    and @thickness(stroke).numerator != 0
+    and thicknesses.rank(@thickness(stroke)) == rank
+    and @items[Int(stroke.item)].along(dimension).span(edges) == span
+}
+
+spec fn Layout.groups_strokes(
+  self,
+  families: [Family],
+  thicknesses: Edges,
+  edges: Edges,
+  dimension: Dimension,
+  scale: Fraction,
+) -> Bool {
+  families.size == thicknesses.positions.size and every rank, family in families {
+    family.thickness == subpixels.exactly(thicknesses.positions[rank], scale) and every span: Span {
+      family.spans[Int(dimension)].has(span) == any stroke: Stroke {
+        @is_member(stroke, rank, span, thicknesses, edges, dimension)
+      }
+    }
+  }
+}
+
+// The pixel that the rectangles give to one of the items' edges.
+spec fn Layout.pixel_of(self, position: Fraction, rects: [PixelRect], dimension: Dimension) -> Int {
+  if rects.size != @items.size { return 0 }
+  if @items.find_where(item => item.along(dimension).start == position) is some(i) {
+    return rects[i].edge(dimension, :start)
+  }
+
+  if @items.find_where(item => item.along(dimension).end == position) is some(i) {
+    return rects[i].edge(dimension, :end)
+  }
+
+  0
+}
+
+proof fn Layout.solver_has_room(
+  self,
+  solver: Solver,
+  families: [Family],
+  thicknesses: Edges,
+  edges: Edges,
+  dimension: Dimension,
+  scale: Fraction,
+  max_shift: Size?,
+) {
+  require scale.numerator > 0 and @has_edges(edges, dimension) and @has_thicknesses(thicknesses)
+  require @groups_strokes(families, thicknesses, edges, dimension, scale)
+  require every way: List<Int> {
+    solver.allows(way) == @can_place(way, edges, dimension, scale, max_shift)
+  }
+
+  require every position in edges.positions {
+    subpixels.is_in_range(subpixels.exactly(position, scale))
+  }
+
+  require any rects: List<PixelRect> { @is_ideal(rects, dimension, scale, max_shift) }
+  claim has_room(solver, families, Int(dimension))
+
+  prove every rects: List<PixelRect> {
+    if @is_ideal(rects, dimension, scale, max_shift) { has_room(solver, families, Int(dimension)) }
+  } by {
+    way = edges.positions.map(position => @pixel_of(position, rects, dimension))
+    @ideal_is_arrangement(rects, way, edges, dimension, scale, max_shift)
+    @ideal_fits(rects, way, families, thicknesses, edges, dimension, scale)
+    prove every pixel in way { -4 * subpixels.max_pixel <= pixel <= 4 * subpixels.max_pixel }
+    prove solver.allows(way)
+  }
+}
+
+spec fn Layout.has_pixels(
+  self,
+  rects: [PixelRect],
+  way: [Int],
+  edges: Edges,
+  dimension: Dimension,
+) -> Bool {
+  rects.size == @items.size and every i, item in @items {
+    every side: Side {
+      rank = edges.rank(item.along(dimension).edge(side))
+      rank < way.size and way[rank] == rects[i].edge(dimension, side)
+    }
+  }
+}
+
+proof fn Layout.ideal_is_arrangement(
+  self,
+  rects: [PixelRect],
+  way: [Int],
+  edges: Edges,
+  dimension: Dimension,
+  scale: Fraction,
+  max_shift: Size?,
+) {
+  require scale.numerator > 0
+    and @has_edges(edges, dimension)
+    and @is_ideal(rects, dimension, scale, max_shift)
+  require way == edges.positions.map(position => @pixel_of(position, rects, dimension))
+  claim @has_pixels(rects, way, edges, dimension)
+  claim @can_place(way, edges, dimension, scale, max_shift)
+
+  prove every at, position in edges.positions {
+    any i in 0..@items.size {
+      any side: Side {
+        @items[i].along(dimension).edge(side) == position
+          and rects[i].edge(dimension, side) == way[at]
+      }
+    }
+  }
+
+  prove every i, item in @items {
+    every side: Side {
+      rank = edges.rank(item.along(dimension).edge(side))
+      rank < way.size and way[rank] == rects[i].edge(dimension, side)
+    }
+  } by {
+    edges.rank_finds(item.along(dimension).edge(side))
+  }
+
+  prove every at in 1..way.size { way[at - 1] <= way[at] } by {
+    prove is_at_most(edges.positions[at - 1], edges.positions[at])
+  }
+
+  prove every position in edges.positions {
+    subpixels.rounded(subpixels.exactly(position, scale)) == nearest_pixel(position, scale)
+  } by {
+    subpixels.rounding_twice_is_harmless(position, scale)
+  }
+
+  prove every side: Side {
+    position = @items[0].along(dimension).edge(side)
+    edges.rank(position) < way.size
+      and way[edges.rank(position)]
+        == subpixels.rounded(subpixels.exactly(edges.positions[edges.rank(position)], scale))
+  } by {
+    rank_keeps_place(edges, @items[0].along(dimension).edge(side), scale)
+    subpixels.rounding_twice_is_harmless(@items[0].along(dimension).edge(side), scale)
+  }
+}
+
+proof fn Layout.family_has_nearest_width(
+  self,
+  stroke: Stroke,
+  families: [Family],
+  thicknesses: Edges,
+  scale: Fraction,
+) {
+  require scale.numerator > 0 and @has_thicknesses(thicknesses) and @is_marked(stroke)
+  require families.size == thicknesses.positions.size and every rank, family in families {
+    family.thickness == subpixels.exactly(thicknesses.positions[rank], scale)
+  }
+
+  claim thicknesses.rank(@thickness(stroke)) < families.size
+  claim families[thicknesses.rank(@thickness(stroke))].ideal()
+    == max(nearest_pixel(@thickness(stroke), scale), 1)
+
+  rank_keeps_place(thicknesses, @thickness(stroke), scale)
+  subpixels.rounding_twice_is_harmless(@thickness(stroke), scale)
+}
+
+proof fn Layout.ideal_fits(
+  self,
+  rects: [PixelRect],
+  way: [Int],
+  families: [Family],
+  thicknesses: Edges,
+  edges: Edges,
+  dimension: Dimension,
+  scale: Fraction,
+) {
+  require scale.numerator > 0 and @has_thicknesses(thicknesses)
+  require @groups_strokes(families, thicknesses, edges, dimension, scale)
+  require @has_pixels(rects, way, edges, dimension) and @has_nearest_widths(rects, dimension, scale)
+  claim all_fit(families, Int(dimension), way)
+
+  prove every stroke: Stroke {
+    if @is_marked(stroke) {
+      rank = thicknesses.rank(@thickness(stroke))
+      rank < families.size
+        and families[rank].ideal() == max(nearest_pixel(@thickness(stroke), scale), 1)
+    }
+  } by {
+    @family_has_nearest_width(stroke, families, thicknesses, scale)
+  }
+}
+
+proof fn Layout.fitting_gives_nearest_widths(
+  self,
+  rects: [PixelRect],
+  families: [Family],
+  thicknesses: Edges,
+  ruler: Ruler,
+  dimension: Dimension,
+  scale: Fraction,
+  max_shift: Size?,
+) {
+  require scale.numerator > 0 and @has_thicknesses(thicknesses)
+  require @groups_strokes(families, thicknesses, ruler.edges, dimension, scale)
+  require @is_measured(rects, dimension, ruler) and all_fit(families, Int(dimension), ruler.pixels)
+  require any ideal: List<PixelRect> { @is_ideal(ideal, dimension, scale, max_shift) }
+  claim @has_nearest_widths(rects, dimension, scale)
+  claim every stroke: Stroke {
+    if @is_marked(stroke) and stroke.thickness == dimension {
+      rank = thicknesses.rank(@thickness(stroke))
+      rank < families.size and stroke.pixels(rects) == families[rank].ideal()
+    }
+  }
+
+  prove every stroke: Stroke {
+    if @is_marked(stroke) and stroke.thickness == dimension {
+      rank = thicknesses.rank(@thickness(stroke))
+      rank < families.size
+        and stroke.pixels(rects) == families[rank].ideal()
+        and stroke.pixels(rects) == max(nearest_pixel(@thickness(stroke), scale), 1)
+    }
+  } by {
+    extent = @items[Int(stroke.item)].along(dimension)
+    @family_has_nearest_width(stroke, families, thicknesses, scale)
+    prove extent.size.numerator != 0
+      or (is_at_most(extent.end, extent.start) and is_at_most(extent.start, extent.end))
+    prove extent.size.numerator != 0
+    prove @is_member(
+      stroke,
+      thicknesses.rank(extent.size),
+      extent.span(ruler.edges),
+      thicknesses,
+      ruler.edges,
+      dimension,
+    )
+  }
+}
