@@ -237,6 +237,7 @@ proof fn rank_keeps_place(edges: Edges, position: Fraction, scale: Fraction) {
   claim subpixels.exactly(edges.positions[edges.rank(position)], scale)
     == subpixels.exactly(position, scale)
 
+  // The edge at that rank may be another fraction, but each is at most the other.
   edges.rank_finds(position)
   subpixels.scaling_keeps_order(edges.positions[edges.rank(position)], position, scale)
   subpixels.scaling_keeps_order(position, edges.positions[edges.rank(position)], scale)

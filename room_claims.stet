@@ -51,6 +51,7 @@ spec fn Layout.is_member(
     and @items[Int(stroke.item)].along(dimension).span(edges) == span
 }
 
+// There's a family for each thickness, with exactly its strokes' spans.
 spec fn Layout.groups_strokes(
   self,
   families: [Family],
@@ -82,6 +83,7 @@ spec fn Layout.pixel_of(self, position: Fraction, rects: [PixelRect], dimension:
   0
 }
 
+// Ideal rectangles give each edge a pixel, and the solver allows those pixels.
 proof fn Layout.solver_has_room(
   self,
   solver: Solver,
@@ -111,11 +113,10 @@ proof fn Layout.solver_has_room(
     way = edges.positions.map(position => @pixel_of(position, rects, dimension))
     @ideal_is_arrangement(rects, way, edges, dimension, scale, max_shift)
     @ideal_fits(rects, way, families, thicknesses, edges, dimension, scale)
-    prove every pixel in way { -4 * subpixels.max_pixel <= pixel <= 4 * subpixels.max_pixel }
-    prove solver.allows(way)
   }
 }
 
+// The way has each edge where the rectangles do.
 spec fn Layout.has_pixels(
   self,
   rects: [PixelRect],
@@ -230,8 +231,24 @@ proof fn Layout.ideal_fits(
   } by {
     @family_has_nearest_width(stroke, families, thicknesses, scale)
   }
+
+  // A family's span is some stroke's, and is as long as that stroke is wide.
+  prove every stroke: Stroke {
+    if @is_marked(stroke) and stroke.thickness == dimension {
+      span = @items[Int(stroke.item)].along(dimension).span(edges)
+      span.start < way.size
+        and span.end < way.size
+        and way[span.end] - way[span.start] == stroke.pixels(rects)
+    }
+  } by {
+    extent = @items[Int(stroke.item)].along(dimension)
+    prove way[edges.rank(extent.edge(:start))] == rects[Int(stroke.item)].edge(dimension, :start)
+    prove way[edges.rank(extent.edge(:end))] == rects[Int(stroke.item)].edge(dimension, :end)
+  }
 }
 
+// The ideal rectangles only show that no stroke has zero thickness, as the families leave those
+// out.
 proof fn Layout.fitting_gives_nearest_widths(
   self,
   rects: [PixelRect],

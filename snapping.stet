@@ -70,10 +70,8 @@ pub fn Layout.snap(self, scale: Fraction, max_shift: Size? = none) -> Snapped fa
     @solver_has_room(unmarked[1].solver, families, thicknesses, edges[1], :height, scale, max_shift)
     axes[0].solver.meets_earlier(stroked[0].solver)
     axes[1].solver.meets_earlier(stroked[1].solver)
-    prove all_fit(families, 0, across.pixels) and all_fit(families, 1, down.pixels)
     @fitting_gives_nearest_widths(rects, families, thicknesses, across, :width, scale, max_shift)
     @fitting_gives_nearest_widths(rects, families, thicknesses, down, :height, scale, max_shift)
-    prove every stroke: Stroke { not lacking_room.has(stroke) }
     prove lacking_room.is_empty() or lacking_room.has(lacking_room[0])
   }
 

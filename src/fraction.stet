@@ -60,7 +60,6 @@ pub fn Fraction.plus(self, other: Fraction) -> Fraction fails FractionError {
   prove other.denominator / common * common == other.denominator
   prove sum / canceled * canceled == sum by { divides_sum(sum, common, canceled) }
   prove other.denominator / canceled * canceled == other.denominator
-  prove sum * common == @numerator * other.denominator + other.numerator * @denominator
   narrowed(sum / canceled, i128(@denominator / common) * (other.denominator / canceled))
 }
 

@@ -69,7 +69,6 @@ fn Solver.add_link(edit self, link: Link, preferred: Direction) -> Conflict? {
 
   var chain = @extended(Chain {}, link), direction = preferred, budget = 16, has_pushed = false
   while @slack(link) < 0 {
-    invariant @can_undo()
     invariant if has_pushed and link.slack_in(@pixels) < 0 {
       @stops(link.tail(direction), direction.opposite(), 0)
     }
@@ -123,6 +122,8 @@ fn Solver.search(edit self, link: Link, direction: Direction, budget: Int) -> Se
     invariant push.direction == direction and push.shortfall.excess >= 0
     invariant @marks.size == @pixels.size and push.distances.size == @pixels.size
     invariant lists_distances(push.moves, push.distances)
+
+    // Edges are reached furthest first, so one that's reached again has already moved enough.
     invariant every edge, marks in @marks {
       marks.grant == (old @marks)[edge].grant
         and marks.search <= @search_count
@@ -133,6 +134,7 @@ fn Solver.search(edit self, link: Link, direction: Direction, budget: Int) -> Se
         }
     }
 
+    // No edge leaves its window, and each move has been passed on or is waiting to be.
     invariant every edge, window in @windows {
       push.shift(edge) <= window.room(@pixels[edge], direction)
     }
@@ -148,6 +150,8 @@ fn Solver.search(edit self, link: Link, direction: Direction, budget: Int) -> Se
 
     invariant push.shift(link.tail(direction)) == 0
     invariant is_covered(push, frontier.moves(), link.head(direction), -link.slack_in(@pixels))
+
+    // No move is needless, so a window that stops one stops the link's head too.
     invariant push.shortfall.excess == 0
       or @stops(link.head(direction), direction, -link.slack_in(@pixels) - push.shortfall.excess)
     invariant every next in frontier.moves() { is_forced(next, @links, @pixels, link, direction) }
@@ -220,13 +224,6 @@ fn Solver.apply(edit self, push: Push) {
   }
 
   for at, (edge, distance) in push.moves {
-    invariant @marks.size == @pixels.size and restores(@moved, @pixels, @checkpoint.pixels)
-    invariant every other, marks in @marks {
-      marks.search <= @search_count
-        and marks.grant <= @latest_grant
-        and (marks.grant == @latest_grant) == has_edge(@moved, other)
-    }
-
     invariant every other, pixel in old @pixels {
       @pixels[other]
         == pixel

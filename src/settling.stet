@@ -86,8 +86,6 @@ fn Solver.closest_solution(self, positions: [Int], direction: Direction) -> List
 
     if move.distance < distances[move.edge] { continue }
     for at, index in @links_from(move.edge, direction) {
-      invariant distances.size == starts.size
-        and every edge, start in starts { distances[edge] >= start }
       invariant if @is_beyond(positions, direction) {
         distances.all(distance => distance <= 0) and pending.items().all(next => next.distance <= 0)
       }

@@ -49,7 +49,7 @@ table Direction | sign: Int {
 pub type Solver {
   pub readonly pixels: List<Int>,
   windows: List<Window>,
-  links: List<Link> = [],
+  links: List<Link>,
   outgoing: List<List<Size>>,
   incoming: List<List<Size>>,
 
@@ -62,13 +62,14 @@ pub type Solver {
   search_count: Size = 0,
   edges_searched: Size = 0,
 }
-  claim @windows.size == @pixels.size
-    and @outgoing.size == @pixels.size
-    and @incoming.size == @pixels.size
-  claim is_index(@outgoing, @links, :forward) and is_index(@incoming, @links, :backward)
+  // The pixels are always in order, inside their windows, and meet every demand that was granted.
   claim orders_edges(@links, @pixels.size)
   claim is_inside(@windows, @pixels) and all_hold(@links, @pixels)
   claim are_in_range(@windows)
+
+  // The rest is bookkeeping.
+  claim @outgoing.size == @pixels.size and is_index(@outgoing, @links, :forward)
+  claim @incoming.size == @pixels.size and is_index(@incoming, @links, :backward)
   claim every link in @links { link.grant <= @latest_grant }
   claim @marks.size == @pixels.size
   claim every marks in @marks {
@@ -84,27 +85,17 @@ pub fn Solver.new(take pixels: List<Int>, take windows: List<Window>) -> Solver 
     result.allows(way) == (way.is_sorted() and is_inside(old windows, way))
   }
 
-  last = pixels.size - 1
+  (count, last) = (pixels.size, pixels.size - 1)
+  links = List.filled_by(max(last, 0), from => {
+    Link { from, to: from + 1, length: 0, growth: 0, grant: 0 }
+  })
+
   Solver {
-    links: List.filled_by(max(last, 0), from => Link {
-      from,
-      to: from + 1,
-      length: 0,
-      growth: 0,
-      grant: 0,
-    }),
-    outgoing: List.filled_by(pixels.size, edge => if edge < last {
-      [Size(edge)]
-    } else {
-      List<Size>()
-    }),
-    incoming: List.filled_by(pixels.size, edge => if edge > 0 {
-      [Size(edge - 1)]
-    } else {
-      List<Size>()
-    }),
+    links,
+    outgoing: List.filled_by(count, edge => if edge < last { [Size(edge)] } else { List<Size>() }),
+    incoming: List.filled_by(count, edge => if edge > 0 { [Size(edge - 1)] } else { List<Size>() }),
     checkpoint: proof_only(Checkpoint { pixels, links: [] }),
-    marks: List.filled(pixels.size, Marks {}),
+    marks: List.filled(count, Marks {}),
     pixels,
     windows,
   }
@@ -124,7 +115,6 @@ pub fn Solver.grant(edit self, wanted: [Demand]) -> Conflict? {
   @moved.clear()
   @checkpoint = proof_only(Checkpoint { pixels: @pixels, links: @links })
   for at, demand in wanted {
-    invariant @can_undo()
     invariant every way: List<Int> {
       @allows(way) == ((old self).allows(way) and meets_all(way, wanted[..at]))
     }
@@ -154,7 +144,6 @@ pub fn Solver.grant_by_nudging(edit self, wanted: [Demand]) {
   var tightened_at = @edges_searched
   for demand in wanted {
     invariant are_narrower(@windows, windows)
-    invariant (old @links).is_prefix_of(@links) and @latest_grant >= old @latest_grant
 
     _ = @grant([demand])
     if @edges_searched - tightened_at > 8 * @pixels.size {
@@ -179,7 +168,6 @@ pub fn Solver.undo(edit self) {
 
   while @links.last()?.grant == @latest_grant and @links.pop() is some(link) {
     invariant is_index(@outgoing, @links, :forward) and is_index(@incoming, @links, :backward)
-    invariant adds_only(@links, @checkpoint.links, @latest_grant)
 
     _ = @outgoing[link.from].pop()
     _ = @incoming[link.to].pop()

@@ -54,10 +54,6 @@ pub proof fn scaling_keeps_order(a: Fraction, b: Fraction, scale: Fraction) {
   claim exactly(a, scale) <= exactly(b, scale)
 
   (low, factor) = (exactly(a, scale), scale.numerator * per_pixel)
-  prove low * scale.denominator * a.denominator <= a.numerator * factor
-  prove a.numerator * b.denominator * factor <= b.numerator * a.denominator * factor
-  prove low * scale.denominator * a.denominator * b.denominator
-    <= a.numerator * factor * b.denominator
   prove low * scale.denominator * b.denominator <= b.numerator * factor
 }
 
