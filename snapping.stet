@@ -6,7 +6,10 @@ part of pixelsnap
 // An edge moves as far as the strokes and requests need. If you'd rather have those reported than
 // have any edge more than a few pixels from its nearest one, give that number as max_shift.
 pub fn Layout.snap(self, scale: Fraction, max_shift: Size? = none) -> Snapped fails LayoutError {
+  claim if fails { scale.numerator <= 0 or not @is_in_range(scale) }
   claim if succeeds { result.rects.size == @items.size }
+
+  // Edges neither split nor swap, the root is pinned, and max_shift is kept.
   claim if succeeds {
     @keeps_order(result.rects, :width) and @keeps_order(result.rects, :height)
   }
@@ -16,21 +19,23 @@ pub fn Layout.snap(self, scale: Fraction, max_shift: Size? = none) -> Snapped fa
       and @stays_close(result.rects, :height, scale, max_shift)
   }
 
+  // Strokes that aren't reported are right, and those that are reported differ from them.
   claim if succeeds { @strokes_match(result.rects, result.lacking_room) }
   claim if succeeds {
     @strokes_are_rounded(result.rects, result.lacking_room, scale)
   }
 
   claim if succeeds { @reports_only_odd_strokes(result.rects, result.lacking_room) }
-  claim if succeeds and @has_room_for_strokes(scale, max_shift) {
-    result.lacking_room.is_empty()
-      and @has_nearest_widths(result.rects, :width, scale)
-      and @has_nearest_widths(result.rects, :height, scale)
+
+  // The strokes all get their nearest widths, with no report, exactly when there's room for that.
+  claim if succeeds {
+    @has_room_for_strokes(scale, max_shift)
+      == (result.lacking_room.is_empty()
+        and @has_nearest_widths(result.rects, :width, scale)
+        and @has_nearest_widths(result.rects, :height, scale))
   }
 
   claim if succeeds { @lists_unmet_requests(result.rects, result.unmet_requests) }
-
-  claim if fails { scale.numerator <= 0 or not @is_in_range(scale) }
 
   if scale.numerator <= 0 { fail :scale_not_positive }
 
@@ -73,6 +78,10 @@ pub fn Layout.snap(self, scale: Fraction, max_shift: Size? = none) -> Snapped fa
     @fitting_gives_nearest_widths(rects, families, thicknesses, across, :width, scale, max_shift)
     @fitting_gives_nearest_widths(rects, families, thicknesses, down, :height, scale, max_shift)
     prove lacking_room.is_empty() or lacking_room.has(lacking_room[0])
+  }
+
+  prove every dimension: Dimension {
+    @is_ideal(rects, dimension, scale, max_shift) == @has_nearest_widths(rects, dimension, scale)
   }
 
   Snapped { rects, lacking_room, unmet_requests: @unmet_requests(rects) }
