@@ -50,13 +50,29 @@ This prints three rectangles that are 42 pixels wide. demo/main.stet draws a lon
 NOTES.md has the rules for who gets room when there isn't enough.
 
 ## What's proved
-These hold of every result that `snap` returns:
-- A stroke that isn't reported is at least a pixel thick, and exactly as thick as every other unreported stroke of the same exact thickness, whether upright or level.
-- A request is listed exactly when its items' sizes differ.
-- Edges that coincided still coincide and no two swap order, so a child that was inside its parent stays inside. This proof rests on one check, which runs on every call: that the solver's pixels are in order. If they weren't, `snap` would panic.
+Building a layout:
+- `Layout`, `add`, `add_border`, `mark_stroke` and `request_equal` store what they were given, and change nothing else. A child lies at its parent's corner plus its offset, and a border is four strokes just inside its item. A call that fails changes nothing.
+- When arithmetic on fractions gives an answer, it's exact.
+
+Every result that `snap` returns:
+- Edges that coincided still coincide and no two swap order, so a child that was inside its parent stays inside.
+- The root's edges are on their nearest pixels, and no edge is more than `max_shift` from its own.
+- A stroke that isn't reported has its exact thickness rounded down or up, and at least a pixel. It's exactly as thick as every other unreported stroke of the same exact thickness, whether upright or level.
+- Only strokes are reported, and none that's as thick as an unreported stroke of the same exact thickness.
+- If there's any way to give every stroke its nearest width (at least a pixel) within the rules on order, the root and `max_shift`, then they all get it and none is reported, whatever has been requested.
+- A request is listed exactly when its items' sizes differ. That requests are ever met is only tested.
+
+`snap` fails only if the scale isn't positive, or a position or a size is beyond 2^40 pixels.
+
+The proofs cover calls that return or fail. They don't rule out a panic, such as an overflow, or a loop that never ends. They assume the claims of Stet's own libraries. `stet prove --list-claims` lists them.
 
 ## What's only tested
-- That there was no room for what's reported. For one thickness or one request, this is compared with trying every arrangement of small layouts. Several are settled one after another, so a combination that fits can be missed.
-- That the root stays put, that `max_shift` is kept, that requests crush nothing, and that with no marks every edge goes to its nearest pixel.
-- The arithmetic on fractions, and the calls that build a layout and record its marks.
-- That `snap` returns, and doesn't fail or panic on valid input. It's run on up to 250,000 items.
+The random layouts have borders, items that stick out of the root, and `max_shift`.
+- That there was no room for what's reported, when the strokes can't all have their nearest widths, and for any request. One thickness or one request is compared with trying every arrangement of small layouts. Among several, a plain model checks that there's no room while the other strokes, and the requests that were met, keep the sizes that they got. They're settled one after another, so a combination of other sizes that fits can be missed.
+- Who gets room first, as NOTES.md has it.
+- That requests crush no item and no gap, and that with no marks every edge goes to its nearest pixel.
+- That fractions are in lowest terms, and that they and the calls that build a layout overflow only when a result doesn't fit.
+- That `snap` returns, and doesn't panic on valid input. It's run on up to 250,000 items.
+
+## What's checked at run time
+An id that's beyond a layout's items panics. One from another layout that happens to be in range isn't noticed.
