@@ -83,6 +83,18 @@ test "columns round the other way if that lets their gutters be equal too" {
   expect snapped.unmet_requests.is_empty()
 }
 
+test "columns move away from their mean if only that lets their gutters be equal" {
+  // Three columns of 10 would leave 3 pixels for two gutters, and three of 11 would leave none.
+  var layout = bar(329)
+  cards = columns(edit layout, [0, 114, 228], 101)
+  gutters = columns(edit layout, [101, 215], 13)
+  _ = layout.request_equal(cards, :width)
+  _ = layout.request_equal(gutters, :width)
+  snapped = layout.snap(Fraction(1))
+  expect widths(snapped, cards + gutters) == [9, 9, 9, 3, 3]
+  expect snapped.unmet_requests.is_empty()
+}
+
 test "if only one of two requests can be met, it's the first" {
   // Two pairs can't fill an odd number of pixels.
   var layout = bar(310)
