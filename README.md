@@ -51,14 +51,14 @@ NOTES.md has the rules for who gets room when there isn't enough.
 
 ## What's proved
 Building a layout:
-- `Layout`, `add`, `add_border`, `mark_stroke` and `request_equal` store what they were given, and change nothing else. A child lies at its parent's corner plus its offset, and a border is four strokes just inside its item. A call that fails changes nothing.
+- `Layout`, `add`, `add_border`, `mark_stroke` and `request_equal` store what they were given, and change nothing else. A child lies at its parent's corner plus its offset, and a border is four strokes just inside its item. A call that fails changes nothing, and only a negative size or the arithmetic on fractions can make one fail.
 - When arithmetic on fractions gives an answer, it's exact.
 
 Every result that `snap` returns:
 - Edges that coincided still coincide and no two swap order, so a child that was inside its parent stays inside.
 - The root's edges are on their nearest pixels, and no edge is more than `max_shift` from its own.
 - A stroke that isn't reported has its exact thickness rounded down or up, and at least a pixel. It's exactly as thick as every other unreported stroke of the same exact thickness, whether upright or level.
-- Only strokes are reported, and none that's as thick as an unreported stroke of the same exact thickness.
+- Only strokes are reported, and none that came out as thick as an unreported stroke of the same exact thickness.
 - If there's any way to give every stroke its nearest width (at least a pixel) within the rules on order, the root and `max_shift`, then they all get it and none is reported, whatever has been requested.
 - A request is listed exactly when its items' sizes differ. That requests are ever met is only tested.
 
@@ -71,7 +71,7 @@ The random layouts have borders, items that stick out of the root, and `max_shif
 - That there was no room for what's reported, when the strokes can't all have their nearest widths, and for any request. One thickness or one request is compared with trying every arrangement of small layouts. Among several, a plain model checks that there's no room while the other strokes, and the requests that were met, keep the sizes that they got. They're settled one after another, so a combination of other sizes that fits can be missed.
 - Who gets room first, as NOTES.md has it.
 - That requests crush no item and no gap, and that with no marks every edge goes to its nearest pixel.
-- That fractions are in lowest terms, and that they and the calls that build a layout overflow only when a result doesn't fit.
+- That fractions are in lowest terms, and fail with `overflow` only when an answer doesn't fit.
 - That `snap` returns, and doesn't panic on valid input. It's run on up to 250,000 items.
 
 ## What's checked at run time
