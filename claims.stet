@@ -240,6 +240,8 @@ proof fn rank_keeps_place(edges: Edges, position: Fraction, scale: Fraction) {
   // The edge at that rank may be another fraction, but each is at most the other.
   edges.rank_finds(position)
   subpixels.scaling_keeps_order(edges.positions[edges.rank(position)], position, scale)
+
+  // The same holds the other way around, so the two are equal.
   subpixels.scaling_keeps_order(position, edges.positions[edges.rank(position)], scale)
 }
 

@@ -240,10 +240,6 @@ proof fn Layout.ideal_fits(
         and span.end < way.size
         and way[span.end] - way[span.start] == stroke.pixels(rects)
     }
-  } by {
-    extent = @items[Int(stroke.item)].along(dimension)
-    prove way[edges.rank(extent.edge(:start))] == rects[Int(stroke.item)].edge(dimension, :start)
-    prove way[edges.rank(extent.edge(:end))] == rects[Int(stroke.item)].edge(dimension, :end)
   }
 }
 

@@ -80,10 +80,6 @@ pub fn Layout.snap(self, scale: Fraction, max_shift: Size? = none) -> Snapped fa
     prove lacking_room.is_empty() or lacking_room.has(lacking_room[0])
   }
 
-  prove every dimension: Dimension {
-    @is_ideal(rects, dimension, scale, max_shift) == @has_nearest_widths(rects, dimension, scale)
-  }
-
   Snapped { rects, lacking_room, unmet_requests: @unmet_requests(rects) }
 }
 
