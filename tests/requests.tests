@@ -154,6 +154,21 @@ test "what's inside a row moves with it, however far the rows drift" {
   expect snapped.rect(button).y == 930 and snapped.rect(button).height == 30
 }
 
+test "what's inside a row moves with it, when there are gaps between the rows" {
+  // Each row gains half a pixel, and the gap below it can only give up a quarter.
+  var layout = Layout(Rect(0, 0, 100, 2000))
+  rows = List.filled_by(80, at => layout.add(root, Rect(0, 19 * at, 100, 18)))
+  labels = rows.map(row => layout.add(row, Rect(20, 4, 60, 10)))
+  _ = layout.request_equal(rows, :height)
+
+  snapped = layout.snap(Fraction(5, 4))
+  for at, id in rows {
+    (row, label) = (snapped.rect(id), snapped.rect(labels[at]))
+    expect row.y == 24 * at and row.height == 23
+    expect label.y - row.y == 5 and label.height == 13
+  }
+}
+
 test "max_shift refuses a request that would move an edge too far" {
   // Ten tabs of 10.5 pixels end 5 pixels from their exact place, whichever way they round.
   var layout = bar(2000)
