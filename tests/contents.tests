@@ -1,0 +1,95 @@
+// What's inside equal rows keeps its place in them, however far the rows move.
+import pixelsnap { ItemId, RequestId, Snapped, Stroke }
+import random { Rng }
+
+import ./sketch { Interval, Part, Request, Sketch, pixel, placed }
+
+fn add_part(edit sketch: Sketch, parent: Int, start: Int, size: Int) -> Int {
+  down = Interval { start, end: start + size }
+  sketch.parts.push(Part { parent, across: sketch.parts[0].across, down })
+  sketch.parts.size - 1
+}
+
+// Adds equal rows of labels, and returns where they end. The rows may touch, or have gaps and
+// separators between them. The labels may be unmarked, or have a request of their own.
+fn add_section(edit sketch: Sketch, edit rng: Rng, top: Int) -> Int {
+  height = 144 + rng.below(216)
+  gap = [0, 12, rng.below(40)][rng.below(3)]
+  separator = [0, 0, 6, 12][rng.below(4)]
+  inset = rng.below(height / 2)
+  label_count = [1, 1 + rng.below(6)][rng.below(2)]
+  label_height = 12 + rng.below(height / 2 / label_count - 11)
+
+  var rows = List<Int>(), labels = List<Int>(), at = top
+  for _ in 0..2 + rng.below(60) {
+    row = add_part(edit sketch, 0, at, height)
+    rows.push(row)
+    for line in 0..label_count {
+      labels.push(add_part(edit sketch, row, at + inset + line * label_height, label_height))
+    }
+
+    if separator > 0 {
+      line = add_part(edit sketch, 0, at + height, separator)
+      sketch.strokes.push(Stroke { item: ItemId(line), thickness: :height })
+    }
+
+    at += height + separator + gap
+  }
+
+  sketch.requests.push(Request { parts: rows, dimension: :height })
+  if rng.below(2) == 0 {
+    sketch.requests.push(Request { parts: labels, dimension: :height })
+  }
+
+  at
+}
+
+fn random_space(edit rng: Rng) -> Int { [0, rng.below(200), rng.below(3000)][rng.below(3)] }
+
+// Sections that lie one below another, so that one's drift can push the next.
+fn random_list(edit rng: Rng) -> Sketch {
+  side = Interval { start: 0, end: 1200 }
+  frame = Part { parent: 0, across: side, down: side }
+  var sketch = Sketch { scale: 4 + rng.below(5), parts: [frame] }, end = random_space(edit rng)
+  for _ in 0..1 + rng.below(3) {
+    end = add_section(edit sketch, edit rng, end) + random_space(edit rng)
+  }
+
+  sketch.parts[0].down.end = end
+  if rng.below(4) == 0 { sketch.max_shift = rng.below(12) }
+  sketch
+}
+
+// For each row, how much it and its labels grew or shrank to meet their requests.
+fn resizing(sketch: Sketch, snapped: Snapped) -> Map<Int, Int> {
+  var totals = Map<Int, Int>()
+  for part in sketch.requests.flat_map(request => request.parts) {
+    parent = sketch.parts[part].parent
+    change = placed(snapped, part, :height).size() * pixel - sketch.exact(part, :height).size()
+    totals.get_or_insert(if parent == 0 { part } else { parent }, 0) += change.abs()
+  }
+
+  totals
+}
+
+test "a label keeps its place in its row, apart from rounding and their changes of size" (
+  seed: u64,
+) {
+  var rng = random.new(seed)
+  sketch = random_list(edit rng)
+  snapped = sketch.snap()
+  resized = resizing(sketch, snapped)
+  unequal = Set.of(snapped.unmet_requests.flat_map(id => sketch.requests[Int(id)].parts))
+  for at, part in sketch.parts {
+    if part.parent == 0 or unequal.has(part.parent) { continue }
+
+    (exact, pixels) = (sketch.exact(at, :height), placed(snapped, at, :height))
+    shift =
+      placed(snapped, part.parent, :height).start * pixel - sketch.exact(part.parent, :height).start
+
+    // A row may be a pixel out before it carries anything, and an edge rounds by another half.
+    limit = resized[part.parent] + pixel * 3 / 2
+    expect (pixels.start * pixel - exact.start - shift).abs() <= limit
+    expect (pixels.end * pixel - exact.end - shift).abs() <= limit
+  }
+}
