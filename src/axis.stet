@@ -1,5 +1,5 @@
 // The edges along one axis, while they're being fitted to pixels.
-import ./drift { carry_along, drifting_runs }
+import ./drift { carry_along, drifting_runs, layers }
 import ./solver { Demand, Solver, Span, Window }
 import ./subpixels { max_pixel, per_pixel }
 
@@ -9,8 +9,8 @@ pub type Axis {
   root: Span,
   pub solver: Solver,
 
-  // An edge of each item that's meant to match others, and so may drift with its contents.
-  pub carriers: Set<Size> = Set(),
+  // The items that are meant to match others, and so may drift with their contents.
+  pub carriers: Set<Span> = Set(),
 }
 
 // The pixels are in order, the root's are its nearest, and the rest are within reach of theirs.
@@ -68,21 +68,50 @@ pub fn Axis.prevent_crushing(edit self, items: [Span]) {
 pub fn Axis.place(edit self) -> List<Int> {
   claim @solver.builds_on(old @solver) and result == @solver.pixels
 
-  var shifts = List<Int?>.filled(@exact.size, none), held = List<Size>()
-  for edge in [@root.start, @root.end] { shifts[edge] = 0 }
   @solver.settle(@exact)
+  @carry_with_runs()
+  @carry_contents()
+  @solver.pixels
+}
 
-  // The runs that drift most are placed first, and carry the others. Those within a factor of two
-  // are placed together, so there are only a few rounds.
+// The runs that drift most are placed first, and carry the others. Those within a factor of two
+// are placed together, so there are only a few rounds.
+fn Axis.carry_with_runs(edit self) {
+  claim @solver.builds_on(old @solver)
+
+  var held = Set.of([@root.start, @root.end])
   runs = drifting_runs(@solver, @exact, @carriers)
   for round in runs.chunks_by(run => run.drift.bit_width()) {
-    for edge in round.flat_map(run => run.edges) {
-      shifts[edge] = @solver.pixels[edge] * per_pixel - @exact[edge]
-      held.push(edge)
-    }
+    held.extend(round.flat_map(run => run.edges))
+    _ = @carry(held)
+  }
+}
 
-    @solver.settle(carry_along(@exact, shifts), held)
+// Items can be out of place without being in a run, as when the gaps between them are too small to
+// take their error. So from the outside in, those that are over a pixel out carry their contents.
+fn Axis.carry_contents(edit self) {
+  claim @solver.builds_on(old @solver)
+
+  var held = Set.of([@root.start, @root.end]), targets = copy @exact
+  for layer in layers(@carriers) {
+    edges = layer.flat_map(span => [span.start, span.end])
+    held.extend(edges)
+    if edges.any(edge => (@solver.pixels[edge] * per_pixel - targets[edge]).abs() > per_pixel) {
+      targets = @carry(held)
+    }
+  }
+}
+
+// Keeps the held edges where they are, and moves the rest along with them. Returns their targets.
+fn Axis.carry(edit self, held: Set<Size>) -> List<Int> {
+  claim @solver.builds_on(old @solver)
+
+  var shifts = List<Int?>.filled(@exact.size, none)
+  for edge in held {
+    shifts[edge] = @solver.pixels[edge] * per_pixel - @exact[edge]
   }
 
-  @solver.pixels
+  targets = carry_along(@exact, shifts)
+  @solver.settle(targets, held.keys())
+  targets
 }

@@ -2,7 +2,7 @@
 // several pixels from its exact place. What lies in and around the run has to move with it.
 import graph { UnionFind }
 
-import ./solver { Solver }
+import ./solver { Solver, Span }
 import ./subpixels { per_pixel }
 
 // Edges at fixed distances from each other. `drift` is how far their errors differ, in subpixels.
@@ -10,14 +10,15 @@ pub data Run { edges: List<Size>, drift: Int }
 
 // Returns the runs that drift by more than a pixel, starting with the worst. A run with no carrier
 // is only strokes, which have nothing inside them, so it needn't disturb any other edge.
-pub fn drifting_runs(solver: Solver, exact: [Int], carriers: Set<Size>) -> List<Run> {
+pub fn drifting_runs(solver: Solver, exact: [Int], carriers: Set<Span>) -> List<Run> {
   var sets = UnionFind()
   for span in solver.fixed_spans() { _ = sets.union(span.start, span.end) }
 
+  starts = Set.of(carriers.map(span => span.start))
   labels = sets.labels(exact.size)
   var runs = List<Run>()
   for _, edges in List.filled_by(exact.size, edge => Size(edge)).group_by(edge => labels[edge]) {
-    if not edges.any(edge => carriers.has(edge)) { continue }
+    if not edges.any(edge => starts.has(edge)) { continue }
     errors = edges.map(edge => solver.pixels[edge] * per_pixel - exact[edge]).sorted()
     drift = errors[errors.size - 1] - errors[0]
     if drift > per_pixel { runs.push(Run { edges, drift }) }
@@ -25,6 +26,19 @@ pub fn drifting_runs(solver: Solver, exact: [Int], carriers: Set<Size>) -> List<
 
   runs.sort_by_int(run => -run.drift)
   runs
+}
+
+// Groups spans by how deeply they lie inside the others, outermost first.
+pub fn layers(spans: Set<Span>) -> List<List<Span>> {
+  var found = List<List<Span>>()
+  for span in spans.keys().sorted_by(span => (span.start, -span.end)) {
+    // Within a layer, the last span reaches furthest.
+    depth = found.partition_point(layer => layer[layer.size - 1].end >= span.end)
+    if depth == found.size { found.push([]) }
+    found[depth].push(span)
+  }
+
+  found
 }
 
 // Moves each edge by its shift if it has one, and at least one edge has to. The gaps between two of

@@ -66,7 +66,7 @@ pub fn equalize(edit axis: Axis, groups: [Group], items: [Span]) {
   }
 
   for wish in wishes {
-    axis.carriers.extend(wish.members.map(member => member.span.start))
+    axis.carriers.extend(wish.members.map(member => member.span))
   }
 }
 

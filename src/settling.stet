@@ -19,9 +19,20 @@ pub fn Solver.settle(edit self, targets: [Int], held: [Size] = []) {
     windows[edge] = Window { low: @pixels[edge], high: @pixels[edge] }
   }
 
-  after = @closest_solution(targets, :forward)
-  before = @closest_solution(targets, :backward)
   tight = @tightened(windows)
+
+  // A target that's out of reach would push right through a held edge, and move what's beyond it.
+  aims = List.filled_by(tight.size, edge => {
+    Window { low, high } = tight[edge]
+    if held.is_empty() {
+      targets[edge]
+    } else {
+      targets[edge].clamp(low * per_pixel, high * per_pixel)
+    }
+  })
+
+  after = @closest_solution(aims, :forward)
+  before = @closest_solution(aims, :backward)
   pixels = List.filled_by(tight.size, edge => halfway(before[edge], after[edge], tight[edge]))
   prove every link in @links { link.holds(pixels) }
   @pixels = pixels

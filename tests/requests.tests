@@ -169,6 +169,25 @@ test "what's inside a row moves with it, when there are gaps between the rows" {
   }
 }
 
+test "a last separator that's left behind doesn't drag the rows' contents after it" {
+  // The rows lose 10 pixels between them, which all go to the sliver below the last separator.
+  var layout = Layout(Rect(0, 0, 400, 40 * 93 + 1, over: 4))
+  rows = List.filled_by(40, at => layout.add(root, Rect(0, 93 * at, 400, 89, over: 4)))
+  labels = rows.map(row => layout.add(row, Rect(20, 5, 60, 12)))
+  for row in rows {
+    layout.mark_stroke(layout.add(row, Rect(0, 89, 400, 4, over: 4)), :height)
+  }
+
+  _ = layout.request_equal(rows, :height)
+
+  snapped = layout.snap(Fraction(1))
+  for at, id in rows {
+    (row, label) = (snapped.rect(id), snapped.rect(labels[at]))
+    expect row.y == 23 * at and row.height == 22
+    expect label.y - row.y == 5 and label.height == 12
+  }
+}
+
 test "max_shift refuses a request that would move an edge too far" {
   // Ten tabs of 10.5 pixels end 5 pixels from their exact place, whichever way they round.
   var layout = bar(2000)
