@@ -95,6 +95,20 @@ test "columns move away from their mean if only that lets their gutters be equal
   expect snapped.unmet_requests.is_empty()
 }
 
+test "a request that can't be met doesn't stop columns from making room for their gutters" {
+  // The labels lie between two cards, where there's an odd number of pixels at any size.
+  var layout = bar(392)
+  cards = columns(edit layout, [0, 144, 288], 104)
+  labels = columns(edit layout, [104, 196], 92)
+  gutters = columns(edit layout, [104, 248], 40)
+  _ = layout.request_equal(cards, :width)
+  hopeless = layout.request_equal(labels, :width)
+  _ = layout.request_equal(gutters, :width)
+  snapped = layout.snap(Fraction(1))
+  expect snapped.unmet_requests == [hopeless]
+  expect widths(snapped, cards + gutters) == [11, 11, 11, 3, 3]
+}
+
 test "if only one of two requests can be met, it's the first" {
   // Two pairs can't fill an odd number of pixels.
   var layout = bar(310)
