@@ -179,3 +179,22 @@ test "later requests never take the first one's room" (seed: u64) {
   expect snapped.unmet_requests.has(RequestId(0))
     == not can_be_met(sketch, first, reserved(sketch, snapped, :width))
 }
+
+// Whether the last of these requests is met, when they're the only ones.
+fn meets_last(sketch: Sketch, take requests: List<Request>) -> Bool {
+  last = RequestId(requests.size - 1)
+  not Sketch { ..sketch, requests }.snap().unmet_requests.has(last)
+}
+
+test "requests that can't be met don't cost a later one its room" (seed: u64) {
+  var rng = random.new(seed)
+  for _ in 0..10 {
+    sketch = random_rows(edit rng)
+    first = sketch.requests[0]
+    hopeless = sketch.requests.filter(request => not meets_last(sketch, [first, request]))
+    for last in sketch.requests {
+      if hopeless.has(last) { continue }
+      expect meets_last(sketch, [first] + hopeless + [last])
+    }
+  }
+}
