@@ -23,6 +23,7 @@
 - A stroke with no thickness stays invisible, since its edges coincide, and is reported.
 - A border's sides overlap at the corners, and stick out if they're thicker than their item.
 - A request takes the size that fits and is closest to its items' mean, rounded.
-- Requests get room in the order that they were made, except that those that share items are first tried as one. A request may change its size by a pixel, once, to make room for a later one. Those that were refused before that are tried again at the end.
+- Requests get room in the order that they were made, except that those that share items are first tried as one. Those that were refused are tried again at the end.
+- A request may change its size by a pixel, once, to make room for another. Only the latest one that's in the way is asked, and not if it got its own room that way.
 - An unmarked item is as flexible as a gap. Where equal items drift, the largest spaces take most of the error.
 - An unmarked item that's under a pixel may come out with no size.

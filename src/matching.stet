@@ -15,15 +15,16 @@ pub data Member { span: Span, size: Int }
 // A group that could be evened out, with its mean size in subpixels.
 type Wish { members: List<Member>, mean: Int }
 
-type Granted { wish: Wish, size: Int }
+// Trying other sizes means granting all of the members again. To keep the work in proportion, it's
+// done for the first wish that this one blocks, and then once at the end for all of the others.
+type Granted { wish: Wish, size: Int, was_asked: Bool = false }
 
-// The grants whose size may still change. Each gets one chance, which keeps the work in proportion.
+// The grants whose size hasn't changed, and so still may.
 type Negotiable = Map<Grant, Granted>
 
 type Outcome = granted(Int) | blocked_by(Grant)
 
-// A wish that's `negotiated` was granted by changing an earlier one's size.
-type Answer = granted | negotiated | refused
+type Refusal { wish: Wish, blocker: Grant }
 
 // Nothing that the base had granted has been revoked, or can be.
 spec fn can_negotiate(solver: Solver, negotiable: Negotiable, base: Solver) -> Bool {
@@ -43,28 +44,21 @@ pub fn equalize(edit axis: Axis, groups: [Group], items: [Span]) {
   for at, wish in wishes { linked[leaders[at]].extend(wish.members) }
 
   // Wishes that share a span can only all be met at one size, so they're first tried as one.
-  var negotiable = Negotiable(), answers = List.filled(wishes.size, Answer.refused)
+  var negotiable = Negotiable(), refused = List<Wish>()
   var is_merged = List.filled(wishes.size, false)
   for at, wish in wishes {
     invariant can_negotiate(axis.solver, negotiable, old axis.solver)
 
     if linked[at].size > wish.members.size and wish_of(linked[at]) is some(merged) {
-      answers[at] = grant_wish(edit axis.solver, edit negotiable, merged)
-      is_merged[at] = answers[at] != :refused
+      is_merged[at] = grant_wish(edit axis.solver, edit negotiable, merged)
     }
 
-    if not is_merged[leaders[at]] {
-      answers[at] = grant_wish(edit axis.solver, edit negotiable, wish)
-    }
-  }
-
-  // A size that changed may have been what was in an earlier wish's way.
-  for at in 0..(answers.find_last_where(answer => answer == :negotiated) else 0) {
-    if answers[at] == :refused and not is_merged[leaders[at]] {
-      _ = grant_closest_size(edit axis.solver, wishes[at])
+    if not is_merged[leaders[at]] and not grant_wish(edit axis.solver, edit negotiable, wish) {
+      refused.push(wish)
     }
   }
 
+  reconsider(edit axis.solver, edit negotiable, refused)
   for wish in wishes {
     axis.carriers.extend(wish.members.map(member => member.span))
   }
@@ -80,7 +74,7 @@ fn leaders_of(wishes: [Wish]) -> List<Size> {
   List.filled_by(wishes.size, at => sets.find(at))
 }
 
-fn grant_wish(edit solver: Solver, edit negotiable: Negotiable, wish: Wish) -> Answer {
+fn grant_wish(edit solver: Solver, edit negotiable: Negotiable, wish: Wish) -> Bool {
   proved require not negotiable.has(0)
   claim every base: Solver {
     if can_negotiate(old solver, old negotiable, base) { can_negotiate(solver, negotiable, base) }
@@ -89,14 +83,56 @@ fn grant_wish(edit solver: Solver, edit negotiable: Negotiable, wish: Wish) -> A
   match grant_closest_size(edit solver, wish) {
     :granted(size) => {
       negotiable[solver.latest_grant] = Granted { wish, size }
-      :granted
+      true
     }
     :blocked_by(grant) => {
-      earlier = negotiable.swap_remove(grant) else return :refused
+      if negotiable.get(grant)?.was_asked == true { return false }
+      earlier = negotiable.swap_remove(grant) else return false
       solver.revoke(grant)
-      if negotiate(edit solver, earlier, wish) { :negotiated } else { :refused }
+      if negotiate(edit solver, earlier, [wish]) { return true }
+      negotiable[solver.latest_grant] = Granted { ..earlier, was_asked: true }
+      false
     }
   }
+}
+
+// A size that has changed may have been what was in a refused wish's way, and one that hasn't may
+// still make room.
+fn reconsider(edit solver: Solver, edit negotiable: Negotiable, refused: [Wish]) {
+  proved require not negotiable.has(0)
+  claim every base: Solver {
+    if can_negotiate(old solver, old negotiable, base) { solver.builds_on(base) }
+  }
+
+  refusals = retry(edit solver, refused)
+  var has_changed = false
+  for grant, blocked in refusals.group_by(refusal => refusal.blocker) {
+    invariant not negotiable.has(0) and every base: Solver {
+      if can_negotiate(old solver, old negotiable, base) { can_negotiate(solver, negotiable, base) }
+    }
+
+    earlier = negotiable.swap_remove(grant) else continue
+    solver.revoke(grant)
+    if negotiate(edit solver, earlier, blocked.map(refusal => refusal.wish)) { has_changed = true }
+  }
+
+  if has_changed {
+    _ = retry(edit solver, refusals.map(refusal => refusal.wish))
+  }
+}
+
+// Grants the wishes that fit as things stand, and returns the rest.
+fn retry(edit solver: Solver, wishes: [Wish]) -> List<Refusal> {
+  claim solver.builds_on(old solver)
+
+  var refusals = List<Refusal>()
+  for wish in wishes {
+    if grant_closest_size(edit solver, wish) is :blocked_by(blocker) {
+      refusals.push(Refusal { wish, blocker })
+    }
+  }
+
+  refusals
 }
 
 // Returns none if the members are bound to be equal anyway, or if their sizes are over a pixel
@@ -131,16 +167,19 @@ fn grant_closest_size(edit solver: Solver, wish: Wish) -> Outcome {
   :granted(size)
 }
 
-// Grants a revoked group again, a pixel larger or smaller if that makes room for another. Equal
-// columns with equal gutters often fill their row at only one of those sizes.
-fn negotiate(edit solver: Solver, earlier: Granted, wish: Wish) -> Bool {
-  claim solver.builds_on(old solver)
+// Grants a revoked group again, a pixel larger or smaller if that makes room for one of the wishes.
+// Equal columns with equal gutters often fill their row at only one of those sizes.
+fn negotiate(edit solver: Solver, earlier: Granted, wishes: [Wish]) -> Bool {
+  claim solver.builds_on(old solver) and solver.latest_grant > old solver.latest_grant
 
   step = if earlier.wish.mean > earlier.size * per_pixel { 1 } else { -1 }
   for size in [earlier.size + step, earlier.size - step] {
     if solver.grant(earlier.wish.at_size(size)) is not none { continue }
     trial = solver.latest_grant
-    if grant_closest_size(edit solver, wish) is :granted(_) { return true }
+    for wish in wishes {
+      if grant_closest_size(edit solver, wish) is :granted(_) { return true }
+    }
+
     solver.revoke(trial)
   }
 
