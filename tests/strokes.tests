@@ -34,6 +34,11 @@ test "a thin line doesn't round up at a thick one's expense" {
   expect snap_lines(52, [(0, 15), (15, 15), (32, 20)]) == ([(0, 1), (1, 1), (3, 2)], [])
 }
 
+test "if a thin line and a thick one don't both fit, the thin one does, on either side" {
+  expect snap_lines(54, [(0, 20), (23, 1), (24, 30)]) == ([(0, 2), (2, 1), (3, 2)], [2])
+  expect snap_lines(54, [(0, 30), (30, 1), (34, 20)]) == ([(0, 2), (2, 1), (3, 2)], [0])
+}
+
 test "lines that don't fit are reported, and the rest are drawn" {
   expect snap_lines(20, [(0, 5), (7, 5), (15, 5)]) == ([(0, 1), (1, 1), (2, 0)], [2])
 }
