@@ -5,7 +5,8 @@ import random { Rng }
 
 import ./plain { Limit, exactly, far, has_room }
 import ./sketch {
-  Interval, Request, Sketch, nearest, pixel, placed, random_rows, random_sketch, size_in, with_gaps,
+  Interval, Request, Sketch, nearest, pixel, placed, random_rows, random_sketch, random_stripes,
+  size_in, with_gaps,
 }
 
 fn stroked_sketch(edit rng: Rng) -> Sketch {
@@ -105,6 +106,24 @@ test "thinner strokes choose first, and take the nearest width that fits" (seed:
       else return
     expect strokes.all(stroke => width_of(snapped, stroke) == width)
     widths = with_width(widths, strokes, width)
+  }
+}
+
+test "thicker strokes take no more than a pixel each of the room that thinner ones need" (
+  seed: u64,
+) {
+  var rng = random.new(seed)
+  for sketch in [stroked_sketch(edit rng), random_stripes(edit rng)] {
+    snapped = sketch.snap()
+    visible = sketch.strokes.filter(stroke => place_of(sketch, stroke).size() > 0)
+    var widths = Map.of(visible, stroke => (stroke, (1, far)))
+    for thickness in thicknesses(sketch) {
+      strokes = strokes_of(sketch, thickness)
+      (thinner, thicker) = rounded_both_ways(thickness)
+      for stroke in strokes { widths[stroke] = (thinner, thicker) }
+      if not strokes_fit(sketch, widths) { break }
+      expect strokes.all(stroke => thinner <= width_of(snapped, stroke) <= thicker)
+    }
   }
 }
 

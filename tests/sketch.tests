@@ -175,6 +175,23 @@ pub fn random_rows(edit rng: Rng) -> Sketch {
   Sketch { scale: 2 + rng.below(7), parts, requests, max_shift: Size.of(rng.below(8) - 4) }
 }
 
+// Lines of a few thicknesses that nearly fill the root, with hairlines that need more than they have.
+pub fn random_stripes(edit rng: Rng) -> Sketch {
+  sizes = [1 + rng.below(4)] + List.filled_by(3, _ => 12 + rng.below(48))
+  down = Interval { start: 0, end: 12 }
+  var parts: List<Part> = [Part { parent: 0, across: down, down }], end = 0
+  var strokes = List<Stroke>()
+  for _ in 0..2 + rng.below(10) {
+    size = sizes[rng.below(sizes.size)]
+    strokes.push(Stroke { item: ItemId(parts.size), thickness: :width })
+    parts.push(Part { parent: 0, across: Interval { start: end, end: end + size }, down })
+    end += size + rng.below(3)
+  }
+
+  parts[0].across.end = end
+  Sketch { scale: 2 + rng.below(7), parts, strokes, max_shift: Size.of(rng.below(12) - 8) }
+}
+
 pub fn Sketch.mark_random_strokes(edit self, edit rng: Rng) {
   for part in 0..@parts.size {
     for thickness in Dimension.all {
