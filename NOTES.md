@@ -17,7 +17,7 @@
 ## Other rules
 - Halves round up, to the right and down, on both sides of zero.
 - Thicknesses and sizes are rounded down to 1/65,536 of a pixel before they're given a width or compared. So a stroke that's less than that over a whole width doesn't round up.
-- Every stroke is given one pixel before any is given two. Then thinner strokes get their widths first.
+- Every stroke is given one pixel before any is given two. Then, thinnest first, each is held between its thickness rounded down and rounded up. Only then is each thickness given one width, in the same order, so a thin stroke doesn't round up at a thick one's expense.
 - Strokes of one thickness take the nearest whole width, or round the other way if only that fits them all.
 - If neither fits them all, those that can get the nearest width by a nudge of a pixel do, from left to right and top to bottom. The rest are reported, and may be too thin, too thick or invisible.
 - A stroke with no thickness stays invisible, since its edges coincide, and is reported.

@@ -44,17 +44,18 @@ fn reserve_bounds(edit axis: Axis, families: [Family], at: Size) {
   }
 
   visible = families.flat_map(family => demands(family.spans[at], :at_least, 1))
-  bounds = families.flat_map(family => family.bounds(at))
   prove every way: List<Int> {
     if all_fit(families, at, way) { meets_all(way, visible) }
   }
 
-  prove every way: List<Int> {
-    if all_fit(families, at, way) { meets_all(way, bounds) }
-  }
-
   reserve(edit axis, visible)
-  reserve(edit axis, bounds)
+  for family in families {
+    invariant every way: List<Int> {
+      if (old axis.solver).allows(way) and all_fit(families, at, way) { axis.solver.allows(way) }
+    }
+
+    reserve(edit axis, family.bounds(at))
+  }
 }
 
 fn reserve(edit axis: Axis, take wanted: List<Demand>) {

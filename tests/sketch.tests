@@ -175,7 +175,7 @@ pub fn random_rows(edit rng: Rng) -> Sketch {
   Sketch { scale: 2 + rng.below(7), parts, requests, max_shift: Size.of(rng.below(8) - 4) }
 }
 
-// Lines of a few thicknesses that nearly fill the root, with hairlines that need more than they have.
+// Lines of a few thicknesses that nearly fill the root, including hairlines that have to grow.
 pub fn random_stripes(edit rng: Rng) -> Sketch {
   sizes = [1 + rng.below(4)] + List.filled_by(3, _ => 12 + rng.below(48))
   down = Interval { start: 0, end: 12 }
