@@ -1,9 +1,12 @@
 # Notes
 
 ## Open questions about the spec
+- **May a request be met by making its items vanish?** Here it may, if they're under a pixel. Twenty bars of 0.9 pixels, side by side in 19 pixels, all come out with no width, and nothing is reported. Without the request, 18 of them show. The alternative is to give each at least a pixel, or else list the request.
 - **What is "room"?** The spec doesn't say what may give way. Here the root's four edges go to their nearest pixels and stay there, and everything else may move, so a small parent can grow to hold its strokes. There's no limit on how far unless the caller gives `max_shift`.
 - **Does order hold between unrelated items?** "No two edges swap order" is taken at its word: it covers every pair of edges on an axis, wherever they are in the tree. Edges that were apart may come to coincide. So a mark in one panel can move an edge in another, and rows that scroll past the root's edge can't drift across it.
-- **What if items that are "meant to be the same size" aren't?** They're evened out if their exact sizes are within one device pixel of each other. Otherwise they're left alone, and the request is listed.
+- **What if items that are "meant to be the same size" aren't?** They're evened out if their exact sizes are within one device pixel of each other. Otherwise they're left alone, and the request is listed. That's judged for each request by itself, so pairs that link sizes of 10, 11, 12 and so on up to 20 make them all 11. The alternative is to judge linked requests together.
+- **Should one stroke that can't fit cost others of its thickness?** Here it can, since the rest then only get what a nudge gives them. Twelve touching lines of 1.5 pixels are all 2 wide, but with a thirteenth far away that can't fit, four of them are 1 wide and reported. The alternative moves edges further, to report fewer.
+- **How hard should it look for room?** Thicknesses and requests are settled one after another, so something can be reported that other sizes all round would have fitted. The alternative is a search of their combinations, which can take far longer.
 
 ## Rules that must always hold
 1. No cracks: edges that coincided still coincide.
@@ -17,13 +20,14 @@
 ## Other rules
 - Halves round up, to the right and down, on both sides of zero.
 - Thicknesses and sizes are rounded down to 1/65,536 of a pixel before they're given a width or compared. So a stroke that's less than that over a whole width doesn't round up.
-- Every stroke is given one pixel before any is given two. Then, thinnest first, each is held between its thickness rounded down and rounded up. Only then is each thickness given one width, in the same order, so a thin stroke doesn't round up at a thick one's expense.
+- Every stroke is given one pixel before any is given two. If they can't all have one, those that can by a nudge do. Then, thinnest first, each is held between its thickness rounded down and rounded up. Only then is each thickness given one width, in the same order, so a thin stroke doesn't round up at a thick one's expense.
 - Strokes of one thickness take the nearest whole width, or round the other way if only that fits them all.
 - If neither fits them all, those that can get the nearest width by a nudge of a pixel do, from left to right and top to bottom. The rest are reported, and may be too thin, too thick or invisible.
 - A stroke with no thickness stays invisible, since its edges coincide, and is reported.
 - A border's sides overlap at the corners, and stick out if they're thicker than their item.
 - A request takes the size that fits and is closest to its items' mean, rounded.
-- Requests get room in the order that they were made, except that those that share items are first tried as one. Those that were refused are tried again at the end.
+- Requests get room in the order that they were made, except that those that share items are first tried as one. Those that were refused are tried again at the end, so a later request can take room that was freed in between.
 - A request may change its size by a pixel, once, to make room for another. Only the latest one that's in the way is asked, and not if it got its own room that way.
 - An unmarked item is as flexible as a gap. Where equal items drift, the largest spaces take most of the error.
-- An unmarked item that's under a pixel may come out with no size.
+- What's inside a matching item moves with it, to within a pixel and a half plus their changes of size, unless other marks are in the way.
+- An item that's under a pixel, and isn't a stroke, may come out with no size.
