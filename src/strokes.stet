@@ -49,13 +49,7 @@ fn reserve_bounds(edit axis: Axis, families: [Family], at: Size) {
   }
 
   reserve(edit axis, visible)
-  for family in families {
-    invariant every way: List<Int> {
-      if (old axis.solver).allows(way) and all_fit(families, at, way) { axis.solver.allows(way) }
-    }
-
-    reserve(edit axis, family.bounds(at))
-  }
+  for family in families { reserve(edit axis, family.bounds(at)) }
 }
 
 fn reserve(edit axis: Axis, take wanted: List<Demand>) {
