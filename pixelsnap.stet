@@ -10,7 +10,7 @@ import ./src/edges { Edges, Ruler, gather }
 import ./src/fraction { is_at_most, is_same, is_sum }
 import ./src/matching { Group, Member, equalize }
 import ./src/solver { Solver, Span }
-import ./src/strokes { Family, all_fit, build_on, fix_widths, has_room }
+import ./src/strokes { Family, all_fit, enforce, fix_widths, has_room, have_room }
 import ./src/subpixels { is_rounded, nearest_pixel }
 
 pub type Fraction = fraction.Fraction

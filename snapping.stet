@@ -37,7 +37,73 @@ pub fn Layout.snap(self, scale: Fraction, max_shift: Size? = none) -> Snapped fa
 
   claim if succeeds { @lists_unmet_requests(result.rects, result.unmet_requests) }
 
+  // This is what `requests_hide_nothing` follows from.
+  claim if succeeds {
+    @without_requests().draft(scale, max_shift) returns draft
+      and @follows(result.rects, draft, :width)
+      and @follows(result.rects, draft, :height)
+  }
+
   if scale.numerator <= 0 { fail :scale_not_positive }
+
+  var draft = @without_requests().draft(scale, max_shift)
+  proof @shares_draft(@without_requests(), draft, scale, max_shift)
+  spec drafted = draft
+  across = @grant_requests(edit draft.axes[0], draft.edges[0], :width, scale)
+  down = @grant_requests(edit draft.axes[1], draft.edges[1], :height, scale)
+  rects = @rects(across, down)
+  proof @measuring_follows(rects, drafted, :width, across)
+  proof @measuring_follows(rects, drafted, :height, down)
+  Draft { thicknesses, families, widths, .. } = draft
+  proof @arranging_stays_close(rects, :width, across, scale, max_shift)
+  proof @arranging_stays_close(rects, :height, down, scale, max_shift)
+  lacking_room = @lacking_room(rects, thicknesses, widths)
+  proof @widths_are_rounded(rects, lacking_room, thicknesses, widths, scale)
+  prove if @has_room_for_strokes(scale, max_shift) {
+    @has_nearest_widths(rects, :width, scale)
+      and @has_nearest_widths(rects, :height, scale)
+      and lacking_room.is_empty()
+  } by {
+    prove every family in families { enforce(drafted.axes, family) }
+    prove every family in families {
+      family.fits(0, across.pixels) and family.fits(1, down.pixels)
+    }
+
+    @fitting_gives_nearest_widths(rects, families, thicknesses, across, :width, scale, max_shift)
+    @fitting_gives_nearest_widths(rects, families, thicknesses, down, :height, scale, max_shift)
+    prove lacking_room.is_empty() or lacking_room.has(lacking_room[0])
+  }
+
+  Snapped { rects, lacking_room, unmet_requests: @unmet_requests(rects) }
+}
+
+// Whatever shows when a layout is snapped without its requests also shows with them.
+pub proof fn Layout.requests_hide_nothing(self, scale: Fraction, max_shift: Size?) {
+  claim if @snap(scale, max_shift) returns asked
+      and @without_requests().snap(scale, max_shift) returns unasked {
+    every i in 0..@items.size {
+      every dimension: Dimension {
+        if unasked.rects[i].length(dimension) >= 1 { asked.rects[i].length(dimension) >= 1 }
+      }
+    }
+  }
+}
+
+fn Layout.without_requests(self) -> Layout { Layout { items: @items } }
+
+// The edges where they'd end up if nothing had been requested, with the strokes' widths fixed.
+type Draft {
+  edges: [Edges; 2],
+  axes: [Axis; 2],
+  thicknesses: Edges,
+  families: List<Family>,
+  widths: List<Int>,
+}
+
+fn Layout.draft(self, scale: Fraction, max_shift: Size?) -> Draft fails LayoutError {
+  proved require scale.numerator > 0
+  claim if fails { not @is_in_range(scale) }
+  claim if succeeds { @is_draft(result, scale, max_shift) }
 
   edges = [@edges(:width), @edges(:height)]
   var axes = [@axis(edges[0], :width, scale, max_shift), @axis(edges[1], :height, scale, max_shift)]
@@ -48,39 +114,48 @@ pub fn Layout.snap(self, scale: Fraction, max_shift: Size? = none) -> Snapped fa
   thicknesses = @thicknesses(strokes)
   families = @families(strokes, thicknesses, edges, scale)
   widths = fix_widths(edit axes, families)
-  spec stroked = axes
-
-  for at, dimension in Dimension.all {
-    invariant build_on(axes, stroked)
-
-    spans = @items.map(item => item.along(dimension).span(edges[at]))
-    equalize(edit axes[at], @groups(dimension, spans, scale), spans)
-  }
-
-  across = Ruler(edges[0], axes[0].place())
-  down = Ruler(edges[1], axes[1].place())
-  rects = @rects(across, down)
-  proof axes[0].solver.meets_earlier(unmarked[0].solver)
-  proof axes[1].solver.meets_earlier(unmarked[1].solver)
-  proof @arranging_stays_close(rects, :width, across, scale, max_shift)
-  proof @arranging_stays_close(rects, :height, down, scale, max_shift)
-  lacking_room = @lacking_room(rects, thicknesses, widths)
-  proof @widths_are_rounded(rects, lacking_room, thicknesses, widths, scale)
-  prove if @has_room_for_strokes(scale, max_shift) {
-    @has_nearest_widths(rects, :width, scale)
-      and @has_nearest_widths(rects, :height, scale)
-      and lacking_room.is_empty()
-  } by {
+  prove if @has_room_for_strokes(scale, max_shift) { have_room(unmarked, families) } by {
     @solver_has_room(unmarked[0].solver, families, thicknesses, edges[0], :width, scale, max_shift)
     @solver_has_room(unmarked[1].solver, families, thicknesses, edges[1], :height, scale, max_shift)
-    axes[0].solver.meets_earlier(stroked[0].solver)
-    axes[1].solver.meets_earlier(stroked[1].solver)
-    @fitting_gives_nearest_widths(rects, families, thicknesses, across, :width, scale, max_shift)
-    @fitting_gives_nearest_widths(rects, families, thicknesses, down, :height, scale, max_shift)
-    prove lacking_room.is_empty() or lacking_room.has(lacking_room[0])
   }
 
-  Snapped { rects, lacking_room, unmet_requests: @unmet_requests(rects) }
+  spec stroked = axes
+  axes[0].place()
+  axes[1].place()
+  proof axes[0].solver.allows_less(stroked[0].solver)
+  proof axes[1].solver.allows_less(stroked[1].solver)
+  proof axes[0].solver.allows_less(unmarked[0].solver)
+  proof axes[1].solver.allows_less(unmarked[1].solver)
+  Draft { edges, axes, thicknesses, families, widths }
+}
+
+// Takes one of a draft's axes, and returns where its edges end up.
+fn Layout.grant_requests(
+  self,
+  edit axis: Axis,
+  edges: Edges,
+  dimension: Dimension,
+  scale: Fraction,
+) -> Ruler fails LayoutError {
+  proved require axis.solver.pixels.size == edges.positions.size
+  claim if fails { not @is_in_range(scale) }
+  claim if succeeds {
+    result.edges == edges and (old axis).solver.allows(result.pixels)
+  }
+
+  claim if succeeds and @requests.is_empty() { result.pixels == old axis.solver.pixels }
+  claim if succeeds {
+    every item in @items {
+      span = item.along(dimension).span(edges)
+      if span.shows_in(old axis.solver.pixels) { span.shows_in(result.pixels) }
+    }
+  }
+
+  spans = @items.map(item => item.along(dimension).span(edges))
+  equalize(edit axis, @groups(dimension, spans, scale), spans)
+  proof axis.solver.allows_less(old axis.solver)
+  proof axis.solver.keeps_order()
+  Ruler(edges, axis.solver.pixels)
 }
 
 fn Layout.unmet_requests(self, rects: [PixelRect]) -> List<RequestId> {
@@ -251,6 +326,7 @@ fn Layout.families(
 fn Layout.groups(self, dimension: Dimension, spans: [Span], scale: Fraction) -> List<Group>
     fails LayoutError {
   claim if fails { not @is_in_range(scale) }
+  claim if succeeds and @requests.is_empty() { result.is_empty() }
 
   requests = @requests.filter(request => request.dimension == dimension)
   requests.map(request => Group {

@@ -28,6 +28,12 @@ pub spec fn is_arrangement(pixels: [Int], exact: [Int], root: Span, max_shift: S
     }
 }
 
+pub spec fn hides_nothing(pixels: [Int], earlier: [Int], items: [Span]) -> Bool {
+  every span in items {
+    if span.shows_in(earlier) { span.shows_in(pixels) }
+  }
+}
+
 // Starts each edge on its nearest pixel. The root's edges have to stay there, and the rest within
 // max_shift of it.
 pub fn Axis.new(take exact: List<Int>, root: Span, max_shift: Size?) -> Axis {
@@ -50,8 +56,11 @@ pub fn Axis.new(take exact: List<Int>, root: Span, max_shift: Size?) -> Axis {
 // edges. A sliver that only got a pixel by rounding up may lose it.
 pub fn Axis.prevent_crushing(edit self, items: [Span]) {
   claim @solver.builds_on(old @solver)
+  claim every way: List<Int> {
+    if @solver.allows(way) { hides_nothing(way, old @solver.pixels, items) }
+  }
 
-  pixels = @place()
+  pixels = @solver.pixels
   var spans = Set.of(items)
   for end in 1..pixels.size { spans.add(Span { start: end - 1, end }) }
 
@@ -64,14 +73,13 @@ pub fn Axis.prevent_crushing(edit self, items: [Span]) {
   if @solver.grant(halves) is not none { panic("the edges already meet these demands") }
 }
 
-// Returns a pixel for each edge, which meets every demand that was granted.
-pub fn Axis.place(edit self) -> List<Int> {
-  claim @solver.builds_on(old @solver) and result == @solver.pixels
+// Moves each edge to its best pixel, among those that meet every demand that was granted.
+pub fn Axis.place(edit self) {
+  claim @solver.builds_on(old @solver)
 
   @solver.settle(@exact)
   @carry_with_runs()
   @carry_contents()
-  @solver.pixels
 }
 
 // The runs that drift most are placed first, and carry the others. Those within a factor of two

@@ -1,7 +1,7 @@
 // Gives matching items one size, in the room that the strokes left.
 import graph { UnionFind }
 
-import ./axis { Axis }
+import ./axis { Axis, hides_nothing }
 import ./solver { Demand, Grant, Solver, Span, demands }
 import ./subpixels { per_pixel }
 
@@ -31,13 +31,18 @@ spec fn can_negotiate(solver: Solver, negotiable: Negotiable, base: Solver) -> B
   solver.builds_on(base) and every grant, _ in negotiable { grant > base.latest_grant }
 }
 
-// Groups that come earlier get room first. `items` is the span of every item on the axis.
+// Starts from an axis that's been placed, and places it again. Groups that come earlier get room
+// first. `items` is the span of every item on the axis.
 pub fn equalize(edit axis: Axis, groups: [Group], items: [Span]) {
   claim axis.solver.builds_on(old axis.solver)
+  claim hides_nothing(axis.solver.pixels, old axis.solver.pixels, items)
+  claim if groups.is_empty() { axis.solver.pixels == old axis.solver.pixels }
 
   if groups.is_empty() { return }
 
   axis.prevent_crushing(items)
+  spec protected = axis.solver
+
   wishes = groups.filter_map(group => wish_of(group.members))
   leaders = leaders_of(wishes)
   var linked = List.filled(wishes.size, List<Member>())
@@ -47,7 +52,7 @@ pub fn equalize(edit axis: Axis, groups: [Group], items: [Span]) {
   var negotiable = Negotiable(), refused = List<Wish>()
   var is_merged = List.filled(wishes.size, false)
   for at, wish in wishes {
-    invariant can_negotiate(axis.solver, negotiable, old axis.solver)
+    invariant can_negotiate(axis.solver, negotiable, protected)
 
     if linked[at].size > wish.members.size and wish_of(linked[at]) is some(merged) {
       is_merged[at] = grant_wish(edit axis.solver, edit negotiable, merged)
@@ -62,6 +67,9 @@ pub fn equalize(edit axis: Axis, groups: [Group], items: [Span]) {
   for wish in wishes {
     axis.carriers.extend(wish.members.map(member => member.span))
   }
+
+  axis.place()
+  proof axis.solver.allows_less(protected)
 }
 
 // For each wish, returns the first one that it shares a span with, directly or through others.

@@ -63,6 +63,11 @@ pub spec fn Demand.is_met(self, pixels: [Int]) -> Bool {
   }
 }
 
+// The span is at least a pixel long.
+pub spec fn Span.shows_in(self, pixels: [Int]) -> Bool {
+  @start < pixels.size and @end < pixels.size and pixels[@end] - pixels[@start] >= 1
+}
+
 pub spec fn meets_all(pixels: [Int], wanted: [Demand]) -> Bool {
   every demand in wanted { demand.is_met(pixels) }
 }
@@ -74,9 +79,20 @@ pub spec fn Solver.builds_on(self, earlier: Solver) -> Bool {
     and @latest_grant >= earlier.latest_grant
 }
 
-pub proof fn Solver.meets_earlier(self, earlier: Solver) {
+pub proof fn Solver.allows_less(self, earlier: Solver) {
   require @builds_on(earlier)
   claim earlier.allows(@pixels)
+  claim every way: List<Int> {
+    if @allows(way) { earlier.allows(way) }
+  }
+}
+
+pub proof fn Solver.keeps_order(self) {
+  claim @pixels.is_sorted()
+
+  prove every edge in 1..@pixels.size { @pixels[edge - 1] <= @pixels[edge] } by {
+    prove @links[edge - 1].holds(@pixels)
+  }
 }
 
 // The link's head moves far enough to make room for its tail. Distances are in subpixels.

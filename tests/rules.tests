@@ -64,6 +64,14 @@ fn expect_requests_do_no_harm(sketch: Sketch, snapped: Snapped) {
   }
 }
 
+fn expect_requests_hide_nothing(sketch: Sketch, snapped: Snapped) {
+  for at, unasked in Sketch { ..sketch, requests: [] }.snap().rects {
+    for dimension in Dimension.all {
+      expect unasked.size(dimension) == 0 or snapped.rects[at].size(dimension) >= 1
+    }
+  }
+}
+
 test "with no marks, every edge goes to its nearest pixel" (seed: u64) {
   var rng = random.new(seed)
   sketch = random_sketch(edit rng, max_parts: 12, max_size: 400)
@@ -89,5 +97,6 @@ test "the rules hold whatever is marked" (seed: u64) {
     expect_strokes_match(sketch, snapped)
     expect_unequal_requests_are_listed(sketch, snapped)
     expect_requests_do_no_harm(sketch, snapped)
+    expect_requests_hide_nothing(sketch, snapped)
   }
 }
