@@ -1,7 +1,6 @@
 # Notes
 
 ## Open questions about the spec
-- **May a request be met by making its items vanish?** Here it may, if they're under a pixel. Twenty bars of 0.9 pixels, side by side in 19 pixels, all come out with no width, and nothing is reported. Without the request, 18 of them show. The alternative is to give each at least a pixel, or else list the request.
 - **What is "room"?** The spec doesn't say what may give way. Here the root's four edges go to their nearest pixels and stay there, and everything else may move, so a small parent can grow to hold its strokes. There's no limit on how far unless the caller gives `max_shift`.
 - **Does order hold between unrelated items?** "No two edges swap order" is taken at its word: it covers every pair of edges on an axis, wherever they are in the tree. Edges that were apart may come to coincide. So a mark in one panel can move an edge in another, and rows that scroll past the root's edge can't drift across it.
 - **What if items that are "meant to be the same size" aren't?** They're evened out if their exact sizes are within one device pixel of each other. Otherwise they're left alone, and the request is listed. That's judged for each request by itself, so pairs that link sizes of 10, 11, 12 and so on up to 20 make them all 11. The alternative is to judge linked requests together.
@@ -16,6 +15,7 @@
 5. I'm not told that strokes of one thickness, or a request, failed if there was room for them once the rules below had their share.
 6. The layout still fills its window: the root's edges go to their nearest pixels.
 7. Asking for equal sizes never crushes something else. Every item, and every gap between neighboring edges, keeps at least half of its whole pixels, unless the strokes took them.
+8. Asking for equal sizes never hides an item: whatever shows without my requests still shows with them. A request that can't be met that way lacks room.
 
 ## Other rules
 - Halves round up, to the right and down, on both sides of zero.
@@ -30,4 +30,4 @@
 - A request may change its size by a pixel, once, to make room for another. Only the latest one that's in the way is asked, and not if it got its own room that way.
 - An unmarked item is as flexible as a gap. Where equal items drift, the largest spaces take most of the error.
 - What's inside a matching item moves with it, to within a pixel and a half plus their changes of size, unless other marks are in the way.
-- An item that's under a pixel, and isn't a stroke, may come out with no size.
+- An item that's under a pixel, and isn't a stroke, may come out with no size if it has none without the requests. A gap of under a pixel may close.

@@ -44,7 +44,7 @@ This prints three rectangles that are 42 pixels wide. demo/main.stet draws a lon
 | `layout.snap(scale)` | Returns `rects`, which are measured from the device's origin, `lacking_room` and `unmet_requests`. |
 
 - **Rounding adds up.** Forty equal rows of 22.5 pixels end 20 pixels from their exact place, and their contents move with them. If you'd rather have the request reported, pass `max_shift: 2` to `snap`, and no edge will be more than two pixels from its nearest one.
-- **Items under a pixel can vanish,** and a request for them may be met by making them all vanish. Mark any that have to show as strokes.
+- **Items under a pixel can vanish** when their edges round to the same pixel, so mark any that have to show as strokes. A request never hides one that would have shown. If one of its items would, they all get a pixel or more, or the request is listed.
 - **Failures.** A negative size, a scale that isn't positive, and a position or a marked size beyond 2^40 pixels fail with a `LayoutError`. A zero denominator, or a fraction whose parts outgrow 64 bits, fails with a `FractionError`. Use an id only with the layout that it came from.
 - **Speed.** A table of 360 items takes about a millisecond, and one of 18,000 takes 0.1 to 0.5 s. The time grows with the square of the size in a long list of equal rows, where 10,000 rows take a second and 50,000 take half a minute. Snap just the rows that show, or pass `max_shift`. It grows that way too where thousands of marks press on each other, or requests are nested hundreds deep.
 
@@ -61,6 +61,7 @@ Every result that `snap` returns:
 - A stroke that isn't reported has its exact thickness rounded down or up, and at least a pixel. It's exactly as thick as every other unreported stroke of the same exact thickness, whether upright or level.
 - Only strokes are reported, and none that came out as thick as an unreported stroke of the same exact thickness.
 - If there's any way to give every stroke its nearest width (at least a pixel) within the rules on order, the root and `max_shift`, then they all get it and none is reported, whatever has been requested.
+- An item that's at least a pixel wide when the layout is snapped with no requests is at least a pixel wide with them, and the same goes for heights.
 - A request is listed exactly when its items' sizes differ. That requests are ever met is only tested.
 
 `snap` fails only if the scale isn't positive, or a position or a size is beyond 2^40 pixels.
@@ -72,7 +73,7 @@ The random layouts have borders, items that stick out of the root, and `max_shif
 - That there was no room for what's reported, when the strokes can't all have their nearest widths, and for any request. One thickness or one request is compared with trying every arrangement of small layouts. Among several, a plain model checks that there's no room while the other strokes, and the requests that were met, keep the sizes that they got. They're settled one after another, so a combination of other sizes that fits can be missed.
 - Who gets room first, as NOTES.md has it. That impossible requests cost a later one nothing is tested with one other request in play. Among several, they occasionally do.
 - That what's inside equal rows moves with them, in lists with gaps, separators and several sections.
-- That requests crush no item and no gap, and that with no marks every edge goes to its nearest pixel.
+- That requests leave every item and gap half of its whole pixels, and that with no marks every edge goes to its nearest pixel.
 - That fractions are in lowest terms, and fail with `overflow` only when an answer doesn't fit.
 - That `snap` returns, and doesn't panic on valid input. It's run on up to 250,000 items.
 

@@ -53,7 +53,7 @@ pub fn Axis.new(take exact: List<Int>, root: Span, max_shift: Size?) -> Axis {
 }
 
 // Stops later demands from taking more than half of any item, or of any gap between neighboring
-// edges. A sliver that only got a pixel by rounding up may lose it.
+// edges. An item that only got a pixel by rounding up keeps it, but such a gap may close.
 pub fn Axis.prevent_crushing(edit self, items: [Span]) {
   claim @solver.builds_on(old @solver)
   claim every way: List<Int> {
@@ -61,14 +61,24 @@ pub fn Axis.prevent_crushing(edit self, items: [Span]) {
   }
 
   pixels = @solver.pixels
-  var spans = Set.of(items)
+  item_spans = Set.of(items)
+  var spans = copy item_spans
   for end in 1..pixels.size { spans.add(Span { start: end - 1, end }) }
 
   halves = spans.filter_map(span => {
     whole = subpixels.floor(@exact[span.end] - @exact[span.start])
-    size = min(pixels[span.end] - pixels[span.start], whole)
+    protected = if item_spans.has(span) { max(whole, 1) } else { whole }
+    size = min(pixels[span.end] - pixels[span.start], protected)
     if size > 0 { Demand { span, fit: :at_least, size: size.ceil_div(2) } } else { none }
   })
+
+  prove every span in spans {
+    if item_spans.has(span) and span.shows_in(pixels) {
+      any half in halves {
+        half.span == span and half.fit == :at_least and half.size >= 1
+      }
+    }
+  }
 
   if @solver.grant(halves) is not none { panic("the edges already meet these demands") }
 }

@@ -77,6 +77,11 @@ fn crushes_nothing(way: Arrangement, parts: [Interval]) -> Bool {
   with_gaps(parts).all(interval => 2 * size_in(way, interval) >= interval.size() / pixel)
 }
 
+// These layouts have no strokes, so without a request every edge is on its nearest pixel.
+fn hides_nothing(way: Arrangement, parts: [Interval]) -> Bool {
+  parts.all(part => nearest(part.end) == nearest(part.start) or size_in(way, part) >= 1)
+}
+
 test "a request is listed only if no arrangement meets it" (seed: u64) {
   var rng = random.new(seed)
   var sketch = small_sketch(edit rng)
@@ -88,7 +93,9 @@ test "a request is listed only if no arrangement meets it" (seed: u64) {
 
   sketch.requests.push(Request { parts: members, dimension: :width })
   has_room = arrangements(parts).any(way => {
-    Set.of(members.map(part => size_in(way, parts[part]))).size == 1 and crushes_nothing(way, parts)
+    Set.of(members.map(part => size_in(way, parts[part]))).size == 1
+      and crushes_nothing(way, parts)
+      and hides_nothing(way, parts)
   })
 
   expect sketch.snap().unmet_requests.is_empty() == has_room

@@ -127,7 +127,8 @@ test "thicker strokes take no more than a pixel each of the room that thinner on
   }
 }
 
-// What no request may take: the strokes' widths, and half of every part and gap.
+// What no request may take: the strokes' widths, half of every part and gap, and the last pixel of
+// a part that shows.
 fn reserved(sketch: Sketch, snapped: Snapped, dimension: Dimension) -> List<Limit> {
   unrequested = sketch.arrangement(Sketch { ..sketch, requests: [] }.snap(), dimension)
   halves = with_gaps(sketch.intervals(dimension)).map(interval => {
@@ -135,8 +136,11 @@ fn reserved(sketch: Sketch, snapped: Snapped, dimension: Dimension) -> List<Limi
     Limit { interval, low: whole.ceil_div(2), high: far }
   })
 
+  shown = sketch.intervals(dimension).filter(part => size_in(unrequested, part) >= 1)
   strokes = sketch.strokes.filter(stroke => stroke.thickness == dimension)
-  halves + strokes.map(stroke => exactly(place_of(sketch, stroke), width_of(snapped, stroke)))
+  halves
+    + shown.map(interval => Limit { interval, low: 1, high: far })
+    + strokes.map(stroke => exactly(place_of(sketch, stroke), width_of(snapped, stroke)))
 }
 
 fn members(sketch: Sketch, request: Request) -> List<Interval> {
