@@ -1,5 +1,9 @@
 // Requests that share items, or items with the same two edges, are judged together.
 import pixelsnap { Fraction, ItemId, Layout, Rect, RequestId, Snapped, root }
+import random
+
+import ./plain { left_alone, members }
+import ./sketch { Request, Sketch, pixel, random_ladder, random_sketch }
 
 fn widths(snapped: Snapped, items: [ItemId]) -> List<Int> {
   items.map(item => snapped.rect(item).width)
@@ -46,4 +50,44 @@ test "a request links its items even if it finds no room" {
   requests = [0, 1].map(at => layout.request_equal(items[at..at + 2], :width))
   snapped = layout.snap(Fraction(1))
   expect widths(snapped, items) == [10, 11, 12] and snapped.unmet_requests == requests
+}
+
+test "with room to spare, requests change no size by more than a pixel and its rounding" (
+  seed: u64,
+) {
+  var rng = random.new(seed)
+  sketch = random_ladder(edit rng)
+  for at, rect in sketch.snap().rects {
+    expect (rect.width * pixel - sketch.exact(at, :width).size()).abs() <= pixel * 3 / 2
+  }
+}
+
+test "with room to spare, every request that isn't left alone is met" (seed: u64) {
+  var rng = random.new(seed)
+  sketch = random_ladder(edit rng)
+  (unmet, is_left_alone) = (sketch.snap().unmet_requests, left_alone(sketch))
+
+  // No amount of room widens a part whose edges coincide, so it can't match one that shows.
+  heeded = unmet.filter(id => not is_left_alone[Int(id)]).map(id => sketch.requests[Int(id)])
+  expect heeded.all(request => {
+    sizes = members(sketch, request).map(part => part.size())
+    sketch.exact(1, :width).size() == 0 and sizes.all(size => size <= pixel)
+  })
+}
+
+test "a request that's left alone moves nothing" (seed: u64) {
+  var rng = random.new(seed)
+  var stroked = random_sketch(edit rng, max_parts: 20, max_size: 300)
+  stroked.mark_random_strokes(edit rng)
+  for _ in 0..rng.below(6) { stroked.add_random_request(edit rng) }
+  stroked.requests.push(Request { parts: [0, stroked.parts.size - 1], dimension: :width })
+
+  for sketch in [random_ladder(edit rng), stroked] {
+    var heeded = List<Request>()
+    for at, is_left_alone in left_alone(sketch) {
+      if not is_left_alone { heeded.push(sketch.requests[at]) }
+    }
+
+    expect sketch.snap().rects == Sketch { ..sketch, requests: heeded }.snap().rects
+  }
 }

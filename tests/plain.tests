@@ -1,7 +1,8 @@
-// A slow, plain way to tell whether there's room, for layouts too large to try every arrangement.
+// Slow, plain ways to tell which requests are left alone, and whether there's room in layouts too
+// large to try every arrangement.
 import pixelsnap { Dimension }
 
-import ./sketch { Interval, Sketch, distinct_edges, nearest }
+import ./sketch { Interval, Request, Sketch, distinct_edges, nearest, pixel }
 
 // The sizes that an interval may have, in pixels.
 pub data Limit { interval: Interval, low: Int, high: Int }
@@ -44,4 +45,31 @@ pub fn has_room(sketch: Sketch, dimension: Dimension, limits: [Limit]) -> Bool {
   }
 
   false
+}
+
+pub fn members(sketch: Sketch, request: Request) -> List<Interval> {
+  request.parts.map(part => sketch.exact(part, request.dimension))
+}
+
+// For each request, whether it would tie together parts that are over a pixel apart in size, by
+// itself or through earlier requests that weren't left alone.
+pub fn left_alone(sketch: Sketch) -> List<Bool> {
+  var verdicts = List<Bool>(), heeded = List<Request>()
+  for request in sketch.requests {
+    var tied = Set.of(members(sketch, request))
+    for _ in heeded {
+      for earlier in heeded {
+        parts = members(sketch, earlier)
+        if earlier.dimension == request.dimension and parts.any(part => tied.has(part)) {
+          tied.extend(parts)
+        }
+      }
+    }
+
+    is_too_far = tied.any(a => tied.any(b => a.size() - b.size() > pixel))
+    verdicts.push(is_too_far)
+    if not is_too_far { heeded.push(request) }
+  }
+
+  verdicts
 }

@@ -3,10 +3,10 @@
 import pixelsnap { Dimension, RequestId, Snapped, Stroke }
 import random { Rng }
 
-import ./plain { Limit, exactly, far, has_room }
+import ./plain { Limit, exactly, far, has_room, left_alone, members }
 import ./sketch {
-  Interval, Request, Sketch, nearest, pixel, placed, random_rows, random_sketch, random_stripes,
-  size_in, with_gaps,
+  Interval, Request, Sketch, nearest, pixel, placed, random_ladder, random_rows, random_sketch,
+  random_stripes, size_in, with_gaps,
 }
 
 fn stroked_sketch(edit rng: Rng) -> Sketch {
@@ -143,14 +143,6 @@ fn reserved(sketch: Sketch, snapped: Snapped, dimension: Dimension) -> List<Limi
     + strokes.map(stroke => exactly(place_of(sketch, stroke), width_of(snapped, stroke)))
 }
 
-fn members(sketch: Sketch, request: Request) -> List<Interval> {
-  request.parts.map(part => sketch.exact(part, request.dimension))
-}
-
-fn is_within_a_pixel(parts: [Interval]) -> Bool {
-  parts.all(a => parts.all(b => a.size() - b.size() <= pixel))
-}
-
 fn can_be_met(sketch: Sketch, request: Request, limits: [Limit]) -> Bool {
   parts = members(sketch, request)
   largest = 2 * parts[0].size() / pixel + sketch.parts.size
@@ -160,11 +152,11 @@ fn can_be_met(sketch: Sketch, request: Request, limits: [Limit]) -> Bool {
 }
 
 fn expect_no_room_for_listed_requests(sketch: Sketch) {
-  snapped = sketch.snap()
+  (snapped, is_left_alone) = (sketch.snap(), left_alone(sketch))
   for id in snapped.unmet_requests {
-    request = sketch.requests[Int(id)]
-    if not is_within_a_pixel(members(sketch, request)) { continue }
+    if is_left_alone[Int(id)] { continue }
 
+    request = sketch.requests[Int(id)]
     var limits = reserved(sketch, snapped, request.dimension)
     got = sketch.arrangement(snapped, request.dimension)
     for at, other in sketch.requests {
@@ -191,6 +183,11 @@ test "a request is listed only if there's no room beside the strokes and the oth
 test "in full rows, a request is listed only if there's no room beside the others" (seed: u64) {
   var rng = random.new(seed)
   expect_no_room_for_listed_requests(random_rows(edit rng))
+}
+
+test "in chains, a request is listed only if it's left alone or there's no room" (seed: u64) {
+  var rng = random.new(seed)
+  expect_no_room_for_listed_requests(random_ladder(edit rng))
 }
 
 test "later requests never take the first one's room" (seed: u64) {

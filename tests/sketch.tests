@@ -192,6 +192,31 @@ pub fn random_stripes(edit rng: Rng) -> Sketch {
   Sketch { scale: 2 + rng.below(7), parts, strokes, max_shift: Size.of(rng.below(12) - 8) }
 }
 
+// Parts of gradually growing sizes, with plenty of room between them, and some with a child that
+// fills them. Each request names two or three that are close in size, so the requests form chains.
+pub fn random_ladder(edit rng: Rng) -> Sketch {
+  down = Interval { start: 0, end: 12 }
+  var parts: List<Part> = [Part { parent: 0, across: down, down }], end = 0, size = rng.below(120)
+  for _ in 0..3 + rng.below(10) {
+    across = Interval { start: end, end: end + size }
+    parts.push(Part { parent: 0, across, down })
+    if rng.below(4) == 0 { parts.push(Part { parent: parts.size - 1, across, down }) }
+    end += size + 240 + rng.below(24)
+    size += rng.below(13)
+  }
+
+  parts[0].across.end = end
+  requests = List.filled_by(rng.below(2 * parts.size), _ => {
+    first = 1 + rng.below(parts.size - 3)
+    Request {
+      parts: List.filled_by(2 + rng.below(2), _ => first + rng.below(3)),
+      dimension: :width,
+    }
+  })
+
+  Sketch { scale: 2 + rng.below(7), parts, requests }
+}
+
 pub fn Sketch.mark_random_strokes(edit self, edit rng: Rng) {
   for part in 0..@parts.size {
     for thickness in Dimension.all {
