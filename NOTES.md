@@ -3,7 +3,6 @@
 ## Open questions about the spec
 - **What is "room"?** The spec doesn't say what may give way. Here the root's four edges go to their nearest pixels and stay there, and everything else may move, so a small parent can grow to hold its strokes. There's no limit on how far unless the caller gives `max_shift`.
 - **Does order hold between unrelated items?** "No two edges swap order" is taken at its word: it covers every pair of edges on an axis, wherever they are in the tree. Edges that were apart may come to coincide. So a mark in one panel can move an edge in another, and rows that scroll past the root's edge can't drift across it.
-- **What if items that are "meant to be the same size" aren't?** They're evened out if their exact sizes are within one device pixel of each other. Otherwise they're left alone, and the request is listed. That's judged for each request by itself, so pairs that link sizes of 10, 11, 12 and so on up to 20 make them all 11. The alternative is to judge linked requests together.
 - **Should one stroke that can't fit cost others of its thickness?** Here it can, since the rest then only get what a nudge gives them. Twelve touching lines of 1.5 pixels are all 2 wide, but with a thirteenth far away that can't fit, four of them are 1 wide and reported. The alternative moves edges further, to report fewer.
 - **How hard should it look for room?** Thicknesses and requests are settled one after another, so something can be reported that other sizes all round would have fitted. The alternative is a search of their combinations, which can take far longer.
 
@@ -25,8 +24,9 @@
 - If neither fits them all, those that can get the nearest width by a nudge of a pixel do, from left to right and top to bottom. The rest are reported, and may be too thin, too thick or invisible.
 - A stroke with no thickness stays invisible, since its edges coincide, and is reported.
 - A border's sides overlap at the corners, and stick out if they're thicker than their item.
+- Requests are linked when they share an item, or have items with the same two edges in that dimension. Taken in the order that they were made, a request is left alone if it would tie together items whose exact sizes are over a device pixel apart, by itself or through earlier requests that weren't left alone, whether or not those found room. It then moves nothing, and is listed if its items' sizes differ.
 - A request takes the size that fits and is closest to its items' mean, rounded.
-- Requests get room in the order that they were made, except that those that share items are first tried as one. Those that were refused are tried again at the end, so a later request can take room that was freed in between.
+- Requests get room in the order that they were made, except that linked ones are first tried as one. Those that were refused are tried again at the end, so a later request can take room that was freed in between.
 - A request may change its size by a pixel, once, to make room for another. Only the latest one that's in the way is asked, and not if it got its own room that way.
 - An unmarked item is as flexible as a gap. Where equal items drift, the largest spaces take most of the error.
 - What's inside a matching item moves with it, to within a pixel and a half plus their changes of size, unless other marks are in the way.

@@ -38,13 +38,12 @@ pub fn equalize(edit axis: Axis, groups: [Group], items: [Span]) {
   claim hides_nothing(axis.solver.pixels, old axis.solver.pixels, items)
   claim if groups.is_empty() { axis.solver.pixels == old axis.solver.pixels }
 
-  if groups.is_empty() { return }
+  (wishes, leaders) = link(groups)
+  if wishes.is_empty() { return }
 
   axis.prevent_crushing(items)
   spec protected = axis.solver
 
-  wishes = groups.filter_map(group => wish_of(group.members))
-  leaders = leaders_of(wishes)
   var linked = List.filled(wishes.size, List<Member>())
   for at, wish in wishes { linked[leaders[at]].extend(wish.members) }
 
@@ -54,8 +53,8 @@ pub fn equalize(edit axis: Axis, groups: [Group], items: [Span]) {
   for at, wish in wishes {
     invariant can_negotiate(axis.solver, negotiable, protected)
 
-    if linked[at].size > wish.members.size and wish_of(linked[at]) is some(merged) {
-      is_merged[at] = grant_wish(edit axis.solver, edit negotiable, merged)
+    if linked[at].size > wish.members.size {
+      is_merged[at] = grant_wish(edit axis.solver, edit negotiable, Wish(linked[at]))
     }
 
     if not is_merged[leaders[at]] and not grant_wish(edit axis.solver, edit negotiable, wish) {
@@ -72,14 +71,38 @@ pub fn equalize(edit axis: Axis, groups: [Group], items: [Span]) {
   proof axis.solver.allows_less(protected)
 }
 
-// For each wish, returns the first one that it shares a span with, directly or through others.
-fn leaders_of(wishes: [Wish]) -> List<Size> {
-  var sets = UnionFind(), owners = Map<Span, Size>()
-  for at, wish in wishes {
-    for member in wish.members { _ = sets.union(at, owners.get_or_insert(member.span, at)) }
+// Returns the groups that should be evened out, and for each of those, the first that it shares a
+// span with, directly or through others. A group is left alone if it would tie together sizes that
+// are over a pixel apart, since evening those out would change the layout and not just round it.
+fn link(groups: [Group]) -> (List<Wish>, List<Size>) {
+  claim if groups.is_empty() { result.0.is_empty() }
+
+  var wishes = List<Wish>(), sets = UnionFind(), owners = Map<Span, Size>()
+
+  // The smallest and the largest size in each set of wishes, under the first of them.
+  var extremes = Map<Size, [Int; 2]>()
+  for group in groups {
+    // These are bound to be equal anyway.
+    members = group.members
+    if members.all(member => member.span == members[0].span) { continue }
+
+    var sizes = members.map(member => member.size)
+    for member in members {
+      if owners.get(member.span) is some(owner) { sizes.extend(extremes[sets.find(owner)]) }
+    }
+
+    sizes.sort()
+    (smallest, largest) = (sizes[0], sizes[sizes.size - 1])
+    if largest - smallest > per_pixel { continue }
+
+    at = wishes.size
+    for member in members { _ = sets.union(at, owners.get_or_insert(member.span, at)) }
+    extremes[sets.find(at)] = [smallest, largest]
+    wishes.push(Wish(members))
   }
 
-  List.filled_by(wishes.size, at => sets.find(at))
+  leaders = List.filled_by(wishes.size, at => sets.find(at))
+  (wishes, leaders)
 }
 
 fn grant_wish(edit solver: Solver, edit negotiable: Negotiable, wish: Wish) -> Bool {
@@ -143,14 +166,9 @@ fn retry(edit solver: Solver, wishes: [Wish]) -> List<Refusal> {
   refusals
 }
 
-// Returns none if the members are bound to be equal anyway, or if their sizes are over a pixel
-// apart, since evening those out would change the layout and not just round it.
-fn wish_of(members: [Member]) -> Wish? {
-  if members.all(member => member.span == members[0].span) { return none }
-
+fn Wish.new(members: [Member]) -> Wish {
   sizes = members.map(member => member.size)
-  (smallest, largest) = (try sizes.min(), try sizes.max())
-  if largest - smallest > per_pixel { return none }
+  smallest = sizes.min() else panic("a wish has members")
   Wish { members: copy members, mean: smallest + sizes.sum(size => size - smallest) / sizes.size }
 }
 
