@@ -2,7 +2,7 @@
 //
 // The demands form a system of difference constraints. The solver keeps one solution at all times,
 // and meets a new demand by pushing aside only the edges that are in its way.
-part pushing, settling, solver_claims
+part pushing, sweeping, settling, solver_claims
 
 import ./subpixels { max_pixel, per_pixel }
 
@@ -101,6 +101,9 @@ pub fn Solver.new(take pixels: List<Int>, take windows: List<Window>) -> Solver 
   }
 }
 
+// This many demands can't push the same edges often enough for a sweep to be worth its cost.
+const few_demands = 100
+
 // Grants all of the demands and returns none, or changes nothing and says why not.
 pub fn Solver.grant(edit self, wanted: [Demand]) -> Conflict? {
   claim @latest_grant == old @latest_grant + 1 and @builds_on(old self)
@@ -114,9 +117,21 @@ pub fn Solver.grant(edit self, wanted: [Demand]) -> Conflict? {
   @latest_grant += 1
   @moved.clear()
   @checkpoint = proof_only(Checkpoint { pixels: @pixels, links: @links })
+
+  // Most pushes are short. If they add up to the whole axis, one sweep makes way for the rest.
+  var may_sweep = wanted.size > few_demands
+  sweep_at = @edges_searched + @pixels.size
   for at, demand in wanted {
     invariant every way: List<Int> {
       @allows(way) == ((old self).allows(way) and meets_all(way, wanted[..at]))
+    }
+
+    if may_sweep and @edges_searched > sweep_at {
+      may_sweep = false
+      if @make_way(wanted[at..]) is some(conflict) {
+        @undo()
+        return conflict
+      }
     }
 
     if @add_demand(demand) is some(conflict) {
@@ -203,17 +218,35 @@ fn Solver.add_demand(edit self, demand: Demand) -> Conflict? {
     ((old self).allows(way) and demand.is_met(way)) == (result is none and @allows(way))
   }
 
-  Span { start, end } = demand.span
-  (grant, is_exact) = (@latest_grant, demand.fit == :exactly)
-
   // Either way it's best to move the span's end. Demands come from left to right, so there's
   // usually nothing rigid attached to it yet.
-  long_enough = Link { from: start, to: end, length: demand.size, growth: 1, grant, is_exact }
-  short_enough = Link { from: end, to: start, length: -demand.size, growth: -1, grant }
+  (long_enough, short_enough) = demand.bounds(@latest_grant)
   match demand.fit {
     :at_least => @add_link(long_enough, :forward)
     :at_most => @add_link(short_enough, :backward)
     :exactly => @add_link(long_enough, :forward) else @add_link(short_enough, :backward)
+  }
+}
+
+// Returns the link that keeps the span long enough, and the one that keeps it short enough.
+fn Demand.bounds(self, grant: Grant) -> (Link, Link) {
+  Span { start, end } = @span
+  (
+    Link { from: start, to: end, length: @size, growth: 1, grant, is_exact: @fit == :exactly },
+    Link { from: end, to: start, length: -@size, growth: -1, grant },
+  )
+}
+
+fn Demand.links(self, grant: Grant) -> List<Link> {
+  claim every way: List<Int> {
+    if @is_met(way) { all_hold(result, way) }
+  }
+
+  (long_enough, short_enough) = @bounds(grant)
+  match @fit {
+    :at_least => [long_enough]
+    :at_most => [short_enough]
+    :exactly => [long_enough, short_enough]
   }
 }
 

@@ -69,6 +69,15 @@ test "demands are granted exactly when some arrangement meets them" (seed: u64) 
   }
 }
 
+fn expect_rules_out(conflict: Conflict, wanted: [Demand], possible: [List<Int>]) {
+  expect conflict.excess > 0
+  for change in -4..=4 {
+    if conflict.excess + change * conflict.chain.growth <= 0 { continue }
+    changed = wanted.map(demand => Demand { ..demand, size: demand.size + change })
+    expect not possible.any(pixels => meets(pixels, changed))
+  }
+}
+
 test "a conflict rules out every change of size that leaves it an excess" (seed: u64) {
   var rng = random.new(seed)
   var solver = random_solver(edit rng)
@@ -80,12 +89,30 @@ test "a conflict rules out every change of size that leaves it an excess" (seed:
       continue
     }
 
-    expect conflict.excess > 0
-    for change in -4..=4 {
-      if conflict.excess + change * conflict.chain.growth <= 0 { continue }
-      changed = wanted.map(demand => Demand { ..demand, size: demand.size + change })
-      expect not possible.any(pixels => meets(pixels, changed))
+    expect_rules_out(conflict, wanted, possible)
+  }
+}
+
+test "a sweep makes way for demands that can be met, and explains those that can't" (seed: u64) {
+  var rng = random.new(seed)
+  var solver = random_solver(edit rng)
+  var possible = arrangements(solver.windows)
+  for _ in 0..12 {
+    wanted = random_demands(edit rng, solver.pixels.size)
+    before = copy solver.pixels
+
+    // This starts a grant, as a sweep is always part of one.
+    expect solver.grant([]) is none
+    if solver.make_way(wanted) is some(conflict) {
+      expect_rules_out(conflict, wanted, possible)
+    } else {
+      expect possible.has(solver.pixels)
+      expect meets(solver.pixels, wanted) == possible.any(pixels => meets(pixels, wanted))
     }
+
+    solver.undo()
+    expect solver.pixels == before
+    if solver.grant(wanted) is none { possible.retain(pixels => meets(pixels, wanted)) }
   }
 }
 

@@ -225,3 +225,14 @@ spec fn Solver.stops(self, edge: Size, direction: Direction, distance: Int) -> B
 spec fn Solver.rules_out(self, link: Link) -> Bool {
   every way: List<Int> { not (@allows(way) and link.holds(way)) }
 }
+
+// Wherever the links all hold, each edge is at least its trail's length from the trail's origin.
+spec fn are_sound(trails: [Trail], links: [Link], direction: Direction) -> Bool {
+  every way: List<Int> {
+    if way.size == trails.size and all_hold(links, way) {
+      every edge, trail in trails {
+        trail.origin < way.size and direction.sign * (way[edge] - way[trail.origin]) >= trail.length
+      }
+    }
+  }
+}

@@ -229,3 +229,18 @@ test "a refused request gets the room that's made for a later one" {
   expect widths(snapped, cards + labels + fields + gutters)
     == [11, 11, 11, 11, 8, 8, 16, 16, 13, 13]
 }
+
+test "a long list takes the closest size that fits, or is listed if none does" {
+  // The rows need 200 more pixels at 23 each, and may only take half of the space below them.
+  (spare, height) = each((400, 23), (399, 22), (0, 0))
+  var layout = Layout(Rect(0, 0, 100, 9000 + spare))
+  rows = List.filled_by(400, at => layout.add(root, Rect(0, 45 * at, 200, 45, over: 2)))
+  request = layout.request_equal(rows, :height)
+  snapped = layout.snap(Fraction(1))
+  heights = Set.of(rows.map(row => snapped.rect(row).height))
+  if spare == 0 {
+    expect heights == Set.of([22, 23]) and snapped.unmet_requests == [request]
+  } else {
+    expect heights == Set.of([height]) and snapped.unmet_requests.is_empty()
+  }
+}
