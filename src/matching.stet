@@ -47,28 +47,42 @@ pub fn equalize(edit axis: Axis, groups: [Group], items: [Span]) {
   var linked = List.filled(wishes.size, List<Member>())
   for at, wish in wishes { linked[leaders[at]].extend(wish.members) }
 
-  // Wishes that share a span can only all be met at one size, so they're first tried as one.
-  var negotiable = Negotiable(), refused = List<Wish>()
-  var is_merged = List.filled(wishes.size, false)
-  for at, wish in wishes {
-    invariant can_negotiate(axis.solver, negotiable, protected)
-
-    if linked[at].size > wish.members.size {
-      is_merged[at] = grant_wish(edit axis.solver, edit negotiable, Wish(linked[at]))
-    }
-
-    if not is_merged[leaders[at]] and not grant_wish(edit axis.solver, edit negotiable, wish) {
-      refused.push(wish)
-    }
+  // Usually they all fit at their ideal sizes. Then one grant does it, and the solver needn't push
+  // the rest of a long list aside for each of its sections.
+  merged = linked.filter(members => not members.is_empty()).map(members => Wish(members))
+  ideals = merged.flat_map(wish => wish.at_size(wish.ideal_size()))
+  if axis.solver.grant(ideals) is not none {
+    grant_in_turn(edit axis.solver, wishes, leaders, linked)
   }
 
-  reconsider(edit axis.solver, edit negotiable, refused)
   for wish in wishes {
     axis.carriers.extend(wish.members.map(member => member.span))
   }
 
   axis.place()
   proof axis.solver.allows_less(protected)
+}
+
+// `linked` has the members of each set of wishes, under its leader.
+fn grant_in_turn(edit solver: Solver, wishes: [Wish], leaders: [Size], linked: [List<Member>]) {
+  claim solver.builds_on(old solver)
+
+  // Wishes that share a span can only all be met at one size, so they're first tried as one.
+  var negotiable = Negotiable(), refused = List<Wish>()
+  var is_merged = List.filled(wishes.size, false)
+  for at, wish in wishes {
+    invariant can_negotiate(solver, negotiable, old solver)
+
+    if linked[at].size > wish.members.size {
+      is_merged[at] = grant_wish(edit solver, edit negotiable, Wish(linked[at]))
+    }
+
+    if not is_merged[leaders[at]] and not grant_wish(edit solver, edit negotiable, wish) {
+      refused.push(wish)
+    }
+  }
+
+  reconsider(edit solver, edit negotiable, refused)
 }
 
 // Returns the groups that should be evened out, and for each of those, the first that it shares a
@@ -172,6 +186,8 @@ fn Wish.new(members: [Member]) -> Wish {
   Wish { members: copy members, mean: smallest + sizes.sum(size => size - smallest) / sizes.size }
 }
 
+fn Wish.ideal_size(self) -> Int { subpixels.nearest(@mean) }
+
 fn Wish.at_size(self, size: Int) -> List<Demand> {
   demands(@members.map(member => member.span), :exactly, size)
 }
@@ -181,7 +197,7 @@ fn Wish.at_size(self, size: Int) -> List<Demand> {
 fn grant_closest_size(edit solver: Solver, wish: Wish) -> Outcome {
   claim solver.builds_on(old solver) and solver.latest_grant > old solver.latest_grant
 
-  ideal = subpixels.nearest(wish.mean)
+  ideal = wish.ideal_size()
   var size = ideal, blocker: Grant = 0
   while solver.grant(wish.at_size(size)) is some(conflict) {
     blocker = max(blocker, conflict.chain.blocker)
