@@ -80,9 +80,30 @@ fn Solver.closest_solution(self, positions: [Int], direction: Direction) -> List
     direction.sign * (positions[edge] - @pixels[edge] * per_pixel)
   })
 
-  moves = List.filled_by(positions.size, edge => Move { edge, distance: distances[edge] })
-  var pending = Heap.of(moves, is_further)
   spec starts = distances
+
+  // Passing along the axis and back is much quicker than the heap, and leaves it little to do.
+  @pass_along(edit distances, direction, direction)
+  @pass_along(edit distances, direction, direction.opposite())
+  @pass_along(edit distances, direction, direction)
+
+  var pending = Heap<Move>()
+  for edge, distance in distances {
+    invariant pending.items()
+      .all(move => move.edge < distances.size and move.distance == distances[move.edge])
+    invariant every link in @links {
+      link.tail(direction) >= edge
+        or @passes_on(link, distances, direction)
+        or is_waiting(pending.items(), link.tail(direction), distances[link.tail(direction)])
+    }
+
+    is_pushing = @links_from(edge, direction).any(index => {
+      distance - @slack(@links[index]) * per_pixel > distances[@links[index].head(direction)]
+    })
+
+    if is_pushing { pending.push(Move { edge, distance }, is_further) }
+  }
+
   while pending.pop(is_further) is some(move) {
     invariant distances.size == starts.size
       and every edge, start in starts { distances[edge] >= start }
@@ -121,4 +142,22 @@ fn Solver.closest_solution(self, positions: [Int], direction: Direction) -> List
   List.filled_by(positions.size, edge => {
     @pixels[edge] * per_pixel + direction.sign * distances[edge]
   })
+}
+
+// Has each edge pass its move on to its neighbors, taking the edges in the order of the heading.
+fn Solver.pass_along(self, edit distances: List<Int>, direction: Direction, heading: Direction) {
+  proved require distances.size == @pixels.size
+  claim distances.size == old distances.size
+    and every edge, start in old distances { distances[edge] >= start }
+  claim if (old distances).all(distance => distance <= 0) {
+    distances.all(distance => distance <= 0)
+  }
+
+  for step in 0..distances.size {
+    edge = if heading == :forward { step } else { distances.size - 1 - step }
+    for index in @links_from(edge, direction) {
+      head = @links[index].head(direction)
+      distances[head] = max(distances[head], distances[edge] - @slack(@links[index]) * per_pixel)
+    }
+  }
 }
