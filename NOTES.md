@@ -1,27 +1,27 @@
 # Notes
 
 ## Open questions about the spec
-- **What is "room"?** The spec doesn't say what may give way. Here the root's four edges go to their nearest pixels and stay there, and everything else may move, so a small parent can grow to hold its strokes. There's no limit on how far unless the caller gives `max_shift`.
-- **Does order hold between unrelated items?** "No two edges swap order" is taken at its word: it covers every pair of edges on an axis, wherever they are in the tree. Edges that were apart may come to coincide. So a mark in one panel can move an edge in another, and rows that scroll past the root's edge can't drift across it.
-- **Should one stroke that can't fit cost others of its thickness?** Here it can, since the rest then only get what a nudge gives them. Twelve touching lines of 1.5 pixels are all 2 wide, but with a thirteenth far away that can't fit, four of them are 1 wide and reported. The alternative moves edges further, to report fewer.
-- **How hard should it look for room?** Thicknesses and requests are settled one after another, so something can be reported that other sizes all round would have fitted. The alternative is a search of their combinations, which can take far longer.
+None.
 
 ## Rules that must always hold
 1. No cracks: edges that coincided still coincide.
-2. No two edges swap order, so a child that was inside its parent stays inside.
+2. No two edges swap order, even those of unrelated items, so a child that was inside its parent stays inside.
 3. Strokes of equal width come out equal and at least a pixel wide, or I'm told that they lack room.
-4. Items that I asked to be the same size are the same size, or my request is listed.
-5. I'm not told that strokes of one thickness, or a request, failed if there was room for them once the rules below had their share.
+4. My request is listed exactly when its items' sizes differ.
+5. I'm not told that strokes of one thickness, or a request that wasn't left alone, failed if there was room for them. Room is judged with the other strokes, and the requests that were met, at the sizes that they got, and a request has to keep to rules 7 and 8. If every stroke can have its nearest width at once, they all get it.
 6. The layout still fills its window: the root's edges go to their nearest pixels.
 7. Asking for equal sizes never crushes something else. Every item, and every gap between neighboring edges, keeps at least half of its whole pixels, unless the strokes took them.
 8. Asking for equal sizes never hides an item: whatever shows without my requests still shows with them. A request that can't be met that way lacks room.
 
 ## Other rules
+- Room is what the pinned root allows. Every other edge may move, so a small parent can grow to hold its strokes, and there's no limit on a shift unless the caller gives `max_shift`.
+- Since order holds between unrelated items, a mark in one panel can move an edge in another, and rows that scroll past the root's edge can't drift across it. Edges that were apart may come to coincide.
+- Thicknesses and requests are settled one after another, with no search of combinations of sizes.
 - Halves round up, to the right and down, on both sides of zero.
 - Thicknesses and sizes are rounded down to 1/65,536 of a pixel before they're given a width or compared. So a stroke that's less than that over a whole width doesn't round up.
 - Every stroke is given one pixel before any is given two. If they can't all have one, those that can by a nudge do. Then, thinnest first, each is held between its thickness rounded down and rounded up. Only then is each thickness given one width, in the same order, so a thin stroke doesn't round up at a thick one's expense.
 - Strokes of one thickness take the nearest whole width, or round the other way if only that fits them all.
-- If neither fits them all, those that can get the nearest width by a nudge of a pixel do, from left to right and top to bottom. The rest are reported, and may be too thin, too thick or invisible.
+- If neither fits them all, those that can get the nearest width by a nudge of a pixel do, from left to right and top to bottom. The rest are reported, and may be too thin, too thick or invisible. So one stroke that can't fit may get others of its thickness reported.
 - A stroke with no thickness stays invisible, since its edges coincide, and is reported.
 - A border's sides overlap at the corners, and stick out if they're thicker than their item.
 - Requests are linked when they share an item, or have items with the same two edges in that dimension. Taken in the order that they were made, a request is left alone if it would tie together items whose exact sizes are over a device pixel apart, by itself or through earlier requests that weren't left alone, whether or not those found room. It then moves nothing, and is listed if its items' sizes differ.
@@ -31,3 +31,4 @@
 - An unmarked item is as flexible as a gap. Where equal items drift, the largest spaces take most of the error.
 - What's inside a matching item moves with it, to within a pixel and a half plus their changes of size, unless other marks are in the way.
 - An item that's under a pixel, and isn't a stroke, may come out with no size if it has none without the requests. A gap of under a pixel may close.
+- The time to snap a plain list of equal rows, with or without gaps, lines and labels, grows about in step with the number of rows, and 50,000 take a couple of seconds at most.

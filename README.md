@@ -46,8 +46,10 @@ This prints three rectangles that are 42 pixels wide. demo/main.stet draws a lon
 - **Rounding adds up.** Forty equal rows of 22.5 pixels end 20 pixels from their exact place, and their contents move with them. If you'd rather have the request reported, pass `max_shift: 2` to `snap`, and no edge will be more than two pixels from its nearest one.
 - **A request only evens out sizes that are within a pixel,** counting the items that earlier requests have tied to its own. Otherwise it's left alone, and listed if the sizes differ.
 - **Items under a pixel can vanish** when their edges round to the same pixel, so mark any that have to show as strokes. A request never hides one that would have shown. If one of its items would, they all get a pixel or more, or the request is listed.
+- **One stroke that can't fit may get others of its thickness reported,** even distant ones, since the rest then only get what a nudge of a pixel gives them.
+- **There's no search of combinations of sizes.** Room is judged with the other strokes, and the requests that were met, at the sizes that they got. So something can be reported that would have fitted if they'd had other sizes.
 - **Failures.** A negative size, a scale that isn't positive, and a position or a marked size beyond 2^40 pixels fail with a `LayoutError`. A zero denominator, or a fraction whose parts outgrow 64 bits, fails with a `FractionError`. Use an id only with the layout that it came from.
-- **Speed.** A table of 360 items takes about a millisecond, and one of 18,000 takes 0.1 to 0.5 s. The time grows with the square of the size in a long list of equal rows, where 10,000 rows take a second and 50,000 take half a minute. Snap just the rows that show, or pass `max_shift`. It grows that way too where thousands of marks press on each other, or requests are nested hundreds deep.
+- **Speed.** A table of 360 items takes about a millisecond, and one of 18,000 takes 0.1 to 0.5 s. In a list of equal rows, the time grows in step with the rows. 50,000 with a line under each take a third of a second and 120 MB, and up to about two seconds with borders, labels and requests that are refused. The time still grows with the square of the size where requests are nested hundreds deep, or thousands of separate ones press on each other and can't all have their nearest sizes. With 50,000 rows, that can take minutes, so make one request for all of them.
 
 NOTES.md has the rules for who gets room when there isn't enough.
 
@@ -71,13 +73,14 @@ The proofs cover calls that return or fail. They don't rule out a panic, such as
 
 ## What's only tested
 The random layouts have borders, items that stick out of the root, and `max_shift`.
-- That there was no room for what's reported, when the strokes can't all have their nearest widths, and for any request. One thickness or one request is compared with trying every arrangement of small layouts. Among several, a plain model checks that there's no room while the other strokes, and the requests that were met, keep the sizes that they got. They're settled one after another, so a combination of other sizes that fits can be missed.
+- That there was no room for what's reported, when the strokes can't all have their nearest widths, and for any request. One thickness or one request is compared with trying every arrangement of small layouts. Among several, a plain model checks that there's no room while the other strokes, and the requests that were met, keep the sizes that they got.
 - Who gets room first, as NOTES.md has it. That impossible requests cost a later one nothing is tested with one other request in play. Among several, they occasionally do.
 - Which requests are left alone, and that they move nothing.
 - That what's inside equal rows moves with them, in lists with gaps, separators and several sections.
 - That requests leave every item and gap half of its whole pixels, and that with no marks every edge goes to its nearest pixel.
 - That fractions are in lowest terms, and fail with `overflow` only when an answer doesn't fit.
-- That `snap` returns, and doesn't panic on valid input. It's run on up to 250,000 items.
+- That the time for a list grows in step with its rows. test/lists.stet compares lists of 5,000 and 50,000.
+- That `snap` returns, and doesn't panic on valid input. It's run on up to 300,000 items.
 
 ## What's checked at run time
 An id that's beyond a layout's items panics. One from another layout that happens to be in range isn't noticed.

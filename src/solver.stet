@@ -1,7 +1,8 @@
 // Decides whether demands on the distances between one axis's edges can all be met in whole pixels.
 //
 // The demands form a system of difference constraints. The solver keeps one solution at all times,
-// and meets a new demand by pushing aside only the edges that are in its way.
+// and meets a new demand by pushing aside only the edges that are in its way. Where a long
+// list of demands keeps pushing the same edges, it sweeps along the axis for all of them at once.
 part pushing, sweeping, settling, solver_claims
 
 import ./subpixels { max_pixel, per_pixel }
