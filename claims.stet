@@ -265,9 +265,6 @@ proof fn Layout.measuring_follows(
   prove every i, item in @items {
     item.along(dimension).span(ruler.edges).shows_in(ruler.pixels)
       == (rects[i].length(dimension) >= 1)
-  } by {
-    prove ruler.puts(item.along(dimension).edge(:start), rects[i].edge(dimension, :start))
-    prove ruler.puts(item.along(dimension).edge(:end), rects[i].edge(dimension, :end))
   }
 }
 

@@ -46,15 +46,19 @@ pub fn Layout.snap(self, scale: Fraction, max_shift: Size? = none) -> Snapped fa
 
   if scale.numerator <= 0 { fail :scale_not_positive }
 
+  // The draft can't see the requests, so it's the same with or without them.
   var draft = @without_requests().draft(scale, max_shift)
   proof @shares_draft(@without_requests(), draft, scale, max_shift)
   spec drafted = draft
   across = @grant_requests(edit draft.axes[0], draft.edges[0], :width, scale)
   down = @grant_requests(edit draft.axes[1], draft.edges[1], :height, scale)
   rects = @rects(across, down)
+  Draft { thicknesses, families, widths, .. } = draft
+
+  // What shows between the rulers' edges shows in the rectangles, on both axes.
   proof @measuring_follows(rects, drafted, :width, across)
   proof @measuring_follows(rects, drafted, :height, down)
-  Draft { thicknesses, families, widths, .. } = draft
+
   proof @arranging_stays_close(rects, :width, across, scale, max_shift)
   proof @arranging_stays_close(rects, :height, down, scale, max_shift)
   lacking_room = @lacking_room(rects, thicknesses, widths)
@@ -64,11 +68,6 @@ pub fn Layout.snap(self, scale: Fraction, max_shift: Size? = none) -> Snapped fa
       and @has_nearest_widths(rects, :height, scale)
       and lacking_room.is_empty()
   } by {
-    prove every family in families { enforce(drafted.axes, family) }
-    prove every family in families {
-      family.fits(0, across.pixels) and family.fits(1, down.pixels)
-    }
-
     @fitting_gives_nearest_widths(rects, families, thicknesses, across, :width, scale, max_shift)
     @fitting_gives_nearest_widths(rects, families, thicknesses, down, :height, scale, max_shift)
     prove lacking_room.is_empty() or lacking_room.has(lacking_room[0])
@@ -119,11 +118,8 @@ fn Layout.draft(self, scale: Fraction, max_shift: Size?) -> Draft fails LayoutEr
     @solver_has_room(unmarked[1].solver, families, thicknesses, edges[1], :height, scale, max_shift)
   }
 
-  spec stroked = axes
   axes[0].place()
   axes[1].place()
-  proof axes[0].solver.allows_less(stroked[0].solver)
-  proof axes[1].solver.allows_less(stroked[1].solver)
   proof axes[0].solver.allows_less(unmarked[0].solver)
   proof axes[1].solver.allows_less(unmarked[1].solver)
   Draft { edges, axes, thicknesses, families, widths }
@@ -153,7 +149,6 @@ fn Layout.grant_requests(
 
   spans = @items.map(item => item.along(dimension).span(edges))
   equalize(edit axis, @groups(dimension, spans, scale), spans)
-  proof axis.solver.allows_less(old axis.solver)
   proof axis.solver.keeps_order()
   Ruler(edges, axis.solver.pixels)
 }

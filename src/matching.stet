@@ -42,7 +42,6 @@ pub fn equalize(edit axis: Axis, groups: [Group], items: [Span]) {
   if wishes.is_empty() { return }
 
   axis.prevent_crushing(items)
-  spec protected = axis.solver
 
   var linked = List.filled(wishes.size, List<Member>())
   for at, wish in wishes { linked[leaders[at]].extend(wish.members) }
@@ -60,7 +59,6 @@ pub fn equalize(edit axis: Axis, groups: [Group], items: [Span]) {
   }
 
   axis.place()
-  proof axis.solver.allows_less(protected)
 }
 
 // `linked` has the members of each set of wishes, under its leader.

@@ -89,8 +89,6 @@ fn Solver.closest_solution(self, positions: [Int], direction: Direction) -> List
 
   var pending = Heap<Move>()
   for edge, distance in distances {
-    invariant pending.items()
-      .all(move => move.edge < distances.size and move.distance == distances[move.edge])
     invariant every link in @links {
       link.tail(direction) >= edge
         or @passes_on(link, distances, direction)
