@@ -120,8 +120,8 @@ fn Layout.draft(self, scale: Fraction, max_shift: Size?) -> Draft fails LayoutEr
 
   axes[0].place()
   axes[1].place()
-  proof axes[0].solver.allows_less(unmarked[0].solver)
-  proof axes[1].solver.allows_less(unmarked[1].solver)
+  proof axes[0].solver.meets_earlier(unmarked[0].solver)
+  proof axes[1].solver.meets_earlier(unmarked[1].solver)
   Draft { edges, axes, thicknesses, families, widths }
 }
 

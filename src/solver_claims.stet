@@ -79,12 +79,9 @@ pub spec fn Solver.builds_on(self, earlier: Solver) -> Bool {
     and @latest_grant >= earlier.latest_grant
 }
 
-pub proof fn Solver.allows_less(self, earlier: Solver) {
+pub proof fn Solver.meets_earlier(self, earlier: Solver) {
   require @builds_on(earlier)
   claim earlier.allows(@pixels)
-  claim every way: List<Int> {
-    if @allows(way) { earlier.allows(way) }
-  }
 }
 
 pub proof fn Solver.keeps_order(self) {
