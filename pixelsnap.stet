@@ -8,7 +8,7 @@ part snapping, building_claims, claims, room_claims
 import ./src/axis { Axis, is_arrangement }
 import ./src/edges { Edges, Ruler, gather }
 import ./src/fraction { is_at_most, is_same, is_sum }
-import ./src/matching { Group, Member, equalize }
+import ./src/matching { Share, Member, equalize }
 import ./src/solver { Solver, Span }
 import ./src/strokes { Family, all_fit, enforce, fix_widths, has_room, have_room }
 import ./src/subpixels { is_rounded, nearest_pixel }

@@ -148,7 +148,7 @@ fn Layout.grant_requests(
   }
 
   spans = @items.map(item => item.along(dimension).span(edges))
-  equalize(edit axis, @groups(dimension, spans, scale), spans)
+  equalize(edit axis, @shares(dimension, spans, scale), spans)
   proof axis.solver.keeps_order()
   Ruler(edges, axis.solver.pixels)
 }
@@ -318,13 +318,13 @@ fn Layout.families(
 }
 
 // `spans` has a span for each item.
-fn Layout.groups(self, dimension: Dimension, spans: [Span], scale: Fraction) -> List<Group>
+fn Layout.shares(self, dimension: Dimension, spans: [Span], scale: Fraction) -> List<Share>
     fails LayoutError {
   claim if fails { not @is_in_range(scale) }
   claim if succeeds and @requests.is_empty() { result.is_empty() }
 
   requests = @requests.filter(request => request.dimension == dimension)
-  requests.map(request => Group {
+  requests.map(request => Share {
     members: request.items.map(item => Member {
       span: spans[Int(item)],
       size: scaled(@items[item].along(dimension).size, scale),

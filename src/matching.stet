@@ -6,13 +6,13 @@ import ./solver { Demand, Grant, Solver, Span, demands }
 import ./subpixels { per_pixel }
 
 // Items that should come out the same size.
-pub data Group { members: List<Member> }
+pub data Share { members: List<Member> }
 
 // The size is in subpixels. It's scaled from the item's own size, as the distance between its
 // scaled edges can be a subpixel off.
 pub data Member { span: Span, size: Int }
 
-// A group that could be evened out, with its mean size in subpixels.
+// A share that could be evened out, with its mean size in subpixels.
 type Wish { members: List<Member>, mean: Int }
 
 // Trying other sizes means granting all of the members again. To keep the work in proportion, it's
@@ -31,14 +31,14 @@ spec fn can_negotiate(solver: Solver, negotiable: Negotiable, base: Solver) -> B
   solver.builds_on(base) and every grant, _ in negotiable { grant > base.latest_grant }
 }
 
-// Starts from an axis that's been placed, and places it again. Groups that come earlier get room
+// Starts from an axis that's been placed, and places it again. Shares that come earlier get room
 // first. `items` is the span of every item on the axis.
-pub fn equalize(edit axis: Axis, groups: [Group], items: [Span]) {
+pub fn equalize(edit axis: Axis, shares: [Share], items: [Span]) {
   claim axis.solver.builds_on(old axis.solver)
   claim hides_nothing(axis.solver.pixels, old axis.solver.pixels, items)
-  claim if groups.is_empty() { axis.solver.pixels == old axis.solver.pixels }
+  claim if shares.is_empty() { axis.solver.pixels == old axis.solver.pixels }
 
-  (wishes, leaders) = link(groups)
+  (wishes, leaders) = link(shares)
   if wishes.is_empty() { return }
 
   axis.prevent_crushing(items)
@@ -83,19 +83,19 @@ fn grant_in_turn(edit solver: Solver, wishes: [Wish], leaders: [Size], linked: [
   reconsider(edit solver, edit negotiable, refused)
 }
 
-// Returns the groups that should be evened out, and for each of those, the first that it shares a
-// span with, directly or through others. A group is left alone if it would tie together sizes that
+// Returns the shares that should be evened out, and for each of those, the first that it shares a
+// span with, directly or through others. A share is left alone if it would tie together sizes that
 // are over a pixel apart, since evening those out would change the layout and not just round it.
-fn link(groups: [Group]) -> (List<Wish>, List<Size>) {
-  claim if groups.is_empty() { result.0.is_empty() }
+fn link(shares: [Share]) -> (List<Wish>, List<Size>) {
+  claim if shares.is_empty() { result.0.is_empty() }
 
   var wishes = List<Wish>(), sets = UnionFind(), owners = Map<Span, Size>()
 
   // The smallest and the largest size in each set of wishes, under the first of them.
   var extremes = Map<Size, [Int; 2]>()
-  for group in groups {
+  for share in shares {
     // These are bound to be equal anyway.
-    members = group.members
+    members = share.members
     if members.all(member => member.span == members[0].span) { continue }
 
     var sizes = members.map(member => member.size)
@@ -207,7 +207,7 @@ fn grant_closest_size(edit solver: Solver, wish: Wish) -> Outcome {
   :granted(size)
 }
 
-// Grants a revoked group again, a pixel larger or smaller if that makes room for one of the wishes.
+// Grants a revoked share again, a pixel larger or smaller if that makes room for one of the wishes.
 // Equal columns with equal gutters often fill their row at only one of those sizes.
 fn negotiate(edit solver: Solver, earlier: Granted, wishes: [Wish]) -> Bool {
   claim solver.builds_on(old solver) and solver.latest_grant > old solver.latest_grant
