@@ -9,6 +9,9 @@ pub const per_pixel = 1 << 16
 // This leaves room in an Int for sums of positions in subpixels.
 pub const max_pixel = 1 << 40
 
+// No two positions that are in range are further apart than this many subpixels.
+const max_offset = 2 * max_pixel * per_pixel + 1
+
 // Returns `length * scale` in subpixels, rounded down, or none if it's beyond max_pixel.
 pub fn of(length: Fraction, scale: Fraction) -> Int? {
   claim if result is some(subpixels) { subpixels == exactly(length, scale) }
@@ -20,6 +23,26 @@ pub fn of(length: Fraction, scale: Fraction) -> Int? {
   prove division.quotient.value() == exactly(length, scale)
   subpixels = try division.quotient.to_int()
   if -max_pixel * per_pixel <= subpixels <= max_pixel * per_pixel { subpixels } else { none }
+}
+
+// Returns `(position - origin) * scale` in subpixels, rounded down. Each of the two has to be in
+// range, but their difference needn't be, nor even fit in a Fraction.
+pub fn between(origin: Fraction, position: Fraction, scale: Fraction) -> Int {
+  claim result == exactly_between(origin, position, scale) and is_offset(result)
+
+  difference =
+    i128(position.numerator) * origin.denominator - i128(origin.numerator) * position.denominator
+
+  common = i128(position.denominator) * origin.denominator
+  top = Integer.from_i128(difference).mul_int(scale.numerator).mul_int(per_pixel)
+  bottom = Integer.from_i128(common).mul_int(scale.denominator)
+  division = top.div_rem_floor(bottom) else panic("denominators are positive")
+  prove division.quotient.value() == exactly_between(origin, position, scale)
+  if division.quotient.to_int() is some(subpixels) and -max_offset <= subpixels <= max_offset {
+    return subpixels
+  }
+
+  panic("both positions are in range")
 }
 
 pub fn floor(subpixels: Int) -> Int { subpixels.floor_div(per_pixel) }
@@ -35,6 +58,14 @@ pub spec fn is_in_range(subpixels: Int) -> Bool {
 
 pub spec fn exactly(length: Fraction, scale: Fraction) -> Int {
   (length.numerator * scale.numerator * per_pixel).floor_div(length.denominator * scale.denominator)
+}
+
+pub spec fn is_offset(subpixels: Int) -> Bool { -max_offset <= subpixels <= max_offset }
+
+pub spec fn exactly_between(origin: Fraction, position: Fraction, scale: Fraction) -> Int {
+  difference = position.numerator * origin.denominator - origin.numerator * position.denominator
+  bottom = position.denominator * origin.denominator * scale.denominator
+  (difference * scale.numerator * per_pixel).floor_div(bottom)
 }
 
 // The pixel that's nearest to `position * scale`, where halves round up.
