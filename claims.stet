@@ -309,7 +309,7 @@ spec fn Layout.can_place(
   max_shift: Size?,
 ) -> Bool {
   exact = edges.positions.map(position => subpixels.exactly(position, scale))
-  is_arrangement(pixels, exact, @items[0].along(dimension).span(edges), max_shift)
+  is_arrangement(pixels, exact, @items[0].along(dimension).span(edges), :nearest, max_shift)
 }
 
 proof fn rank_keeps_place(edges: Edges, position: Fraction, scale: Fraction) {

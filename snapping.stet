@@ -241,7 +241,7 @@ fn Layout.axis(self, edges: Edges, dimension: Dimension, scale: Fraction, max_sh
     subpixels.scaling_keeps_order(edges.positions[at - 1], edges.positions[at], scale)
   }
 
-  Axis(exact, @items[root].along(dimension).span(edges), max_shift)
+  Axis(exact, @items[root].along(dimension).span(edges), :nearest, max_shift)
 }
 
 fn Extent.span(self, edges: Edges) -> Span {

@@ -3,28 +3,43 @@ import ./drift { carry_along, drifting_runs, layers }
 import ./solver { Demand, Solver, Span, Window }
 import ./subpixels { max_pixel, per_pixel }
 
+// Where the far edge of an axis's frame goes: it's pinned to its nearest pixel or to a given one,
+// or it's as free as any other edge. The frame's start is always pinned.
+pub type FarEdge = nearest | at(Int) | free
+
 pub type Axis {
   // Each edge's place in subpixels.
   exact: List<Int>,
-  root: Span,
+  pinned: List<Size>,
   pub solver: Solver,
 
   // The items that are meant to match others, and so may drift with their contents.
   pub carriers: Set<Span> = Set(),
 }
 
-// The pixels are in order, the root's are its nearest, and the rest are within reach of theirs.
-pub spec fn is_arrangement(pixels: [Int], exact: [Int], root: Span, max_shift: Size?) -> Bool {
+// The pixels are in order, the pinned edges are in their places, and the rest are within reach of
+// theirs.
+pub spec fn is_arrangement(
+  pixels: [Int],
+  exact: [Int],
+  frame: Span,
+  far_edge: FarEdge,
+  max_shift: Size?,
+) -> Bool {
   pixels.size == exact.size
     and (every edge in 1..pixels.size { pixels[edge - 1] <= pixels[edge] })
     and every edge, pixel in pixels {
-      reach = if edge == root.start or edge == root.end {
-        0
-      } else {
-        min(max_shift else max_pixel, max_pixel)
+      is_pinned = edge == frame.start or (edge == frame.end and far_edge is not :free)
+      reach = if is_pinned { 0 } else { min(max_shift else max_pixel, max_pixel) }
+      nearest = subpixels.rounded(exact[edge])
+      place = match far_edge {
+        :at(end) if edge < frame.end => min(nearest, end)
+        :at(end) if edge > frame.end => max(nearest, end)
+        :at(end) => end
+        :nearest | :free => nearest
       }
 
-      -reach <= pixel - subpixels.rounded(exact[edge]) <= reach
+      -reach <= pixel - place <= reach
     }
 }
 
@@ -34,22 +49,31 @@ pub spec fn hides_nothing(pixels: [Int], earlier: [Int], items: [Span]) -> Bool 
   }
 }
 
-// Starts each edge on its nearest pixel. The root's edges have to stay there, and the rest within
-// max_shift of it.
-pub fn Axis.new(take exact: List<Int>, root: Span, max_shift: Size?) -> Axis {
-  proved require exact.is_sorted() and exact.all(subpixels.is_in_range)
+// Starts each edge on its nearest pixel, but doesn't let it cross the frame's far edge. The pinned
+// edges have to stay there, and the rest within max_shift of it.
+pub fn Axis.new(take exact: List<Int>, frame: Span, far_edge: FarEdge, max_shift: Size?) -> Axis {
+  require if far_edge is :at(end) { 0 <= end <= 3 * max_pixel }
+  proved require exact.is_sorted() and exact.all(subpixels.is_offset)
   claim every way: List<Int> {
-    result.solver.allows(way) == is_arrangement(way, old exact, root, max_shift)
+    result.solver.allows(way) == is_arrangement(way, old exact, frame, far_edge, max_shift)
   }
 
-  pixels = exact.map(subpixels.nearest)
+  var pixels = exact.map(subpixels.nearest)
+  if far_edge is :at(end) {
+    for edge, edit pixel in pixels {
+      if edge <= frame.end { pixel = min(pixel, end) }
+      if edge >= frame.end { pixel = max(pixel, end) }
+    }
+  }
+
   reach = min(max_shift else max_pixel, max_pixel)
   var windows = pixels.map(pixel => Window { low: pixel - reach, high: pixel + reach })
-  for edge in [root.start, root.end] {
+  pinned: List<Size> = if far_edge is :free { [frame.start] } else { [frame.start, frame.end] }
+  for edge in pinned {
     windows[edge] = Window { low: pixels[edge], high: pixels[edge] }
   }
 
-  Axis { exact, root, solver: Solver(pixels, windows) }
+  Axis { exact, pinned, solver: Solver(pixels, windows) }
 }
 
 // Stops later demands from taking more than half of any item, or of any gap between neighboring
@@ -97,7 +121,7 @@ pub fn Axis.place(edit self) {
 fn Axis.carry_with_runs(edit self) {
   claim @solver.builds_on(old @solver)
 
-  var held = Set.of([@root.start, @root.end])
+  var held = Set.of(@pinned)
   runs = drifting_runs(@solver, @exact, @carriers)
   for round in runs.chunks_by(run => run.drift.bit_width()) {
     held.extend(round.flat_map(run => run.edges))
@@ -110,7 +134,7 @@ fn Axis.carry_with_runs(edit self) {
 fn Axis.carry_contents(edit self) {
   claim @solver.builds_on(old @solver)
 
-  var held = Set.of([@root.start, @root.end]), targets = copy @exact
+  var held = Set.of(@pinned), targets = copy @exact
   for layer in layers(@carriers) {
     edges = layer.flat_map(span => [span.start, span.end])
     held.extend(edges)
