@@ -3,11 +3,34 @@ part of pixelsnap
 
 spec fn Rect.has_negative_size(self) -> Bool { @width.numerator < 0 or @height.numerator < 0 }
 
-// The layout has this many more items, and nothing else has changed.
-spec fn Layout.has_added(self, before: Layout, count: Int) -> Bool {
+// The parent has this many more children, none is a panel or a sheet, and nothing else has changed.
+spec fn Layout.has_added(self, before: Layout, parent: ItemId, count: Int) -> Bool {
   @items.size == before.items.size + count
     and before.items.is_prefix_of(@items)
     and @requests == before.requests
+    and every at in before.items.size..@items.size {
+      Item { horizontal, vertical, .. } = @items[at]
+      @items[at].parent == Int(parent)
+        and horizontal.role == :ordinary
+        and vertical.role == :ordinary
+    }
+}
+
+// The item has the role in this dimension, and nothing else has changed.
+spec fn Layout.has_given_role(
+  self,
+  before: Layout,
+  marked: ItemId,
+  dimension: Dimension,
+  role: Role,
+) -> Bool {
+  @has_same_places(before) and @requests == before.requests and every at, item in @items {
+    every other: Dimension {
+      (now, was) = (item.along(other), before.items[at].along(other))
+      now.is_stroke == was.is_stroke
+        and now.role == if at == Int(marked) and other == dimension { role } else { was.role }
+    }
+  }
 }
 
 // The item is the rectangle, measured from the given corner, and isn't marked.
@@ -26,7 +49,8 @@ spec fn Extent.has_same_place(self, other: Extent) -> Bool {
 
 spec fn Layout.has_same_places(self, other: Layout) -> Bool {
   @items.size == other.items.size and every at, item in @items {
-    item.horizontal.has_same_place(other.items[at].horizontal)
+    item.parent == other.items[at].parent
+      and item.horizontal.has_same_place(other.items[at].horizontal)
       and item.vertical.has_same_place(other.items[at].vertical)
   }
 }

@@ -44,7 +44,7 @@ pub fn PixelRect.size(self, dimension: Dimension) -> Int {
   if dimension == :width { @width } else { @height }
 }
 
-pub type LayoutError = negative_size | scale_not_positive | too_large
+pub type LayoutError = negative_size | scale_not_positive | too_large | root_marked
 
 pub LayoutError is Shown {
   fn text(self) -> Text {
@@ -52,13 +52,15 @@ pub LayoutError is Shown {
       :negative_size => "a width or a height is negative"
       :scale_not_positive => "the scale has to be more than zero"
       :too_large => "a position or a size is more than 2^40 device pixels"
+      :root_marked => "the root can't be a panel or a sheet"
     }
   }
 }
 
 // A tree of rectangles. Build it once, and snap it at as many scales as you like.
 pub type Layout { items: List<Item>, requests: List<Request> = [] }
-  claim @items.size >= 1
+  claim @items.size >= 1 and every at in 1..@items.size { @items[at].parent < at }
+  claim @items[0].horizontal.role == :ordinary and @items[0].vertical.role == :ordinary
 
 // Use an id only with the layout that it came from, and with what that layout's `snap` returns.
 pub type ItemId = index of Layout.items
@@ -70,10 +72,19 @@ pub const root: ItemId = ItemId(0)
 
 type Request { items: List<ItemId>, dimension: Dimension }
 
-type Item { horizontal: Extent, vertical: Extent }
+// The root is its own parent.
+type Item { parent: Size, horizontal: Extent, vertical: Extent }
+
+type Role = ordinary | panel | sheet
 
 // Where an item lies along one axis, measured from the origin.
-type Extent { start: Fraction, end: Fraction, size: Fraction, is_stroke: Bool = false }
+type Extent {
+  start: Fraction,
+  end: Fraction,
+  size: Fraction,
+  is_stroke: Bool = false,
+  role: Role = :ordinary,
+}
   claim @size.numerator >= 0 and is_sum(@end, @start, @size)
 
 fn Extent.new(start: Fraction, size: Fraction) -> Extent {
@@ -98,7 +109,7 @@ pub fn Layout.new(root_rect: Rect) -> Layout fails LayoutError | fraction.Fracti
 
   horizontal = Extent(root_rect.x, root_rect.width)
   vertical = Extent(root_rect.y, root_rect.height)
-  Layout { items: [Item { horizontal, vertical }] }
+  Layout { items: [Item { parent: 0, horizontal, vertical }] }
 }
 
 // Adds a child, which may stick out of its parent or overlap other items.
@@ -106,7 +117,10 @@ pub fn Layout.add(edit self, parent: ItemId, rect: Rect) -> ItemId
     fails LayoutError | fraction.FractionError {
   spec corner = (old @items)[Int(parent)]
 
-  claim if succeeds { @has_added(old self, 1) and Int(result) == old @items.size }
+  claim if succeeds {
+    @has_added(old self, parent, 1) and Int(result) == old @items.size
+  }
+
   claim if succeeds {
     @items[Int(result)].is_at(rect, corner.horizontal.start, corner.vertical.start)
   }
@@ -116,11 +130,13 @@ pub fn Layout.add(edit self, parent: ItemId, rect: Rect) -> ItemId
 
   horizontal = Extent(parent.horizontal.start.plus(rect.x), rect.width)
   vertical = Extent(parent.vertical.start.plus(rect.y), rect.height)
-  @push(horizontal, vertical)
+  @push(parent, horizontal, vertical)
 }
 
-fn Layout.push(edit self, horizontal: Extent, vertical: Extent) -> ItemId {
-  @items.push(Item { horizontal, vertical })
+fn Layout.push(edit self, parent: ItemId, horizontal: Extent, vertical: Extent) -> ItemId {
+  proved require Int(parent) < @items.size
+
+  @items.push(Item { parent: Int(parent), horizontal, vertical })
   ItemId(@items.size - 1)
 }
 
@@ -132,9 +148,42 @@ pub fn Layout.mark_stroke(edit self, item: ItemId, thickness: Dimension) {
   }
 
   claim @has_same_places(old self) and @requests == old @requests
+  claim every at, other in @items {
+    every dimension: Dimension {
+      other.along(dimension).role == (old self).role(at, dimension)
+    }
+  }
 
   @items[item].along(thickness).is_stroke = true
 }
+
+// Makes an item a fixed frame in one dimension. It's snapped as if it were empty, and no request
+// changes its size. Its descendants are then snapped by themselves, in the room that it has.
+pub fn Layout.mark_panel(edit self, item: ItemId, dimension: Dimension) fails LayoutError {
+  claim fails == (item == root)
+  claim if fails { self == old self }
+  claim if succeeds {
+    was_sheet = (old self).role(Int(item), dimension) == :sheet
+    @has_given_role(old self, item, dimension, if was_sheet { :sheet } else { :panel })
+  }
+
+  if item == root { fail :root_marked }
+  edit extent = @items[item].along(dimension)
+  if extent.role != :sheet { extent.role = :panel }
+}
+
+// Makes an item something that scrolls behind its parent in one dimension, even if it's also marked
+// as a panel. It's snapped with its descendants alone, and its far edge moves as they need.
+pub fn Layout.mark_sheet(edit self, item: ItemId, dimension: Dimension) fails LayoutError {
+  claim fails == (item == root)
+  claim if fails { self == old self }
+  claim if succeeds { @has_given_role(old self, item, dimension, :sheet) }
+
+  if item == root { fail :root_marked }
+  @items[item].along(dimension).role = :sheet
+}
+
+fn Layout.role(self, at: Size, dimension: Dimension) -> Role { @items[at].along(dimension).role }
 
 pub data Border { top: ItemId, right: ItemId, bottom: ItemId, left: ItemId }
 
@@ -145,7 +194,7 @@ pub fn Layout.add_border(edit self, item: ItemId, thickness: Fraction) -> Border
   spec outer = (old @items)[Int(item)]
   spec first = old @items.size
 
-  claim if succeeds { @has_added(old self, 4) }
+  claim if succeeds { @has_added(old self, item, 4) }
   claim if succeeds {
     Int(result.top) == first
       and @items[first].is_side_of(outer, :height, :start, thickness)
@@ -160,16 +209,16 @@ pub fn Layout.add_border(edit self, item: ItemId, thickness: Fraction) -> Border
   claim if fails LayoutError(_) { thickness.numerator < 0 }
   claim if fails { self == old self }
 
-  Item { horizontal, vertical } = @items[item]
+  Item { horizontal, vertical, .. } = @items[item]
   (left, right) = horizontal.end_strokes(thickness)
   (top, bottom) = vertical.end_strokes(thickness)
-  across = Extent { ..horizontal, is_stroke: false }
-  down = Extent { ..vertical, is_stroke: false }
+  across = Extent { ..horizontal, is_stroke: false, role: :ordinary }
+  down = Extent { ..vertical, is_stroke: false, role: :ordinary }
   Border {
-    top: @push(across, top),
-    right: @push(right, down),
-    bottom: @push(across, bottom),
-    left: @push(left, down),
+    top: @push(item, across, top),
+    right: @push(item, right, down),
+    bottom: @push(item, across, bottom),
+    left: @push(item, left, down),
   }
 }
 
