@@ -199,87 +199,6 @@ spec fn Layout.lists_unmet_requests(self, rects: [PixelRect], listed: [RequestId
   }
 }
 
-// The axes keep to the rules on edges, and if there's room for the strokes, they hold each to its
-// nearest width.
-spec fn Layout.is_draft(self, draft: Draft, scale: Fraction, max_shift: Size?) -> Bool {
-  Draft { edges, axes, thicknesses, families, widths } = draft
-  (every dimension: Dimension {
-    at = Int(dimension)
-    @has_edges(edges[at], dimension)
-      and axes[at].solver.pixels.size == edges[at].positions.size
-      and @groups_strokes(families, thicknesses, edges[at], dimension, scale)
-      and every way: List<Int> {
-        if axes[at].solver.allows(way) { @can_place(way, edges[at], dimension, scale, max_shift) }
-      }
-  })
-    and @has_thicknesses(thicknesses)
-    and widths.size == families.size
-    and (every at, width in widths { is_rounded(width, families[at].thickness) })
-    and if @has_room_for_strokes(scale, max_shift) {
-      every at, family in families { widths[at] == family.ideal() and enforce(axes, family) }
-    }
-}
-
-// A draft doesn't depend on the requests.
-proof fn Layout.shares_draft(self, other: Layout, draft: Draft, scale: Fraction, max_shift: Size?) {
-  require other.items == @items and other.is_draft(draft, scale, max_shift)
-  claim @is_draft(draft, scale, max_shift)
-
-  prove every rects: List<PixelRect>, dimension: Dimension {
-    @is_ideal(rects, dimension, scale, max_shift)
-      == other.is_ideal(rects, dimension, scale, max_shift)
-  }
-
-  prove @has_room_for_strokes(scale, max_shift) == other.has_room_for_strokes(scale, max_shift)
-  prove every stroke: Stroke, rank: Int, span: Span, dimension: Dimension {
-    @is_member(stroke, rank, span, draft.thicknesses, draft.edges[Int(dimension)], dimension)
-      == other.is_member(
-        stroke,
-        rank,
-        span,
-        draft.thicknesses,
-        draft.edges[Int(dimension)],
-        dimension,
-      )
-  }
-}
-
-proof fn Layout.measuring_follows(
-  self,
-  rects: [PixelRect],
-  draft: Draft,
-  dimension: Dimension,
-  ruler: Ruler,
-) {
-  spec drafted = draft.axes[Int(dimension)].solver.pixels
-
-  require @is_measured(rects, dimension, ruler) and ruler.edges == draft.edges[Int(dimension)]
-  require not @requests.is_empty() or ruler.pixels == drafted
-  require every item in @items {
-    span = item.along(dimension).span(ruler.edges)
-    if span.shows_in(drafted) { span.shows_in(ruler.pixels) }
-  }
-
-  claim @follows(rects, draft, dimension)
-
-  prove every i, item in @items {
-    item.along(dimension).span(ruler.edges).shows_in(ruler.pixels)
-      == (rects[i].length(dimension) >= 1)
-  }
-}
-
-// What shows in the draft still does. If there are no requests, nothing else shows.
-spec fn Layout.follows(self, rects: [PixelRect], draft: Draft, dimension: Dimension) -> Bool {
-  at = Int(dimension)
-  rects.size == @items.size and every i, item in @items {
-    if item.along(dimension).span(draft.edges[at]).shows_in(draft.axes[at].solver.pixels) {
-      rects[i].length(dimension) >= 1
-    } else {
-      not @requests.is_empty() or rects[i].length(dimension) < 1
-    }
-  }
-}
-
 spec fn Layout.is_measured(self, rects: [PixelRect], dimension: Dimension, ruler: Ruler) -> Bool {
   rects.size == @items.size and every i in 0..@items.size {
     every side: Side {

@@ -3,9 +3,9 @@
 
 pub module
 
-part snapping, building_claims, claims, room_claims
+part snapping, grouping, building_claims, claims, room_claims
 
-import ./src/axis { Axis, is_arrangement }
+import ./src/axis { Axis, FarEdge, is_arrangement }
 import ./src/edges { Edges, Ruler, gather }
 import ./src/fraction { is_at_most, is_same, is_sum }
 import ./src/matching { Share, Member, equalize }

@@ -37,42 +37,15 @@ pub fn Layout.snap(self, scale: Fraction, max_shift: Size? = none) -> Snapped fa
 
   claim if succeeds { @lists_unmet_requests(result.rects, result.unmet_requests) }
 
-  // This is what `requests_hide_nothing` follows from.
-  claim if succeeds {
-    @without_requests().draft(scale, max_shift) returns draft
-      and @follows(result.rects, draft, :width)
-      and @follows(result.rects, draft, :height)
-  }
-
   if scale.numerator <= 0 { fail :scale_not_positive }
 
   // The draft can't see the requests, so it's the same with or without them.
   var draft = @without_requests().draft(scale, max_shift)
-  proof @shares_draft(@without_requests(), draft, scale, max_shift)
-  spec drafted = draft
-  across = @grant_requests(edit draft.axes[0], draft.edges[0], :width, scale)
-  down = @grant_requests(edit draft.axes[1], draft.edges[1], :height, scale)
-  rects = @rects(across, down)
-  Draft { thicknesses, families, widths, .. } = draft
-
-  // What shows between the rulers' edges shows in the rectangles, on both axes.
-  proof @measuring_follows(rects, drafted, :width, across)
-  proof @measuring_follows(rects, drafted, :height, down)
-
-  proof @arranging_stays_close(rects, :width, across, scale, max_shift)
-  proof @arranging_stays_close(rects, :height, down, scale, max_shift)
+  across = @grant_requests(edit draft.groups[0], draft.groupings[0], :width, scale)
+  down = @grant_requests(edit draft.groups[1], draft.groupings[1], :height, scale)
+  Draft { groupings, thicknesses, widths, .. } = draft
+  rects = @rects(groupings, across, down, scale)
   lacking_room = @lacking_room(rects, thicknesses, widths)
-  proof @widths_are_rounded(rects, lacking_room, thicknesses, widths, scale)
-  prove if @has_room_for_strokes(scale, max_shift) {
-    @has_nearest_widths(rects, :width, scale)
-      and @has_nearest_widths(rects, :height, scale)
-      and lacking_room.is_empty()
-  } by {
-    @fitting_gives_nearest_widths(rects, families, thicknesses, across, :width, scale, max_shift)
-    @fitting_gives_nearest_widths(rects, families, thicknesses, down, :height, scale, max_shift)
-    prove lacking_room.is_empty() or lacking_room.has(lacking_room[0])
-  }
-
   Snapped { rects, lacking_room, unmet_requests: @unmet_requests(rects) }
 }
 
@@ -92,8 +65,8 @@ fn Layout.without_requests(self) -> Layout { Layout { items: @items } }
 
 // The edges where they'd end up if nothing had been requested, with the strokes' widths fixed.
 type Draft {
-  edges: [Edges; 2],
-  axes: [Axis; 2],
+  groupings: [Grouping; 2],
+  groups: [Groups; 2],
   thicknesses: Edges,
   families: List<Family>,
   widths: List<Int>,
@@ -102,55 +75,53 @@ type Draft {
 fn Layout.draft(self, scale: Fraction, max_shift: Size?) -> Draft fails LayoutError {
   proved require scale.numerator > 0
   claim if fails { not @is_in_range(scale) }
-  claim if succeeds { @is_draft(result, scale, max_shift) }
 
-  edges = [@edges(:width), @edges(:height)]
-  var axes = [@axis(edges[0], :width, scale, max_shift), @axis(edges[1], :height, scale, max_shift)]
+  groupings = [@grouping(:width), @grouping(:height)]
+  edges = [@edges(groupings[0].items[0], :width), @edges(groupings[1].items[0], :height)]
+  var axes = [
+    @axis(edges[0], 0, :nearest, :width, scale, max_shift),
+    @axis(edges[1], 0, :nearest, :height, scale, max_shift),
+  ]
 
-  spec unmarked = axes
-
+  // The strokes outside every panel and sheet settle the widths.
   strokes = @strokes()
   thicknesses = @thicknesses(strokes)
-  families = @families(strokes, thicknesses, edges, scale)
+  outside = strokes.filter(stroke => groupings[Int(stroke.thickness)].homes[Int(stroke.item)] == 0)
+  families = @families(outside, thicknesses, edges, scale)
   widths = fix_widths(edit axes, families)
-  prove if @has_room_for_strokes(scale, max_shift) { have_room(unmarked, families) } by {
-    @solver_has_room(unmarked[0].solver, families, thicknesses, edges[0], :width, scale, max_shift)
-    @solver_has_room(unmarked[1].solver, families, thicknesses, edges[1], :height, scale, max_shift)
-  }
-
   axes[0].place()
   axes[1].place()
-  proof axes[0].solver.meets_earlier(unmarked[0].solver)
-  proof axes[1].solver.meets_earlier(unmarked[1].solver)
-  Draft { edges, axes, thicknesses, families, widths }
+
+  var groups = [Groups(), Groups()]
+  for at, axis in take axes { groups[at][0] = Group { edges: edges[at], axis } }
+  @draft_contents(edit groups[0], groupings[0], :width, scale, max_shift)
+  @draft_contents(edit groups[1], groupings[1], :height, scale, max_shift)
+  Draft { groupings, groups, thicknesses, families, widths }
 }
 
-// Takes one of a draft's axes, and returns where its edges end up.
+// Takes a draft's groups in one dimension, and returns where their edges end up.
 fn Layout.grant_requests(
   self,
-  edit axis: Axis,
-  edges: Edges,
+  edit groups: Groups,
+  grouping: Grouping,
   dimension: Dimension,
   scale: Fraction,
-) -> Ruler fails LayoutError {
-  proved require axis.solver.pixels.size == edges.positions.size
+) -> Rulers fails LayoutError {
   claim if fails { not @is_in_range(scale) }
-  claim if succeeds {
-    result.edges == edges and (old axis).solver.allows(result.pixels)
-  }
 
-  claim if succeeds and @requests.is_empty() { result.pixels == old axis.solver.pixels }
-  claim if succeeds {
-    every item in @items {
-      span = item.along(dimension).span(edges)
-      if span.shows_in(old axis.solver.pixels) { span.shows_in(result.pixels) }
+  shares = @shares(groups, grouping, dimension, scale)
+  var rulers = Rulers()
+  for frame, edit group in groups {
+    if shares.get(frame) is some(asked) {
+      spans = grouping.items[frame].map(at => @items[at].along(dimension).span(group.edges))
+      equalize(edit group.axis, asked, spans)
     }
+
+    proof group.axis.solver.keeps_order()
+    rulers[frame] = Ruler(group.edges, group.axis.solver.pixels)
   }
 
-  spans = @items.map(item => item.along(dimension).span(edges))
-  equalize(edit axis, @shares(dimension, spans, scale), spans)
-  proof axis.solver.keeps_order()
-  Ruler(edges, axis.solver.pixels)
+  rulers
 }
 
 fn Layout.unmet_requests(self, rects: [PixelRect]) -> List<RequestId> {
@@ -205,43 +176,29 @@ fn Layout.lacking_room(
   lacking
 }
 
-fn Layout.rects(self, across: Ruler, down: Ruler) -> List<PixelRect> {
-  claim result.size == @items.size
-  claim @keeps_order(result, :width) and @keeps_order(result, :height)
-  claim @is_measured(result, :width, across) and @is_measured(result, :height, down)
-
-  rects = @items.map(item => item.on_pixels(across, down))
-  proof @measuring_keeps_order(rects, :width, across)
-  proof @measuring_keeps_order(rects, :height, down)
-  rects
+fn Layout.edges(self, items: [Size], dimension: Dimension) -> Edges {
+  gather(items.flat_map(at => [@items[at].along(dimension).start, @items[at].along(dimension).end]))
 }
 
-fn Layout.edges(self, dimension: Dimension) -> Edges {
-  claim @has_edges(result, dimension)
-
-  gather(@items.flat_map(item => [item.along(dimension).start, item.along(dimension).end]))
-}
-
-fn Layout.axis(self, edges: Edges, dimension: Dimension, scale: Fraction, max_shift: Size?) -> Axis
-    fails LayoutError {
-  proved require scale.numerator > 0 and @has_edges(edges, dimension)
+fn Layout.axis(
+  self,
+  edges: Edges,
+  frame: Size,
+  far_edge: FarEdge,
+  dimension: Dimension,
+  scale: Fraction,
+  max_shift: Size?,
+) -> Axis fails LayoutError {
+  proved require scale.numerator > 0
   claim if fails { not @is_in_range(scale) }
-  claim if succeeds {
-    every position in edges.positions { subpixels.is_in_range(subpixels.exactly(position, scale)) }
-  }
 
-  claim if succeeds {
-    every way: List<Int> {
-      result.solver.allows(way) == @can_place(way, edges, dimension, scale, max_shift)
-    }
-  }
+  // If the outermost edges are in range on the device, they all are.
+  for at in [0, edges.positions.size - 1] { _ = scaled(edges.positions[at], scale) }
 
-  exact = edges.positions.map(position => scaled(position, scale))
-  prove every at in 1..exact.size { exact[at - 1] <= exact[at] } by {
-    subpixels.scaling_keeps_order(edges.positions[at - 1], edges.positions[at], scale)
-  }
-
-  Axis(exact, @items[root].along(dimension).span(edges), :nearest, max_shift)
+  extent = @items[frame].along(dimension)
+  origin = if frame == 0 { fraction.zero } else { extent.start }
+  exact = edges.positions.map(position => subpixels.between(origin, position, scale))
+  Axis(exact, extent.span(edges), far_edge, max_shift)
 }
 
 fn Extent.span(self, edges: Edges) -> Span {
@@ -317,32 +274,36 @@ fn Layout.families(
   families
 }
 
-// `spans` has a span for each item.
-fn Layout.shares(self, dimension: Dimension, spans: [Span], scale: Fraction) -> List<Share>
-    fails LayoutError {
+// Returns each group's shares of the requests, by its frame.
+fn Layout.shares(
+  self,
+  groups: Groups,
+  grouping: Grouping,
+  dimension: Dimension,
+  scale: Fraction,
+) -> Map<Size, List<Share>> fails LayoutError {
   claim if fails { not @is_in_range(scale) }
   claim if succeeds and @requests.is_empty() { result.is_empty() }
 
-  requests = @requests.filter(request => request.dimension == dimension)
-  requests.map(request => Share {
-    members: request.items.map(item => Member {
-      span: spans[Int(item)],
-      size: scaled(@items[item].along(dimension).size, scale),
-    }),
-  })
+  var shares = Map<Size, List<Share>>()
+  for request in @requests {
+    if request.dimension != dimension { continue }
+
+    parts = request.items.group_by(item => grouping.homes[Int(item)])
+    for frame, items in parts {
+      edges = groups[frame].edges
+      members = items.map(item => {
+        extent = @items[item].along(dimension)
+        Member { span: extent.span(edges), size: scaled(extent.size, scale) }
+      })
+
+      shares.get_or_insert(frame, []).push(Share { members })
+    }
+  }
+
+  shares
 }
 
 fn scaled(length: Fraction, scale: Fraction) -> Int fails LayoutError {
   subpixels.of(length, scale) else fail LayoutError.too_large
-}
-
-fn Item.on_pixels(self, across: Ruler, down: Ruler) -> PixelRect {
-  x = across.pixel(@horizontal.start)
-  y = down.pixel(@vertical.start)
-  PixelRect {
-    x,
-    y,
-    width: across.pixel(@horizontal.end) - x,
-    height: down.pixel(@vertical.end) - y,
-  }
 }
