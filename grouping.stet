@@ -37,6 +37,8 @@ fn Layout.draft_contents(
   self,
   edit groups: Groups,
   grouping: Grouping,
+  thicknesses: Edges,
+  widths: [Int],
   dimension: Dimension,
   scale: Fraction,
   max_shift: Size?,
@@ -53,9 +55,34 @@ fn Layout.draft_contents(
 
     edges = @edges([frame] + items, dimension)
     var axis = @axis(edges, frame, far_edge, dimension, scale, max_shift)
+    hold_to_widths(edit axis, @settled(items, edges, thicknesses, widths, dimension, scale))
     axis.place()
     groups[frame] = Group { edges, axis }
   }
+}
+
+// Returns the strokes among a group's items, thinnest first. There's a width for each thickness.
+fn Layout.settled(
+  self,
+  items: [Size],
+  edges: Edges,
+  thicknesses: Edges,
+  widths: [Int],
+  dimension: Dimension,
+  scale: Fraction,
+) -> List<Settled> fails LayoutError {
+  var spans = Map<Size, List<Span>>()
+  for at in items {
+    extent = @items[at].along(dimension)
+    if not extent.is_stroke or extent.size.numerator == 0 { continue }
+    spans.get_or_insert(thicknesses.rank(extent.size), []).push(extent.span(edges))
+  }
+
+  spans.keys().sorted().map(rank => Settled {
+    thickness: scaled(thicknesses.positions[rank], scale),
+    width: widths[rank],
+    spans: spans[rank],
+  })
 }
 
 fn Group.size_of(self, extent: Extent) -> Int {

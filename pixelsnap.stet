@@ -10,7 +10,9 @@ import ./src/edges { Edges, Ruler, gather }
 import ./src/fraction { is_at_most, is_same, is_sum }
 import ./src/matching { Share, Member, equalize }
 import ./src/solver { Solver, Span }
-import ./src/strokes { Family, all_fit, enforce, fix_widths, has_room, have_room }
+import ./src/strokes {
+  Family, Settled, all_fit, enforce, fix_widths, has_room, have_room, hold_to_widths,
+}
 import ./src/subpixels { is_rounded, nearest_pixel }
 
 pub type Fraction = fraction.Fraction

@@ -94,8 +94,8 @@ fn Layout.draft(self, scale: Fraction, max_shift: Size?) -> Draft fails LayoutEr
 
   var groups = [Groups(), Groups()]
   for at, axis in take axes { groups[at][0] = Group { edges: edges[at], axis } }
-  @draft_contents(edit groups[0], groupings[0], :width, scale, max_shift)
-  @draft_contents(edit groups[1], groupings[1], :height, scale, max_shift)
+  @draft_contents(edit groups[0], groupings[0], thicknesses, widths, :width, scale, max_shift)
+  @draft_contents(edit groups[1], groupings[1], thicknesses, widths, :height, scale, max_shift)
   Draft { groupings, groups, thicknesses, families, widths }
 }
 

@@ -36,6 +36,21 @@ pub fn fix_widths(edit axes: [Axis; 2], families: [Family]) -> List<Int> {
   widths
 }
 
+// One group's strokes of one thickness, whose width was settled elsewhere.
+pub data Settled { thickness: Int, width: Int, spans: List<Span> }
+
+// Gives out room in the same order as `fix_widths`, but never tries another width.
+pub fn hold_to_widths(edit axis: Axis, settled: [Settled]) {
+  claim axis.solver.builds_on(old axis.solver)
+
+  families =
+    settled.map(strokes => Family { thickness: strokes.thickness, spans: [strokes.spans, []] })
+  reserve_bounds(edit axis, families, 0)
+  for strokes in settled {
+    reserve(edit axis, demands(strokes.spans, :exactly, strokes.width))
+  }
+}
+
 fn reserve_bounds(edit axis: Axis, families: [Family], at: Size) {
   proved require at < 2
   claim axis.solver.builds_on(old axis.solver)

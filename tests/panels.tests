@@ -1,9 +1,19 @@
 // Panels and sheets, in the cases that were asked for and at their boundaries.
-import pixelsnap { Dimension, Fraction, ItemId, Layout, PixelRect, Rect, Snapped, root }
+import pixelsnap { Dimension, Fraction, ItemId, Layout, PixelRect, Rect, Snapped, Stroke, root }
 
 // Adds an item that's 10 high. Its x and its width have one denominator.
 fn bar(edit layout: Layout, parent: ItemId, x: Int, width: Int, over: Int = 1) -> ItemId {
   layout.add(parent, Rect(x, 0, width, 10 * over, over))
+}
+
+fn upright_stroke(edit layout: Layout, parent: ItemId, x: Int) -> ItemId {
+  stroke = bar(edit layout, parent, x, 1)
+  layout.mark_stroke(stroke, :width)
+  stroke
+}
+
+fn widths(snapped: Snapped, items: [ItemId]) -> List<Int> {
+  items.map(item => snapped.rect(item).width)
 }
 
 // Returns each item's x and width.
@@ -67,4 +77,49 @@ test "contents can be anywhere in range, however far from their frame" {
 
   _ = bar(edit layout, frame, -1, 1)
   expect layout.snap(Fraction(1)) fails :too_large
+}
+
+test "strokes in a panel never round the other way to fit" {
+  var layout = Layout(Rect(0, 0, 100, 10))
+  panel = bar(edit layout, root, 10, 2)
+  layout.mark_panel(panel, :width)
+  strokes = [0, 1].map(x => upright_stroke(edit layout, panel, x))
+
+  // The width is the nearest whether or not there's a stroke outside to settle it.
+  outside = [50].first_items(each(1, 0)).map(x => upright_stroke(edit layout, root, x))
+  snapped = layout.snap(Fraction(3, 2))
+  expect widths(snapped, [panel, strokes[0], strokes[1]]) == [3, 2, 1]
+  expect widths(snapped, outside).all(width => width == 2)
+  expect snapped.lacking_room == [Stroke { item: strokes[1], thickness: :width }]
+}
+
+test "strokes inside take the width that those outside rounded down to" {
+  // The root is three pixels high, so its two level strokes can't have two each.
+  var layout = Layout(Rect(0, 0, 500, 11, over: 5))
+  for y in [0, 1] {
+    layout.mark_stroke(layout.add(root, Rect(0, y, 100, 1)), :height)
+  }
+
+  frame = bar(edit layout, root, 10, 20)
+  if each(true, false) {
+    layout.mark_sheet(frame, :width)
+  } else {
+    layout.mark_panel(frame, :width)
+  }
+
+  inside = upright_stroke(edit layout, frame, 4)
+  snapped = layout.snap(Fraction(3, 2))
+  expect snapped.rect(inside).width == 1 and snapped.lacking_room.is_empty()
+}
+
+test "a border is among the contents, so it widens a sheet but not a panel" {
+  var layout = Layout(Rect(0, 0, 100, 10))
+  (panel, sheet) = (bar(edit layout, root, 10, 1), bar(edit layout, root, 20, 1))
+  layout.mark_panel(panel, :width)
+  layout.mark_sheet(sheet, :width)
+  borders = [panel, sheet].map(frame => layout.add_border(frame, Fraction(1, 4)))
+  snapped = layout.snap(Fraction(1))
+  expect places(snapped, [panel, borders[0].top, sheet, borders[1].top])
+    == [(10, 1), (10, 1), (20, 2), (20, 2)]
+  expect snapped.lacking_room == [Stroke { item: borders[0].right, thickness: :width }]
 }
