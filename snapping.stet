@@ -113,8 +113,11 @@ fn Layout.grant_requests(
   var rulers = Rulers()
   for frame, edit group in groups {
     if shares.get(frame) is some(asked) {
-      spans = grouping.items[frame].map(at => @items[at].along(dimension).span(group.edges))
-      equalize(edit group.axis, asked, spans)
+      items = grouping.items[frame]
+      panels = items.filter(at => @role(at, dimension) == :panel)
+      (spans, fixed) =
+        (@spans(items, group.edges, dimension), @spans(panels, group.edges, dimension))
+      equalize(edit group.axis, asked, spans, fixed)
     }
 
     proof group.axis.solver.keeps_order()
@@ -199,6 +202,10 @@ fn Layout.axis(
   origin = if frame == 0 { fraction.zero } else { extent.start }
   exact = edges.positions.map(position => subpixels.between(origin, position, scale))
   Axis(exact, extent.span(edges), far_edge, max_shift)
+}
+
+fn Layout.spans(self, items: [Size], edges: Edges, dimension: Dimension) -> List<Span> {
+  items.map(at => @items[at].along(dimension).span(edges))
 }
 
 fn Extent.span(self, edges: Edges) -> Span {
@@ -297,7 +304,7 @@ fn Layout.shares(
         Member { span: extent.span(edges), size: scaled(extent.size, scale) }
       })
 
-      shares.get_or_insert(frame, []).push(Share { members })
+      shares.get_or_insert(frame, []).push(Share { members, is_split: parts.size > 1 })
     }
   }
 

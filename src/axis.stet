@@ -49,6 +49,10 @@ pub spec fn hides_nothing(pixels: [Int], earlier: [Int], items: [Span]) -> Bool 
   }
 }
 
+pub spec fn keeps_sizes(pixels: [Int], earlier: [Int], spans: [Span]) -> Bool {
+  every span in spans { span.size_in(pixels) == span.size_in(earlier) }
+}
+
 // Starts each edge on its nearest pixel, but doesn't let it cross the frame's far edge. The pinned
 // edges have to stay there, and the rest within max_shift of it.
 pub fn Axis.new(take exact: List<Int>, frame: Span, far_edge: FarEdge, max_shift: Size?) -> Axis {
@@ -105,6 +109,19 @@ pub fn Axis.prevent_crushing(edit self, items: [Span]) {
   }
 
   if @solver.grant(halves) is not none { panic("the edges already meet these demands") }
+}
+
+// Stops later demands from changing these spans' sizes.
+pub fn Axis.prevent_resizing(edit self, spans: [Span]) {
+  claim @solver.builds_on(old @solver)
+  claim every way: List<Int> {
+    if @solver.allows(way) { keeps_sizes(way, old @solver.pixels, spans) }
+  }
+
+  pixels = @solver.pixels
+  sizes =
+    spans.map(span => Demand { span, fit: :exactly, size: pixels[span.end] - pixels[span.start] })
+  if @solver.grant(sizes) is not none { panic("the edges already meet these demands") }
 }
 
 // Moves each edge to its best pixel, among those that meet every demand that was granted.

@@ -1,12 +1,12 @@
 // Gives matching items one size, in the room that the strokes left.
 import graph { UnionFind }
 
-import ./axis { Axis, hides_nothing }
+import ./axis { Axis, hides_nothing, keeps_sizes }
 import ./solver { Demand, Grant, Solver, Span, demands }
 import ./subpixels { per_pixel }
 
-// Items that should come out the same size.
-pub data Share { members: List<Member> }
+// The items of one request that are on this axis. It's split if the request has others elsewhere.
+pub data Share { members: List<Member>, is_split: Bool }
 
 // The size is in subpixels. It's scaled from the item's own size, as the distance between its
 // scaled edges can be a subpixel off.
@@ -32,16 +32,18 @@ spec fn can_negotiate(solver: Solver, negotiable: Negotiable, base: Solver) -> B
 }
 
 // Starts from an axis that's been placed, and places it again. Shares that come earlier get room
-// first. `items` is the span of every item on the axis.
-pub fn equalize(edit axis: Axis, shares: [Share], items: [Span]) {
+// first. `items` is the span of every item on the axis, and those in `panels` keep their sizes.
+pub fn equalize(edit axis: Axis, shares: [Share], items: [Span], panels: [Span]) {
   claim axis.solver.builds_on(old axis.solver)
   claim hides_nothing(axis.solver.pixels, old axis.solver.pixels, items)
+  claim keeps_sizes(axis.solver.pixels, old axis.solver.pixels, panels)
   claim if shares.is_empty() { axis.solver.pixels == old axis.solver.pixels }
 
   (wishes, leaders) = link(shares)
   if wishes.is_empty() { return }
 
   axis.prevent_crushing(items)
+  axis.prevent_resizing(panels)
 
   var linked = List.filled(wishes.size, List<Member>())
   for at, wish in wishes { linked[leaders[at]].extend(wish.members) }
@@ -94,9 +96,10 @@ fn link(shares: [Share]) -> (List<Wish>, List<Size>) {
   // The smallest and the largest size in each set of wishes, under the first of them.
   var extremes = Map<Size, [Int; 2]>()
   for share in shares {
-    // These are bound to be equal anyway.
+    // These are bound to be equal anyway. If there are more elsewhere, their best chance to match
+    // is for each share to take its nearest size.
     members = share.members
-    if members.all(member => member.span == members[0].span) { continue }
+    if not share.is_split and members.all(member => member.span == members[0].span) { continue }
 
     var sizes = members.map(member => member.size)
     for member in members {

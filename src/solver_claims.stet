@@ -68,6 +68,10 @@ pub spec fn Span.shows_in(self, pixels: [Int]) -> Bool {
   @start < pixels.size and @end < pixels.size and pixels[@end] - pixels[@start] >= 1
 }
 
+pub spec fn Span.size_in(self, pixels: [Int]) -> Int {
+  if @start < pixels.size and @end < pixels.size { pixels[@end] - pixels[@start] } else { 0 }
+}
+
 pub spec fn meets_all(pixels: [Int], wanted: [Demand]) -> Bool {
   every demand in wanted { demand.is_met(pixels) }
 }

@@ -123,3 +123,109 @@ test "a border is among the contents, so it widens a sheet but not a panel" {
     == [(10, 1), (10, 1), (20, 2), (20, 2)]
   expect snapped.lacking_room == [Stroke { item: borders[0].right, thickness: :width }]
 }
+
+// Stacks rows from the top of a parent.
+fn rows_in(
+  edit layout: Layout,
+  parent: ItemId,
+  count: Int,
+  width: Int,
+  height: Int,
+) -> List<ItemId> {
+  List.filled_by(count, at => layout.add(parent, Rect(0, at * height, width, height)))
+}
+
+fn have_height(snapped: Snapped, items: [ItemId], height: Int) -> Bool {
+  items.all(item => snapped.rect(item).height == height)
+}
+
+// A header, a view of a hundred ruled rows and a footer, in that order.
+fn scrolled_list(offset: Int) -> Snapped {
+  var layout = Layout(Rect(0, 0, 400, 600))
+  parts =
+    [(0, 40), (40, 540), (580, 20)].map(((y, height)) => layout.add(root, Rect(0, y, 400, height)))
+  sheet = layout.add(parts[1], Rect(0, offset, 400, 1800))
+  layout.mark_sheet(sheet, :height)
+  rows = rows_in(edit layout, sheet, 100, 400, 18)
+  for row in rows {
+    layout.mark_stroke(layout.add(row, Rect(0, 17, 400, 1)), :height)
+  }
+
+  _ = layout.request_equal(rows, :height)
+  layout.snap(Fraction(5, 4))
+}
+
+test "equal rows on a sheet leave the header alone, however it's scrolled" {
+  (offset, top) = each((0, 50), (-10, 38))
+  snapped = scrolled_list(offset)
+  rows = List.filled_by(100, at => (top + 23 * at, 23))
+  lines = List.filled_by(100, at => (top + 23 * at + 22, 1))
+  expect snapped.rects.map(rect => (rect.y, rect.height))
+    == [(0, 750), (0, 50), (50, 675), (725, 25), (top, 2300)] + rows + lines
+  expect snapped.rects.all(rect => rect.x == 0 and rect.width == 500)
+  expect snapped.lacking_room.is_empty() and snapped.unmet_requests.is_empty()
+}
+
+test "the rows of two panes don't get in each other's way" {
+  var layout = Layout(Rect(0, 0, 1000, 700))
+  panes = [(0, 250), (250, 750)].map(((x, width)) => layout.add(root, Rect(x, 0, width, 700)))
+  for pane in panes { layout.mark_panel(pane, :height) }
+  left = rows_in(edit layout, panes[0], 28, 250, 22)
+  right = rows_in(edit layout, panes[1], 20, 750, 30)
+  for rows in [left, right] { _ = layout.request_equal(rows, :height) }
+  snapped = layout.snap(Fraction(5, 4))
+  expect have_height(snapped, left, 28) and have_height(snapped, right, 38)
+  expect have_height(snapped, panes, 875) and snapped.unmet_requests.is_empty()
+}
+
+test "a sheet grows for a request, and a panel doesn't" {
+  var layout = Layout(Rect(0, 0, 100, 10))
+  frame = bar(edit layout, root, 0, 63, over: 2)
+  is_sheet = each(false, true)
+  if is_sheet { layout.mark_sheet(frame, :width) } else { layout.mark_panel(frame, :width) }
+  children = [0, 21, 42].map(x => bar(edit layout, frame, x, 21, over: 2))
+  request = layout.request_equal(children, :width)
+  snapped = layout.snap(Fraction(1))
+  expect widths(snapped, [frame] + children)
+    == if is_sheet { [33, 11, 11, 11] } else { [32, 11, 10, 11] }
+  expect snapped.unmet_requests == if is_sheet { [] } else { [request] }
+}
+
+test "a request never resizes a panel" {
+  var layout = Layout(Rect(0, 0, 100, 10))
+  items = [0, 41].map(x => bar(edit layout, root, x, 21, over: 2))
+  request = layout.request_equal(items, :width)
+  layout.mark_panel(items[1], :width)
+  one = layout.snap(Fraction(1))
+  expect widths(one, items) == [10, 10] and one.unmet_requests.is_empty()
+
+  layout.mark_panel(items[0], :width)
+  both = layout.snap(Fraction(1))
+  expect widths(both, items) == [11, 10] and both.unmet_requests == [request]
+}
+
+test "each share of a request takes the size that fits its own panel" {
+  (height, pixels, row_pixels) = each((200, 250, 23), (182, 228, 22))
+  var layout = Layout(Rect(0, 0, 200, 200))
+  panes = [(0, 200), (100, height)].map(((x, size)) => layout.add(root, Rect(x, 0, 100, size)))
+  for pane in panes { layout.mark_panel(pane, :height) }
+  rows = panes.map(pane => rows_in(edit layout, pane, 10, 100, 18))
+  request = layout.request_equal(rows[0] + rows[1], :height)
+  snapped = layout.snap(Fraction(5, 4))
+  expect snapped.rect(panes[1]).height == pixels
+  expect have_height(snapped, rows[0], 23) and have_height(snapped, rows[1], row_pixels)
+  expect snapped.unmet_requests == if row_pixels == 23 { [] } else { [request] }
+}
+
+test "a share of one item takes its rounded size, but a whole request of one moves nothing" {
+  // By its edges, the item outside would be 10 wide, and the one inside 11.
+  var layout = Layout(Rect(0, 0, 100, 10))
+  (outside, panel) = (bar(edit layout, root, 1, 21, over: 2), bar(edit layout, root, 50, 20))
+  layout.mark_panel(panel, :width)
+  inside = bar(edit layout, panel, 0, 21, over: 2)
+  _ = layout.request_equal([outside], :width)
+  expect widths(layout.snap(Fraction(1)), [outside, inside]) == [10, 11]
+
+  _ = layout.request_equal([outside, inside], :width)
+  expect widths(layout.snap(Fraction(1)), [outside, inside]) == [11, 11]
+}
