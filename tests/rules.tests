@@ -28,7 +28,7 @@ fn expect_shifts_are_within_limit(sketch: Sketch, snapped: Snapped) {
   }
 }
 
-fn expect_strokes_match(sketch: Sketch, snapped: Snapped) {
+pub fn expect_strokes_match(sketch: Sketch, snapped: Snapped) {
   expect snapped.lacking_room.all(stroke => sketch.strokes.has(stroke))
 
   var widths = Map<Int, Int>()
@@ -41,7 +41,7 @@ fn expect_strokes_match(sketch: Sketch, snapped: Snapped) {
   }
 }
 
-fn expect_unequal_requests_are_listed(sketch: Sketch, snapped: Snapped) {
+pub fn expect_unequal_requests_are_listed(sketch: Sketch, snapped: Snapped) {
   var unequal = List<RequestId>()
   for at, request in sketch.requests {
     sizes = request.parts.map(part => placed(snapped, part, request.dimension).size())
@@ -64,7 +64,7 @@ fn expect_requests_do_no_harm(sketch: Sketch, snapped: Snapped) {
   }
 }
 
-fn expect_requests_hide_nothing(sketch: Sketch, snapped: Snapped) {
+pub fn expect_requests_hide_nothing(sketch: Sketch, snapped: Snapped) {
   for at, unasked in Sketch { ..sketch, requests: [] }.snap().rects {
     for dimension in Dimension.all {
       expect unasked.size(dimension) == 0 or snapped.rects[at].size(dimension) >= 1

@@ -19,6 +19,9 @@ pub fn Part.along(self, dimension: Dimension) -> Interval {
 
 pub data Request { parts: List<Int>, dimension: Dimension }
 
+// Marks a part as a panel or a sheet.
+pub data Frame { part: Int, dimension: Dimension, is_sheet: Bool }
+
 // The first part is the root.
 pub data Sketch {
   scale: Int,
@@ -29,6 +32,7 @@ pub data Sketch {
 
   // These include the borders' sides.
   strokes: List<Stroke> = [],
+  frames: List<Frame> = [],
   requests: List<Request> = [],
   max_shift: Size? = none,
 }
@@ -105,6 +109,14 @@ pub fn Sketch.snap(self) -> Snapped {
     for stroke in @strokes {
       if Int(stroke.item) == at and not sides.has(stroke) {
         layout.mark_stroke(stroke.item, stroke.thickness)
+      }
+    }
+
+    for frame in @frames.filter(frame => frame.part == at) {
+      if frame.is_sheet {
+        layout.mark_sheet(ItemId(at), frame.dimension)
+      } else {
+        layout.mark_panel(ItemId(at), frame.dimension)
       }
     }
   }
@@ -266,7 +278,7 @@ fn random_frame(edit rng: Rng, max_size: Int) -> Interval {
   Interval { start, end: start + rng.below(max_size + 1) }
 }
 
-fn random_interval(edit rng: Rng, others: [Interval], sizes: [Int]) -> Interval {
+pub fn random_interval(edit rng: Rng, others: [Interval], sizes: [Int]) -> Interval {
   size = if rng.below(5) == 0 { rng.below(sizes[2] + 1) } else { sizes[rng.below(3)] }
   frame = others[0]
   other = others[rng.below(others.size)]
