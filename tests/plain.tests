@@ -21,6 +21,12 @@ pub fn has_room(sketch: Sketch, dimension: Dimension, limits: [Limit]) -> Bool {
     if edge == frame.start or edge == frame.end { 0 } else { sketch.max_shift else far }
   })
 
+  can_arrange(edges, edges.map(nearest), reaches, limits)
+}
+
+// Whether the edges can keep to the limits while they stay in order, and within reach of their
+// places.
+pub fn can_arrange(edges: [Int], places: [Int], reaches: [Int], limits: [Limit]) -> Bool {
   ends = limits.map(limit => {
     (
       edges.count(edge => edge < limit.interval.start),
@@ -30,7 +36,7 @@ pub fn has_room(sketch: Sketch, dimension: Dimension, limits: [Limit]) -> Bool {
 
   // This is Bellman and Ford's algorithm. Each edge starts as early as it may, and only moves when
   // it has to. If they're still moving after a round for each, they're pushing in a circle.
-  var pixels = List.filled_by(edges.size, at => nearest(edges[at]) - reaches[at])
+  var pixels = List.filled_by(edges.size, at => places[at] - reaches[at])
   for _ in 0..=edges.size {
     before = copy pixels
     for at in 1..edges.size { pixels[at] = max(pixels[at], pixels[at - 1]) }
@@ -40,7 +46,7 @@ pub fn has_room(sketch: Sketch, dimension: Dimension, limits: [Limit]) -> Bool {
     }
 
     if pixels == before {
-      return every at, edge in edges { pixels[at] <= nearest(edge) + reaches[at] }
+      return every at, place in places { pixels[at] <= place + reaches[at] }
     }
   }
 

@@ -1,0 +1,181 @@
+// Who gets room in a layout with panels and sheets. Each group is judged by itself.
+import pixelsnap { Dimension, ItemId, Snapped, Stroke }
+import random
+
+import ./framing { Group, busy_sketch, framed_sketch, groups_of, is_panel }
+import ./plain { Limit, can_arrange, exactly, far, left_alone, members }
+import ./sketch {
+  Frame, Interval, Request, Sketch, distinct_edges, nearest, pixel, placed, random_rows, size_in,
+  with_gaps,
+}
+
+fn has_room(sketch: Sketch, snapped: Snapped, group: Group, limits: [Limit]) -> Bool {
+  edges = distinct_edges(group.intervals(sketch))
+  places = edges.map(edge => group.place(sketch, snapped, edge))
+  reaches =
+    edges.map(edge => if group.is_pinned(sketch, edge) { 0 } else { sketch.max_shift else far })
+  can_arrange(edges, places, reaches, limits)
+}
+
+fn strokes_in(sketch: Sketch, group: Group) -> List<Stroke> {
+  sketch.strokes.filter(
+    stroke => stroke.thickness == group.dimension and group.parts.has(Int(stroke.item))
+  )
+}
+
+fn place_of(sketch: Sketch, stroke: Stroke) -> Interval {
+  sketch.exact(Int(stroke.item), stroke.thickness)
+}
+
+fn width_of(snapped: Snapped, stroke: Stroke) -> Int {
+  placed(snapped, Int(stroke.item), stroke.thickness).size()
+}
+
+test "strokes inside get the width that was settled outside, if there's room at that width" (
+  seed: u64,
+) {
+  var rng = random.new(seed)
+  sketch = busy_sketch(edit rng)
+  (snapped, groups) = (sketch.snap(), groups_of(sketch))
+  var settled = Map.of(
+    sketch.strokes.map(stroke => place_of(sketch, stroke).size()),
+    size => (size, max(nearest(size), 1)),
+  )
+  for stroke in groups
+      .filter(group => group.frame == 0)
+      .flat_map(group => strokes_in(sketch, group)) {
+    if not snapped.lacking_room.has(stroke) {
+      settled[place_of(sketch, stroke).size()] = width_of(snapped, stroke)
+    }
+  }
+
+  for group in groups.filter(group => group.frame != 0) {
+    strokes = strokes_in(sketch, group).filter(stroke => place_of(sketch, stroke).size() > 0)
+    wanted = strokes.map(
+      stroke => exactly(place_of(sketch, stroke), settled[place_of(sketch, stroke).size()])
+    )
+    got = strokes.map(stroke => exactly(place_of(sketch, stroke), width_of(snapped, stroke)))
+    expect (got == wanted) == has_room(sketch, snapped, group, wanted)
+    for at, stroke in strokes {
+      expect snapped.lacking_room.has(stroke) == (got[at] != wanted[at])
+      if got[at] == wanted[at] { continue }
+
+      is_alike = wanted.map(limit => limit.interval.size() == wanted[at].interval.size())
+      limits = List.filled_by(strokes.size, other => if is_alike[other] {
+        wanted[other]
+      } else {
+        got[other]
+      })
+
+      expect not has_room(sketch, snapped, group, limits)
+    }
+  }
+}
+
+// What no request may take: half of every part and gap, the last pixel of a part that shows, the
+// panels' sizes and the strokes' widths.
+fn reserved(sketch: Sketch, snapped: Snapped, unasked: Snapped, group: Group) -> List<Limit> {
+  (before, intervals) = (Map.of_pairs(group.edges(sketch, unasked)), group.intervals(sketch))
+  halves = with_gaps(intervals).map(interval => {
+    whole = min(size_in(before, interval), interval.size() / pixel)
+    Limit { interval, low: whole.ceil_div(2), high: far }
+  })
+
+  shown = intervals.filter(interval => size_in(before, interval) >= 1)
+  panels = group.parts
+    .filter(part => is_panel(sketch, part, group.dimension))
+    .map(part => sketch.exact(part, group.dimension))
+  halves
+    + shown.map(interval => Limit { interval, low: 1, high: far })
+    + panels.map(interval => exactly(interval, size_in(before, interval)))
+    + strokes_in(sketch, group)
+      .map(stroke => exactly(place_of(sketch, stroke), width_of(snapped, stroke)))
+}
+
+fn share_of(request: Request, group: Group) -> Request {
+  parts =
+    request.parts.filter(part => request.dimension == group.dimension and group.parts.has(part))
+  Request { parts, dimension: group.dimension }
+}
+
+fn sizes_that_fit(
+  sketch: Sketch,
+  snapped: Snapped,
+  group: Group,
+  parts: [Interval],
+  limits: [Limit],
+) -> List<Int> {
+  List
+    .filled_by(2 * parts[0].size() / pixel + sketch.parts.size, size => Int(size))
+    .filter(size => {
+      has_room(sketch, snapped, group, limits + parts.map(part => exactly(part, size)))
+    })
+}
+
+test "each share of a split request takes the size that fits and is closest to its own mean" (
+  seed: u64,
+) {
+  var rng = random.new(seed)
+  var sketch = framed_sketch(edit rng, max_parts: 12)
+  (sketch.borders, sketch.strokes) = (Map(), [])
+  unasked = sketch.snap()
+  sketch.add_random_request(edit rng)
+  (snapped, request) = (sketch.snap(), sketch.requests[0])
+  for group in groups_of(sketch) {
+    parts = members(sketch, share_of(request, group))
+    if parts.is_empty() or parts.size == request.parts.size { continue }
+
+    got = Map.of_pairs(group.edges(sketch, snapped))
+    if parts.any(a => parts.any(b => a.size() - b.size() > pixel)) {
+      before = Map.of_pairs(group.edges(sketch, unasked))
+      expect with_gaps(parts).all(part => size_in(got, part) == size_in(before, part))
+      continue
+    }
+
+    // Sizes are rounded down to subpixels before their mean is taken.
+    mean = parts.sum(part => part.size() * 65_536 / pixel) / parts.size
+    ideal = (mean + 32_768) / 65_536
+    fitting =
+      sizes_that_fit(sketch, snapped, group, parts, reserved(sketch, snapped, unasked, group))
+    closest = fitting.min_by(size => (size - ideal).abs()) else continue
+    expect parts.all(part => size_in(got, part) == closest)
+  }
+}
+
+test "a share is unequal only if it's left alone or its group has no room for it" (seed: u64) {
+  var rng = random.new(seed)
+  sketch = busy_sketch(edit rng)
+  (snapped, unasked) = (sketch.snap(), Sketch { ..sketch, requests: [] }.snap())
+  for group in groups_of(sketch) {
+    requests = sketch.requests.map(request => share_of(request, group))
+    shares = requests.map(request => members(sketch, request))
+    got = Map.of_pairs(group.edges(sketch, snapped))
+    are_met = shares.map(parts => parts.all(part => size_in(got, part) == size_in(got, parts[0])))
+    var limits = reserved(sketch, snapped, unasked, group)
+    for at, parts in shares {
+      if are_met[at] {
+        limits.extend(parts.map(part => exactly(part, size_in(got, part))))
+      }
+    }
+
+    for at, is_left_alone in left_alone(Sketch { ..sketch, requests }) {
+      if are_met[at] or is_left_alone { continue }
+      expect sizes_that_fit(sketch, snapped, group, shares[at], limits).is_empty()
+    }
+  }
+}
+
+test "requests share out a panel just as they would a root of its size" (seed: u64) {
+  var rng = random.new(seed)
+  alone = random_rows(edit rng)
+
+  // The panel is the second part, and the root is twice as wide.
+  var framed = Sketch { ..alone, parts: [alone.parts[0]] + alone.parts }
+  framed.parts[0].across.end *= 2
+  framed.frames.push(Frame { part: 1, dimension: :width, is_sheet: false })
+  for edit part in framed.parts[2..] { part.parent = 1 }
+  for edit request in framed.requests { request.parts = request.parts.map(part => part + 1) }
+
+  (expected, snapped) = (alone.snap(), framed.snap())
+  expect snapped.rects[1..] == expected.rects and snapped.unmet_requests == expected.unmet_requests
+}
