@@ -1,5 +1,6 @@
-// Snaps long lists of equal rows, and fails if the time grows much faster than their length.
-import pixelsnap { Fraction, ItemId, Layout, Rect, Snapped, root }
+// Snaps long lists of equal rows, and many panels, and fails if the time grows much faster than
+// their number.
+import pixelsnap { Dimension, Fraction, ItemId, Layout, Rect, Snapped, root }
 import random { Rng }
 
 const row_count = 50_000
@@ -53,8 +54,8 @@ type Labels = no_labels | unmarked | asked_first | asked_last
 type Asking = all_at_once | in_pairs | by_section
 
 // Where the rows lie: in a root with room to spare, in one that they fill, scrolled halfway through
-// a small one, or filling one of two panels that were asked to be equal.
-type Frame = roomy | full | scrolled | panel
+// a small one, filling one of two panels that were asked to be equal, or scrolled on a sheet.
+type Frame = roomy | full | scrolled | panel | sheet
 
 // Lengths are in tenths of a unit. With a negative gap, neighboring rows share a line.
 data Style { height: Int, gap: Int, lines: Lines, labels: Labels, frame: Frame, asking: Asking }
@@ -82,11 +83,13 @@ fn Style.empty_list(self, count: Int) -> (Layout, ItemId) {
   var layout = Layout(tenths(0, match @frame {
     :roomy => 2 * length
     :full => length
-    :scrolled => 8000
+    :scrolled | :sheet => 8000
     :panel => 3 * length
   }))
 
-  parent = layout.add(root, tenths(if @frame == :scrolled { -length / 2 } else { 0 }, length))
+  parent =
+    layout.add(root, tenths(if @frame is :scrolled | :sheet { -length / 2 } else { 0 }, length))
+  if @frame == :sheet { layout.mark_sheet(parent, :height) }
   if @frame == :panel {
     _ = layout.request_equal([parent, layout.add(root, tenths(2 * length, length))], :height)
   }
@@ -127,7 +130,69 @@ fn Style.list(self, count: Int) -> Layout {
 fn check_list(style: Style) {
   snapped = snap_in_linear_time("{style}", count => style.list(count))
   check(snapped.lacking_room.is_empty(), "room for the lines")
-  check(style.frame != :roomy or snapped.unmet_requests.is_empty(), "room for the requests")
+  check(
+    style.frame is not (:roomy | :sheet) or snapped.unmet_requests.is_empty(),
+    "room for the requests",
+  )
+}
+
+// Ruled rows on a sheet, in a view between a header and a footer.
+fn scrolling_list(count: Int) -> Layout {
+  var layout = Layout(Rect(0, 0, 400, 600)), rows = List<ItemId>()
+  parts =
+    [(0, 40), (40, 540), (580, 20)].map(((y, height)) => layout.add(root, Rect(0, y, 400, height)))
+  sheet = layout.add(parts[1], Rect(0, -10, 400, 18 * count))
+  layout.mark_sheet(sheet, :height)
+  for at in 0..count {
+    row = layout.add(sheet, Rect(0, 18 * at, 400, 18))
+    layout.mark_stroke(layout.add(row, Rect(0, 17, 400, 1)), :height)
+    rows.push(row)
+  }
+
+  _ = layout.request_equal(rows, :height)
+  layout
+}
+
+fn check_scrolling_list() {
+  snapped = snap_in_linear_time("scrolling list", count => scrolling_list(count))
+  check(snapped.lacking_room.is_empty() and snapped.unmet_requests.is_empty(), "no reports")
+  check(
+    snapped.rects[1..5].map(rect => (rect.y, rect.height))
+      == [(0, 50), (50, 675), (725, 25), (38, 1_150_000)],
+    "a sheet of 1,150,000 pixels that leaves the rest alone",
+  )
+}
+
+// Each panel has a border of its own thickness and three cells. There's a request for each panel's
+// cells, one for all of the first cells, and one for all of the panels. They're stacked or nested.
+fn small_panels(count: Int, are_nested: Bool) -> Layout {
+  var layout = Layout(Rect(0, 0, 400, 20 * count)), panels = List<ItemId>(), firsts = List<ItemId>()
+  for at in 0..count {
+    panel = if are_nested {
+      layout.add(panels.last() else root, Rect(1, 1, 3000, 180, over: 10))
+    } else {
+      layout.add(root, Rect(0, 18 * at, 300, 18))
+    }
+
+    for dimension in Dimension.all { layout.mark_panel(panel, dimension) }
+    _ = layout.add_border(panel, Fraction(count + at, 2 * count))
+    cells = [15, 65, 115].map(y => layout.add(panel, tenths(y, 50)))
+    _ = layout.request_equal(cells, :height)
+    panels.push(panel)
+    firsts.push(cells[0])
+  }
+
+  for items in [firsts, panels] { _ = layout.request_equal(items, :height) }
+  layout
+}
+
+fn check_small_panels(are_nested: Bool) {
+  name = if are_nested { "nested panels" } else { "stacked panels" }
+  snapped = snap_in_linear_time(name, count => small_panels(count / 5, are_nested))
+  check(snapped.lacking_room.is_empty(), "room for the borders")
+
+  // Stacked panels are 22 and 23 pixels high in turn, and no request changes that.
+  check(snapped.unmet_requests.size == if are_nested { 0 } else { 1 }, "room for the cells")
 }
 
 fn main() {
@@ -135,11 +200,17 @@ fn main() {
 
   var rng = random.new(1)
   for _ in 0..4 {
-    for frame in Frame.all { check_list(random_style(edit rng, frame, :all_at_once)) }
+    for frame in [Frame.roomy, Frame.full, Frame.scrolled, Frame.panel] {
+      check_list(random_style(edit rng, frame, :all_at_once))
+    }
   }
 
   // Thousands of separate requests are only quick if there's room for them all.
   for asking in [Asking.in_pairs, Asking.by_section] {
     check_list(Style { ..random_style(edit rng, :roomy, asking), height: 180, gap: 0 })
   }
+
+  check_scrolling_list()
+  for _ in 0..4 { check_list(random_style(edit rng, :sheet, :all_at_once)) }
+  for are_nested in [false, true] { check_small_panels(are_nested) }
 }
