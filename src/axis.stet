@@ -1,5 +1,5 @@
 // The edges along one axis, while they're being fitted to pixels.
-import ./drift { carry_along, drifting_runs, layers }
+import ./drift { carry_along, drift_onward, drifting_runs, layers }
 import ./solver { Demand, Solver, Span, Window }
 import ./subpixels { max_pixel, per_pixel }
 
@@ -128,7 +128,12 @@ pub fn Axis.prevent_resizing(edit self, spans: [Span]) {
 pub fn Axis.place(edit self) {
   claim @solver.builds_on(old @solver)
 
-  @solver.settle(@exact)
+  if @pinned is [start] {
+    @solver.settle(drift_onward(@solver, @exact, @carriers, start))
+  } else {
+    @solver.settle(@exact)
+  }
+
   @carry_with_runs()
   @carry_contents()
 }

@@ -5,7 +5,8 @@ import graph { UnionFind }
 import ./solver { Solver, Span }
 import ./subpixels { per_pixel }
 
-// Edges at fixed distances from each other. `drift` is how far their errors differ, in subpixels.
+// Edges at fixed distances from each other, in order. `drift` is how far their errors differ, in
+// subpixels.
 pub data Run { edges: List<Size>, drift: Int }
 
 // Returns the runs that drift by more than a pixel, starting with the worst. A run with no carrier
@@ -26,6 +27,33 @@ pub fn drifting_runs(solver: Solver, exact: [Int], carriers: Set<Span>) -> List<
 
   runs.sort_by_int(run => -run.drift)
   runs
+}
+
+// Returns targets for an axis that's open at its far end. After the pinned start, each run begins
+// where it should and passes its drift on to all that follows, so no gap has to take any of it.
+// Only the outermost carriers count, since drift that's inside another one ends there.
+pub fn drift_onward(solver: Solver, exact: [Int], carriers: Set<Span>, start: Size) -> List<Int> {
+  outermost = layers(carriers).first() else return copy exact
+  ends = Set.of(outermost.flat_map(span => [span.start, span.end]))
+
+  // For each of those edges that's in a run, the one before it.
+  var previous = Map<Size, Size>()
+  for run in drifting_runs(solver, exact, carriers) {
+    edges = run.edges.filter(edge => edge >= start and ends.has(edge))
+    for at in 1..edges.size { previous[edges[at]] = edges[at - 1] }
+  }
+
+  var targets = copy exact, shift = 0
+  for edge in start..exact.size {
+    if previous.get(edge) is some(earlier) {
+      distance = (solver.pixels[edge] - solver.pixels[earlier]) * per_pixel
+      shift = targets[earlier] + distance - exact[edge]
+    }
+
+    targets[edge] += shift
+  }
+
+  targets
 }
 
 // Groups spans by how deeply they lie inside the others, outermost first.

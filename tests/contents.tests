@@ -2,7 +2,7 @@
 import pixelsnap { ItemId, RequestId, Snapped, Stroke }
 import random { Rng }
 
-import ./sketch { Interval, Part, Request, Sketch, pixel, placed }
+import ./sketch { Frame, Interval, Part, Request, Sketch, pixel, placed }
 
 fn add_part(edit sketch: Sketch, parent: Int, start: Int, size: Int) -> Int {
   down = Interval { start, end: start + size }
@@ -61,27 +61,24 @@ fn random_list(edit rng: Rng) -> Sketch {
 }
 
 // For each row, how much it and its labels grew or shrank to meet their requests.
-fn resizing(sketch: Sketch, snapped: Snapped) -> Map<Int, Int> {
+fn resizing(sketch: Sketch, snapped: Snapped, frame: Int) -> Map<Int, Int> {
   var totals = Map<Int, Int>()
   for part in sketch.requests.flat_map(request => request.parts) {
     parent = sketch.parts[part].parent
     change = placed(snapped, part, :height).size() * pixel - sketch.exact(part, :height).size()
-    totals.get_or_insert(if parent == 0 { part } else { parent }, 0) += change.abs()
+    totals.get_or_insert(if parent == frame { part } else { parent }, 0) += change.abs()
   }
 
   totals
 }
 
-test "a label keeps its place in its row, apart from rounding and their changes of size" (
-  seed: u64,
-) {
-  var rng = random.new(seed)
-  sketch = random_list(edit rng)
+// The rows are the children of the frame, which is the root or its only child.
+fn expect_labels_keep_their_places(sketch: Sketch, frame: Int) {
   snapped = sketch.snap()
-  resized = resizing(sketch, snapped)
+  resized = resizing(sketch, snapped, frame)
   unequal = Set.of(snapped.unmet_requests.flat_map(id => sketch.requests[Int(id)].parts))
   for at, part in sketch.parts {
-    if part.parent == 0 or unequal.has(part.parent) { continue }
+    if part.parent <= frame or unequal.has(part.parent) { continue }
 
     (exact, pixels) = (sketch.exact(at, :height), placed(snapped, at, :height))
     shift =
@@ -92,4 +89,30 @@ test "a label keeps its place in its row, apart from rounding and their changes 
     expect (pixels.start * pixel - exact.start - shift).abs() <= limit
     expect (pixels.end * pixel - exact.end - shift).abs() <= limit
   }
+}
+
+test "a label keeps its place in its row, apart from rounding and their changes of size" (
+  seed: u64,
+) {
+  var rng = random.new(seed)
+  expect_labels_keep_their_places(random_list(edit rng), 0)
+}
+
+fn random_list_on_sheet(seed: u64) -> Sketch {
+  var rng = random.new(seed)
+  var sketch = random_list(edit rng)
+  for edit part in sketch.parts[1..] { part.parent += 1 }
+  sketch.parts.insert(1, sketch.parts[0])
+  sketch.frames.push(Frame { part: 1, dimension: :height, is_sheet: true })
+  for edit stroke in sketch.strokes { stroke.item = ItemId(Int(stroke.item) + 1) }
+  for edit request in sketch.requests { request.parts = request.parts.map(part => part + 1) }
+  sketch
+}
+
+test "a label keeps its place in its row on a sheet too" (seed: u64) {
+  expect_labels_keep_their_places(random_list_on_sheet(seed), 1)
+}
+
+test "on a sheet, labels that drift inside one row don't move those in the next" {
+  expect_labels_keep_their_places(random_list_on_sheet(5_090_696_725_360_457_796), 1)
 }

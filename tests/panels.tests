@@ -229,3 +229,23 @@ test "a share of one item takes its rounded size, but a whole request of one mov
   _ = layout.request_equal([outside, inside], :width)
   expect widths(layout.snap(Fraction(1)), [outside, inside]) == [11, 11]
 }
+
+test "on a sheet, the drift of equal rows goes to the far edge, and not into headings" {
+  // The rows are 22.5 or 22.25 pixels high, and the headings and the last space are 50.
+  (height, pixels) = each((180, 23), (178, 22))
+  var layout = Layout(Rect(0, 0, 400, 600)), headings = List<ItemId>(), rows = List<ItemId>()
+  section = 400 + 100 * height
+  sheet = layout.add(root, Rect(0, 0, 4000, 3 * section + 400, over: 10))
+  layout.mark_sheet(sheet, :height)
+  for top in [0, section, 2 * section] {
+    headings.push(layout.add(sheet, Rect(0, top, 4000, 400, over: 10)))
+    for at in 0..100 {
+      rows.push(layout.add(sheet, Rect(0, top + 400 + at * height, 4000, height, over: 10)))
+    }
+  }
+
+  _ = layout.request_equal(rows, :height)
+  snapped = layout.snap(Fraction(5, 4))
+  expect have_height(snapped, headings, 50) and have_height(snapped, rows, pixels)
+  expect snapped.rect(sheet).height == 4 * 50 + 300 * pixels
+}
