@@ -14,13 +14,41 @@ spec fn PixelRect.edge(self, dimension: Dimension, side: Side) -> Int {
   }
 }
 
-// An edge that was at or before another still is. Edges that coincided are each at or before the
-// other, so they still coincide.
-spec fn Layout.keeps_order(self, rects: [PixelRect], dimension: Dimension) -> Bool {
+// The frame of the group that an item is snapped in: itself if it's a sheet, or else the nearest
+// panel or sheet among its ancestors, or else the root.
+spec fn home_among(items: [Item], i: Int, dimension: Dimension) -> Int {
+  decreases i
+  claim result == 0
+    or (0 < result <= i < items.size and items[result].along(dimension).role != :ordinary)
+  claim if 0 < i < items.size { (result == i) == (items[i].along(dimension).role == :sheet) }
+
+  if i <= 0 or i >= items.size { return 0 }
+  if items[i].along(dimension).role == :sheet { return i }
+  parent = items[i].parent
+  if parent >= i { return 0 }
+  if items[parent].along(dimension).role == :panel {
+    parent
+  } else {
+    home_among(items, parent, dimension)
+  }
+}
+
+spec fn Layout.home(self, i: Int, dimension: Dimension) -> Int { home_among(@items, i, dimension) }
+
+// The item is snapped in the frame's group, or is the frame.
+spec fn Layout.is_in(self, i: Int, frame: Int, dimension: Dimension) -> Bool {
+  0 <= i < @items.size and (i == frame or @home(i, dimension) == frame)
+}
+
+// In the frame's group, an edge that was at or before another still is. Edges that coincided are
+// each at or before the other, so they still coincide.
+spec fn Layout.keeps_order(self, rects: [PixelRect], frame: Int, dimension: Dimension) -> Bool {
   every i in 0..@items.size {
     every j in 0..@items.size {
       every a: Side, b: Side {
-        if is_at_most(@items[i].along(dimension).edge(a), @items[j].along(dimension).edge(b)) {
+        if @is_in(i, frame, dimension)
+            and @is_in(j, frame, dimension)
+            and is_at_most(@items[i].along(dimension).edge(a), @items[j].along(dimension).edge(b)) {
           rects[i].edge(dimension, a) <= rects[j].edge(dimension, b)
         }
       }
@@ -28,16 +56,21 @@ spec fn Layout.keeps_order(self, rects: [PixelRect], dimension: Dimension) -> Bo
   }
 }
 
-// The root's edges are on their nearest pixels, and no edge is further than max_shift from its own.
+// In the frame's group, no edge is further than max_shift from its place, and the root's are on it.
 spec fn Layout.stays_close(
   self,
   rects: [PixelRect],
+  frame: Int,
   dimension: Dimension,
   scale: Fraction,
   max_shift: Size?,
 ) -> Bool {
-  rects.size == @items.size and every i in 0..@items.size {
-    every side: Side { @is_close(rects, i, side, dimension, scale, max_shift) }
+  rects.size == @items.size and 0 <= frame < @items.size and every i in 0..@items.size {
+    every side: Side {
+      if @is_in(i, frame, dimension) {
+        @is_close(rects, i, side, frame, dimension, scale, max_shift)
+      }
+    }
   }
 }
 
@@ -46,16 +79,59 @@ spec fn Layout.is_close(
   rects: [PixelRect],
   i: Int,
   side: Side,
+  frame: Int,
   dimension: Dimension,
   scale: Fraction,
   max_shift: Size?,
 ) -> Bool {
-  require 0 <= i < @items.size and i < rects.size
+  require 0 <= i < @items.size and 0 <= frame < @items.size and rects.size == @items.size
 
-  shift =
-    rects[i].edge(dimension, side) - nearest_pixel(@items[i].along(dimension).edge(side), scale)
+  position = @items[i].along(dimension).edge(side)
+  place = if frame == 0 {
+    nearest_pixel(position, scale)
+  } else {
+    @items[frame].along(dimension).place_for(position, rects[frame], dimension, scale)
+  }
+
   reach = if i == 0 { 0 } else { min(max_shift else subpixels.max_pixel, subpixels.max_pixel) }
-  -reach <= shift <= reach
+  -reach <= rects[i].edge(dimension, side) - place <= reach
+}
+
+// The pixel that's nearest to a position's offset from this panel or sheet, which was snapped to
+// the rectangle. It stops at a panel's far edge.
+spec fn Extent.place_for(
+  self,
+  position: Fraction,
+  rect: PixelRect,
+  dimension: Dimension,
+  scale: Fraction,
+) -> Int {
+  nearest = rect.edge(dimension, :start) + nearest_offset(@start, position, scale)
+  end = rect.edge(dimension, :end)
+  if @role == :sheet { return nearest }
+  if not is_at_most(@end, position) { return min(nearest, end) }
+  if not is_at_most(position, @end) { return max(nearest, end) }
+  end
+}
+
+// The rules on edges hold in every item's group, and each sheet starts at its parent's start plus
+// its own rounded offset.
+spec fn Layout.has_tidy_edges(
+  self,
+  rects: [PixelRect],
+  dimension: Dimension,
+  scale: Fraction,
+  max_shift: Size?,
+) -> Bool {
+  rects.size == @items.size and every i, item in @items {
+    (frame, extent) = (@home(i, dimension), item.along(dimension))
+    @stays_close(rects, frame, dimension, scale, max_shift)
+      and @keeps_order(rects, frame, dimension)
+      and if extent.role == :sheet {
+        offset = nearest_offset(@items[item.parent].along(dimension).start, extent.start, scale)
+        rects[i].edge(dimension, :start) == rects[item.parent].edge(dimension, :start) + offset
+      }
+  }
 }
 
 spec fn PixelRect.length(self, dimension: Dimension) -> Int {
@@ -199,22 +275,36 @@ spec fn Layout.lists_unmet_requests(self, rects: [PixelRect], listed: [RequestId
   }
 }
 
-spec fn Layout.is_measured(self, rects: [PixelRect], dimension: Dimension, ruler: Ruler) -> Bool {
-  rects.size == @items.size and every i in 0..@items.size {
+// The rectangles have the group's edges where the ruler does, counting from the frame's start.
+spec fn Layout.is_measured(
+  self,
+  rects: [PixelRect],
+  frame: Int,
+  dimension: Dimension,
+  ruler: Ruler,
+) -> Bool {
+  rects.size == @items.size and 0 <= frame < @items.size and every i in 0..@items.size {
     every side: Side {
-      ruler.puts(@items[i].along(dimension).edge(side), rects[i].edge(dimension, side))
+      origin = if frame == 0 { 0 } else { rects[frame].edge(dimension, :start) }
+      if @is_in(i, frame, dimension) {
+        ruler.puts(@items[i].along(dimension).edge(side), rects[i].edge(dimension, side) - origin)
+      }
     }
   }
 }
 
-// These are the items' edges, and no others.
-spec fn Layout.has_edges(self, edges: Edges, dimension: Dimension) -> Bool {
-  (every item in @items {
-    every side: Side { edges.positions.has(item.along(dimension).edge(side)) }
-  })
+// These are the group's edges, and no others.
+spec fn Layout.has_edges(self, edges: Edges, frame: Int, dimension: Dimension) -> Bool {
+  0 <= frame < @items.size
+    and (every i, item in @items {
+      every side: Side {
+        if @is_in(i, frame, dimension) { edges.positions.has(item.along(dimension).edge(side)) }
+      }
+    })
     and every position in edges.positions {
-      any item in @items {
-        item.along(dimension).start == position or item.along(dimension).end == position
+      any i, item in @items {
+        @is_in(i, frame, dimension)
+          and (item.along(dimension).start == position or item.along(dimension).end == position)
       }
     }
 }
@@ -223,12 +313,18 @@ spec fn Layout.can_place(
   self,
   pixels: [Int],
   edges: Edges,
+  frame: Int,
+  far_edge: FarEdge,
   dimension: Dimension,
   scale: Fraction,
   max_shift: Size?,
 ) -> Bool {
-  exact = edges.positions.map(position => subpixels.exactly(position, scale))
-  is_arrangement(pixels, exact, @items[0].along(dimension).span(edges), :nearest, max_shift)
+  require 0 <= frame < @items.size
+
+  extent = @items[frame].along(dimension)
+  origin = if frame == 0 { fraction.zero } else { extent.start }
+  exact = edges.positions.map(position => subpixels.exactly_between(origin, position, scale))
+  is_arrangement(pixels, exact, extent.span(edges), far_edge, max_shift)
 }
 
 proof fn rank_keeps_place(edges: Edges, position: Fraction, scale: Fraction) {
@@ -245,38 +341,66 @@ proof fn rank_keeps_place(edges: Edges, position: Fraction, scale: Fraction) {
   subpixels.scaling_keeps_order(position, edges.positions[edges.rank(position)], scale)
 }
 
+proof fn rank_keeps_offset(edges: Edges, origin: Fraction, position: Fraction, scale: Fraction) {
+  require edges.positions.has(position) and scale.numerator > 0
+  claim edges.rank(position) < edges.positions.size
+  claim subpixels.rounded(
+    subpixels.exactly_between(origin, edges.positions[edges.rank(position)], scale)
+  ) == nearest_offset(origin, position, scale)
+
+  edges.rank_finds(position)
+  subpixels.offsets_keep_order(origin, edges.positions[edges.rank(position)], position, scale)
+  subpixels.offsets_keep_order(origin, position, edges.positions[edges.rank(position)], scale)
+  subpixels.rounding_an_offset_twice_is_harmless(origin, position, scale)
+}
+
 proof fn Layout.arranging_stays_close(
   self,
   rects: [PixelRect],
+  frame: Int,
+  far_edge: FarEdge,
   dimension: Dimension,
   ruler: Ruler,
   scale: Fraction,
   max_shift: Size?,
 ) {
   require scale.numerator > 0
-    and @has_edges(ruler.edges, dimension)
-    and @is_measured(rects, dimension, ruler)
-  require @can_place(ruler.pixels, ruler.edges, dimension, scale, max_shift)
-  claim @stays_close(rects, dimension, scale, max_shift)
+    and @has_edges(ruler.edges, frame, dimension)
+    and @is_measured(rects, frame, dimension, ruler)
+  require @suits(far_edge, frame, dimension)
+  require if far_edge is :at(size) { size == rects[frame].length(dimension) }
+  require @can_place(ruler.pixels, ruler.edges, frame, far_edge, dimension, scale, max_shift)
+  claim @stays_close(rects, frame, dimension, scale, max_shift)
 
+  extent = @items[frame].along(dimension)
+  origin = if frame == 0 { fraction.zero } else { extent.start }
+  base = if frame == 0 { 0 } else { rects[frame].edge(dimension, :start) }
+  prove ruler.edges.positions.has(extent.edge(:end))
   prove every i in 0..@items.size {
-    every side: Side { @is_close(rects, i, side, dimension, scale, max_shift) }
+    every side: Side {
+      if @is_in(i, frame, dimension) {
+        @is_close(rects, i, side, frame, dimension, scale, max_shift)
+      }
+    }
   } by {
     position = @items[i].along(dimension).edge(side)
-    rank_keeps_place(ruler.edges, position, scale)
-    subpixels.rounding_twice_is_harmless(position, scale)
-    prove ruler.pixels[ruler.edges.rank(position)] == rects[i].edge(dimension, side)
+    rank_keeps_offset(ruler.edges, origin, position, scale)
+    subpixels.offset_from_zero_is_position(position, scale)
+    ruler.edges.ranks_compare(position, extent.end)
+    ruler.edges.ranks_compare(extent.end, position)
+    prove ruler.pixels[ruler.edges.rank(position)] == rects[i].edge(dimension, side) - base
   }
 }
 
 proof fn Layout.measuring_keeps_order(
   self,
   rects: [PixelRect],
+  frame: Int,
   dimension: Dimension,
   ruler: Ruler,
 ) {
-  require @is_measured(rects, dimension, ruler)
-  claim @keeps_order(rects, dimension)
+  require @is_measured(rects, frame, dimension, ruler)
+  claim @keeps_order(rects, frame, dimension)
 
   ruler.keeps_order()
 }

@@ -10,15 +10,19 @@ part of pixelsnap
 type Grouping { homes: List<Size>, items: Map<Size, List<Size>> }
 
 // The edges of a group's items and of its frame.
-type Group { edges: Edges, axis: Axis }
+type Group { edges: Edges, far_edge: FarEdge, axis: Axis }
 
 // These are by frame.
 type Groups = Map<Size, Group>
 type Rulers = Map<Size, Ruler>
 
 fn Layout.grouping(self, dimension: Dimension) -> Grouping {
+  claim @is_grouping(result, dimension)
+
   var homes = List<Size>()
   for at, item in @items {
+    invariant homes.size == at and every i, home in homes { home == @home(i, dimension) }
+
     if at == 0 or @role(at, dimension) == :sheet {
       homes.push(at)
     } else if @role(item.parent, dimension) == :panel {
@@ -43,8 +47,29 @@ fn Layout.draft_contents(
   scale: Fraction,
   max_shift: Size?,
 ) fails LayoutError {
+  proved require scale.numerator > 0
+    and @has_thicknesses(thicknesses)
+    and @is_grouping(grouping, dimension)
+  proved require groups.has(0)
+    and (every frame, _ in groups { frame == 0 })
+    and @are_groups(groups, dimension, scale, max_shift)
+  claim if fails { not @is_in_range(scale) }
+  claim if succeeds {
+    identical(groups.get(0), (old groups).get(0))
+      and @has_every_group(groups, dimension)
+      and @are_groups(groups, dimension, scale, max_shift)
+  }
+
   for frame, items in grouping.items {
+    invariant identical(groups.get(0), (old groups).get(0))
+    invariant every other: Size {
+      groups.has(other) == (other == 0 or (grouping.items.has(other) and not _rest.has(other)))
+    }
+
+    invariant @are_groups(groups, dimension, scale, max_shift)
+
     if frame == 0 { continue }
+    prove @home(items[0], dimension) == frame
 
     extent = @items[frame].along(dimension)
     far_edge: FarEdge = if extent.role == :sheet {
@@ -53,12 +78,36 @@ fn Layout.draft_contents(
       :at(groups[grouping.homes[frame]].size_of(extent))
     }
 
-    edges = @edges([frame] + items, dimension)
-    var axis = @axis(edges, frame, far_edge, dimension, scale, max_shift)
-    hold_to_widths(edit axis, @settled(items, edges, thicknesses, widths, dimension, scale))
-    axis.place()
-    groups[frame] = Group { edges, axis }
+    groups[frame] =
+      @draft_group(frame, items, far_edge, thicknesses, widths, dimension, scale, max_shift)
   }
+}
+
+fn Layout.draft_group(
+  self,
+  frame: Size,
+  items: [Size],
+  far_edge: FarEdge,
+  thicknesses: Edges,
+  widths: [Int],
+  dimension: Dimension,
+  scale: Fraction,
+  max_shift: Size?,
+) -> Group fails LayoutError {
+  proved require scale.numerator > 0 and @has_thicknesses(thicknesses)
+  proved require @lists_items(items, frame, dimension) and @suits(far_edge, frame, dimension)
+  claim if fails { not @is_in_range(scale) }
+  claim if succeeds {
+    result.far_edge == far_edge
+      and result.axis.solver.pixels.size == result.edges.positions.size
+      and @is_group(result, frame, dimension, scale, max_shift)
+  }
+
+  edges = @edges(frame, items, dimension)
+  var axis = @axis(edges, frame, far_edge, dimension, scale, max_shift)
+  hold_to_widths(edit axis, @settled(items, edges, thicknesses, widths, dimension, scale))
+  axis.place()
+  Group { edges, far_edge, axis }
 }
 
 // Returns the strokes among a group's items, thinnest first. There's a width for each thickness.
@@ -71,6 +120,9 @@ fn Layout.settled(
   dimension: Dimension,
   scale: Fraction,
 ) -> List<Settled> fails LayoutError {
+  proved require @has_thicknesses(thicknesses)
+  claim if fails { not @is_in_range(scale) }
+
   var spans = Map<Size, List<Span>>()
   for at in items {
     extent = @items[at].along(dimension)
@@ -97,8 +149,16 @@ fn Layout.rects(
   down: Rulers,
   scale: Fraction,
 ) -> List<PixelRect> {
+  proved require @is_grouping(groupings[0], :width) and @is_grouping(groupings[1], :height)
+  claim result.size == @items.size
+  claim @is_assembled(result, across, :width, scale) and @is_assembled(result, down, :height, scale)
+
   var rects = List<PixelRect>()
   for at in 0..@items.size {
+    invariant rects.size == at
+    invariant @is_assembled(rects, across, :width, scale)
+    invariant @is_assembled(rects, down, :height, scale)
+
     (x_home, y_home) = (groupings[0].homes[at], groupings[1].homes[at])
     (x, width) = @measure(at, x_home, across[x_home], rects, :width, scale)
     (y, height) = @measure(at, y_home, down[y_home], rects, :height, scale)
@@ -119,11 +179,22 @@ fn Layout.measure(
   dimension: Dimension,
   scale: Fraction,
 ) -> (Int, Int) {
+  proved require at < @items.size and rects.size == at and home == @home(at, dimension)
+  spec base = @origin_of(at, rects, dimension, scale)
+
+  claim ruler.puts(@items[at].along(dimension).start, result.0 - base)
+  claim ruler.puts(@items[at].along(dimension).end, result.0 - base + result.1)
+
   (extent, parent) = (@items[at].along(dimension), @items[at].parent)
   origin = if home == 0 {
     0
   } else if extent.role == :sheet {
     offset = subpixels.between(@items[parent].along(dimension).start, extent.start, scale)
+    proof subpixels.rounding_an_offset_twice_is_harmless(
+      @items[parent].along(dimension).start,
+      extent.start,
+      scale,
+    )
     rects[parent].start(dimension) + subpixels.nearest(offset)
   } else {
     rects[home].start(dimension)

@@ -3,7 +3,7 @@
 
 pub module
 
-part snapping, grouping, building_claims, claims, room_claims
+part snapping, grouping, building_claims, claims, group_claims, room_claims
 
 import ./src/axis { Axis, FarEdge, is_arrangement }
 import ./src/edges { Edges, Ruler, gather }
@@ -13,7 +13,7 @@ import ./src/solver { Solver, Span }
 import ./src/strokes {
   Family, Settled, all_fit, enforce, fix_widths, has_room, have_room, hold_to_widths,
 }
-import ./src/subpixels { is_rounded, nearest_pixel }
+import ./src/subpixels { is_rounded, nearest_offset, nearest_pixel }
 
 pub type Fraction = fraction.Fraction
 pub type FractionError = fraction.FractionError

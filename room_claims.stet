@@ -1,7 +1,12 @@
-// What it means to have room for the strokes, and why none is reported when there is.
+// What it means to have room for the strokes that are outside every panel and sheet, and why none
+// of them is reported when there is.
 part of pixelsnap
 
-// Every stroke across this axis has the whole width that's nearest to its thickness, or one pixel.
+spec fn Layout.is_outside(self, stroke: Stroke) -> Bool {
+  @is_marked(stroke) and @home(Int(stroke.item), stroke.thickness) == 0
+}
+
+// Each of them across this axis has the whole width that's nearest to its thickness, or one pixel.
 spec fn Layout.has_nearest_widths(
   self,
   rects: [PixelRect],
@@ -9,7 +14,7 @@ spec fn Layout.has_nearest_widths(
   scale: Fraction,
 ) -> Bool {
   rects.size == @items.size and every stroke: Stroke {
-    if @is_marked(stroke) and stroke.thickness == dimension {
+    if @is_outside(stroke) and stroke.thickness == dimension {
       stroke.pixels(rects) == max(nearest_pixel(@thickness(stroke), scale), 1)
     }
   }
@@ -22,12 +27,12 @@ spec fn Layout.is_ideal(
   scale: Fraction,
   max_shift: Size?,
 ) -> Bool {
-  @stays_close(rects, dimension, scale, max_shift)
-    and @keeps_order(rects, dimension)
+  @stays_close(rects, 0, dimension, scale, max_shift)
+    and @keeps_order(rects, 0, dimension)
     and @has_nearest_widths(rects, dimension, scale)
 }
 
-// Some rectangles would give every stroke its nearest width, and keep to all of the other rules.
+// Some rectangles would give each of them its nearest width, and keep to all of the other rules.
 spec fn Layout.has_room_for_strokes(self, scale: Fraction, max_shift: Size?) -> Bool {
   every dimension: Dimension {
     any rects: List<PixelRect> { @is_ideal(rects, dimension, scale, max_shift) }
@@ -44,7 +49,7 @@ spec fn Layout.is_member(
   edges: Edges,
   dimension: Dimension,
 ) -> Bool {
-  @is_marked(stroke)
+  @is_outside(stroke)
     and stroke.thickness == dimension
     and @thickness(stroke).numerator != 0
     and thicknesses.rank(@thickness(stroke)) == rank
@@ -69,18 +74,29 @@ spec fn Layout.groups_strokes(
   }
 }
 
-// The pixel that the rectangles give to one of the items' edges.
+// The pixel that the rectangles give to an edge in the root's group.
 spec fn Layout.pixel_of(self, position: Fraction, rects: [PixelRect], dimension: Dimension) -> Int {
   if rects.size != @items.size { return 0 }
-  if @items.find_where(item => item.along(dimension).start == position) is some(i) {
+  all = range_list(0, @items.size)
+  if all.find_where(i => @has_edge_at(position, i, :start, dimension)) is some(i) {
     return rects[i].edge(dimension, :start)
   }
 
-  if @items.find_where(item => item.along(dimension).end == position) is some(i) {
+  if all.find_where(i => @has_edge_at(position, i, :end, dimension)) is some(i) {
     return rects[i].edge(dimension, :end)
   }
 
   0
+}
+
+spec fn Layout.has_edge_at(
+  self,
+  position: Fraction,
+  i: Int,
+  side: Side,
+  dimension: Dimension,
+) -> Bool {
+  @is_in(i, 0, dimension) and @items[i].along(dimension).edge(side) == position
 }
 
 // Ideal rectangles give each edge a pixel, and the solver allows those pixels.
@@ -94,14 +110,14 @@ proof fn Layout.solver_has_room(
   scale: Fraction,
   max_shift: Size?,
 ) {
-  require scale.numerator > 0 and @has_edges(edges, dimension) and @has_thicknesses(thicknesses)
+  require scale.numerator > 0 and @has_edges(edges, 0, dimension) and @has_thicknesses(thicknesses)
   require @groups_strokes(families, thicknesses, edges, dimension, scale)
   require every way: List<Int> {
-    solver.allows(way) == @can_place(way, edges, dimension, scale, max_shift)
+    solver.allows(way) == @can_place(way, edges, 0, :nearest, dimension, scale, max_shift)
   }
 
   require every position in edges.positions {
-    subpixels.is_in_range(subpixels.exactly(position, scale))
+    subpixels.is_offset(subpixels.exactly_between(fraction.zero, position, scale))
   }
 
   require any rects: List<PixelRect> { @is_ideal(rects, dimension, scale, max_shift) }
@@ -127,7 +143,9 @@ spec fn Layout.has_pixels(
   rects.size == @items.size and every i, item in @items {
     every side: Side {
       rank = edges.rank(item.along(dimension).edge(side))
-      rank < way.size and way[rank] == rects[i].edge(dimension, side)
+      if @is_in(i, 0, dimension) {
+        rank < way.size and way[rank] == rects[i].edge(dimension, side)
+      }
     }
   }
 }
@@ -142,17 +160,16 @@ proof fn Layout.ideal_is_arrangement(
   max_shift: Size?,
 ) {
   require scale.numerator > 0
-    and @has_edges(edges, dimension)
+    and @has_edges(edges, 0, dimension)
     and @is_ideal(rects, dimension, scale, max_shift)
   require way == edges.positions.map(position => @pixel_of(position, rects, dimension))
   claim @has_pixels(rects, way, edges, dimension)
-  claim @can_place(way, edges, dimension, scale, max_shift)
+  claim @can_place(way, edges, 0, :nearest, dimension, scale, max_shift)
 
   prove every at, position in edges.positions {
     any i in 0..@items.size {
       any side: Side {
-        @items[i].along(dimension).edge(side) == position
-          and rects[i].edge(dimension, side) == way[at]
+        @has_edge_at(position, i, side, dimension) and rects[i].edge(dimension, side) == way[at]
       }
     }
   }
@@ -160,10 +177,12 @@ proof fn Layout.ideal_is_arrangement(
   prove every i, item in @items {
     every side: Side {
       rank = edges.rank(item.along(dimension).edge(side))
-      rank < way.size and way[rank] == rects[i].edge(dimension, side)
+      if @is_in(i, 0, dimension) {
+        rank < way.size and way[rank] == rects[i].edge(dimension, side)
+      }
     }
   } by {
-    edges.rank_finds(item.along(dimension).edge(side))
+    if @is_in(i, 0, dimension) { edges.rank_finds(item.along(dimension).edge(side)) }
   }
 
   prove every at in 1..way.size { way[at - 1] <= way[at] } by {
@@ -171,19 +190,22 @@ proof fn Layout.ideal_is_arrangement(
   }
 
   prove every position in edges.positions {
-    subpixels.rounded(subpixels.exactly(position, scale)) == nearest_pixel(position, scale)
+    subpixels.rounded(subpixels.exactly_between(fraction.zero, position, scale))
+      == nearest_pixel(position, scale)
   } by {
+    subpixels.offset_from_zero_is_position(position, scale)
     subpixels.rounding_twice_is_harmless(position, scale)
   }
 
   prove every side: Side {
     position = @items[0].along(dimension).edge(side)
     edges.rank(position) < way.size
-      and way[edges.rank(position)]
-        == subpixels.rounded(subpixels.exactly(edges.positions[edges.rank(position)], scale))
+      and way[edges.rank(position)] == nearest_pixel(edges.positions[edges.rank(position)], scale)
   } by {
-    rank_keeps_place(edges, @items[0].along(dimension).edge(side), scale)
-    subpixels.rounding_twice_is_harmless(@items[0].along(dimension).edge(side), scale)
+    position = @items[0].along(dimension).edge(side)
+    rank_keeps_place(edges, position, scale)
+    subpixels.rounding_twice_is_harmless(position, scale)
+    subpixels.rounding_twice_is_harmless(edges.positions[edges.rank(position)], scale)
   }
 }
 
@@ -234,7 +256,7 @@ proof fn Layout.ideal_fits(
 
   // A family's span is some stroke's, and is as long as that stroke is wide.
   prove every stroke: Stroke {
-    if @is_marked(stroke) and stroke.thickness == dimension {
+    if @is_outside(stroke) and stroke.thickness == dimension {
       span = @items[Int(stroke.item)].along(dimension).span(edges)
       span.start < way.size
         and span.end < way.size
@@ -257,18 +279,19 @@ proof fn Layout.fitting_gives_nearest_widths(
 ) {
   require scale.numerator > 0 and @has_thicknesses(thicknesses)
   require @groups_strokes(families, thicknesses, ruler.edges, dimension, scale)
-  require @is_measured(rects, dimension, ruler) and all_fit(families, Int(dimension), ruler.pixels)
+  require @is_measured(rects, 0, dimension, ruler)
+    and all_fit(families, Int(dimension), ruler.pixels)
   require any ideal: List<PixelRect> { @is_ideal(ideal, dimension, scale, max_shift) }
   claim @has_nearest_widths(rects, dimension, scale)
   claim every stroke: Stroke {
-    if @is_marked(stroke) and stroke.thickness == dimension {
+    if @is_outside(stroke) and stroke.thickness == dimension {
       rank = thicknesses.rank(@thickness(stroke))
       rank < families.size and stroke.pixels(rects) == families[rank].ideal()
     }
   }
 
   prove every stroke: Stroke {
-    if @is_marked(stroke) and stroke.thickness == dimension {
+    if @is_outside(stroke) and stroke.thickness == dimension {
       rank = thicknesses.rank(@thickness(stroke))
       rank < families.size
         and stroke.pixels(rects) == families[rank].ideal()
@@ -277,8 +300,14 @@ proof fn Layout.fitting_gives_nearest_widths(
   } by {
     extent = @items[Int(stroke.item)].along(dimension)
     @family_has_nearest_width(stroke, families, thicknesses, scale)
-    prove extent.size.numerator != 0
-      or (is_at_most(extent.end, extent.start) and is_at_most(extent.start, extent.end))
+    extent.is_in_order()
+    prove every ideal: List<PixelRect> {
+      if @is_ideal(ideal, dimension, scale, max_shift) { extent.size.numerator != 0 }
+    } by {
+      prove stroke.pixels(ideal) >= 1 and @is_in(Int(stroke.item), 0, dimension)
+      prove not is_at_most(extent.edge(:end), extent.edge(:start))
+    }
+
     prove extent.size.numerator != 0
     prove @is_member(
       stroke,
@@ -287,6 +316,43 @@ proof fn Layout.fitting_gives_nearest_widths(
       thicknesses,
       ruler.edges,
       dimension,
+    )
+  }
+}
+
+proof fn Layout.room_is_used(
+  self,
+  rects: [PixelRect],
+  reported: [Stroke],
+  rulers: Rulers,
+  draft: Draft,
+  dimension: Dimension,
+  scale: Fraction,
+  max_shift: Size?,
+) {
+  spec groups = draft.groups[Int(dimension)]
+
+  require @is_draft(draft, scale, max_shift)
+    and @is_snapped(rects, rulers, groups, dimension, scale, max_shift)
+  require @lists_other_widths(rects, reported, draft.thicknesses, draft.widths)
+
+  claim if @has_room_for_strokes(scale, max_shift) {
+    @has_nearest_widths(rects, dimension, scale)
+      and every stroke in reported { stroke.thickness != dimension or not @is_outside(stroke) }
+  }
+
+  if @has_room_for_strokes(scale, max_shift) {
+    @group_is_tidy(0, rects, rulers, groups, dimension, scale, max_shift)
+    prove @is_granted(rulers[0], groups[0], 0, dimension)
+    prove rulers[0].edges == groups[0].edges and groups[0].axis.solver.allows(rulers[0].pixels)
+    @fitting_gives_nearest_widths(
+      rects,
+      draft.families,
+      draft.thicknesses,
+      rulers[0],
+      dimension,
+      scale,
+      max_shift,
     )
   }
 }

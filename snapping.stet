@@ -9,14 +9,11 @@ pub fn Layout.snap(self, scale: Fraction, max_shift: Size? = none) -> Snapped fa
   claim if fails { scale.numerator <= 0 or not @is_in_range(scale) }
   claim if succeeds { result.rects.size == @items.size }
 
-  // Edges neither split nor swap, the root is pinned, and max_shift is kept.
+  // In each group, edges neither split nor swap, and max_shift is kept. The root is pinned, and
+  // each sheet starts where it should.
   claim if succeeds {
-    @keeps_order(result.rects, :width) and @keeps_order(result.rects, :height)
-  }
-
-  claim if succeeds {
-    @stays_close(result.rects, :width, scale, max_shift)
-      and @stays_close(result.rects, :height, scale, max_shift)
+    @has_tidy_edges(result.rects, :width, scale, max_shift)
+      and @has_tidy_edges(result.rects, :height, scale, max_shift)
   }
 
   // Strokes that aren't reported are right, and those that are reported differ from them.
@@ -27,25 +24,43 @@ pub fn Layout.snap(self, scale: Fraction, max_shift: Size? = none) -> Snapped fa
 
   claim if succeeds { @reports_only_odd_strokes(result.rects, result.lacking_room) }
 
-  // The strokes all get their nearest widths, with no report, exactly when there's room for that.
+  // The strokes outside every panel and sheet all get their nearest widths, with no report, exactly
+  // when there's room for that.
   claim if succeeds {
     @has_room_for_strokes(scale, max_shift)
-      == (result.lacking_room.is_empty()
+      == (result.lacking_room.all(stroke => not @is_outside(stroke))
         and @has_nearest_widths(result.rects, :width, scale)
         and @has_nearest_widths(result.rects, :height, scale))
   }
 
   claim if succeeds { @lists_unmet_requests(result.rects, result.unmet_requests) }
 
+  // This is what `requests_hide_nothing` and `requests_resize_no_panel` follow from.
+  claim if succeeds {
+    @without_requests().draft(scale, max_shift) returns draft
+      and @follows(result.rects, draft.groups[0], :width)
+      and @follows(result.rects, draft.groups[1], :height)
+  }
+
   if scale.numerator <= 0 { fail :scale_not_positive }
 
   // The draft can't see the requests, so it's the same with or without them.
   var draft = @without_requests().draft(scale, max_shift)
+  proof @shares_draft(@without_requests(), draft, scale, max_shift)
+  spec drafted = draft
   across = @grant_requests(edit draft.groups[0], draft.groupings[0], :width, scale)
   down = @grant_requests(edit draft.groups[1], draft.groupings[1], :height, scale)
   Draft { groupings, thicknesses, widths, .. } = draft
   rects = @rects(groupings, across, down, scale)
+  proof @groups_are_tidy(rects, across, drafted.groups[0], :width, scale, max_shift)
+  proof @groups_are_tidy(rects, down, drafted.groups[1], :height, scale, max_shift)
   lacking_room = @lacking_room(rects, thicknesses, widths)
+  proof @widths_are_rounded(rects, lacking_room, thicknesses, widths, scale)
+  proof @room_is_used(rects, lacking_room, across, drafted, :width, scale, max_shift)
+  proof @room_is_used(rects, lacking_room, down, drafted, :height, scale, max_shift)
+  prove @home(0, :width) == 0 and @home(0, :height) == 0
+  prove @stays_close(rects, 0, :width, scale, max_shift) and @keeps_order(rects, 0, :width)
+  prove @stays_close(rects, 0, :height, scale, max_shift) and @keeps_order(rects, 0, :height)
   Snapped { rects, lacking_room, unmet_requests: @unmet_requests(rects) }
 }
 
@@ -56,6 +71,20 @@ pub proof fn Layout.requests_hide_nothing(self, scale: Fraction, max_shift: Size
     every i in 0..@items.size {
       every dimension: Dimension {
         if unasked.rects[i].length(dimension) >= 1 { asked.rects[i].length(dimension) >= 1 }
+      }
+    }
+  }
+}
+
+// A panel has the same size with and without the requests.
+pub proof fn Layout.requests_resize_no_panel(self, scale: Fraction, max_shift: Size?) {
+  claim if @snap(scale, max_shift) returns asked
+      and @without_requests().snap(scale, max_shift) returns unasked {
+    every i, item in @items {
+      every dimension: Dimension {
+        if item.along(dimension).role == :panel {
+          asked.rects[i].length(dimension) == unasked.rects[i].length(dimension)
+        }
       }
     }
   }
@@ -75,13 +104,16 @@ type Draft {
 fn Layout.draft(self, scale: Fraction, max_shift: Size?) -> Draft fails LayoutError {
   proved require scale.numerator > 0
   claim if fails { not @is_in_range(scale) }
+  claim if succeeds { @is_draft(result, scale, max_shift) }
 
   groupings = [@grouping(:width), @grouping(:height)]
-  edges = [@edges(groupings[0].items[0], :width), @edges(groupings[1].items[0], :height)]
+  edges = [@edges(0, groupings[0].items[0], :width), @edges(0, groupings[1].items[0], :height)]
   var axes = [
     @axis(edges[0], 0, :nearest, :width, scale, max_shift),
     @axis(edges[1], 0, :nearest, :height, scale, max_shift),
   ]
+
+  spec unmarked = axes
 
   // The strokes outside every panel and sheet settle the widths.
   strokes = @strokes()
@@ -89,11 +121,33 @@ fn Layout.draft(self, scale: Fraction, max_shift: Size?) -> Draft fails LayoutEr
   outside = strokes.filter(stroke => groupings[Int(stroke.thickness)].homes[Int(stroke.item)] == 0)
   families = @families(outside, thicknesses, edges, scale)
   widths = fix_widths(edit axes, families)
+  prove if @has_room_for_strokes(scale, max_shift) { have_room(unmarked, families) } by {
+    @solver_has_room(unmarked[0].solver, families, thicknesses, edges[0], :width, scale, max_shift)
+    @solver_has_room(unmarked[1].solver, families, thicknesses, edges[1], :height, scale, max_shift)
+  }
+
   axes[0].place()
   axes[1].place()
 
   var groups = [Groups(), Groups()]
-  for at, axis in take axes { groups[at][0] = Group { edges: edges[at], axis } }
+  spec placed = axes
+  for at, axis in take axes {
+    invariant every done in 0..2 {
+      (every frame, _ in groups[done] { frame == 0 })
+        and if done < at {
+          groups[done].get(0) is some(group)
+            and group.edges == edges[done]
+            and group.far_edge == :nearest
+            and identical(group.axis, placed[done])
+        }
+    }
+
+    groups[at][0] = Group { edges: edges[at], far_edge: :nearest, axis }
+  }
+
+  prove groups[0].has(0) and groups[1].has(0)
+  prove @is_group(groups[0][0], 0, :width, scale, max_shift)
+  prove @is_group(groups[1][0], 0, :height, scale, max_shift)
   @draft_contents(edit groups[0], groupings[0], thicknesses, widths, :width, scale, max_shift)
   @draft_contents(edit groups[1], groupings[1], thicknesses, widths, :height, scale, max_shift)
   Draft { groupings, groups, thicknesses, families, widths }
@@ -107,24 +161,46 @@ fn Layout.grant_requests(
   dimension: Dimension,
   scale: Fraction,
 ) -> Rulers fails LayoutError {
+  proved require @is_grouping(grouping, dimension)
+  proved require every _, group in groups {
+    group.axis.solver.pixels.size == group.edges.positions.size
+  }
+
   claim if fails { not @is_in_range(scale) }
+  claim if succeeds { @are_granted(result, old groups, dimension) }
 
   shares = @shares(groups, grouping, dimension, scale)
   var rulers = Rulers()
   for frame, edit group in groups {
-    if shares.get(frame) is some(asked) {
-      items = grouping.items[frame]
-      panels = items.filter(at => @role(at, dimension) == :panel)
-      (spans, fixed) =
-        (@spans(items, group.edges, dimension), @spans(panels, group.edges, dimension))
-      equalize(edit group.axis, asked, spans, fixed)
-    }
-
-    proof group.axis.solver.keeps_order()
-    rulers[frame] = Ruler(group.edges, group.axis.solver.pixels)
+    asked: [Share] = shares.get(frame) else []
+    rulers[frame] = @grant_shares(edit group, frame, grouping.items[frame], asked, dimension)
   }
 
   rulers
+}
+
+fn Layout.grant_shares(
+  self,
+  edit group: Group,
+  frame: Size,
+  items: [Size],
+  shares: [Share],
+  dimension: Dimension,
+) -> Ruler {
+  proved require @lists_items(items, frame, dimension)
+    and (shares.is_empty() or not @requests.is_empty())
+  proved require group.axis.solver.pixels.size == group.edges.positions.size
+  claim @is_granted(result, old group, frame, dimension)
+
+  if not shares.is_empty() {
+    panels = items.filter(at => @role(at, dimension) == :panel)
+    spans = @spans(items, group.edges, dimension)
+    equalize(edit group.axis, shares, spans, @spans(panels, group.edges, dimension))
+  }
+
+  proof group.axis.solver.keeps_order()
+  proof group.axis.solver.meets_earlier(old group.axis.solver)
+  Ruler(group.edges, group.axis.solver.pixels)
 }
 
 fn Layout.unmet_requests(self, rects: [PixelRect]) -> List<RequestId> {
@@ -179,8 +255,14 @@ fn Layout.lacking_room(
   lacking
 }
 
-fn Layout.edges(self, items: [Size], dimension: Dimension) -> Edges {
-  gather(items.flat_map(at => [@items[at].along(dimension).start, @items[at].along(dimension).end]))
+fn Layout.edges(self, frame: Size, items: [Size], dimension: Dimension) -> Edges {
+  proved require frame < @items.size and @lists_items(items, frame, dimension)
+  claim @has_edges(result, frame, dimension)
+
+  gather(([frame] + items).flat_map(at => [
+    @items[at].along(dimension).start,
+    @items[at].along(dimension).end,
+  ]))
 }
 
 fn Layout.axis(
@@ -192,8 +274,20 @@ fn Layout.axis(
   scale: Fraction,
   max_shift: Size?,
 ) -> Axis fails LayoutError {
-  proved require scale.numerator > 0
+  proved require scale.numerator > 0 and @has_edges(edges, frame, dimension)
   claim if fails { not @is_in_range(scale) }
+  claim if succeeds and frame == 0 {
+    every position in edges.positions {
+      subpixels.is_offset(subpixels.exactly_between(fraction.zero, position, scale))
+    }
+  }
+
+  claim if succeeds {
+    every way: List<Int> {
+      result.solver.allows(way)
+        == @can_place(way, edges, frame, far_edge, dimension, scale, max_shift)
+    }
+  }
 
   // If the outermost edges are in range on the device, they all are.
   for at in [0, edges.positions.size - 1] { _ = scaled(edges.positions[at], scale) }
@@ -201,6 +295,10 @@ fn Layout.axis(
   extent = @items[frame].along(dimension)
   origin = if frame == 0 { fraction.zero } else { extent.start }
   exact = edges.positions.map(position => subpixels.between(origin, position, scale))
+  prove every at in 1..exact.size { exact[at - 1] <= exact[at] } by {
+    subpixels.offsets_keep_order(origin, edges.positions[at - 1], edges.positions[at], scale)
+  }
+
   Axis(exact, extent.span(edges), far_edge, max_shift)
 }
 
@@ -236,7 +334,8 @@ fn Layout.thicknesses(self, strokes: [Stroke]) -> Edges {
   gather(strokes.map(stroke => @extent(stroke).size))
 }
 
-// Returns a family for each thickness, thinnest first.
+// Returns a family for each thickness, thinnest first, of the strokes outside every panel and
+// sheet.
 fn Layout.families(
   self,
   strokes: [Stroke],
@@ -245,7 +344,7 @@ fn Layout.families(
   scale: Fraction,
 ) -> List<Family> fails LayoutError {
   proved require @has_thicknesses(thicknesses)
-  proved require every stroke: Stroke { strokes.has(stroke) == @is_marked(stroke) }
+  proved require every stroke: Stroke { strokes.has(stroke) == @is_outside(stroke) }
   claim if succeeds {
     @groups_strokes(result, thicknesses, edges[0], :width, scale)
       and @groups_strokes(result, thicknesses, edges[1], :height, scale)

@@ -81,11 +81,16 @@ pub fn Axis.new(take exact: List<Int>, frame: Span, far_edge: FarEdge, max_shift
 }
 
 // Stops later demands from taking more than half of any item, or of any gap between neighboring
-// edges. An item that only got a pixel by rounding up keeps it, but such a gap may close.
-pub fn Axis.prevent_crushing(edit self, items: [Span]) {
+// edges. An item that only got a pixel by rounding up keeps it, but such a gap may close. A panel
+// keeps just the size that it has.
+pub fn Axis.prevent_crushing(edit self, items: [Span], panels: [Span]) {
   claim @solver.builds_on(old @solver)
   claim every way: List<Int> {
     if @solver.allows(way) { hides_nothing(way, old @solver.pixels, items) }
+  }
+
+  claim every way: List<Int> {
+    if @solver.allows(way) { keeps_sizes(way, old @solver.pixels, panels) }
   }
 
   pixels = @solver.pixels
@@ -108,20 +113,9 @@ pub fn Axis.prevent_crushing(edit self, items: [Span]) {
     }
   }
 
-  if @solver.grant(halves) is not none { panic("the edges already meet these demands") }
-}
-
-// Stops later demands from changing these spans' sizes.
-pub fn Axis.prevent_resizing(edit self, spans: [Span]) {
-  claim @solver.builds_on(old @solver)
-  claim every way: List<Int> {
-    if @solver.allows(way) { keeps_sizes(way, old @solver.pixels, spans) }
-  }
-
-  pixels = @solver.pixels
   sizes =
-    spans.map(span => Demand { span, fit: :exactly, size: pixels[span.end] - pixels[span.start] })
-  if @solver.grant(sizes) is not none { panic("the edges already meet these demands") }
+    panels.map(span => Demand { span, fit: :exactly, size: pixels[span.end] - pixels[span.start] })
+  if @solver.grant(halves + sizes) is not none { panic("the edges already meet these demands") }
 }
 
 // Moves each edge to its best pixel, among those that meet every demand that was granted.

@@ -50,6 +50,15 @@ pub proof fn Edges.ranks_keep_order(self) {
   }
 }
 
+pub proof fn Edges.ranks_compare(self, a: Fraction, b: Fraction) {
+  require @positions.has(a) and @positions.has(b)
+  claim (@rank(a) <= @rank(b)) == is_at_most(a, b)
+
+  @ranks_keep_order()
+  @rank_finds(a)
+  @rank_finds(b)
+}
+
 pub spec fn Ruler.puts(self, position: Fraction, pixel: Int) -> Bool {
   @edges.rank(position) < @pixels.size and @pixels[@edges.rank(position)] == pixel
 }
