@@ -348,8 +348,10 @@ proof fn rank_keeps_offset(edges: Edges, origin: Fraction, position: Fraction, s
     subpixels.exactly_between(origin, edges.positions[edges.rank(position)], scale)
   ) == nearest_offset(origin, position, scale)
 
-  edges.rank_finds(position)
+  // As in `rank_keeps_place`, the edge at that rank and the position are each at most the other.
   subpixels.offsets_keep_order(origin, edges.positions[edges.rank(position)], position, scale)
+
+  // This is the other way around.
   subpixels.offsets_keep_order(origin, position, edges.positions[edges.rank(position)], scale)
   subpixels.rounding_an_offset_twice_is_harmless(origin, position, scale)
 }

@@ -236,7 +236,6 @@ proof fn Layout.frame_is_pinned(
   extent.is_in_order()
   edges.rank_finds(extent.end)
   edges.ranks_compare(extent.start, extent.end)
-  edges.ranks_compare(extent.end, extent.start)
 }
 
 proof fn Extent.is_in_order(self) {
@@ -283,7 +282,6 @@ proof fn Layout.item_follows(
   frame = @home(i, dimension)
   prove groups.has(frame) and rulers.has(frame)
   prove @is_granted(rulers[frame], groups[frame], frame, dimension)
-  prove size == extent.span(rulers[frame].edges).size_in(rulers[frame].pixels)
   extent.is_in_order()
   rulers[frame].keeps_order()
 }
@@ -306,19 +304,17 @@ proof fn Layout.group_is_tidy(
     rects[frame].edge(dimension, :start) == @origin_of(frame, rects, dimension, scale)
   }
 
-  prove rulers.has(frame)
-
   (ruler, group) = (rulers[frame], groups[frame])
   prove @is_group(group, frame, dimension, scale, max_shift)
     and @is_granted(ruler, group, frame, dimension)
   prove @has_edges(ruler.edges, frame, dimension) and @suits(group.far_edge, frame, dimension)
-  prove @can_place(ruler.pixels, ruler.edges, frame, group.far_edge, dimension, scale, max_shift)
   @item_follows(frame, rects, rulers, groups, dimension, scale, max_shift)
   prove if group.far_edge is :at(size) { size == rects[frame].length(dimension) }
   if frame > 0 {
     @frame_is_pinned(ruler.pixels, ruler.edges, frame, group.far_edge, dimension, scale, max_shift)
   }
 
+  // The frame's own edges are now where its ruler has them, as its contents' are.
   prove @is_measured(rects, frame, dimension, ruler)
   @arranging_stays_close(rects, frame, group.far_edge, dimension, ruler, scale, max_shift)
   @measuring_keeps_order(rects, frame, dimension, ruler)

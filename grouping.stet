@@ -155,9 +155,9 @@ fn Layout.rects(
 
   var rects = List<PixelRect>()
   for at in 0..@items.size {
-    invariant rects.size == at
+    // Adding a rectangle doesn't change where the earlier ones are measured from.
     invariant @is_assembled(rects, across, :width, scale)
-    invariant @is_assembled(rects, down, :height, scale)
+      and @is_assembled(rects, down, :height, scale)
 
     (x_home, y_home) = (groupings[0].homes[at], groupings[1].homes[at])
     (x, width) = @measure(at, x_home, across[x_home], rects, :width, scale)

@@ -58,9 +58,6 @@ pub fn Layout.snap(self, scale: Fraction, max_shift: Size? = none) -> Snapped fa
   proof @widths_are_rounded(rects, lacking_room, thicknesses, widths, scale)
   proof @room_is_used(rects, lacking_room, across, drafted, :width, scale, max_shift)
   proof @room_is_used(rects, lacking_room, down, drafted, :height, scale, max_shift)
-  prove @home(0, :width) == 0 and @home(0, :height) == 0
-  prove @stays_close(rects, 0, :width, scale, max_shift) and @keeps_order(rects, 0, :width)
-  prove @stays_close(rects, 0, :height, scale, max_shift) and @keeps_order(rects, 0, :height)
   Snapped { rects, lacking_room, unmet_requests: @unmet_requests(rects) }
 }
 

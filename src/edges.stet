@@ -55,7 +55,6 @@ pub proof fn Edges.ranks_compare(self, a: Fraction, b: Fraction) {
   claim (@rank(a) <= @rank(b)) == is_at_most(a, b)
 
   @ranks_keep_order()
-  @rank_finds(a)
   @rank_finds(b)
 }
 

@@ -43,7 +43,6 @@ pub fn equalize(edit axis: Axis, shares: [Share], items: [Span], panels: [Span])
   if wishes.is_empty() { return }
 
   axis.prevent_crushing(items, panels)
-  spec protected = axis.solver
 
   var linked = List.filled(wishes.size, List<Member>())
   for at, wish in wishes { linked[leaders[at]].extend(wish.members) }
@@ -61,7 +60,6 @@ pub fn equalize(edit axis: Axis, shares: [Share], items: [Span], panels: [Span])
   }
 
   axis.place()
-  proof axis.solver.meets_earlier(protected)
 }
 
 // `linked` has the members of each set of wishes, under its leader.

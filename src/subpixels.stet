@@ -120,7 +120,6 @@ pub proof fn offsets_keep_order(origin: Fraction, a: Fraction, b: Fraction, scal
 
   a_top = a.numerator * origin.denominator - origin.numerator * a.denominator
   b_top = b.numerator * origin.denominator - origin.numerator * b.denominator
-  prove a_top * b.denominator <= b_top * a.denominator
   quotients_keep_order(
     a_top,
     a.denominator,
