@@ -1,4 +1,4 @@
-import pixelsnap { Dimension, Fraction, Layout, Rect, root }
+import pixelsnap { Dimension, Fraction, ItemId, Layout, Rect, root }
 import random
 
 const limit = 1 << 40
@@ -46,4 +46,23 @@ test "any layout in range is snapped, however lopsided" (seed: u64) {
 
   snapped = layout.snap(Fraction(1 + rng.below(1000), 1000))
   expect snapped.rects.all(rect => rect.width >= 0 and rect.height >= 0)
+}
+
+test "any nest of panels and sheets in range is snapped, however lopsided" (seed: u64) {
+  var rng = random.new(seed)
+  var layout = Layout(Rect(0, 0, any_size(edit rng, 40), 1)), items: List<ItemId> = [root]
+  (size, over) = (any_size(edit rng, 39), 1 + any_size(edit rng, 20))
+  for _ in 0..rng.below(16) {
+    x = any_size(edit rng, 35) - any_size(edit rng, 35)
+    width = [size, any_size(edit rng, 39)][rng.below(2)]
+    item = layout.add(items[rng.below(items.size)], Rect(x, 0, width, 1, over))
+    items.push(item)
+    if rng.below(3) == 0 { layout.mark_panel(item, :width) }
+    if rng.below(4) == 0 { layout.mark_sheet(item, :width) }
+    if rng.below(3) == 0 { layout.mark_stroke(item, :width) }
+    _ = layout.request_equal(items.filter(_ => rng.below(4) == 0), :width)
+  }
+
+  snapped = layout.snap(Fraction(1 + rng.below(1000), 1000))
+  expect snapped.rects.all(rect => rect.width >= 0)
 }
