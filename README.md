@@ -41,30 +41,71 @@ This prints three rectangles that are 42 pixels wide. demo/main.stet draws a lon
 | `layout.mark_stroke(item, :height)` | Marks a line, and says which dimension is its thickness. |
 | `layout.add_border(item, thickness)` | Adds four strokes just inside an item, and returns their ids. |
 | `layout.request_equal(items, :width)` | Asks for one width or one height, and returns the request's id. |
+| `layout.mark_panel(item, :height)` | Makes an item a fixed frame, whose contents are snapped by themselves. |
+| `layout.mark_sheet(item, :height)` | Makes an item something that scrolls behind its parent, and grows as its contents need. |
 | `layout.snap(scale)` | Returns `rects`, which are measured from the device's origin, `lacking_room` and `unmet_requests`. |
 
 - **Rounding adds up.** Forty equal rows of 22.5 pixels end 20 pixels from their exact place, and their contents move with them. If you'd rather have the request reported, pass `max_shift: 2` to `snap`, and no edge will be more than two pixels from its nearest one.
 - **A request only evens out sizes that are within a pixel,** counting the items that earlier requests have tied to its own. Otherwise it's left alone, and listed if the sizes differ.
 - **Items under a pixel can vanish** when their edges round to the same pixel, so mark any that have to show as strokes. A request never hides one that would have shown. If one of its items would, they all get a pixel or more, or the request is listed.
-- **One stroke that can't fit may get others of its thickness reported,** even distant ones, since the rest then only get what a nudge of a pixel gives them.
+- **One stroke that can't fit may get others of its thickness reported,** even distant ones in its group, since the rest then only get what a nudge of a pixel gives them.
 - **There's no search of combinations of sizes.** Room is judged with the other strokes, and the requests that were met, at the sizes that they got. So something can be reported that would have fitted if they'd had other sizes.
-- **Failures.** A negative size, a scale that isn't positive, and a position or a marked size beyond 2^40 pixels fail with a `LayoutError`. A zero denominator, or a fraction whose parts outgrow 64 bits, fails with a `FractionError`. Use an id only with the layout that it came from.
-- **Speed.** A table of 360 items takes about a millisecond, and one of 18,000 takes 0.1 to 0.5 s. In a list of equal rows, the time grows in step with the rows. 50,000 with a line under each take a third of a second and 120 MB, and up to about two seconds with borders, labels and requests that are refused. The time still grows with the square of the size where requests are nested hundreds deep, or thousands of separate ones press on each other and can't all have their nearest sizes. With 50,000 rows, that can take minutes, so make one request for all of them.
+- **Failures.** A negative size, a scale that isn't positive, marking the root as a panel or a sheet, and a position or a marked size beyond 2^40 pixels fail with a `LayoutError`. A zero denominator, or a fraction whose parts outgrow 64 bits, fails with a `FractionError`. Use an id only with the layout that it came from.
+- **Speed.** A table of 360 items takes about a millisecond, and one of 18,000 takes 0.1 to 0.5 s. In a list of equal rows, the time grows in step with the rows. 50,000 with a line under each take a third of a second and 120 MB, and up to about two seconds with borders, labels and requests that are refused. It's the same on a sheet, and 10,000 small panels take about half a second. The time still grows with the square of the size where requests are nested hundreds deep, or thousands of separate ones press on each other and can't all have their nearest sizes. With 50,000 rows, that can take minutes, so make one request for all of them.
 
 NOTES.md has the rules for who gets room when there isn't enough.
 
+## Panels and sheets
+Every edge along an axis is snapped with all the others, so equal rows in one part of a screen can squeeze another. To have a part snapped apart, mark it as a panel or a sheet, in width, height or both, before or after adding its children. Here's a list that scrolls between a header and a footer:
+
+```stet
+import ui/pixelsnap { Fraction, Layout, Rect, root }
+
+fn main() {
+  var layout = Layout(Rect(0, 0, 400, 600))
+  header = layout.add(root, Rect(0, 0, 400, 40))
+  view = layout.add(root, Rect(0, 40, 400, 540))
+  footer = layout.add(root, Rect(0, 580, 400, 20))
+
+  // The sheet's offset is how far it's scrolled, here by 10 units.
+  sheet = layout.add(view, Rect(0, -10, 400, 1800))
+  layout.mark_sheet(sheet, :height)
+  rows = List.filled_by(100, at => layout.add(sheet, Rect(0, 18 * at, 400, 18)))
+  _ = layout.request_equal(rows, :height)
+
+  snapped = layout.snap(Fraction(5, 4))
+  for item in [header, view, footer, sheet, rows[0]] { Console.print("{snapped.rect(item)}") }
+}
+```
+The header, the view and the footer are 50, 675 and 25 pixels high. Every row is 23, and the sheet starts at y = 38 and is 2,300 high, so it can scroll by 1,625 pixels. With another offset, the sheet and its rows move by whole pixels, and no size changes.
+
+An item's contents are all its descendants, its border included. The contents of each panel or sheet are a *group* with its own two edges, and the items outside them all are another. Panels and sheets nest, and an item with both marks is a sheet. In a dimension that isn't marked, everything is ordinary, so a scrolling table's columns still line up with its header.
+
+| | A panel | A sheet |
+|-|-|-|
+| Where it starts | It's snapped with the items around it, as if it were empty. | At its parent's snapped start, plus its own offset, rounded. |
+| Its size | What it is with no requests. | What its contents need. |
+| What it gives up | It can't grow for its contents, or change size to match another item. So a stroke or a request may be reported that would otherwise have fitted. | It needn't line up with anything around it, or stay inside its parent, and may end far from its exact place. |
+
+Both give up these things:
+- **Edges of different groups needn't coincide or keep their order.** Contents are measured from their frame's snapped start, and so is `max_shift`. Rows in two panes may come out of line.
+- **Strokes inside have no say in their width.** Those outside every panel and sheet settle it, or else it's the nearest. One that doesn't fit at that width is reported.
+- **A request across groups is split,** and each share takes the size that suits its own items and room. If those differ, the request is listed, even where one size would have fitted them all.
+
 ## What's proved
 Building a layout:
-- `Layout`, `add`, `add_border`, `mark_stroke` and `request_equal` store what they were given, and change nothing else. A child lies at its parent's corner plus its offset, and a border is four strokes just inside its item. A call that fails changes nothing, and only a negative size or the arithmetic on fractions can make one fail.
+- `Layout`, `add`, `add_border`, `mark_stroke`, `mark_panel`, `mark_sheet` and `request_equal` store what they were given, and change nothing else. A child lies at its parent's corner plus its offset, and a border is four strokes just inside its item. A call that fails changes nothing, and only a negative size, marking the root as a panel or a sheet, or the arithmetic on fractions can make one fail.
 - When arithmetic on fractions gives an answer, it's exact.
 
 Every result that `snap` returns:
-- Edges that coincided still coincide and no two swap order, so a child that was inside its parent stays inside.
-- The root's edges are on their nearest pixels. If you pass `max_shift`, no other edge is further than that from its nearest pixel. Without it, there's no such limit.
-- A stroke that isn't reported has its exact thickness rounded down or up, and at least a pixel. It's exactly as thick as every other unreported stroke of the same exact thickness, whether upright or level.
+- Within each group, edges that coincided still coincide and no two swap order, so a child that was inside its parent stays inside, unless it's a sheet. With no panels or sheets, the whole layout is one group.
+- A sheet starts at its parent's snapped start, plus its own offset rounded to the nearest pixel.
+- The root's edges are on their nearest pixels. If you pass `max_shift`, no other edge is further than that from its nearest pixel. In a panel or on a sheet, that's the pixel nearest its offset from the frame's snapped start, stopping at a panel's far edge. Without it, there's no such limit.
+- A stroke that isn't reported has its exact thickness rounded down or up, and at least a pixel. It's exactly as thick as every other unreported stroke of the same exact thickness, whether upright or level, and in whichever group.
 - Only strokes are reported, and none that came out as thick as an unreported stroke of the same exact thickness.
-- If there's any way to give every stroke its nearest width (at least a pixel) within the rules on order, the root and `max_shift`, then they all get it and none is reported, whatever has been requested.
+- If there's any way to give every stroke outside the panels and sheets its nearest width (at least a pixel) within the rules on order, the root and `max_shift`, then they all get it and none of them is reported, whatever has been requested.
 - An item that's at least a pixel wide when the layout is snapped with no requests is at least a pixel wide with them, and the same goes for heights.
+- A panel has the same size with the requests as with none.
 - A request is listed exactly when its items' sizes differ. That requests are ever met is only tested.
 
 `snap` fails only if the scale isn't positive, or a position or a size is beyond 2^40 pixels.
@@ -74,12 +115,14 @@ The proofs cover calls that return or fail. They don't rule out a panic, such as
 ## What's only tested
 The random layouts have borders, items that stick out of the root, and `max_shift`.
 - That there was no room for what's reported, when the strokes can't all have their nearest widths, and for any request. One thickness or one request is compared with trying every arrangement of small layouts. Among several, a plain model checks that there's no room while the other strokes, and the requests that were met, keep the sizes that they got.
+- That nothing outside a panel or a sheet changes with its contents, and that scrolling a sheet moves what's on it as one and changes nothing else.
+- That strokes in a panel or on a sheet get their width if there's room, that each share of a split request takes the closest size that fits, and that a sheet's far edge takes its rows' drift.
 - Who gets room first, as NOTES.md has it. That impossible requests cost a later one nothing is tested with one other request in play. Among several, they occasionally do.
 - Which requests are left alone, and that they move nothing.
 - That what's inside equal rows moves with them, in lists with gaps, separators and several sections.
-- That requests leave every item and gap half of its whole pixels, and that with no marks every edge goes to its nearest pixel.
+- That requests leave every item and gap half of its whole pixels, and that with no strokes or requests every edge goes to its nearest pixel, measured as above.
 - That fractions are in lowest terms, and fail with `overflow` only when an answer doesn't fit.
-- That the time for a list grows in step with its rows. test/lists.stet compares lists of 5,000 and 50,000.
+- That the time for a list grows in step with its rows. test/lists.stet compares lists of 5,000 and 50,000, and 1,000 panels with 10,000.
 - That `snap` returns, and doesn't panic on valid input. It's run on up to 300,000 items.
 
 ## What's checked at run time
