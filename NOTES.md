@@ -1,16 +1,16 @@
 # Notes
 
 ## Open questions about the spec
-- A request for one item moves nothing, but once it also names something in a panel, that item is a share and takes its rounded size. So a panel's contents can resize an item outside it in just this way: by joining a request that names that item. I took that as a change to the outside item's marks, and not as breaking rule 9.
+- Should rule 9 give way for squares? An item on a sheet that only scrolls vertically has its height on the sheet, but its width among the items outside. If that width depended on the height, the sheet's contents could move what's outside it. I kept rule 9, so such a square is split, as "Other rules" says. It then takes its rounded width and not the mean, even if the height is far off or has no room to follow. The same goes for a panel or a sheet in either one dimension.
 
 ## Rules that must always hold
-In each dimension, the contents of a panel or a sheet are one group with its own two edges, and the items outside them all are another. A nested panel is in the group around it too, but its contents aren't, and nor is a nested sheet.
+In each dimension, the contents of a panel or a sheet are one group with its own two edges, and the items outside them all are another. A nested panel is in the group around it too, but its contents aren't, and nor is a nested sheet. Asking for a square is a request for equal sizes like any other.
 
 1. No cracks: edges of one group that coincided still coincide.
 2. No two edges of one group swap order, even those of unrelated items, so a child that was inside its parent stays inside, unless it's a sheet.
 3. Strokes of equal width come out equal and at least a pixel wide, whichever groups they're in, or I'm told that they lack room.
-4. My request is listed exactly when its items' sizes differ.
-5. I'm not told that strokes of one thickness, or a request that wasn't left alone, failed if there was room for them. Room is judged with the other strokes, and the requests that were met, at the sizes that they got, and a request has to keep to rules 7, 8 and 11. If every stroke outside the panels and sheets can have its nearest width at once, they all get it. Inside one, room is judged only at the width that was settled outside, and a split request is judged share by share.
+4. My request is listed exactly when its items' sizes differ, or for a square, when its item's width and height do.
+5. I'm not told that strokes of one thickness, or a request that wasn't left alone, failed if there was room for them. Room is judged with the other strokes, and the requests that were met, at the sizes that they got, and a request has to keep to rules 7, 8 and 11. If every stroke outside the panels and sheets can have its nearest width at once, they all get it. Inside one, room is judged only at the width that was settled outside. A split request is judged share by share, and a split square's inner share only at the size that its outer one got.
 6. The layout still fills its window: the root's edges go to their nearest pixels.
 7. Asking for equal sizes never crushes something else. Every item, and every gap between neighboring edges of a group, keeps at least half of its whole pixels, unless the strokes took them.
 8. Asking for equal sizes never hides an item: whatever shows without my requests still shows with them. A request that can't be met that way lacks room.
@@ -33,11 +33,13 @@ In each dimension, the contents of a panel or a sheet are one group with its own
 - A stroke with no thickness stays invisible, since its edges coincide, and is reported.
 - A border's sides overlap at the corners, and stick out if they're thicker than their item.
 - A request that names items in several groups is split. Each group's share is a request of its own there, even if it has one item or they're equal already.
-- Requests in one group are linked when they share an item, or have items with the same two edges in that dimension. Taken in the order that they were made, a request is left alone if it would tie together items whose exact sizes are over a device pixel apart, by itself or through earlier requests that weren't left alone, whether or not those found room. It then moves nothing, and is listed if its items' sizes differ.
-- A request takes the size that fits and is closest to its items' mean, rounded.
+- A request for one item's width, or its height, moves nothing. Once it also names something in a panel, that item is a share and takes its rounded size. That's a change to the outside item's marks, and doesn't break rule 9.
+- A square is split if its item's nearest panel or sheet isn't the same one in both dimensions. The outer share is the dimension whose frame is further out, and it's like any share of one item, whatever the other dimension is. The inner share takes its turn in its own group, and gets the size that the outer one got, or else moves nothing. It counts as tied to all that the outer one is tied to, even by later requests, so only it can be left alone.
+- Requests in one group are linked when they share an item, or have items with the same two edges in that dimension. A square links those on its width with those on its height. Taken in the order that they were made, a request is left alone if it would tie together items whose exact sizes are over a device pixel apart, by itself or through earlier requests that weren't left alone, whether or not those found room. It then moves nothing, and is listed if its items' sizes differ.
+- A request takes the size that fits and is closest to its items' mean, rounded. For a square, that's the mean of the width and the height, even if they'd have been equal anyway.
 - Requests get room in the order that they were made, except that linked ones are first tried as one. Those that were refused are tried again at the end, so a later request can take room that was freed in between.
 - A request may change its size by a pixel, once, to make room for another. Only the latest one that's in the way is asked, and not if it got its own room that way.
 - An unmarked item is as flexible as a gap. Where equal items drift, the largest spaces take most of the error. On a sheet, the drift of equal items that touch, or have only strokes between them, moves all that follows them and the far edge instead, unless they're inside another requested item. Rows with gaps too small for their error can still squeeze a heading above them, unless it's a panel.
 - What's inside a matching item moves with it, to within a pixel and a half plus their changes of size, unless other marks are in the way.
 - An item that's under a pixel, and isn't a stroke, may come out with no size if it has none without the requests. A gap of under a pixel may close.
-- The time to snap a plain list of equal rows, with or without gaps, lines and labels, grows about in step with the number of rows, and 50,000 take a couple of seconds at most, on a sheet or not. So do 10,000 small panels.
+- The time to snap a plain list of equal rows, with or without gaps, lines and labels, grows about in step with the number of rows, and 50,000 take a couple of seconds at most, on a sheet or not. So do 10,000 small panels, and 10,000 rows with a square icon in each.
