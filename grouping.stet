@@ -142,6 +142,26 @@ fn Group.size_of(self, extent: Extent) -> Int {
   @axis.solver.pixels[span.end] - @axis.solver.pixels[span.start]
 }
 
+fn rulers_of(groups: Groups) -> Rulers {
+  proved require every _, group in groups {
+    group.axis.solver.pixels.size == group.edges.positions.size
+  }
+
+  claim every frame, group in groups {
+    result.get(frame) is some(ruler)
+      and ruler.edges == group.edges
+      and ruler.pixels == group.axis.solver.pixels
+  }
+
+  var rulers = Rulers()
+  for frame, group in groups {
+    proof group.axis.solver.keeps_order()
+    rulers[frame] = Ruler(group.edges, group.axis.solver.pixels)
+  }
+
+  rulers
+}
+
 fn Layout.rects(
   self,
   groupings: [Grouping; 2],

@@ -48,8 +48,9 @@ pub fn Layout.snap(self, scale: Fraction, max_shift: Size? = none) -> Snapped fa
   var draft = @without_requests().draft(scale, max_shift)
   proof @shares_draft(@without_requests(), draft, scale, max_shift)
   spec drafted = draft
-  across = @grant_requests(edit draft.groups[0], draft.groupings[0], :width, scale)
-  down = @grant_requests(edit draft.groups[1], draft.groupings[1], :height, scale)
+  @grant_requests(edit draft.groups, draft.groupings, scale)
+  across = rulers_of(draft.groups[0])
+  down = rulers_of(draft.groups[1])
   Draft { groupings, thicknesses, widths, .. } = draft
   rects = @rects(groupings, across, down, scale)
   proof @groups_are_tidy(rects, across, drafted.groups[0], :width, scale, max_shift)
@@ -148,56 +149,6 @@ fn Layout.draft(self, scale: Fraction, max_shift: Size?) -> Draft fails LayoutEr
   @draft_contents(edit groups[0], groupings[0], thicknesses, widths, :width, scale, max_shift)
   @draft_contents(edit groups[1], groupings[1], thicknesses, widths, :height, scale, max_shift)
   Draft { groupings, groups, thicknesses, families, widths }
-}
-
-// Takes a draft's groups in one dimension, and returns where their edges end up.
-fn Layout.grant_requests(
-  self,
-  edit groups: Groups,
-  grouping: Grouping,
-  dimension: Dimension,
-  scale: Fraction,
-) -> Rulers fails LayoutError {
-  proved require @is_grouping(grouping, dimension)
-  proved require every _, group in groups {
-    group.axis.solver.pixels.size == group.edges.positions.size
-  }
-
-  claim if fails { not @is_in_range(scale) }
-  claim if succeeds { @are_granted(result, old groups, dimension) }
-
-  shares = @shares(groups, grouping, dimension, scale)
-  var rulers = Rulers()
-  for frame, edit group in groups {
-    asked: [Share] = shares.get(frame) else []
-    rulers[frame] = @grant_shares(edit group, frame, grouping.items[frame], asked, dimension)
-  }
-
-  rulers
-}
-
-fn Layout.grant_shares(
-  self,
-  edit group: Group,
-  frame: Size,
-  items: [Size],
-  shares: [Share],
-  dimension: Dimension,
-) -> Ruler {
-  proved require @lists_items(items, frame, dimension)
-    and (shares.is_empty() or not @requests.is_empty())
-  proved require group.axis.solver.pixels.size == group.edges.positions.size
-  claim @is_granted(result, old group, frame, dimension)
-
-  if not shares.is_empty() {
-    panels = items.filter(at => @role(at, dimension) == :panel)
-    spans = @spans(items, group.edges, dimension)
-    equalize(edit group.axis, shares, spans, @spans(panels, group.edges, dimension))
-  }
-
-  proof group.axis.solver.keeps_order()
-  proof group.axis.solver.meets_earlier(old group.axis.solver)
-  Ruler(group.edges, group.axis.solver.pixels)
 }
 
 fn Layout.unmet_requests(self, rects: [PixelRect]) -> List<RequestId> {
@@ -375,36 +326,6 @@ fn Layout.families(
   }
 
   families
-}
-
-// Returns each group's shares of the requests, by its frame.
-fn Layout.shares(
-  self,
-  groups: Groups,
-  grouping: Grouping,
-  dimension: Dimension,
-  scale: Fraction,
-) -> Map<Size, List<Share>> fails LayoutError {
-  claim if fails { not @is_in_range(scale) }
-  claim if succeeds and @requests.is_empty() { result.is_empty() }
-
-  var shares = Map<Size, List<Share>>()
-  for request in @requests {
-    if request.dimension != dimension { continue }
-
-    parts = request.items.group_by(item => grouping.homes[Int(item)])
-    for frame, items in parts {
-      edges = groups[frame].edges
-      members = items.map(item => {
-        extent = @items[item].along(dimension)
-        Member { span: extent.span(edges), size: scaled(extent.size, scale) }
-      })
-
-      shares.get_or_insert(frame, []).push(Share { members, is_split: parts.size > 1 })
-    }
-  }
-
-  shares
 }
 
 fn scaled(length: Fraction, scale: Fraction) -> Int fails LayoutError {

@@ -80,6 +80,9 @@ pub fn Axis.new(take exact: List<Int>, frame: Span, far_edge: FarEdge, max_shift
   Axis { exact, pinned, solver: Solver(pixels, windows) }
 }
 
+// Stands in for an axis that has nothing on it.
+pub fn Axis.blank() -> Axis { Axis([0], Span { start: 0, end: 0 }, :nearest, none) }
+
 // Stops later demands from taking more than half of any item, or of any gap between neighboring
 // edges. An item that only got a pixel by rounding up keeps it, but such a gap may close. A panel
 // keeps just the size that it has.

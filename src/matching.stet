@@ -1,16 +1,22 @@
 // Gives matching items one size, in the room that the strokes left.
 import graph { UnionFind }
 
+import ./axes as both { latest_grant }
 import ./axis { Axis, hides_nothing, keeps_sizes }
-import ./solver { Demand, Grant, Solver, Span, demands }
+import ./solver { Demand, Grant, Span, demands }
+import ./strokes { build_on }
 import ./subpixels { per_pixel }
 
-// The items of one request that are on this axis. It's split if the request has others elsewhere.
+// The items of one request that are in this frame. It's split if the request has others elsewhere.
 pub data Share { members: List<Member>, is_split: Bool }
 
 // The size is in subpixels. It's scaled from the item's own size, as the distance between its
 // scaled edges can be a subpixel off.
-pub data Member { span: Span, size: Int }
+pub data Member { place: Place, size: Int }
+
+pub data Place { axis: Size, span: Span }
+
+pub fn Share.is_on(self, axis: Size) -> Bool { @members.any(member => member.place.axis == axis) }
 
 // A share that could be evened out, with its mean size in subpixels.
 type Wish { members: List<Member>, mean: Int }
@@ -27,70 +33,98 @@ type Outcome = granted(Int) | blocked_by(Grant)
 type Refusal { wish: Wish, blocker: Grant }
 
 // Nothing that the base had granted has been revoked, or can be.
-spec fn can_negotiate(solver: Solver, negotiable: Negotiable, base: Solver) -> Bool {
-  solver.builds_on(base) and every grant, _ in negotiable { grant > base.latest_grant }
+spec fn can_negotiate(axes: [Axis; 2], negotiable: Negotiable, base: [Axis; 2]) -> Bool {
+  build_on(axes, base) and every grant, _ in negotiable { grant > latest_grant(base) }
 }
 
-// Starts from an axis that's been placed, and places it again. Shares that come earlier get room
-// first. `items` is the span of every item on the axis, and those in `panels` keep their sizes.
-pub fn equalize(edit axis: Axis, shares: [Share], items: [Span], panels: [Span]) {
-  claim axis.solver.builds_on(old axis.solver)
-  claim hides_nothing(axis.solver.pixels, old axis.solver.pixels, items)
-  claim keeps_sizes(axis.solver.pixels, old axis.solver.pixels, panels)
-  claim if shares.is_empty() { axis.solver.pixels == old axis.solver.pixels }
+// Starts from a frame's axes once they've been placed, and places them again. Shares that come
+// earlier get room first. `items` has the span of every item on each axis, and those in `panels`
+// keep their sizes.
+pub fn equalize(
+  edit axes: [Axis; 2],
+  shares: [Share],
+  items: [List<Span>; 2],
+  panels: [List<Span>; 2],
+) {
+  claim build_on(axes, old axes)
+  claim every at in 0..2 {
+    hides_nothing(axes[at].solver.pixels, (old axes)[at].solver.pixels, items[at])
+      and keeps_sizes(axes[at].solver.pixels, (old axes)[at].solver.pixels, panels[at])
+  }
 
   (wishes, leaders) = link(shares)
-  if wishes.is_empty() { return }
-
-  axis.prevent_crushing(items, panels)
-
   var linked = List.filled(wishes.size, List<Member>())
   for at, wish in wishes { linked[leaders[at]].extend(wish.members) }
 
+  // An axis that nothing is wished of stays as it is.
+  carriers = spans_of(wishes.flat_map(wish => wish.members))
+  for at, edit axis in axes {
+    if not carriers[at].is_empty() { axis.prevent_crushing(items[at], panels[at]) }
+  }
+
   // Usually they all fit at their ideal sizes. Then one grant does it, and the solver needn't push
   // the rest of a long list aside for each of its sections.
-  merged = linked.filter(members => not members.is_empty()).map(members => Wish(members))
-  ideals = merged.flat_map(wish => wish.at_size(wish.ideal_size()))
-  if axis.solver.grant(ideals) is not none {
-    grant_in_turn(edit axis.solver, wishes, leaders, linked)
+  for turns in batches(wishes) {
+    merged = turns.filter(at => leaders[at] == at).map(at => Wish(linked[at]))
+    var ideals = [List<Demand>(), List<Demand>()]
+    for wish in merged {
+      for at, wanted in wish.at_size(wish.ideal_size()) { ideals[at].extend(wanted) }
+    }
+
+    if both.grant(edit axes, ideals) is not none {
+      grant_in_turn(edit axes, turns, wishes, leaders, linked)
+    }
   }
 
-  for wish in wishes {
-    axis.carriers.extend(wish.members.map(member => member.span))
+  for at, edit axis in axes {
+    if carriers[at].is_empty() { continue }
+    axis.carriers.extend(carriers[at])
+    axis.place()
   }
-
-  axis.place()
 }
 
-// `linked` has the members of each set of wishes, under its leader.
-fn grant_in_turn(edit solver: Solver, wishes: [Wish], leaders: [Size], linked: [List<Member>]) {
-  claim solver.builds_on(old solver)
+// Returns the indexes of the wishes that compete for room, so that a lack of it on one axis doesn't
+// slow down the other.
+fn batches(wishes: [Wish]) -> List<List<Size>> {
+  turns = List.filled_by(wishes.size, at => Size(at))
+  turns.group_by(at => wishes[at].members[0].place.axis).values()
+}
+
+// Grants the wishes whose indexes are in `turns`. `linked` has the members of each set of wishes,
+// under its leader.
+fn grant_in_turn(
+  edit axes: [Axis; 2],
+  turns: [Size],
+  wishes: [Wish],
+  leaders: [Size],
+  linked: [List<Member>],
+) {
+  claim build_on(axes, old axes)
 
   // Wishes that share a span can only all be met at one size, so they're first tried as one.
   var negotiable = Negotiable(), refused = List<Wish>()
   var is_merged = List.filled(wishes.size, false)
-  for at, wish in wishes {
-    invariant can_negotiate(solver, negotiable, old solver)
+  for at in turns {
+    invariant can_negotiate(axes, negotiable, old axes)
 
+    wish = wishes[at]
     if linked[at].size > wish.members.size {
-      is_merged[at] = grant_wish(edit solver, edit negotiable, Wish(linked[at]))
+      is_merged[at] = grant_wish(edit axes, edit negotiable, Wish(linked[at]))
     }
 
-    if not is_merged[leaders[at]] and not grant_wish(edit solver, edit negotiable, wish) {
+    if not is_merged[leaders[at]] and not grant_wish(edit axes, edit negotiable, wish) {
       refused.push(wish)
     }
   }
 
-  reconsider(edit solver, edit negotiable, refused)
+  reconsider(edit axes, edit negotiable, refused)
 }
 
 // Returns the shares that should be evened out, and for each of those, the first that it shares a
 // span with, directly or through others. A share is left alone if it would tie together sizes that
 // are over a pixel apart, since evening those out would change the layout and not just round it.
 fn link(shares: [Share]) -> (List<Wish>, List<Size>) {
-  claim if shares.is_empty() { result.0.is_empty() }
-
-  var wishes = List<Wish>(), sets = UnionFind(), owners = Map<Span, Size>()
+  var wishes = List<Wish>(), sets = UnionFind(), owners = Map<Place, Size>()
 
   // The smallest and the largest size in each set of wishes, under the first of them.
   var extremes = Map<Size, [Int; 2]>()
@@ -98,11 +132,11 @@ fn link(shares: [Share]) -> (List<Wish>, List<Size>) {
     // These are bound to be equal anyway. If there are more elsewhere, their best chance to match
     // is for each share to take its nearest size.
     members = share.members
-    if not share.is_split and members.all(member => member.span == members[0].span) { continue }
+    if not share.is_split and members.all(member => member.place == members[0].place) { continue }
 
     var sizes = members.map(member => member.size)
     for member in members {
-      if owners.get(member.span) is some(owner) { sizes.extend(extremes[sets.find(owner)]) }
+      if owners.get(member.place) is some(owner) { sizes.extend(extremes[sets.find(owner)]) }
     }
 
     sizes.sort()
@@ -110,7 +144,7 @@ fn link(shares: [Share]) -> (List<Wish>, List<Size>) {
     if largest - smallest > per_pixel { continue }
 
     at = wishes.size
-    for member in members { _ = sets.union(at, owners.get_or_insert(member.span, at)) }
+    for member in members { _ = sets.union(at, owners.get_or_insert(member.place, at)) }
     extremes[sets.find(at)] = [smallest, largest]
     wishes.push(Wish(members))
   }
@@ -119,23 +153,23 @@ fn link(shares: [Share]) -> (List<Wish>, List<Size>) {
   (wishes, leaders)
 }
 
-fn grant_wish(edit solver: Solver, edit negotiable: Negotiable, wish: Wish) -> Bool {
+fn grant_wish(edit axes: [Axis; 2], edit negotiable: Negotiable, wish: Wish) -> Bool {
   proved require not negotiable.has(0)
-  claim every base: Solver {
-    if can_negotiate(old solver, old negotiable, base) { can_negotiate(solver, negotiable, base) }
+  claim every base: [Axis; 2] {
+    if can_negotiate(old axes, old negotiable, base) { can_negotiate(axes, negotiable, base) }
   }
 
-  match grant_closest_size(edit solver, wish) {
+  match grant_closest_size(edit axes, wish) {
     :granted(size) => {
-      negotiable[solver.latest_grant] = Granted { wish, size }
+      negotiable[latest_grant(axes)] = Granted { wish, size }
       true
     }
     :blocked_by(grant) => {
       if negotiable.get(grant)?.was_asked == true { return false }
       earlier = negotiable.swap_remove(grant) else return false
-      solver.revoke(grant)
-      if negotiate(edit solver, earlier, [wish]) { return true }
-      negotiable[solver.latest_grant] = Granted { ..earlier, was_asked: true }
+      both.revoke(edit axes, grant)
+      if negotiate(edit axes, earlier, [wish]) { return true }
+      negotiable[latest_grant(axes)] = Granted { ..earlier, was_asked: true }
       false
     }
   }
@@ -143,36 +177,34 @@ fn grant_wish(edit solver: Solver, edit negotiable: Negotiable, wish: Wish) -> B
 
 // A size that has changed may have been what was in a refused wish's way, and one that hasn't may
 // still make room.
-fn reconsider(edit solver: Solver, edit negotiable: Negotiable, refused: [Wish]) {
+fn reconsider(edit axes: [Axis; 2], edit negotiable: Negotiable, refused: [Wish]) {
   proved require not negotiable.has(0)
-  claim every base: Solver {
-    if can_negotiate(old solver, old negotiable, base) { solver.builds_on(base) }
+  claim every base: [Axis; 2] {
+    if can_negotiate(old axes, old negotiable, base) { build_on(axes, base) }
   }
 
-  refusals = retry(edit solver, refused)
+  refusals = retry(edit axes, refused)
   var has_changed = false
   for grant, blocked in refusals.group_by(refusal => refusal.blocker) {
-    invariant not negotiable.has(0) and every base: Solver {
-      if can_negotiate(old solver, old negotiable, base) { can_negotiate(solver, negotiable, base) }
+    invariant not negotiable.has(0) and every base: [Axis; 2] {
+      if can_negotiate(old axes, old negotiable, base) { can_negotiate(axes, negotiable, base) }
     }
 
     earlier = negotiable.swap_remove(grant) else continue
-    solver.revoke(grant)
-    if negotiate(edit solver, earlier, blocked.map(refusal => refusal.wish)) { has_changed = true }
+    both.revoke(edit axes, grant)
+    if negotiate(edit axes, earlier, blocked.map(refusal => refusal.wish)) { has_changed = true }
   }
 
-  if has_changed {
-    _ = retry(edit solver, refusals.map(refusal => refusal.wish))
-  }
+  if has_changed { _ = retry(edit axes, refusals.map(refusal => refusal.wish)) }
 }
 
 // Grants the wishes that fit as things stand, and returns the rest.
-fn retry(edit solver: Solver, wishes: [Wish]) -> List<Refusal> {
-  claim solver.builds_on(old solver)
+fn retry(edit axes: [Axis; 2], wishes: [Wish]) -> List<Refusal> {
+  claim build_on(axes, old axes)
 
   var refusals = List<Refusal>()
   for wish in wishes {
-    if grant_closest_size(edit solver, wish) is :blocked_by(blocker) {
+    if grant_closest_size(edit axes, wish) is :blocked_by(blocker) {
       refusals.push(Refusal { wish, blocker })
     }
   }
@@ -188,18 +220,26 @@ fn Wish.new(members: [Member]) -> Wish {
 
 fn Wish.ideal_size(self) -> Int { subpixels.nearest(@mean) }
 
-fn Wish.at_size(self, size: Int) -> List<Demand> {
-  demands(@members.map(member => member.span), :exactly, size)
+fn Wish.at_size(self, size: Int) -> [List<Demand>; 2] {
+  spans = spans_of(@members)
+  [demands(spans[0], :exactly, size), demands(spans[1], :exactly, size)]
+}
+
+// Returns the members' spans on each axis.
+fn spans_of(members: [Member]) -> [List<Span>; 2] {
+  var spans = [List<Span>(), List<Span>()]
+  for member in members { spans[member.place.axis].push(member.place.span) }
+  spans
 }
 
 // The sizes that fit have no gaps between them, so each conflict shows which way to go and how far.
 // If one points nowhere, or back the way we came, then no size fits.
-fn grant_closest_size(edit solver: Solver, wish: Wish) -> Outcome {
-  claim solver.builds_on(old solver) and solver.latest_grant > old solver.latest_grant
+fn grant_closest_size(edit axes: [Axis; 2], wish: Wish) -> Outcome {
+  claim build_on(axes, old axes) and latest_grant(axes) > latest_grant(old axes)
 
   ideal = wish.ideal_size()
   var size = ideal, blocker: Grant = 0
-  while solver.grant(wish.at_size(size)) is some(conflict) {
+  while both.grant(edit axes, wish.at_size(size)) is some(conflict) {
     blocker = max(blocker, conflict.chain.blocker)
     direction = -conflict.chain.growth.sign()
     if direction == 0 or direction == (ideal - size).sign() { return :blocked_by(blocker) }
@@ -211,21 +251,21 @@ fn grant_closest_size(edit solver: Solver, wish: Wish) -> Outcome {
 
 // Grants a revoked share again, a pixel larger or smaller if that makes room for one of the wishes.
 // Equal columns with equal gutters often fill their row at only one of those sizes.
-fn negotiate(edit solver: Solver, earlier: Granted, wishes: [Wish]) -> Bool {
-  claim solver.builds_on(old solver) and solver.latest_grant > old solver.latest_grant
+fn negotiate(edit axes: [Axis; 2], earlier: Granted, wishes: [Wish]) -> Bool {
+  claim build_on(axes, old axes) and latest_grant(axes) > latest_grant(old axes)
 
   step = if earlier.wish.mean > earlier.size * per_pixel { 1 } else { -1 }
   for size in [earlier.size + step, earlier.size - step] {
-    if solver.grant(earlier.wish.at_size(size)) is not none { continue }
-    trial = solver.latest_grant
+    if both.grant(edit axes, earlier.wish.at_size(size)) is not none { continue }
+    trial = latest_grant(axes)
     for wish in wishes {
-      if grant_closest_size(edit solver, wish) is :granted(_) { return true }
+      if grant_closest_size(edit axes, wish) is :granted(_) { return true }
     }
 
-    solver.revoke(trial)
+    both.revoke(edit axes, trial)
   }
 
-  if solver.grant(earlier.wish.at_size(earlier.size)) is not none {
+  if both.grant(edit axes, earlier.wish.at_size(earlier.size)) is not none {
     panic("this size fitted before")
   }
 

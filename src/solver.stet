@@ -144,6 +144,9 @@ pub fn Solver.grant(edit self, wanted: [Demand]) -> Conflict? {
   none
 }
 
+// Numbers the next grants as if this had been the latest, unless that's already a later one.
+pub fn Solver.skip_to(edit self, grant: Grant) { @latest_grant = max(@latest_grant, grant) }
+
 // Grants each demand that can be met with no edge moving more than a pixel. This is for demands
 // that can't all be met, where the first of them would otherwise push everything else aside.
 pub fn Solver.grant_by_nudging(edit self, wanted: [Demand]) {
