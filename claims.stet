@@ -262,10 +262,15 @@ spec fn Layout.has_family_width(
 }
 
 spec fn Request.is_met(self, rects: [PixelRect]) -> Bool {
-  (every item in @items { Int(item) < rects.size }) and every a in @items {
-    every b in @items {
-      rects[Int(a)].length(@dimension) == rects[Int(b)].length(@dimension)
-    }
+  match self {
+    :equal(items, dimension) => (every item in items { Int(item) < rects.size })
+      and every a in items {
+        every b in items {
+          rects[Int(a)].length(dimension) == rects[Int(b)].length(dimension)
+        }
+      }
+    :square(item) =>
+      Int(item) < rects.size and rects[Int(item)].length(:width) == rects[Int(item)].length(:height)
   }
 }
 

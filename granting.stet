@@ -8,7 +8,10 @@ type Length { item: ItemId, dimension: Dimension }
 type Portion { lengths: List<Length>, is_split: Bool }
 
 fn Request.lengths(self) -> List<Length> {
-  @items.map(item => Length { item, dimension: @dimension })
+  match self {
+    :equal(items, dimension) => items.map(item => Length { item, dimension })
+    :square(item) => Dimension.all.map(dimension => Length { item, dimension })
+  }
 }
 
 fn Length.home(self, groupings: [Grouping; 2]) -> Size {
@@ -62,7 +65,8 @@ fn Layout.grant_shares(
   shares: [Share],
 ) {
   // A frame needn't have a group in both dimensions, so only those with shares lend their axes.
-  dimensions = Dimension.all.filter(dimension => shares.any(share => share.is_on(Int(dimension))))
+  dimensions =
+    Dimension.all.filter(dimension => shares.any(share => is_on(share.members, Int(dimension))))
   var axes = [Axis.blank(), Axis.blank()]
   var items = [List<Span>(), List<Span>()], panels = [List<Span>(), List<Span>()]
   for dimension in dimensions {

@@ -8,7 +8,7 @@ part snapping, grouping, granting, building_claims, claims, group_claims, room_c
 import ./src/axis { Axis, FarEdge, is_arrangement }
 import ./src/edges { Edges, Ruler, gather }
 import ./src/fraction { is_at_most, is_same, is_sum }
-import ./src/matching { Member, Place, Share, equalize }
+import ./src/matching { Member, Place, Share, equalize, is_on }
 import ./src/solver { Solver, Span }
 import ./src/strokes {
   Family, Settled, all_fit, enforce, fix_widths, has_room, have_room, hold_to_widths,
@@ -72,7 +72,7 @@ pub type RequestId = index of Layout.requests
 // The item that a layout starts with, which is usually the window.
 pub const root: ItemId = ItemId(0)
 
-type Request { items: List<ItemId>, dimension: Dimension }
+type Request = equal(List<ItemId>, Dimension) | square(ItemId)
 
 // The root is its own parent.
 type Item { parent: Size, horizontal: Extent, vertical: Extent }
@@ -241,10 +241,20 @@ fn Extent.end_strokes(self, thickness: Fraction) -> (Extent, Extent) {
 // requests in the order that they were made.
 pub fn Layout.request_equal(edit self, items: [ItemId], dimension: Dimension) -> RequestId {
   claim Int(result) == old @requests.size and @items == old @items
-  claim @requests == old @requests + [Request { items: copy items, dimension }]
+  claim @requests == old @requests + [Request.equal(copy items, dimension)]
 
   if items.any(item => Int(item) >= @items.size) { panic("an ItemId is from another layout") }
-  @requests.push(Request { items: copy items, dimension })
+  @requests.push(:equal(copy items, dimension))
+  RequestId(@requests.size - 1)
+}
+
+// Asks for an item's width and height to be one size. It takes its turn with the other requests.
+pub fn Layout.request_square(edit self, item: ItemId) -> RequestId {
+  claim Int(result) == old @requests.size and @items == old @items
+  claim @requests == old @requests + [Request.square(item)]
+
+  if Int(item) >= @items.size { panic("an ItemId is from another layout") }
+  @requests.push(:square(item))
   RequestId(@requests.size - 1)
 }
 
@@ -257,7 +267,7 @@ pub data Snapped {
   // The strokes that didn't get the thickness that others like them did. They may be invisible.
   lacking_room: List<Stroke>,
 
-  // The requests whose items didn't all come out the same size.
+  // The requests whose items didn't all come out the same size, or whose item isn't square.
   unmet_requests: List<RequestId>,
 }
 

@@ -165,13 +165,18 @@ fn Layout.unmet_requests(self, rects: [PixelRect]) -> List<RequestId> {
 fn Request.has_one_size(self, rects: [PixelRect]) -> Bool {
   claim result == @is_met(rects)
 
-  first = @items.first() else return true
-  size = rects[Int(first)].size(@dimension)
-  for item in @items {
-    if rects[Int(item)].size(@dimension) != size { return false }
-  }
+  match self {
+    :equal(items, dimension) => {
+      first = items.first() else return true
+      size = rects[Int(first)].size(dimension)
+      for item in items {
+        if rects[Int(item)].size(dimension) != size { return false }
+      }
 
-  true
+      true
+    }
+    :square(item) => rects[Int(item)].width == rects[Int(item)].height
+  }
 }
 
 fn Layout.lacking_room(

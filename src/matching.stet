@@ -7,7 +7,8 @@ import ./solver { Demand, Grant, Span, demands }
 import ./strokes { build_on }
 import ./subpixels { per_pixel }
 
-// The items of one request that are in this frame. It's split if the request has others elsewhere.
+// The widths or heights of one request that are in this frame. It's split if the request has others
+// elsewhere.
 pub data Share { members: List<Member>, is_split: Bool }
 
 // The size is in subpixels. It's scaled from the item's own size, as the distance between its
@@ -16,7 +17,9 @@ pub data Member { place: Place, size: Int }
 
 pub data Place { axis: Size, span: Span }
 
-pub fn Share.is_on(self, axis: Size) -> Bool { @members.any(member => member.place.axis == axis) }
+pub fn is_on(members: [Member], axis: Size) -> Bool {
+  members.any(member => member.place.axis == axis)
+}
 
 // A share that could be evened out, with its mean size in subpixels.
 type Wish { members: List<Member>, mean: Int }
@@ -83,10 +86,11 @@ pub fn equalize(
   }
 }
 
-// Returns the indexes of the wishes that compete for room, so that a lack of it on one axis doesn't
-// slow down the other.
+// Returns the indexes of the wishes that compete for room. Unless a square ties the axes together,
+// each has its own batch, so that a lack of room on one doesn't slow down the other.
 fn batches(wishes: [Wish]) -> List<List<Size>> {
   turns = List.filled_by(wishes.size, at => Size(at))
+  if wishes.any(wish => is_on(wish.members, 0) and is_on(wish.members, 1)) { return [turns] }
   turns.group_by(at => wishes[at].members[0].place.axis).values()
 }
 
