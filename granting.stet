@@ -5,13 +5,27 @@ part of pixelsnap
 type Length { item: ItemId, dimension: Dimension }
 
 // The lengths of one request whose home is one frame.
-type Portion { lengths: List<Length>, is_split: Bool }
+type Portion {
+  lengths: List<Length>,
+  is_split: Bool,
+
+  // The other side of a square, if its home is further out. That side can't give way to this one,
+  // or a frame's contents could move what's outside it.
+  follows: Length?,
+}
 
 fn Request.lengths(self) -> List<Length> {
   match self {
     :equal(items, dimension) => items.map(item => Length { item, dimension })
     :square(item) => Dimension.all.map(dimension => Length { item, dimension })
   }
+}
+
+// Returns a square's side whose home is further out than the frame. Both homes are among the item
+// and its ancestors, so that's the earlier one.
+fn Request.side_outside(self, frame: Size, groupings: [Grouping; 2]) -> Length? {
+  if self is not :square(_) { return none }
+  @lengths().first_where(length => length.home(groupings) < frame)
 }
 
 fn Length.home(self, groupings: [Grouping; 2]) -> Size {
@@ -23,9 +37,13 @@ fn Layout.grant_requests(self, edit groups: [Groups; 2], groupings: [Grouping; 2
     fails LayoutError {
   claim if fails { not @is_in_range(scale) }
 
-  for frame, portions in @portions(groupings) {
-    shares = portions.map(portion => @share(portion, frame, groups, scale))
-    @grant_shares(edit groups, groupings, frame, shares)
+  portions = @portions(groupings)
+  var ties = Map<Size, Ties>()
+
+  // A frame comes after those around it, whose sizes it may have to follow.
+  for frame in portions.keys().sorted() {
+    shares = portions[frame].map(portion => @share(portion, groups, groupings, ties, scale))
+    ties[frame] = @grant_shares(edit groups, groupings, frame, shares)
   }
 }
 
@@ -37,22 +55,38 @@ fn Layout.portions(self, groupings: [Grouping; 2]) -> Map<Size, List<Portion>> {
   for request in @requests {
     parts = request.lengths().group_by(length => length.home(groupings))
     for frame, lengths in parts {
-      portions.get_or_insert(frame, []).push(Portion { lengths, is_split: parts.size > 1 })
+      follows = request.side_outside(frame, groupings)
+      portions.get_or_insert(frame, []).push(Portion { lengths, is_split: parts.size > 1, follows })
     }
   }
 
   portions
 }
 
-fn Layout.share(self, portion: Portion, frame: Size, groups: [Groups; 2], scale: Fraction) -> Share
-    fails LayoutError {
+// The frames further out have been granted their shares, and `ties` has how those were linked.
+fn Layout.share(
+  self,
+  portion: Portion,
+  groups: [Groups; 2],
+  groupings: [Grouping; 2],
+  ties: Map<Size, Ties>,
+  scale: Fraction,
+) -> Share fails LayoutError {
   claim if fails { not @is_in_range(scale) }
 
-  members = portion.lengths.map(length => {
+  var members = portion.lengths.map(length => {
     (extent, axis) = (@items[length.item].along(length.dimension), Int(length.dimension))
-    place = Place { axis, span: extent.span(groups[axis][frame].edges) }
-    Member { place, size: scaled(extent.size, scale) }
+    span = extent.span(groups[axis][length.home(groupings)].edges)
+    Member { place: :on(axis, span), size: scaled(extent.size, scale) }
   })
+
+  if portion.follows is some(outer) {
+    (extent, axis) = (@items[outer.item].along(outer.dimension), Int(outer.dimension))
+    frame = outer.home(groupings)
+    group = groups[axis][frame]
+    place = Place.on(axis, extent.span(group.edges))
+    members.extend(ties[frame].stand_ins(frame, place, group.size_of(extent)))
+  }
 
   Share { members, is_split: portion.is_split }
 }
@@ -63,7 +97,7 @@ fn Layout.grant_shares(
   groupings: [Grouping; 2],
   frame: Size,
   shares: [Share],
-) {
+) -> Ties {
   // A frame needn't have a group in both dimensions, so only those with shares lend their axes.
   dimensions =
     Dimension.all.filter(dimension => shares.any(share => is_on(share.members, Int(dimension))))
@@ -79,8 +113,10 @@ fn Layout.grant_shares(
     swap(edit axes[at], edit group.axis)
   }
 
-  equalize(edit axes, shares, items, panels)
+  ties = equalize(edit axes, shares, items, panels)
   for dimension in dimensions {
     swap(edit axes[Int(dimension)], edit groups[Int(dimension)][frame].axis)
   }
+
+  ties
 }

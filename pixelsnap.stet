@@ -8,7 +8,7 @@ part snapping, grouping, granting, building_claims, claims, group_claims, room_c
 import ./src/axis { Axis, FarEdge, is_arrangement }
 import ./src/edges { Edges, Ruler, gather }
 import ./src/fraction { is_at_most, is_same, is_sum }
-import ./src/matching { Member, Place, Share, equalize, is_on }
+import ./src/matching { Member, Place, Share, Ties, equalize, is_on }
 import ./src/solver { Solver, Span }
 import ./src/strokes {
   Family, Settled, all_fit, enforce, fix_widths, has_room, have_room, hold_to_widths,

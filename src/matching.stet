@@ -15,14 +15,39 @@ pub data Share { members: List<Member>, is_split: Bool }
 // scaled edges can be a subpixel off.
 pub data Member { place: Place, size: Int }
 
-pub data Place { axis: Size, span: Span }
+// A member lies on one of the frame's axes, or stands for a set that's been settled further out.
+pub type Place = on(Size, Span) | outside(OuterSet)
+
+// A set of linked wishes in an enclosing frame, and the size in pixels that one of its members got.
+pub data OuterSet { frame: Size, leader: Size, pixels: Int }
+
+// How a frame's wishes are linked. Each set goes by the first of its wishes, which is its leader.
+pub type Ties {
+  leaders: List<Size>,
+
+  // The first wish for each place.
+  owners: Map<Place, Size>,
+
+  // The smallest and the largest size in each set, under its leader.
+  extremes: Map<Size, [Int; 2]>,
+}
+
+// Returns the members that hold a share in an inner frame to the size that a place got in this one,
+// and tie it to all that the place is tied to. A split share must have named the place.
+pub fn Ties.stand_ins(self, frame: Size, place: Place, pixels: Int) -> List<Member> {
+  leader = @leaders[@owners[place]]
+  @extremes[leader].map(size => Member {
+    place: :outside(OuterSet { frame, leader, pixels }),
+    size,
+  })
+}
 
 pub fn is_on(members: [Member], axis: Size) -> Bool {
-  members.any(member => member.place.axis == axis)
+  members.any(member => member.place is :on(at, _) and at == axis)
 }
 
 // A share that could be evened out, with its mean size in subpixels.
-type Wish { members: List<Member>, mean: Int }
+type Wish { members: List<Member>, mean: Int, outer_sizes: List<Int> }
 
 // Trying other sizes means granting all of the members again. To keep the work in proportion, it's
 // done for the first wish that this one blocks, and then once at the end for all of the others.
@@ -48,14 +73,15 @@ pub fn equalize(
   shares: [Share],
   items: [List<Span>; 2],
   panels: [List<Span>; 2],
-) {
+) -> Ties {
   claim build_on(axes, old axes)
   claim every at in 0..2 {
     hides_nothing(axes[at].solver.pixels, (old axes)[at].solver.pixels, items[at])
       and keeps_sizes(axes[at].solver.pixels, (old axes)[at].solver.pixels, panels[at])
   }
 
-  (wishes, leaders) = link(shares)
+  (wishes, ties) = link(shares)
+  leaders = ties.leaders
   var linked = List.filled(wishes.size, List<Member>())
   for at, wish in wishes { linked[leaders[at]].extend(wish.members) }
 
@@ -74,7 +100,8 @@ pub fn equalize(
       for at, wanted in wish.at_size(wish.ideal_size()) { ideals[at].extend(wanted) }
     }
 
-    if both.grant(edit axes, ideals) is not none {
+    if merged.any(wish => not wish.may_have(wish.ideal_size()))
+        or both.grant(edit axes, ideals) is not none {
       grant_in_turn(edit axes, turns, wishes, leaders, linked)
     }
   }
@@ -84,6 +111,8 @@ pub fn equalize(
     axis.carriers.extend(carriers[at])
     axis.place()
   }
+
+  ties
 }
 
 // Returns the indexes of the wishes that compete for room. Unless a square ties the axes together,
@@ -91,7 +120,7 @@ pub fn equalize(
 fn batches(wishes: [Wish]) -> List<List<Size>> {
   turns = List.filled_by(wishes.size, at => Size(at))
   if wishes.any(wish => is_on(wish.members, 0) and is_on(wish.members, 1)) { return [turns] }
-  turns.group_by(at => wishes[at].members[0].place.axis).values()
+  turns.group_by(at => is_on(wishes[at].members, 0)).values()
 }
 
 // Grants the wishes whose indexes are in `turns`. `linked` has the members of each set of wishes,
@@ -124,13 +153,11 @@ fn grant_in_turn(
   reconsider(edit axes, edit negotiable, refused)
 }
 
-// Returns the shares that should be evened out, and for each of those, the first that it shares a
-// span with, directly or through others. A share is left alone if it would tie together sizes that
+// Returns the shares that should be evened out, and which of those share a place, directly or
+// through others. A share is left alone if it would tie together sizes that
 // are over a pixel apart, since evening those out would change the layout and not just round it.
-fn link(shares: [Share]) -> (List<Wish>, List<Size>) {
+fn link(shares: [Share]) -> (List<Wish>, Ties) {
   var wishes = List<Wish>(), sets = UnionFind(), owners = Map<Place, Size>()
-
-  // The smallest and the largest size in each set of wishes, under the first of them.
   var extremes = Map<Size, [Int; 2]>()
   for share in shares {
     // These are bound to be equal anyway. If there are more elsewhere, their best chance to match
@@ -154,7 +181,7 @@ fn link(shares: [Share]) -> (List<Wish>, List<Size>) {
   }
 
   leaders = List.filled_by(wishes.size, at => sets.find(at))
-  (wishes, leaders)
+  (wishes, Ties { leaders, owners, extremes })
 }
 
 fn grant_wish(edit axes: [Axis; 2], edit negotiable: Negotiable, wish: Wish) -> Bool {
@@ -219,10 +246,21 @@ fn retry(edit axes: [Axis; 2], wishes: [Wish]) -> List<Refusal> {
 fn Wish.new(members: [Member]) -> Wish {
   sizes = members.map(member => member.size)
   smallest = sizes.min() else panic("a wish has members")
-  Wish { members: copy members, mean: smallest + sizes.sum(size => size - smallest) / sizes.size }
+  Wish {
+    members: copy members,
+    mean: smallest + sizes.sum(size => size - smallest) / sizes.size,
+    outer_sizes: members.filter_map(member => if member.place is :outside(set) {
+      set.pixels
+    } else {
+      none
+    }),
+  }
 }
 
-fn Wish.ideal_size(self) -> Int { subpixels.nearest(@mean) }
+fn Wish.ideal_size(self) -> Int { @outer_sizes.first() else subpixels.nearest(@mean) }
+
+// A wish that's tied to sets further out can only have the size that they all got.
+fn Wish.may_have(self, size: Int) -> Bool { @outer_sizes.all(outer => outer == size) }
 
 fn Wish.at_size(self, size: Int) -> [List<Demand>; 2] {
   spans = spans_of(@members)
@@ -232,22 +270,29 @@ fn Wish.at_size(self, size: Int) -> [List<Demand>; 2] {
 // Returns the members' spans on each axis.
 fn spans_of(members: [Member]) -> [List<Span>; 2] {
   var spans = [List<Span>(), List<Span>()]
-  for member in members { spans[member.place.axis].push(member.place.span) }
+  for member in members {
+    if member.place is :on(axis, span) { spans[axis].push(span) }
+  }
+
   spans
 }
 
 // The sizes that fit have no gaps between them, so each conflict shows which way to go and how far.
 // If one points nowhere, or back the way we came, then no size fits.
 fn grant_closest_size(edit axes: [Axis; 2], wish: Wish) -> Outcome {
-  claim build_on(axes, old axes) and latest_grant(axes) > latest_grant(old axes)
+  claim build_on(axes, old axes)
+  claim result is not :granted(_) or latest_grant(axes) > latest_grant(old axes)
 
   ideal = wish.ideal_size()
+  if not wish.may_have(ideal) { return :blocked_by(0) }
+
   var size = ideal, blocker: Grant = 0
   while both.grant(edit axes, wish.at_size(size)) is some(conflict) {
     blocker = max(blocker, conflict.chain.blocker)
     direction = -conflict.chain.growth.sign()
     if direction == 0 or direction == (ideal - size).sign() { return :blocked_by(blocker) }
     size += direction * conflict.excess.ceil_div(conflict.chain.growth.abs())
+    if not wish.may_have(size) { return :blocked_by(blocker) }
   }
 
   :granted(size)
@@ -260,6 +305,7 @@ fn negotiate(edit axes: [Axis; 2], earlier: Granted, wishes: [Wish]) -> Bool {
 
   step = if earlier.wish.mean > earlier.size * per_pixel { 1 } else { -1 }
   for size in [earlier.size + step, earlier.size - step] {
+    if not earlier.wish.may_have(size) { continue }
     if both.grant(edit axes, earlier.wish.at_size(size)) is not none { continue }
     trial = latest_grant(axes)
     for wish in wishes {

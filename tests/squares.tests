@@ -1,7 +1,7 @@
 // Asking for an item to be square.
 import pixelsnap { Dimension, Fraction, ItemId, Layout, PixelRect, Rect, RequestId, Snapped, root }
 
-fn sizes(snapped: Snapped, items: [ItemId]) -> List<(Int, Int)> {
+pub fn sizes(snapped: Snapped, items: [ItemId]) -> List<(Int, Int)> {
   items.map(item => (snapped.rect(item).width, snapped.rect(item).height))
 }
 
