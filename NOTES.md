@@ -34,7 +34,7 @@ In each dimension, the contents of a panel or a sheet are one group with its own
 - A border's sides overlap at the corners, and stick out if they're thicker than their item.
 - A request that names items in several groups is split. Each group's share is a request of its own there, even if it has one item or they're equal already.
 - A request for one item's width, or its height, moves nothing. Once it also names something in a panel, that item is a share and takes its rounded size. That's a change to the outside item's marks, and doesn't break rule 9.
-- A square is split if its item's nearest panel or sheet isn't the same one in both dimensions. The outer share is the dimension whose frame is further out, and it's like any share of one item, whatever the other dimension is. The inner share takes its turn in its own group, and gets the size that the outer one got, or else moves nothing. It counts as tied to all that the outer one is tied to, even by later requests, so only it can be left alone.
+- A square is split if its item's nearest panel or sheet isn't the same one in both dimensions. The outer share is the dimension whose frame is further out, and it's like any share of one item, whatever the other dimension is. The inner share takes its turn in its own group, and gets the size that the outer one got, or else is refused. It counts as tied to all that the outer one is tied to, even by later requests, so only it can be left alone.
 - Requests in one group are linked when they share an item, or have items with the same two edges in that dimension. A square links those on its width with those on its height. Taken in the order that they were made, a request is left alone if it would tie together items whose exact sizes are over a device pixel apart, by itself or through earlier requests that weren't left alone, whether or not those found room. It then moves nothing, and is listed if its items' sizes differ.
 - A request takes the size that fits and is closest to its items' mean, rounded. For a square, that's the mean of the width and the height, even if they'd have been equal anyway.
 - Requests get room in the order that they were made, except that linked ones are first tried as one. Those that were refused are tried again at the end, so a later request can take room that was freed in between.

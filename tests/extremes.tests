@@ -1,4 +1,4 @@
-import pixelsnap { Dimension, Fraction, ItemId, Layout, Rect, root }
+import pixelsnap { Dimension, Fraction, ItemId, Layout, Rect, RequestId, root }
 import random
 
 const limit = 1 << 40
@@ -46,6 +46,33 @@ test "any layout in range is snapped, however lopsided" (seed: u64) {
 
   snapped = layout.snap(Fraction(1 + rng.below(1000), 1000))
   expect snapped.rects.all(rect => rect.width >= 0 and rect.height >= 0)
+}
+
+test "squares in range are snapped in any nest, however lopsided" (seed: u64) {
+  var rng = random.new(seed)
+  var layout = Layout(Rect(0, 0, any_size(edit rng, 40), any_size(edit rng, 40)))
+  var items: List<ItemId> = [root], squares = Map<RequestId, ItemId>()
+  (size, over) = (any_size(edit rng, 39), 1 + any_size(edit rng, 20))
+  for _ in 0..rng.below(12) {
+    corner = [0, 1].map(_ => any_size(edit rng, 35) - any_size(edit rng, 35))
+    rect = Rect(corner[0], corner[1], size, size + any_size(edit rng, 21), over)
+    item = layout.add(items[rng.below(items.size)], rect)
+    items.push(item)
+    for dimension in Dimension.all {
+      if rng.below(4) == 0 { layout.mark_panel(item, dimension) }
+      if rng.below(6) == 0 { layout.mark_sheet(item, dimension) }
+      _ = layout.request_equal(items.filter(_ => rng.below(6) == 0), dimension)
+    }
+
+    chosen = items[rng.below(items.size)]
+    squares[layout.request_square(chosen)] = chosen
+  }
+
+  snapped = layout.snap(Fraction(1 + rng.below(1000), 1000))
+  for request, item in squares {
+    rect = snapped.rect(item)
+    expect snapped.unmet_requests.has(request) == (rect.width != rect.height)
+  }
 }
 
 test "any nest of panels and sheets in range is snapped, however lopsided" (seed: u64) {

@@ -42,6 +42,13 @@ pub fn busy_sketch(edit rng: Rng) -> Sketch {
   sketch
 }
 
+// The same, with squares too.
+pub fn squared_sketch(edit rng: Rng) -> Sketch {
+  var sketch = busy_sketch(edit rng)
+  for _ in 0..1 + rng.below(8) { sketch.add_random_square(edit rng) }
+  sketch
+}
+
 pub fn is_sheet(sketch: Sketch, part: Int, dimension: Dimension) -> Bool {
   sketch.frames.has(Frame { part, dimension, is_sheet: true })
 }

@@ -106,10 +106,18 @@ fn sizes_that_fit(
   limits: [Limit],
 ) -> List<Int> {
   List
-    .filled_by(2 * parts[0].size() / pixel + sketch.parts.size, size => Int(size))
+    .filled_by(2 * parts[0].size() / pixel + sketch.parts.size + 1, size => Int(size))
     .filter(size => {
       has_room(sketch, snapped, group, limits + parts.map(part => exactly(part, size)))
     })
+}
+
+// Returns the size that's closest to the parts' mean, rounded.
+fn closest(sizes: [Int], parts: [Interval]) -> Int? {
+  // Sizes are rounded down to subpixels before their mean is taken.
+  mean = parts.sum(part => part.size() * 65_536 / pixel) / parts.size
+  ideal = (mean + 32_768) / 65_536
+  sizes.min_by(size => (size - ideal).abs())
 }
 
 test "each share of a split request takes the size that fits and is closest to its own mean" (
@@ -132,14 +140,42 @@ test "each share of a split request takes the size that fits and is closest to i
       continue
     }
 
-    // Sizes are rounded down to subpixels before their mean is taken.
-    mean = parts.sum(part => part.size() * 65_536 / pixel) / parts.size
-    ideal = (mean + 32_768) / 65_536
     fitting =
       sizes_that_fit(sketch, snapped, group, parts, reserved(sketch, snapped, unasked, group))
-    closest = fitting.min_by(size => (size - ideal).abs()) else continue
-    expect parts.all(part => size_in(got, part) == closest)
+    size = closest(fitting, parts) else continue
+    expect parts.all(part => size_in(got, part) == size)
   }
+}
+
+test "a square takes the closest size that fits, or if it's split, its outer side's" (seed: u64) {
+  var rng = random.new(seed)
+  var sketch = framed_sketch(edit rng, max_parts: 8)
+  if each(false, true) { sketch.frames.clear() }
+  if rng.below(2) == 0 { sketch.mark_random_strokes(edit rng) }
+  sketch.add_random_square(edit rng)
+  (snapped, unasked) = (sketch.snap(), Sketch { ..sketch, requests: [] }.snap())
+  part = sketch.requests[0].parts[0]
+  homes = groups_of(sketch).filter(group => group.parts.has(part)).sorted_by(group => group.frame)
+  sides = homes.map(group => sketch.exact(part, group.dimension))
+  fitting = [0, 1].map(at => {
+    limits = reserved(sketch, snapped, unasked, homes[at])
+    sizes_that_fit(sketch, snapped, homes[at], [sides[at]], limits)
+  })
+
+  (got, before) = (snapped.rects[part], unasked.rects[part])
+  (outer, inner) = (homes[0].dimension, homes[1].dimension)
+  is_split = homes[0].frame != homes[1].frame
+  if is_split { expect got.size(outer) == closest(fitting[0], sides[..1]) }
+
+  if (sides[0].size() - sides[1].size()).abs() > pixel {
+    expect got.size(inner) == before.size(inner) and (is_split or snapped.rects == unasked.rects)
+    return
+  }
+
+  // A request that's refused may still have the edges placed differently, so any two sizes will do.
+  choices = if is_split { fitting[0].filter(size => size == got.size(outer)) } else { fitting[0] }
+  size = closest(choices.filter(choice => fitting[1].has(choice)), sides)
+  expect size == if got.width == got.height { got.width } else { none }
 }
 
 test "a share is unequal only if it's left alone or its group has no room for it" (seed: u64) {

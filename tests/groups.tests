@@ -2,7 +2,9 @@
 import pixelsnap { Dimension, ItemId, Snapped, Stroke }
 import random { Rng }
 
-import ./framing { Group, busy_sketch, contents_of, framed_sketch, groups_of, is_sheet }
+import ./framing {
+  Group, busy_sketch, contents_of, framed_sketch, groups_of, is_sheet, squared_sketch,
+}
 import ./rules {
   expect_requests_hide_nothing, expect_strokes_match, expect_unequal_requests_are_listed,
 }
@@ -44,7 +46,7 @@ test "with no strokes or requests, every edge goes to its place in its group" (s
 
 test "the rules hold within each group, and those on strokes and hiding across them" (seed: u64) {
   var rng = random.new(seed)
-  sketch = busy_sketch(edit rng)
+  sketch = if each(false, true) { squared_sketch(edit rng) } else { busy_sketch(edit rng) }
   (snapped, unasked) = (sketch.snap(), Sketch { ..sketch, requests: [] }.snap())
   expect_strokes_match(sketch, snapped)
   expect_unequal_requests_are_listed(sketch, snapped)
@@ -82,7 +84,9 @@ fn rearranged(sketch: Sketch, frame: Frame, edit rng: Rng) -> Sketch {
       or not contents.has(other.part)
   )
   changed.requests.retain(
-    request => request.dimension != dimension or not request.parts.all(part => contents.has(part))
+    request => request.is_square
+      or request.dimension != dimension
+      or not request.parts.all(part => contents.has(part))
   )
 
   others = sketch.parts.map(part => part.along(dimension))
@@ -122,13 +126,34 @@ test "whatever is in a panel or on a sheet, nothing outside it changes" (seed: u
   }
 }
 
+test "whatever size the squares in a panel or on a sheet are, nothing outside it changes" (
+  seed: u64,
+) {
+  var rng = random.new(seed)
+  sketch = squared_sketch(edit rng)
+  before = sketch.snap()
+  for frame in sketch.frames.first_items(4) {
+    after = rearranged(sketch, frame, edit rng).snap()
+    contents = contents_of(sketch, frame.part, frame.dimension)
+    for part in 0..sketch.parts.size {
+      for dimension in Dimension.all {
+        // A square inside may pass a change on to the other dimension, and so to a sheet's far
+        // edge.
+        may_grow = part == frame.part and is_sheet(sketch, part, dimension)
+        if contents.has(part) or may_grow { continue }
+        expect placed(after, part, dimension) == placed(before, part, dimension)
+      }
+    }
+  }
+}
+
 fn moved(interval: Interval, distance: Int) -> Interval {
   Interval { start: interval.start + distance, end: interval.end + distance }
 }
 
 test "scrolling moves a sheet and all that's on it as one, and changes nothing else" (seed: u64) {
   var rng = random.new(seed)
-  sketch = busy_sketch(edit rng)
+  sketch = if each(false, true) { squared_sketch(edit rng) } else { busy_sketch(edit rng) }
   before = sketch.snap()
   for Frame { part: sheet, dimension, .. } in sketch.frames.filter(frame => frame.is_sheet) {
     // A border's sides have no offsets that a caller could change.

@@ -82,7 +82,10 @@ test "a request that's left alone moves nothing" (seed: u64) {
   for _ in 0..rng.below(6) { stroked.add_random_request(edit rng) }
   stroked.requests.push(Request { parts: [0, stroked.parts.size - 1], dimension: :width })
 
-  for sketch in [random_ladder(edit rng), stroked] {
+  ladder = random_ladder(edit rng)
+  var squared = copy ladder
+  for _ in 0..1 + rng.below(6) { squared.add_random_square(edit rng) }
+  for sketch in [ladder, stroked, squared] {
     var heeded = List<Request>()
     for at, is_left_alone in left_alone(sketch) {
       if not is_left_alone { heeded.push(sketch.requests[at]) }

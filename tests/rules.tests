@@ -44,7 +44,10 @@ pub fn expect_strokes_match(sketch: Sketch, snapped: Snapped) {
 pub fn expect_unequal_requests_are_listed(sketch: Sketch, snapped: Snapped) {
   var unequal = List<RequestId>()
   for at, request in sketch.requests {
-    sizes = request.parts.map(part => placed(snapped, part, request.dimension).size())
+    sizes = Dimension.all.flat_map(dimension => {
+      request.along(dimension).map(part => placed(snapped, part, dimension).size())
+    })
+
     if Set.of(sizes).size > 1 { unequal.push(RequestId(at)) }
   }
 

@@ -3,7 +3,7 @@
 import pixelsnap { Dimension, RequestId, Snapped, Stroke }
 import random { Rng }
 
-import ./plain { Limit, exactly, far, has_room, left_alone, members }
+import ./plain { Limit, exactly, far, has_room, left_alone, members, sides }
 import ./sketch {
   Interval, Request, Sketch, nearest, pixel, placed, random_ladder, random_rows, random_sketch,
   random_stripes, size_in, with_gaps,
@@ -143,31 +143,30 @@ fn reserved(sketch: Sketch, snapped: Snapped, dimension: Dimension) -> List<Limi
     + strokes.map(stroke => exactly(place_of(sketch, stroke), width_of(snapped, stroke)))
 }
 
-fn can_be_met(sketch: Sketch, request: Request, limits: [Limit]) -> Bool {
-  parts = members(sketch, request)
-  largest = 2 * parts[0].size() / pixel + sketch.parts.size
+// There's a list of limits for each dimension.
+fn can_be_met(sketch: Sketch, request: Request, limits: [List<Limit>]) -> Bool {
+  largest = 2 * members(sketch, request)[0].size() / pixel + sketch.parts.size
   any size in 0..=largest {
-    has_room(sketch, request.dimension, limits + parts.map(part => exactly(part, size)))
+    Dimension.all.all(dimension => {
+      wanted = request.along(dimension).map(part => exactly(sketch.exact(part, dimension), size))
+      wanted.is_empty() or has_room(sketch, dimension, limits[Int(dimension)] + wanted)
+    })
   }
 }
 
 fn expect_no_room_for_listed_requests(sketch: Sketch) {
   (snapped, is_left_alone) = (sketch.snap(), left_alone(sketch))
-  for id in snapped.unmet_requests {
-    if is_left_alone[Int(id)] { continue }
-
-    request = sketch.requests[Int(id)]
-    var limits = reserved(sketch, snapped, request.dimension)
-    got = sketch.arrangement(snapped, request.dimension)
-    for at, other in sketch.requests {
-      if other.dimension != request.dimension or snapped.unmet_requests.has(RequestId(at)) {
-        continue
-      }
-
-      limits.extend(members(sketch, other).map(part => exactly(part, size_in(got, part))))
+  var limits = Dimension.all.map(dimension => reserved(sketch, snapped, dimension))
+  for at, request in sketch.requests {
+    if snapped.unmet_requests.has(RequestId(at)) { continue }
+    for (dimension, side) in sides(sketch, request) {
+      got = sketch.arrangement(snapped, dimension)
+      limits[Int(dimension)].push(exactly(side, size_in(got, side)))
     }
+  }
 
-    expect not can_be_met(sketch, request, limits)
+  for id in snapped.unmet_requests {
+    expect is_left_alone[Int(id)] or not can_be_met(sketch, sketch.requests[Int(id)], limits)
   }
 }
 
@@ -190,6 +189,18 @@ test "in chains, a request is listed only if it's left alone or there's no room"
   expect_no_room_for_listed_requests(random_ladder(edit rng))
 }
 
+test "among squares, a request is listed only if there's no room beside the others" (seed: u64) {
+  var rng = random.new(seed)
+  var stroked = stroked_sketch(edit rng), rows = random_rows(edit rng)
+  for _ in 0..rng.below(6) { stroked.add_random_request(edit rng) }
+  for _ in 0..1 + rng.below(4) {
+    stroked.add_random_square(edit rng)
+    rows.add_random_square(edit rng)
+  }
+
+  for sketch in [stroked, rows] { expect_no_room_for_listed_requests(sketch) }
+}
+
 test "later requests never take the first one's room" (seed: u64) {
   var rng = random.new(seed)
   sketch = random_rows(edit rng)
@@ -197,7 +208,7 @@ test "later requests never take the first one's room" (seed: u64) {
   first = sketch.requests[0]
   if first.parts.is_empty() { return }
   expect snapped.unmet_requests.has(RequestId(0))
-    == not can_be_met(sketch, first, reserved(sketch, snapped, :width))
+    == not can_be_met(sketch, first, [reserved(sketch, snapped, :width)])
 }
 
 // Whether the last of these requests is met, when they're the only ones.

@@ -17,7 +17,17 @@ pub fn Part.along(self, dimension: Dimension) -> Interval {
   if dimension == :width { @across } else { @down }
 }
 
-pub data Request { parts: List<Int>, dimension: Dimension }
+// A request for a square has one part, and is about its other dimension too.
+pub data Request { parts: List<Int>, dimension: Dimension, is_square: Bool = false }
+
+pub fn square(part: Int) -> Request {
+  Request { parts: [part], dimension: :width, is_square: true }
+}
+
+// Returns the parts whose sizes in this dimension the request names.
+pub fn Request.along(self, dimension: Dimension) -> List<Int> {
+  @parts.filter(_ => @is_square or dimension == @dimension)
+}
 
 // Marks a part as a panel or a sheet.
 pub data Frame { part: Int, dimension: Dimension, is_sheet: Bool }
@@ -122,7 +132,12 @@ pub fn Sketch.snap(self) -> Snapped {
   }
 
   for request in @requests {
-    _ = layout.request_equal(request.parts.map(part => ItemId(part)), request.dimension)
+    items = request.parts.map(part => ItemId(part))
+    _ = if request.is_square {
+      layout.request_square(items[0])
+    } else {
+      layout.request_equal(items, request.dimension)
+    }
   }
 
   layout.snap(Fraction(@scale, 4), @max_shift)
@@ -271,6 +286,19 @@ pub fn Sketch.add_random_request(edit self, edit rng: Rng) {
   }
 
   @requests.push(Request { parts, dimension })
+}
+
+// Makes a part about as high as it's wide, unless that would spoil a border, and asks for it to be
+// square. The request goes anywhere among the others.
+pub fn Sketch.add_random_square(edit self, edit rng: Rng) {
+  at = rng.below(@parts.size)
+  has_border = @borders.any((first, _) => first <= at < first + 4 or @parts[first].parent == at)
+  if not has_border {
+    edit part = @parts[at]
+    part.down.end = part.down.start + max(part.across.size() + rng.below(17) - 8, 0)
+  }
+
+  @requests.insert(rng.below(@requests.size + 1), square(at))
 }
 
 fn random_frame(edit rng: Rng, max_size: Int) -> Interval {
