@@ -1,5 +1,5 @@
-// Snaps long lists of equal rows, and many panels, and fails if the time grows much faster than
-// their number.
+// Snaps long lists of equal rows or square icons, and many panels, and fails if the time grows much
+// faster than their number.
 import pixelsnap { Dimension, Fraction, ItemId, Layout, Rect, Snapped, root }
 import random { Rng }
 
@@ -195,6 +195,47 @@ fn check_small_panels(are_nested: Bool) {
   check(snapped.unmet_requests.size == if are_nested { 0 } else { 1 }, "room for the cells")
 }
 
+// What's added to a plain list of icons. A hopeless request has the rest granted one at a time.
+type Icons = plain | matched | on_sheet | in_panels | after_hopeless
+
+// The icons are the last items.
+fn icon_list(count: Int, kind: Icons) -> Layout {
+  var layout = Layout(Rect(0, 0, 400, 24 * count)), parent = root
+  if kind == :on_sheet {
+    parent = layout.add(root, Rect(0, -10, 400, 24 * count))
+    layout.mark_sheet(parent, :height)
+  }
+
+  if kind == :after_hopeless {
+    thirds = [0, 400, 800].map(x => layout.add(root, Rect(x, 0, 400, 72, over: 3)))
+    _ = layout.request_equal(thirds, :width)
+  }
+
+  rows = List.filled_by(count, at => layout.add(parent, Rect(0, 24 * at, 400, 24)))
+  icons = rows.map(row => layout.add(row, Rect(2, 3, 18, 18)))
+  for icon in icons { _ = layout.request_square(icon) }
+  if kind == :in_panels {
+    for row in rows { layout.mark_panel(row, :height) }
+  }
+
+  if kind == :matched {
+    _ = layout.request_equal(rows, :height)
+    _ = layout.request_equal(icons, :width)
+  }
+
+  layout
+}
+
+fn check_icon_list(kind: Icons) {
+  snapped = snap_in_linear_time("icons, {kind}", count => icon_list(count / 5, kind))
+  icons = snapped.rects.last_items(row_count / 5)
+  check(icons.all(icon => icon.width == 23 and icon.height == 23), "icons of 23 by 23 pixels")
+  check(
+    snapped.unmet_requests.size == if kind == :after_hopeless { 1 } else { 0 },
+    "no other reports",
+  )
+}
+
 fn main() {
   check_ruled_list()
 
@@ -213,4 +254,5 @@ fn main() {
   check_scrolling_list()
   for _ in 0..4 { check_list(random_style(edit rng, :sheet, :all_at_once)) }
   for are_nested in [false, true] { check_small_panels(are_nested) }
+  for kind in Icons.all { check_icon_list(kind) }
 }
