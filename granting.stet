@@ -35,14 +35,21 @@ fn Length.home(self, groupings: [Grouping; 2]) -> Size {
 // Moves the edges of a draft's groups to where the requests need them.
 fn Layout.grant_requests(self, edit groups: [Groups; 2], groupings: [Grouping; 2], scale: Fraction)
     fails LayoutError {
+  proved require @is_grouping(groupings[0], :width) and @is_grouping(groupings[1], :height)
   claim if fails { not @is_in_range(scale) }
+  claim @stem_from(groups[0], (old groups)[0], :width)
+  claim @stem_from(groups[1], (old groups)[1], :height)
 
   portions = @portions(groupings)
   var ties = Map<Size, Ties>()
 
   // A frame comes after those around it, whose sizes it may have to follow.
   for frame in portions.keys().sorted() {
-    shares = portions[frame].map(portion => @share(portion, groups, groupings, ties, scale))
+    invariant @stem_from(groups[0], (old groups)[0], :width)
+    invariant @stem_from(groups[1], (old groups)[1], :height)
+
+    var shares = List<Share>()
+    for portion in portions[frame] { shares.push(@share(portion, groups, groupings, ties, scale)) }
     ties[frame] = @grant_shares(edit groups, groupings, frame, shares)
   }
 }
@@ -98,25 +105,44 @@ fn Layout.grant_shares(
   frame: Size,
   shares: [Share],
 ) -> Ties {
+  proved require @is_grouping(groupings[0], :width) and @is_grouping(groupings[1], :height)
+  proved require not @requests.is_empty()
+  claim @stem_from(groups[0], (old groups)[0], :width)
+  claim @stem_from(groups[1], (old groups)[1], :height)
+
   // A frame needn't have a group in both dimensions, so only those with shares lend their axes.
-  dimensions =
-    Dimension.all.filter(dimension => shares.any(share => is_on(share.members, Int(dimension))))
-  var axes = [Axis.blank(), Axis.blank()]
-  var items = [List<Span>(), List<Span>()], panels = [List<Span>(), List<Span>()]
-  for dimension in dimensions {
-    at = Int(dimension)
-    edit group = groups[at][frame]
-    contents = groupings[at].items[frame]
-    items[at] = @spans(contents, group.edges, dimension)
-    panels[at] =
-      @spans(contents.filter(item => @role(item, dimension) == :panel), group.edges, dimension)
-    swap(edit axes[at], edit group.axis)
+  has_widths = shares.any(share => is_on(share.members, 0))
+  has_heights = shares.any(share => is_on(share.members, 1))
+  var axes = [Axis.blank(), Axis.blank()], guarded = [Guarded {}, Guarded {}]
+  if has_widths {
+    guarded[0] = @guarded(groupings[0].items[frame], groups[0][frame].edges, :width)
+    swap(edit axes[0], edit groups[0][frame].axis)
   }
 
-  ties = equalize(edit axes, shares, items, panels)
-  for dimension in dimensions {
-    swap(edit axes[Int(dimension)], edit groups[Int(dimension)][frame].axis)
+  if has_heights {
+    guarded[1] = @guarded(groupings[1].items[frame], groups[1][frame].edges, :height)
+    swap(edit axes[1], edit groups[1][frame].axis)
+  }
+
+  ties = equalize(edit axes, shares, guarded)
+  if has_widths {
+    swap(edit axes[0], edit groups[0][frame].axis)
+    proof @guarding_works(guarded[0], groups[0][frame], (old groups)[0][frame], frame, :width)
+  }
+
+  if has_heights {
+    swap(edit axes[1], edit groups[1][frame].axis)
+    proof @guarding_works(guarded[1], groups[1][frame], (old groups)[1][frame], frame, :height)
   }
 
   ties
+}
+
+fn Layout.guarded(self, items: [Size], edges: Edges, dimension: Dimension) -> Guarded {
+  claim every frame: Size {
+    if @lists_items(items, frame, dimension) { @guards(result, edges, frame, dimension) }
+  }
+
+  panels = items.filter(at => @role(at, dimension) == :panel)
+  Guarded { items: @spans(items, edges, dimension), panels: @spans(panels, edges, dimension) }
 }

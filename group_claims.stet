@@ -142,6 +142,75 @@ spec fn Layout.follows(self, rects: [PixelRect], groups: Groups, dimension: Dime
   }
 }
 
+// The group is a drafted one, and requests have only moved its edges as they may.
+spec fn Layout.stems_from(
+  self,
+  group: Group,
+  drafted: Group,
+  frame: Int,
+  dimension: Dimension,
+) -> Bool {
+  group.edges == drafted.edges
+    and group.axis.solver.builds_on(drafted.axis.solver)
+    and every i, item in @items {
+      span = item.along(dimension).span(drafted.edges)
+      if @home(i, dimension) == frame {
+        @may_become(
+          i,
+          dimension,
+          span.size_in(drafted.axis.solver.pixels),
+          span.size_in(group.axis.solver.pixels),
+        )
+      }
+    }
+}
+
+spec fn Layout.stem_from(self, groups: Groups, drafted: Groups, dimension: Dimension) -> Bool {
+  (every frame, _ in groups { drafted.has(frame) }) and every frame, earlier in drafted {
+    groups.get(frame) is some(group) and @stems_from(group, earlier, frame, dimension)
+  }
+}
+
+// These have the span of each of the frame's items, and of each panel among them.
+spec fn Layout.guards(
+  self,
+  guarded: Guarded,
+  edges: Edges,
+  frame: Int,
+  dimension: Dimension,
+) -> Bool {
+  every i, item in @items {
+    extent = item.along(dimension)
+    if @home(i, dimension) == frame {
+      guarded.items.has(extent.span(edges))
+        and (extent.role != :panel or guarded.panels.has(extent.span(edges)))
+    }
+  }
+}
+
+proof fn Layout.guarding_works(
+  self,
+  guarded: Guarded,
+  group: Group,
+  drafted: Group,
+  frame: Int,
+  dimension: Dimension,
+) {
+  require not @requests.is_empty() and @guards(guarded, drafted.edges, frame, dimension)
+  require group.edges == drafted.edges and group.axis.solver.builds_on(drafted.axis.solver)
+  require hides_nothing(group.axis.solver.pixels, drafted.axis.solver.pixels, guarded.items)
+  require keeps_sizes(group.axis.solver.pixels, drafted.axis.solver.pixels, guarded.panels)
+  claim @stems_from(group, drafted, frame, dimension)
+}
+
+spec fn are_rulers_of(rulers: Rulers, groups: Groups) -> Bool {
+  every frame, group in groups {
+    rulers.get(frame) is some(ruler)
+      and ruler.edges == group.edges
+      and ruler.pixels == group.axis.solver.pixels
+  }
+}
+
 // The ruler is where the requests moved a drafted group's edges.
 spec fn Layout.is_granted(
   self,
@@ -170,6 +239,23 @@ spec fn Layout.is_granted(
 spec fn Layout.are_granted(self, rulers: Rulers, groups: Groups, dimension: Dimension) -> Bool {
   every frame, group in groups {
     rulers.get(frame) is some(ruler) and @is_granted(ruler, group, frame, dimension)
+  }
+}
+
+proof fn Layout.rulers_are_granted(
+  self,
+  rulers: Rulers,
+  groups: Groups,
+  drafted: Groups,
+  dimension: Dimension,
+) {
+  require are_rulers_of(rulers, groups) and @stem_from(groups, drafted, dimension)
+  claim @are_granted(rulers, drafted, dimension)
+
+  prove every frame, earlier in drafted {
+    rulers.get(frame) is some(ruler) and @is_granted(ruler, earlier, frame, dimension)
+  } by {
+    groups[frame].axis.solver.meets_earlier(earlier.axis.solver)
   }
 }
 

@@ -147,11 +147,7 @@ fn rulers_of(groups: Groups) -> Rulers {
     group.axis.solver.pixels.size == group.edges.positions.size
   }
 
-  claim every frame, group in groups {
-    result.get(frame) is some(ruler)
-      and ruler.edges == group.edges
-      and ruler.pixels == group.axis.solver.pixels
-  }
+  claim are_rulers_of(result, groups)
 
   var rulers = Rulers()
   for frame, group in groups {

@@ -5,10 +5,10 @@ pub module
 
 part snapping, grouping, granting, building_claims, claims, group_claims, room_claims
 
-import ./src/axis { Axis, FarEdge, is_arrangement }
+import ./src/axis { Axis, FarEdge, hides_nothing, is_arrangement, keeps_sizes }
 import ./src/edges { Edges, Ruler, gather }
 import ./src/fraction { is_at_most, is_same, is_sum }
-import ./src/matching { Member, Place, Share, Ties, equalize, is_on }
+import ./src/matching { Guarded, Member, Place, Share, Ties, equalize, is_on }
 import ./src/solver { Solver, Span }
 import ./src/strokes {
   Family, Settled, all_fit, enforce, fix_widths, has_room, have_room, hold_to_widths,

@@ -51,6 +51,8 @@ pub fn Layout.snap(self, scale: Fraction, max_shift: Size? = none) -> Snapped fa
   @grant_requests(edit draft.groups, draft.groupings, scale)
   across = rulers_of(draft.groups[0])
   down = rulers_of(draft.groups[1])
+  proof @rulers_are_granted(across, draft.groups[0], drafted.groups[0], :width)
+  proof @rulers_are_granted(down, draft.groups[1], drafted.groups[1], :height)
   Draft { groupings, thicknesses, widths, .. } = draft
   rects = @rects(groupings, across, down, scale)
   proof @groups_are_tidy(rects, across, drafted.groups[0], :width, scale, max_shift)

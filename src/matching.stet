@@ -46,7 +46,11 @@ pub fn is_on(members: [Member], axis: Size) -> Bool {
   members.any(member => member.place is :on(at, _) and at == axis)
 }
 
-// A share that could be evened out, with its mean size in subpixels.
+// The span of every item on an axis, and of the panels among them, which keep their sizes.
+pub data Guarded { items: List<Span> = [], panels: List<Span> = [] }
+
+// A share that could be evened out, with its mean size in subpixels, and the sizes in pixels of the
+// sets further out that it's tied to.
 type Wish { members: List<Member>, mean: Int, outer_sizes: List<Int> }
 
 // Trying other sizes means granting all of the members again. To keep the work in proportion, it's
@@ -66,34 +70,30 @@ spec fn can_negotiate(axes: [Axis; 2], negotiable: Negotiable, base: [Axis; 2]) 
 }
 
 // Starts from a frame's axes once they've been placed, and places them again. Shares that come
-// earlier get room first. `items` has the span of every item on each axis, and those in `panels`
-// keep their sizes.
-pub fn equalize(
-  edit axes: [Axis; 2],
-  shares: [Share],
-  items: [List<Span>; 2],
-  panels: [List<Span>; 2],
-) -> Ties {
+// earlier get room first.
+pub fn equalize(edit axes: [Axis; 2], shares: [Share], guarded: [Guarded; 2]) -> Ties {
   claim build_on(axes, old axes)
   claim every at in 0..2 {
-    hides_nothing(axes[at].solver.pixels, (old axes)[at].solver.pixels, items[at])
-      and keeps_sizes(axes[at].solver.pixels, (old axes)[at].solver.pixels, panels[at])
+    hides_nothing(axes[at].solver.pixels, (old axes)[at].solver.pixels, guarded[at].items)
+      and keeps_sizes(axes[at].solver.pixels, (old axes)[at].solver.pixels, guarded[at].panels)
   }
 
   (wishes, ties) = link(shares)
+  if wishes.is_empty() { return ties }
+
+  axes[0].prevent_crushing(guarded[0].items, guarded[0].panels)
+  axes[1].prevent_crushing(guarded[1].items, guarded[1].panels)
+  spec protected = axes
+
   leaders = ties.leaders
   var linked = List.filled(wishes.size, List<Member>())
   for at, wish in wishes { linked[leaders[at]].extend(wish.members) }
 
-  // An axis that nothing is wished of stays as it is.
-  carriers = spans_of(wishes.flat_map(wish => wish.members))
-  for at, edit axis in axes {
-    if not carriers[at].is_empty() { axis.prevent_crushing(items[at], panels[at]) }
-  }
-
   // Usually they all fit at their ideal sizes. Then one grant does it, and the solver needn't push
   // the rest of a long list aside for each of its sections.
   for turns in batches(wishes) {
+    invariant build_on(axes, protected)
+
     merged = turns.filter(at => leaders[at] == at).map(at => Wish(linked[at]))
     var ideals = [List<Demand>(), List<Demand>()]
     for wish in merged {
@@ -106,12 +106,17 @@ pub fn equalize(
     }
   }
 
-  for at, edit axis in axes {
-    if carriers[at].is_empty() { continue }
-    axis.carriers.extend(carriers[at])
-    axis.place()
+  // An axis that nothing is wished of stays as it is.
+  for at, spans in spans_of(wishes.flat_map(wish => wish.members)) {
+    invariant build_on(axes, protected)
+
+    if spans.is_empty() { continue }
+    axes[at].carriers.extend(spans)
+    axes[at].place()
   }
 
+  proof axes[0].solver.meets_earlier(protected[0].solver)
+  proof axes[1].solver.meets_earlier(protected[1].solver)
   ties
 }
 
@@ -134,7 +139,7 @@ fn grant_in_turn(
 ) {
   claim build_on(axes, old axes)
 
-  // Wishes that share a span can only all be met at one size, so they're first tried as one.
+  // Wishes that share a place can only all be met at one size, so they're first tried as one.
   var negotiable = Negotiable(), refused = List<Wish>()
   var is_merged = List.filled(wishes.size, false)
   for at in turns {
@@ -154,8 +159,8 @@ fn grant_in_turn(
 }
 
 // Returns the shares that should be evened out, and which of those share a place, directly or
-// through others. A share is left alone if it would tie together sizes that
-// are over a pixel apart, since evening those out would change the layout and not just round it.
+// through others. A share is left alone if it would tie together sizes that are over a pixel apart,
+// since evening those out would change the layout and not just round it.
 fn link(shares: [Share]) -> (List<Wish>, Ties) {
   var wishes = List<Wish>(), sets = UnionFind(), owners = Map<Place, Size>()
   var extremes = Map<Size, [Int; 2]>()
