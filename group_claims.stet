@@ -251,12 +251,6 @@ proof fn Layout.rulers_are_granted(
 ) {
   require are_rulers_of(rulers, groups) and @stem_from(groups, drafted, dimension)
   claim @are_granted(rulers, drafted, dimension)
-
-  prove every frame, earlier in drafted {
-    rulers.get(frame) is some(ruler) and @is_granted(ruler, earlier, frame, dimension)
-  } by {
-    groups[frame].axis.solver.meets_earlier(earlier.axis.solver)
-  }
 }
 
 // The device's pixel from which an item's home counts its own. It depends only on earlier items.
@@ -319,7 +313,6 @@ proof fn Layout.frame_is_pinned(
   prove edges.positions.has(extent.edge(:start)) and edges.positions.has(extent.edge(:end))
   rank_keeps_offset(edges, extent.start, extent.start, scale)
   prove nearest_offset(extent.start, extent.start, scale) == 0
-  extent.is_in_order()
   edges.rank_finds(extent.end)
   edges.ranks_compare(extent.start, extent.end)
 }

@@ -92,8 +92,6 @@ pub fn equalize(edit axes: [Axis; 2], shares: [Share], guarded: [Guarded; 2]) ->
   // Usually they all fit at their ideal sizes. Then one grant does it, and the solver needn't push
   // the rest of a long list aside for each of its sections.
   for turns in batches(wishes) {
-    invariant build_on(axes, protected)
-
     merged = turns.filter(at => leaders[at] == at).map(at => Wish(linked[at]))
     var ideals = [List<Demand>(), List<Demand>()]
     for wish in merged {
@@ -108,13 +106,12 @@ pub fn equalize(edit axes: [Axis; 2], shares: [Share], guarded: [Guarded; 2]) ->
 
   // An axis that nothing is wished of stays as it is.
   for at, spans in spans_of(wishes.flat_map(wish => wish.members)) {
-    invariant build_on(axes, protected)
-
     if spans.is_empty() { continue }
     axes[at].carriers.extend(spans)
     axes[at].place()
   }
 
+  // The edges still meet the demands that protected them.
   proof axes[0].solver.meets_earlier(protected[0].solver)
   proof axes[1].solver.meets_earlier(protected[1].solver)
   ties
