@@ -41,6 +41,7 @@ This prints three rectangles that are 42 pixels wide. demo/main.stet draws a lon
 | `layout.mark_stroke(item, :height)` | Marks a line, and says which dimension is its thickness. |
 | `layout.add_border(item, thickness)` | Adds four strokes just inside an item, and returns their ids. |
 | `layout.request_equal(items, :width)` | Asks for one width or one height, and returns the request's id. |
+| `layout.request_square(item)` | Asks for an item's width and height to be one size, and returns the request's id. |
 | `layout.mark_panel(item, :height)` | Makes an item a fixed frame, whose contents are snapped by themselves. |
 | `layout.mark_sheet(item, :height)` | Makes an item something that scrolls behind its parent, and grows as its contents need. |
 | `layout.snap(scale)` | Returns `rects`, which are measured from the device's origin, `lacking_room` and `unmet_requests`. |
@@ -51,9 +52,27 @@ This prints three rectangles that are 42 pixels wide. demo/main.stet draws a lon
 - **One stroke that can't fit may get others of its thickness reported,** even distant ones in its group, since the rest then only get what a nudge of a pixel gives them.
 - **There's no search of combinations of sizes.** Room is judged with the other strokes, and the requests that were met, at the sizes that they got. So something can be reported that would have fitted if they'd had other sizes.
 - **Failures.** A negative size, a scale that isn't positive, marking the root as a panel or a sheet, and a position or a marked size beyond 2^40 pixels fail with a `LayoutError`. A zero denominator, or a fraction whose parts outgrow 64 bits, fails with a `FractionError`. Use an id only with the layout that it came from.
-- **Speed.** A table of 360 items takes about a millisecond, and one of 18,000 takes 0.1 to 0.5 s. In a list of equal rows, the time grows in step with the rows. 50,000 with a line under each take a third of a second and 120 MB, and up to about two seconds with borders, labels and requests that are refused. It's the same on a sheet, and 10,000 small panels take about half a second. The time still grows with the square of the size where requests are nested hundreds deep, or thousands of separate ones press on each other and can't all have their nearest sizes. With 50,000 rows, that can take minutes, so make one request for all of them.
+- **Speed.** A table of 360 items takes about a millisecond, and one of 18,000 takes 0.1 to 0.5 s. In a list of equal rows, the time grows in step with the rows. 50,000 with a line under each take a third of a second and 120 MB, and up to about two seconds with borders, labels and requests that are refused. It's the same on a sheet, and 10,000 small panels take about half a second. The time still grows with the square of the size where requests are nested hundreds deep, or thousands of separate ones press on each other and can't all have their nearest sizes. With 50,000 rows, that can take minutes, so make one request for all of them. 10,000 rows with a square icon in each take under a tenth of a second. If the icons touch, and fill a root or a panel that has no room for them all to be square, they press on each other in that way, and take from half a second to about six with borders.
 
 NOTES.md has the rules for who gets room when there isn't enough.
+
+## Squares
+At a scale of 5/4, an icon of 18 units can come out 22 wide and 23 high. Here's a row of them that stay square, and match each other:
+
+```stet
+import ui/pixelsnap { Fraction, Layout, Rect, root }
+
+fn main() {
+  var layout = Layout(Rect(0, 0, 100, 30))
+  icons = [2, 26, 50].map(x => layout.add(root, Rect(x, 4, 18, 18)))
+  for icon in icons { _ = layout.request_square(icon) }
+  _ = layout.request_equal(icons, :width)
+
+  snapped = layout.snap(Fraction(5, 4))
+  for icon in icons { Console.print("{snapped.rect(icon)}") }
+}
+```
+Each is 23 by 23, whichever request comes first. A square is a request like the others: it's numbered with them, takes its turn for room after the strokes, and is in `unmet_requests` if its width and height differ. It takes the size that fits and is closest to their mean, rounded, and is left alone if they're over a pixel apart.
 
 ## Panels and sheets
 Every edge along an axis is snapped with all the others, so equal rows in one part of a screen can squeeze another. To have a part snapped apart, mark it as a panel or a sheet, in width, height or both, before or after adding its children. Here's a list that scrolls between a header and a footer:
@@ -91,10 +110,11 @@ Both give up these things:
 - **Edges of different groups needn't coincide or keep their order.** Contents are measured from their frame's snapped start, and so is `max_shift`. Rows in two panes may come out of line.
 - **Strokes inside have no say in their width.** Those outside every panel and sheet settle it, or else it's the nearest. One that doesn't fit at that width is reported.
 - **A request across groups is split,** and each share takes the size that suits its own items and room. If those differ, the request is listed, even where one size would have fitted them all.
+- **A square is split if its width and height have different frames,** as on a sheet that only scrolls vertically. There the width is snapped with the items outside, so it can't depend on the height. It takes its own rounded size, or the closest that fits, even if the height is far off. The height follows it, or the request is listed. To have either side give way, mark the frame in both dimensions.
 
 ## What's proved
 Building a layout:
-- `Layout`, `add`, `add_border`, `mark_stroke`, `mark_panel`, `mark_sheet` and `request_equal` store what they were given, and change nothing else. A child lies at its parent's corner plus its offset, and a border is four strokes just inside its item. A call that fails changes nothing, and only a negative size, marking the root as a panel or a sheet, or the arithmetic on fractions can make one fail.
+- `Layout`, `add`, `add_border`, `mark_stroke`, `mark_panel`, `mark_sheet`, `request_equal` and `request_square` store what they were given, and change nothing else. A child lies at its parent's corner plus its offset, and a border is four strokes just inside its item. A call that fails changes nothing, and only a negative size, marking the root as a panel or a sheet, or the arithmetic on fractions can make one fail.
 - When arithmetic on fractions gives an answer, it's exact.
 
 Every result that `snap` returns:
@@ -106,7 +126,7 @@ Every result that `snap` returns:
 - If there's any way to give every stroke outside the panels and sheets its nearest width (at least a pixel) within the rules on order, the root and `max_shift`, then they all get it and none of them is reported, whatever has been requested.
 - An item that's at least a pixel wide when the layout is snapped with no requests is at least a pixel wide with them, and the same goes for heights.
 - A panel has the same size with the requests as with none.
-- A request is listed exactly when its items' sizes differ. That requests are ever met is only tested.
+- A request is listed exactly when its items' sizes differ, or for a square, when its item's width and height do. That requests are ever met is only tested.
 
 `snap` fails only if the scale isn't positive, or a position or a size is beyond 2^40 pixels.
 
@@ -117,12 +137,13 @@ The random layouts have borders, items that stick out of the root, and `max_shif
 - That there was no room for what's reported, when the strokes can't all have their nearest widths, and for any request. One thickness or one request is compared with trying every arrangement of small layouts. Among several, a plain model checks that there's no room while the other strokes, and the requests that were met, keep the sizes that they got.
 - That nothing outside a panel or a sheet changes with its contents, and that scrolling a sheet moves what's on it as one and changes nothing else.
 - That strokes in a panel or on a sheet get their width if there's room, that each share of a split request takes the closest size that fits, and that a sheet's far edge takes its rows' drift.
+- That a square takes the closest size that fits, or its outer side's if it's split, and that it settles on one size with the requests that it's linked to.
 - Who gets room first, as NOTES.md has it. That impossible requests cost a later one nothing is tested with one other request in play. Among several, they occasionally do.
 - Which requests are left alone, and that they move nothing.
 - That what's inside equal rows moves with them, in lists with gaps, separators and several sections.
 - That requests leave every item and gap half of its whole pixels, and that with no strokes or requests every edge goes to its nearest pixel, measured as above.
 - That fractions are in lowest terms, and fail with `overflow` only when an answer doesn't fit.
-- That the time for a list grows in step with its rows. test/lists.stet compares lists of 5,000 and 50,000, and 1,000 panels with 10,000.
+- That the time for a list grows in step with its rows. test/lists.stet compares lists of 5,000 and 50,000, and 1,000 panels or square icons with 10,000.
 - That `snap` returns, and doesn't panic on valid input. It's run on up to 300,000 items.
 
 ## What's checked at run time
