@@ -117,20 +117,23 @@ Building a layout:
 - `Layout`, `add`, `add_border`, `mark_stroke`, `mark_panel`, `mark_sheet`, `request_equal` and `request_square` store what they were given, and change nothing else. A child lies at its parent's corner plus its offset, and a border is four strokes just inside its item. A call that fails changes nothing, and only a negative size, marking the root as a panel or a sheet, or the arithmetic on fractions can make one fail.
 - When arithmetic on fractions gives an answer, it's exact.
 
-Every result that `snap` returns:
+Every result that `snap` returns keeps to these rules. An item counts as a panel or a sheet only in the dimensions that it's marked in.
 - Within each group, edges that coincided still coincide and no two swap order, so a child that was inside its parent stays inside, unless it's a sheet. With no panels or sheets, the whole layout is one group.
 - A sheet starts at its parent's snapped start, plus its own offset rounded to the nearest pixel.
-- The root's edges are on their nearest pixels. If you pass `max_shift`, no other edge is further than that from its nearest pixel. In a panel or on a sheet, that's the pixel nearest its offset from the frame's snapped start, stopping at a panel's far edge. Without it, there's no such limit.
-- A stroke that isn't reported has its exact thickness rounded down or up, and at least a pixel. It's exactly as thick as every other unreported stroke of the same exact thickness, whether upright or level, and in whichever group.
-- Only strokes are reported, and none that came out as thick as an unreported stroke of the same exact thickness.
-- If there's any way to give every stroke outside the panels and sheets its nearest width (at least a pixel) within the rules on order, the root and `max_shift`, then they all get it and none of them is reported, whatever has been requested.
-- An item that's at least a pixel wide when the layout is snapped with no requests is at least a pixel wide with them, and the same goes for heights.
-- A panel has the same size with the requests as with none.
-- A request is listed exactly when its items' sizes differ, or for a square, when its item's width and height do. That requests are ever met is only tested.
+- The root's edges are on their nearest pixels.
+- If you pass `max_shift`, no edge is further than that from its nearest pixel. In a panel or on a sheet, the nearest pixel is measured from that frame's snapped start, and stops at a panel's far edge.
+- A stroke that isn't in `lacking_room` has its exact thickness rounded down or up, and at least a pixel. All such strokes of one exact thickness come out equal, whether upright or level, and in whichever group.
+- `lacking_room` holds only strokes, and none that came out as thick as an unreported stroke of the same exact thickness.
+- If the strokes outside the panels and sheets can all have their nearest widths (at least a pixel) within the rules above, they all get them and none is reported, whatever has been requested.
+- Requests hide nothing: an item that's at least a pixel wide without them is at least a pixel wide with them, and the same goes for heights.
+- Requests never change a panel's size.
+- A request is in `unmet_requests` exactly when its items' sizes differ, or for a square, when its item's width and height do. That requests are ever met is only tested.
+
+Without `max_shift`, these rules don't keep an ordinary item near its exact place or size, even if nothing is reported. Crowded strokes can squeeze it to nothing, and requests can take half of it, even if it's one that you asked to be square.
 
 `snap` fails only if the scale isn't positive, or a position or a size is beyond 2^40 pixels.
 
-The proofs cover calls that return or fail. They don't rule out a panic, such as an overflow, or a loop that never ends. They assume the claims of Stet's own libraries. `stet prove --list-claims` lists them.
+The proofs cover calls that return or fail. They don't rule out a panic, such as an overflow, or a loop that never ends. They assume the claims of Stet's own libraries. `stet prove --list-claims` lists this package's claims.
 
 ## What's only tested
 The random layouts have borders, items that stick out of the root, and `max_shift`.
