@@ -141,3 +141,43 @@ test "a speck that shows in one dimension isn't hidden to make it square" {
   _ = layout.request_square(speck)
   expect sizes(layout.snap(Fraction(1)), [speck]) == [size]
 }
+
+// Twenty icons that touch in x. Their size is in tenths, and each is `drop` lower than the last.
+fn touching_icons(edit layout: Layout, size: Int, drop: Int) -> List<ItemId> {
+  icons = List.filled_by(20, at => {
+    layout.add(root, Rect(size * at, 10 * drop * at, size, size, over: 10))
+  })
+
+  for icon in icons { _ = layout.request_square(icon) }
+  icons
+}
+
+fn are_22_or_23(snapped: Snapped, icons: [ItemId]) -> Bool {
+  sizes(snapped, icons).all(((width, height)) => 22 <= width <= 23 and 22 <= height <= 23)
+}
+
+test "icons that fill a root share its pixels, and the last isn't left with what remains" {
+  (width, size, larger) = each((360, 180, 10), (358, 179, 8))
+  var layout = Layout(Rect(0, 0, width, 400))
+  icons = touching_icons(edit layout, size, drop: 20)
+  snapped = layout.snap(Fraction(5, 4))
+  expect snapped.unmet_requests.is_empty()
+
+  // The earlier ones get the size that's nearest.
+  (large, small) = (List.filled(larger, (23, 23)), List.filled(20 - larger, (22, 22)))
+  expect sizes(snapped, icons) == if size == 180 { large + small } else { small + large }
+}
+
+test "icons in a full row that can't all be square keep their sizes, and are listed" {
+  var layout = Layout(Rect(0, 0, 360, 36))
+  icons = touching_icons(edit layout, 180, drop: 0)
+  snapped = layout.snap(Fraction(5, 4))
+  expect are_22_or_23(snapped, icons) and snapped.unmet_requests.size == 10
+}
+
+test "icons in a column that runs past the root's edge keep their sizes" {
+  var layout = Layout(Rect(0, 0, 400, 600))
+  icons = List.filled_by(60, at => layout.add(root, Rect(0, 18 * at, 18, 18)))
+  for icon in icons { _ = layout.request_square(icon) }
+  expect are_22_or_23(layout.snap(Fraction(5, 4)), icons)
+}
