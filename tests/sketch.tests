@@ -49,6 +49,9 @@ pub data Sketch {
 
 pub fn nearest(length: Int) -> Int { (length + pixel / 2).floor_div(pixel) }
 
+// Whether a size in pixels is within a pixel of an exact one.
+pub fn is_near(size: Int, exact: Interval) -> Bool { (size * pixel - exact.size()).abs() <= pixel }
+
 // Returns a part's exact place on the device, in 48ths of a pixel.
 pub fn Sketch.exact(self, part: Int, dimension: Dimension) -> Interval {
   interval = @parts[part].along(dimension)
