@@ -1,7 +1,7 @@
 # Notes
 
 ## Open questions about the spec
-- Should rule 9 give way for squares? An item on a sheet that only scrolls vertically has its height on the sheet, but its width among the items outside. If that width depended on the height, the sheet's contents could move what's outside it. I kept rule 9, so such a square is split, as "Other rules" says. It then takes its rounded width and not the mean, even if the height is far off or has no room to follow. The same goes for a panel or a sheet in either one dimension.
+- If strokes have put just one side of a square over a pixel from its exact size, may requests take the other side there too? I read "unless the item is further off" side by side, so the other side keeps its size, and the square is listed if the first can't match it. A square should only even out rounding, and rule 9 leaves no other choice where it's split.
 
 ## Rules that must always hold
 In each dimension, the contents of a panel or a sheet are one group with its own two edges, and the items outside them all are another. A nested panel is in the group around it too, but its contents aren't, and nor is a nested sheet. Asking for a square is a request for equal sizes like any other.
@@ -10,13 +10,14 @@ In each dimension, the contents of a panel or a sheet are one group with its own
 2. No two edges of one group swap order, even those of unrelated items, so a child that was inside its parent stays inside, unless it's a sheet.
 3. Strokes of equal width come out equal and at least a pixel wide, whichever groups they're in, or I'm told that they lack room.
 4. My request is listed exactly when its items' sizes differ, or for a square, when its item's width and height do.
-5. I'm not told that strokes of one thickness, or a request that wasn't left alone, failed if there was room for them. Room is judged with the other strokes, and the requests that were met, at the sizes that they got, and a request has to keep to rules 7, 8 and 11. If every stroke outside the panels and sheets can have its nearest width at once, they all get it. Inside one, room is judged only at the width that was settled outside. A split request is judged share by share, and a split square's inner share only at the size that its outer one got.
+5. I'm not told that strokes of one thickness, or a request that wasn't left alone, failed if there was room for them. Room is judged with the other strokes, and the requests that were met, at the sizes that they got, and a request has to keep to rules 7, 8, 11 and 12. If every stroke outside the panels and sheets can have its nearest width at once, they all get it. Inside one, room is judged only at the width that was settled outside. A split request is judged share by share, and a split square's inner share only at the size that its outer one got.
 6. The layout still fills its window: the root's edges go to their nearest pixels.
 7. Asking for equal sizes never crushes something else. Every item, and every gap between neighboring edges of a group, keeps at least half of its whole pixels, unless the strokes took them.
 8. Asking for equal sizes never hides an item: whatever shows without my requests still shows with them. A request that can't be met that way lacks room.
 9. However a panel's or sheet's contents are laid out and marked in its dimension, nothing outside it moves or changes size.
 10. Scrolling a sheet, by changing its offset, moves it and everything on it by the same whole number of pixels, and changes no size and no report.
 11. A request may move a panel, but never changes the size that it has with no requests.
+12. Requests leave each side of an item that I asked to be square within a pixel of its exact size, unless that side is further off without them or its square is left alone. A request that can't be met that way lacks room, even if it came before the square.
 
 ## Other rules
 - An item's contents are all its descendants, its border included. In a dimension that it isn't marked in, it and they are ordinary. An item with both marks is a sheet, and the root can't have either.

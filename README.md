@@ -74,6 +74,8 @@ fn main() {
 ```
 Each is 23 by 23, whichever request comes first. A square is a request like the others: it's numbered with them, takes its turn for room after the strokes, and is in `unmet_requests` if its width and height differ. It takes the size that fits and is closest to their mean, rounded, and is left alone if they're over a pixel apart.
 
+Unless it's left alone, no request takes either side over a pixel from its exact size, and one that would have to is listed. That doesn't hold for a side that crowded strokes have already put further off.
+
 ## Panels and sheets
 Every edge along an axis is snapped with all the others, so equal rows in one part of a screen can squeeze another. To have a part snapped apart, mark it as a panel or a sheet, in width, height or both, before or after adding its children. Here's a list that scrolls between a header and a footer:
 
@@ -129,7 +131,7 @@ Every result that `snap` returns keeps to these rules. An item counts as a panel
 - Requests never change a panel's size.
 - A request is in `unmet_requests` exactly when its items' sizes differ, or for a square, when its item's width and height do. That requests are ever met is only tested.
 
-Without `max_shift`, these rules don't keep an ordinary item near its exact place or size, even if nothing is reported. Crowded strokes can squeeze it to nothing, and requests can take half of it, even if it's one that you asked to be square.
+Without `max_shift`, these rules don't keep an ordinary item near its exact place or size, even if nothing is reported. Crowded strokes can squeeze it to nothing, and requests can take half of it.
 
 `snap` fails only if the scale isn't positive, or a position or a size is beyond 2^40 pixels.
 
@@ -141,6 +143,7 @@ The random layouts have borders, items that stick out of the root, and `max_shif
 - That nothing outside a panel or a sheet changes with its contents, and that scrolling a sheet moves what's on it as one and changes nothing else.
 - That strokes in a panel or on a sheet get their width if there's room, that each share of a split request takes the closest size that fits, and that a sheet's far edge takes its rows' drift.
 - That a square takes the closest size that fits, or its outer side's if it's split, and that it settles on one size with the requests that it's linked to.
+- That requests leave a square's sides within a pixel of their exact sizes.
 - Who gets room first, as NOTES.md has it. That impossible requests cost a later one nothing is tested with one other request in play. Among several, they occasionally do.
 - Which requests are left alone, and that they move nothing.
 - That what's inside equal rows moves with them, in lists with gaps, separators and several sections.

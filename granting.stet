@@ -7,6 +7,7 @@ type Length { item: ItemId, dimension: Dimension }
 // The lengths of one request whose home is one frame.
 type Portion {
   lengths: List<Length>,
+  is_square: Bool,
   is_split: Bool,
 
   // The other side of a square, if its home is further out. That side can't give way to this one,
@@ -62,15 +63,20 @@ fn Layout.portions(self, groupings: [Grouping; 2]) -> Map<Size, List<Portion>> {
   for request in @requests {
     parts = request.lengths().group_by(length => length.home(groupings))
     for frame, lengths in parts {
-      follows = request.side_outside(frame, groupings)
-      portions.get_or_insert(frame, []).push(Portion { lengths, is_split: parts.size > 1, follows })
+      portions.get_or_insert(frame, []).push(Portion {
+        lengths,
+        is_square: request is :square(_),
+        is_split: parts.size > 1,
+        follows: request.side_outside(frame, groupings),
+      })
     }
   }
 
   portions
 }
 
-// The frames further out have been granted their shares, and `ties` has how those were linked.
+// This frame's groups are still as they were drafted. The frames further out have been granted
+// their shares, and `ties` has how those were linked.
 fn Layout.share(
   self,
   portion: Portion,
@@ -83,8 +89,12 @@ fn Layout.share(
 
   var members = portion.lengths.map(length => {
     (extent, axis) = (@items[length.item].along(length.dimension), Int(length.dimension))
-    span = extent.span(groups[axis][length.home(groupings)].edges)
-    Member { place: :on(axis, span), size: scaled(extent.size, scale) }
+    group = groups[axis][length.home(groupings)]
+    Member {
+      place: :on(axis, extent.span(group.edges)),
+      size: scaled(extent.size, scale),
+      leeway: if portion.is_square { extent.leeway(group.size_of(extent), scale) } else { none },
+    }
   })
 
   if portion.follows is some(outer) {
@@ -96,6 +106,15 @@ fn Layout.share(
   }
 
   Share { members, is_split: portion.is_split }
+}
+
+// Returns the sizes within a pixel of a side's exact one, unless it's further off in the draft.
+fn Extent.leeway(self, drafted: Int, scale: Fraction) -> Leeway? {
+  // Subpixels are rounded down, so the way to round the size up is to measure it backward.
+  floor = subpixels.floor(subpixels.between(@start, @end, scale))
+  ceiling = -subpixels.floor(subpixels.between(@end, @start, scale))
+  leeway = Leeway { low: ceiling - 1, high: floor + 1 }
+  if leeway.has(drafted) { leeway } else { none }
 }
 
 fn Layout.grant_shares(

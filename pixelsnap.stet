@@ -9,7 +9,7 @@ import ./src/axis { Axis, FarEdge, hides_nothing, is_arrangement, keeps_sizes }
 import ./src/edges { Edges, Ruler, gather }
 import ./src/fraction { is_at_most, is_same, is_sum }
 import ./src/matching { Guarded, Member, Place, Share, Ties, equalize, is_on }
-import ./src/solver { Solver, Span }
+import ./src/solver { Leeway, Solver, Span }
 import ./src/strokes {
   Family, Settled, all_fit, enforce, fix_widths, has_room, have_room, hold_to_widths,
 }

@@ -85,8 +85,8 @@ pub fn Axis.blank() -> Axis { Axis([0], Span { start: 0, end: 0 }, :nearest, non
 
 // Stops later demands from taking more than half of any item, or of any gap between neighboring
 // edges. An item that only got a pixel by rounding up keeps it, but such a gap may close. A panel
-// keeps just the size that it has.
-pub fn Axis.prevent_crushing(edit self, items: [Span], panels: [Span]) {
+// keeps just the size that it has. The edges have to meet the other limits already, and go on to.
+pub fn Axis.prevent_crushing(edit self, items: [Span], panels: [Span], limits: [Demand]) {
   claim @solver.builds_on(old @solver)
   claim every way: List<Int> {
     if @solver.allows(way) { hides_nothing(way, old @solver.pixels, items) }
@@ -118,7 +118,9 @@ pub fn Axis.prevent_crushing(edit self, items: [Span], panels: [Span]) {
 
   sizes =
     panels.map(span => Demand { span, fit: :exactly, size: pixels[span.end] - pixels[span.start] })
-  if @solver.grant(halves + sizes) is not none { panic("the edges already meet these demands") }
+  if @solver.grant(halves + sizes + limits) is not none {
+    panic("the edges already meet these demands")
+  }
 }
 
 // Moves each edge to its best pixel, among those that meet every demand that was granted.

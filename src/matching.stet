@@ -3,7 +3,7 @@ import graph { UnionFind }
 
 import ./axes as both { latest_grant }
 import ./axis { Axis, hides_nothing, keeps_sizes }
-import ./solver { Demand, Grant, Span, demands }
+import ./solver { Demand, Grant, Leeway, Span, demands }
 import ./strokes { build_on }
 import ./subpixels { per_pixel }
 
@@ -12,8 +12,9 @@ import ./subpixels { per_pixel }
 pub data Share { members: List<Member>, is_split: Bool }
 
 // The size is in subpixels. It's scaled from the item's own size, as the distance between its
-// scaled edges can be a subpixel off.
-pub data Member { place: Place, size: Int }
+// scaled edges can be a subpixel off. No request takes a member out of its leeway, unless its share
+// is left alone.
+pub data Member { place: Place, size: Int, leeway: Leeway? = none }
 
 // A member lies on one of the frame's axes, or stands for a set that's been settled further out.
 pub type Place = on(Size, Span) | outside(OuterSet)
@@ -81,8 +82,9 @@ pub fn equalize(edit axes: [Axis; 2], shares: [Share], guarded: [Guarded; 2]) ->
   (wishes, ties) = link(shares)
   if wishes.is_empty() { return ties }
 
-  axes[0].prevent_crushing(guarded[0].items, guarded[0].panels)
-  axes[1].prevent_crushing(guarded[1].items, guarded[1].panels)
+  members = wishes.flat_map(wish => wish.members)
+  axes[0].prevent_crushing(guarded[0].items, guarded[0].panels, leeways_on(members, 0))
+  axes[1].prevent_crushing(guarded[1].items, guarded[1].panels, leeways_on(members, 1))
   spec protected = axes
 
   leaders = ties.leaders
@@ -105,7 +107,7 @@ pub fn equalize(edit axes: [Axis; 2], shares: [Share], guarded: [Guarded; 2]) ->
   }
 
   // An axis that nothing is wished of stays as it is.
-  for at, spans in spans_of(wishes.flat_map(wish => wish.members)) {
+  for at, spans in spans_of(members) {
     if spans.is_empty() { continue }
     axes[at].carriers.extend(spans)
     axes[at].place()
@@ -115,6 +117,18 @@ pub fn equalize(edit axes: [Axis; 2], shares: [Share], guarded: [Guarded; 2]) ->
   proof axes[0].solver.meets_earlier(protected[0].solver)
   proof axes[1].solver.meets_earlier(protected[1].solver)
   ties
+}
+
+// Returns the demands that keep the members on an axis within their leeways.
+fn leeways_on(members: [Member], axis: Size) -> List<Demand> {
+  var wanted = Set<Demand>()
+  for member in members {
+    if member.place is :on(at, span) and at == axis and member.leeway is some(leeway) {
+      wanted.extend(leeway.demands(span))
+    }
+  }
+
+  wanted.keys()
 }
 
 // Returns the indexes of the wishes that compete for room. Unless a square ties the axes together,

@@ -22,6 +22,15 @@ pub fn demands(spans: [Span], fit: Fit, size: Int) -> List<Demand> {
   Set.of(spans).keys().sorted_by(span => span.end).map(span => Demand { span, fit, size })
 }
 
+// The sizes that a span may have, in pixels, including both ends.
+pub data Leeway { low: Int, high: Int }
+
+pub fn Leeway.has(self, size: Int) -> Bool { @low <= size <= @high }
+
+pub fn Leeway.demands(self, span: Span) -> List<Demand> {
+  [Demand { span, fit: :at_least, size: @low }, Demand { span, fit: :at_most, size: @high }]
+}
+
 // The pixels that an edge may take, including both ends.
 pub data Window { low: Int, high: Int }
 

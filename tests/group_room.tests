@@ -3,7 +3,7 @@ import pixelsnap { Dimension, ItemId, Snapped, Stroke }
 import random
 
 import ./framing { Group, busy_sketch, framed_sketch, groups_of, is_panel }
-import ./plain { Limit, can_arrange, exactly, far, left_alone, members }
+import ./plain { Limit, can_arrange, exactly, far, left_alone, members, near_their_sizes }
 import ./sketch {
   Frame, Interval, Request, Sketch, distinct_edges, nearest, pixel, placed, random_rows, size_in,
   with_gaps,
@@ -159,6 +159,7 @@ test "a square takes the closest size that fits, or if it's split, its outer sid
   sides = homes.map(group => sketch.exact(part, group.dimension))
   fitting = [0, 1].map(at => {
     limits = reserved(sketch, snapped, unasked, homes[at])
+      + near_their_sizes([sides[at]], Map.of_pairs(homes[at].edges(sketch, unasked)))
     sizes_that_fit(sketch, snapped, homes[at], [sides[at]], limits)
   })
 

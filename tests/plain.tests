@@ -2,7 +2,9 @@
 // large to try every arrangement.
 import pixelsnap { Dimension }
 
-import ./sketch { Interval, Request, Sketch, distinct_edges, nearest, pixel }
+import ./sketch {
+  Arrangement, Interval, Request, Sketch, distinct_edges, is_near, nearest, pixel, size_in,
+}
 
 // The sizes that an interval may have, in pixels.
 pub data Limit { interval: Interval, low: Int, high: Int }
@@ -51,6 +53,14 @@ pub fn can_arrange(edges: [Int], places: [Int], reaches: [Int], limits: [Limit])
   }
 
   false
+}
+
+// The limits that keep the sides of squares within a pixel of their sizes, given the pixels that
+// they have with no requests.
+pub fn near_their_sizes(square_sides: [Interval], unasked: Arrangement) -> List<Limit> {
+  square_sides.filter(side => is_near(size_in(unasked, side), side)).map(side => {
+    Limit { interval: side, low: side.size().ceil_div(pixel) - 1, high: side.size() / pixel + 1 }
+  })
 }
 
 pub fn members(sketch: Sketch, request: Request) -> List<Interval> {

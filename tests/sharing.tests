@@ -3,7 +3,7 @@
 import pixelsnap { Dimension, RequestId, Snapped, Stroke }
 import random { Rng }
 
-import ./plain { Limit, exactly, far, has_room, left_alone, members, sides }
+import ./plain { Limit, exactly, far, has_room, left_alone, members, near_their_sizes, sides }
 import ./sketch {
   Interval, Request, Sketch, nearest, pixel, placed, random_ladder, random_rows, random_sketch,
   random_stripes, size_in, with_gaps,
@@ -127,8 +127,8 @@ test "thicker strokes take no more than a pixel each of the room that thinner on
   }
 }
 
-// What no request may take: the strokes' widths, half of every part and gap, and the last pixel of
-// a part that shows.
+// What no request may take: the strokes' widths, half of every part and gap, the last pixel of a
+// part that shows, and more than a pixel of a square that isn't left alone.
 fn reserved(sketch: Sketch, snapped: Snapped, dimension: Dimension) -> List<Limit> {
   unrequested = sketch.arrangement(Sketch { ..sketch, requests: [] }.snap(), dimension)
   halves = with_gaps(sketch.intervals(dimension)).map(interval => {
@@ -138,7 +138,16 @@ fn reserved(sketch: Sketch, snapped: Snapped, dimension: Dimension) -> List<Limi
 
   shown = sketch.intervals(dimension).filter(part => size_in(unrequested, part) >= 1)
   strokes = sketch.strokes.filter(stroke => stroke.thickness == dimension)
+  var square_sides = List<Interval>()
+  for at, is_left_alone in left_alone(sketch) {
+    request = sketch.requests[at]
+    if request.is_square and not is_left_alone {
+      square_sides.push(sketch.exact(request.parts[0], dimension))
+    }
+  }
+
   halves
+    + near_their_sizes(square_sides, unrequested)
     + shown.map(interval => Limit { interval, low: 1, high: far })
     + strokes.map(stroke => exactly(place_of(sketch, stroke), width_of(snapped, stroke)))
 }

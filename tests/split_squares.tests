@@ -38,7 +38,7 @@ test "in a panel in both dimensions, either side gives way to the other" {
 test "the inner side follows the outer one, so its size moves nothing outside" {
   (empty, frame) = framed(500, is_sheet: each(true, false))
   var layout = empty
-  (height, pixels) = each((95, 10), (104, 10), (113, 10), (120, 12))
+  (height, pixels) = each((95, 10), (104, 10), (110, 10), (113, 11), (120, 12))
   icon = layout.add(frame, Rect(4, 0, 104, height, over: 10))
 
   // This starts at the icon's right edge, but is below the frame.
