@@ -4,7 +4,7 @@ import random { Rng }
 
 import ./sketch { Frame, Interval, Part, Request, Sketch, pixel, placed }
 
-fn add_part(edit sketch: Sketch, parent: Int, start: Int, size: Int) -> Int {
+pub fn add_part(edit sketch: Sketch, parent: Int, start: Int, size: Int) -> Int {
   down = Interval { start, end: start + size }
   sketch.parts.push(Part { parent, across: sketch.parts[0].across, down })
   sketch.parts.size - 1
@@ -12,7 +12,7 @@ fn add_part(edit sketch: Sketch, parent: Int, start: Int, size: Int) -> Int {
 
 // Adds equal rows of labels, and returns where they end. The rows may touch, or have gaps and
 // separators between them. The labels may be unmarked, or have a request of their own.
-fn add_section(edit sketch: Sketch, edit rng: Rng, top: Int) -> Int {
+pub fn add_section(edit sketch: Sketch, edit rng: Rng, top: Int) -> Int {
   height = 144 + rng.below(216)
   gap = [0, 12, rng.below(40)][rng.below(3)]
   separator = [0, 0, 6, 12][rng.below(4)]
@@ -44,13 +44,16 @@ fn add_section(edit sketch: Sketch, edit rng: Rng, top: Int) -> Int {
   at
 }
 
-fn random_space(edit rng: Rng) -> Int { [0, rng.below(200), rng.below(3000)][rng.below(3)] }
+pub fn random_space(edit rng: Rng) -> Int { [0, rng.below(200), rng.below(3000)][rng.below(3)] }
+
+pub fn empty_list(edit rng: Rng) -> Sketch {
+  side = Interval { start: 0, end: 1200 }
+  Sketch { scale: 4 + rng.below(5), parts: [Part { parent: 0, across: side, down: side }] }
+}
 
 // Sections that lie one below another, so that one's drift can push the next.
 fn random_list(edit rng: Rng) -> Sketch {
-  side = Interval { start: 0, end: 1200 }
-  frame = Part { parent: 0, across: side, down: side }
-  var sketch = Sketch { scale: 4 + rng.below(5), parts: [frame] }, end = random_space(edit rng)
+  var sketch = empty_list(edit rng), end = random_space(edit rng)
   for _ in 0..1 + rng.below(3) {
     end = add_section(edit sketch, edit rng, end) + random_space(edit rng)
   }
@@ -98,15 +101,20 @@ test "a label keeps its place in its row, apart from rounding and their changes 
   expect_labels_keep_their_places(random_list(edit rng), 0)
 }
 
-fn random_list_on_sheet(seed: u64) -> Sketch {
-  var rng = random.new(seed)
-  var sketch = random_list(edit rng)
+// Puts all but the root on a sheet of the root's size, which becomes the second part.
+pub fn on_sheet(take plain: Sketch) -> Sketch {
+  var sketch = plain
   for edit part in sketch.parts[1..] { part.parent += 1 }
   sketch.parts.insert(1, sketch.parts[0])
   sketch.frames.push(Frame { part: 1, dimension: :height, is_sheet: true })
   for edit stroke in sketch.strokes { stroke.item = ItemId(Int(stroke.item) + 1) }
   for edit request in sketch.requests { request.parts = request.parts.map(part => part + 1) }
   sketch
+}
+
+fn random_list_on_sheet(seed: u64) -> Sketch {
+  var rng = random.new(seed)
+  on_sheet(random_list(edit rng))
 }
 
 test "a label keeps its place in its row on a sheet too" (seed: u64) {

@@ -1,5 +1,9 @@
 // On a sheet, equal rows change the sheet's length, and not the headings around them.
-import pixelsnap { Fraction, ItemId, Layout, Rect, Snapped, root }
+import pixelsnap { Fraction, ItemId, Layout, Rect, Snapped, Stroke, root }
+import random { Rng }
+
+import ./contents { add_part, add_section, empty_list, on_sheet, random_space }
+import ./sketch { Request, Sketch, is_near, pixel, placed }
 
 // Each section is a count of rows and their height. The gap follows every row.
 data Listing { heading: Int, gap: Int, sections: List<(Int, Int)> }
@@ -58,4 +62,63 @@ test "a heading above rows with narrow gaps keeps its size" {
       headings: List.filled(count, 40),
       rows: List.filled(count, [23]),
     }
+}
+
+// A heading may have a line along its bottom, or hold a label, which may match those in the others.
+fn add_heading(edit sketch: Sketch, edit rng: Rng, top: Int, edit labels: List<Int>) -> Int {
+  height = [12 + rng.below(48), 150 + rng.below(400)][rng.below(2)]
+  heading = add_part(edit sketch, 0, top, height)
+  if height >= 150 and rng.below(2) == 0 {
+    line = add_part(edit sketch, heading, top + height - 12, 12)
+    sketch.strokes.push(Stroke { item: ItemId(line), thickness: :height })
+  }
+
+  if height >= 150 and rng.below(2) == 0 {
+    labels.push(add_part(edit sketch, heading, top + rng.below(30), 101))
+  }
+
+  heading
+}
+
+// Returns a sheet of sections, and the headings that are above, between and below them.
+fn random_sections(edit rng: Rng) -> (Sketch, List<Int>) {
+  var sketch = empty_list(edit rng), headings = List<Int>(), labels = List<Int>(), end = 0
+  for at in 0..2 + rng.below(4) {
+    if at > 0 { end = add_section(edit sketch, edit rng, end) }
+    heading = add_heading(edit sketch, edit rng, end + random_space(edit rng), edit labels)
+    headings.push(heading)
+    end = sketch.parts[heading].down.end + random_space(edit rng)
+  }
+
+  sketch.parts[0].down.end = end
+  if rng.below(2) == 0 {
+    sketch.requests.push(Request { parts: labels, dimension: :height })
+  }
+
+  (on_sheet(sketch), headings.map(part => part + 1))
+}
+
+test "whatever a sheet's rows are like, its headings and its footer keep their sizes" (seed: u64) {
+  var rng = random.new(seed)
+  (sketch, headings) = random_sections(edit rng)
+  snapped = sketch.snap()
+  for part in headings {
+    expect is_near(placed(snapped, part, :height).size(), sketch.exact(part, :height))
+  }
+}
+
+test "the blank space above a heading doesn't take the drift of a sheet's rows either" (seed: u64) {
+  var rng = random.new(seed)
+  (sketch, headings) = random_sections(edit rng)
+
+  // The first two edges are the root's, which isn't on the sheet.
+  edges = sketch.edges(sketch.snap(), :height)[2..].sorted()
+  for part in headings {
+    at = edges.partition_point(edge => edge.0 < sketch.exact(part, :height).start)
+    if at == 0 { continue }
+
+    // It may take the last row's error, which is up to a pixel, and each of its edges is rounded.
+    (above, top) = (edges[at - 1], edges[at])
+    expect ((top.1 - above.1) * pixel - (top.0 - above.0)).abs() <= 3 * pixel
+  }
 }
