@@ -1,5 +1,5 @@
 // The edges along one axis, while they're being fitted to pixels.
-import ./drift { carry_along, drift_onward, drifting_runs, layers }
+import ./drift { carry_along, drift_onward, drifting_runs, edges_of, layers, outermost }
 import ./solver { Demand, Solver, Span, Window }
 import ./subpixels { max_pixel, per_pixel }
 
@@ -128,21 +128,23 @@ pub fn Axis.place(edit self) {
   claim @solver.builds_on(old @solver)
 
   if @pinned is [start] {
+    // Each of the outermost carriers is now where those before it left it, and has to stay there.
     @solver.settle(drift_onward(@solver, @exact, @carriers, start))
+    @carry_with_runs(@pinned + edges_of(outermost(@carriers)))
   } else {
     @solver.settle(@exact)
+    @carry_with_runs(@pinned)
   }
 
-  @carry_with_runs()
   @carry_contents()
 }
 
 // The runs that drift most are placed first, and carry the others. Those within a factor of two
 // are placed together, so there are only a few rounds.
-fn Axis.carry_with_runs(edit self) {
+fn Axis.carry_with_runs(edit self, placed: [Size]) {
   claim @solver.builds_on(old @solver)
 
-  var held = Set.of(@pinned)
+  var held = Set.of(placed)
   runs = drifting_runs(@solver, @exact, @carriers)
   for round in runs.chunks_by(run => run.drift.bit_width()) {
     held.extend(round.flat_map(run => run.edges))
@@ -157,7 +159,7 @@ fn Axis.carry_contents(edit self) {
 
   var held = Set.of(@pinned), targets = copy @exact
   for layer in layers(@carriers) {
-    edges = layer.flat_map(span => [span.start, span.end])
+    edges = edges_of(layer)
     held.extend(edges)
     if edges.any(edge => (@solver.pixels[edge] * per_pixel - targets[edge]).abs() > per_pixel) {
       targets = @carry(held)

@@ -29,12 +29,18 @@ pub fn drifting_runs(solver: Solver, exact: [Int], carriers: Set<Span>) -> List<
   runs
 }
 
-// Returns targets for an axis that's open at its far end. After the pinned start, each run begins
-// where it should and passes its drift on to all that follows, so no gap has to take any of it.
-// Only the outermost carriers count, since drift that's inside another one ends there.
+// Returns targets for an axis that's open at its far end, so that all which follows the carriers
+// takes on their drift. Only the outermost ones count, since drift that's inside another ends
+// there.
 pub fn drift_onward(solver: Solver, exact: [Int], carriers: Set<Span>, start: Size) -> List<Int> {
-  outermost = layers(carriers).first() else return copy exact
-  ends = Set.of(outermost.flat_map(span => [span.start, span.end]))
+  if carriers.is_empty() { return copy exact }
+  push_onward(solver, follow_runs(solver, exact, carriers, start), outermost(carriers), start)
+}
+
+// After the pinned start, each run begins where it should and passes its drift on, so no gap has to
+// take any of it.
+fn follow_runs(solver: Solver, exact: [Int], carriers: Set<Span>, start: Size) -> List<Int> {
+  ends = Set.of(edges_of(outermost(carriers)))
 
   // For each of those edges that's in a run, the one before it.
   var previous = Map<Size, Size>()
@@ -55,6 +61,37 @@ pub fn drift_onward(solver: Solver, exact: [Int], carriers: Set<Span>, start: Si
 
   targets
 }
+
+// Where the gaps between carriers are too small to take their error, each pushes the next further
+// from its target. A space that would take over a pixel of that passes the whole pixels on instead.
+fn push_onward(solver: Solver, targets: [Int], carriers: [Span], start: Size) -> List<Int> {
+  ends = Set.of(edges_of(carriers).filter(edge => edge >= start))
+  pushes = solver.pushes(targets, ends)
+  if ends.all(edge => pushes[edge] <= per_pixel) { return copy targets }
+
+  var after_spaces = Set<Size>()
+  for at in 1..carriers.size {
+    if carriers[at].start > carriers[at - 1].end { after_spaces.add(carriers[at].start) }
+  }
+
+  var pushed = copy targets, push = 0, passed_on = 0
+  for edge in start..targets.size {
+    if ends.has(edge) {
+      taken = push - pushes[edge]
+      if after_spaces.has(edge) and taken > per_pixel { passed_on += taken - taken % per_pixel }
+      push = pushes[edge]
+    }
+
+    pushed[edge] += push + passed_on
+  }
+
+  pushed
+}
+
+pub fn edges_of(spans: [Span]) -> List<Size> { spans.flat_map(span => [span.start, span.end]) }
+
+// Returns the spans that lie inside no other, in order.
+pub fn outermost(spans: Set<Span>) -> List<Span> { layers(spans).first() else [] }
 
 // Groups spans by how deeply they lie inside the others, outermost first.
 pub fn layers(spans: Set<Span>) -> List<List<Span>> {

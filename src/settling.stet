@@ -38,6 +38,19 @@ pub fn Solver.settle(edit self, targets: [Int], held: [Size] = []) {
   @pixels = pixels
 }
 
+// Returns how far the demands push some edges past their targets, if none of those may be before
+// its own. Both are in subpixels. The other edges give way, and their own pushes mean nothing.
+pub fn Solver.pushes(self, targets: [Int], edges: Set<Size>) -> List<Int> {
+  require targets.size == @pixels.size
+
+  earliest = List.filled_by(targets.size, edge => {
+    if edges.has(edge) { targets[edge] } else { targets[edge] - max_pixel * per_pixel }
+  })
+
+  pushed = @closest_solution(earliest, :forward)
+  List.filled_by(targets.size, edge => pushed[edge] - targets[edge])
+}
+
 fn halfway(before: Int, after: Int, window: Window) -> Int {
   proved require window.low <= window.high
 
