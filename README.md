@@ -141,7 +141,7 @@ The proofs cover calls that return or fail. They don't rule out a panic, such as
 The random layouts have borders, items that stick out of the root, and `max_shift`.
 - That there was no room for what's reported, when the strokes can't all have their nearest widths, and for any request. One thickness or one request is compared with trying every arrangement of small layouts. Among several, a plain model checks that there's no room while the other strokes, and the requests that were met, keep the sizes that they got.
 - That nothing outside a panel or a sheet changes with its contents, and that scrolling a sheet moves what's on it as one and changes nothing else.
-- That strokes in a panel or on a sheet get their width if there's room, that each share of a split request takes the closest size that fits, and that a sheet's far edge takes its rows' drift.
+- That strokes in a panel or on a sheet get their width if there's room, that each share of a split request takes the closest size that fits, and that a sheet's far edge takes its rows' drift, while its headings and footer keep their sizes to within a pixel.
 - That a square takes the closest size that fits, or its outer side's if it's split, and that it settles on one size with the requests that it's linked to.
 - That requests leave a square's sides within a pixel of their exact sizes.
 - Who gets room first, as NOTES.md has it. That impossible requests cost a later one nothing is tested with one other request in play. Among several, they occasionally do.

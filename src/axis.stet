@@ -1,5 +1,6 @@
 // The edges along one axis, while they're being fitted to pixels.
 import ./drift { carry_along, drift_onward, drifting_runs, edges_of, layers, outermost }
+import ./shapes { headings, is_kept, restore }
 import ./solver { Demand, Solver, Span, Window }
 import ./subpixels { max_pixel, per_pixel }
 
@@ -137,6 +138,23 @@ pub fn Axis.place(edit self) {
   }
 
   @carry_contents()
+}
+
+// If placing the edges left items out of shape, restores those that there's room for, and places
+// the edges again.
+pub fn Axis.keep_shapes(edit self, items: [Span]) {
+  claim @solver.builds_on(old @solver)
+
+  if @pinned is not [_] { return }
+  turns = headings(items, @exact, @carriers)
+  if turns.all(turn => turn.all(shape => is_kept(shape, @solver))) { return }
+
+  var has_moved = false
+  for turn in turns {
+    if restore(edit @solver, turn) { has_moved = true }
+  }
+
+  if has_moved { @place() }
 }
 
 // The runs that drift most are placed first, and carry the others. Those within a factor of two

@@ -111,6 +111,7 @@ pub fn equalize(edit axes: [Axis; 2], shares: [Share], guarded: [Guarded; 2]) ->
     if spans.is_empty() { continue }
     axes[at].carriers.extend(spans)
     axes[at].place()
+    axes[at].keep_shapes(guarded[at].items)
   }
 
   // The edges still meet the demands that protected them.

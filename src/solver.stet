@@ -219,6 +219,15 @@ pub fn Solver.revoke(edit self, grant: Grant) {
   }
 }
 
+pub fn Solver.meets(self, demand: Demand) -> Bool {
+  size = @pixels[demand.span.end] - @pixels[demand.span.start]
+  match demand.fit {
+    :at_least => size >= demand.size
+    :at_most => size <= demand.size
+    :exactly => size == demand.size
+  }
+}
+
 // Returns the spans that have been granted an exact size.
 pub fn Solver.fixed_spans(self) -> List<Span> {
   @links.filter(link => link.is_exact).map(link => Span { start: link.from, end: link.to })
