@@ -1,5 +1,5 @@
 // What's inside equal rows keeps its place in them, however far the rows move.
-import pixelsnap { ItemId, RequestId, Snapped, Stroke }
+import pixelsnap { Fraction, ItemId, Layout, Rect, RequestId, Snapped, Stroke, root }
 import random { Rng }
 
 import ./sketch { Frame, Interval, Part, Request, Sketch, pixel, placed }
@@ -123,4 +123,42 @@ test "a label keeps its place in its row on a sheet too" (seed: u64) {
 
 test "on a sheet, labels that drift inside one row don't move those in the next" {
   expect_labels_keep_their_places(random_list_on_sheet(5_090_696_725_360_457_796), 1)
+}
+
+// Returns how far down its row each label is, and how high it is.
+fn places_in_rows(snapped: Snapped, rows: [ItemId], labels: [ItemId]) -> List<(Int, Int)> {
+  List.filled_by(rows.size, at => {
+    label = snapped.rect(labels[at])
+    (label.y - snapped.rect(rows[at]).y, label.height)
+  })
+}
+
+test "labels keep their places where two columns of equal rows run side by side" {
+  var layout = Layout(Rect(0, 0, 400, 1000)), rows = List<ItemId>()
+  for (x, top) in [(0, 0), (200, 440)] {
+    for at in 0..20 { rows.push(layout.add(root, Rect(x, top + 26 * at, 200, 26))) }
+  }
+
+  labels = rows.map(row => layout.add(row, Rect(8, 5, 100, 16)))
+  for alike in rows.chunks(each(40, 20)) { _ = layout.request_equal(alike, :height) }
+  snapped = layout.snap(Fraction(5, 4))
+  expect rows.all(row => snapped.rect(row).height == 33) and snapped.unmet_requests.is_empty()
+  for (offset, height) in places_in_rows(snapped, rows, labels) {
+    expect 5 <= offset <= 8 and 19 <= height <= 21
+  }
+}
+
+test "on a sheet, a label keeps its place in a lone row beside a long column" {
+  var layout = Layout(Rect(0, 0, 400, 600))
+  sheet = layout.add(root, Rect(0, 0, 400, 2000))
+  layout.mark_sheet(sheet, :height)
+  var rows = List.filled_by(60, at => layout.add(sheet, Rect(0, 31 * at, 200, 30)))
+  rows.push(layout.add(sheet, Rect(200, 1454, 200, 30)))
+  labels = rows.map(row => layout.add(row, Rect(8, 2, 100, 26)))
+  _ = layout.request_equal(rows, :height)
+  snapped = layout.snap(Fraction(5, 4))
+  expect rows.all(row => snapped.rect(row).height == 38) and snapped.unmet_requests.is_empty()
+  for (offset, height) in places_in_rows(snapped, rows, labels) {
+    expect 1 <= offset <= 4 and 31 <= height <= 34
+  }
 }
