@@ -2,6 +2,9 @@
 import pixelsnap { Fraction, ItemId, Layout, Rect, RequestId, Snapped, Stroke, root }
 import random { Rng }
 
+import ./framing { groups_of }
+import ./group_room { has_room, reserved }
+import ./plain { Limit, exactly }
 import ./sketch { Frame, Interval, Part, Request, Sketch, pixel, placed }
 
 pub fn add_part(edit sketch: Sketch, parent: Int, start: Int, size: Int) -> Int {
@@ -160,5 +163,68 @@ test "on a sheet, a label keeps its place in a lone row beside a long column" {
   expect rows.all(row => snapped.rect(row).height == 38) and snapped.unmet_requests.is_empty()
   for (offset, height) in places_in_rows(snapped, rows, labels) {
     expect 1 <= offset <= 4 and 31 <= height <= 34
+  }
+}
+
+// Two or three columns of labeled rows, which start at different heights. Most have rows of one
+// size, and some have gaps between them.
+fn random_columns(edit rng: Rng) -> Sketch {
+  var sketch = empty_list(edit rng), height = 216 + rng.below(144), end = 0
+  for _ in 0..2 + rng.below(2) {
+    if rng.below(4) == 0 { height = 216 + rng.below(144) }
+    (top, pitch) = (rng.below(end + 1), height + [0, 0, 12, rng.below(40)][rng.below(4)])
+    inset = 12 + rng.below(60)
+    rows =
+      List.filled_by(1 + rng.below(30), at => add_part(edit sketch, 0, top + at * pitch, height))
+    for row in rows {
+      _ = add_part(edit sketch, row, sketch.parts[row].down.start + inset, height - 2 * inset)
+    }
+
+    end = max(end, top + rows.size * pitch)
+    sketch.requests.push(Request { parts: rows, dimension: :height })
+  }
+
+  sketch.parts[0].down.end = end + random_space(edit rng)
+  if rng.below(2) == 0 {
+    parts = sketch.requests.flat_map(request => request.parts)
+    sketch.requests = [Request { parts, dimension: :height }]
+  }
+
+  sketch
+}
+
+// Whether all of the rows are equal, and could keep their sizes with every label in its place.
+fn has_room_for_labels(sketch: Sketch, frame: Int) -> Bool {
+  (snapped, unasked) = (sketch.snap(), Sketch { ..sketch, requests: [] }.snap())
+  group = groups_of(sketch)
+      .first_where(group => group.frame == frame and group.dimension == :height)
+    else panic("the frame has a group")
+
+  resized = resizing(sketch, snapped, frame)
+  var limits = reserved(sketch, snapped, unasked, group)
+  for at, part in sketch.parts {
+    exact = sketch.exact(at, :height)
+    if resized.has(at) {
+      limits.push(exactly(exact, placed(snapped, at, :height).size()))
+    }
+
+    if part.parent <= frame { continue }
+
+    limit = resized[part.parent] + pixel * 3 / 2
+    for end in [exact.start, exact.end] {
+      interval = Interval { start: sketch.exact(part.parent, :height).start, end }
+      (low, high) = (interval.size() - limit, interval.size() + limit)
+      limits.push(Limit { interval, low: low.ceil_div(pixel), high: high / pixel })
+    }
+  }
+
+  snapped.unmet_requests.is_empty() and has_room(sketch, snapped, group, limits)
+}
+
+test "in columns side by side, labels keep their places if there's room" (seed: u64) {
+  var rng = random.new(seed)
+  columns = random_columns(edit rng)
+  for frame, sketch in [columns, on_sheet(columns)] {
+    if has_room_for_labels(sketch, frame) { expect_labels_keep_their_places(sketch, frame) }
   }
 }

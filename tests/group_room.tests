@@ -9,7 +9,7 @@ import ./sketch {
   with_gaps,
 }
 
-fn has_room(sketch: Sketch, snapped: Snapped, group: Group, limits: [Limit]) -> Bool {
+pub fn has_room(sketch: Sketch, snapped: Snapped, group: Group, limits: [Limit]) -> Bool {
   edges = distinct_edges(group.intervals(sketch))
   places = edges.map(edge => group.place(sketch, snapped, edge))
   reaches =
@@ -74,7 +74,7 @@ test "strokes inside get the width that was settled outside, if there's room at 
 
 // What no request may take: half of every part and gap, the last pixel of a part that shows, the
 // panels' sizes and the strokes' widths.
-fn reserved(sketch: Sketch, snapped: Snapped, unasked: Snapped, group: Group) -> List<Limit> {
+pub fn reserved(sketch: Sketch, snapped: Snapped, unasked: Snapped, group: Group) -> List<Limit> {
   (before, intervals) = (Map.of_pairs(group.edges(sketch, unasked)), group.intervals(sketch))
   halves = with_gaps(intervals).map(interval => {
     whole = min(size_in(before, interval), interval.size() / pixel)
