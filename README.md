@@ -146,7 +146,7 @@ The random layouts have borders, items that stick out of the root, and `max_shif
 - That requests leave a square's sides within a pixel of their exact sizes.
 - Who gets room first, as NOTES.md has it. That impossible requests cost a later one nothing is tested with one other request in play. Among several, they occasionally do.
 - Which requests are left alone, and that they move nothing.
-- That what's inside equal rows moves with them, in lists with gaps, separators and several sections.
+- That what's inside equal rows moves with them, in lists with gaps, separators and several sections, and in columns side by side wherever a plain model finds room.
 - That requests leave every item and gap half of its whole pixels, and that with no strokes or requests every edge goes to its nearest pixel, measured as above.
 - That fractions are in lowest terms, and fail with `overflow` only when an answer doesn't fit.
 - That the time for a list grows in step with its rows. test/lists.stet compares lists of 5,000 and 50,000, and 1,000 panels or square icons with 10,000.

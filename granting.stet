@@ -163,5 +163,10 @@ fn Layout.guarded(self, items: [Size], edges: Edges, dimension: Dimension) -> Gu
   }
 
   panels = items.filter(at => @role(at, dimension) == :panel)
-  Guarded { items: @spans(items, edges, dimension), panels: @spans(panels, edges, dimension) }
+  indexes = Map.of_pairs(List.filled_by(items.size, index => (items[index], Size(index))))
+  Guarded {
+    items: @spans(items, edges, dimension),
+    panels: @spans(panels, edges, dimension),
+    parents: items.map(at => if at == 0 { none } else { indexes.get(@items[at].parent) }),
+  }
 }

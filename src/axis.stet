@@ -1,6 +1,6 @@
 // The edges along one axis, while they're being fitted to pixels.
 import ./drift { carry_along, drift_onward, drifting_runs, edges_of, layers, outermost }
-import ./shapes { headings, is_kept, restore }
+import ./shapes { contents_of, headings, is_kept, places, restore, sizes }
 import ./solver { Demand, Solver, Span, Window }
 import ./subpixels { max_pixel, per_pixel }
 
@@ -141,12 +141,16 @@ pub fn Axis.place(edit self) {
 }
 
 // If placing the edges left items out of shape, restores those that there's room for, and places
-// the edges again.
-pub fn Axis.keep_shapes(edit self, items: [Span]) {
+// the edges again. Each parent is the index of an earlier item.
+pub fn Axis.keep_shapes(edit self, items: [Span], parents: [Size?]) {
   claim @solver.builds_on(old @solver)
 
-  if @pinned is not [_] { return }
-  turns = headings(items, @exact, @carriers)
+  contents = contents_of(@carriers, items, parents)
+  var turns = List.filled(1, places(contents, @carriers, @exact, @solver.pixels))
+  if @pinned is [_] {
+    turns.extend(headings(items, @carriers).map(layer => sizes(layer, @exact)))
+  }
+
   if turns.all(turn => turn.all(shape => is_kept(shape, @solver))) { return }
 
   var has_moved = false
@@ -154,7 +158,12 @@ pub fn Axis.keep_shapes(edit self, items: [Span]) {
     if restore(edit @solver, turn) { has_moved = true }
   }
 
-  if has_moved { @place() }
+  if not has_moved { return }
+
+  // The edges will move no further than they must, which could leave contents pressed at both ends.
+  unmarked = contents.values().flat_map(spans => spans.filter(span => not @carriers.has(span)))
+  _ = restore(edit @solver, sizes(unmarked, @exact))
+  @place()
 }
 
 // The runs that drift most are placed first, and carry the others. Those within a factor of two

@@ -48,7 +48,13 @@ pub fn is_on(members: [Member], axis: Size) -> Bool {
 }
 
 // The span of every item on an axis, and of the panels among them, which keep their sizes.
-pub data Guarded { items: List<Span> = [], panels: List<Span> = [] }
+pub data Guarded {
+  items: List<Span> = [],
+  panels: List<Span> = [],
+
+  // For each item, its parent's index among them, if it's there.
+  parents: List<Size?> = [],
+}
 
 // A share that could be evened out, with its mean size in subpixels, and the sizes in pixels of the
 // sets further out that it's tied to.
@@ -111,7 +117,7 @@ pub fn equalize(edit axes: [Axis; 2], shares: [Share], guarded: [Guarded; 2]) ->
     if spans.is_empty() { continue }
     axes[at].carriers.extend(spans)
     axes[at].place()
-    axes[at].keep_shapes(guarded[at].items)
+    axes[at].keep_shapes(guarded[at].items, guarded[at].parents)
   }
 
   // The edges still meet the demands that protected them.

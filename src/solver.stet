@@ -10,6 +10,9 @@ import ./subpixels { max_pixel, per_pixel }
 // Two edges, by their ranks.
 pub data Span { start: Size, end: Size }
 
+// The distance between the edges, given where each edge is.
+pub fn Span.length(self, places: [Int]) -> Int { places[@end] - places[@start] }
+
 pub type Fit = at_least | at_most | exactly
 pub data Demand { span: Span, fit: Fit, size: Int }
 
@@ -220,7 +223,7 @@ pub fn Solver.revoke(edit self, grant: Grant) {
 }
 
 pub fn Solver.meets(self, demand: Demand) -> Bool {
-  size = @pixels[demand.span.end] - @pixels[demand.span.start]
+  size = demand.span.length(@pixels)
   match demand.fit {
     :at_least => size >= demand.size
     :at_most => size <= demand.size

@@ -136,19 +136,54 @@ fn places_in_rows(snapped: Snapped, rows: [ItemId], labels: [ItemId]) -> List<(I
   })
 }
 
-test "labels keep their places where two columns of equal rows run side by side" {
+// Returns a layout, its rows and their labels. The second column starts beside the first one's end.
+fn two_columns() -> (Layout, List<ItemId>, List<ItemId>) {
   var layout = Layout(Rect(0, 0, 400, 1000)), rows = List<ItemId>()
   for (x, top) in [(0, 0), (200, 440)] {
     for at in 0..20 { rows.push(layout.add(root, Rect(x, top + 26 * at, 200, 26))) }
   }
 
   labels = rows.map(row => layout.add(row, Rect(8, 5, 100, 16)))
+  (layout, rows, labels)
+}
+
+test "labels keep their places where two columns of equal rows run side by side" {
+  (columns, rows, labels) = two_columns()
+  var layout = columns
   for alike in rows.chunks(each(40, 20)) { _ = layout.request_equal(alike, :height) }
   snapped = layout.snap(Fraction(5, 4))
   expect rows.all(row => snapped.rect(row).height == 33) and snapped.unmet_requests.is_empty()
   for (offset, height) in places_in_rows(snapped, rows, labels) {
     expect 5 <= offset <= 8 and 19 <= height <= 21
   }
+}
+
+test "contents that have no room don't cost another row's label its place" {
+  (columns, rows, labels) = two_columns()
+  var layout = columns
+
+  // These hairlines need a pixel each, so they can't stay near the top of their row.
+  crowded = layout.add(root, Rect(0, 1010, 200, 26))
+  for y in 0..12 {
+    layout.mark_stroke(layout.add(crowded, Rect(0, y, 2000, 1, over: 10)), :height)
+  }
+
+  _ = layout.request_equal(rows + [crowded], :height)
+  snapped = layout.snap(Fraction(5, 4))
+  expect snapped.unmet_requests.is_empty() and snapped.lacking_room.is_empty()
+  for (offset, height) in places_in_rows(snapped, rows, labels) {
+    expect 5 <= offset <= 8 and height == 20
+  }
+}
+
+test "rows that run past the root's edge leave a label on its own side of it" {
+  var layout = Layout(Rect(0, 0, 400, 600))
+  rows = List.filled_by(60, at => layout.add(root, Rect(0, 26 * at, 400, 26)))
+  labels = rows.map(row => layout.add(row, Rect(8, 3, 100, 20)))
+  _ = layout.request_equal(rows, :height)
+  snapped = layout.snap(Fraction(5, 4))
+  expect snapped.rect(rows[23]).y == 736 and snapped.unmet_requests.is_empty()
+  expect places_in_rows(snapped, rows, labels)[23] == (15, 14)
 }
 
 test "on a sheet, a label keeps its place in a lone row beside a long column" {
