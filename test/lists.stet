@@ -18,17 +18,22 @@ fn ruled_list(count: Int) -> Layout {
   layout
 }
 
-fn timed(layout: Layout) -> (Snapped, Duration) {
+// The scale is in twentieths.
+fn timed(layout: Layout, scale: Int) -> (Snapped, Duration) {
   start = Clock.monotonic()
-  snapped = layout.snap(Fraction(5, 4))
+  snapped = layout.snap(Fraction(scale, 20))
   (snapped, Clock.monotonic() - start)
 }
 
 // Ten times the rows should take ten times as long, and would take a hundred times if the time grew
 // with their square. The limit lies between those, so that it suits any machine, even a busy one.
-fn snap_in_linear_time<E>(name: Str, list_of: fn(Int) -> Layout fails E) -> Snapped {
-  (_, short_time) = timed(list_of(row_count / 10))
-  (snapped, time) = timed(list_of(row_count))
+fn snap_in_linear_time<E>(
+  name: Str,
+  list_of: fn(Int) -> Layout fails E,
+  scale: Int = 25,
+) -> Snapped {
+  (_, short_time) = timed(list_of(row_count / 10), scale)
+  (snapped, time) = timed(list_of(row_count), scale)
   Console.print("{name}: {time.ms()} ms, and {short_time.ms()} ms for a tenth of the rows")
   check(time < short_time * 30 + 2s, "the time to grow in step with the rows")
   snapped
@@ -163,6 +168,34 @@ fn check_scrolling_list() {
   )
 }
 
+// Rows that are 18 high and overlap by a unit, with borders of half a unit.
+fn overlapping_list(count: Int, is_on_sheet: Bool) -> Layout {
+  whole = Rect(0, 0, 400, 17 * count + 1)
+  var layout = Layout(if is_on_sheet { Rect(0, 0, 400, 600) } else { whole }), parent = root
+  if is_on_sheet {
+    parent = layout.add(root, whole)
+    layout.mark_sheet(parent, :height)
+  }
+
+  rows = List.filled_by(count, at => layout.add(parent, Rect(0, 17 * at, 400, 18)))
+  for row in rows { _ = layout.add_border(row, Fraction(1, 2)) }
+  _ = layout.request_equal(rows, :height)
+  layout
+}
+
+fn check_overlapping_lists() {
+  full = snap_in_linear_time("overlapping rows", count => overlapping_list(count, false))
+  check(full.lacking_room.is_empty() and full.unmet_requests.size == 1, "only the request listed")
+
+  sheet = snap_in_linear_time(
+    "overlapping rows on a sheet",
+    count => overlapping_list(count, true),
+    scale: 45,
+  )
+  check(sheet.lacking_room.is_empty() and sheet.unmet_requests.is_empty(), "no reports")
+  check(sheet.rects[2..2 + row_count].all(row => row.height == 41), "rows of 41 pixels")
+}
+
 // Each panel has a border of its own thickness and three cells. There's a request for each panel's
 // cells, one for all of the first cells, and one for all of the panels. They're stacked or nested.
 fn small_panels(count: Int, are_nested: Bool) -> Layout {
@@ -253,6 +286,7 @@ fn main() {
 
   check_scrolling_list()
   for _ in 0..4 { check_list(random_style(edit rng, :sheet, :all_at_once)) }
+  check_overlapping_lists()
   for are_nested in [false, true] { check_small_panels(are_nested) }
   for kind in Icons.all { check_icon_list(kind) }
 }
