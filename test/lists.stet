@@ -63,7 +63,15 @@ type Asking = all_at_once | in_pairs | by_section
 type Frame = roomy | full | scrolled | panel | sheet
 
 // Lengths are in tenths of a unit. With a negative gap, neighboring rows share a line.
-data Style { height: Int, gap: Int, lines: Lines, labels: Labels, frame: Frame, asking: Asking }
+data Style {
+  height: Int,
+  gap: Int,
+  lines: Lines,
+  labels: Labels,
+  frame: Frame,
+  asking: Asking,
+  thickness: Int = 10,
+}
 
 fn random_style(edit rng: Rng, frame: Frame, asking: Asking) -> Style {
   Style {
@@ -79,7 +87,7 @@ fn random_style(edit rng: Rng, frame: Frame, asking: Asking) -> Style {
 fn tenths(y: Int, height: Int) -> Rect { Rect(0, y, 4000, height, over: 10) }
 
 fn Style.pitch(self) -> Int {
-  @height + @gap + if @lines == :below { 10 } else { 0 }
+  @height + @gap + if @lines == :below { @thickness } else { 0 }
 }
 
 // Returns a layout and the item that its rows go in.
@@ -111,9 +119,10 @@ fn Style.list(self, count: Int) -> Layout {
     if @labels != :no_labels { labels.push(layout.add(row, tenths(30, 100))) }
     match @lines {
       :no_lines => {}
-      :inside => layout.mark_stroke(layout.add(row, tenths(@height - 10, 10)), :height)
-      :below => layout.mark_stroke(layout.add(row, tenths(@height, 10)), :height)
-      :borders => _ = layout.add_border(row, Fraction(1))
+      :inside =>
+        layout.mark_stroke(layout.add(row, tenths(@height - @thickness, @thickness)), :height)
+      :below => layout.mark_stroke(layout.add(row, tenths(@height, @thickness)), :height)
+      :borders => _ = layout.add_border(row, Fraction(@thickness, 10))
     }
   }
 
@@ -139,6 +148,20 @@ fn check_list(style: Style) {
     style.frame is not (:roomy | :sheet) or snapped.unmet_requests.is_empty(),
     "room for the requests",
   )
+}
+
+// Neighboring rows share a line, or have two that touch, overlap or lie apart.
+fn time_overlapping_list(edit rng: Rng, frame: Frame) {
+  thickness = [2, 4, 10, 20][rng.below(4)]
+  style = Style {
+    ..random_style(edit rng, frame, :all_at_once),
+    gap: -thickness * [2, 3, 4, 4, 4, 6][rng.below(6)] / 2,
+    lines: [Lines.inside, :borders, :borders][rng.below(3)],
+    thickness,
+  }
+
+  scale = [22, 25, 30, 35, 45][rng.below(5)]
+  _ = snap_in_linear_time("{style} at {scale}/20", count => style.list(count), scale)
 }
 
 // Ruled rows on a sheet, in a view between a header and a footer.
@@ -286,6 +309,10 @@ fn main() {
 
   check_scrolling_list()
   for _ in 0..4 { check_list(random_style(edit rng, :sheet, :all_at_once)) }
+  for _ in 0..2 {
+    for frame in Frame.all { time_overlapping_list(edit rng, frame) }
+  }
+
   check_overlapping_lists()
   for are_nested in [false, true] { check_small_panels(are_nested) }
   for kind in Icons.all { check_icon_list(kind) }
