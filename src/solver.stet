@@ -3,7 +3,7 @@
 // The demands form a system of difference constraints. The solver keeps one solution at all times,
 // and meets a new demand by pushing aside only the edges that are in its way. Where a long
 // list of demands keeps pushing the same edges, it sweeps along the axis for all of them at once.
-part pushing, sweeping, settling, solver_claims
+part pushing, sweeping, chasing, settling, solver_claims
 
 import ./subpixels { max_pixel, per_pixel }
 
@@ -67,6 +67,7 @@ pub type Solver {
   incoming: List<List<Size>>,
 
   pub readonly latest_grant: Grant = 0,
+  takes_shortcuts: Bool = false,
 
   // Where the latest grant moved edges from, for `undo`.
   moved: List<(Size, Int)> = [],
@@ -155,6 +156,10 @@ pub fn Solver.grant(edit self, wanted: [Demand]) -> Conflict? {
 
   none
 }
+
+// Shortcuts never change whether demands are granted, but may leave the edges elsewhere. What a
+// nudge can give a stroke depends on that, so they're only for after the strokes are settled.
+pub fn Solver.allow_shortcuts(edit self) { @takes_shortcuts = true }
 
 // Numbers the next grants as if this had been the latest, unless that's already a later one.
 pub fn Solver.skip_to(edit self, grant: Grant) { @latest_grant = max(@latest_grant, grant) }

@@ -116,6 +116,27 @@ test "a sweep makes way for demands that can be met, and explains those that can
   }
 }
 
+test "a chase finds room for demands exactly when there is some" (seed: u64) {
+  var rng = random.new(seed)
+  var solver = random_solver(edit rng)
+  var possible = arrangements(solver.windows)
+  for _ in 0..12 {
+    wanted = random_demands(edit rng, solver.pixels.size)
+
+    // This starts a grant, as a chase is always part of one.
+    expect solver.grant([]) is none
+    match solver.chase(
+      solver.links + wanted.flat_map(demand => demand.links(solver.latest_grant))
+    ) {
+      :solved(pixels) => expect possible.has(pixels) and meets(pixels, wanted)
+      :refused(conflict) => expect_rules_out(conflict, wanted, possible)
+      :gave_up => panic("a chase never gives up")
+    }
+
+    if solver.grant(wanted) is none { possible.retain(pixels => meets(pixels, wanted)) }
+  }
+}
+
 test "a conflict names the grant that's in the way, and revoking that makes room" {
   var solver = Solver([0, 2, 4, 6], [0, 2, 4, 6].map(_ => Window { low: 0, high: 6 }))
   expect solver.grant(demands([Span { start: 0, end: 1 }], :exactly, 4)) is none

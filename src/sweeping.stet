@@ -3,8 +3,8 @@
 // sweep follows the links along the whole axis, and moves each edge most of its way in one step.
 part of solver
 
-// A list takes two or three rounds. Links that zigzag can take far more, so those are left to the
-// searches.
+// A list takes two or three rounds. Links that zigzag can take far more, so those are left to a
+// chase or to the searches.
 const max_rounds = 6
 
 // The links that passed a push from the origin to an edge. They keep the two `length` apart, or
@@ -22,7 +22,10 @@ fn Solver.make_way(edit self, wanted: [Demand]) -> Conflict? {
     every way: List<Int> { not (@allows(way) and meets_all(way, wanted)) }
   }
 
-  match @sweep(@links + wanted.flat_map(demand => demand.links(@latest_grant))) {
+  links = @links + wanted.flat_map(demand => demand.links(@latest_grant))
+  var outcome = @sweep(links)
+  if outcome is :gave_up and @takes_shortcuts { outcome = @chase(links) }
+  match outcome {
     :solved(pixels) => @move_to(pixels)
     :refused(conflict) => return conflict
     :gave_up => {}
