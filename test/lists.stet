@@ -292,6 +292,42 @@ fn check_icon_list(kind: Icons) {
   )
 }
 
+// Rows that fill the root, each with a bordered square icon that's 18 units wide. `corner` gives
+// its x and y in its row, in hundredths. The icons come right after the rows.
+fn bordered_icons(count: Int, height: Int, corner: fn(Int) -> (Int, Int)) -> Layout {
+  var layout = Layout(Rect(0, 0, 400, height * count))
+  rows = List.filled_by(count, at => layout.add(root, Rect(0, height * at, 400, height)))
+  icons = List.filled_by(count, at => {
+    (x, y) = corner(at)
+    layout.add(rows[at], Rect(x, y, 1800, 1800, over: 100))
+  })
+
+  for icon in icons {
+    _ = layout.add_border(icon, Fraction(1))
+    _ = layout.request_square(icon)
+  }
+
+  layout
+}
+
+fn check_bordered_icons() {
+  timeline = snap_in_linear_time("icons on a timeline", count => {
+    bordered_icons(count / 5, 24, at => (1000 + at * 7919 % 29_000, 300))
+  })
+
+  touching = snap_in_linear_time("icons that touch", count => {
+    bordered_icons(count / 5, 18, _ => (200, 0))
+  })
+
+  check(timeline.lacking_room.is_empty() and touching.lacking_room.is_empty(), "room for borders")
+  icon_count = row_count / 5
+  for icon in touching.rects[1 + icon_count..=2 * icon_count] {
+    check(22 <= icon.width <= 23 and 22 <= icon.height <= 23, "sides of 22 or 23 pixels")
+  }
+
+  check(touching.unmet_requests.size == icon_count / 2, "half of the icons to be square")
+}
+
 fn main() {
   check_ruled_list()
 
@@ -316,4 +352,5 @@ fn main() {
   check_overlapping_lists()
   for are_nested in [false, true] { check_small_panels(are_nested) }
   for kind in Icons.all { check_icon_list(kind) }
+  check_bordered_icons()
 }
