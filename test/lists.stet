@@ -328,6 +328,56 @@ fn check_bordered_icons() {
   check(touching.unmet_requests.size == icon_count / 2, "half of the icons to be square")
 }
 
+// Bordered icons that touch or have gaps, with one x, a few, or each its own. They're in a root
+// that they fill, in a panel or on a sheet, and may be asked for out of order.
+data Timeline {
+  // These are in hundredths of a unit.
+  size: Int,
+  gap: Int,
+  x_step: Int,
+  x_range: Int,
+  frame: Frame,
+  is_shuffled: Bool,
+}
+
+fn Timeline.list(self, count: Int) -> Layout {
+  whole = Rect(0, 0, @x_range + 11_000, count * (@size + @gap), over: 100)
+  var layout = Layout(whole), rng = random.new(1)
+  parent = layout.add(root, whole)
+  if @frame == :panel { layout.mark_panel(parent, :height) }
+  if @frame == :sheet { layout.mark_sheet(parent, :height) }
+
+  var icons = List.filled_by(count, at => {
+    x = 1000 + at * @x_step % @x_range
+    layout.add(parent, Rect(x, at * (@size + @gap), @size, @size, over: 100))
+  })
+
+  if @is_shuffled { rng.shuffle(edit icons) }
+  for icon in icons {
+    _ = layout.add_border(icon, Fraction(1))
+    _ = layout.request_square(icon)
+  }
+
+  layout
+}
+
+// A tenth of the icons would overlap too little to compare with, so the time has a limit instead.
+fn time_timeline(edit rng: Rng, frame: Frame, limit: Duration) {
+  timeline = Timeline {
+    size: [1800, 1790, 1500 + rng.below(1000)][rng.below(3)],
+    gap: [0, 600][rng.below(2)],
+    x_step: [0, 14_500, 7919, 7919][rng.below(4)],
+    x_range: [29_000, 29_000, 290_000][rng.below(3)],
+    frame,
+    is_shuffled: rng.below(3) == 0,
+  }
+
+  scale = [22, 25, 30, 35, 45][rng.below(5)]
+  (_, time) = timed(timeline.list(row_count / 5), scale)
+  Console.print("{timeline} at {scale}/20: {time.ms()} ms")
+  check(time < limit, "the icons to take under {limit}")
+}
+
 fn main() {
   check_ruled_list()
 
@@ -352,5 +402,12 @@ fn main() {
   check_overlapping_lists()
   for are_nested in [false, true] { check_small_panels(are_nested) }
   for kind in Icons.all { check_icon_list(kind) }
+  (_, plain_time) = timed(ruled_list(row_count), 25)
+  for _ in 0..5 {
+    for frame in [Frame.full, Frame.panel, Frame.sheet] {
+      time_timeline(edit rng, frame, limit: plain_time * 30 + 2s)
+    }
+  }
+
   check_bordered_icons()
 }
