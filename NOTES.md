@@ -44,4 +44,4 @@ In each dimension, the contents of a panel or a sheet are one group with its own
 - With no limit on shifts, a heading or footer above, between or below a sheet's equal rows keeps its size to within a pixel, whether the rows touch or not. An item that holds more than two requested items, one after another, grows or shrinks with them instead.
 - What's inside a matching item moves with it, to within a pixel and a half plus their changes of size, if the strokes and the requests that were met leave room for all of it to. Equal rows beside it move to make that room.
 - An item that's under a pixel, and isn't a stroke, may come out with no size if it has none without the requests. A gap of under a pixel may close.
-- The time to snap a plain list of equal rows, with or without gaps, overlaps, lines and labels, grows about in step with the number of rows, and 50,000 take a couple of seconds at most, on a sheet or not. So do 10,000 small panels, and 10,000 rows with a square icon in each, unless hundreds of icons that touch are refused for lack of room.
+- The time to snap a plain list of equal rows, with or without gaps, overlaps, lines and labels, grows about in step with the number of rows, and 50,000 take a couple of seconds at most, on a sheet or not. So do 10,000 small panels, and 10,000 rows with a square icon in each, whether or not the icons have borders, touch, share an x or can all be square.

@@ -13,12 +13,23 @@ pub fn grant(edit axes: [Axis; 2], wanted: [List<Demand>; 2]) -> Conflict? {
   claim build_on(axes, old axes) and latest_grant(axes) > latest_grant(old axes)
 
   latest = latest_grant(axes)
+  if foresee(edit axes, wanted) is some(conflict) {
+    axes[0].solver.skip_to(latest + 1)
+    return conflict
+  }
+
   axes[0].solver.skip_to(latest)
   axes[1].solver.skip_to(latest)
-  if axes[0].solver.grant(wanted[0]) is some(conflict) { return conflict }
-  conflict = try axes[1].solver.grant(wanted[1])
+  if axes[0].foresight.grant(edit axes[0].solver, wanted[0]) is some(conflict) { return conflict }
+  conflict = try axes[1].foresight.grant(edit axes[1].solver, wanted[1])
   axes[0].solver.undo()
   conflict
+}
+
+// Says why the demands can't be met, if that's plain without a search.
+pub fn foresee(edit axes: [Axis; 2], wanted: [List<Demand>; 2]) -> Conflict? {
+  axes[0].foresight.refusal(axes[0].solver, wanted[0])
+    else axes[1].foresight.refusal(axes[1].solver, wanted[1])
 }
 
 pub fn revoke(edit axes: [Axis; 2], number: Grant) {
@@ -29,4 +40,6 @@ pub fn revoke(edit axes: [Axis; 2], number: Grant) {
 
   axes[0].solver.revoke(number)
   axes[1].solver.revoke(number)
+  axes[0].foresight.forget(number)
+  axes[1].foresight.forget(number)
 }

@@ -72,6 +72,17 @@ fn Pursuit.path_to(
   path.reversed()
 }
 
+// Moves the edges to where they meet the demands, if they can, so that granting those takes no
+// search. It grants nothing.
+pub fn Solver.prepare_for(edit self, wanted: [Demand]) -> Bool {
+  claim @builds_on(old self)
+
+  links = @links + wanted.flat_map(demand => demand.links(@latest_grant))
+  :solved(pixels) = @chase(links) else return false
+  @pixels = pixels
+  true
+}
+
 // Like `sweep`, this pushes edges forward, and then back as far as their windows need.
 fn Solver.chase(self, links: [Link]) -> Sweep {
   claim if result is :solved(pixels) { is_inside(@windows, pixels) and all_hold(links, pixels) }

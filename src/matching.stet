@@ -3,7 +3,7 @@ import graph { UnionFind }
 
 import ./axes as both { latest_grant }
 import ./axis { Axis, hides_nothing, keeps_sizes }
-import ./solver { Demand, Grant, Leeway, Span, demands }
+import ./solver { Conflict, Demand, Grant, Leeway, Span, demands }
 import ./strokes { build_on }
 import ./subpixels { per_pixel }
 
@@ -57,8 +57,8 @@ pub data Guarded {
 }
 
 // A share that could be evened out, with its mean size in subpixels, and the sizes in pixels of the
-// sets further out that it's tied to.
-type Wish { members: List<Member>, mean: Int, outer_sizes: List<Int> }
+// sets further out that it's tied to. Its leeway is what all of its members' have in common.
+type Wish { members: List<Member>, mean: Int, outer_sizes: List<Int>, leeway: Leeway }
 
 // Trying other sizes means granting all of the members again. To keep the work in proportion, it's
 // done for the first wish that this one blocks, and then once at the end for all of the others.
@@ -161,8 +161,14 @@ fn grant_in_turn(
   // Wishes that share a place can only all be met at one size, so they're first tried as one.
   var negotiable = Negotiable(), refused = List<Wish>()
   var is_merged = List.filled(wishes.size, false)
-  for at in turns {
+  for turn, at in turns {
     invariant can_negotiate(axes, negotiable, old axes)
+
+    for axis in 0..2 {
+      if axes[axis].foresight.is_time_to_prepare(axes[axis].solver) {
+        prepare(edit axes, axis, turns[turn..], wishes)
+      }
+    }
 
     wish = wishes[at]
     if linked[at].size > wish.members.size {
@@ -175,6 +181,45 @@ fn grant_in_turn(
   }
 
   reconsider(edit axes, edit negotiable, refused)
+}
+
+// In a tight list, each wish pushes all of those after it a little further. This moves an axis's
+// edges just once, for as many of the next turns as fit at their likely sizes.
+fn prepare(edit axes: [Axis; 2], axis: Size, turns: [Size], wishes: [Wish]) {
+  claim build_on(axes, old axes)
+
+  // The count doubles until it's too many, and then closes in.
+  var likely = List<List<Demand>>(), fitting = 0, too_many = turns.size + 1
+  while fitting + 1 < too_many {
+    count = if too_many > turns.size {
+      min(2 * fitting + 64, turns.size)
+    } else {
+      (fitting + too_many) / 2
+    }
+
+    while likely.size < count {
+      likely.push(likely_demands(edit axes, wishes[turns[likely.size]])[axis])
+    }
+
+    if axes[axis].solver.prepare_for(likely[..count].flat_map(wanted => wanted)) {
+      fitting = count
+    } else {
+      too_many = count
+    }
+  }
+}
+
+// Returns a wish's demands at the closest size that isn't plainly ruled out, if there is one.
+fn likely_demands(edit axes: [Axis; 2], wish: Wish) -> [List<Demand>; 2] {
+  claim build_on(axes, old axes)
+
+  var size: Int? = wish.ideal_size()
+  while size is some(tried) and wish.may_have(tried) {
+    conflict = both.foresee(edit axes, wish.at_size(tried)) else return wish.at_size(tried)
+    size = wish.size_after(tried, conflict)
+  }
+
+  [[], []]
 }
 
 // Returns the shares that should be evened out, and which of those share a place, directly or
@@ -270,8 +315,13 @@ fn retry(edit axes: [Axis; 2], wishes: [Wish]) -> List<Refusal> {
 fn Wish.new(members: [Member]) -> Wish {
   sizes = members.map(member => member.size)
   smallest = sizes.min() else panic("a wish has members")
+  leeways = members.filter_map(member => member.leeway)
   Wish {
     members: copy members,
+    leeway: Leeway {
+      low: leeways.map(leeway => leeway.low).max() else Int.min_value(),
+      high: leeways.map(leeway => leeway.high).min() else Int.max_value(),
+    },
     mean: smallest + sizes.sum(size => size - smallest) / sizes.size,
     outer_sizes: members.filter_map(member => if member.place is :outside(set) {
       set.pixels
@@ -281,10 +331,15 @@ fn Wish.new(members: [Member]) -> Wish {
   }
 }
 
-fn Wish.ideal_size(self) -> Int { @outer_sizes.first() else subpixels.nearest(@mean) }
+fn Wish.ideal_size(self) -> Int {
+  @outer_sizes.first() else min(max(subpixels.nearest(@mean), @leeway.low), @leeway.high)
+}
 
-// A wish that's tied to sets further out can only have the size that they all got.
-fn Wish.may_have(self, size: Int) -> Bool { @outer_sizes.all(outer => outer == size) }
+// A wish has to stay in its leeway. One that's tied to sets further out can only have the size that
+// they all got.
+fn Wish.may_have(self, size: Int) -> Bool {
+  @leeway.has(size) and @outer_sizes.all(outer => outer == size)
+}
 
 fn Wish.at_size(self, size: Int) -> [List<Demand>; 2] {
   spans = spans_of(@members)
@@ -301,25 +356,27 @@ fn spans_of(members: [Member]) -> [List<Span>; 2] {
   spans
 }
 
-// The sizes that fit have no gaps between them, so each conflict shows which way to go and how far.
-// If one points nowhere, or back the way we came, then no size fits.
+// Returns the next size to try. The sizes that fit have no gaps between them, so each conflict
+// shows which way to go and how far. If one points nowhere, or back the way we came, then no size
+// fits.
+fn Wish.size_after(self, tried: Int, conflict: Conflict) -> Int? {
+  direction = -conflict.chain.growth.sign()
+  if direction == 0 or direction == (@ideal_size() - tried).sign() { return none }
+  tried + direction * conflict.excess.ceil_div(conflict.chain.growth.abs())
+}
+
 fn grant_closest_size(edit axes: [Axis; 2], wish: Wish) -> Outcome {
   claim build_on(axes, old axes)
   claim result is not :granted(_) or latest_grant(axes) > latest_grant(old axes)
 
-  ideal = wish.ideal_size()
-  if not wish.may_have(ideal) { return :blocked_by(0) }
-
-  var size = ideal, blocker: Grant = 0
-  while both.grant(edit axes, wish.at_size(size)) is some(conflict) {
+  var size: Int? = wish.ideal_size(), blocker: Grant = 0
+  while size is some(tried) and wish.may_have(tried) {
+    conflict = both.grant(edit axes, wish.at_size(tried)) else return :granted(tried)
     blocker = max(blocker, conflict.chain.blocker)
-    direction = -conflict.chain.growth.sign()
-    if direction == 0 or direction == (ideal - size).sign() { return :blocked_by(blocker) }
-    size += direction * conflict.excess.ceil_div(conflict.chain.growth.abs())
-    if not wish.may_have(size) { return :blocked_by(blocker) }
+    size = wish.size_after(tried, conflict)
   }
 
-  :granted(size)
+  :blocked_by(blocker)
 }
 
 // Grants a revoked share again, a pixel larger or smaller if that makes room for one of the wishes.

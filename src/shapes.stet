@@ -1,7 +1,7 @@
 // Edges are placed by where each would like to be, which can leave an item between them out of
 // shape. These are the limits that put it right, where the requests have left room.
 import ./drift { edges_of, layers, outermost }
-import ./solver { Demand, Leeway, Solver, Span }
+import ./solver { Demand, Foresight, Leeway, Solver, Span }
 import ./subpixels { per_pixel }
 
 // Limits that are kept together or not at all.
@@ -81,7 +81,7 @@ pub fn is_kept(shape: Shape, solver: Solver) -> Bool { shape.all(demand => solve
 
 // Grants the shapes that are kept already, and then each of the others that there's room for.
 // Returns whether there was room for any of those.
-pub fn restore(edit solver: Solver, shapes: [Shape]) -> Bool {
+pub fn restore(edit solver: Solver, edit foresight: Foresight, shapes: [Shape]) -> Bool {
   claim solver.builds_on(old solver)
 
   (kept, lost) = (
@@ -97,7 +97,9 @@ pub fn restore(edit solver: Solver, shapes: [Shape]) -> Bool {
 
   var has_room = false
   for shape in lost {
-    if solver.grant(shape) is none { has_room = true }
+    if (foresight.refusal(solver, shape) else foresight.grant(edit solver, shape)) is none {
+      has_room = true
+    }
   }
 
   has_room

@@ -3,7 +3,9 @@
 // The demands form a system of difference constraints. The solver keeps one solution at all times,
 // and meets a new demand by pushing aside only the edges that are in its way. Where a long
 // list of demands keeps pushing the same edges, it sweeps along the axis for all of them at once.
-part pushing, sweeping, chasing, settling, solver_claims
+part pushing, sweeping, chasing, foresight, probing, settling, solver_claims
+
+import graph { Graph }
 
 import ./subpixels { max_pixel, per_pixel }
 

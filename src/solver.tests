@@ -137,6 +137,34 @@ test "a chase finds room for demands exactly when there is some" (seed: u64) {
   }
 }
 
+test "what's foreseen to be refused has no room, even after grants have been revoked" (seed: u64) {
+  var rng = random.new(seed)
+  var solver = random_solver(edit rng)
+  var foresight = Foresight()
+  var granted = Map<Grant, List<Demand>>()
+  all = arrangements(solver.windows)
+  for _ in 0..20 {
+    if rng.below(4) == 0 and rng.choice(granted.keys()) is some(grant) {
+      solver.revoke(grant)
+      foresight.forget(grant)
+      _ = granted.swap_remove(grant)
+    }
+
+    if rng.below(4) == 0 { foresight.probe.blocks = solver.blocks() }
+    wanted = random_demands(edit rng, solver.pixels.size)
+    if foresight.find_conflict(solver, wanted) is some(conflict) {
+      // The grants up to the one that it blames are enough to rule the demands out.
+      possible = all.filter(pixels => {
+        granted.all((grant, earlier) => grant > conflict.chain.blocker or meets(pixels, earlier))
+      })
+
+      expect_rules_out(conflict, wanted, possible)
+    } else if solver.grant(wanted) is none {
+      granted[solver.latest_grant] = wanted
+    }
+  }
+}
+
 test "a conflict names the grant that's in the way, and revoking that makes room" {
   var solver = Solver([0, 2, 4, 6], [0, 2, 4, 6].map(_ => Window { low: 0, high: 6 }))
   expect solver.grant(demands([Span { start: 0, end: 1 }], :exactly, 4)) is none

@@ -1,10 +1,11 @@
 // An item that's asked to be square stays close to its exact size, whatever else is requested.
-import pixelsnap { Dimension }
+import pixelsnap { Dimension, Fraction, Layout, Rect, root }
 import random { Rng }
 
 import ./framing { squared_sketch }
 import ./plain { left_alone }
 import ./sketch { Frame, Interval, Part, Request, Sketch, is_near, placed, square }
+import ./squares { sizes }
 
 fn expect_squares_keep_their_sizes(sketch: Sketch) {
   (snapped, unasked) = (sketch.snap(), Sketch { ..sketch, requests: [] }.snap())
@@ -70,4 +71,22 @@ test "whatever is marked, a side that was within a pixel of its size stays so" (
 
   // The model of which requests are left alone knows nothing of frames.
   expect_squares_keep_their_sizes(Sketch { ..squared_sketch(edit rng), frames: [] })
+}
+
+// This is long enough for the solver to take its shortcuts.
+test "in a long column that's full, the squares that were asked for first get the room" {
+  (are_staggered, order) = (each(false, true), each(0..3))
+  var layout = Layout(Rect(0, 0, 20_000, 18 * 600)), rng = random.new(1)
+  var icons = List.filled_by(600, at => {
+    layout.add(root, Rect(if are_staggered { 30 * at } else { 2 }, 18 * at, 18, 18))
+  })
+
+  if order == 1 { icons.reverse() }
+  if order == 2 { rng.shuffle(edit icons) }
+  for icon in icons { _ = layout.request_square(icon) }
+
+  // Icons with one x have one width, so the later ones can't be square.
+  snapped = layout.snap(Fraction(5, 4))
+  later = (if are_staggered { 22 } else { 23 }, 22)
+  expect sizes(snapped, icons) == List.filled(300, (23, 23)) + List.filled(300, later)
 }
