@@ -4,7 +4,7 @@ import random { Rng }
 
 import ./framing { groups_of }
 import ./group_room { has_room, reserved }
-import ./plain { Limit, exactly }
+import ./plain { Limit, exactly, left_alone, members }
 import ./sketch { Frame, Interval, Part, Request, Sketch, pixel, placed }
 
 pub fn add_part(edit sketch: Sketch, parent: Int, start: Int, size: Int) -> Int {
@@ -259,6 +259,13 @@ fn has_room_for_labels(sketch: Sketch, frame: Int) -> Bool {
 test "in columns side by side, labels keep their places if there's room" (seed: u64) {
   var rng = random.new(seed)
   columns = random_columns(edit rng)
+
+  // A request that moves nothing has no matching items.
+  is_left_alone = left_alone(columns)
+  for at, request in columns.requests {
+    if is_left_alone[at] or Set.of(members(columns, request)).size == 1 { return }
+  }
+
   for frame, sketch in [columns, on_sheet(columns)] {
     if has_room_for_labels(sketch, frame) { expect_labels_keep_their_places(sketch, frame) }
   }
