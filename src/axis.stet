@@ -1,6 +1,6 @@
 // The edges along one axis, while they're being fitted to pixels.
 import ./drift { carry_along, drift_onward, drifting_runs, edges_of, layers, outermost }
-import ./shapes { contents_of, headings, is_kept, places, restore, sizes }
+import ./shapes { contents_of, headings, is_kept, places, restore, sizes, with_holders }
 import ./solver { Demand, Foresight, Solver, Span, Window }
 import ./subpixels { max_pixel, per_pixel }
 
@@ -146,10 +146,11 @@ pub fn Axis.place(edit self) {
 pub fn Axis.keep_shapes(edit self, items: [Span], parents: [Size?]) {
   claim @solver.builds_on(old @solver)
 
-  contents = contents_of(@carriers, items, parents)
+  carried = with_holders(items, parents, @carriers)
+  contents = contents_of(carried)
   var turns = List.filled(1, places(contents, @carriers, @exact, @solver.pixels))
   if @pinned is [_] {
-    turns.extend(headings(items, @carriers).map(layer => sizes(layer, @exact)))
+    turns.extend(headings(carried, @carriers, @exact.size).map(layer => sizes(layer, @exact)))
   }
 
   if turns.all(turn => turn.all(shape => is_kept(shape, @solver))) { return }

@@ -1,31 +1,40 @@
 // Edges are placed by where each would like to be, which can leave an item between them out of
 // shape. These are the limits that put it right, where the requests have left room.
-import ./drift { edges_of, layers, outermost }
+import ./drift { edges_of, layers }
 import ./solver { Demand, Foresight, Leeway, Solver, Span }
 import ./subpixels { per_pixel }
 
 // Limits that are kept together or not at all.
 pub type Shape = List<Demand>
 
-// The spans of the items that are inside each carrier. An item counts for the nearest one among its
-// ancestors.
-pub type Contents = Map<Span, List<Span>>
+// An item's span, and that of the nearest carrier among its ancestors.
+pub data Carried { span: Span, holder: Span? }
 
 // Each parent is the index of an earlier item.
-pub fn contents_of(carriers: Set<Span>, items: [Span], parents: [Size?]) -> Contents {
-  var contents = Contents(), holders = List<Span?>()
+pub fn with_holders(items: [Span], parents: [Size?], carriers: Set<Span>) -> List<Carried> {
+  var carried = List<Carried>()
   for at, span in items {
     holder: Span? = match parents[at] {
-      some(parent) => if carriers.has(items[parent]) { items[parent] } else { holders[parent] }
+      some(parent) if carriers.has(items[parent]) => items[parent]
+      some(parent) => carried[parent].holder
       none => none
     }
 
-    holders.push(holder)
-    if holder is some(outer)
-        and outer != span
-        and outer.start <= span.start
-        and span.end <= outer.end {
-      contents.get_or_insert(outer, []).push(span)
+    carried.push(Carried { span, holder })
+  }
+
+  carried
+}
+
+// The spans of the items that each carrier holds, apart from any that fill it or stick out.
+pub type Contents = Map<Span, List<Span>>
+
+pub fn contents_of(items: [Carried]) -> Contents {
+  var contents = Contents()
+  for item in items {
+    (span, holder) = (item.span, item.holder else continue)
+    if holder != span and holder.start <= span.start and span.end <= holder.end {
+      contents.get_or_insert(holder, []).push(span)
     }
   }
 
@@ -37,18 +46,14 @@ pub fn contents_of(carriers: Set<Span>, items: [Span], parents: [Size?]) -> Cont
 pub fn places(contents: Contents, carriers: Set<Span>, exact: [Int], pixels: [Int]) -> List<Shape> {
   contents.map((holder, spans) => {
     // Each distance between exact places can be a subpixel off.
-    reach = per_pixel * 3 / 2
-      + 1
-      + ([holder] + spans.filter(span => carriers.has(span))).sum(span => {
-        (span.length(pixels) * per_pixel - span.length(exact)).abs() + 1
-      })
-
+    resized = [holder] + spans.filter(span => carriers.has(span))
+    change = resized.sum(span => (span.length(pixels) * per_pixel - span.length(exact)).abs() + 1)
+    reach = per_pixel * 3 / 2 + 1 + change
     edges_of(spans).filter(edge => holder.start < edge < holder.end).flat_map(edge => {
       lead = Span { start: holder.start, end: edge }
       offset = lead.length(exact)
-      Leeway { low: subpixels.ceil(offset - reach), high: subpixels.floor(offset + reach) }.demands(
-        lead
-      )
+      (low, high) = (subpixels.ceil(offset - reach), subpixels.floor(offset + reach))
+      Leeway { low, high }.demands(lead)
     })
   })
 }
@@ -61,20 +66,27 @@ pub fn sizes(spans: [Span], exact: [Int]) -> List<Shape> {
   })
 }
 
-// Returns a sheet's headings in layers, with the innermost first.
-pub fn headings(items: [Span], carriers: Set<Span>) -> List<List<Span>> {
-  rows = outermost(carriers)
-  layers(Set.of(items.filter(span => is_heading(span, rows)))).reversed()
-}
+// Returns a sheet's headings in layers, with the innermost first. A heading is no carrier, and has
+// no holder. It may span a matching icon or label or two, but an item that spans more of those, one
+// after another, or all that there are, has to grow with them.
+pub fn headings(items: [Carried], carriers: Set<Span>, edge_count: Size) -> List<List<Span>> {
+  // For each edge, the earliest end of a carrier that starts there or later.
+  var next_ends = List.filled(edge_count + 1, edge_count)
+  var whole = Span { start: edge_count, end: 0 }
+  for span in carriers {
+    next_ends[span.start] = min(next_ends[span.start], span.end)
+    whole = Span { start: min(whole.start, span.start), end: max(whole.end, span.end) }
+  }
 
-// A heading isn't inside a row. It may hold a matching icon or label or two, but an item that holds
-// more, or all that there are, has to grow with them.
-fn is_heading(span: Span, rows: [Span]) -> Bool {
-  first = rows.partition_point(row => row.start < span.start)
-  after = rows.partition_point(row => row.end <= span.end)
-  reaching = rows.partition_point(row => row.end < span.end)
-  is_inside = rows.get(reaching) is some(row) and row.start <= span.start
-  not is_inside and after - first <= min(2, rows.size - 1)
+  for edge in reverse 0..edge_count { next_ends[edge] = min(next_ends[edge], next_ends[edge + 1]) }
+
+  spans = items.filter(item => item.holder is none).map(item => item.span).filter(span => {
+    spans_three = next_ends[next_ends[next_ends[span.start]]] <= span.end
+    spans_all = span.start <= whole.start and whole.end <= span.end
+    not (carriers.has(span) or spans_three or spans_all)
+  })
+
+  layers(Set.of(spans)).reversed()
 }
 
 pub fn is_kept(shape: Shape, solver: Solver) -> Bool { shape.all(demand => solver.meets(demand)) }
@@ -84,10 +96,8 @@ pub fn is_kept(shape: Shape, solver: Solver) -> Bool { shape.all(demand => solve
 pub fn restore(edit solver: Solver, edit foresight: Foresight, shapes: [Shape]) -> Bool {
   claim solver.builds_on(old solver)
 
-  (kept, lost) = (
-    shapes.filter(shape => is_kept(shape, solver)),
-    shapes.filter(shape => not is_kept(shape, solver)),
-  )
+  kept = shapes.filter(shape => is_kept(shape, solver))
+  lost = shapes.filter(shape => not is_kept(shape, solver))
   if solver.grant(kept.flat_map(shape => shape)) is not none {
     panic("the edges already meet these demands")
   }

@@ -64,6 +64,18 @@ test "a heading above rows with narrow gaps keeps its size" {
     }
 }
 
+test "a heading keeps its size beside matching items that it isn't part of" {
+  var layout = Layout(Rect(0, 0, 400, 600))
+  sheet = layout.add(root, Rect(0, 0, 400, 2400))
+  layout.mark_sheet(sheet, :height)
+  sidebars = [0, 1].map(at => layout.add(sheet, Rect(300 + 50 * at, at, 50, 2399)))
+  heading = layout.add(sheet, Rect(0, 10, 300, 32))
+  rows = List.filled_by(100, at => layout.add(sheet, Rect(0, 42 + 19 * at, 300, 18)))
+  for alike in [sidebars, rows] { _ = layout.request_equal(alike, :height) }
+  snapped = layout.snap(Fraction(5, 4))
+  expect snapped.rect(heading).height == 40 and snapped.unmet_requests.is_empty()
+}
+
 // A heading may have a line along its bottom, or hold a label, which may match those in the others.
 fn add_heading(edit sketch: Sketch, edit rng: Rng, top: Int, edit labels: List<Int>) -> Int {
   height = [12 + rng.below(48), 150 + rng.below(400)][rng.below(2)]
