@@ -3,7 +3,7 @@ import graph { UnionFind }
 
 import ./axes as both { latest_grant }
 import ./axis { Axis, hides_nothing, keeps_sizes }
-import ./solver { Conflict, Demand, Grant, Leeway, Span, demands }
+import ./solver { Conflict, Demand, Grant, Leeway, Preparation, Span, demands }
 import ./strokes { build_on }
 import ./subpixels { per_pixel }
 
@@ -183,29 +183,14 @@ fn grant_in_turn(
   reconsider(edit axes, edit negotiable, refused)
 }
 
-// In a tight list, each wish pushes all of those after it a little further. This moves an axis's
-// edges just once, for as many of the next turns as fit at their likely sizes.
+// Makes room on one axis for the wishes whose indexes are in `turns`, at their likely sizes.
 fn prepare(edit axes: [Axis; 2], axis: Size, turns: [Size], wishes: [Wish]) {
   claim build_on(axes, old axes)
 
-  // The count doubles until it's too many, and then closes in.
-  var likely = List<List<Demand>>(), fitting = 0, too_many = turns.size + 1
-  while fitting + 1 < too_many {
-    count = if too_many > turns.size {
-      min(2 * fitting + 64, turns.size)
-    } else {
-      (fitting + too_many) / 2
-    }
-
-    while likely.size < count {
-      likely.push(likely_demands(edit axes, wishes[turns[likely.size]])[axis])
-    }
-
-    if axes[axis].solver.prepare_for(likely[..count].flat_map(wanted => wanted)) {
-      fitting = count
-    } else {
-      too_many = count
-    }
+  var preparation = Preparation(turns.size)
+  for at in turns {
+    likely = likely_demands(edit axes, wishes[at])
+    if not preparation.add(edit axes[axis].solver, likely[axis]) { return }
   }
 }
 

@@ -1,7 +1,7 @@
 // Edges are placed by where each would like to be, which can leave an item between them out of
 // shape. These are the limits that put it right, where the requests have left room.
 import ./drift { edges_of, layers }
-import ./solver { Demand, Foresight, Leeway, Solver, Span }
+import ./solver { Demand, Foresight, Leeway, Preparation, Solver, Span }
 import ./subpixels { per_pixel }
 
 // Limits that are kept together or not at all.
@@ -106,11 +106,23 @@ pub fn restore(edit solver: Solver, edit foresight: Foresight, shapes: [Shape]) 
   if solver.grant(lost.flat_map(shape => shape)) is none { return true }
 
   var has_room = false
-  for shape in lost {
+  for at, shape in lost {
+    if foresight.is_time_to_prepare(solver) { prepare(edit solver, edit foresight, lost[at..]) }
     if (foresight.refusal(solver, shape) else foresight.grant(edit solver, shape)) is none {
       has_room = true
     }
   }
 
   has_room
+}
+
+// Makes room for the shapes that aren't plainly ruled out.
+fn prepare(edit solver: Solver, edit foresight: Foresight, shapes: [Shape]) {
+  claim solver.builds_on(old solver)
+
+  var preparation = Preparation(shapes.size)
+  for shape in shapes {
+    likely: Shape = if foresight.refusal(solver, shape) is none { shape } else { [] }
+    if not preparation.add(edit solver, likely) { return }
+  }
 }

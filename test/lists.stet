@@ -219,6 +219,26 @@ fn check_overlapping_lists() {
   check(sheet.rects[2..2 + row_count].all(row => row.height == 41), "rows of 41 pixels")
 }
 
+// Two equal panes of labeled rows, with a space after every hundred. The second pane's rows start
+// lower, and both run past the root's edge, where some labels have no room.
+fn two_columns(count: Int) -> Layout {
+  length = 7 * count
+  var layout = Layout(Rect(0, 0, 400, length)), panes = List<ItemId>()
+  for column in 0..2 {
+    pane = layout.add(root, Rect(200 * column, column, 200, length - 1))
+    rows = List.filled_by(count / 2, at => {
+      layout.add(pane, Rect(0, 47 * column + 25 * (1 + at / 100) + 18 * at, 200, 18))
+    })
+
+    for row in rows { _ = layout.add(row, Rect(4, 3, 100, 12)) }
+    _ = layout.request_equal(rows, :height)
+    panes.push(pane)
+  }
+
+  _ = layout.request_equal(panes, :height)
+  layout
+}
+
 // Each panel has a border of its own thickness and three cells. There's a request for each panel's
 // cells, one for all of the first cells, and one for all of the panels. They're stacked or nested.
 fn small_panels(count: Int, are_nested: Bool) -> Layout {
@@ -400,6 +420,7 @@ fn main() {
   }
 
   check_overlapping_lists()
+  _ = snap_in_linear_time("two columns", count => two_columns(count), scale: 35)
   for are_nested in [false, true] { check_small_panels(are_nested) }
   for kind in Icons.all { check_icon_list(kind) }
   (_, plain_time) = timed(ruled_list(row_count), 25)
