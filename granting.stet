@@ -110,10 +110,13 @@ fn Layout.share(
 
 // Returns the sizes within a pixel of a side's exact one, unless it's further off in the draft.
 fn Extent.leeway(self, drafted: Int, scale: Fraction) -> Leeway? {
-  // Subpixels are rounded down, so the way to round the size up is to measure it backward.
-  floor = subpixels.floor(subpixels.between(@start, @end, scale))
-  ceiling = -subpixels.floor(subpixels.between(@end, @start, scale))
-  leeway = Leeway { low: ceiling - 1, high: floor + 1 }
+  claim (result is not none) == subpixels.is_near(drafted, @size, scale)
+  claim if result is some(leeway) {
+    every size: Int { leeway.has(size) == subpixels.is_near(size, @size, scale) }
+  }
+
+  (low, high) = subpixels.near(@size, scale)
+  leeway = Leeway { low, high }
   if leeway.has(drafted) { leeway } else { none }
 }
 

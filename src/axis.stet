@@ -1,7 +1,7 @@
 // The edges along one axis, while they're being fitted to pixels.
 import ./drift { carry_along, drift_onward, drifting_runs, edges_of, layers, outermost }
 import ./shapes { contents_of, headings, is_kept, places, restore, sizes, with_holders }
-import ./solver { Demand, Foresight, Solver, Span, Window }
+import ./solver { Demand, Foresight, Solver, Span, Window, meets_all }
 import ./subpixels { max_pixel, per_pixel }
 
 // Where the far edge of an axis's frame goes: it's pinned to its nearest pixel or to a given one,
@@ -96,6 +96,10 @@ pub fn Axis.prevent_crushing(edit self, items: [Span], panels: [Span], limits: [
 
   claim every way: List<Int> {
     if @solver.allows(way) { keeps_sizes(way, old @solver.pixels, panels) }
+  }
+
+  claim every way: List<Int> {
+    if @solver.allows(way) { meets_all(way, limits) }
   }
 
   pixels = @solver.pixels

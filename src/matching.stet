@@ -3,7 +3,7 @@ import graph { UnionFind }
 
 import ./axes as both { latest_grant }
 import ./axis { Axis, hides_nothing, keeps_sizes }
-import ./solver { Conflict, Demand, Grant, Leeway, Preparation, Span, demands }
+import ./solver { Conflict, Demand, Grant, Leeway, Preparation, Span, demands, meets_all }
 import ./strokes { build_on }
 import ./subpixels { per_pixel }
 
@@ -15,6 +15,19 @@ pub data Share { members: List<Member>, is_split: Bool }
 // scaled edges can be a subpixel off. No request takes a member out of its leeway, unless its share
 // is left alone.
 pub data Member { place: Place, size: Int, leeway: Leeway? = none }
+
+spec fn Member.keeps_to_leeway(self, axes: [Axis; 2]) -> Bool {
+  if @place is :on(axis, span) and axis < 2 and @leeway is some(leeway) {
+    leeway.low <= span.size_in(axes[axis].solver.pixels) <= leeway.high
+  }
+}
+
+spec fn Member.is_held_by(self, wanted: [Demand], axis: Size) -> Bool {
+  if @place is :on(at, span) and at == axis and @leeway is some(leeway) {
+    wanted.has(Demand { span, fit: :at_least, size: leeway.low })
+      and wanted.has(Demand { span, fit: :at_most, size: leeway.high })
+  }
+}
 
 // A member lies on one of the frame's axes, or stands for a set that's been settled further out.
 pub type Place = on(Size, Span) | outside(OuterSet)
@@ -85,6 +98,11 @@ pub fn equalize(edit axes: [Axis; 2], shares: [Share], guarded: [Guarded; 2]) ->
       and keeps_sizes(axes[at].solver.pixels, (old axes)[at].solver.pixels, guarded[at].panels)
   }
 
+  // However the requests are settled, none takes a member out of its leeway.
+  claim every wish in link(shares).0 {
+    every member in wish.members { member.keeps_to_leeway(axes) }
+  }
+
   (wishes, ties) = link(shares)
   if wishes.is_empty() { return ties }
 
@@ -124,13 +142,20 @@ pub fn equalize(edit axes: [Axis; 2], shares: [Share], guarded: [Guarded; 2]) ->
   // The edges still meet the demands that protected them.
   proof axes[0].solver.meets_earlier(protected[0].solver)
   proof axes[1].solver.meets_earlier(protected[1].solver)
+  prove meets_all(axes[0].solver.pixels, leeways_on(members, 0))
+  prove meets_all(axes[1].solver.pixels, leeways_on(members, 1))
+  prove every member in members { member.keeps_to_leeway(axes) }
   ties
 }
 
 // Returns the demands that keep the members on an axis within their leeways.
 fn leeways_on(members: [Member], axis: Size) -> List<Demand> {
+  claim every member in members { member.is_held_by(result, axis) }
+
   var wanted = Set<Demand>()
-  for member in members {
+  for index, member in members {
+    invariant every done in members[..index] { done.is_held_by(wanted.keys(), axis) }
+
     if member.place is :on(at, span) and at == axis and member.leeway is some(leeway) {
       wanted.extend(leeway.demands(span))
     }

@@ -45,6 +45,41 @@ pub fn between(origin: Fraction, position: Fraction, scale: Fraction) -> Int {
   panic("both positions are in range")
 }
 
+// Returns the least and the greatest whole sizes that are within a pixel of `length * scale`, which
+// has to be in range.
+pub fn near(length: Fraction, scale: Fraction) -> (Int, Int) {
+  claim every pixels: Int {
+    (result.0 <= pixels <= result.1) == is_near(pixels, length, scale)
+  }
+
+  // Subpixels are rounded down, so the way to round the length up is to measure it backward.
+  forward = between(fraction.zero, length, scale)
+  backward = between(length, fraction.zero, scale)
+  spec top = length.numerator * scale.numerator
+  spec bottom = length.denominator * scale.denominator
+  prove forward == (top * per_pixel).floor_div(bottom)
+  prove backward == (-top * per_pixel).floor_div(bottom)
+  prove every pixels: Int {
+    (-floor(backward) - 1 <= pixels <= floor(forward) + 1) == is_near(pixels, length, scale)
+  } by {
+    quotient_floors_once(pixels - 1, top, bottom)
+    quotient_floors_once(-pixels - 1, -top, bottom)
+  }
+
+  (-floor(backward) - 1, floor(forward) + 1)
+}
+
+pub spec fn is_near(pixels: Int, length: Fraction, scale: Fraction) -> Bool {
+  (top, bottom) = (length.numerator * scale.numerator, length.denominator * scale.denominator)
+  (pixels - 1) * bottom <= top <= (pixels + 1) * bottom
+}
+
+proof fn quotient_floors_once(whole: Int, top: Int, bottom: Int) {
+  require bottom > 0
+  claim (whole <= (top * per_pixel).floor_div(bottom).floor_div(per_pixel))
+    == (whole * bottom <= top)
+}
+
 pub fn floor(subpixels: Int) -> Int { subpixels.floor_div(per_pixel) }
 
 pub fn ceil(subpixels: Int) -> Int { subpixels.ceil_div(per_pixel) }
