@@ -40,8 +40,8 @@ In each dimension, the contents of a panel or a sheet are one group with its own
 - A request takes the size that fits and is closest to its items' mean, rounded. For a square, that's the mean of the width and the height, even if they'd have been equal anyway.
 - Requests get room in the order that they were made, except that linked ones are first tried as one. Those that were refused are tried again at the end, so a later request can take room that was freed in between.
 - A request may change its size by a pixel, once, to make room for another. Only the latest one that's in the way is asked, and not if it got its own room that way.
-- An unmarked item is as flexible as a gap. Where equal items drift, the largest spaces take most of the error. On a sheet, whatever drift the gaps between them can't take moves all that follows them and the far edge instead, unless they're inside another requested item.
-- With no limit on shifts, a heading or footer above, between or below a sheet's equal rows keeps its size to within a pixel, whether the rows touch or not. An item that holds more than two requested items, one after another, grows or shrinks with them instead.
+- An unmarked item is as flexible as a gap, and crowded strokes may squeeze it with no report. Where equal items drift, the largest spaces take most of the error. On a sheet, whatever drift the gaps between them can't take moves all that follows them and the far edge instead, unless they're inside another requested item.
+- With no limit on shifts, a heading or footer above, between or below a sheet's equal rows keeps its size to within a pixel, whether the rows touch or not, unless it's inside a requested item. An item that spans more than two requested items, one after another, grows or shrinks with them instead.
 - What's inside a matching item moves with it, to within a pixel and a half plus their changes of size, if the strokes and the requests that were met leave room for all of it to. Equal rows beside it move to make that room.
 - An item that's under a pixel, and isn't a stroke, may come out with no size if it has none without the requests. A gap of under a pixel may close.
 - The time to snap a plain list of equal rows, with or without gaps, overlaps, lines and labels, grows about in step with the number of rows, and 50,000 take a couple of seconds at most, on a sheet or not. So do 10,000 small panels, and 10,000 rows with a square icon in each, whether or not the icons have borders, touch, share an x or can all be square.

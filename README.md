@@ -47,14 +47,35 @@ This prints three rectangles that are 42 pixels wide. demo/main.stet draws a lon
 | `layout.snap(scale)` | Returns `rects`, which are measured from the device's origin, `lacking_room` and `unmet_requests`. |
 
 - **Rounding adds up.** Forty equal rows of 22.5 pixels end 20 pixels from their exact place, and their contents move with them. If you'd rather have the request reported, pass `max_shift: 2` to `snap`, and no edge will be more than two pixels from its nearest one.
+- **Equal rows that run past the root's edge belong on a sheet.** Otherwise that edge stays on its pixel, and no other can drift across it. So the rows that show may be made smaller, or take up to half of whatever is above them, and a row that crosses the edge can leave its contents behind. At a scale of 5/4, in a root that's 600 high, 100 rows of 18 take a header of 40 from 50 pixels to 25. Among 60 rows of 26, the one at the edge has its label 15 pixels down and 14 high, for 4 and 25. Neither is reported.
 - **A request only evens out sizes that are within a pixel,** counting the items that earlier requests have tied to its own. Otherwise it's left alone, and listed if the sizes differ.
 - **Items under a pixel can vanish** when their edges round to the same pixel, so mark any that have to show as strokes. A request never hides one that would have shown. If one of its items would, they all get a pixel or more, or the request is listed.
 - **One stroke that can't fit may get others of its thickness reported,** even distant ones in its group, since the rest then only get what a nudge of a pixel gives them.
 - **There's no search of combinations of sizes.** Room is judged with the other strokes, and the requests that were met, at the sizes that they got. So something can be reported that would have fitted if they'd had other sizes.
 - **Failures.** A negative size, a scale that isn't positive, marking the root as a panel or a sheet, and a position or a marked size beyond 2^40 pixels fail with a `LayoutError`. A zero denominator, or a fraction whose parts outgrow 64 bits, fails with a `FractionError`. Use an id only with the layout that it came from.
-- **Speed.** A table of 360 items takes about a millisecond, and one of 18,000 takes 0.1 to 0.5 s. In a list of equal rows, the time grows in step with the rows. 50,000 with a line under each take a third of a second and 120 MB, and up to about two seconds with borders, labels and requests that are refused. It's the same on a sheet, and 10,000 small panels take about half a second. The time still grows with the square of the size where requests are nested hundreds deep, or thousands of separate ones press on each other and can't all have their nearest sizes. With 50,000 rows, that can take minutes, so make one request for all of them. 10,000 rows with a square icon in each take under a tenth of a second. If the icons touch, and fill a root or a panel that has no room for them all to be square, they press on each other in that way, and take from half a second to about six with borders.
+- **Speed.** A table of 360 items takes about a millisecond, and one of 18,000 about a tenth of a second. In a list of equal rows, the time grows in step with the rows. 50,000 with a line under each take a third of a second and 120 MB, and up to about two seconds with borders, labels, overlaps and requests that are refused. It's the same on a sheet, and 10,000 small panels take about half a second. 10,000 rows with a square icon in each take under a tenth of a second. With borders, that's under half a second if the icons touch and can't all be square, or each has its own x, and about two seconds if both, or for a scatter plot.
+- **What's slow.** The time can still grow with the square of the size where requests are nested hundreds deep, or thousands of separate requests for several items each press on each other. With 50,000 rows, that can take minutes, so make one request for all of them. Two columns of 25,000 rows that are crowded with hairlines can take 15 s to put their contents in place.
 
 NOTES.md has the rules for who gets room when there isn't enough.
+
+## Positions from floats
+Round them first. The float 0.1 is exactly a fraction over 2^55, so adding an ordinary size to it fails with `overflow`.
+
+To keep shared edges shared, round edges and not sizes. Measure each edge from the window's corner, round it to one fine grid, and subtract those to get the offset and the size:
+
+```stet
+import arrays
+
+fn on_grid(edge: F64) -> Int { (edge * 1024.0).round().to_int() else panic("not a position") }
+
+// Each list has the left, top, right and bottom edges, from the window's corner.
+fn rect_of(item: [F64; 4], parent: [F64; 4]) -> Rect {
+  [left, top, right, bottom] = arrays.map(item, edge => on_grid(edge))
+  (x, y) = (left - on_grid(parent[0]), top - on_grid(parent[1]))
+  Rect(x, y, right - left, bottom - top, over: 1024)
+}
+```
+Items that share an edge have to use the same float for it, since two that differ in the last bit can round apart. Strokes only match if their thicknesses are exactly equal, so round a thickness once, and measure it from the edge that the stroke shares, as `add_border` does.
 
 ## Squares
 At a scale of 5/4, an icon of 18 units can come out 22 wide and 23 high. Here's a row of them that stay square, and match each other:
@@ -98,7 +119,7 @@ fn main() {
   for item in [header, view, footer, sheet, rows[0]] { Console.print("{snapped.rect(item)}") }
 }
 ```
-The header, the view and the footer are 50, 675 and 25 pixels high. Every row is 23, and the sheet starts at y = 38 and is 2,300 high, so it can scroll by 1,625 pixels. With another offset, the sheet and its rows move by whole pixels, and no size changes.
+The header, the view and the footer are 50, 675 and 25 pixels high. Every row is 23, and the sheet starts at y = 38 and is 2,300 high, so it can scroll by 1,625 pixels. With another offset, the sheet and its rows move by whole pixels, and no size changes. Headings and footers among a sheet's rows keep their sizes to within a pixel, unless you pass `max_shift`, or they're inside another requested item.
 
 An item's contents are all its descendants, its border included. The contents of each panel or sheet are a *group* with its own two edges, and the items outside them all are another. Panels and sheets nest, and an item with both marks is a sheet. In a dimension that isn't marked, everything is ordinary, so a scrolling table's columns still line up with its header.
 
@@ -143,13 +164,13 @@ The random layouts have borders, items that stick out of the root, and `max_shif
 - That nothing outside a panel or a sheet changes with its contents, and that scrolling a sheet moves what's on it as one and changes nothing else.
 - That strokes in a panel or on a sheet get their width if there's room, that each share of a split request takes the closest size that fits, and that a sheet's far edge takes its rows' drift, while its headings and footer keep their sizes to within a pixel.
 - That a square takes the closest size that fits, or its outer side's if it's split, and that it settles on one size with the requests that it's linked to.
-- That requests leave a square's sides within a pixel of their exact sizes.
+- That requests leave a square's sides within a pixel of their exact sizes. It's proved that a side's limits are exact, and that the requests in a group keep to the limits that they're given. Giving each side its limits, and telling whether its square is left alone, are only tested.
 - Who gets room first, as NOTES.md has it. That impossible requests cost a later one nothing is tested with one other request in play. Among several, they occasionally do.
 - Which requests are left alone, and that they move nothing.
 - That what's inside equal rows moves with them, in lists with gaps, separators and several sections, and in columns side by side wherever a plain model finds room.
 - That requests leave every item and gap half of its whole pixels, and that with no strokes or requests every edge goes to its nearest pixel, measured as above.
 - That fractions are in lowest terms, and fail with `overflow` only when an answer doesn't fit.
-- That the time for a list grows in step with its rows. test/lists.stet compares lists of 5,000 and 50,000, and 1,000 panels or square icons with 10,000.
+- That the time for a list grows in step with its rows. test/lists.stet compares lists of 5,000 and 50,000, and 1,000 panels or square icons with 10,000. It also times 10,000 bordered icons in random styles.
 - That `snap` returns, and doesn't panic on valid input. It's run on up to 300,000 items.
 
 ## What's checked at run time

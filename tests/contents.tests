@@ -186,6 +186,15 @@ test "rows that run past the root's edge leave a label on its own side of it" {
   expect places_in_rows(snapped, rows, labels)[23] == (15, 14)
 }
 
+test "rows that run past the root's edge may take half of a header" {
+  var layout = Layout(Rect(0, 0, 400, 600))
+  header = layout.add(root, Rect(0, 0, 400, 40))
+  rows = List.filled_by(100, at => layout.add(root, Rect(0, 40 + 18 * at, 400, 18)))
+  _ = layout.request_equal(rows, :height)
+  snapped = layout.snap(Fraction(5, 4))
+  expect snapped.rect(header).height == 25 and snapped.unmet_requests.is_empty()
+}
+
 test "on a sheet, a label keeps its place in a lone row beside a long column" {
   var layout = Layout(Rect(0, 0, 400, 600))
   sheet = layout.add(root, Rect(0, 0, 400, 2000))
