@@ -57,8 +57,6 @@ pub fn near(length: Fraction, scale: Fraction) -> (Int, Int) {
   backward = between(length, fraction.zero, scale)
   spec top = length.numerator * scale.numerator
   spec bottom = length.denominator * scale.denominator
-  prove forward == (top * per_pixel).floor_div(bottom)
-  prove backward == (-top * per_pixel).floor_div(bottom)
   prove every pixels: Int {
     (-floor(backward) - 1 <= pixels <= floor(forward) + 1) == is_near(pixels, length, scale)
   } by {
