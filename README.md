@@ -64,15 +64,13 @@ Round them first. The float 0.1 is exactly a fraction over 2^55, so adding an or
 To keep shared edges shared, round edges and not sizes. Measure each edge from the window's corner, round it to one fine grid, and subtract those to get the offset and the size:
 
 ```stet
-import arrays
-
 fn on_grid(edge: F64) -> Int { (edge * 1024.0).round().to_int() else panic("not a position") }
 
 // Each list has the left, top, right and bottom edges, from the window's corner.
 fn rect_of(item: [F64; 4], parent: [F64; 4]) -> Rect {
-  [left, top, right, bottom] = arrays.map(item, edge => on_grid(edge))
+  (left, top) = (on_grid(item[0]), on_grid(item[1]))
   (x, y) = (left - on_grid(parent[0]), top - on_grid(parent[1]))
-  Rect(x, y, right - left, bottom - top, over: 1024)
+  Rect(x, y, on_grid(item[2]) - left, on_grid(item[3]) - top, over: 1024)
 }
 ```
 Items that share an edge have to use the same float for it, since two that differ in the last bit can round apart. Strokes only match if their thicknesses are exactly equal, so round a thickness once, and measure it from the edge that the stroke shares, as `add_border` does.

@@ -87,7 +87,7 @@ pub fn Axis.blank() -> Axis { Axis([0], Span { start: 0, end: 0 }, :nearest, non
 
 // Stops later demands from taking more than half of any item, or of any gap between neighboring
 // edges. An item that only got a pixel by rounding up keeps it, but such a gap may close. A panel
-// keeps just the size that it has. The edges have to meet the other limits already, and go on to.
+// keeps just the size that it has. The limits are granted too, and have to be met already.
 pub fn Axis.prevent_crushing(edit self, items: [Span], panels: [Span], limits: [Demand]) {
   claim @solver.builds_on(old @solver)
   claim every way: List<Int> {

@@ -107,7 +107,7 @@ pub fn equalize(edit axes: [Axis; 2], shares: [Share], guarded: [Guarded; 2]) ->
   if wishes.is_empty() { return ties }
 
   members = wishes.flat_map(wish => wish.members)
-  for edit axis in axes { axis.solver.allow_shortcuts() }
+  for edit axis in axes { axis.solver.allow_chasing() }
   axes[0].prevent_crushing(guarded[0].items, guarded[0].panels, leeways_on(members, 0))
   axes[1].prevent_crushing(guarded[1].items, guarded[1].panels, leeways_on(members, 1))
   spec protected = axes

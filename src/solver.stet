@@ -69,7 +69,7 @@ pub type Solver {
   incoming: List<List<Size>>,
 
   pub readonly latest_grant: Grant = 0,
-  takes_shortcuts: Bool = false,
+  may_chase: Bool = false,
 
   // Where the latest grant moved edges from, for `undo`.
   moved: List<(Size, Int)> = [],
@@ -159,9 +159,9 @@ pub fn Solver.grant(edit self, wanted: [Demand]) -> Conflict? {
   none
 }
 
-// Shortcuts never change whether demands are granted, but may leave the edges elsewhere. What a
-// nudge can give a stroke depends on that, so they're only for after the strokes are settled.
-pub fn Solver.allow_shortcuts(edit self) { @takes_shortcuts = true }
+// A chase never changes whether demands are granted, but may leave the edges elsewhere. What a
+// nudge can give a stroke depends on that, so it's only for after the strokes are settled.
+pub fn Solver.allow_chasing(edit self) { @may_chase = true }
 
 // Numbers the next grants as if this had been the latest, unless that's already a later one.
 pub fn Solver.skip_to(edit self, grant: Grant) { @latest_grant = max(@latest_grant, grant) }

@@ -24,7 +24,7 @@ fn Solver.make_way(edit self, wanted: [Demand]) -> Conflict? {
 
   links = @links + wanted.flat_map(demand => demand.links(@latest_grant))
   var outcome = @sweep(links)
-  if outcome is :gave_up and @takes_shortcuts { outcome = @chase(links) }
+  if outcome is :gave_up and @may_chase { outcome = @chase(links) }
   match outcome {
     :solved(pixels) => @move_to(pixels)
     :refused(conflict) => return conflict

@@ -1,5 +1,4 @@
 // README.md's way to bring in positions from floats.
-import arrays
 import pixelsnap { Fraction, Layout, Rect, root }
 
 fn on_grid(edge: F64) -> Int {
@@ -8,9 +7,9 @@ fn on_grid(edge: F64) -> Int {
 
 // Each list has the left, top, right and bottom edges, from the window's corner.
 fn rect_of(item: [F64; 4], parent: [F64; 4]) -> Rect {
-  [left, top, right, bottom] = arrays.map(item, edge => on_grid(edge))
+  (left, top) = (on_grid(item[0]), on_grid(item[1]))
   (x, y) = (left - on_grid(parent[0]), top - on_grid(parent[1]))
-  Rect(x, y, right - left, bottom - top, over: 1024)
+  Rect(x, y, on_grid(item[2]) - left, on_grid(item[3]) - top, over: 1024)
 }
 
 test "a float that isn't rounded overflows at an ordinary size" {
