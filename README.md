@@ -53,7 +53,7 @@ This prints three rectangles that are 42 pixels wide. demo/main.stet draws a lon
 - **One stroke that can't fit may get others of its thickness reported,** even distant ones in its group, since the rest then only get what a nudge of a pixel gives them.
 - **There's no search of combinations of sizes.** Room is judged with the other strokes, and the requests that were met, at the sizes that they got. So something can be reported that would have fitted if they'd had other sizes.
 - **Failures.** A negative size, a scale that isn't positive, marking the root as a panel or a sheet, and a position or a marked size beyond 2^40 pixels fail with a `LayoutError`. A zero denominator, or a fraction whose parts outgrow 64 bits, fails with a `FractionError`. Use an id only with the layout that it came from.
-- **Speed.** A table of 360 items takes about a millisecond, and one of 18,000 about a tenth of a second. In a list of equal rows, the time grows in step with the rows. 50,000 with a line under each take a third of a second and 120 MB, and up to about two seconds with borders, labels, overlaps and requests that are refused. It's the same on a sheet, and 10,000 small panels take about half a second. 10,000 rows with a square icon in each take under a tenth of a second. With borders, that's under half a second if the icons touch and can't all be square, or each has its own x, and about two seconds if both, or for a scatter plot.
+- **Speed.** A table of 360 items takes about a millisecond, and one of 18,000 about a tenth of a second. In a list of equal rows, the time grows in step with the rows. 50,000 with a line under each take a third of a second and 120 MB, and up to about two seconds with borders, labels, overlaps and requests that are refused. It's the same on a sheet, and 10,000 small panels take about half a second. 10,000 rows with a square icon in each take under a tenth of a second. With borders, that's under half a second if the icons touch and can't all be square, or each has its own x, and about two seconds if both, or for a scatter plot. It can be four if their requests are also out of order.
 - **What's slow.** The time can still grow with the square of the size where requests are nested hundreds deep, or thousands of separate requests for several items each press on each other. With 50,000 rows, that can take minutes, so make one request for all of them. Two columns of 25,000 rows that are crowded with hairlines can take 15 s to put their contents in place.
 
 NOTES.md has the rules for who gets room when there isn't enough.
@@ -168,7 +168,7 @@ The random layouts have borders, items that stick out of the root, and `max_shif
 - That what's inside equal rows moves with them, in lists with gaps, separators and several sections, and in columns side by side wherever a plain model finds room.
 - That requests leave every item and gap half of its whole pixels, and that with no strokes or requests every edge goes to its nearest pixel, measured as above.
 - That fractions are in lowest terms, and fail with `overflow` only when an answer doesn't fit.
-- That the time for a list grows in step with its rows. test/lists.stet compares lists of 5,000 and 50,000, and 1,000 panels or square icons with 10,000. It also times 10,000 bordered icons in random styles.
+- That the time for a list grows in step with its rows. test/lists.stet compares lists of 5,000 and 50,000, and 1,000 panels with 10,000. test/icons.stet does the same for square icons, and times 10,000 with borders in random styles.
 - That `snap` returns, and doesn't panic on valid input. It's run on up to 300,000 items.
 
 ## What's checked at run time
