@@ -1,8 +1,5 @@
 # Notes
 
-## Open questions about the spec
-- If strokes have put just one side of a square over a pixel from its exact size, may requests take the other side there too? I read "unless the item is further off" side by side, so the other side keeps its size, and the square is listed if the first can't match it. A square should only even out rounding, and rule 9 leaves no other choice where it's split.
-
 ## Rules that must always hold
 In each dimension, the contents of a panel or a sheet are one group with its own two edges, and the items outside them all are another. A nested panel is in the group around it too, but its contents aren't, and nor is a nested sheet. Asking for a square is a request for equal sizes like any other.
 
@@ -17,7 +14,7 @@ In each dimension, the contents of a panel or a sheet are one group with its own
 9. However a panel's or sheet's contents are laid out and marked in its dimension, nothing outside it moves or changes size.
 10. Scrolling a sheet, by changing its offset, moves it and everything on it by the same whole number of pixels, and changes no size and no report.
 11. A request may move a panel, but never changes the size that it has with no requests.
-12. Requests leave each side of an item that I asked to be square within a pixel of its exact size, unless that side is further off without them or its square is left alone. A request that can't be met that way lacks room, even if it came before the square.
+12. Requests leave each side of an item that I asked to be square within a pixel of its exact size, unless that side is further off without them or its square is left alone. Each side is judged by itself, so if strokes have squeezed just one, the other keeps its size. A request that can't be met that way lacks room, even if it came before the square.
 
 ## Other rules
 - An item's contents are all its descendants, its border included. In a dimension that it isn't marked in, it and they are ordinary. An item with both marks is a sheet, and the root can't have either.
