@@ -249,3 +249,37 @@ test "on a sheet, the drift of equal rows goes to the far edge, and not into hea
   expect have_height(snapped, headings, 50) and have_height(snapped, rows, pixels)
   expect snapped.rect(sheet).height == 4 * 50 + 300 * pixels
 }
+
+test "a sheet in width grows for its columns, unless max_shift stops it" {
+  var layout = Layout(Rect(0, 0, 400, 100))
+  sheet = layout.add(root, Rect(0, 0, 776, 100))
+  layout.mark_sheet(sheet, :width)
+  parts =
+    [(0, 32), (32, 720), (752, 24)].map(((x, width)) => layout.add(sheet, Rect(x, 0, width, 100)))
+  columns = List.filled_by(40, at => layout.add(parts[1], Rect(18 * at, 0, 18, 100)))
+  request = layout.request_equal(columns, :width)
+
+  grown = layout.snap(Fraction(5, 4))
+  expect widths(grown, columns) == List.filled(40, 23) and grown.unmet_requests.is_empty()
+  expect widths(grown, parts + [sheet]) == [40, 920, 30, 990]
+
+  held = layout.snap(Fraction(5, 4), max_shift: 2)
+  expect widths(held, columns).sorted() == List.filled(20, 22) + List.filled(20, 23)
+  expect widths(held, parts + [sheet]) == [40, 900, 30, 970] and held.unmet_requests == [request]
+}
+
+test "a sheet in a view on another sheet scrolls with both, and no size changes" {
+  (outer_y, inner_y, tops) = each((0, 0, [0, 3, 3]), (0, -6, [0, 3, -4]), (-10, -6, [-12, -9, -16]))
+  var layout = Layout(Rect(0, 0, 400, 600))
+  outer = layout.add(root, Rect(0, outer_y, 400, 1000))
+  view = layout.add(outer, Rect(0, 2, 400, 100))
+  inner = layout.add(view, Rect(0, inner_y, 400, 180))
+  for sheet in [outer, inner] { layout.mark_sheet(sheet, :height) }
+  rows = rows_in(edit layout, inner, 10, 400, 18)
+  _ = layout.request_equal(rows, :height)
+
+  snapped = layout.snap(Fraction(5, 4))
+  rects = [outer, view, inner].map(item => snapped.rect(item))
+  expect rects.map(rect => rect.y) == tops and rects.map(rect => rect.height) == [1250, 125, 230]
+  expect have_height(snapped, rows, 23) and snapped.unmet_requests.is_empty()
+}

@@ -121,3 +121,16 @@ test "an inner side doesn't leave the outer one's size to make room for another 
   snapped = layout.snap(Fraction(1))
   expect sizes(snapped, [icon]) == [(10, 10)] and snapped.unmet_requests == [later]
 }
+
+test "the outer side takes its rounded size, even if the inner one is far off" {
+  var layout = Layout(Rect(0, 0, 100, 100))
+  sheet = layout.add(root, Rect(0, 0, 100, 200))
+  layout.mark_sheet(sheet, :height)
+  item = layout.add(sheet, Rect(2, 0, 18, 50))
+  expect layout.snap(Fraction(5, 4)).rect(item) == PixelRect { x: 3, y: 0, width: 22, height: 63 }
+
+  request = layout.request_square(item)
+  snapped = layout.snap(Fraction(5, 4))
+  expect snapped.rect(item) == PixelRect { x: 2, y: 0, width: 23, height: 63 }
+  expect snapped.unmet_requests == [request]
+}

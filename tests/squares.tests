@@ -181,3 +181,40 @@ test "icons in a column that runs past the root's edge keep their sizes" {
   for icon in icons { _ = layout.request_square(icon) }
   expect are_22_or_23(layout.snap(Fraction(5, 4)), icons)
 }
+
+test "a square's sides are rounded down to subpixels before their mean is taken" {
+  (width, height, over, size) = each((41, 43, 4, 11), (52, 53, 5, 10))
+  var layout = Layout(Rect(0, 0, 100, 100))
+  item = layout.add(root, Rect(0, 0, width, height, over))
+  _ = layout.request_square(item)
+  snapped = layout.snap(Fraction(1))
+  expect sizes(snapped, [item]) == [(size, size)] and snapped.unmet_requests.is_empty()
+}
+
+test "if strokes have squeezed one side of a square, the other keeps its size" {
+  var layout = Layout(Rect(0, 0, 20, 20))
+  strokes = List.filled_by(10, at => layout.add(root, Rect(at, 0, 1, 40, over: 2)))
+  for stroke in strokes { layout.mark_stroke(stroke, :width) }
+  item = layout.add(root, Rect(5, 0, 15, 15))
+  request = layout.request_square(item)
+  snapped = layout.snap(Fraction(1))
+  expect sizes(snapped, strokes) == List.filled(10, (1, 20)) and snapped.lacking_room.is_empty()
+  expect snapped.rect(item) == PixelRect { x: 10, y: 0, width: 10, height: 15 }
+  expect snapped.unmet_requests == [request]
+}
+
+test "an earlier request can't take more than a pixel from an item that's asked to be square" {
+  var layout = Layout(Rect(0, 0, 120, 50))
+  tabs = List.filled_by(10, at => layout.add(root, Rect(21 * at, 0, 21, 20, over: 2)))
+  same_width = layout.request_equal(tabs, :width)
+  icon = layout.add(root, Rect(105, 0, 15, 15))
+  squeezed = layout.snap(Fraction(1))
+  expect sizes(squeezed, tabs + [icon]) == List.filled(10, (11, 10)) + [(10, 15)]
+  expect squeezed.unmet_requests.is_empty()
+
+  _ = layout.request_square(icon)
+  snapped = layout.snap(Fraction(1))
+  expect snapped.rect(icon) == PixelRect { x: 105, y: 0, width: 15, height: 15 }
+  expect sizes(snapped, tabs) == List.filled_by(10, at => (11 - at % 2, 10))
+  expect snapped.unmet_requests == [same_width]
+}

@@ -96,3 +96,16 @@ test "a border that's refused adds none of its sides" {
   expect layout.add_border(root, Fraction(1, 2)) fails :overflow
   expect layout.add(root, Rect(0, 0, 0, 0)) == ItemId(1)
 }
+
+test "a border that's thicker than its item sticks out on both sides" {
+  var layout = Layout(Rect(0, 0, 100, 100))
+  item = layout.add(root, Rect(10, 10, 2, 20))
+  border = layout.add_border(item, Fraction(3))
+  snapped = layout.snap(Fraction(1))
+  expect snapped.rect(item) == PixelRect { x: 10, y: 10, width: 2, height: 20 }
+  expect snapped.rect(border.top) == PixelRect { x: 10, y: 10, width: 2, height: 3 }
+  expect snapped.rect(border.bottom) == PixelRect { x: 10, y: 27, width: 2, height: 3 }
+  expect snapped.rect(border.left) == PixelRect { x: 10, y: 10, width: 3, height: 20 }
+  expect snapped.rect(border.right) == PixelRect { x: 9, y: 10, width: 3, height: 20 }
+  expect snapped.lacking_room.is_empty() and snapped.unmet_requests.is_empty()
+}
