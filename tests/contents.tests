@@ -2,10 +2,10 @@
 import pixelsnap { Fraction, ItemId, Layout, Rect, RequestId, Snapped, Stroke, root }
 import random { Rng }
 
-import ./framing { groups_of }
-import ./group_room { has_room, reserved }
-import ./plain { Limit, exactly, left_alone, members }
-import ./sketch { Frame, Interval, Part, Request, Sketch, pixel, placed }
+import ./models/groups { groups_of }
+import ./who_gets_room_in_groups { has_room, reserved }
+import ./models/room { Limit, exactly, left_alone, members }
+import ./helpers/sketch { Frame, Interval, Part, Request, Sketch, pixel, placed }
 
 pub fn add_part(edit sketch: Sketch, parent: Int, start: Int, size: Int) -> Int {
   down = Interval { start, end: start + size }

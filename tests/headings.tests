@@ -3,7 +3,7 @@ import pixelsnap { Fraction, ItemId, Layout, Rect, Snapped, Stroke, root }
 import random { Rng }
 
 import ./contents { add_part, add_section, empty_list, on_sheet, random_space }
-import ./sketch { Request, Sketch, is_near, pixel, placed }
+import ./helpers/sketch { Request, Sketch, is_near, pixel, placed }
 
 // Each section is a count of rows and their height. The gap follows every row.
 data Listing { heading: Int, gap: Int, sections: List<(Int, Int)> }

@@ -2,9 +2,9 @@
 import pixelsnap { Dimension, Fraction, Layout, Rect, root }
 import random { Rng }
 
-import ./framing { squared_sketch }
-import ./plain { left_alone }
-import ./sketch { Frame, Interval, Part, Request, Sketch, is_near, placed, square }
+import ./models/groups { squared_sketch }
+import ./models/room { left_alone }
+import ./helpers/sketch { Frame, Interval, Part, Request, Sketch, is_near, placed, square }
 import ./squares { sizes }
 
 fn expect_squares_keep_their_sizes(sketch: Sketch) {

@@ -2,8 +2,8 @@
 import pixelsnap { Fraction, ItemId, Layout, Rect, RequestId, Snapped, root }
 import random
 
-import ./plain { left_alone, members }
-import ./sketch { Request, Sketch, pixel, random_ladder, random_sketch }
+import ./models/room { left_alone, members }
+import ./helpers/sketch { Request, Sketch, pixel, random_ladder, random_sketch }
 
 fn widths(snapped: Snapped, items: [ItemId]) -> List<Int> {
   items.map(item => snapped.rect(item).width)

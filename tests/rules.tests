@@ -2,7 +2,7 @@
 import pixelsnap { Dimension, RequestId, Snapped }
 import random
 
-import ./sketch { Sketch, nearest, pixel, placed, random_sketch, size_in, with_gaps }
+import ./helpers/sketch { Sketch, nearest, pixel, placed, random_sketch, size_in, with_gaps }
 
 fn expect_order_is_kept(sketch: Sketch, snapped: Snapped) {
   for dimension in Dimension.all {

@@ -2,13 +2,13 @@
 import pixelsnap { Dimension, ItemId, Snapped, Stroke }
 import random { Rng }
 
-import ./framing {
+import ./models/groups {
   Group, busy_sketch, contents_of, framed_sketch, groups_of, is_sheet, squared_sketch,
 }
 import ./rules {
   expect_requests_hide_nothing, expect_strokes_match, expect_unequal_requests_are_listed,
 }
-import ./sketch {
+import ./helpers/sketch {
   Frame, Interval, Part, Request, Sketch, nearest, pixel, placed, random_interval, size_in,
   with_gaps,
 }

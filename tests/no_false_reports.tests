@@ -3,7 +3,7 @@
 import pixelsnap { Dimension, ItemId, Stroke }
 import random { Rng }
 
-import ./sketch {
+import ./helpers/sketch {
   Arrangement, Interval, Request, Sketch, distinct_edges, nearest, pixel, random_sketch, size_in,
   with_gaps,
 }

@@ -2,9 +2,9 @@
 import pixelsnap { Dimension, ItemId, Snapped, Stroke }
 import random
 
-import ./framing { Group, busy_sketch, framed_sketch, groups_of, is_panel }
-import ./plain { Limit, can_arrange, exactly, far, left_alone, members, near_their_sizes }
-import ./sketch {
+import ./models/groups as framing { Group, busy_sketch, framed_sketch, groups_of, is_panel }
+import ./models/room { Limit, can_arrange, exactly, far, left_alone, members, near_their_sizes }
+import ./helpers/sketch {
   Frame, Interval, Request, Sketch, distinct_edges, nearest, pixel, placed, random_rows, size_in,
   with_gaps,
 }

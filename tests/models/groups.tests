@@ -2,7 +2,7 @@
 import pixelsnap { Dimension, Snapped }
 import random { Rng }
 
-import ./sketch { Frame, Interval, Sketch, nearest, placed, random_sketch }
+import ../helpers/sketch { Frame, Interval, Sketch, nearest, placed, random_sketch }
 
 // Many parts lie inside their parents, and the rest are anywhere.
 pub fn framed_sketch(edit rng: Rng, max_parts: Int) -> Sketch {

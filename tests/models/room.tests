@@ -2,7 +2,7 @@
 // large to try every arrangement.
 import pixelsnap { Dimension }
 
-import ./sketch {
+import ../helpers/sketch {
   Arrangement, Interval, Request, Sketch, distinct_edges, is_near, nearest, pixel, size_in,
 }
 

@@ -3,8 +3,8 @@
 import pixelsnap { Dimension, RequestId, Snapped, Stroke }
 import random { Rng }
 
-import ./plain { Limit, exactly, far, has_room, left_alone, members, near_their_sizes, sides }
-import ./sketch {
+import ./models/room { Limit, exactly, far, has_room, left_alone, members, near_their_sizes, sides }
+import ./helpers/sketch {
   Interval, Request, Sketch, nearest, pixel, placed, random_ladder, random_rows, random_sketch,
   random_stripes, size_in, with_gaps,
 }
