@@ -1,8 +1,9 @@
 // On a sheet, equal rows change the sheet's length, and not the headings around them.
-import pixelsnap { Fraction, ItemId, Layout, Rect, Snapped, Stroke, root }
+import pixelsnap { Fraction, ItemId, Layout, Rect, Stroke, root }
 import random { Rng }
 
-import ./contents { add_part, add_section, empty_list, on_sheet, random_space }
+import ./helpers/list_sketches { add_part, add_section, empty_list, on_sheet, random_space }
+import ./helpers/measuring { heights }
 import ./helpers/sketch { Request, Sketch, is_near, pixel, placed }
 
 // Each section is a count of rows and their height. The gap follows every row.
@@ -36,10 +37,6 @@ fn Listing.snap(self) -> Heights {
     headings: heights(snapped, headings),
     rows: sections.map(rows => Set.of(heights(snapped, rows)).keys()),
   }
-}
-
-fn heights(snapped: Snapped, items: [ItemId]) -> List<Int> {
-  items.map(item => snapped.rect(item).height)
 }
 
 test "a heading between two sections of touching rows keeps its size" {

@@ -2,10 +2,10 @@
 import pixelsnap { Dimension, Fraction, Layout, Rect, root }
 import random { Rng }
 
-import ./models/groups { squared_sketch }
-import ./models/room { left_alone }
+import ./helpers/framed_sketches { squared_sketch }
+import ./helpers/measuring { sizes }
 import ./helpers/sketch { Frame, Interval, Part, Request, Sketch, is_near, placed, square }
-import ./squares { sizes }
+import ./models/links { left_alone }
 
 fn expect_squares_keep_their_sizes(sketch: Sketch) {
   (snapped, unasked) = (sketch.snap(), Sketch { ..sketch, requests: [] }.snap())
@@ -23,19 +23,19 @@ fn expect_squares_keep_their_sizes(sketch: Sketch) {
   }
 }
 
-// A row or a staircase of icons that touch, or nearly. Their holder is the second part. It may be
+// A row or a staircase of icons that touch, or nearly. Their parent is the second part. It may be
 // a panel or a sheet, and they may fill the root or run past its edge. They're close enough in size
 // that no request is left alone.
 fn random_icons(edit rng: Rng) -> Sketch {
   (count, size, gap) = (2 + rng.below(20), 12 + rng.below(240), [0, 0, rng.below(24)][rng.below(3)])
   (pitch, drop) = (size + gap, [0, size, size + 24][rng.below(3)])
-  holder = Part {
+  whole = Part {
     parent: 0,
     across: Interval { start: 0, end: count * pitch - gap },
     down: Interval { start: 0, end: (count - 1) * drop + size + rng.below(2) * 200 },
   }
 
-  var sketch = Sketch { scale: 2 + rng.below(7), parts: [holder, holder] }
+  var sketch = Sketch { scale: 2 + rng.below(7), parts: [whole, whole] }
   sketch.parts[0].across.end += [0, 0, rng.below(200), -rng.below(count) * size][rng.below(4)]
   for at in 0..count {
     across = Interval { start: at * pitch, end: at * pitch + size }

@@ -1,13 +1,10 @@
 // Requests that share items, or items with the same two edges, are judged together.
-import pixelsnap { Fraction, ItemId, Layout, Rect, RequestId, Snapped, root }
+import pixelsnap { Fraction, ItemId, Layout, Rect, RequestId, root }
 import random
 
-import ./models/room { left_alone, members }
+import ./helpers/measuring { widths }
 import ./helpers/sketch { Request, Sketch, pixel, random_ladder, random_sketch }
-
-fn widths(snapped: Snapped, items: [ItemId]) -> List<Int> {
-  items.map(item => snapped.rect(item).width)
-}
+import ./models/links { left_alone, members }
 
 test "a chain of requests doesn't even out sizes that are far apart" {
   var layout = Layout(Rect(0, 0, 400, 10)), items = List<ItemId>(), x = 0

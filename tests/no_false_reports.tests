@@ -1,34 +1,10 @@
-// Nothing is reported when there was room for it. The model here tries every arrangement of a small
-// layout's edges.
+// Nothing is reported when there was room for it. The layouts are small enough to try every
+// arrangement of their edges.
 import pixelsnap { Dimension, ItemId, Stroke }
 import random { Rng }
 
-import ./helpers/sketch {
-  Arrangement, Interval, Request, Sketch, distinct_edges, nearest, pixel, random_sketch, size_in,
-  with_gaps,
-}
-
-// Every way to put the edges in order, with the root's on their nearest pixels.
-fn arrangements(parts: [Interval]) -> List<Arrangement> {
-  frame = parts[0]
-  var found: List<Arrangement> = [Map()]
-  for edge in distinct_edges(parts) {
-    var longer = List<Arrangement>()
-    for start in found {
-      for at in nearest(frame.start)..=nearest(frame.end) {
-        if (edge == frame.start or edge == frame.end) and at != nearest(edge) { continue }
-        if start.any((_, earlier) => earlier > at) { continue }
-        var next = start
-        next[edge] = at
-        longer.push(next)
-      }
-    }
-
-    found = longer
-  }
-
-  found
-}
+import ./helpers/sketch { Request, Sketch, pixel, random_sketch, size_in }
+import ./models/arrangements { arrangements, crushes_nothing, hides_nothing }
 
 // The model doesn't look outside the root, so parts that stick out are dropped.
 fn small_sketch(edit rng: Rng) -> Sketch {
@@ -70,16 +46,6 @@ test "strokes of one thickness lack room only if no arrangement has it" (seed: u
   }))
 
   expect sketch.snap().lacking_room.is_empty() == has_room
-}
-
-// Whether every part, and every gap between neighboring edges, keeps half of its whole pixels.
-fn crushes_nothing(way: Arrangement, parts: [Interval]) -> Bool {
-  with_gaps(parts).all(interval => 2 * size_in(way, interval) >= interval.size() / pixel)
-}
-
-// These layouts have no strokes, so without a request every edge is on its nearest pixel.
-fn hides_nothing(way: Arrangement, parts: [Interval]) -> Bool {
-  parts.all(part => nearest(part.end) == nearest(part.start) or size_in(way, part) >= 1)
 }
 
 test "a request is listed only if no arrangement meets it" (seed: u64) {

@@ -1,13 +1,11 @@
 // Asking for equal sizes never hides an item.
-import pixelsnap { Fraction, ItemId, Layout, Rect, Snapped, root }
+import pixelsnap { Fraction, ItemId, Layout, Rect, root }
+
+import ./helpers/measuring { widths }
 
 // Adds items that are 10 high. Each is given as its x and its width, with one denominator.
 fn bars(edit layout: Layout, places: [(Int, Int)], over: Int) -> List<ItemId> {
   places.map(((x, width)) => layout.add(root, Rect(x, 0, width, 10 * over, over)))
-}
-
-fn widths(snapped: Snapped, items: [ItemId]) -> List<Int> {
-  items.map(item => snapped.rect(item).width)
 }
 
 test "a histogram with more bars than pixels still shows, and its request is listed" {

@@ -1,6 +1,8 @@
 // Panels and sheets, in the cases that were asked for and at their boundaries.
 import pixelsnap { Dimension, Fraction, ItemId, Layout, PixelRect, Rect, Snapped, Stroke, root }
 
+import ./helpers/measuring { widths }
+
 // Adds an item that's 10 high. Its x and its width have one denominator.
 fn bar(edit layout: Layout, parent: ItemId, x: Int, width: Int, over: Int = 1) -> ItemId {
   layout.add(parent, Rect(x, 0, width, 10 * over, over))
@@ -10,10 +12,6 @@ fn upright_stroke(edit layout: Layout, parent: ItemId, x: Int) -> ItemId {
   stroke = bar(edit layout, parent, x, 1)
   layout.mark_stroke(stroke, :width)
   stroke
-}
-
-fn widths(snapped: Snapped, items: [ItemId]) -> List<Int> {
-  items.map(item => snapped.rect(item).width)
 }
 
 // Returns each item's x and width.

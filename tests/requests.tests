@@ -1,14 +1,12 @@
-import pixelsnap { Fraction, ItemId, Layout, Rect, Snapped, root }
+import pixelsnap { Fraction, ItemId, Layout, Rect, root }
+
+import ./helpers/measuring { widths }
 
 // A layout whose parts are all measured in tenths of a pixel.
 fn bar(width: Int) -> Layout { Layout(Rect(0, 0, width, 100, over: 10)) }
 
 fn columns(edit layout: Layout, xs: [Int], width: Int) -> List<ItemId> {
   xs.map(x => layout.add(root, Rect(x, 0, width, 100, over: 10)))
-}
-
-fn widths(snapped: Snapped, items: [ItemId]) -> List<Int> {
-  items.map(item => snapped.rect(item).width)
 }
 
 test "cards come out equal, and the gaps take the error" {

@@ -2,15 +2,14 @@
 import pixelsnap { Dimension, ItemId, Snapped, Stroke }
 import random { Rng }
 
-import ./models/groups {
-  Group, busy_sketch, contents_of, framed_sketch, groups_of, is_sheet, squared_sketch,
-}
-import ./rules {
-  expect_requests_hide_nothing, expect_strokes_match, expect_unequal_requests_are_listed,
-}
+import ./helpers/framed_sketches { busy_sketch, framed_sketch, squared_sketch }
 import ./helpers/sketch {
   Frame, Interval, Part, Request, Sketch, nearest, pixel, placed, random_interval, size_in,
   with_gaps,
+}
+import ./models/groups { Group, contents_of, groups_of, is_sheet }
+import ./rules {
+  expect_requests_hide_nothing, expect_strokes_match, expect_unequal_requests_are_listed,
 }
 
 fn expect_edges_keep_to_the_rules(sketch: Sketch, snapped: Snapped, group: Group) {

@@ -1,7 +1,7 @@
 // Squares in panels and on sheets, where one side may be snapped further out than the other.
 import pixelsnap { Dimension, Fraction, ItemId, Layout, PixelRect, Rect, RequestId, root }
 
-import ./squares { sizes }
+import ./helpers/measuring { sizes }
 
 // The frame is 100 wide, and is a panel or a sheet in height alone. Its height is in tenths.
 fn framed(height: Int, is_sheet: Bool) -> (Layout, ItemId) {

@@ -1,9 +1,7 @@
 // Asking for an item to be square.
 import pixelsnap { Dimension, Fraction, ItemId, Layout, PixelRect, Rect, RequestId, Snapped, root }
 
-pub fn sizes(snapped: Snapped, items: [ItemId]) -> List<(Int, Int)> {
-  items.map(item => (snapped.rect(item).width, snapped.rect(item).height))
-}
+import ./helpers/measuring { sizes }
 
 fn with_avatar(y: Int) -> (Layout, ItemId) {
   var layout = Layout(Rect(0, 0, 100, 100))

@@ -3,11 +3,12 @@
 import pixelsnap { Dimension, RequestId, Snapped, Stroke }
 import random { Rng }
 
-import ./models/room { Limit, exactly, far, has_room, left_alone, members, near_their_sizes, sides }
 import ./helpers/sketch {
-  Interval, Request, Sketch, nearest, pixel, placed, random_ladder, random_rows, random_sketch,
-  random_stripes, size_in, with_gaps,
+  Interval, Request, Sketch, nearest, pixel, place_of, random_ladder, random_rows, random_sketch,
+  random_stripes, size_in, width_of, with_gaps,
 }
+import ./models/links { left_alone, members, sides }
+import ./models/room { Limit, exactly, far, has_room, near_their_sizes }
 
 fn stroked_sketch(edit rng: Rng) -> Sketch {
   var sketch = random_sketch(edit rng, max_parts: 8, max_size: [40, 120, 300][rng.below(3)])
@@ -15,14 +16,6 @@ fn stroked_sketch(edit rng: Rng) -> Sketch {
   sketch.mark_random_strokes(edit rng)
   if rng.below(2) == 0 { sketch.max_shift = rng.below(3) }
   sketch
-}
-
-fn place_of(sketch: Sketch, stroke: Stroke) -> Interval {
-  sketch.exact(Int(stroke.item), stroke.thickness)
-}
-
-fn width_of(snapped: Snapped, stroke: Stroke) -> Int {
-  placed(snapped, Int(stroke.item), stroke.thickness).size()
 }
 
 // Returns the strokes' exact thicknesses, thinnest first, without those that have none.

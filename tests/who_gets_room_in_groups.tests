@@ -1,13 +1,15 @@
 // Who gets room in a layout with panels and sheets. Each group is judged by itself.
-import pixelsnap { Dimension, ItemId, Snapped, Stroke }
+import pixelsnap { Snapped, Stroke }
 import random
 
-import ./models/groups as framing { Group, busy_sketch, framed_sketch, groups_of, is_panel }
-import ./models/room { Limit, can_arrange, exactly, far, left_alone, members, near_their_sizes }
+import ./helpers/framed_sketches { busy_sketch, framed_sketch }
 import ./helpers/sketch {
-  Frame, Interval, Request, Sketch, distinct_edges, nearest, pixel, placed, random_rows, size_in,
-  with_gaps,
+  Frame, Interval, Request, Sketch, distinct_edges, nearest, pixel, place_of, random_rows, size_in,
+  width_of, with_gaps,
 }
+import ./models/groups { Group, groups_of, is_panel }
+import ./models/links { left_alone, members }
+import ./models/room { Limit, can_arrange, exactly, far, near_their_sizes }
 
 pub fn has_room(sketch: Sketch, snapped: Snapped, group: Group, limits: [Limit]) -> Bool {
   edges = distinct_edges(group.intervals(sketch))
@@ -21,14 +23,6 @@ fn strokes_in(sketch: Sketch, group: Group) -> List<Stroke> {
   sketch.strokes.filter(
     stroke => stroke.thickness == group.dimension and group.parts.has(Int(stroke.item))
   )
-}
-
-fn place_of(sketch: Sketch, stroke: Stroke) -> Interval {
-  sketch.exact(Int(stroke.item), stroke.thickness)
-}
-
-fn width_of(snapped: Snapped, stroke: Stroke) -> Int {
-  placed(snapped, Int(stroke.item), stroke.thickness).size()
 }
 
 test "strokes inside get the width that was settled outside, if there's room at that width" (

@@ -67,6 +67,14 @@ pub fn placed(snapped: Snapped, part: Int, dimension: Dimension) -> Interval {
   }
 }
 
+pub fn place_of(sketch: Sketch, stroke: Stroke) -> Interval {
+  sketch.exact(Int(stroke.item), stroke.thickness)
+}
+
+pub fn width_of(snapped: Snapped, stroke: Stroke) -> Int {
+  placed(snapped, Int(stroke.item), stroke.thickness).size()
+}
+
 // Returns every part's exact place on an axis.
 pub fn Sketch.intervals(self, dimension: Dimension) -> List<Interval> {
   List.filled_by(@parts.size, part => @exact(part, dimension))

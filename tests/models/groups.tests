@@ -1,53 +1,7 @@
-// Random layouts with panels and sheets, and a plain model of their groups.
+// A plain model of the groups that panels and sheets divide a layout into.
 import pixelsnap { Dimension, Snapped }
-import random { Rng }
 
-import ../helpers/sketch { Frame, Interval, Sketch, nearest, placed, random_sketch }
-
-// Many parts lie inside their parents, and the rest are anywhere.
-pub fn framed_sketch(edit rng: Rng, max_parts: Int) -> Sketch {
-  var sketch = random_sketch(edit rng, max_parts, max_size: [40, 120, 600][rng.below(3)])
-  for at in 1..sketch.parts.size {
-    inner = sketch.parts[at].across
-    around = sketch.parts[..at].find_last_where(part => {
-      part.across.start <= inner.start and inner.end <= part.across.end
-    })
-
-    if around is some(parent) and rng.below(2) == 0 { sketch.parts[at].parent = parent }
-  }
-
-  for _ in 0..rng.below(4) { sketch.add_random_border(edit rng) }
-  for part in 1..sketch.parts.size {
-    for dimension in Dimension.all {
-      if rng.below(4) == 0 {
-        sketch.frames.push(Frame { part, dimension, is_sheet: false })
-      }
-
-      if rng.below(8) == 0 {
-        sketch.frames.push(Frame { part, dimension, is_sheet: true })
-      }
-    }
-  }
-
-  rng.shuffle(edit sketch.frames)
-  if rng.below(3) == 0 { sketch.max_shift = rng.below(3) }
-  sketch
-}
-
-// The same, with strokes and requests.
-pub fn busy_sketch(edit rng: Rng) -> Sketch {
-  var sketch = framed_sketch(edit rng, max_parts: 20)
-  sketch.mark_random_strokes(edit rng)
-  for _ in 0..rng.below(6) { sketch.add_random_request(edit rng) }
-  sketch
-}
-
-// The same, with squares too.
-pub fn squared_sketch(edit rng: Rng) -> Sketch {
-  var sketch = busy_sketch(edit rng)
-  for _ in 0..1 + rng.below(8) { sketch.add_random_square(edit rng) }
-  sketch
-}
+import ../helpers/sketch { Frame, Interval, Sketch, nearest, placed }
 
 pub fn is_sheet(sketch: Sketch, part: Int, dimension: Dimension) -> Bool {
   sketch.frames.has(Frame { part, dimension, is_sheet: true })
@@ -59,7 +13,7 @@ pub fn is_panel(sketch: Sketch, part: Int, dimension: Dimension) -> Bool {
 }
 
 // The part itself if it's a sheet, then its parent, and so on up to the root.
-fn holders(sketch: Sketch, part: Int, dimension: Dimension) -> List<Int> {
+fn lineage(sketch: Sketch, part: Int, dimension: Dimension) -> List<Int> {
   var found = [part].filter(_ => part == 0 or is_sheet(sketch, part, dimension)), at = part
   while at > 0 {
     at = sketch.parts[at].parent
@@ -72,7 +26,7 @@ fn holders(sketch: Sketch, part: Int, dimension: Dimension) -> List<Int> {
 pub fn contents_of(sketch: Sketch, frame: Int, dimension: Dimension) -> List<Int> {
   List
     .filled_by(sketch.parts.size, part => Int(part))
-    .filter(part => holders(sketch, part, dimension).has(frame))
+    .filter(part => lineage(sketch, part, dimension).has(frame))
 }
 
 // The parts whose nearest panel or sheet is the frame. If that's the root, they have none.
@@ -83,8 +37,8 @@ pub fn groups_of(sketch: Sketch) -> List<Group> {
     List
       .filled_by(sketch.parts.size, part => Int(part))
       .group_by(part => {
-        holders(sketch, part, dimension).first_where(holder => {
-          is_panel(sketch, holder, dimension) or is_sheet(sketch, holder, dimension)
+        lineage(sketch, part, dimension).first_where(around => {
+          is_panel(sketch, around, dimension) or is_sheet(sketch, around, dimension)
         }) else 0
       })
       .map((frame, parts) => Group { frame, dimension, parts })
