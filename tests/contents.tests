@@ -4,10 +4,9 @@ import random { Rng }
 
 import ./helpers/list_sketches { add_part, add_section, empty_list, on_sheet, random_space }
 import ./helpers/sketch { Interval, Request, Sketch, pixel, placed }
-import ./models/groups { groups_of }
+import ./models/groups { group_of }
 import ./models/links { left_alone, members }
-import ./models/room { Limit, exactly }
-import ./who_gets_room_in_groups { has_room, reserved }
+import ./models/room { Limit, exactly, has_room, reserved }
 
 // Sections that lie one below another, so that one's drift can push the next.
 fn random_list(edit rng: Rng) -> Sketch {
@@ -184,10 +183,7 @@ fn random_columns(edit rng: Rng) -> Sketch {
 // Whether all of the rows are equal, and could keep their sizes with every label in its place.
 fn has_room_for_labels(sketch: Sketch, frame: Int) -> Bool {
   (snapped, unasked) = (sketch.snap(), Sketch { ..sketch, requests: [] }.snap())
-  group = groups_of(sketch)
-      .first_where(group => group.frame == frame and group.dimension == :height)
-    else panic("the frame has a group")
-
+  group = group_of(sketch, frame, :height)
   resized = resizing(sketch, snapped, frame)
   var limits = reserved(sketch, snapped, unasked, group)
   for at, part in sketch.parts {

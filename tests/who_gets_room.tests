@@ -1,14 +1,15 @@
 // Who gets room when several thicknesses and requests compete for it, in layouts that may have
-// borders, a max_shift and parts that stick out.
+// borders, a max_shift and parts that stick out, but no panels or sheets.
 import pixelsnap { Dimension, RequestId, Snapped, Stroke }
 import random { Rng }
 
 import ./helpers/sketch {
-  Interval, Request, Sketch, nearest, pixel, place_of, random_ladder, random_rows, random_sketch,
-  random_stripes, size_in, width_of, with_gaps,
+  Request, Sketch, nearest, pixel, place_of, random_ladder, random_rows, random_sketch,
+  random_stripes, size_in, width_of,
 }
+import ./models/groups { group_of, groups_of }
 import ./models/links { left_alone, members, sides }
-import ./models/room { Limit, exactly, far, has_room, near_their_sizes }
+import ./models/room { Limit, exactly, far, has_room, reserved }
 
 fn stroked_sketch(edit rng: Rng) -> Sketch {
   var sketch = random_sketch(edit rng, max_parts: 8, max_size: [40, 120, 300][rng.below(3)])
@@ -33,16 +34,15 @@ fn strokes_of(sketch: Sketch, thickness: Int) -> List<Stroke> {
 // The least and the greatest width that each stroke may have.
 type Widths = Map<Stroke, (Int, Int)>
 
-fn strokes_fit(sketch: Sketch, widths: Widths) -> Bool {
-  Dimension.all.all(
-    dimension => has_room(sketch, dimension, widths.filter_map((stroke, (low, high)) => {
-      if stroke.thickness == dimension {
-        Limit { interval: place_of(sketch, stroke), low, high }
-      } else {
-        none
-      }
-    }))
-  )
+fn strokes_fit(sketch: Sketch, snapped: Snapped, widths: Widths) -> Bool {
+  groups_of(sketch).all(group => {
+    limits = widths.filter_map((stroke, (low, high)) => {
+      if stroke.thickness != group.dimension { return none }
+      Limit { interval: place_of(sketch, stroke), low, high }
+    })
+
+    has_room(sketch, snapped, group, limits)
+  })
 }
 
 fn with_width(widths: Widths, strokes: [Stroke], width: Int) -> Widths {
@@ -67,7 +67,9 @@ test "strokes lack room only if there's none beside the other strokes" (seed: u6
   for thickness in thicknesses(sketch) {
     strokes = strokes_of(sketch, thickness)
     (thinner, thicker) = rounded_both_ways(thickness)
-    fits = [thinner, thicker].any(width => strokes_fit(sketch, with_width(widths, strokes, width)))
+    fits = [thinner, thicker].any(
+      width => strokes_fit(sketch, snapped, with_width(widths, strokes, width))
+    )
     expect strokes.any(stroke => snapped.lacking_room.has(stroke)) == not fits
   }
 }
@@ -78,7 +80,7 @@ test "if there's a pixel for every stroke, they all show" (seed: u64) {
   snapped = sketch.snap()
   strokes = sketch.strokes.filter(stroke => place_of(sketch, stroke).size() > 0)
   expect strokes.all(stroke => width_of(snapped, stroke) >= 1)
-    == strokes_fit(sketch, Map.of(strokes, stroke => (stroke, (1, far))))
+    == strokes_fit(sketch, snapped, Map.of(strokes, stroke => (stroke, (1, far))))
 }
 
 test "thinner strokes choose first, and take the nearest width that fits" (seed: u64) {
@@ -95,8 +97,9 @@ test "thinner strokes choose first, and take the nearest width that fits" (seed:
     strokes = strokes_of(sketch, thickness)
     (thinner, thicker) = rounded_both_ways(thickness)
     choices = [max(nearest(thickness), 1), thinner, thicker]
-    width = choices.first_where(choice => strokes_fit(sketch, with_width(widths, strokes, choice)))
-      else return
+    width = choices.first_where(
+      choice => strokes_fit(sketch, snapped, with_width(widths, strokes, choice))
+    ) else return
     expect strokes.all(stroke => width_of(snapped, stroke) == width)
     widths = with_width(widths, strokes, width)
   }
@@ -114,51 +117,34 @@ test "thicker strokes take no more than a pixel each of the room that thinner on
       strokes = strokes_of(sketch, thickness)
       (thinner, thicker) = rounded_both_ways(thickness)
       for stroke in strokes { widths[stroke] = (thinner, thicker) }
-      if not strokes_fit(sketch, widths) { break }
+      if not strokes_fit(sketch, snapped, widths) { break }
       expect strokes.all(stroke => thinner <= width_of(snapped, stroke) <= thicker)
     }
   }
 }
 
-// What no request may take: the strokes' widths, half of every part and gap, the last pixel of a
-// part that shows, and more than a pixel of a square that isn't left alone.
-fn reserved(sketch: Sketch, snapped: Snapped, dimension: Dimension) -> List<Limit> {
-  unrequested = sketch.arrangement(Sketch { ..sketch, requests: [] }.snap(), dimension)
-  halves = with_gaps(sketch.intervals(dimension)).map(interval => {
-    whole = min(size_in(unrequested, interval), interval.size() / pixel)
-    Limit { interval, low: whole.ceil_div(2), high: far }
-  })
-
-  shown = sketch.intervals(dimension).filter(part => size_in(unrequested, part) >= 1)
-  strokes = sketch.strokes.filter(stroke => stroke.thickness == dimension)
-  var square_sides = List<Interval>()
-  for at, is_left_alone in left_alone(sketch) {
-    request = sketch.requests[at]
-    if request.is_square and not is_left_alone {
-      square_sides.push(sketch.exact(request.parts[0], dimension))
-    }
-  }
-
-  halves
-    + near_their_sizes(square_sides, unrequested)
-    + shown.map(interval => Limit { interval, low: 1, high: far })
-    + strokes.map(stroke => exactly(place_of(sketch, stroke), width_of(snapped, stroke)))
+// Returns what no request may take in each dimension.
+fn reserved_in_root(sketch: Sketch, snapped: Snapped) -> List<List<Limit>> {
+  unasked = Sketch { ..sketch, requests: [] }.snap()
+  Dimension.all.map(dimension => reserved(sketch, snapped, unasked, group_of(sketch, 0, dimension)))
 }
 
 // There's a list of limits for each dimension.
-fn can_be_met(sketch: Sketch, request: Request, limits: [List<Limit>]) -> Bool {
+fn can_be_met(sketch: Sketch, snapped: Snapped, request: Request, limits: [List<Limit>]) -> Bool {
   largest = 2 * members(sketch, request)[0].size() / pixel + sketch.parts.size
+  groups = groups_of(sketch)
   any size in 0..=largest {
-    Dimension.all.all(dimension => {
+    groups.all(group => {
+      dimension = group.dimension
       wanted = request.along(dimension).map(part => exactly(sketch.exact(part, dimension), size))
-      wanted.is_empty() or has_room(sketch, dimension, limits[Int(dimension)] + wanted)
+      wanted.is_empty() or has_room(sketch, snapped, group, limits[Int(dimension)] + wanted)
     })
   }
 }
 
 fn expect_no_room_for_listed_requests(sketch: Sketch) {
   (snapped, is_left_alone) = (sketch.snap(), left_alone(sketch))
-  var limits = Dimension.all.map(dimension => reserved(sketch, snapped, dimension))
+  var limits = reserved_in_root(sketch, snapped)
   for at, request in sketch.requests {
     if snapped.unmet_requests.has(RequestId(at)) { continue }
     for (dimension, side) in sides(sketch, request) {
@@ -168,7 +154,8 @@ fn expect_no_room_for_listed_requests(sketch: Sketch) {
   }
 
   for id in snapped.unmet_requests {
-    expect is_left_alone[Int(id)] or not can_be_met(sketch, sketch.requests[Int(id)], limits)
+    expect is_left_alone[Int(id)]
+      or not can_be_met(sketch, snapped, sketch.requests[Int(id)], limits)
   }
 }
 
@@ -210,7 +197,7 @@ test "later requests never take the first one's room" (seed: u64) {
   first = sketch.requests[0]
   if first.parts.is_empty() { return }
   expect snapped.unmet_requests.has(RequestId(0))
-    == not can_be_met(sketch, first, [reserved(sketch, snapped, :width)])
+    == not can_be_met(sketch, snapped, first, reserved_in_root(sketch, snapped))
 }
 
 // Whether the last of these requests is met, when they're the only ones.

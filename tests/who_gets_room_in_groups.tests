@@ -1,29 +1,15 @@
 // Who gets room in a layout with panels and sheets. Each group is judged by itself.
-import pixelsnap { Snapped, Stroke }
+import pixelsnap { Snapped }
 import random
 
 import ./helpers/framed_sketches { busy_sketch, framed_sketch }
 import ./helpers/sketch {
-  Frame, Interval, Request, Sketch, distinct_edges, nearest, pixel, place_of, random_rows, size_in,
-  width_of, with_gaps,
+  Frame, Interval, Request, Sketch, nearest, pixel, place_of, random_rows, size_in, width_of,
+  with_gaps,
 }
-import ./models/groups { Group, groups_of, is_panel }
+import ./models/groups { Group, groups_of, strokes_in }
 import ./models/links { left_alone, members }
-import ./models/room { Limit, can_arrange, exactly, far, near_their_sizes }
-
-pub fn has_room(sketch: Sketch, snapped: Snapped, group: Group, limits: [Limit]) -> Bool {
-  edges = distinct_edges(group.intervals(sketch))
-  places = edges.map(edge => group.place(sketch, snapped, edge))
-  reaches =
-    edges.map(edge => if group.is_pinned(sketch, edge) { 0 } else { sketch.max_shift else far })
-  can_arrange(edges, places, reaches, limits)
-}
-
-fn strokes_in(sketch: Sketch, group: Group) -> List<Stroke> {
-  sketch.strokes.filter(
-    stroke => stroke.thickness == group.dimension and group.parts.has(Int(stroke.item))
-  )
-}
+import ./models/room { Limit, exactly, has_room, reserved }
 
 test "strokes inside get the width that was settled outside, if there's room at that width" (
   seed: u64,
@@ -64,26 +50,6 @@ test "strokes inside get the width that was settled outside, if there's room at 
       expect not has_room(sketch, snapped, group, limits)
     }
   }
-}
-
-// What no request may take: half of every part and gap, the last pixel of a part that shows, the
-// panels' sizes and the strokes' widths.
-pub fn reserved(sketch: Sketch, snapped: Snapped, unasked: Snapped, group: Group) -> List<Limit> {
-  (before, intervals) = (Map.of_pairs(group.edges(sketch, unasked)), group.intervals(sketch))
-  halves = with_gaps(intervals).map(interval => {
-    whole = min(size_in(before, interval), interval.size() / pixel)
-    Limit { interval, low: whole.ceil_div(2), high: far }
-  })
-
-  shown = intervals.filter(interval => size_in(before, interval) >= 1)
-  panels = group.parts
-    .filter(part => is_panel(sketch, part, group.dimension))
-    .map(part => sketch.exact(part, group.dimension))
-  halves
-    + shown.map(interval => Limit { interval, low: 1, high: far })
-    + panels.map(interval => exactly(interval, size_in(before, interval)))
-    + strokes_in(sketch, group)
-      .map(stroke => exactly(place_of(sketch, stroke), width_of(snapped, stroke)))
 }
 
 fn share_of(request: Request, group: Group) -> Request {
@@ -153,7 +119,6 @@ test "a square takes the closest size that fits, or if it's split, its outer sid
   sides = homes.map(group => sketch.exact(part, group.dimension))
   fitting = [0, 1].map(at => {
     limits = reserved(sketch, snapped, unasked, homes[at])
-      + near_their_sizes([sides[at]], Map.of_pairs(homes[at].edges(sketch, unasked)))
     sizes_that_fit(sketch, snapped, homes[at], [sides[at]], limits)
   })
 

@@ -1,5 +1,5 @@
 // A plain model of the groups that panels and sheets divide a layout into.
-import pixelsnap { Dimension, Snapped }
+import pixelsnap { Dimension, Snapped, Stroke }
 
 import ../helpers/sketch { Frame, Interval, Sketch, nearest, placed }
 
@@ -45,6 +45,11 @@ pub fn groups_of(sketch: Sketch) -> List<Group> {
   })
 }
 
+pub fn group_of(sketch: Sketch, frame: Int, dimension: Dimension) -> Group {
+  groups_of(sketch).first_where(group => group.frame == frame and group.dimension == dimension)
+    else panic("the frame has a group")
+}
+
 // The exact places of the group's frame and its parts.
 pub fn Group.intervals(self, sketch: Sketch) -> List<Interval> {
   ([@frame] + @parts).map(part => sketch.exact(part, @dimension))
@@ -72,4 +77,10 @@ pub fn Group.place(self, sketch: Sketch, snapped: Snapped, edge: Int) -> Int {
 pub fn Group.is_pinned(self, sketch: Sketch, edge: Int) -> Bool {
   exact = sketch.exact(@frame, @dimension)
   edge == exact.start or (edge == exact.end and not is_sheet(sketch, @frame, @dimension))
+}
+
+pub fn strokes_in(sketch: Sketch, group: Group) -> List<Stroke> {
+  sketch.strokes.filter(
+    stroke => stroke.thickness == group.dimension and group.parts.has(Int(stroke.item))
+  )
 }
