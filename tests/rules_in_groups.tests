@@ -1,35 +1,13 @@
 // The rules in NOTES.md, tried on random layouts with panels and sheets.
-import pixelsnap { Dimension, ItemId, Snapped, Stroke }
+import pixelsnap { Dimension, ItemId, Stroke }
 import random { Rng }
 
 import ./helpers/framed_sketches { busy_sketch, framed_sketch, squared_sketch }
+import ./helpers/rule_checks { expect_rules_hold }
 import ./helpers/sketch {
-  Frame, Interval, Part, Request, Sketch, nearest, pixel, placed, random_interval, size_in,
-  with_gaps,
+  Frame, Interval, Part, Request, Sketch, nearest, pixel, placed, random_interval,
 }
-import ./models/groups { Group, contents_of, groups_of, is_sheet }
-import ./rules {
-  expect_requests_hide_nothing, expect_strokes_match, expect_unequal_requests_are_listed,
-}
-
-fn expect_edges_keep_to_the_rules(sketch: Sketch, snapped: Snapped, group: Group) {
-  edges = group.edges(sketch, snapped)
-  for (exact, at) in edges {
-    expect edges.all(((other, other_at)) => exact > other or at <= other_at)
-
-    shift = (at - group.place(sketch, snapped, exact)).abs()
-    expect shift == 0 or not group.is_pinned(sketch, exact)
-    if sketch.max_shift is some(limit) { expect shift <= limit }
-  }
-}
-
-fn expect_nothing_is_crushed(sketch: Sketch, snapped: Snapped, unasked: Snapped, group: Group) {
-  before = Map.of_pairs(group.edges(sketch, unasked))
-  after = Map.of_pairs(group.edges(sketch, snapped))
-  for interval in with_gaps(group.intervals(sketch)) {
-    expect 2 * size_in(after, interval) >= min(size_in(before, interval), interval.size() / pixel)
-  }
-}
+import ./models/groups { contents_of, groups_of, is_sheet }
 
 test "with no strokes or requests, every edge goes to its place in its group" (seed: u64) {
   var rng = random.new(seed)
@@ -47,14 +25,7 @@ test "the rules hold within each group, and those on strokes and hiding across t
   var rng = random.new(seed)
   sketch = if each(false, true) { squared_sketch(edit rng) } else { busy_sketch(edit rng) }
   (snapped, unasked) = (sketch.snap(), Sketch { ..sketch, requests: [] }.snap())
-  expect_strokes_match(sketch, snapped)
-  expect_unequal_requests_are_listed(sketch, snapped)
-  expect_requests_hide_nothing(sketch, snapped)
-  for group in groups_of(sketch) {
-    expect_edges_keep_to_the_rules(sketch, snapped, group)
-    expect_nothing_is_crushed(sketch, snapped, unasked, group)
-  }
-
+  expect_rules_hold(sketch, snapped, unasked)
   for Frame { part, dimension, .. } in sketch.frames {
     (pixels, parent) = (placed(snapped, part, dimension), sketch.parts[part].parent)
     if is_sheet(sketch, part, dimension) {
