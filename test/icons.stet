@@ -2,7 +2,9 @@
 import pixelsnap { Fraction, Layout, Rect, root }
 import random { Rng }
 
-import ./timing { check, row_count, ruled_list, snap_in_linear_time, timed }
+import ./timing { check, ruled_list, snap_in_linear_time, timed }
+
+const icon_count = 10_000
 
 // What's added to a plain list of icons. A hopeless request has the rest granted one at a time.
 type Icons = plain | matched | on_sheet | in_panels | after_hopeless
@@ -36,8 +38,8 @@ fn icon_list(count: Int, kind: Icons) -> Layout {
 }
 
 fn check_icon_list(kind: Icons) {
-  snapped = snap_in_linear_time("icons, {kind}", count => icon_list(count / 5, kind))
-  icons = snapped.rects.last_items(row_count / 5)
+  snapped = snap_in_linear_time("icons, {kind}", icon_count, count => icon_list(count, kind))
+  icons = snapped.rects.last_items(icon_count)
   check(icons.all(icon => icon.width == 23 and icon.height == 23), "icons of 23 by 23 pixels")
   check(
     snapped.unmet_requests.size == if kind == :after_hopeless { 1 } else { 0 },
@@ -64,16 +66,15 @@ fn bordered_icons(count: Int, height: Int, corner: fn(Int) -> (Int, Int)) -> Lay
 }
 
 fn check_bordered_icons() {
-  timeline = snap_in_linear_time("icons on a timeline", count => {
-    bordered_icons(count / 5, 24, at => (1000 + at * 7919 % 29_000, 300))
+  timeline = snap_in_linear_time("icons on a timeline", icon_count, count => {
+    bordered_icons(count, 24, at => (1000 + at * 7919 % 29_000, 300))
   })
 
-  touching = snap_in_linear_time("icons that touch", count => {
-    bordered_icons(count / 5, 18, _ => (200, 0))
+  touching = snap_in_linear_time("icons that touch", icon_count, count => {
+    bordered_icons(count, 18, _ => (200, 0))
   })
 
   check(timeline.lacking_room.is_empty() and touching.lacking_room.is_empty(), "room for borders")
-  icon_count = row_count / 5
   for icon in touching.rects[1 + icon_count..=2 * icon_count] {
     check(22 <= icon.width <= 23 and 22 <= icon.height <= 23, "sides of 22 or 23 pixels")
   }
@@ -129,7 +130,7 @@ fn random_timeline(edit rng: Rng, frame: Frame) -> Timeline {
 
 // A tenth of the icons would overlap too little to compare with, so the time has a limit instead.
 fn time_timeline(timeline: Timeline, scale: Int, limit: Duration) {
-  (_, time) = timed(timeline.list(row_count / 5), scale)
+  (_, time) = timed(timeline.list(icon_count), scale)
   Console.print("{timeline} at {scale}/20: {time.ms()} ms")
   check(time < limit, "the icons to take under {limit}")
 }
@@ -138,8 +139,9 @@ fn main() {
   for kind in Icons.all { check_icon_list(kind) }
   check_bordered_icons()
 
+  // The limit comes from the time for a plain list, so that it suits any machine.
   var rng = random.new(1)
-  limit = timed(ruled_list(row_count), 25).1 * 30 + 2s
+  limit = timed(ruled_list(50_000)).1 * 30 + 2s
   for _ in 0..5 {
     for frame in Frame.all {
       timeline = random_timeline(edit rng, frame)

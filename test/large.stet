@@ -3,6 +3,8 @@
 import pixelsnap { Fraction, ItemId, Layout, Rect, RequestId, Snapped, root }
 import random
 
+import ./timing { check, timed }
+
 // Equal rows, each with a separator, a bordered label and a request of its own for two icons.
 fn table_of(row_count: Int, row_height: Int, spare: Int) -> Layout {
   var layout = Layout(Rect(0, 0, 8000, row_count * row_height + spare, over: 10))
@@ -65,12 +67,12 @@ fn scatter_of(count: Int) -> Layout {
   layout
 }
 
-fn timed(name: Str, layout: Layout) -> Snapped {
-  start = Clock.monotonic()
-  snapped = layout.snap(Fraction(5, 4))
+fn snap_and_print(name: Str, layout: Layout) -> Snapped {
+  (snapped, time) = timed(layout)
+  (strokes, requests) = reports(snapped)
   Console.print(
-    "{name}: {snapped.rects.size} items in {(Clock.monotonic() - start).ms()} ms, "
-      + "{snapped.lacking_room.size} strokes and {snapped.unmet_requests.size} requests reported"
+    "{name}: {snapped.rects.size} items in {time.ms()} ms, "
+      + "{strokes} strokes and {requests} requests reported"
   )
 
   snapped
@@ -80,30 +82,26 @@ fn reports(snapped: Snapped) -> (Int, Int) {
   (snapped.lacking_room.size, snapped.unmet_requests.size)
 }
 
-fn check(is_right: Bool, what: Str) {
-  if not is_right { panic("expected {what}") }
-}
-
 fn main() {
   // A row is 22.625 pixels high in the first and third of these, and 22.25 in the second.
   for (height, spare, pixels) in [(181, 20_000, 23), (178, 20_000, 22), (181, 2000, 22)] {
-    rows = timed("table", table_of(2000, height, spare))
+    rows = snap_and_print("table", table_of(2000, height, spare))
     check(reports(rows) == (0, 0), "room for everything in the table")
     check(rows.rects[1].height == pixels, "rows of {pixels} pixels")
   }
 
-  full = timed("table with no gap", table_of(2000, 181, 0))
+  full = snap_and_print("table with no gap", table_of(2000, 181, 0))
   check(full.lacking_room.is_empty(), "room for the strokes")
   check(full.unmet_requests.has(RequestId(0)), "the rows to be unequal")
 
   check(
-    reports(timed("crowd", crowd_of(10_000))) == (7500, 0),
+    reports(snap_and_print("crowd", crowd_of(10_000))) == (7500, 0),
     "a hairline in each of 2,500 pixels",
   )
-  check(reports(timed("nest", nest_of(50_000))) == (0, 0), "room for every border")
+  check(reports(snap_and_print("nest", nest_of(50_000))) == (0, 0), "room for every border")
 
   // A few of these borders come out too thick, because they overlap others along an axis.
-  scatter = timed("scatter", scatter_of(2000))
+  scatter = snap_and_print("scatter", scatter_of(2000))
   check(scatter.rects.all(rect => rect.width >= 1 and rect.height >= 1), "every border to show")
   check(scatter.lacking_room.size == 6, "six borders to be reported")
 }

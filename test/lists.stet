@@ -3,10 +3,13 @@
 import pixelsnap { Dimension, Fraction, ItemId, Layout, Rect, root }
 import random { Rng }
 
-import ./timing { check, row_count, ruled_list, snap_in_linear_time }
+import ./timing { check, ruled_list, snap_in_linear_time }
+
+const row_count = 50_000
+const panel_count = 10_000
 
 fn check_ruled_list() {
-  snapped = snap_in_linear_time("ruled list", count => ruled_list(count))
+  snapped = snap_in_linear_time("ruled list", row_count, count => ruled_list(count))
   check(snapped.lacking_room.is_empty() and snapped.unmet_requests.is_empty(), "no reports")
   for at in 0..row_count {
     (row, line) = (snapped.rects[2 * at + 1], snapped.rects[2 * at + 2])
@@ -104,7 +107,7 @@ fn Style.list(self, count: Int) -> Layout {
 }
 
 fn check_list(style: Style) {
-  snapped = snap_in_linear_time("{style}", count => style.list(count))
+  snapped = snap_in_linear_time("{style}", row_count, count => style.list(count))
   check(snapped.lacking_room.is_empty(), "room for the lines")
   check(
     style.frame is not (:roomy | :sheet) or snapped.unmet_requests.is_empty(),
@@ -123,7 +126,7 @@ fn time_overlapping_list(edit rng: Rng, frame: Frame) {
   }
 
   scale = [22, 25, 30, 35, 45][rng.below(5)]
-  _ = snap_in_linear_time("{style} at {scale}/20", count => style.list(count), scale)
+  _ = snap_in_linear_time("{style} at {scale}/20", row_count, count => style.list(count), scale)
 }
 
 // Ruled rows on a sheet, in a view between a header and a footer.
@@ -144,7 +147,7 @@ fn scrolling_list(count: Int) -> Layout {
 }
 
 fn check_scrolling_list() {
-  snapped = snap_in_linear_time("scrolling list", count => scrolling_list(count))
+  snapped = snap_in_linear_time("scrolling list", row_count, count => scrolling_list(count))
   check(snapped.lacking_room.is_empty() and snapped.unmet_requests.is_empty(), "no reports")
   check(
     snapped.rects[1..5].map(rect => (rect.y, rect.height))
@@ -169,11 +172,12 @@ fn overlapping_list(count: Int, is_on_sheet: Bool) -> Layout {
 }
 
 fn check_overlapping_lists() {
-  full = snap_in_linear_time("overlapping rows", count => overlapping_list(count, false))
+  full = snap_in_linear_time("overlapping rows", row_count, count => overlapping_list(count, false))
   check(full.lacking_room.is_empty() and full.unmet_requests.size == 1, "only the request listed")
 
   sheet = snap_in_linear_time(
     "overlapping rows on a sheet",
+    row_count,
     count => overlapping_list(count, true),
     scale: 45,
   )
@@ -226,7 +230,7 @@ fn small_panels(count: Int, are_nested: Bool) -> Layout {
 
 fn check_small_panels(are_nested: Bool) {
   name = if are_nested { "nested panels" } else { "stacked panels" }
-  snapped = snap_in_linear_time(name, count => small_panels(count / 5, are_nested))
+  snapped = snap_in_linear_time(name, panel_count, count => small_panels(count, are_nested))
   check(snapped.lacking_room.is_empty(), "room for the borders")
 
   // Stacked panels are 22 and 23 pixels high in turn, and no request changes that.
@@ -255,6 +259,6 @@ fn main() {
   }
 
   check_overlapping_lists()
-  _ = snap_in_linear_time("two columns", count => two_columns(count), scale: 35)
+  _ = snap_in_linear_time("two columns", row_count, count => two_columns(count), scale: 35)
   for are_nested in [false, true] { check_small_panels(are_nested) }
 }

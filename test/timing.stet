@@ -1,7 +1,5 @@
-// What the scripts that time long lists share.
+// What the scripts that time large layouts share.
 import pixelsnap { Fraction, ItemId, Layout, Rect, Snapped, root }
-
-pub const row_count = 50_000
 
 // Rows that are 18 high, each with a line inside its bottom edge.
 pub fn ruled_list(count: Int) -> Layout {
@@ -17,7 +15,7 @@ pub fn ruled_list(count: Int) -> Layout {
 }
 
 // The scale is in twentieths.
-pub fn timed(layout: Layout, scale: Int) -> (Snapped, Duration) {
+pub fn timed(layout: Layout, scale: Int = 25) -> (Snapped, Duration) {
   start = Clock.monotonic()
   snapped = layout.snap(Fraction(scale, 20))
   (snapped, Clock.monotonic() - start)
@@ -27,13 +25,14 @@ pub fn timed(layout: Layout, scale: Int) -> (Snapped, Duration) {
 // with their square. The limit lies between those, so that it suits any machine, even a busy one.
 pub fn snap_in_linear_time<E>(
   name: Str,
+  count: Int,
   list_of: fn(Int) -> Layout fails E,
   scale: Int = 25,
 ) -> Snapped {
-  (_, short_time) = timed(list_of(row_count / 10), scale)
-  (snapped, time) = timed(list_of(row_count), scale)
-  Console.print("{name}: {time.ms()} ms, and {short_time.ms()} ms for a tenth of the rows")
-  check(time < short_time * 30 + 2s, "the time to grow in step with the rows")
+  (_, short_time) = timed(list_of(count / 10), scale)
+  (snapped, time) = timed(list_of(count), scale)
+  Console.print("{name}: {time.ms()} ms, and {short_time.ms()} ms for a tenth of the count")
+  check(time < short_time * 30 + 2s, "the time to grow in step with the count")
   snapped
 }
 
