@@ -72,6 +72,9 @@ fn Pursuit.path_to(
   path.reversed()
 }
 
+// A preparation tries this many turns at first.
+const first_turns = 64
+
 // In a tight list, each turn's demands push all that follows a little further. A preparation moves
 // the edges just once, to where they meet as many of the next turns as they can. It grants nothing.
 pub type Preparation { turn_count: Size, turns: List<List<Demand>> = [], fitting: Size = 0 }
@@ -84,7 +87,7 @@ pub fn Preparation.add(edit self, edit solver: Solver, take wanted: List<Demand>
   claim solver.builds_on(old solver)
 
   @turns.push(wanted)
-  if @turns.size < min(2 * @fitting + 64, @turn_count) { return true }
+  if @turns.size < min(2 * @fitting + first_turns, @turn_count) { return true }
 
   var count = @turns.size, too_many = @turns.size + 1
   while count > @fitting {
@@ -103,7 +106,7 @@ pub fn Preparation.add(edit self, edit solver: Solver, take wanted: List<Demand>
 }
 
 // Like `sweep`, this pushes edges forward, and then back as far as their windows need.
-fn Solver.chase(self, links: [Link]) -> Sweep {
+fn Solver.chase(self, links: [Link]) -> Verdict {
   claim if result is :solved(pixels) { is_inside(@windows, pixels) and all_hold(links, pixels) }
   claim if result is :refused(_) {
     every way: List<Int> { not (is_inside(@windows, way) and all_hold(links, way)) }

@@ -3,8 +3,11 @@
 // most are plain from the edges nearby, and from what stopped those before.
 part of solver
 
+// Following this many links takes too little time for a shortcut to be worth it.
+const little_work = 1_000_000
+
 // Whether it would have been quick even if every grant so far had searched every link.
-fn Solver.is_small(self) -> Bool { @latest_grant <= 1_000_000 / (@links.size + 1) }
+fn Solver.is_small(self) -> Bool { @latest_grant <= little_work / (@links.size + 1) }
 
 // This many edges can always be looked at, before a demand is left to the search.
 const glance = 32
@@ -59,10 +62,13 @@ pub fn Foresight.grant(edit self, edit solver: Solver, wanted: [Demand]) -> Conf
   conflict
 }
 
+// A preparation costs about as much as searching every edge this many times.
+const preparing_cost = 30
+
 // Whether pushes have been long enough to be worth making room for many demands at once. That may
 // not help, so each time waits for half as much searching again.
 pub fn Foresight.is_time_to_prepare(edit self, solver: Solver) -> Bool {
-  due = @prepared_at * 3 / 2 + 30 * solver.pixels.size
+  due = @prepared_at * 3 / 2 + preparing_cost * solver.pixels.size
   if solver.is_small() or solver.edges_searched < due { return false }
   @prepared_at = solver.edges_searched
   true

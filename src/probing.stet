@@ -3,6 +3,15 @@
 // probe heads straight for the tail, and takes the first that it finds.
 part of solver
 
+// A probe gives up after a glance, and this many more steps for each edge that the link spans.
+const steps_per_edge = 4
+
+// This many pixels of slack in a chain count as a detour that's as long as the link is wide.
+const slack_per_width = 8
+
+// Finding the blocks costs about as much as this many of a probe's steps for each edge.
+const blocks_cost = 8
+
 type Probe {
   // The marks are kept from one probe to the next, so that none takes time for the whole axis.
   marks: List<Reached> = [],
@@ -51,10 +60,10 @@ type Lead { edge: Size, way_left: Int }
 
 fn is_nearer(a: Lead, b: Lead) -> Bool { a.way_left < b.way_left }
 
-// Gives up once it has looked at a few times as many edges as the link spans.
+// Returns none if it gives up.
 fn Probe.find_cycle(edit self, solver: Solver, link: Link) -> Conflict? {
   (shortage, width) = (-solver.slack(link), (link.to - link.from).abs())
-  if @steps_since_blocks > 8 * solver.pixels.size {
+  if @steps_since_blocks > blocks_cost * solver.pixels.size {
     (@blocks, @steps_since_blocks) = (solver.blocks(), 0)
   }
 
@@ -68,7 +77,7 @@ fn Probe.find_cycle(edit self, solver: Solver, link: Link) -> Conflict? {
   @marks[link.to] = Reached { probe: @count, distance: shortage }
 
   var tail = link.to, leads = Heap<Lead>()
-  for _ in 0..glance + 4 * width {
+  for _ in 0..glance + steps_per_edge * width {
     @steps_since_blocks += 1
     reached = @marks[tail]
     for index in solver.outgoing[tail] {
@@ -86,7 +95,7 @@ fn Probe.find_cycle(edit self, solver: Solver, link: Link) -> Conflict? {
       }
 
       // A chain with slack in it rules out fewer sizes, so it counts as a longer way.
-      detour = (shortage - distance) * width / 8
+      detour = (shortage - distance) * width / slack_per_width
       @marks[edge] = Reached { probe: @count, distance, blocker }
       leads.push(Lead { edge, way_left: (edge - link.from).abs() + detour }, is_nearer)
     }

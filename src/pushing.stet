@@ -57,6 +57,9 @@ type Push {
 // A search ends in a cycle if the push comes around to the link's other edge.
 type Search = found(Push) | cycle(Conflict) | over_budget
 
+// A search may take in this many edges before the other direction has a turn.
+const first_budget = 16
+
 // Opens the link up in one direction, and makes up what's still missing in the other.
 fn Solver.add_link(edit self, link: Link, preferred: Direction) -> Conflict? {
   proved require @can_undo() and link.grant == @latest_grant
@@ -67,7 +70,8 @@ fn Solver.add_link(edit self, link: Link, preferred: Direction) -> Conflict? {
     @links == old @links and @rules_out(link)
   }
 
-  var chain = @extended(Chain {}, link), direction = preferred, budget = 16, has_pushed = false
+  var chain = @extended(Chain {}, link), direction = preferred, budget = first_budget
+  var has_pushed = false
   while @slack(link) < 0 {
     invariant if has_pushed and link.slack_in(@pixels) < 0 {
       @stops(link.tail(direction), direction.opposite(), 0)

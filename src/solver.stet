@@ -166,6 +166,9 @@ pub fn Solver.allow_chasing(edit self) { @may_chase = true }
 // Numbers the next grants as if this had been the latest, unless that's already a later one.
 pub fn Solver.skip_to(edit self, grant: Grant) { @latest_grant = max(@latest_grant, grant) }
 
+// Tightening the windows costs about as much as searching every edge this many times.
+const tightening_cost = 8
+
 // Grants each demand that can be met with no edge moving more than a pixel. This is for demands
 // that can't all be met, where the first of them would otherwise push everything else aside.
 pub fn Solver.grant_by_nudging(edit self, wanted: [Demand]) {
@@ -184,7 +187,7 @@ pub fn Solver.grant_by_nudging(edit self, wanted: [Demand]) {
     invariant are_narrower(@windows, windows)
 
     _ = @grant([demand])
-    if @edges_searched - tightened_at > 8 * @pixels.size {
+    if @edges_searched - tightened_at > tightening_cost * @pixels.size {
       @windows = @tightened(@windows)
       tightened_at = @edges_searched
     }
@@ -212,6 +215,9 @@ pub fn Solver.undo(edit self) {
   }
 }
 
+// No two edges are this far apart, so a link of this length never binds.
+const never_binding = -8 * max_pixel
+
 // Takes back any grant, and leaves the edges where they are.
 pub fn Solver.revoke(edit self, grant: Grant) {
   proved require grant > 0
@@ -222,9 +228,7 @@ pub fn Solver.revoke(edit self, grant: Grant) {
   first = @links.partition_point(link => link.grant < grant)
   for edit link in @links[first..] {
     if link.grant != grant { break }
-
-    // No two edges are this far apart, so the link never binds again.
-    link.length = -8 * max_pixel
+    link.length = never_binding
     link.is_exact = false
   }
 }

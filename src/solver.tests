@@ -130,7 +130,6 @@ test "a chase finds room for demands exactly when there is some" (seed: u64) {
     ) {
       :solved(pixels) => expect possible.has(pixels) and meets(pixels, wanted)
       :refused(conflict) => expect_rules_out(conflict, wanted, possible)
-      :gave_up => panic("a chase never gives up")
     }
 
     if solver.grant(wanted) is none { possible.retain(pixels => meets(pixels, wanted)) }

@@ -11,7 +11,8 @@ const max_rounds = 6
 // more.
 type Trail { origin: Size, length: Int = 0, chain: Chain = Chain {} }
 
-type Sweep = solved(List<Int>) | refused(Conflict) | gave_up
+// Where the edges meet some links, or why they can't.
+type Verdict = solved(List<Int>) | refused(Conflict)
 
 // Moves the edges to where they already meet the demands, or says why they can't. If it finds
 // neither, it does nothing.
@@ -23,21 +24,24 @@ fn Solver.make_way(edit self, wanted: [Demand]) -> Conflict? {
   }
 
   links = @links + wanted.flat_map(demand => demand.links(@latest_grant))
-  var outcome = @sweep(links)
-  if outcome is :gave_up and @may_chase { outcome = @chase(links) }
-  match outcome {
+  var verdict = @sweep(links)
+  if verdict is none and @may_chase { verdict = @chase(links) }
+  match try verdict {
     :solved(pixels) => @move_to(pixels)
     :refused(conflict) => return conflict
-    :gave_up => {}
   }
 
   none
 }
 
-// Like `add_link`, this pushes edges forward, and then back as far as their windows need.
-fn Solver.sweep(self, links: [Link]) -> Sweep {
-  claim if result is :solved(pixels) { is_inside(@windows, pixels) and all_hold(links, pixels) }
-  claim if result is :refused(_) {
+// Like `add_link`, this pushes edges forward, and then back as far as their windows need. It
+// returns none if it gives up.
+fn Solver.sweep(self, links: [Link]) -> Verdict? {
+  claim if result is some(:solved(pixels)) {
+    is_inside(@windows, pixels) and all_hold(links, pixels)
+  }
+
+  claim if result is some(:refused(_)) {
     every way: List<Int> { not (is_inside(@windows, way) and all_hold(links, way)) }
   }
 
@@ -47,7 +51,7 @@ fn Solver.sweep(self, links: [Link]) -> Sweep {
     while not are_met(links, pixels) {
       invariant are_sound(trails, links, direction) and (rounds == 0 or trails.size == pixels.size)
 
-      if rounds == max_rounds { return :gave_up }
+      if rounds == max_rounds { return none }
 
       // A cycle only shows in a trail that starts on it, so going forward, they start afresh in
       // each round. Going back, there are no cycles left, and a trail has to remember its window.
@@ -76,7 +80,7 @@ fn Solver.sweep(self, links: [Link]) -> Sweep {
     route.reverse()
   }
 
-  :gave_up
+  none
 }
 
 fn are_met(links: [Link], pixels: [Int]) -> Bool {
