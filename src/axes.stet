@@ -20,16 +20,15 @@ pub fn grant(edit axes: [Axis; 2], wanted: [List<Demand>; 2]) -> Conflict? {
 
   axes[0].solver.skip_to(latest)
   axes[1].solver.skip_to(latest)
-  if axes[0].foresight.grant(edit axes[0].solver, wanted[0]) is some(conflict) { return conflict }
-  conflict = try axes[1].foresight.grant(edit axes[1].solver, wanted[1])
+  if axes[0].solver.grant_and_learn(wanted[0]) is some(conflict) { return conflict }
+  conflict = try axes[1].solver.grant_and_learn(wanted[1])
   axes[0].solver.undo()
   conflict
 }
 
 // Says why the demands can't be met, if that's plain without a search.
 pub fn foresee(edit axes: [Axis; 2], wanted: [List<Demand>; 2]) -> Conflict? {
-  axes[0].foresight.refusal(axes[0].solver, wanted[0])
-    else axes[1].foresight.refusal(axes[1].solver, wanted[1])
+  axes[0].solver.foresee(wanted[0]) else axes[1].solver.foresee(wanted[1])
 }
 
 pub fn revoke(edit axes: [Axis; 2], number: Grant) {
@@ -40,6 +39,4 @@ pub fn revoke(edit axes: [Axis; 2], number: Grant) {
 
   axes[0].solver.revoke(number)
   axes[1].solver.revoke(number)
-  axes[0].foresight.forget(number)
-  axes[1].foresight.forget(number)
 }

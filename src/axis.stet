@@ -1,7 +1,7 @@
 // The edges along one axis, while they're being fitted to pixels.
 import ./drift { carry_along, drift_onward, drifting_runs, edges_of, layers, outermost }
 import ./shapes { contents_of, headings, is_kept, places, restore, sizes, with_holders }
-import ./solver { Demand, Foresight, Solver, Span, Window, meets_all }
+import ./solver { Demand, Solver, Span, Window, meets_all }
 import ./subpixels { max_pixel, per_pixel }
 
 // Where the far edge of an axis's frame goes: it's pinned to its nearest pixel or to a given one,
@@ -13,7 +13,6 @@ pub type Axis {
   exact: List<Int>,
   pinned: List<Size>,
   pub solver: Solver,
-  pub foresight: Foresight = Foresight(),
 
   // The items that are meant to match others, and so may drift with their contents.
   pub carriers: Set<Span> = Set(),
@@ -161,14 +160,14 @@ pub fn Axis.keep_shapes(edit self, items: [Span], parents: [Size?]) {
 
   var has_moved = false
   for turn in turns {
-    if restore(edit @solver, edit @foresight, turn) { has_moved = true }
+    if restore(edit @solver, turn) { has_moved = true }
   }
 
   if not has_moved { return }
 
   // The edges will move no further than they must, which could leave contents pressed at both ends.
   unmarked = contents.values().flat_map(spans => spans.filter(span => not @carriers.has(span)))
-  _ = restore(edit @solver, edit @foresight, sizes(unmarked, @exact))
+  _ = restore(edit @solver, sizes(unmarked, @exact))
   @place()
 }
 

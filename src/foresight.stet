@@ -18,47 +18,42 @@ type Stop { pixel: Int, blocker: Grant }
 type Heading { edge: Size, direction: Direction }
 
 // What's been learned about one axis.
-pub type Foresight {
+type Foresight {
   stops: Map<Heading, Stop> = Map(),
 
   // Their blockers, with the latest on top. Some may be of stops that have been replaced.
   blockers: Heap<(Grant, Heading)> = Heap(),
-  probe: Probe = Probe {},
 
   // How many more edges may be looked at for stops. It's earned by the searches of refusals, so
   // looking never costs much more than it might save.
   credit: Int = 0,
-
-  // How many edges the solver had searched when it was last time to prepare.
-  prepared_at: Size = 0,
 }
-
-pub fn Foresight.new() -> Foresight { Foresight {} }
 
 fn is_later(a: (Grant, Heading), b: (Grant, Heading)) -> Bool { a.0 > b.0 }
 
 // Forgets all that may depend on a grant.
-pub fn Foresight.forget(edit self, revoked: Grant) {
+fn Solver.forget(edit self, revoked: Grant) {
   if @probe.blocks is some(blocks) and revoked <= blocks.as_of { @probe.blocks = none }
-  while @blockers.peek() is some((blocker, heading)) and blocker >= revoked {
-    _ = @stops.swap_remove(heading)
-    _ = @blockers.pop(is_later)
+  while @foresight.blockers.peek() is some((blocker, heading)) and blocker >= revoked {
+    _ = @foresight.stops.swap_remove(heading)
+    _ = @foresight.blockers.pop(is_later)
   }
 }
 
 // Says why one of the demands can't be met, if that's plain. Otherwise they may or may not be.
-pub fn Foresight.refusal(edit self, solver: Solver, wanted: [Demand]) -> Conflict? {
+pub fn Solver.foresee(edit self, wanted: [Demand]) -> Conflict? {
   // A long list of demands has a sweep.
-  if solver.is_small() or wanted.size > few_demands { return none }
-  @find_conflict(solver, wanted)
+  if @is_small() or wanted.size > few_demands { return none }
+  @find_conflict(wanted)
 }
 
-// Asks the solver to grant demands. If it refuses, this looks again for what stopped them.
-pub fn Foresight.grant(edit self, edit solver: Solver, wanted: [Demand]) -> Conflict? {
-  before = solver.edges_searched
-  conflict = try solver.grant(wanted)
-  @credit += solver.edges_searched - before
-  _ = @refusal(solver, wanted)
+// Like `grant`, but after a refusal it looks again for what stopped the demands, so that the next
+// such refusal can be foreseen.
+pub fn Solver.grant_and_learn(edit self, wanted: [Demand]) -> Conflict? {
+  before = @edges_searched
+  conflict = try @grant(wanted)
+  @foresight.credit += @edges_searched - before
+  _ = @foresee(wanted)
   conflict
 }
 
@@ -67,21 +62,21 @@ const preparing_cost = 30
 
 // Whether pushes have been long enough to be worth making room for many demands at once. That may
 // not help, so each time waits for half as much searching again.
-pub fn Foresight.is_time_to_prepare(edit self, solver: Solver) -> Bool {
-  due = @prepared_at * 3 / 2 + preparing_cost * solver.pixels.size
-  if solver.is_small() or solver.edges_searched < due { return false }
-  @prepared_at = solver.edges_searched
+pub fn Solver.is_time_to_prepare(edit self) -> Bool {
+  due = @prepared_at * 3 / 2 + preparing_cost * @pixels.size
+  if @is_small() or @edges_searched < due { return false }
+  @prepared_at = @edges_searched
   true
 }
 
-fn Foresight.find_conflict(edit self, solver: Solver, wanted: [Demand]) -> Conflict? {
-  for link in wanted.flat_map(demand => demand.links(solver.latest_grant)) {
-    shortage = -solver.slack(link)
+fn Solver.find_conflict(edit self, wanted: [Demand]) -> Conflict? {
+  for link in wanted.flat_map(demand => demand.links(@latest_grant)) {
+    shortage = -@slack(link)
     if shortage <= 0 { continue }
-    if @probe.find_cycle(solver, link) is some(conflict) { return conflict }
+    if @find_cycle(link) is some(conflict) { return conflict }
 
-    high = @find_stop(solver, Heading { edge: link.to, direction: :forward }, shortage)
-    low = @find_stop(solver, Heading { edge: link.from, direction: :backward }, shortage)
+    high = @find_stop(Heading { edge: link.to, direction: :forward }, shortage)
+    low = @find_stop(Heading { edge: link.from, direction: :backward }, shortage)
     excess = link.length - (high.pixel - low.pixel)
     if excess > 0 {
       blocker = max(low.blocker, high.blocker)
@@ -92,9 +87,9 @@ fn Foresight.find_conflict(edit self, solver: Solver, wanted: [Demand]) -> Confl
   none
 }
 
-fn Foresight.known_stop(self, solver: Solver, heading: Heading) -> Stop {
-  Window { low, high } = solver.windows[heading.edge]
-  @stops.get(heading)
+fn Solver.known_stop(self, heading: Heading) -> Stop {
+  Window { low, high } = @windows[heading.edge]
+  @foresight.stops.get(heading)
     else Stop { pixel: if heading.direction == :forward { high } else { low }, blocker: 0 }
 }
 
@@ -106,27 +101,23 @@ fn is_tighter(a: Visit, b: Visit) -> Bool { a.slack < b.slack }
 
 // Looks among the edges that this one would push for one that stops it short of the distance, and
 // notes that for each edge on the way. Returns the nearest stop that's then known.
-fn Foresight.find_stop(edit self, solver: Solver, heading: Heading, distance: Int) -> Stop {
+fn Solver.find_stop(edit self, heading: Heading, distance: Int) -> Stop {
   direction = heading.direction
   var reach = distance, stopper: Size? = none, causes = Map<Size, Size?>()
   var waiting = Deque<Visit>(), pending = Heap<Visit>()
   waiting.push_back(Visit { edge: heading.edge, slack: 0, through: none })
   while (waiting.pop_front() else pending.pop(is_tighter)) is some(visit) {
-    if visit.slack >= reach or causes.size == glance + @credit { break }
+    if visit.slack >= reach or causes.size == glance + @foresight.credit { break }
     if causes.has(visit.edge) { continue }
     causes[visit.edge] = visit.through
-    stop = @known_stop(solver, Heading { edge: visit.edge, direction })
-    room = direction.sign * (stop.pixel - solver.pixels[visit.edge])
+    stop = @known_stop(Heading { edge: visit.edge, direction })
+    room = direction.sign * (stop.pixel - @pixels[visit.edge])
     if visit.slack + room < reach { (reach, stopper) = (visit.slack + room, visit.edge) }
     if visit.slack >= reach { break }
 
-    for index in solver.links_from(visit.edge, direction) {
-      link = solver.links[index]
-      next = Visit {
-        edge: link.head(direction),
-        slack: visit.slack + solver.slack(link),
-        through: index,
-      }
+    for index in @links_from(visit.edge, direction) {
+      link = @links[index]
+      next = Visit { edge: link.head(direction), slack: visit.slack + @slack(link), through: index }
 
       if next.slack == visit.slack {
         waiting.push_back(next)
@@ -136,15 +127,15 @@ fn Foresight.find_stop(edit self, solver: Solver, heading: Heading, distance: In
     }
   }
 
-  @credit -= max(causes.size - glance, 0)
+  @foresight.credit -= max(causes.size - glance, 0)
   while stopper is some(edge) and causes[edge] is some(index) {
-    (link, beyond) = (solver.links[index], @known_stop(solver, Heading { edge, direction }))
+    (link, beyond) = (@links[index], @known_stop(Heading { edge, direction }))
     behind = Heading { edge: link.head(direction.opposite()), direction }
     blocker = max(beyond.blocker, link.grant)
-    @stops[behind] = Stop { pixel: beyond.pixel - direction.sign * link.length, blocker }
-    @blockers.push((blocker, behind), is_later)
+    @foresight.stops[behind] = Stop { pixel: beyond.pixel - direction.sign * link.length, blocker }
+    @foresight.blockers.push((blocker, behind), is_later)
     stopper = behind.edge
   }
 
-  @known_stop(solver, heading)
+  @known_stop(heading)
 }

@@ -190,9 +190,7 @@ fn grant_in_turn(
     invariant can_negotiate(axes, negotiable, old axes)
 
     for axis in 0..2 {
-      if axes[axis].foresight.is_time_to_prepare(axes[axis].solver) {
-        prepare(edit axes, axis, turns[turn..], wishes)
-      }
+      if axes[axis].solver.is_time_to_prepare() { prepare(edit axes, axis, turns[turn..], wishes) }
     }
 
     wish = wishes[at]

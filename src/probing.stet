@@ -61,42 +61,45 @@ type Lead { edge: Size, way_left: Int }
 fn is_nearer(a: Lead, b: Lead) -> Bool { a.way_left < b.way_left }
 
 // Returns none if it gives up.
-fn Probe.find_cycle(edit self, solver: Solver, link: Link) -> Conflict? {
-  (shortage, width) = (-solver.slack(link), (link.to - link.from).abs())
-  if @steps_since_blocks > blocks_cost * solver.pixels.size {
-    (@blocks, @steps_since_blocks) = (solver.blocks(), 0)
+fn Solver.find_cycle(edit self, link: Link) -> Conflict? {
+  (shortage, width) = (-@slack(link), (link.to - link.from).abs())
+  if @probe.steps_since_blocks > blocks_cost * @pixels.size {
+    (@probe.blocks, @probe.steps_since_blocks) = (@blocks(), 0)
   }
 
-  if @blocks is some(Blocks { labels, blockers, .. }) and labels[link.from] == labels[link.to] {
+  if @probe.blocks is some(Blocks { labels, blockers, .. })
+      and labels[link.from] == labels[link.to] {
     chain = Chain { growth: link.growth, blocker: blockers[labels[link.to]] }
     return Conflict { excess: shortage, chain }
   }
 
-  @count += 1
-  @marks.grow_to(solver.pixels.size, Reached {})
-  @marks[link.to] = Reached { probe: @count, distance: shortage }
+  @probe.count += 1
+  @probe.marks.grow_to(@pixels.size, Reached {})
+  @probe.marks[link.to] = Reached { probe: @probe.count, distance: shortage }
 
   var tail = link.to, leads = Heap<Lead>()
   for _ in 0..glance + steps_per_edge * width {
-    @steps_since_blocks += 1
-    reached = @marks[tail]
-    for index in solver.outgoing[tail] {
-      through = solver.links[index]
-      (edge, distance) = (through.to, reached.distance - solver.slack(through))
-      if distance <= 0 or (@marks[edge].probe == @count and distance <= @marks[edge].distance) {
+    @probe.steps_since_blocks += 1
+    reached = @probe.marks[tail]
+    for index in @outgoing[tail] {
+      through = @links[index]
+      (edge, distance) = (through.to, reached.distance - @slack(through))
+      if distance <= 0
+          or (@probe.marks[edge].probe == @probe.count
+            and distance <= @probe.marks[edge].distance) {
         continue
       }
 
       // An earlier edge pushes the link's tail too, as they have to stay in order.
       blocker = max(reached.blocker, through.grant)
-      excess = distance - (solver.pixels[link.from] - solver.pixels[edge])
+      excess = distance - (@pixels[link.from] - @pixels[edge])
       if edge <= link.from and excess > 0 {
         return Conflict { excess, chain: Chain { growth: link.growth, blocker } }
       }
 
       // A chain with slack in it rules out fewer sizes, so it counts as a longer way.
       detour = (shortage - distance) * width / slack_per_width
-      @marks[edge] = Reached { probe: @count, distance, blocker }
+      @probe.marks[edge] = Reached { probe: @probe.count, distance, blocker }
       leads.push(Lead { edge, way_left: (edge - link.from).abs() + detour }, is_nearer)
     }
 

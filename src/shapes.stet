@@ -1,7 +1,7 @@
 // Edges are placed by where each would like to be, which can leave an item between them out of
 // shape. These are the limits that put it right, where the requests have left room.
 import ./drift { edges_of, layers }
-import ./solver { Demand, Foresight, Leeway, Preparation, Solver, Span }
+import ./solver { Demand, Leeway, Preparation, Solver, Span }
 import ./subpixels { per_pixel }
 
 // Limits that are kept together or not at all.
@@ -93,7 +93,7 @@ pub fn is_kept(shape: Shape, solver: Solver) -> Bool { shape.all(demand => solve
 
 // Grants the shapes that are kept already, and then each of the others that there's room for.
 // Returns whether there was room for any of those.
-pub fn restore(edit solver: Solver, edit foresight: Foresight, shapes: [Shape]) -> Bool {
+pub fn restore(edit solver: Solver, shapes: [Shape]) -> Bool {
   claim solver.builds_on(old solver)
 
   kept = shapes.filter(shape => is_kept(shape, solver))
@@ -107,22 +107,20 @@ pub fn restore(edit solver: Solver, edit foresight: Foresight, shapes: [Shape]) 
 
   var has_room = false
   for at, shape in lost {
-    if foresight.is_time_to_prepare(solver) { prepare(edit solver, edit foresight, lost[at..]) }
-    if (foresight.refusal(solver, shape) else foresight.grant(edit solver, shape)) is none {
-      has_room = true
-    }
+    if solver.is_time_to_prepare() { prepare(edit solver, lost[at..]) }
+    if (solver.foresee(shape) else solver.grant_and_learn(shape)) is none { has_room = true }
   }
 
   has_room
 }
 
 // Makes room for the shapes that aren't plainly ruled out.
-fn prepare(edit solver: Solver, edit foresight: Foresight, shapes: [Shape]) {
+fn prepare(edit solver: Solver, shapes: [Shape]) {
   claim solver.builds_on(old solver)
 
   var preparation = Preparation(shapes.size)
   for shape in shapes {
-    likely: Shape = if foresight.refusal(solver, shape) is none { shape } else { [] }
+    likely: Shape = if solver.foresee(shape) is none { shape } else { [] }
     if not preparation.add(edit solver, likely) { return }
   }
 }

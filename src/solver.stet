@@ -77,6 +77,13 @@ pub type Solver {
   marks: List<Marks>,
   search_count: Size = 0,
   edges_searched: Size = 0,
+
+  // What the shortcuts have learned. Whatever takes back a grant has to `forget` it.
+  foresight: Foresight = Foresight {},
+  probe: Probe = Probe {},
+
+  // How many edges had been searched when it was last time to prepare.
+  prepared_at: Size = 0,
 }
   // The pixels are always in order, inside their windows, and meet every demand that was granted.
   claim orders_edges(@links, @pixels.size)
@@ -201,6 +208,7 @@ pub fn Solver.undo(edit self) {
   proved require @can_undo()
   claim @pixels == @checkpoint.pixels and @links == @checkpoint.links
 
+  @forget(@latest_grant)
   while @moved.pop() is some((edge, pixel)) {
     invariant restores(@moved, @pixels, @checkpoint.pixels)
 
@@ -225,6 +233,7 @@ pub fn Solver.revoke(edit self, grant: Grant) {
     if (old self).builds_on(earlier) and grant > earlier.latest_grant { @builds_on(earlier) }
   }
 
+  @forget(grant)
   first = @links.partition_point(link => link.grant < grant)
   for edit link in @links[first..] {
     if link.grant != grant { break }

@@ -139,19 +139,17 @@ test "a chase finds room for demands exactly when there is some" (seed: u64) {
 test "what's foreseen to be refused has no room, even after grants have been revoked" (seed: u64) {
   var rng = random.new(seed)
   var solver = random_solver(edit rng)
-  var foresight = Foresight()
   var granted = Map<Grant, List<Demand>>()
   all = arrangements(solver.windows)
   for _ in 0..20 {
     if rng.below(4) == 0 and rng.choice(granted.keys()) is some(grant) {
       solver.revoke(grant)
-      foresight.forget(grant)
       _ = granted.swap_remove(grant)
     }
 
-    if rng.below(4) == 0 { foresight.probe.blocks = solver.blocks() }
+    if rng.below(4) == 0 { solver.probe.blocks = solver.blocks() }
     wanted = random_demands(edit rng, solver.pixels.size)
-    if foresight.find_conflict(solver, wanted) is some(conflict) {
+    if solver.find_conflict(wanted) is some(conflict) {
       // The grants up to the one that it blames are enough to rule the demands out.
       possible = all.filter(pixels => {
         granted.all((grant, earlier) => grant > conflict.chain.blocker or meets(pixels, earlier))
@@ -217,4 +215,15 @@ test "nudging grants each demand that needs no edge to move over a pixel" (seed:
 
   solver.grant_by_nudging(wanted)
   expect possible.has(solver.pixels) and solver.windows == windows
+}
+
+test "what was foreseen is forgotten when the grant in the way is taken back" {
+  var solver =
+    Solver([0, 2, 6], [(0, 0), (0, 6), (6, 6)].map(((low, high)) => Window { low, high }))
+  wanted = demands([Span { start: 1, end: 2 }], :exactly, 3)
+  expect solver.grant(demands([Span { start: 0, end: 1 }], :at_least, 4)) is none
+  expect solver.find_conflict(wanted)?.chain.blocker == solver.latest_grant
+
+  if each(true, false) { solver.revoke(solver.latest_grant) } else { solver.undo() }
+  expect solver.find_conflict(wanted) is none
 }
