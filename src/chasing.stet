@@ -72,39 +72,6 @@ fn Pursuit.path_to(
   path.reversed()
 }
 
-// A preparation tries this many turns at first.
-const first_turns = 64
-
-// In a tight list, each turn's demands push all that follows a little further. A preparation moves
-// the edges just once, to where they meet as many of the next turns as they can. It grants nothing.
-pub type Preparation { turn_count: Size, turns: List<List<Demand>> = [], fitting: Size = 0 }
-
-pub fn Preparation.new(turn_count: Size) -> Preparation { Preparation { turn_count } }
-
-// Takes the next turn's demands, and returns whether it's worth going on. They're only tried each
-// time that their number has doubled, and if that's too many, it closes in on how many fit.
-pub fn Preparation.add(edit self, edit solver: Solver, take wanted: List<Demand>) -> Bool {
-  claim solver.builds_on(old solver)
-
-  @turns.push(wanted)
-  if @turns.size < min(2 * @fitting + first_turns, @turn_count) { return true }
-
-  var count = @turns.size, too_many = @turns.size + 1
-  while count > @fitting {
-    added =
-      @turns[..count].flat_map(turn => turn).flat_map(demand => demand.links(solver.latest_grant))
-    if solver.chase(copy solver.links + added) is :solved(pixels) {
-      (solver.pixels, @fitting) = (pixels, count)
-    } else {
-      too_many = count
-    }
-
-    count = (@fitting + too_many) / 2
-  }
-
-  @fitting == @turns.size
-}
-
 // Like `sweep`, this pushes edges forward, and then back as far as their windows need.
 fn Solver.chase(self, links: [Link]) -> Verdict {
   claim if result is :solved(pixels) { is_inside(@windows, pixels) and all_hold(links, pixels) }

@@ -3,12 +3,6 @@
 // most are plain from the edges nearby, and from what stopped those before.
 part of solver
 
-// Following this many links takes too little time for a shortcut to be worth it.
-const little_work = 1_000_000
-
-// Whether it would have been quick even if every grant so far had searched every link.
-fn Solver.is_small(self) -> Bool { @latest_grant <= little_work / (@links.size + 1) }
-
 // This many edges can always be looked at, before a demand is left to the search.
 const glance = 32
 
@@ -55,18 +49,6 @@ pub fn Solver.grant_and_learn(edit self, wanted: [Demand]) -> Conflict? {
   @foresight.credit += @edges_searched - before
   _ = @foresee(wanted)
   conflict
-}
-
-// A preparation costs about as much as searching every edge this many times.
-const preparing_cost = 30
-
-// Whether pushes have been long enough to be worth making room for many demands at once. That may
-// not help, so each time waits for half as much searching again.
-pub fn Solver.is_time_to_prepare(edit self) -> Bool {
-  due = @prepared_at * 3 / 2 + preparing_cost * @pixels.size
-  if @is_small() or @edges_searched < due { return false }
-  @prepared_at = @edges_searched
-  true
 }
 
 fn Solver.find_conflict(edit self, wanted: [Demand]) -> Conflict? {

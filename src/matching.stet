@@ -3,7 +3,7 @@ import graph { UnionFind }
 
 import ./axes as both { latest_grant }
 import ./axis { Axis, hides_nothing, keeps_sizes }
-import ./solver { Conflict, Demand, Grant, Leeway, Preparation, Span, demands, meets_all }
+import ./solver { Conflict, Demand, Grant, Leeway, Span, demands, meets_all }
 import ./strokes { build_on }
 import ./subpixels { per_pixel }
 
@@ -190,7 +190,11 @@ fn grant_in_turn(
     invariant can_negotiate(axes, negotiable, old axes)
 
     for axis in 0..2 {
-      if axes[axis].solver.is_time_to_prepare() { prepare(edit axes, axis, turns[turn..], wishes) }
+      var preparation = axes[axis].solver.start_preparing(turn, turns.size)
+      while preparation.next_turn() is some(coming) {
+        likely = likely_demands(edit axes, wishes[turns[coming]])
+        preparation.add(edit axes[axis].solver, likely[axis])
+      }
     }
 
     wish = wishes[at]
@@ -204,17 +208,6 @@ fn grant_in_turn(
   }
 
   reconsider(edit axes, edit negotiable, refused)
-}
-
-// Makes room on one axis for the wishes whose indexes are in `turns`, at their likely sizes.
-fn prepare(edit axes: [Axis; 2], axis: Size, turns: [Size], wishes: [Wish]) {
-  claim build_on(axes, old axes)
-
-  var preparation = Preparation(turns.size)
-  for at in turns {
-    likely = likely_demands(edit axes, wishes[at])
-    if not preparation.add(edit axes[axis].solver, likely[axis]) { return }
-  }
 }
 
 // Returns a wish's demands at the closest size that isn't plainly ruled out, if there is one.

@@ -1,7 +1,7 @@
 // Edges are placed by where each would like to be, which can leave an item between them out of
 // shape. These are the limits that put it right, where the requests have left room.
 import ./drift { edges_of, layers }
-import ./solver { Demand, Leeway, Preparation, Solver, Span }
+import ./solver { Demand, Leeway, Solver, Span }
 import ./subpixels { per_pixel }
 
 // Limits that are kept together or not at all.
@@ -107,20 +107,14 @@ pub fn restore(edit solver: Solver, shapes: [Shape]) -> Bool {
 
   var has_room = false
   for at, shape in lost {
-    if solver.is_time_to_prepare() { prepare(edit solver, lost[at..]) }
+    var preparation = solver.start_preparing(at, lost.size)
+    while preparation.next_turn() is some(coming) {
+      likely: Shape = if solver.foresee(lost[coming]) is none { lost[coming] } else { [] }
+      preparation.add(edit solver, likely)
+    }
+
     if (solver.foresee(shape) else solver.grant_and_learn(shape)) is none { has_room = true }
   }
 
   has_room
-}
-
-// Makes room for the shapes that aren't plainly ruled out.
-fn prepare(edit solver: Solver, shapes: [Shape]) {
-  claim solver.builds_on(old solver)
-
-  var preparation = Preparation(shapes.size)
-  for shape in shapes {
-    likely: Shape = if solver.foresee(shape) is none { shape } else { [] }
-    if not preparation.add(edit solver, likely) { return }
-  }
 }

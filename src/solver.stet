@@ -1,9 +1,26 @@
 // Decides whether demands on the distances between one axis's edges can all be met in whole pixels.
 //
 // The demands form a system of difference constraints. The solver keeps one solution at all times,
-// and meets a new demand by pushing aside only the edges that are in its way. Where a long
-// list of demands keeps pushing the same edges, it sweeps along the axis for all of them at once.
-part pushing, sweeping, chasing, foresight, probing, settling, solver_claims
+// and meets a new demand by pushing aside only the edges that are in its way. A search finds those
+// (pushing.stet), and is enough to decide any grant. The rest are shortcuts for long lists. None of
+// them changes whether demands are granted, but they can change where the edges are left and which
+// grant a conflict blames, so a new threshold can change an answer.
+//
+// For one grant, they come in this order:
+// 1. A preparation (preparing.stet) moves the edges to where many coming grants will fit. A caller
+//    that grants in turn offers one before each, and it runs once searches have been costly.
+// 2. Foresight (foresight.stet) refuses a few demands with no search, if the caller asks `foresee`.
+//    It sends a probe (probing.stet) for a cycle, and then looks for what stops each edge.
+// 3. `grant` searches for one demand after another.
+// 4. If there are many, and their searches add up to the whole axis, a sweep (sweeping.stet) makes
+//    way for the rest at once, or refuses them. The searches then go on.
+// 5. If the sweep gives up, a chase (chasing.stet) does its job, once `allow_chasing` has been
+//    called. A preparation uses chases too.
+// 6. After a refusal, `grant_and_learn` has foresight note what stopped it.
+//
+// Neither a preparation nor foresight runs while the solver `is_small`. When the grants are made,
+// `settle` (settling.stet) picks among the solutions that remain.
+part preparing, foresight, probing, pushing, sweeping, chasing, settling, solver_claims
 
 import graph { Graph }
 
@@ -126,6 +143,12 @@ pub fn Solver.new(take pixels: List<Int>, take windows: List<Window>) -> Solver 
 
 // This many demands can't push the same edges often enough for a sweep to be worth its cost.
 const few_demands = 100
+
+// Following this many links takes too little time for a shortcut to be worth it.
+const little_work = 1_000_000
+
+// Whether it would have been quick even if every grant so far had searched every link.
+fn Solver.is_small(self) -> Bool { @latest_grant <= little_work / (@links.size + 1) }
 
 // Grants all of the demands and returns none, or changes nothing and says why not.
 pub fn Solver.grant(edit self, wanted: [Demand]) -> Conflict? {
