@@ -1,8 +1,6 @@
 // The edges along one axis, while they're being fitted to pixels.
-import ./drift { carry_along, drift_onward, drifting_runs, edges_of, layers, outermost }
-import ./shapes { contents_of, headings, is_kept, places, restore, sizes, with_holders }
 import ./solver { Demand, Solver, Span, Window, meets_all }
-import ./subpixels { max_pixel, per_pixel }
+import ./subpixels { max_pixel }
 
 // Where the far edge of an axis's frame goes: it's pinned to its nearest pixel or to a given one,
 // or it's as free as any other edge. The frame's start is always pinned.
@@ -10,12 +8,12 @@ pub type FarEdge = nearest | at(Int) | free
 
 pub type Axis {
   // Each edge's place in subpixels.
-  exact: List<Int>,
-  pinned: List<Size>,
-  pub solver: Solver,
+  pub readonly exact: List<Int>,
+  pub readonly frame: Span,
 
-  // The items that are meant to match others, and so may drift with their contents.
-  pub carriers: Set<Span> = Set(),
+  // A sheet's far edge is free, and any other frame's is pinned.
+  pub readonly is_sheet: Bool,
+  pub solver: Solver,
 }
 
 // The pixels are in order, the pinned edges are in their places, and the rest are within reach of
@@ -73,12 +71,18 @@ pub fn Axis.new(take exact: List<Int>, frame: Span, far_edge: FarEdge, max_shift
 
   reach = min(max_shift else max_pixel, max_pixel)
   var windows = pixels.map(pixel => Window { low: pixel - reach, high: pixel + reach })
-  pinned: List<Size> = if far_edge is :free { [frame.start] } else { [frame.start, frame.end] }
-  for edge in pinned {
+  is_sheet = far_edge is :free
+  for edge in pinned_edges(frame, is_sheet) {
     windows[edge] = Window { low: pixels[edge], high: pixels[edge] }
   }
 
-  Axis { exact, pinned, solver: Solver(pixels, windows) }
+  Axis { exact, frame, is_sheet, solver: Solver(pixels, windows) }
+}
+
+pub fn Axis.pinned(self) -> List<Size> { pinned_edges(@frame, @is_sheet) }
+
+fn pinned_edges(frame: Span, is_sheet: Bool) -> List<Size> {
+  if is_sheet { [frame.start] } else { [frame.start, frame.end] }
 }
 
 // Stands in for an axis that has nothing on it.
@@ -128,87 +132,10 @@ pub fn Axis.prevent_crushing(edit self, items: [Span], panels: [Span], limits: [
   }
 }
 
-// Moves each edge to its best pixel, among those that meet every demand that was granted.
+// Moves each edge as close to its exact place as the granted demands allow. Once items have been
+// made to match, placing.stet does this instead.
 pub fn Axis.place(edit self) {
   claim @solver.builds_on(old @solver)
 
-  if @pinned is [start] {
-    // Each of the outermost carriers is now where those before it left it, and has to stay there.
-    @solver.settle(drift_onward(@solver, @exact, @carriers, start))
-    @carry_with_runs(@pinned + edges_of(outermost(@carriers)))
-  } else {
-    @solver.settle(@exact)
-    @carry_with_runs(@pinned)
-  }
-
-  @carry_contents()
-}
-
-// If placing the edges left items out of shape, restores those that there's room for, and places
-// the edges again. Each parent is the index of an earlier item.
-pub fn Axis.keep_shapes(edit self, items: [Span], parents: [Size?]) {
-  claim @solver.builds_on(old @solver)
-
-  carried = with_holders(items, parents, @carriers)
-  contents = contents_of(carried)
-  var turns = List.filled(1, places(contents, @carriers, @exact, @solver.pixels))
-  if @pinned is [_] {
-    turns.extend(headings(carried, @carriers, @exact.size).map(layer => sizes(layer, @exact)))
-  }
-
-  if turns.all(turn => turn.all(shape => is_kept(shape, @solver))) { return }
-
-  var has_moved = false
-  for turn in turns {
-    if restore(edit @solver, turn) { has_moved = true }
-  }
-
-  if not has_moved { return }
-
-  // The edges will move no further than they must, which could leave contents pressed at both ends.
-  unmarked = contents.values().flat_map(spans => spans.filter(span => not @carriers.has(span)))
-  _ = restore(edit @solver, sizes(unmarked, @exact))
-  @place()
-}
-
-// The runs that drift most are placed first, and carry the others. Those within a factor of two
-// are placed together, so there are only a few rounds.
-fn Axis.carry_with_runs(edit self, placed: [Size]) {
-  claim @solver.builds_on(old @solver)
-
-  var held = Set.of(placed)
-  runs = drifting_runs(@solver, @exact, @carriers)
-  for round in runs.chunks_by(run => run.drift.bit_width()) {
-    held.extend(round.flat_map(run => run.edges))
-    _ = @carry(held)
-  }
-}
-
-// Items can be out of place without being in a run, as when the gaps between them are too small to
-// take their error. So from the outside in, those that are over a pixel out carry their contents.
-fn Axis.carry_contents(edit self) {
-  claim @solver.builds_on(old @solver)
-
-  var held = Set.of(@pinned), targets = copy @exact
-  for layer in layers(@carriers) {
-    edges = edges_of(layer)
-    held.extend(edges)
-    if edges.any(edge => (@solver.pixels[edge] * per_pixel - targets[edge]).abs() > per_pixel) {
-      targets = @carry(held)
-    }
-  }
-}
-
-// Keeps the held edges where they are, and moves the rest along with them. Returns their targets.
-fn Axis.carry(edit self, held: Set<Size>) -> List<Int> {
-  claim @solver.builds_on(old @solver)
-
-  var shifts = List<Int?>.filled(@exact.size, none)
-  for edge in held {
-    shifts[edge] = @solver.pixels[edge] * per_pixel - @exact[edge]
-  }
-
-  targets = carry_along(@exact, shifts)
-  @solver.settle(targets, held.keys())
-  targets
+  @solver.settle(@exact)
 }

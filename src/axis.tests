@@ -1,4 +1,5 @@
 import ./solver { demands }
+import ./subpixels { per_pixel }
 
 // The frame runs from 0 to 10.4 pixels, and there's an edge a tenth to each side of its far edge.
 fn axis_with(far_edge: FarEdge, max_shift: Size? = none) -> Axis {

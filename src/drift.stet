@@ -1,5 +1,6 @@
 // Rounding errors add up along a run of fixed sizes, so that the last of many equal rows can be
-// several pixels from its exact place. What lies in and around the run has to move with it.
+// several pixels from its exact place. What lies in and around the run has to move with it. This
+// works out the targets for the first three passes in placing.stet.
 import graph { UnionFind }
 
 import ./solver { Solver, Span }
@@ -9,13 +10,14 @@ import ./subpixels { per_pixel }
 // subpixels.
 pub data Run { edges: List<Size>, drift: Int }
 
-// Returns the runs that drift by more than a pixel, starting with the worst. A run with no carrier
-// is only strokes, which have nothing inside them, so it needn't disturb any other edge.
-pub fn drifting_runs(solver: Solver, exact: [Int], carriers: Set<Span>) -> List<Run> {
+// Returns the runs that drift by more than a pixel, starting with the worst. A run with no
+// matching item is only strokes, which have nothing inside them, so it needn't disturb any other
+// edge.
+pub fn drifting_runs(solver: Solver, exact: [Int], matching: Set<Span>) -> List<Run> {
   var sets = UnionFind()
   for span in solver.fixed_spans() { _ = sets.union(span.start, span.end) }
 
-  starts = Set.of(carriers.map(span => span.start))
+  starts = Set.of(matching.map(span => span.start))
   labels = sets.labels(exact.size)
   var runs = List<Run>()
   for _, edges in List.filled_by(exact.size, edge => Size(edge)).group_by(edge => labels[edge]) {
@@ -29,22 +31,20 @@ pub fn drifting_runs(solver: Solver, exact: [Int], carriers: Set<Span>) -> List<
   runs
 }
 
-// Returns targets for an axis that's open at its far end, so that all which follows the carriers
-// takes on their drift. Only the outermost ones count, since drift that's inside another ends
-// there.
-pub fn drift_onward(solver: Solver, exact: [Int], carriers: Set<Span>, start: Size) -> List<Int> {
-  if carriers.is_empty() { return copy exact }
-  push_onward(solver, follow_runs(solver, exact, carriers, start), outermost(carriers), start)
+// Returns targets for a sheet's edges, so that all which follows the matching items takes on their
+// drift. Only the outermost ones count, since drift that's inside another ends there.
+pub fn drift_onward(solver: Solver, exact: [Int], matching: Set<Span>, start: Size) -> List<Int> {
+  push_onward(solver, follow_runs(solver, exact, matching, start), outermost(matching), start)
 }
 
 // After the pinned start, each run begins where it should and passes its drift on, so no gap has to
 // take any of it.
-fn follow_runs(solver: Solver, exact: [Int], carriers: Set<Span>, start: Size) -> List<Int> {
-  ends = Set.of(edges_of(outermost(carriers)))
+fn follow_runs(solver: Solver, exact: [Int], matching: Set<Span>, start: Size) -> List<Int> {
+  ends = Set.of(edges_of(outermost(matching)))
 
   // For each of those edges that's in a run, the one before it.
   var previous = Map<Size, Size>()
-  for run in drifting_runs(solver, exact, carriers) {
+  for run in drifting_runs(solver, exact, matching) {
     edges = run.edges.filter(edge => edge >= start and ends.has(edge))
     for at in 1..edges.size { previous[edges[at]] = edges[at - 1] }
   }
@@ -62,16 +62,17 @@ fn follow_runs(solver: Solver, exact: [Int], carriers: Set<Span>, start: Size) -
   targets
 }
 
-// Where the gaps between carriers are too small to take their error, each pushes the next further
-// from its target. A space that would take over a pixel of that passes the whole pixels on instead.
-fn push_onward(solver: Solver, targets: [Int], carriers: [Span], start: Size) -> List<Int> {
-  ends = Set.of(edges_of(carriers).filter(edge => edge >= start))
+// Where the gaps between matching items are too small to take their error, each pushes the next
+// further from its target. A space that would take over a pixel of that passes the whole pixels on
+// instead.
+fn push_onward(solver: Solver, targets: [Int], matching: [Span], start: Size) -> List<Int> {
+  ends = Set.of(edges_of(matching).filter(edge => edge >= start))
   pushes = solver.pushes(targets, ends)
   if ends.all(edge => pushes[edge] <= per_pixel) { return copy targets }
 
   var after_spaces = Set<Size>()
-  for at in 1..carriers.size {
-    if carriers[at].start > carriers[at - 1].end { after_spaces.add(carriers[at].start) }
+  for at in 1..matching.size {
+    if matching[at].start > matching[at - 1].end { after_spaces.add(matching[at].start) }
   }
 
   var pushed = copy targets, push = 0, passed_on = 0
@@ -109,7 +110,7 @@ pub fn layers(spans: Set<Span>) -> List<List<Span>> {
 // Moves each edge by its shift if it has one, and at least one edge has to. The gaps between two of
 // those share the difference by the squares of their sizes, so that wide open spaces take most of
 // it and small items keep their shape.
-pub fn carry_along(exact: [Int], shifts: [Int?]) -> List<Int> {
+pub fn spread_shifts(exact: [Int], shifts: [Int?]) -> List<Int> {
   var anchors = List<Anchor>()
   for edge, shift in shifts {
     if shift is some(distance) { anchors.push(Anchor { edge, shift: distance }) }

@@ -3,6 +3,7 @@ import graph { UnionFind }
 
 import ./axes as both { latest_grant }
 import ./axis { Axis, hides_nothing, keeps_sizes }
+import ./placing { place_matching }
 import ./solver { Conflict, Demand, Grant, Leeway, Span, demands, meets_all }
 import ./strokes { build_on }
 import ./subpixels { per_pixel }
@@ -134,9 +135,7 @@ pub fn equalize(edit axes: [Axis; 2], shares: [Share], guarded: [Guarded; 2]) ->
   // An axis that nothing is wished of stays as it is.
   for at, spans in spans_of(members) {
     if spans.is_empty() { continue }
-    axes[at].carriers.extend(spans)
-    axes[at].place()
-    axes[at].keep_shapes(guarded[at].items, guarded[at].parents)
+    place_matching(edit axes[at], Set.of(spans), guarded[at].items, guarded[at].parents)
   }
 
   // The edges still meet the demands that protected them.

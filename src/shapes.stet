@@ -1,5 +1,6 @@
 // Edges are placed by where each would like to be, which can leave an item between them out of
-// shape. These are the limits that put it right, where the requests have left room.
+// shape. These are the limits that put it right, where the requests have left room. They're for
+// the last pass in placing.stet.
 import ./drift { edges_of, layers }
 import ./solver { Demand, Leeway, Solver, Span }
 import ./subpixels { per_pixel }
@@ -7,50 +8,50 @@ import ./subpixels { per_pixel }
 // Limits that are kept together or not at all.
 pub type Shape = List<Demand>
 
-// An item's span, and that of the nearest carrier among its ancestors.
-pub data Carried { span: Span, holder: Span? }
+// An item's span, and that of the nearest matching item among its ancestors.
+pub data Nested { span: Span, matching_ancestor: Span? }
 
 // Each parent is the index of an earlier item.
-pub fn with_holders(items: [Span], parents: [Size?], carriers: Set<Span>) -> List<Carried> {
-  var carried = List<Carried>()
+pub fn nest(items: [Span], parents: [Size?], matching: Set<Span>) -> List<Nested> {
+  var nested = List<Nested>()
   for at, span in items {
-    holder: Span? = match parents[at] {
-      some(parent) if carriers.has(items[parent]) => items[parent]
-      some(parent) => carried[parent].holder
+    matching_ancestor: Span? = match parents[at] {
+      some(parent) if matching.has(items[parent]) => items[parent]
+      some(parent) => nested[parent].matching_ancestor
       none => none
     }
 
-    carried.push(Carried { span, holder })
+    nested.push(Nested { span, matching_ancestor })
   }
 
-  carried
+  nested
 }
 
-// The spans of the items that each carrier holds, apart from any that fill it or stick out.
+// The spans of the items inside each matching item, apart from any that fill it or stick out.
 pub type Contents = Map<Span, List<Span>>
 
-pub fn contents_of(items: [Carried]) -> Contents {
+pub fn contents_of(items: [Nested]) -> Contents {
   var contents = Contents()
   for item in items {
-    (span, holder) = (item.span, item.holder else continue)
-    if holder != span and holder.start <= span.start and span.end <= holder.end {
-      contents.get_or_insert(holder, []).push(span)
+    (span, outer) = (item.span, item.matching_ancestor else continue)
+    if outer != span and outer.start <= span.start and span.end <= outer.end {
+      contents.get_or_insert(outer, []).push(span)
     }
   }
 
   contents
 }
 
-// Returns a shape for each carrier, which keeps its contents in their places, to within a pixel and
-// a half plus its change of size and theirs.
-pub fn places(contents: Contents, carriers: Set<Span>, exact: [Int], pixels: [Int]) -> List<Shape> {
-  contents.map((holder, spans) => {
+// Returns a shape for each matching item, which keeps its contents in their places, to within a
+// pixel and a half plus its change of size and theirs.
+pub fn places(contents: Contents, matching: Set<Span>, exact: [Int], pixels: [Int]) -> List<Shape> {
+  contents.map((outer, spans) => {
     // Each distance between exact places can be a subpixel off.
-    resized = [holder] + spans.filter(span => carriers.has(span))
+    resized = [outer] + spans.filter(span => matching.has(span))
     change = resized.sum(span => (span.length(pixels) * per_pixel - span.length(exact)).abs() + 1)
     reach = per_pixel * 3 / 2 + 1 + change
-    edges_of(spans).filter(edge => holder.start < edge < holder.end).flat_map(edge => {
-      lead = Span { start: holder.start, end: edge }
+    edges_of(spans).filter(edge => outer.start < edge < outer.end).flat_map(edge => {
+      lead = Span { start: outer.start, end: edge }
       offset = lead.length(exact)
       (low, high) = (subpixels.ceil(offset - reach), subpixels.floor(offset + reach))
       Leeway { low, high }.demands(lead)
@@ -66,25 +67,28 @@ pub fn sizes(spans: [Span], exact: [Int]) -> List<Shape> {
   })
 }
 
-// Returns a sheet's headings in layers, with the innermost first. A heading is no carrier, and has
-// no holder. It may span a matching icon or label or two, but an item that spans more of those, one
-// after another, or all that there are, has to grow with them.
-pub fn headings(items: [Carried], carriers: Set<Span>, edge_count: Size) -> List<List<Span>> {
-  // For each edge, the earliest end of a carrier that starts there or later.
+// Returns a sheet's headings in layers, with the innermost first. Neither a heading nor any of its
+// ancestors is a matching item. It may span a matching icon or label or two, but an item that spans
+// more of those, one after another, or all that there are, has to grow with them.
+pub fn headings(items: [Nested], matching: Set<Span>, edge_count: Size) -> List<List<Span>> {
+  // For each edge, the earliest end of a matching item that starts there or later.
   var next_ends = List.filled(edge_count + 1, edge_count)
   var whole = Span { start: edge_count, end: 0 }
-  for span in carriers {
+  for span in matching {
     next_ends[span.start] = min(next_ends[span.start], span.end)
     whole = Span { start: min(whole.start, span.start), end: max(whole.end, span.end) }
   }
 
   for edge in reverse 0..edge_count { next_ends[edge] = min(next_ends[edge], next_ends[edge + 1]) }
 
-  spans = items.filter(item => item.holder is none).map(item => item.span).filter(span => {
-    spans_three = next_ends[next_ends[next_ends[span.start]]] <= span.end
-    spans_all = span.start <= whole.start and whole.end <= span.end
-    not (carriers.has(span) or spans_three or spans_all)
-  })
+  spans = items
+    .filter(item => item.matching_ancestor is none)
+    .map(item => item.span)
+    .filter(span => {
+      spans_three = next_ends[next_ends[next_ends[span.start]]] <= span.end
+      spans_all = span.start <= whole.start and whole.end <= span.end
+      not (matching.has(span) or spans_three or spans_all)
+    })
 
   layers(Set.of(spans)).reversed()
 }
