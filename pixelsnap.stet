@@ -8,12 +8,14 @@ part snapping, grouping, granting, building_claims, claims, group_claims, room_c
 import ./src/axis { Axis, FarEdge, hides_nothing, is_arrangement, keeps_sizes }
 import ./src/edges { Edges, Ruler, gather }
 import ./src/fraction { is_at_most, is_same, is_sum }
-import ./src/matching { Guarded, Member, Place, Share, Ties, equalize, is_on }
+import ./src/linking { Share, Ties }
+import ./src/matching { Guarded, equalize }
 import ./src/solver { Leeway, Solver, Span }
 import ./src/strokes {
   Family, Settled, all_fit, enforce, fix_widths, has_room, have_room, hold_to_widths,
 }
 import ./src/subpixels { is_rounded, nearest_offset, nearest_pixel }
+import ./src/wishes { Member, Place, is_on }
 
 pub type Fraction = fraction.Fraction
 pub type FractionError = fraction.FractionError
