@@ -135,41 +135,40 @@ fn Layout.grant_shares(
   // A frame needn't have a group in both dimensions, so only those with shares lend their axes.
   has_widths = shares.any(share => is_on(share.members, 0))
   has_heights = shares.any(share => is_on(share.members, 1))
-  var axes = [Axis.blank(), Axis.blank()], guarded = [Guarded {}, Guarded {}]
+  var axes = [Axis.blank(), Axis.blank()], items = [List<AxisItem>(), List<AxisItem>()]
   if has_widths {
-    guarded[0] = @guarded(groupings[0].items[frame], groups[0][frame].edges, :width)
+    items[0] = @axis_items(groupings[0].items[frame], groups[0][frame].edges, :width)
     swap(edit axes[0], edit groups[0][frame].axis)
   }
 
   if has_heights {
-    guarded[1] = @guarded(groupings[1].items[frame], groups[1][frame].edges, :height)
+    items[1] = @axis_items(groupings[1].items[frame], groups[1][frame].edges, :height)
     swap(edit axes[1], edit groups[1][frame].axis)
   }
 
-  ties = equalize(edit axes, shares, guarded)
+  ties = equalize(edit axes, shares, items)
   if has_widths {
     swap(edit axes[0], edit groups[0][frame].axis)
-    proof @guarding_works(guarded[0], groups[0][frame], (old groups)[0][frame], frame, :width)
+    proof @guarding_works(items[0], groups[0][frame], (old groups)[0][frame], frame, :width)
   }
 
   if has_heights {
     swap(edit axes[1], edit groups[1][frame].axis)
-    proof @guarding_works(guarded[1], groups[1][frame], (old groups)[1][frame], frame, :height)
+    proof @guarding_works(items[1], groups[1][frame], (old groups)[1][frame], frame, :height)
   }
 
   ties
 }
 
-fn Layout.guarded(self, items: [Size], edges: Edges, dimension: Dimension) -> Guarded {
+fn Layout.axis_items(self, items: [Size], edges: Edges, dimension: Dimension) -> List<AxisItem> {
   claim every frame: Size {
-    if @lists_items(items, frame, dimension) { @guards(result, edges, frame, dimension) }
+    if @lists_items(items, frame, dimension) { @has_axis_items(result, edges, frame, dimension) }
   }
 
-  panels = items.filter(at => @role(at, dimension) == :panel)
   indexes = Map.of_pairs(List.filled_by(items.size, index => (items[index], Size(index))))
-  Guarded {
-    items: @spans(items, edges, dimension),
-    panels: @spans(panels, edges, dimension),
-    parents: items.map(at => if at == 0 { none } else { indexes.get(@items[at].parent) }),
-  }
+  items.map(at => AxisItem {
+    span: @items[at].along(dimension).span(edges),
+    is_panel: @role(at, dimension) == :panel,
+    parent: if at == 0 { none } else { indexes.get(@items[at].parent) },
+  })
 }

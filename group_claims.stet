@@ -171,10 +171,10 @@ spec fn Layout.stem_from(self, groups: Groups, drafted: Groups, dimension: Dimen
   }
 }
 
-// These have the span of each of the frame's items, and of each panel among them.
-spec fn Layout.guards(
+// These have the span of each of the frame's items, and say which are panels.
+spec fn Layout.has_axis_items(
   self,
-  guarded: Guarded,
+  items: [AxisItem],
   edges: Edges,
   frame: Int,
   dimension: Dimension,
@@ -182,24 +182,25 @@ spec fn Layout.guards(
   every i, item in @items {
     extent = item.along(dimension)
     if @home(i, dimension) == frame {
-      guarded.items.has(extent.span(edges))
-        and (extent.role != :panel or guarded.panels.has(extent.span(edges)))
+      any listed in items {
+        listed.span == extent.span(edges) and listed.is_panel == (extent.role == :panel)
+      }
     }
   }
 }
 
 proof fn Layout.guarding_works(
   self,
-  guarded: Guarded,
+  items: [AxisItem],
   group: Group,
   drafted: Group,
   frame: Int,
   dimension: Dimension,
 ) {
-  require not @requests.is_empty() and @guards(guarded, drafted.edges, frame, dimension)
+  require not @requests.is_empty() and @has_axis_items(items, drafted.edges, frame, dimension)
   require group.edges == drafted.edges and group.axis.solver.builds_on(drafted.axis.solver)
-  require hides_nothing(group.axis.solver.pixels, drafted.axis.solver.pixels, guarded.items)
-  require keeps_sizes(group.axis.solver.pixels, drafted.axis.solver.pixels, guarded.panels)
+  require hides_nothing(group.axis.solver.pixels, drafted.axis.solver.pixels, items)
+  require resizes_no_panel(group.axis.solver.pixels, drafted.axis.solver.pixels, items)
   claim @stems_from(group, drafted, frame, dimension)
 }
 

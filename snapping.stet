@@ -257,10 +257,6 @@ fn Layout.axis(
   Axis(exact, extent.span(edges), far_edge, max_shift)
 }
 
-fn Layout.spans(self, items: [Size], edges: Edges, dimension: Dimension) -> List<Span> {
-  items.map(at => @items[at].along(dimension).span(edges))
-}
-
 fn Extent.span(self, edges: Edges) -> Span {
   Span { start: edges.rank(@start), end: edges.rank(@end) }
 }

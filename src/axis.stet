@@ -16,6 +16,9 @@ pub type Axis {
   pub solver: Solver,
 }
 
+// One of the items along an axis. Its parent is the index of an earlier one, if it's among them.
+pub data AxisItem { span: Span, is_panel: Bool, parent: Size? }
+
 // The pixels are in order, the pinned edges are in their places, and the rest are within reach of
 // theirs.
 pub spec fn is_arrangement(
@@ -42,14 +45,16 @@ pub spec fn is_arrangement(
     }
 }
 
-pub spec fn hides_nothing(pixels: [Int], earlier: [Int], items: [Span]) -> Bool {
-  every span in items {
-    if span.shows_in(earlier) { span.shows_in(pixels) }
+pub spec fn hides_nothing(pixels: [Int], earlier: [Int], items: [AxisItem]) -> Bool {
+  every item in items {
+    if item.span.shows_in(earlier) { item.span.shows_in(pixels) }
   }
 }
 
-pub spec fn keeps_sizes(pixels: [Int], earlier: [Int], spans: [Span]) -> Bool {
-  every span in spans { span.size_in(pixels) == span.size_in(earlier) }
+pub spec fn resizes_no_panel(pixels: [Int], earlier: [Int], items: [AxisItem]) -> Bool {
+  every item in items {
+    if item.is_panel { item.span.size_in(pixels) == item.span.size_in(earlier) }
+  }
 }
 
 // Starts each edge on its nearest pixel, but doesn't let it cross the frame's far edge. The pinned
@@ -91,14 +96,14 @@ pub fn Axis.blank() -> Axis { Axis([0], Span { start: 0, end: 0 }, :nearest, non
 // Stops later demands from taking more than half of any item, or of any gap between neighboring
 // edges. An item that only got a pixel by rounding up keeps it, but such a gap may close. A panel
 // keeps just the size that it has. The limits are granted too, and have to be met already.
-pub fn Axis.prevent_crushing(edit self, items: [Span], panels: [Span], limits: [Demand]) {
+pub fn Axis.prevent_crushing(edit self, items: [AxisItem], limits: [Demand]) {
   claim @solver.builds_on(old @solver)
   claim every way: List<Int> {
     if @solver.allows(way) { hides_nothing(way, old @solver.pixels, items) }
   }
 
   claim every way: List<Int> {
-    if @solver.allows(way) { keeps_sizes(way, old @solver.pixels, panels) }
+    if @solver.allows(way) { resizes_no_panel(way, old @solver.pixels, items) }
   }
 
   claim every way: List<Int> {
@@ -106,7 +111,7 @@ pub fn Axis.prevent_crushing(edit self, items: [Span], panels: [Span], limits: [
   }
 
   pixels = @solver.pixels
-  item_spans = Set.of(items)
+  item_spans = Set.of(items.map(item => item.span))
   var spans = copy item_spans
   for end in 1..pixels.size { spans.add(Span { start: end - 1, end }) }
 
@@ -125,8 +130,8 @@ pub fn Axis.prevent_crushing(edit self, items: [Span], panels: [Span], limits: [
     }
   }
 
-  sizes =
-    panels.map(span => Demand { span, fit: :exactly, size: pixels[span.end] - pixels[span.start] })
+  panels = items.filter(item => item.is_panel).map(item => item.span)
+  sizes = panels.map(span => Demand { span, fit: :exactly, size: span.length(pixels) })
   if @solver.grant(halves + sizes + limits) is not none {
     panic("the edges already meet these demands")
   }

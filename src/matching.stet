@@ -1,28 +1,19 @@
 // Gives matching items one size, in the room that the strokes left.
-import ./axis { Axis, hides_nothing, keeps_sizes }
+import ./axis { Axis, AxisItem, hides_nothing, resizes_no_panel }
 import ./linking { Share, Ties, link }
 import ./placing { place_matching }
-import ./solver { Span, meets_all }
+import ./solver { meets_all }
 import ./strokes { build_on }
 import ./turns { grant_turns }
 import ./wishes { leeways_on, spans_of }
 
-// The span of every item on an axis, and of the panels among them, which keep their sizes.
-pub data Guarded {
-  items: List<Span> = [],
-  panels: List<Span> = [],
-
-  // For each item, its parent's index among them, if it's there.
-  parents: List<Size?> = [],
-}
-
 // Starts from a frame's axes once they've been placed, and places them again. Shares that come
 // earlier get room first.
-pub fn equalize(edit axes: [Axis; 2], shares: [Share], guarded: [Guarded; 2]) -> Ties {
+pub fn equalize(edit axes: [Axis; 2], shares: [Share], items: [List<AxisItem>; 2]) -> Ties {
   claim build_on(axes, old axes)
   claim every at in 0..2 {
-    hides_nothing(axes[at].solver.pixels, (old axes)[at].solver.pixels, guarded[at].items)
-      and keeps_sizes(axes[at].solver.pixels, (old axes)[at].solver.pixels, guarded[at].panels)
+    hides_nothing(axes[at].solver.pixels, (old axes)[at].solver.pixels, items[at])
+      and resizes_no_panel(axes[at].solver.pixels, (old axes)[at].solver.pixels, items[at])
   }
 
   // However the requests are settled, none takes a member out of its leeway.
@@ -35,8 +26,8 @@ pub fn equalize(edit axes: [Axis; 2], shares: [Share], guarded: [Guarded; 2]) ->
 
   members = turns.flat_map(turn => turn.wish.members)
   for edit axis in axes { axis.solver.allow_chasing() }
-  axes[0].prevent_crushing(guarded[0].items, guarded[0].panels, leeways_on(members, 0))
-  axes[1].prevent_crushing(guarded[1].items, guarded[1].panels, leeways_on(members, 1))
+  axes[0].prevent_crushing(items[0], leeways_on(members, 0))
+  axes[1].prevent_crushing(items[1], leeways_on(members, 1))
   spec protected = axes
 
   grant_turns(edit axes, turns)
@@ -44,7 +35,7 @@ pub fn equalize(edit axes: [Axis; 2], shares: [Share], guarded: [Guarded; 2]) ->
   // An axis that nothing is wished of stays as it is.
   for at, spans in spans_of(members) {
     if spans.is_empty() { continue }
-    place_matching(edit axes[at], Set.of(spans), guarded[at].items, guarded[at].parents)
+    place_matching(edit axes[at], Set.of(spans), items[at])
   }
 
   // The edges still meet the demands that protected them.

@@ -13,18 +13,17 @@
 //    there's room. The first three only choose targets, which usually does that. This one grants
 //    limits, which costs more, so it comes last and only acts if they missed. They then run again
 //    within those limits.
-import ./axis { Axis }
+import ./axis { Axis, AxisItem }
 import ./drift { drift_onward, drifting_runs, edges_of, layers, outermost, spread_shifts }
 import ./shapes { contents_of, headings, is_kept, nest, places, restore, sizes }
 import ./solver { Span }
 import ./subpixels { per_pixel }
 
-// Each parent is the index of an earlier item.
-pub fn place_matching(edit axis: Axis, matching: Set<Span>, items: [Span], parents: [Size?]) {
+pub fn place_matching(edit axis: Axis, matching: Set<Span>, items: [AxisItem]) {
   claim axis.solver.builds_on(old axis.solver)
 
   follow_targets(edit axis, matching)
-  if restore_shapes(edit axis, matching, items, parents) { follow_targets(edit axis, matching) }
+  if restore_shapes(edit axis, matching, items) { follow_targets(edit axis, matching) }
 }
 
 fn follow_targets(edit axis: Axis, matching: Set<Span>) {
@@ -92,10 +91,10 @@ fn move_along_with(edit axis: Axis, held: Set<Size>) -> List<Int> {
 }
 
 // Returns whether any item was out of shape, and had room to be restored.
-fn restore_shapes(edit axis: Axis, matching: Set<Span>, items: [Span], parents: [Size?]) -> Bool {
+fn restore_shapes(edit axis: Axis, matching: Set<Span>, items: [AxisItem]) -> Bool {
   claim axis.solver.builds_on(old axis.solver)
 
-  nested = nest(items, parents, matching)
+  nested = nest(items, matching)
   contents = contents_of(nested)
   var turns = List.filled(1, places(contents, matching, axis.exact, axis.solver.pixels))
   if axis.is_sheet {

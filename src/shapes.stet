@@ -1,6 +1,7 @@
 // Edges are placed by where each would like to be, which can leave an item between them out of
 // shape. These are the limits that put it right, where the requests have left room. They're for
 // the last pass in placing.stet.
+import ./axis { AxisItem }
 import ./drift { edges_of, layers }
 import ./solver { Demand, Leeway, Solver, Span }
 import ./subpixels { per_pixel }
@@ -11,17 +12,16 @@ pub type Shape = List<Demand>
 // An item's span, and that of the nearest matching item among its ancestors.
 pub data Nested { span: Span, matching_ancestor: Span? }
 
-// Each parent is the index of an earlier item.
-pub fn nest(items: [Span], parents: [Size?], matching: Set<Span>) -> List<Nested> {
+pub fn nest(items: [AxisItem], matching: Set<Span>) -> List<Nested> {
   var nested = List<Nested>()
-  for at, span in items {
-    matching_ancestor: Span? = match parents[at] {
-      some(parent) if matching.has(items[parent]) => items[parent]
+  for item in items {
+    matching_ancestor: Span? = match item.parent {
+      some(parent) if matching.has(items[parent].span) => items[parent].span
       some(parent) => nested[parent].matching_ancestor
       none => none
     }
 
-    nested.push(Nested { span, matching_ancestor })
+    nested.push(Nested { span: item.span, matching_ancestor })
   }
 
   nested
