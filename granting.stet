@@ -1,11 +1,15 @@
 // Splits the requests among the frames, and grants each frame's widths and heights together.
+//
+// A request's share in a frame names items. Once those are measured in the frame's edges, they're
+// the share's members, and src/matching.stet makes a wish of them unless they're left alone.
 part of pixelsnap
 
 // An item's width or its height.
 type Length { item: ItemId, dimension: Dimension }
 
-// The lengths of one request whose home is one frame.
-type Portion {
+// The lengths of one request whose home is one frame. It's split if the request has others
+// elsewhere.
+type Share {
   lengths: List<Length>,
   is_square: Bool,
   is_split: Bool,
@@ -13,6 +17,10 @@ type Portion {
   // The other side of a square, if its home is further out. That side can't give way to this one,
   // or a frame's contents could move what's outside it.
   follows: Length?,
+}
+
+fn Share.has(self, dimension: Dimension) -> Bool {
+  @lengths.any(length => length.dimension == dimension)
 }
 
 fn Request.lengths(self) -> List<Length> {
@@ -41,29 +49,28 @@ fn Layout.grant_requests(self, edit groups: [Groups; 2], groupings: [Grouping; 2
   claim @stem_from(groups[0], (old groups)[0], :width)
   claim @stem_from(groups[1], (old groups)[1], :height)
 
-  portions = @portions(groupings)
+  shares = @shares(groupings)
   var ties = Map<Size, Ties>()
 
   // A frame comes after those around it, whose sizes it may have to follow.
-  for frame in portions.keys().sorted() {
+  for frame in shares.keys().sorted() {
     invariant @stem_from(groups[0], (old groups)[0], :width)
     invariant @stem_from(groups[1], (old groups)[1], :height)
 
-    var shares = List<Share>()
-    for portion in portions[frame] { shares.push(@share(portion, groups, groupings, ties, scale)) }
-    ties[frame] = @grant_shares(edit groups, groupings, frame, shares)
+    members = @members(shares[frame], groups, groupings, ties, scale)
+    ties[frame] = @grant_shares(edit groups, groupings, frame, shares[frame], members)
   }
 }
 
-// Returns each frame's portions of the requests, in the order that they were made.
-fn Layout.portions(self, groupings: [Grouping; 2]) -> Map<Size, List<Portion>> {
+// Returns each frame's shares of the requests, in the order that they were made.
+fn Layout.shares(self, groupings: [Grouping; 2]) -> Map<Size, List<Share>> {
   claim if @requests.is_empty() { result.is_empty() }
 
-  var portions = Map<Size, List<Portion>>()
+  var shares = Map<Size, List<Share>>()
   for request in @requests {
     parts = request.lengths().group_by(length => length.home(groupings))
     for frame, lengths in parts {
-      portions.get_or_insert(frame, []).push(Portion {
+      shares.get_or_insert(frame, []).push(Share {
         lengths,
         is_square: request is :square(_),
         is_split: parts.size > 1,
@@ -72,40 +79,46 @@ fn Layout.portions(self, groupings: [Grouping; 2]) -> Map<Size, List<Portion>> {
     }
   }
 
-  portions
+  shares
 }
 
-// This frame's groups are still as they were drafted. The frames further out have been granted
-// their shares, and `ties` has how those were linked.
-fn Layout.share(
+// Returns the members of each of a frame's shares that has anything to even out. This frame's
+// groups are still as they were drafted. The frames further out have been granted their shares, and
+// `ties` has how those were linked.
+fn Layout.members(
   self,
-  portion: Portion,
+  shares: [Share],
   groups: [Groups; 2],
   groupings: [Grouping; 2],
   ties: Map<Size, Ties>,
   scale: Fraction,
-) -> Share fails LayoutError {
+) -> List<List<Member>> fails LayoutError {
   claim if fails { not @is_in_range(scale) }
 
-  var members = portion.lengths.map(length => {
-    (extent, axis) = (@items[length.item].along(length.dimension), Int(length.dimension))
-    group = groups[axis][length.home(groupings)]
-    Member {
-      place: :on(axis, extent.span(group.edges)),
-      size: scaled(extent.size, scale),
-      leeway: if portion.is_square { extent.leeway(group.size_of(extent), scale) } else { none },
+  shares.filter_map(share => {
+    var members = share.lengths.map(length => {
+      (extent, axis) = (@items[length.item].along(length.dimension), Int(length.dimension))
+      group = groups[axis][length.home(groupings)]
+      Member {
+        place: :on(axis, extent.span(group.edges)),
+        size: scaled(extent.size, scale),
+        leeway: if share.is_square { extent.leeway(group.size_of(extent), scale) } else { none },
+      }
+    })
+
+    if share.follows is some(outer) {
+      (extent, axis) = (@items[outer.item].along(outer.dimension), Int(outer.dimension))
+      frame = outer.home(groupings)
+      group = groups[axis][frame]
+      place = Place.on(axis, extent.span(group.edges))
+      members.extend(ties[frame].stand_ins(frame, place, group.size_of(extent)))
     }
+
+    // Members in one place are bound to be equal. But if there are more elsewhere, their best
+    // chance to match is for each share to take its nearest size.
+    is_needed = share.is_split or members.any(member => member.place != members[0].place)
+    if is_needed { members } else { none }
   })
-
-  if portion.follows is some(outer) {
-    (extent, axis) = (@items[outer.item].along(outer.dimension), Int(outer.dimension))
-    frame = outer.home(groupings)
-    group = groups[axis][frame]
-    place = Place.on(axis, extent.span(group.edges))
-    members.extend(ties[frame].stand_ins(frame, place, group.size_of(extent)))
-  }
-
-  Share { members, is_split: portion.is_split }
 }
 
 // Returns the sizes within a pixel of a side's exact one, unless it's further off in the draft.
@@ -126,6 +139,7 @@ fn Layout.grant_shares(
   groupings: [Grouping; 2],
   frame: Size,
   shares: [Share],
+  members: [List<Member>],
 ) -> Ties {
   proved require @is_grouping(groupings[0], :width) and @is_grouping(groupings[1], :height)
   proved require not @requests.is_empty()
@@ -133,8 +147,8 @@ fn Layout.grant_shares(
   claim @stem_from(groups[1], (old groups)[1], :height)
 
   // A frame needn't have a group in both dimensions, so only those with shares lend their axes.
-  has_widths = shares.any(share => is_on(share.members, 0))
-  has_heights = shares.any(share => is_on(share.members, 1))
+  has_widths = shares.any(share => share.has(:width))
+  has_heights = shares.any(share => share.has(:height))
   var axes = [Axis.blank(), Axis.blank()], items = [List<AxisItem>(), List<AxisItem>()]
   if has_widths {
     items[0] = @axis_items(groupings[0].items[frame], groups[0][frame].edges, :width)
@@ -146,7 +160,7 @@ fn Layout.grant_shares(
     swap(edit axes[1], edit groups[1][frame].axis)
   }
 
-  ties = equalize(edit axes, shares, items)
+  ties = equalize(edit axes, members, items)
   if has_widths {
     swap(edit axes[0], edit groups[0][frame].axis)
     proof @guarding_works(items[0], groups[0][frame], (old groups)[0][frame], frame, :width)

@@ -8,14 +8,14 @@ part snapping, grouping, granting, building_claims, claims, group_claims, room_c
 import ./src/axis { Axis, AxisItem, FarEdge, hides_nothing, is_arrangement, resizes_no_panel }
 import ./src/edges { Edges, Ruler, gather }
 import ./src/fraction { is_at_most, is_same, is_sum }
-import ./src/linking { Share, Ties }
+import ./src/linking { Ties }
 import ./src/matching { equalize }
 import ./src/solver { Leeway, Solver, Span }
 import ./src/strokes {
   Family, Settled, all_fit, enforce, fix_widths, has_room, have_room, hold_to_widths,
 }
 import ./src/subpixels { is_rounded, nearest_offset, nearest_pixel }
-import ./src/wishes { Member, Place, is_on }
+import ./src/wishes { Member, Place }
 
 pub type Fraction = fraction.Fraction
 pub type FractionError = fraction.FractionError

@@ -4,10 +4,6 @@ import graph { UnionFind }
 import ./subpixels { per_pixel }
 import ./wishes { Member, OuterSet, Place, Wish }
 
-// The widths or heights of one request that are in this frame. It's split if the request has others
-// elsewhere.
-pub data Share { members: List<Member>, is_split: Bool }
-
 pub data Turn { wish: Wish, standing: Standing }
 
 // A wish is linked to no other, or is in a set that goes by its leader's number. The leader has a
@@ -35,18 +31,14 @@ pub fn Ties.stand_ins(self, frame: Size, place: Place, pixels: Int) -> List<Memb
   })
 }
 
-// Returns a turn for each share that should be evened out. Those that have a place in common,
-// directly or through others, are linked. A share is left alone if it would tie together sizes that
-// are over a pixel apart, since evening those out would change the layout and not just round it.
-pub fn link(shares: [Share]) -> (List<Turn>, Ties) {
+// Takes the members of each share, and returns a turn for each that isn't left alone. Those that
+// have a place in common, directly or through others, are linked. A share is left alone if it would
+// tie together sizes that are over a pixel apart, since evening those out would change the layout
+// and not just round it.
+pub fn link(shares: [List<Member>]) -> (List<Turn>, Ties) {
   var wishes = List<Wish>(), sets = UnionFind(), owners = Map<Place, Size>()
   var extremes = Map<Size, [Int; 2]>()
-  for share in shares {
-    // These are bound to be equal anyway. If there are more elsewhere, their best chance to match
-    // is for each share to take its nearest size.
-    members = share.members
-    if not share.is_split and members.all(member => member.place == members[0].place) { continue }
-
+  for members in shares {
     var sizes = members.map(member => member.size)
     for member in members {
       if owners.get(member.place) is some(owner) { sizes.extend(extremes[sets.find(owner)]) }

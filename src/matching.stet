@@ -1,15 +1,15 @@
 // Gives matching items one size, in the room that the strokes left.
 import ./axis { Axis, AxisItem, hides_nothing, resizes_no_panel }
-import ./linking { Share, Ties, link }
+import ./linking { Ties, link }
 import ./placing { place_matching }
 import ./solver { meets_all }
 import ./strokes { build_on }
 import ./turns { grant_turns }
-import ./wishes { leeways_on, spans_of }
+import ./wishes { Member, leeways_on, spans_of }
 
-// Starts from a frame's axes once they've been placed, and places them again. Shares that come
-// earlier get room first.
-pub fn equalize(edit axes: [Axis; 2], shares: [Share], items: [List<AxisItem>; 2]) -> Ties {
+// Starts from a frame's axes once they've been placed, and places them again. It takes the members
+// of each share, and those that come earlier get room first.
+pub fn equalize(edit axes: [Axis; 2], shares: [List<Member>], items: [List<AxisItem>; 2]) -> Ties {
   claim build_on(axes, old axes)
   claim every at in 0..2 {
     hides_nothing(axes[at].solver.pixels, (old axes)[at].solver.pixels, items[at])
