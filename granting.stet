@@ -19,8 +19,20 @@ type Share {
   follows: Length?,
 }
 
-fn Share.has(self, dimension: Dimension) -> Bool {
-  @lengths.any(length => length.dimension == dimension)
+// A frame's shares, in the order that their requests were made, and the dimensions that they're in.
+// It needn't have a group in both, so its axes are numbered as in that list.
+type Agenda { shares: List<Share>, dimensions: List<Dimension> }
+
+fn Agenda.new(take shares: List<Share>) -> Agenda {
+  dimensions = Dimension.all.filter(dimension => {
+    shares.any(share => share.lengths.any(length => length.dimension == dimension))
+  })
+
+  Agenda { shares, dimensions }
+}
+
+fn Agenda.place(self, dimension: Dimension, span: Span) -> Place {
+  :on(@dimensions.find(dimension) else panic("a share is in this dimension"), span)
 }
 
 fn Request.lengths(self) -> List<Length> {
@@ -41,29 +53,98 @@ fn Length.home(self, groupings: [Grouping; 2]) -> Size {
   groupings[Int(@dimension)].homes[Int(@item)]
 }
 
-// Moves the edges of a draft's groups to where the requests need them.
-fn Layout.grant_requests(self, edit groups: [Groups; 2], groupings: [Grouping; 2], scale: Fraction)
-    fails LayoutError {
-  proved require @is_grouping(groupings[0], :width) and @is_grouping(groupings[1], :height)
-  claim if fails { not @is_in_range(scale) }
-  claim @stem_from(groups[0], (old groups)[0], :width)
-  claim @stem_from(groups[1], (old groups)[1], :height)
+// Returns where the edges of a draft's groups go, once the requests have moved them.
+fn Layout.grant_requests(
+  self,
+  take groups: [Groups; 2],
+  groupings: [Grouping; 2],
+  scale: Fraction,
+) -> [Rulers; 2] fails LayoutError {
+  spec drafted = old groups
 
-  shares = @shares(groupings)
-  var ties = Map<Size, Ties>()
+  proved require @is_grouping(groupings[0], :width) and @is_grouping(groupings[1], :height)
+  proved require every at in 0..2 {
+    every _, group in groups[at] { group.axis.solver.pixels.size == group.edges.positions.size }
+  }
+
+  claim if fails { not @is_in_range(scale) }
+  claim if succeeds { @are_granted(result[0], drafted[0], :width) }
+  claim if succeeds { @are_granted(result[1], drafted[1], :height) }
+
+  agendas = @agendas(groupings)
+  var rulers = [rulers_of(groups[0]), rulers_of(groups[1])], ties = Map<Size, Ties>()
+  proof @unmoved_rulers_are_granted(rulers[0], groups[0], :width)
+  proof @unmoved_rulers_are_granted(rulers[1], groups[1], :height)
 
   // A frame comes after those around it, whose sizes it may have to follow.
-  for frame in shares.keys().sorted() {
-    invariant @stem_from(groups[0], (old groups)[0], :width)
-    invariant @stem_from(groups[1], (old groups)[1], :height)
+  for frame in agendas.keys().sorted() {
+    invariant @are_granted(rulers[0], drafted[0], :width) and is_part_of(groups[0], drafted[0])
+    invariant @are_granted(rulers[1], drafted[1], :height) and is_part_of(groups[1], drafted[1])
 
-    members = @members(shares[frame], groups, groupings, ties, scale)
-    ties[frame] = @grant_shares(edit groups, groupings, frame, shares[frame], members)
+    members = @members(frame, agendas, rulers, groupings, ties, scale)
+    dimensions = agendas[frame].dimensions
+    items = dimensions.map(dimension => {
+      edges = rulers[Int(dimension)][frame].edges
+      @axis_items(groupings[Int(dimension)].items[frame], edges, dimension)
+    })
+
+    var axes = take_axes(edit groups, frame, dimensions)
+    ties[frame] = equalize(edit axes, members, items)
+    prove every at, dimension in dimensions {
+      drafted[Int(dimension)].get(frame) is some(group)
+        and axes[at].solver.pixels.size == group.axis.solver.pixels.size
+        and @may_move_to(axes[at].solver.pixels, group, frame, dimension)
+    } by {
+      group = drafted[Int(dimensions[at])][frame]
+      @guarding_works(items[at], axes[at].solver, group, frame, dimensions[at])
+    }
+
+    move_rulers(edit rulers, frame, dimensions, axes)
+  }
+
+  rulers
+}
+
+// A group isn't needed once its axis has been taken, as its ruler has its edges.
+fn take_axes(edit groups: [Groups; 2], frame: Size, dimensions: [Dimension]) -> List<Axis> {
+  claim is_part_of(groups[0], (old groups)[0]) and is_part_of(groups[1], (old groups)[1])
+  claim result.size == dimensions.size and every at, dimension in dimensions {
+    (old groups)[Int(dimension)].get(frame) is some(group) and identical(result[at], group.axis)
+  }
+
+  var axes = List<Axis>()
+  for dimension in dimensions {
+    group = groups[Int(dimension)].swap_remove(frame) else panic("a share's home has a group")
+    axes.push(take group.axis)
+  }
+
+  axes
+}
+
+fn move_rulers(edit rulers: [Rulers; 2], frame: Size, dimensions: [Dimension], axes: [Axis]) {
+  proved require axes.size == dimensions.size and every at, dimension in dimensions {
+    rulers[Int(dimension)].get(frame) is some(ruler)
+      and ruler.pixels.size == axes[at].solver.pixels.size
+  }
+
+  claim every dimension: Dimension {
+    every other, before in (old rulers)[Int(dimension)] {
+      rulers[Int(dimension)].get(other) is some(ruler)
+        and ruler.edges == before.edges
+        and (ruler.pixels == before.pixels
+          or (other == frame and any at, axis in axes {
+            dimensions[at] == dimension and ruler.pixels == axis.solver.pixels
+          }))
+    }
+  }
+
+  for at, axis in axes {
+    proof axis.solver.keeps_order()
+    rulers[Int(dimensions[at])][frame].move_to(axis.solver.pixels)
   }
 }
 
-// Returns each frame's shares of the requests, in the order that they were made.
-fn Layout.shares(self, groupings: [Grouping; 2]) -> Map<Size, List<Share>> {
+fn Layout.agendas(self, groupings: [Grouping; 2]) -> Map<Size, Agenda> {
   claim if @requests.is_empty() { result.is_empty() }
 
   var shares = Map<Size, List<Share>>()
@@ -79,39 +160,48 @@ fn Layout.shares(self, groupings: [Grouping; 2]) -> Map<Size, List<Share>> {
     }
   }
 
-  shares
+  var agendas = Map<Size, Agenda>()
+  for frame, list in take shares { agendas[frame] = Agenda(list) }
+  agendas
 }
 
 // Returns the members of each of a frame's shares that has anything to even out. This frame's
-// groups are still as they were drafted. The frames further out have been granted their shares, and
+// rulers are still as they were drafted. The frames further out have been granted their shares, and
 // `ties` has how those were linked.
 fn Layout.members(
   self,
-  shares: [Share],
-  groups: [Groups; 2],
+  frame: Size,
+  agendas: Map<Size, Agenda>,
+  rulers: [Rulers; 2],
   groupings: [Grouping; 2],
   ties: Map<Size, Ties>,
   scale: Fraction,
 ) -> List<List<Member>> fails LayoutError {
   claim if fails { not @is_in_range(scale) }
 
-  shares.filter_map(share => {
+  agenda = agendas[frame]
+  agenda.shares.filter_map(share => {
     var members = share.lengths.map(length => {
-      (extent, axis) = (@items[length.item].along(length.dimension), Int(length.dimension))
-      group = groups[axis][length.home(groupings)]
+      extent = @items[length.item].along(length.dimension)
+      ruler = rulers[Int(length.dimension)][frame]
+      span = extent.span(ruler.edges)
       Member {
-        place: :on(axis, extent.span(group.edges)),
+        place: agenda.place(length.dimension, span),
         size: scaled(extent.size, scale),
-        leeway: if share.is_square { extent.leeway(group.size_of(extent), scale) } else { none },
+        leeway: if share.is_square {
+          extent.leeway(span.length(ruler.pixels), scale)
+        } else {
+          none
+        },
       }
     })
 
-    if share.follows is some(outer) {
-      (extent, axis) = (@items[outer.item].along(outer.dimension), Int(outer.dimension))
-      frame = outer.home(groupings)
-      group = groups[axis][frame]
-      place = Place.on(axis, extent.span(group.edges))
-      members.extend(ties[frame].stand_ins(frame, place, group.size_of(extent)))
+    if share.follows is some(side) {
+      outer = side.home(groupings)
+      ruler = rulers[Int(side.dimension)][outer]
+      span = @items[side.item].along(side.dimension).span(ruler.edges)
+      place = agendas[outer].place(side.dimension, span)
+      members.extend(ties[outer].stand_ins(outer, place, span.length(ruler.pixels)))
     }
 
     // Members in one place are bound to be equal. But if there are more elsewhere, their best
@@ -131,47 +221,6 @@ fn Extent.leeway(self, drafted: Int, scale: Fraction) -> Leeway? {
   (low, high) = subpixels.near(@size, scale)
   leeway = Leeway { low, high }
   if leeway.has(drafted) { leeway } else { none }
-}
-
-fn Layout.grant_shares(
-  self,
-  edit groups: [Groups; 2],
-  groupings: [Grouping; 2],
-  frame: Size,
-  shares: [Share],
-  members: [List<Member>],
-) -> Ties {
-  proved require @is_grouping(groupings[0], :width) and @is_grouping(groupings[1], :height)
-  proved require not @requests.is_empty()
-  claim @stem_from(groups[0], (old groups)[0], :width)
-  claim @stem_from(groups[1], (old groups)[1], :height)
-
-  // A frame needn't have a group in both dimensions, so only those with shares lend their axes.
-  has_widths = shares.any(share => share.has(:width))
-  has_heights = shares.any(share => share.has(:height))
-  var axes = [Axis.blank(), Axis.blank()], items = [List<AxisItem>(), List<AxisItem>()]
-  if has_widths {
-    items[0] = @axis_items(groupings[0].items[frame], groups[0][frame].edges, :width)
-    swap(edit axes[0], edit groups[0][frame].axis)
-  }
-
-  if has_heights {
-    items[1] = @axis_items(groupings[1].items[frame], groups[1][frame].edges, :height)
-    swap(edit axes[1], edit groups[1][frame].axis)
-  }
-
-  ties = equalize(edit axes, members, items)
-  if has_widths {
-    swap(edit axes[0], edit groups[0][frame].axis)
-    proof @guarding_works(items[0], groups[0][frame], (old groups)[0][frame], frame, :width)
-  }
-
-  if has_heights {
-    swap(edit axes[1], edit groups[1][frame].axis)
-    proof @guarding_works(items[1], groups[1][frame], (old groups)[1][frame], frame, :height)
-  }
-
-  ties
 }
 
 fn Layout.axis_items(self, items: [Size], edges: Edges, dimension: Dimension) -> List<AxisItem> {

@@ -142,35 +142,6 @@ spec fn Layout.follows(self, rects: [PixelRect], groups: Groups, dimension: Dime
   }
 }
 
-// The group is a drafted one, and requests have only moved its edges as they may.
-spec fn Layout.stems_from(
-  self,
-  group: Group,
-  drafted: Group,
-  frame: Int,
-  dimension: Dimension,
-) -> Bool {
-  group.edges == drafted.edges
-    and group.axis.solver.builds_on(drafted.axis.solver)
-    and every i, item in @items {
-      span = item.along(dimension).span(drafted.edges)
-      if @home(i, dimension) == frame {
-        @may_become(
-          i,
-          dimension,
-          span.size_in(drafted.axis.solver.pixels),
-          span.size_in(group.axis.solver.pixels),
-        )
-      }
-    }
-}
-
-spec fn Layout.stem_from(self, groups: Groups, drafted: Groups, dimension: Dimension) -> Bool {
-  (every frame, _ in groups { drafted.has(frame) }) and every frame, earlier in drafted {
-    groups.get(frame) is some(group) and @stems_from(group, earlier, frame, dimension)
-  }
-}
-
 // These have the span of each of the frame's items, and say which are panels.
 spec fn Layout.has_axis_items(
   self,
@@ -189,21 +160,6 @@ spec fn Layout.has_axis_items(
   }
 }
 
-proof fn Layout.guarding_works(
-  self,
-  items: [AxisItem],
-  group: Group,
-  drafted: Group,
-  frame: Int,
-  dimension: Dimension,
-) {
-  require not @requests.is_empty() and @has_axis_items(items, drafted.edges, frame, dimension)
-  require group.edges == drafted.edges and group.axis.solver.builds_on(drafted.axis.solver)
-  require hides_nothing(group.axis.solver.pixels, drafted.axis.solver.pixels, items)
-  require resizes_no_panel(group.axis.solver.pixels, drafted.axis.solver.pixels, items)
-  claim @stems_from(group, drafted, frame, dimension)
-}
-
 spec fn are_rulers_of(rulers: Rulers, groups: Groups) -> Bool {
   every frame, group in groups {
     rulers.get(frame) is some(ruler)
@@ -212,46 +168,61 @@ spec fn are_rulers_of(rulers: Rulers, groups: Groups) -> Bool {
   }
 }
 
-// The ruler is where the requests moved a drafted group's edges.
-spec fn Layout.is_granted(
+// Requests may move a drafted group's edges to these pixels.
+spec fn Layout.may_move_to(
   self,
-  ruler: Ruler,
+  pixels: [Int],
   group: Group,
   frame: Int,
   dimension: Dimension,
 ) -> Bool {
   opaque
 
-  ruler.edges == group.edges
-    and group.axis.solver.allows(ruler.pixels)
-    and every i, item in @items {
-      span = item.along(dimension).span(group.edges)
-      if @home(i, dimension) == frame {
-        @may_become(
-          i,
-          dimension,
-          span.size_in(group.axis.solver.pixels),
-          span.size_in(ruler.pixels),
-        )
-      }
+  group.axis.solver.allows(pixels) and every i, item in @items {
+    span = item.along(dimension).span(group.edges)
+    if @home(i, dimension) == frame {
+      @may_become(i, dimension, span.size_in(group.axis.solver.pixels), span.size_in(pixels))
     }
-}
-
-spec fn Layout.are_granted(self, rulers: Rulers, groups: Groups, dimension: Dimension) -> Bool {
-  every frame, group in groups {
-    rulers.get(frame) is some(ruler) and @is_granted(ruler, group, frame, dimension)
   }
 }
 
-proof fn Layout.rulers_are_granted(
+proof fn Layout.guarding_works(
+  self,
+  items: [AxisItem],
+  solver: Solver,
+  drafted: Group,
+  frame: Int,
+  dimension: Dimension,
+) {
+  require not @requests.is_empty() and @has_axis_items(items, drafted.edges, frame, dimension)
+  require solver.builds_on(drafted.axis.solver)
+  require hides_nothing(solver.pixels, drafted.axis.solver.pixels, items)
+  require resizes_no_panel(solver.pixels, drafted.axis.solver.pixels, items)
+  claim @may_move_to(solver.pixels, drafted, frame, dimension)
+}
+
+spec fn is_part_of(groups: Groups, all: Groups) -> Bool {
+  every frame, group in groups { all.get(frame) is some(same) and identical(group, same) }
+}
+
+// Each ruler is where the requests moved a drafted group's edges.
+spec fn Layout.are_granted(self, rulers: Rulers, groups: Groups, dimension: Dimension) -> Bool {
+  every frame, group in groups {
+    rulers.get(frame) is some(ruler)
+      and ruler.edges == group.edges
+      and ruler.pixels.size == group.axis.solver.pixels.size
+      and @may_move_to(ruler.pixels, group, frame, dimension)
+  }
+}
+
+proof fn Layout.unmoved_rulers_are_granted(
   self,
   rulers: Rulers,
   groups: Groups,
-  drafted: Groups,
   dimension: Dimension,
 ) {
-  require are_rulers_of(rulers, groups) and @stem_from(groups, drafted, dimension)
-  claim @are_granted(rulers, drafted, dimension)
+  require are_rulers_of(rulers, groups)
+  claim @are_granted(rulers, groups, dimension)
 }
 
 // The device's pixel from which an item's home counts its own. It depends only on earlier items.
@@ -361,7 +332,7 @@ proof fn Layout.item_follows(
 
   frame = @home(i, dimension)
   prove groups.has(frame) and rulers.has(frame)
-  prove @is_granted(rulers[frame], groups[frame], frame, dimension)
+  prove @may_move_to(rulers[frame].pixels, groups[frame], frame, dimension)
   extent.is_in_order()
   rulers[frame].keeps_order()
 }
@@ -386,7 +357,7 @@ proof fn Layout.group_is_tidy(
 
   (ruler, group) = (rulers[frame], groups[frame])
   prove @is_group(group, frame, dimension, scale, max_shift)
-    and @is_granted(ruler, group, frame, dimension)
+    and @may_move_to(ruler.pixels, group, frame, dimension)
   prove @has_edges(ruler.edges, frame, dimension) and @suits(group.far_edge, frame, dimension)
   @item_follows(frame, rects, rulers, groups, dimension, scale, max_shift)
   prove if group.far_edge is :at(size) { size == rects[frame].length(dimension) }

@@ -344,7 +344,7 @@ proof fn Layout.room_is_used(
   if @has_room_for_strokes(scale, max_shift) {
     // The root's ruler measures the strokes outside, and its group held them to their widths.
     @group_is_tidy(0, rects, rulers, groups, dimension, scale, max_shift)
-    prove @is_granted(rulers[0], groups[0], 0, dimension)
+    prove @may_move_to(rulers[0].pixels, groups[0], 0, dimension)
     @fitting_gives_nearest_widths(
       rects,
       draft.families,

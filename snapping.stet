@@ -45,15 +45,11 @@ pub fn Layout.snap(self, scale: Fraction, max_shift: Size? = none) -> Snapped fa
   if scale.numerator <= 0 { fail :scale_not_positive }
 
   // The draft can't see the requests, so it's the same with or without them.
-  var draft = @without_requests().draft(scale, max_shift)
+  draft = @without_requests().draft(scale, max_shift)
   proof @shares_draft(@without_requests(), draft, scale, max_shift)
   spec drafted = draft
-  @grant_requests(edit draft.groups, draft.groupings, scale)
-  across = rulers_of(draft.groups[0])
-  down = rulers_of(draft.groups[1])
-  proof @rulers_are_granted(across, draft.groups[0], drafted.groups[0], :width)
-  proof @rulers_are_granted(down, draft.groups[1], drafted.groups[1], :height)
-  Draft { groupings, thicknesses, widths, .. } = draft
+  Draft { groupings, groups, thicknesses, widths, .. } = take draft
+  [across, down] = @grant_requests(groups, groupings, scale)
   rects = @rects(groupings, across, down, scale)
   proof @groups_are_tidy(rects, across, drafted.groups[0], :width, scale, max_shift)
   proof @groups_are_tidy(rects, down, drafted.groups[1], :height, scale, max_shift)

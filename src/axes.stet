@@ -1,16 +1,26 @@
-// Grants demands on a frame's two axes as one. Their grants share one sequence of numbers, so it's
-// clear which of two came later.
+// Grants demands on a frame's axes as one. It has one or two, and there's a list of demands for
+// each. Their grants share one sequence of numbers, so it's clear which of two came later.
 import ./axis { Axis }
 import ./solver { Conflict, Demand, Grant }
-import ./strokes { build_on }
 
-pub fn latest_grant(axes: [Axis; 2]) -> Grant {
-  max(axes[0].solver.latest_grant, axes[1].solver.latest_grant)
+// All that the earlier axes had granted is still granted.
+pub spec fn keep_grants(axes: [Axis], earlier: [Axis]) -> Bool {
+  axes.size == earlier.size and every at, axis in axes { axis.solver.builds_on(earlier[at].solver) }
 }
 
-// Grants all of the demands and returns none, or changes neither axis and says why not.
-pub fn grant(edit axes: [Axis; 2], wanted: [List<Demand>; 2]) -> Conflict? {
-  claim build_on(axes, old axes) and latest_grant(axes) > latest_grant(old axes)
+pub fn latest_grant(axes: [Axis]) -> Grant {
+  claim every axis in axes { axis.solver.latest_grant <= result }
+  claim result == 0 or any axis in axes { axis.solver.latest_grant == result }
+
+  var latest: Grant = 0
+  for axis in axes { latest = max(latest, axis.solver.latest_grant) }
+  latest
+}
+
+// Grants all of the demands and returns none, or changes no axis and says why not.
+pub fn grant(edit axes: [Axis], wanted: [List<Demand>]) -> Conflict? {
+  require not axes.is_empty()
+  claim keep_grants(axes, old axes) and latest_grant(axes) > latest_grant(old axes)
 
   latest = latest_grant(axes)
   if foresee(edit axes, wanted) is some(conflict) {
@@ -18,25 +28,48 @@ pub fn grant(edit axes: [Axis; 2], wanted: [List<Demand>; 2]) -> Conflict? {
     return conflict
   }
 
-  axes[0].solver.skip_to(latest)
-  axes[1].solver.skip_to(latest)
-  if axes[0].solver.grant_and_learn(wanted[0]) is some(conflict) { return conflict }
-  conflict = try axes[1].solver.grant_and_learn(wanted[1])
-  axes[0].solver.undo()
-  conflict
+  for edit axis in axes { axis.solver.skip_to(latest) }
+  for at in 0..axes.size {
+    invariant keep_grants(axes, old axes) and every other, axis in axes {
+      if other < at {
+        axis.solver.latest_grant > latest and axis.solver.undoes_to((old axes)[other].solver)
+      } else {
+        axis.solver.latest_grant >= latest
+      }
+    }
+
+    conflict = axes[at].solver.grant_and_learn(wanted[at]) else continue
+    for done in 0..at {
+      invariant keep_grants(axes, old axes) and axes[at].solver.latest_grant > latest
+      invariant every other in done..at { axes[other].solver.undoes_to((old axes)[other].solver) }
+
+      axes[done].solver.undo()
+    }
+
+    return conflict
+  }
+
+  none
 }
 
 // Says why the demands can't be met, if that's plain without a search.
-pub fn foresee(edit axes: [Axis; 2], wanted: [List<Demand>; 2]) -> Conflict? {
-  axes[0].solver.foresee(wanted[0]) else axes[1].solver.foresee(wanted[1])
-}
+pub fn foresee(edit axes: [Axis], wanted: [List<Demand>]) -> Conflict? {
+  claim keep_grants(axes, old axes)
 
-pub fn revoke(edit axes: [Axis; 2], number: Grant) {
-  proved require number > 0
-  claim every earlier: [Axis; 2] {
-    if build_on(old axes, earlier) and number > latest_grant(earlier) { build_on(axes, earlier) }
+  for at, edit axis in axes {
+    if axis.solver.foresee(wanted[at]) is some(conflict) { return conflict }
   }
 
-  axes[0].solver.revoke(number)
-  axes[1].solver.revoke(number)
+  none
+}
+
+pub fn revoke(edit axes: [Axis], number: Grant) {
+  proved require number > 0
+  claim every earlier: List<Axis> {
+    if keep_grants(old axes, earlier) and number > latest_grant(earlier) {
+      keep_grants(axes, earlier)
+    }
+  }
+
+  for edit axis in axes { axis.solver.revoke(number) }
 }

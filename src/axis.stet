@@ -90,9 +90,6 @@ fn pinned_edges(frame: Span, is_sheet: Bool) -> List<Size> {
   if is_sheet { [frame.start] } else { [frame.start, frame.end] }
 }
 
-// Stands in for an axis that has nothing on it.
-pub fn Axis.blank() -> Axis { Axis([0], Span { start: 0, end: 0 }, :nearest, none) }
-
 // Stops later demands from taking more than half of any item, or of any gap between neighboring
 // edges. An item that only got a pixel by rounding up keeps it, but such a gap may close. A panel
 // keeps just the size that it has. The limits are granted too, and have to be met already.

@@ -30,6 +30,12 @@ pub fn Ruler.new(take edges: Edges, take pixels: List<Int>) -> Ruler {
   Ruler { edges, pixels }
 }
 
+pub fn Ruler.move_to(edit self, take pixels: List<Int>) {
+  proved require pixels.size == @pixels.size and pixels.is_sorted()
+
+  @pixels = pixels
+}
+
 // The position has to be one of those that were gathered.
 pub fn Ruler.pixel(self, position: Fraction) -> Int {
   claim @puts(position, result)

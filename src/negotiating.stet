@@ -1,9 +1,8 @@
 // Grants a wish at the closest size that fits. If none does, the earlier wish that's in its way is
 // asked to change by a pixel.
-import ./axes as both { latest_grant }
+import ./axes as together { keep_grants, latest_grant }
 import ./axis { Axis }
 import ./solver { Grant }
-import ./strokes { build_on }
 import ./subpixels { per_pixel }
 import ./wishes { Wish }
 
@@ -19,14 +18,14 @@ type Outcome = granted(Int) | blocked_by(Grant)
 type Refusal { wish: Wish, blocker: Grant }
 
 // Nothing that the base had granted has been revoked, or can be.
-pub spec fn can_negotiate(axes: [Axis; 2], negotiable: Negotiable, base: [Axis; 2]) -> Bool {
-  build_on(axes, base) and every grant, _ in negotiable { grant > latest_grant(base) }
+pub spec fn can_negotiate(axes: [Axis], negotiable: Negotiable, base: [Axis]) -> Bool {
+  keep_grants(axes, base) and every grant, _ in negotiable { grant > latest_grant(base) }
 }
 
 // Returns whether the wish was granted.
-pub fn grant_wish(edit axes: [Axis; 2], edit negotiable: Negotiable, wish: Wish) -> Bool {
+pub fn grant_wish(edit axes: [Axis], edit negotiable: Negotiable, wish: Wish) -> Bool {
   proved require not negotiable.has(0)
-  claim every base: [Axis; 2] {
+  claim every base: List<Axis> {
     if can_negotiate(old axes, old negotiable, base) { can_negotiate(axes, negotiable, base) }
   }
 
@@ -38,7 +37,7 @@ pub fn grant_wish(edit axes: [Axis; 2], edit negotiable: Negotiable, wish: Wish)
     :blocked_by(grant) => {
       if negotiable.get(grant)?.was_asked == true { return false }
       earlier = negotiable.swap_remove(grant) else return false
-      both.revoke(edit axes, grant)
+      together.revoke(edit axes, grant)
       if negotiate(edit axes, earlier, [wish]) { return true }
       negotiable[latest_grant(axes)] = Granted { ..earlier, was_asked: true }
       false
@@ -48,21 +47,21 @@ pub fn grant_wish(edit axes: [Axis; 2], edit negotiable: Negotiable, wish: Wish)
 
 // A size that has changed may have been what was in a refused wish's way, and one that hasn't may
 // still make room.
-pub fn reconsider(edit axes: [Axis; 2], edit negotiable: Negotiable, refused: [Wish]) {
+pub fn reconsider(edit axes: [Axis], edit negotiable: Negotiable, refused: [Wish]) {
   proved require not negotiable.has(0)
-  claim every base: [Axis; 2] {
-    if can_negotiate(old axes, old negotiable, base) { build_on(axes, base) }
+  claim every base: List<Axis> {
+    if can_negotiate(old axes, old negotiable, base) { keep_grants(axes, base) }
   }
 
   refusals = retry(edit axes, refused)
   var has_changed = false
   for grant, blocked in refusals.group_by(refusal => refusal.blocker) {
-    invariant not negotiable.has(0) and every base: [Axis; 2] {
+    invariant not negotiable.has(0) and every base: List<Axis> {
       if can_negotiate(old axes, old negotiable, base) { can_negotiate(axes, negotiable, base) }
     }
 
     earlier = negotiable.swap_remove(grant) else continue
-    both.revoke(edit axes, grant)
+    together.revoke(edit axes, grant)
     if negotiate(edit axes, earlier, blocked.map(refusal => refusal.wish)) { has_changed = true }
   }
 
@@ -70,8 +69,8 @@ pub fn reconsider(edit axes: [Axis; 2], edit negotiable: Negotiable, refused: [W
 }
 
 // Grants the wishes that fit as things stand, and returns the rest.
-fn retry(edit axes: [Axis; 2], wishes: [Wish]) -> List<Refusal> {
-  claim build_on(axes, old axes)
+fn retry(edit axes: [Axis], wishes: [Wish]) -> List<Refusal> {
+  claim keep_grants(axes, old axes)
 
   var refusals = List<Refusal>()
   for wish in wishes {
@@ -83,13 +82,13 @@ fn retry(edit axes: [Axis; 2], wishes: [Wish]) -> List<Refusal> {
   refusals
 }
 
-fn grant_closest_size(edit axes: [Axis; 2], wish: Wish) -> Outcome {
-  claim build_on(axes, old axes)
+fn grant_closest_size(edit axes: [Axis], wish: Wish) -> Outcome {
+  claim keep_grants(axes, old axes)
   claim result is not :granted(_) or latest_grant(axes) > latest_grant(old axes)
 
   var size: Int? = wish.ideal_size(), blocker: Grant = 0
   while size is some(tried) and wish.may_have(tried) {
-    conflict = both.grant(edit axes, wish.at_size(tried)) else return :granted(tried)
+    conflict = together.grant(edit axes, wish.at_size(tried, axes.size)) else return :granted(tried)
     blocker = max(blocker, conflict.chain.blocker)
     size = wish.size_after(tried, conflict)
   }
@@ -99,22 +98,22 @@ fn grant_closest_size(edit axes: [Axis; 2], wish: Wish) -> Outcome {
 
 // Grants a revoked share again, a pixel larger or smaller if that makes room for one of the wishes.
 // Equal columns with equal gutters often fill their row at only one of those sizes.
-fn negotiate(edit axes: [Axis; 2], earlier: Granted, wishes: [Wish]) -> Bool {
-  claim build_on(axes, old axes) and latest_grant(axes) > latest_grant(old axes)
+fn negotiate(edit axes: [Axis], earlier: Granted, wishes: [Wish]) -> Bool {
+  claim keep_grants(axes, old axes) and latest_grant(axes) > latest_grant(old axes)
 
   step = if earlier.wish.mean > earlier.size * per_pixel { 1 } else { -1 }
   for size in [earlier.size + step, earlier.size - step] {
     if not earlier.wish.may_have(size) { continue }
-    if both.grant(edit axes, earlier.wish.at_size(size)) is not none { continue }
+    if together.grant(edit axes, earlier.wish.at_size(size, axes.size)) is not none { continue }
     trial = latest_grant(axes)
     for wish in wishes {
       if grant_closest_size(edit axes, wish) is :granted(_) { return true }
     }
 
-    both.revoke(edit axes, trial)
+    together.revoke(edit axes, trial)
   }
 
-  if both.grant(edit axes, earlier.wish.at_size(earlier.size)) is not none {
+  if together.grant(edit axes, earlier.wish.at_size(earlier.size, axes.size)) is not none {
     panic("this size fitted before")
   }
 

@@ -83,6 +83,11 @@ pub spec fn Solver.builds_on(self, earlier: Solver) -> Bool {
     and @latest_grant >= earlier.latest_grant
 }
 
+// Undoing the latest grant would leave all that the earlier solver had granted.
+pub spec fn Solver.undoes_to(self, earlier: Solver) -> Bool {
+  @can_undo() and earlier.links.is_prefix_of(@checkpoint.links)
+}
+
 pub proof fn Solver.meets_earlier(self, earlier: Solver) {
   require @builds_on(earlier)
   claim earlier.allows(@pixels)

@@ -1,4 +1,5 @@
 // Gives strokes their widths, before anything else is given room.
+import ./axes { keep_grants }
 import ./axis { Axis }
 import ./solver { Demand, Solver, Span, demands, meets_all }
 import ./subpixels { is_rounded }
@@ -10,7 +11,7 @@ pub data Family { thickness: Int, spans: [List<Span>; 2] }
 pub fn fix_widths(edit axes: [Axis; 2], families: [Family]) -> List<Int> {
   claim result.size == families.size
   claim every at, width in result { is_rounded(width, families[at].thickness) }
-  claim build_on(axes, old axes)
+  claim keep_grants(axes, old axes)
 
   // If there's room for every stroke at its nearest width, that's what each is held to.
   claim if have_room(old axes, families) {
@@ -79,7 +80,7 @@ fn reserve(edit axis: Axis, take wanted: List<Demand>) {
 
 fn fix_width(edit axes: [Axis; 2], family: Family) -> Int {
   claim is_rounded(result, family.thickness)
-  claim build_on(axes, old axes)
+  claim keep_grants(axes, old axes)
   claim if have_room(old axes, [family]) {
     result == family.ideal() and add_family(axes, old axes, family)
   }
@@ -97,7 +98,7 @@ fn fix_width(edit axes: [Axis; 2], family: Family) -> Int {
 
 // Gives the width to the whole family, on both axes, or to none of it.
 fn grant_width(edit axes: [Axis; 2], family: Family, width: Int) -> Bool {
-  claim build_on(axes, old axes)
+  claim keep_grants(axes, old axes)
   claim if width == family.ideal() and have_room(old axes, [family]) {
     result and add_family(axes, old axes, family)
   }
@@ -131,10 +132,6 @@ fn Family.bounds(self, axis: Size) -> List<Demand> {
 fn Family.thinner(self) -> Int { max(subpixels.floor(@thickness), 1) }
 
 fn Family.thicker(self) -> Int { max(subpixels.ceil(@thickness), 1) }
-
-pub spec fn build_on(axes: [Axis; 2], earlier: [Axis; 2]) -> Bool {
-  axes[0].solver.builds_on(earlier[0].solver) and axes[1].solver.builds_on(earlier[1].solver)
-}
 
 pub spec fn Family.ideal(self) -> Int { max(subpixels.rounded(@thickness), 1) }
 

@@ -1,14 +1,13 @@
 // Gives a frame's wishes room: all at once if they fit, and otherwise in turn.
-import ./axes as both
+import ./axes as together { keep_grants }
 import ./axis { Axis }
 import ./linking { Turn }
 import ./negotiating { Negotiable, can_negotiate, grant_wish, reconsider }
 import ./solver { Demand }
-import ./strokes { build_on }
 import ./wishes { Wish, is_on }
 
-pub fn grant_turns(edit axes: [Axis; 2], turns: [Turn]) {
-  claim build_on(axes, old axes)
+pub fn grant_turns(edit axes: [Axis], turns: [Turn]) {
+  claim keep_grants(axes, old axes)
 
   for batch in batches(turns) {
     if not grant_at_once(edit axes, batch) { grant_in_turn(edit axes, batch) }
@@ -27,10 +26,10 @@ fn batches(turns: [Turn]) -> List<List<Turn>> {
 
 // Usually the wishes all fit at their ideal sizes. Then one grant does it, and the solver needn't
 // push the rest of a long list aside for each of its sections.
-fn grant_at_once(edit axes: [Axis; 2], turns: [Turn]) -> Bool {
-  claim build_on(axes, old axes)
+fn grant_at_once(edit axes: [Axis], turns: [Turn]) -> Bool {
+  claim keep_grants(axes, old axes)
 
-  var ideals = [List<Demand>(), List<Demand>()]
+  var ideals = List.filled(axes.size, List<Demand>())
   for turn in turns {
     wish = match turn.standing {
       :alone => turn.wish
@@ -39,20 +38,20 @@ fn grant_at_once(edit axes: [Axis; 2], turns: [Turn]) -> Bool {
     }
 
     if not wish.may_have(wish.ideal_size()) { return false }
-    for at, wanted in wish.at_size(wish.ideal_size()) { ideals[at].extend(wanted) }
+    for at, wanted in wish.at_size(wish.ideal_size(), axes.size) { ideals[at].extend(wanted) }
   }
 
-  both.grant(edit axes, ideals) is none
+  together.grant(edit axes, ideals) is none
 }
 
-fn grant_in_turn(edit axes: [Axis; 2], turns: [Turn]) {
-  claim build_on(axes, old axes)
+fn grant_in_turn(edit axes: [Axis], turns: [Turn]) {
+  claim keep_grants(axes, old axes)
 
   var negotiable = Negotiable(), refused = List<Wish>(), granted_sets = Set<Size>()
   for at, turn in turns {
     invariant can_negotiate(axes, negotiable, old axes)
 
-    for axis in 0..2 {
+    for axis in 0..axes.size {
       var preparation = axes[axis].solver.start_preparing(at, turns.size)
       while preparation.next_turn() is some(coming) {
         likely = likely_demands(edit axes, turns[coming].wish)
@@ -75,14 +74,15 @@ fn grant_in_turn(edit axes: [Axis; 2], turns: [Turn]) {
 }
 
 // Returns a wish's demands at the closest size that isn't plainly ruled out, if there is one.
-fn likely_demands(edit axes: [Axis; 2], wish: Wish) -> [List<Demand>; 2] {
-  claim build_on(axes, old axes)
+fn likely_demands(edit axes: [Axis], wish: Wish) -> List<List<Demand>> {
+  claim keep_grants(axes, old axes)
 
   var size: Int? = wish.ideal_size()
   while size is some(tried) and wish.may_have(tried) {
-    conflict = both.foresee(edit axes, wish.at_size(tried)) else return wish.at_size(tried)
+    wanted = wish.at_size(tried, axes.size)
+    conflict = together.foresee(edit axes, wanted) else return wanted
     size = wish.size_after(tried, conflict)
   }
 
-  [[], []]
+  List.filled(axes.size, List<Demand>())
 }

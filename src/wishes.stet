@@ -1,5 +1,4 @@
 // The items that should have one size, and the sizes that they may take.
-import ./axis { Axis }
 import ./solver { Conflict, Demand, Leeway, Span, demands }
 import ./subpixels
 
@@ -52,9 +51,9 @@ pub fn Wish.may_have(self, size: Int) -> Bool {
   @leeway.has(size) and @outer_sizes.all(outer => outer == size)
 }
 
-pub fn Wish.at_size(self, size: Int) -> [List<Demand>; 2] {
-  spans = spans_of(@members)
-  [demands(spans[0], :exactly, size), demands(spans[1], :exactly, size)]
+// Returns a list of demands for each axis.
+pub fn Wish.at_size(self, size: Int, axis_count: Size) -> List<List<Demand>> {
+  List.filled_by(axis_count, axis => demands(spans_on(@members, axis), :exactly, size))
 }
 
 // Returns the next size to try. The sizes that fit have no gaps between them, so each conflict
@@ -66,14 +65,12 @@ pub fn Wish.size_after(self, tried: Int, conflict: Conflict) -> Int? {
   tried + direction * conflict.excess.ceil_div(conflict.chain.growth.abs())
 }
 
-// Returns the members' spans on each axis.
-pub fn spans_of(members: [Member]) -> [List<Span>; 2] {
-  var spans = [List<Span>(), List<Span>()]
-  for member in members {
-    if member.place is :on(axis, span) { spans[axis].push(span) }
-  }
-
-  spans
+pub fn spans_on(members: [Member], axis: Size) -> List<Span> {
+  members.filter_map(member => if member.place is :on(at, span) and at == axis {
+    span
+  } else {
+    none
+  })
 }
 
 pub fn is_on(members: [Member], axis: Size) -> Bool {
@@ -96,9 +93,11 @@ pub fn leeways_on(members: [Member], axis: Size) -> List<Demand> {
   wanted.keys()
 }
 
-pub spec fn Member.keeps_to_leeway(self, axes: [Axis; 2]) -> Bool {
-  if @place is :on(axis, span) and axis < 2 and @leeway is some(leeway) {
-    leeway.low <= span.size_in(axes[axis].solver.pixels) <= leeway.high
+pub spec fn keep_to_leeways(members: [Member], axis: Int, pixels: [Int]) -> Bool {
+  every member in members {
+    if member.place is :on(at, span) and at == axis and member.leeway is some(leeway) {
+      leeway.low <= span.size_in(pixels) <= leeway.high
+    }
   }
 }
 
