@@ -202,11 +202,11 @@ spec fn Layout.is_in_range(self, scale: Fraction) -> Bool {
 }
 
 // These are the strokes' thicknesses, and no others.
-spec fn Layout.has_thicknesses(self, thicknesses: Edges) -> Bool {
+spec fn Layout.has_thicknesses(self, thicknesses: Thicknesses) -> Bool {
   (every stroke: Stroke {
-    if @is_marked(stroke) { thicknesses.positions.has(@thickness(stroke)) }
+    if @is_marked(stroke) { thicknesses.values.has(@thickness(stroke)) }
   })
-    and every size in thicknesses.positions {
+    and every size in thicknesses.values {
       any stroke: Stroke { @is_marked(stroke) and @thickness(stroke) == size }
     }
 }
@@ -215,7 +215,7 @@ spec fn Layout.lists_other_widths(
   self,
   rects: [PixelRect],
   reported: [Stroke],
-  thicknesses: Edges,
+  thicknesses: Thicknesses,
   widths: [Int],
 ) -> Bool {
   every stroke: Stroke {
@@ -228,14 +228,14 @@ proof fn Layout.widths_are_rounded(
   self,
   rects: [PixelRect],
   reported: [Stroke],
-  thicknesses: Edges,
+  thicknesses: Thicknesses,
   widths: [Int],
   scale: Fraction,
 ) {
   require scale.numerator > 0 and rects.size == @items.size and @has_thicknesses(thicknesses)
   require @lists_other_widths(rects, reported, thicknesses, widths)
-  require widths.size == thicknesses.positions.size and every at, width in widths {
-    is_rounded(width, subpixels.exactly(thicknesses.positions[at], scale))
+  require widths.size == thicknesses.values.size and every at, width in widths {
+    is_rounded(width, subpixels.exactly(thicknesses.values[at], scale))
   }
 
   claim @strokes_are_rounded(rects, reported, scale)
@@ -245,7 +245,7 @@ proof fn Layout.widths_are_rounded(
       subpixels.is_rounding(stroke.pixels(rects), @thickness(stroke), scale)
     }
   } by {
-    rank_keeps_place(thicknesses, @thickness(stroke), scale)
+    rank_keeps_value(thicknesses, @thickness(stroke), scale)
     subpixels.rounds_the_exact_length(stroke.pixels(rects), @thickness(stroke), scale)
   }
 }
@@ -254,7 +254,7 @@ spec fn Layout.has_family_width(
   self,
   stroke: Stroke,
   rects: [PixelRect],
-  thicknesses: Edges,
+  thicknesses: Thicknesses,
   widths: [Int],
 ) -> Bool {
   family = thicknesses.rank(@items[Int(stroke.item)].along(stroke.thickness).size)
@@ -303,10 +303,10 @@ spec fn Layout.has_edges(self, edges: Edges, frame: Int, dimension: Dimension) -
   0 <= frame < @items.size
     and (every i, item in @items {
       every side: Side {
-        if @is_in(i, frame, dimension) { edges.positions.has(item.along(dimension).edge(side)) }
+        if @is_in(i, frame, dimension) { edges.values.has(item.along(dimension).edge(side)) }
       }
     })
-    and every position in edges.positions {
+    and every position in edges.values {
       any i, item in @items {
         @is_in(i, frame, dimension)
           and (item.along(dimension).start == position or item.along(dimension).end == position)
@@ -328,36 +328,36 @@ spec fn Layout.can_place(
 
   extent = @items[frame].along(dimension)
   origin = if frame == 0 { fraction.zero } else { extent.start }
-  exact = edges.positions.map(position => subpixels.exactly_between(origin, position, scale))
+  exact = edges.values.map(position => subpixels.exactly_between(origin, position, scale))
   is_arrangement(pixels, exact, extent.span(edges), far_edge, max_shift)
 }
 
-proof fn rank_keeps_place(edges: Edges, position: Fraction, scale: Fraction) {
-  require edges.positions.has(position) and scale.numerator > 0
-  claim edges.rank(position) < edges.positions.size
-  claim subpixels.exactly(edges.positions[edges.rank(position)], scale)
-    == subpixels.exactly(position, scale)
+proof fn rank_keeps_value(ranking: Ranking, value: Fraction, scale: Fraction) {
+  require ranking.values.has(value) and scale.numerator > 0
+  claim ranking.rank(value) < ranking.values.size
+  claim subpixels.exactly(ranking.values[ranking.rank(value)], scale)
+    == subpixels.exactly(value, scale)
 
-  // The edge at that rank may be another fraction, but each is at most the other.
-  edges.rank_finds(position)
-  subpixels.scaling_keeps_order(edges.positions[edges.rank(position)], position, scale)
+  // The value at that rank may be another fraction, but each is at most the other.
+  ranking.rank_finds(value)
+  subpixels.scaling_keeps_order(ranking.values[ranking.rank(value)], value, scale)
 
   // The same holds the other way around, so the two are equal.
-  subpixels.scaling_keeps_order(position, edges.positions[edges.rank(position)], scale)
+  subpixels.scaling_keeps_order(value, ranking.values[ranking.rank(value)], scale)
 }
 
 proof fn rank_keeps_offset(edges: Edges, origin: Fraction, position: Fraction, scale: Fraction) {
-  require edges.positions.has(position) and scale.numerator > 0
-  claim edges.rank(position) < edges.positions.size
+  require edges.values.has(position) and scale.numerator > 0
+  claim edges.rank(position) < edges.values.size
   claim subpixels.rounded(
-    subpixels.exactly_between(origin, edges.positions[edges.rank(position)], scale)
+    subpixels.exactly_between(origin, edges.values[edges.rank(position)], scale)
   ) == nearest_offset(origin, position, scale)
 
-  // As in `rank_keeps_place`, the edge at that rank and the position are each at most the other.
-  subpixels.offsets_keep_order(origin, edges.positions[edges.rank(position)], position, scale)
+  // As in `rank_keeps_value`, the edge at that rank and the position are each at most the other.
+  subpixels.offsets_keep_order(origin, edges.values[edges.rank(position)], position, scale)
 
   // This is the other way around.
-  subpixels.offsets_keep_order(origin, position, edges.positions[edges.rank(position)], scale)
+  subpixels.offsets_keep_order(origin, position, edges.values[edges.rank(position)], scale)
   subpixels.rounding_an_offset_twice_is_harmless(origin, position, scale)
 }
 
@@ -382,7 +382,7 @@ proof fn Layout.arranging_stays_close(
   extent = @items[frame].along(dimension)
   origin = if frame == 0 { fraction.zero } else { extent.start }
   base = if frame == 0 { 0 } else { rects[frame].edge(dimension, :start) }
-  prove ruler.edges.positions.has(extent.edge(:end))
+  prove ruler.edges.values.has(extent.edge(:end))
   prove every i in 0..@items.size {
     every side: Side {
       if @is_in(i, frame, dimension) {

@@ -64,7 +64,7 @@ fn Layout.grant_requests(
 
   proved require @is_grouping(groupings[0], :width) and @is_grouping(groupings[1], :height)
   proved require every at in 0..2 {
-    every _, group in groups[at] { group.axis.solver.pixels.size == group.edges.positions.size }
+    every _, group in groups[at] { group.axis.solver.pixels.size == group.edges.values.size }
   }
 
   claim if fails { not @is_in_range(scale) }

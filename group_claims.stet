@@ -64,7 +64,7 @@ spec fn Layout.are_groups(
   max_shift: Size?,
 ) -> Bool {
   every frame, group in groups {
-    group.axis.solver.pixels.size == group.edges.positions.size
+    group.axis.solver.pixels.size == group.edges.values.size
       and @is_group(group, frame, dimension, scale, max_shift)
       and if group.far_edge is :at(size) {
         groups.has(@home(frame, dimension)) and size == @size_among(groups, frame, dimension)
@@ -282,7 +282,7 @@ proof fn Layout.frame_is_pinned(
     edges.rank(extent.end) < pixels.size and pixels[edges.rank(extent.end)] == size
   }
 
-  prove edges.positions.has(extent.edge(:start)) and edges.positions.has(extent.edge(:end))
+  prove edges.values.has(extent.edge(:start)) and edges.values.has(extent.edge(:end))
   rank_keeps_offset(edges, extent.start, extent.start, scale)
   prove nearest_offset(extent.start, extent.start, scale) == 0
   edges.rank_finds(extent.end)

@@ -41,7 +41,7 @@ fn Layout.draft_contents(
   self,
   edit groups: Groups,
   grouping: Grouping,
-  thicknesses: Edges,
+  thicknesses: Thicknesses,
   widths: [Int],
   dimension: Dimension,
   scale: Fraction,
@@ -88,7 +88,7 @@ fn Layout.draft_group(
   frame: Size,
   items: [Size],
   far_edge: FarEdge,
-  thicknesses: Edges,
+  thicknesses: Thicknesses,
   widths: [Int],
   dimension: Dimension,
   scale: Fraction,
@@ -99,7 +99,7 @@ fn Layout.draft_group(
   claim if fails { not @is_in_range(scale) }
   claim if succeeds {
     result.far_edge == far_edge
-      and result.axis.solver.pixels.size == result.edges.positions.size
+      and result.axis.solver.pixels.size == result.edges.values.size
       and @is_group(result, frame, dimension, scale, max_shift)
   }
 
@@ -115,7 +115,7 @@ fn Layout.settled(
   self,
   items: [Size],
   edges: Edges,
-  thicknesses: Edges,
+  thicknesses: Thicknesses,
   widths: [Int],
   dimension: Dimension,
   scale: Fraction,
@@ -131,7 +131,7 @@ fn Layout.settled(
   }
 
   spans.keys().sorted().map(rank => Settled {
-    thickness: scaled(thicknesses.positions[rank], scale),
+    thickness: scaled(thicknesses.values[rank], scale),
     width: widths[rank],
     spans: spans[rank],
   })
@@ -144,7 +144,7 @@ fn Group.size_of(self, extent: Extent) -> Int {
 
 fn rulers_of(groups: Groups) -> Rulers {
   proved require every _, group in groups {
-    group.axis.solver.pixels.size == group.edges.positions.size
+    group.axis.solver.pixels.size == group.edges.values.size
   }
 
   claim are_rulers_of(result, groups)

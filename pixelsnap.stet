@@ -6,10 +6,11 @@ pub module
 part snapping, grouping, granting, building_claims, claims, group_claims, room_claims
 
 import ./src/axis { Axis, AxisItem, FarEdge, hides_nothing, is_arrangement, resizes_no_panel }
-import ./src/edges { Edges, Ruler, gather }
+import ./src/edges { Edges, Ruler }
 import ./src/fraction { is_at_most, is_same, is_sum }
 import ./src/linking { Ties }
 import ./src/matching { equalize }
+import ./src/ranking { Ranking, gather }
 import ./src/solver { Leeway, Solver, Span }
 import ./src/strokes {
   Family, Settled, all_fit, enforce, fix_widths, has_room, have_room, hold_to_widths,

@@ -45,7 +45,7 @@ spec fn Layout.is_member(
   stroke: Stroke,
   rank: Int,
   span: Span,
-  thicknesses: Edges,
+  thicknesses: Thicknesses,
   edges: Edges,
   dimension: Dimension,
 ) -> Bool {
@@ -60,13 +60,13 @@ spec fn Layout.is_member(
 spec fn Layout.groups_strokes(
   self,
   families: [Family],
-  thicknesses: Edges,
+  thicknesses: Thicknesses,
   edges: Edges,
   dimension: Dimension,
   scale: Fraction,
 ) -> Bool {
-  families.size == thicknesses.positions.size and every rank, family in families {
-    family.thickness == subpixels.exactly(thicknesses.positions[rank], scale) and every span: Span {
+  families.size == thicknesses.values.size and every rank, family in families {
+    family.thickness == subpixels.exactly(thicknesses.values[rank], scale) and every span: Span {
       family.spans[Int(dimension)].has(span) == any stroke: Stroke {
         @is_member(stroke, rank, span, thicknesses, edges, dimension)
       }
@@ -104,7 +104,7 @@ proof fn Layout.solver_has_room(
   self,
   solver: Solver,
   families: [Family],
-  thicknesses: Edges,
+  thicknesses: Thicknesses,
   edges: Edges,
   dimension: Dimension,
   scale: Fraction,
@@ -116,7 +116,7 @@ proof fn Layout.solver_has_room(
     solver.allows(way) == @can_place(way, edges, 0, :nearest, dimension, scale, max_shift)
   }
 
-  require every position in edges.positions {
+  require every position in edges.values {
     subpixels.is_offset(subpixels.exactly_between(fraction.zero, position, scale))
   }
 
@@ -126,7 +126,7 @@ proof fn Layout.solver_has_room(
   prove every rects: List<PixelRect> {
     if @is_ideal(rects, dimension, scale, max_shift) { has_room(solver, families, Int(dimension)) }
   } by {
-    way = edges.positions.map(position => @pixel_of(position, rects, dimension))
+    way = edges.values.map(position => @pixel_of(position, rects, dimension))
     @ideal_is_arrangement(rects, way, edges, dimension, scale, max_shift)
     @ideal_fits(rects, way, families, thicknesses, edges, dimension, scale)
   }
@@ -162,11 +162,11 @@ proof fn Layout.ideal_is_arrangement(
   require scale.numerator > 0
     and @has_edges(edges, 0, dimension)
     and @is_ideal(rects, dimension, scale, max_shift)
-  require way == edges.positions.map(position => @pixel_of(position, rects, dimension))
+  require way == edges.values.map(position => @pixel_of(position, rects, dimension))
   claim @has_pixels(rects, way, edges, dimension)
   claim @can_place(way, edges, 0, :nearest, dimension, scale, max_shift)
 
-  prove every at, position in edges.positions {
+  prove every at, position in edges.values {
     any i in 0..@items.size {
       any side: Side {
         @has_edge_at(position, i, side, dimension) and rects[i].edge(dimension, side) == way[at]
@@ -186,10 +186,10 @@ proof fn Layout.ideal_is_arrangement(
   }
 
   prove every at in 1..way.size { way[at - 1] <= way[at] } by {
-    prove is_at_most(edges.positions[at - 1], edges.positions[at])
+    prove is_at_most(edges.values[at - 1], edges.values[at])
   }
 
-  prove every position in edges.positions {
+  prove every position in edges.values {
     subpixels.rounded(subpixels.exactly_between(fraction.zero, position, scale))
       == nearest_pixel(position, scale)
   } by {
@@ -200,12 +200,12 @@ proof fn Layout.ideal_is_arrangement(
   prove every side: Side {
     position = @items[0].along(dimension).edge(side)
     edges.rank(position) < way.size
-      and way[edges.rank(position)] == nearest_pixel(edges.positions[edges.rank(position)], scale)
+      and way[edges.rank(position)] == nearest_pixel(edges.values[edges.rank(position)], scale)
   } by {
     position = @items[0].along(dimension).edge(side)
-    rank_keeps_place(edges, position, scale)
+    rank_keeps_value(edges, position, scale)
     subpixels.rounding_twice_is_harmless(position, scale)
-    subpixels.rounding_twice_is_harmless(edges.positions[edges.rank(position)], scale)
+    subpixels.rounding_twice_is_harmless(edges.values[edges.rank(position)], scale)
   }
 }
 
@@ -213,19 +213,19 @@ proof fn Layout.family_has_nearest_width(
   self,
   stroke: Stroke,
   families: [Family],
-  thicknesses: Edges,
+  thicknesses: Thicknesses,
   scale: Fraction,
 ) {
   require scale.numerator > 0 and @has_thicknesses(thicknesses) and @is_marked(stroke)
-  require families.size == thicknesses.positions.size and every rank, family in families {
-    family.thickness == subpixels.exactly(thicknesses.positions[rank], scale)
+  require families.size == thicknesses.values.size and every rank, family in families {
+    family.thickness == subpixels.exactly(thicknesses.values[rank], scale)
   }
 
   claim thicknesses.rank(@thickness(stroke)) < families.size
   claim families[thicknesses.rank(@thickness(stroke))].ideal()
     == max(nearest_pixel(@thickness(stroke), scale), 1)
 
-  rank_keeps_place(thicknesses, @thickness(stroke), scale)
+  rank_keeps_value(thicknesses, @thickness(stroke), scale)
   subpixels.rounding_twice_is_harmless(@thickness(stroke), scale)
 }
 
@@ -234,7 +234,7 @@ proof fn Layout.ideal_fits(
   rects: [PixelRect],
   way: [Int],
   families: [Family],
-  thicknesses: Edges,
+  thicknesses: Thicknesses,
   edges: Edges,
   dimension: Dimension,
   scale: Fraction,
@@ -271,7 +271,7 @@ proof fn Layout.fitting_gives_nearest_widths(
   self,
   rects: [PixelRect],
   families: [Family],
-  thicknesses: Edges,
+  thicknesses: Thicknesses,
   ruler: Ruler,
   dimension: Dimension,
   scale: Fraction,

@@ -92,7 +92,7 @@ fn Layout.without_requests(self) -> Layout { Layout { items: @items } }
 type Draft {
   groupings: [Grouping; 2],
   groups: [Groups; 2],
-  thicknesses: Edges,
+  thicknesses: Thicknesses,
   families: List<Family>,
   widths: List<Int>,
 }
@@ -180,7 +180,7 @@ fn Request.has_one_size(self, rects: [PixelRect]) -> Bool {
 fn Layout.lacking_room(
   self,
   rects: [PixelRect],
-  thicknesses: Edges,
+  thicknesses: Thicknesses,
   widths: [Int],
 ) -> List<Stroke> {
   proved require rects.size == @items.size and widths.all(width => width >= 1)
@@ -228,7 +228,7 @@ fn Layout.axis(
   proved require scale.numerator > 0 and @has_edges(edges, frame, dimension)
   claim if fails { not @is_in_range(scale) }
   claim if succeeds and frame == 0 {
-    every position in edges.positions {
+    every position in edges.values {
       subpixels.is_offset(subpixels.exactly_between(fraction.zero, position, scale))
     }
   }
@@ -241,13 +241,13 @@ fn Layout.axis(
   }
 
   // If the outermost edges are in range on the device, they all are.
-  for at in [0, edges.positions.size - 1] { _ = scaled(edges.positions[at], scale) }
+  for at in [0, edges.values.size - 1] { _ = scaled(edges.values[at], scale) }
 
   extent = @items[frame].along(dimension)
   origin = if frame == 0 { fraction.zero } else { extent.start }
-  exact = edges.positions.map(position => subpixels.between(origin, position, scale))
+  exact = edges.values.map(position => subpixels.between(origin, position, scale))
   prove every at in 1..exact.size { exact[at - 1] <= exact[at] } by {
-    subpixels.offsets_keep_order(origin, edges.positions[at - 1], edges.positions[at], scale)
+    subpixels.offsets_keep_order(origin, edges.values[at - 1], edges.values[at], scale)
   }
 
   Axis(exact, extent.span(edges), far_edge, max_shift)
@@ -274,7 +274,10 @@ fn Layout.extent(self, stroke: Stroke) -> read Extent {
   @items[stroke.item].along(stroke.thickness)
 }
 
-fn Layout.thicknesses(self, strokes: [Stroke]) -> Edges {
+// The strokes' exact thicknesses, thinnest first. Whatever is kept for each goes by its rank.
+type Thicknesses = Ranking
+
+fn Layout.thicknesses(self, strokes: [Stroke]) -> Thicknesses {
   proved require every stroke: Stroke { strokes.has(stroke) == @is_marked(stroke) }
   claim @has_thicknesses(result)
 
@@ -286,7 +289,7 @@ fn Layout.thicknesses(self, strokes: [Stroke]) -> Edges {
 fn Layout.families(
   self,
   strokes: [Stroke],
-  thicknesses: Edges,
+  thicknesses: Thicknesses,
   edges: [Edges; 2],
   scale: Fraction,
 ) -> List<Family> fails LayoutError {
@@ -300,11 +303,11 @@ fn Layout.families(
   claim if fails { not @is_in_range(scale) }
 
   var families =
-    thicknesses.positions.map(size => Family { thickness: scaled(size, scale), spans: [[], []] })
+    thicknesses.values.map(size => Family { thickness: scaled(size, scale), spans: [[], []] })
 
   for at, stroke in strokes {
-    invariant families.size == thicknesses.positions.size and every rank, family in families {
-      family.thickness == subpixels.exactly(thicknesses.positions[rank], scale)
+    invariant families.size == thicknesses.values.size and every rank, family in families {
+      family.thickness == subpixels.exactly(thicknesses.values[rank], scale)
     }
 
     invariant every rank, family in families {
