@@ -86,18 +86,18 @@ spec fn Layout.is_draft(self, draft: Draft, scale: Fraction, max_shift: Size?) -
       and @has_every_group(groups[at], dimension)
       and @are_groups(groups[at], dimension, scale, max_shift)
       and groups[at].get(0) is some(outside)
-      and @groups_strokes(families, thicknesses, outside.edges, dimension, scale)
+      and @groups_strokes(families[at], thicknesses, outside.edges, dimension, scale)
       and if @has_room_for_strokes(scale, max_shift) {
         every way: List<Int> {
-          if outside.axis.solver.allows(way) { all_fit(families, at, way) }
+          if outside.axis.solver.allows(way) { all_fit(families[at], way) }
         }
       }
   })
     and @has_thicknesses(thicknesses)
-    and widths.size == families.size
-    and (every at, width in widths { is_rounded(width, families[at].thickness) })
+    and widths.size == families[0].size
+    and (every rank, width in widths { is_rounded(width, families[0][rank].thickness) })
     and if @has_room_for_strokes(scale, max_shift) {
-      every at, family in families { widths[at] == family.ideal() }
+      every rank, family in families[0] { widths[rank] == family.ideal() }
     }
 }
 

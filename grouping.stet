@@ -105,36 +105,9 @@ fn Layout.draft_group(
 
   edges = @edges(frame, items, dimension)
   var axis = @axis(edges, frame, far_edge, dimension, scale, max_shift)
-  hold_to_widths(edit axis, @settled(items, edges, thicknesses, widths, dimension, scale))
+  hold_to_widths(edit axis, @families(frame, items, edges, thicknesses, dimension, scale), widths)
   axis.place()
   Group { edges, far_edge, axis }
-}
-
-// Returns the strokes among a group's items, thinnest first. There's a width for each thickness.
-fn Layout.settled(
-  self,
-  items: [Size],
-  edges: Edges,
-  thicknesses: Thicknesses,
-  widths: [Int],
-  dimension: Dimension,
-  scale: Fraction,
-) -> List<Settled> fails LayoutError {
-  proved require @has_thicknesses(thicknesses)
-  claim if fails { not @is_in_range(scale) }
-
-  var spans = Map<Size, List<Span>>()
-  for at in items {
-    extent = @items[at].along(dimension)
-    if not extent.is_stroke or extent.size.numerator == 0 { continue }
-    spans.get_or_insert(thicknesses.rank(extent.size), []).push(extent.span(edges))
-  }
-
-  spans.keys().sorted().map(rank => Settled {
-    thickness: scaled(thicknesses.values[rank], scale),
-    width: widths[rank],
-    spans: spans[rank],
-  })
 }
 
 fn Group.size_of(self, extent: Extent) -> Int {

@@ -12,9 +12,7 @@ import ./src/linking { Ties }
 import ./src/matching { equalize }
 import ./src/ranking { Ranking, gather }
 import ./src/solver { Leeway, Solver, Span }
-import ./src/strokes {
-  Family, Settled, all_fit, enforce, fix_widths, has_room, have_room, hold_to_widths,
-}
+import ./src/strokes { Family, all_fit, fix_widths, has_room, hold_to_widths, room_on_both }
 import ./src/subpixels { is_rounded, nearest_offset, nearest_pixel }
 import ./src/wishes { Member, Place }
 

@@ -39,7 +39,22 @@ spec fn Layout.has_room_for_strokes(self, scale: Fraction, max_shift: Size?) -> 
   }
 }
 
-// The stroke belongs in the family of this rank, and has this span.
+// The stroke belongs in a family of this rank, and has this span.
+spec fn Layout.belongs_at(
+  self,
+  stroke: Stroke,
+  rank: Int,
+  span: Span,
+  thicknesses: Thicknesses,
+  edges: Edges,
+) -> Bool {
+  Int(stroke.item) < @items.size
+    and @thickness(stroke).numerator != 0
+    and thicknesses.rank(@thickness(stroke)) == rank
+    and @items[Int(stroke.item)].along(stroke.thickness).span(edges) == span
+}
+
+// The same, in the root's group and this dimension.
 spec fn Layout.is_member(
   self,
   stroke: Stroke,
@@ -51,9 +66,7 @@ spec fn Layout.is_member(
 ) -> Bool {
   @is_outside(stroke)
     and stroke.thickness == dimension
-    and @thickness(stroke).numerator != 0
-    and thicknesses.rank(@thickness(stroke)) == rank
-    and @items[Int(stroke.item)].along(dimension).span(edges) == span
+    and @belongs_at(stroke, rank, span, thicknesses, edges)
 }
 
 // There's a family for each thickness, with exactly its strokes' spans.
@@ -67,7 +80,7 @@ spec fn Layout.groups_strokes(
 ) -> Bool {
   families.size == thicknesses.values.size and every rank, family in families {
     family.thickness == subpixels.exactly(thicknesses.values[rank], scale) and every span: Span {
-      family.spans[Int(dimension)].has(span) == any stroke: Stroke {
+      family.spans.has(span) == any stroke: Stroke {
         @is_member(stroke, rank, span, thicknesses, edges, dimension)
       }
     }
@@ -121,10 +134,10 @@ proof fn Layout.solver_has_room(
   }
 
   require any rects: List<PixelRect> { @is_ideal(rects, dimension, scale, max_shift) }
-  claim has_room(solver, families, Int(dimension))
+  claim has_room(solver, families)
 
   prove every rects: List<PixelRect> {
-    if @is_ideal(rects, dimension, scale, max_shift) { has_room(solver, families, Int(dimension)) }
+    if @is_ideal(rects, dimension, scale, max_shift) { has_room(solver, families) }
   } by {
     way = edges.values.map(position => @pixel_of(position, rects, dimension))
     @ideal_is_arrangement(rects, way, edges, dimension, scale, max_shift)
@@ -242,7 +255,7 @@ proof fn Layout.ideal_fits(
   require scale.numerator > 0 and @has_thicknesses(thicknesses)
   require @groups_strokes(families, thicknesses, edges, dimension, scale)
   require @has_pixels(rects, way, edges, dimension) and @has_nearest_widths(rects, dimension, scale)
-  claim all_fit(families, Int(dimension), way)
+  claim all_fit(families, way)
 
   prove every stroke: Stroke {
     if @is_marked(stroke) {
@@ -279,8 +292,7 @@ proof fn Layout.fitting_gives_nearest_widths(
 ) {
   require scale.numerator > 0 and @has_thicknesses(thicknesses)
   require @groups_strokes(families, thicknesses, ruler.edges, dimension, scale)
-  require @is_measured(rects, 0, dimension, ruler)
-    and all_fit(families, Int(dimension), ruler.pixels)
+  require @is_measured(rects, 0, dimension, ruler) and all_fit(families, ruler.pixels)
   require any ideal: List<PixelRect> { @is_ideal(ideal, dimension, scale, max_shift) }
   claim @has_nearest_widths(rects, dimension, scale)
   claim every stroke: Stroke {
@@ -347,7 +359,7 @@ proof fn Layout.room_is_used(
     prove @may_move_to(rulers[0].pixels, groups[0], 0, dimension)
     @fitting_gives_nearest_widths(
       rects,
-      draft.families,
+      draft.families[Int(dimension)],
       draft.thicknesses,
       rulers[0],
       dimension,

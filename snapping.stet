@@ -93,7 +93,7 @@ type Draft {
   groupings: [Grouping; 2],
   groups: [Groups; 2],
   thicknesses: Thicknesses,
-  families: List<Family>,
+  families: [List<Family>; 2],
   widths: List<Int>,
 }
 
@@ -112,14 +112,32 @@ fn Layout.draft(self, scale: Fraction, max_shift: Size?) -> Draft fails LayoutEr
   spec unmarked = axes
 
   // The strokes outside every panel and sheet settle the widths.
-  strokes = @strokes()
-  thicknesses = @thicknesses(strokes)
-  outside = strokes.filter(stroke => groupings[Int(stroke.thickness)].homes[Int(stroke.item)] == 0)
-  families = @families(outside, thicknesses, edges, scale)
+  thicknesses = @thicknesses()
+  families = [
+    @families(0, groupings[0].items[0], edges[0], thicknesses, :width, scale),
+    @families(0, groupings[1].items[0], edges[1], thicknesses, :height, scale),
+  ]
+
   widths = fix_widths(edit axes, families)
-  prove if @has_room_for_strokes(scale, max_shift) { have_room(unmarked, families) } by {
-    @solver_has_room(unmarked[0].solver, families, thicknesses, edges[0], :width, scale, max_shift)
-    @solver_has_room(unmarked[1].solver, families, thicknesses, edges[1], :height, scale, max_shift)
+  prove if @has_room_for_strokes(scale, max_shift) { room_on_both(unmarked, families) } by {
+    @solver_has_room(
+      unmarked[0].solver,
+      families[0],
+      thicknesses,
+      edges[0],
+      :width,
+      scale,
+      max_shift,
+    )
+    @solver_has_room(
+      unmarked[1].solver,
+      families[1],
+      thicknesses,
+      edges[1],
+      :height,
+      scale,
+      max_shift,
+    )
   }
 
   axes[0].place()
@@ -277,57 +295,93 @@ fn Layout.extent(self, stroke: Stroke) -> read Extent {
 // The strokes' exact thicknesses, thinnest first. Whatever is kept for each goes by its rank.
 type Thicknesses = Ranking
 
-fn Layout.thicknesses(self, strokes: [Stroke]) -> Thicknesses {
-  proved require every stroke: Stroke { strokes.has(stroke) == @is_marked(stroke) }
+fn Layout.thicknesses(self) -> Thicknesses {
   claim @has_thicknesses(result)
 
-  gather(strokes.map(stroke => @extent(stroke).size))
+  gather(@strokes().map(stroke => @extent(stroke).size))
 }
 
-// Returns a family for each thickness, thinnest first, of the strokes outside every panel and
-// sheet.
+// Returns the strokes among a group's items, thinnest first. The root's group settles every width,
+// so it has a family even for a thickness that it has no strokes of.
 fn Layout.families(
   self,
-  strokes: [Stroke],
+  frame: Size,
+  items: [Size],
+  edges: Edges,
   thicknesses: Thicknesses,
-  edges: [Edges; 2],
+  dimension: Dimension,
   scale: Fraction,
 ) -> List<Family> fails LayoutError {
-  proved require @has_thicknesses(thicknesses)
-  proved require every stroke: Stroke { strokes.has(stroke) == @is_outside(stroke) }
-  claim if succeeds {
-    @groups_strokes(result, thicknesses, edges[0], :width, scale)
-      and @groups_strokes(result, thicknesses, edges[1], :height, scale)
+  proved require @has_thicknesses(thicknesses) and @lists_items(items, frame, dimension)
+  claim if succeeds and frame == 0 {
+    @groups_strokes(result, thicknesses, edges, dimension, scale)
   }
 
   claim if fails { not @is_in_range(scale) }
 
-  var families =
-    thicknesses.values.map(size => Family { thickness: scaled(size, scale), spans: [[], []] })
-
-  for at, stroke in strokes {
-    invariant families.size == thicknesses.values.size and every rank, family in families {
-      family.thickness == subpixels.exactly(thicknesses.values[rank], scale)
-    }
-
-    invariant every rank, family in families {
-      every dimension: Dimension {
-        every span: Span {
-          family.spans[Int(dimension)].has(span) == any done in strokes[..at] {
-            @is_member(done, rank, span, thicknesses, edges[Int(dimension)], dimension)
-          }
-        }
-      }
-    }
-
-    (extent, axis) = (@extent(stroke), Int(stroke.thickness))
-
-    // The edges of a stroke with no thickness coincide, so there's no use in looking for room.
-    if extent.size.numerator == 0 { continue }
-    families[thicknesses.rank(extent.size)].spans[axis].push(extent.span(edges[axis]))
+  // Each thickness is some stroke's, so it's in range if the layout is.
+  prove if @is_in_range(scale) {
+    every size in thicknesses.values { subpixels.is_in_range(subpixels.exactly(size, scale)) }
   }
 
-  families
+  spans = @spans_by_rank(@strokes_among(items, dimension), edges, thicknesses)
+  prove if frame == 0 {
+    every rank: Size, span: Span {
+      (spans.get(rank) is some(listed) and listed.has(span)) == any stroke: Stroke {
+        @is_member(stroke, rank, span, thicknesses, edges, dimension)
+      }
+    }
+  }
+
+  ranks = if frame == 0 {
+    List.filled_by(thicknesses.values.size, rank => Size(rank))
+  } else {
+    spans.keys().sorted()
+  }
+
+  ranks.map(rank => Family {
+    rank,
+    thickness: scaled(thicknesses.values[rank], scale),
+    spans: spans.get(rank) else [],
+  })
+}
+
+fn Layout.strokes_among(self, items: [Size], dimension: Dimension) -> List<Stroke> {
+  claim every stroke: Stroke {
+    result.has(stroke)
+      == (@is_marked(stroke) and stroke.thickness == dimension and items.has(Int(stroke.item)))
+  }
+
+  items
+    .filter(at => @items[at].along(dimension).is_stroke)
+    .map(at => Stroke { item: ItemId(at), thickness: dimension })
+}
+
+fn Layout.spans_by_rank(
+  self,
+  strokes: [Stroke],
+  edges: Edges,
+  thicknesses: Thicknesses,
+) -> Map<Size, List<Span>> {
+  claim every rank: Size, span: Span {
+    (result.get(rank) is some(listed) and listed.has(span))
+      == any stroke in strokes { @belongs_at(stroke, rank, span, thicknesses, edges) }
+  }
+
+  var spans = Map<Size, List<Span>>()
+  for at, stroke in strokes {
+    invariant every rank: Size, span: Span {
+      (spans.get(rank) is some(listed) and listed.has(span))
+        == any done in strokes[..at] { @belongs_at(done, rank, span, thicknesses, edges) }
+    }
+
+    // The edges of a stroke with no thickness coincide, so there's no use in looking for room.
+    extent = @extent(stroke)
+    if extent.size.numerator == 0 { continue }
+    spans.get_or_insert(thicknesses.rank(extent.size), []).push(extent.span(edges))
+  }
+
+  spans
 }
 
 fn scaled(length: Fraction, scale: Fraction) -> Int fails LayoutError {

@@ -4,68 +4,66 @@ import ./axis { Axis }
 import ./solver { Demand, Solver, Span, demands, meets_all }
 import ./subpixels { is_rounded }
 
-// The strokes of one exact thickness, which is in subpixels. There's a list of spans for each axis.
-pub data Family { thickness: Int, spans: [List<Span>; 2] }
+// The strokes of one exact thickness on one axis. The thickness is in subpixels, and the rank is
+// its place among the layout's, thinnest first.
+pub data Family { rank: Size, thickness: Int, spans: List<Span> }
 
-// Returns the width in pixels that each family was given. Any that come earlier get room first.
-pub fn fix_widths(edit axes: [Axis; 2], families: [Family]) -> List<Int> {
-  claim result.size == families.size
-  claim every at, width in result { is_rounded(width, families[at].thickness) }
+// Settles a width in pixels for each thickness, given a family for each on both of the root's axes.
+// Any that come earlier get room first.
+pub fn fix_widths(edit axes: [Axis; 2], families: [List<Family>; 2]) -> List<Int> {
+  proved require families[0].size == families[1].size
+    and every rank, family in families[0] { family.thickness == families[1][rank].thickness }
+  claim result.size == families[0].size
+  claim every rank, width in result { is_rounded(width, families[0][rank].thickness) }
   claim keep_grants(axes, old axes)
 
   // If there's room for every stroke at its nearest width, that's what each is held to.
-  claim if have_room(old axes, families) {
-    every at, family in families { result[at] == family.ideal() and enforce(axes, family) }
+  claim if room_on_both(old axes, families) {
+    every rank, width in result {
+      holds_both_to(width, axes, families[0][rank], families[1][rank])
+    }
   }
 
-  // Every stroke gets one pixel before any gets two. Then each is held between its thickness
-  // rounded down and rounded up, so that the way one family rounds can't force another out of that
-  // range.
-  for at, edit axis in axes { reserve_bounds(edit axis, families, at) }
+  for at, edit axis in axes { reserve_bounds(edit axis, families[at]) }
 
   var widths = List<Int>()
-  for at, family in families {
-    invariant if have_room(old axes, families) {
-      have_room(axes, families) and every done in 0..at {
-        widths[done] == families[done].ideal() and enforce(axes, families[done])
+  for rank in 0..families[0].size {
+    invariant if room_on_both(old axes, families) {
+      room_on_both(axes, families) and every done in 0..rank {
+        holds_both_to(widths[done], axes, families[0][done], families[1][done])
       }
     }
 
-    widths.push(fix_width(edit axes, family))
+    widths.push(fix_width(edit axes, families[0][rank], families[1][rank]))
   }
 
   widths
 }
 
-// One group's strokes of one thickness, whose width was settled elsewhere.
-pub data Settled { thickness: Int, width: Int, spans: List<Span> }
-
-// Gives out room in the same order as `fix_widths`, but never tries another width.
-pub fn hold_to_widths(edit axis: Axis, settled: [Settled]) {
+// Gives out room in a panel or a sheet in the same order as `fix_widths`, at the widths that it
+// returned. It never tries another.
+pub fn hold_to_widths(edit axis: Axis, families: [Family], widths: [Int]) {
   claim axis.solver.builds_on(old axis.solver)
 
-  families =
-    settled.map(strokes => Family { thickness: strokes.thickness, spans: [strokes.spans, []] })
-  reserve_bounds(edit axis, families, 0)
-  for strokes in settled {
-    reserve(edit axis, demands(strokes.spans, :exactly, strokes.width))
-  }
+  reserve_bounds(edit axis, families)
+  for family in families { reserve(edit axis, family.at_width(widths[family.rank])) }
 }
 
-fn reserve_bounds(edit axis: Axis, families: [Family], at: Size) {
-  proved require at < 2
+// Every stroke gets one pixel before any gets two. Then each is held between its thickness rounded
+// down and rounded up, so that the way one family rounds can't force another out of that range.
+fn reserve_bounds(edit axis: Axis, families: [Family]) {
   claim axis.solver.builds_on(old axis.solver)
   claim every way: List<Int> {
-    if (old axis.solver).allows(way) and all_fit(families, at, way) { axis.solver.allows(way) }
+    if (old axis.solver).allows(way) and all_fit(families, way) { axis.solver.allows(way) }
   }
 
-  visible = families.flat_map(family => demands(family.spans[at], :at_least, 1))
+  visible = families.flat_map(family => demands(family.spans, :at_least, 1))
   prove every way: List<Int> {
-    if all_fit(families, at, way) { meets_all(way, visible) }
+    if all_fit(families, way) { meets_all(way, visible) }
   }
 
   reserve(edit axis, visible)
-  for family in families { reserve(edit axis, family.bounds(at)) }
+  for family in families { reserve(edit axis, family.bounds()) }
 }
 
 fn reserve(edit axis: Axis, take wanted: List<Demand>) {
@@ -78,55 +76,60 @@ fn reserve(edit axis: Axis, take wanted: List<Demand>) {
   if axis.solver.grant(wanted) is not none { axis.solver.grant_by_nudging(wanted) }
 }
 
-fn fix_width(edit axes: [Axis; 2], family: Family) -> Int {
-  claim is_rounded(result, family.thickness)
+fn fix_width(edit axes: [Axis; 2], upright: Family, level: Family) -> Int {
+  proved require upright.thickness == level.thickness
+  claim is_rounded(result, upright.thickness)
   claim keep_grants(axes, old axes)
-  claim if have_room(old axes, [family]) {
-    result == family.ideal() and add_family(axes, old axes, family)
+  claim if room_on_both(old axes, [[upright], [level]]) {
+    result == upright.ideal()
+      and adds_family(axes[0].solver, (old axes)[0].solver, upright)
+      and adds_family(axes[1].solver, (old axes)[1].solver, level)
   }
 
-  nearest = max(subpixels.nearest(family.thickness), 1)
-  if grant_width(edit axes, family, nearest) { return nearest }
+  nearest = max(subpixels.nearest(upright.thickness), 1)
+  if grant_width(edit axes, upright, level, nearest) { return nearest }
 
-  other = if nearest == family.thinner() { family.thicker() } else { family.thinner() }
-  if other != nearest and grant_width(edit axes, family, other) { return other }
+  other = if nearest == upright.thinner() { upright.thicker() } else { upright.thinner() }
+  if other != nearest and grant_width(edit axes, upright, level, other) { return other }
 
-  for at, edit axis in axes { axis.solver.grant_by_nudging(family.at_width(at, nearest)) }
-
+  axes[0].solver.grant_by_nudging(upright.at_width(nearest))
+  axes[1].solver.grant_by_nudging(level.at_width(nearest))
   nearest
 }
 
-// Gives the width to the whole family, on both axes, or to none of it.
-fn grant_width(edit axes: [Axis; 2], family: Family, width: Int) -> Bool {
+// Gives the width to all of a thickness's strokes, on both axes, or to none of them.
+fn grant_width(edit axes: [Axis; 2], upright: Family, level: Family, width: Int) -> Bool {
+  proved require upright.thickness == level.thickness
   claim keep_grants(axes, old axes)
-  claim if width == family.ideal() and have_room(old axes, [family]) {
-    result and add_family(axes, old axes, family)
+  claim if width == upright.ideal() and room_on_both(old axes, [[upright], [level]]) {
+    result
+      and adds_family(axes[0].solver, (old axes)[0].solver, upright)
+      and adds_family(axes[1].solver, (old axes)[1].solver, level)
   }
 
-  if axes[0].solver.grant(family.at_width(0, width)) is not none { return false }
-  if axes[1].solver.grant(family.at_width(1, width)) is none { return true }
+  if axes[0].solver.grant(upright.at_width(width)) is not none { return false }
+  if axes[1].solver.grant(level.at_width(width)) is none { return true }
   axes[0].solver.undo()
   false
 }
 
-fn Family.at_width(self, axis: Size, width: Int) -> List<Demand> {
+fn Family.at_width(self, width: Int) -> List<Demand> {
   claim if width == @ideal() {
-    every way: List<Int> { meets_all(way, result) == @fits(axis, way) }
+    every way: List<Int> { meets_all(way, result) == @fits(way) }
   }
 
-  wanted = demands(@spans[axis], :exactly, width)
-  prove every span in @spans[axis] { wanted.has(Demand { span, fit: :exactly, size: width }) }
+  wanted = demands(@spans, :exactly, width)
+  prove every span in @spans { wanted.has(Demand { span, fit: :exactly, size: width }) }
   wanted
 }
 
-fn Family.bounds(self, axis: Size) -> List<Demand> {
-  proved require axis < 2
+fn Family.bounds(self) -> List<Demand> {
   claim every way: List<Int> {
-    if @fits(axis, way) { meets_all(way, result) }
+    if @fits(way) { meets_all(way, result) }
   }
 
-  upper = demands(@spans[axis], :at_most, @thicker())
-  if @thinner() == 1 { upper } else { demands(@spans[axis], :at_least, @thinner()) + upper }
+  upper = demands(@spans, :at_most, @thicker())
+  if @thinner() == 1 { upper } else { demands(@spans, :at_least, @thinner()) + upper }
 }
 
 fn Family.thinner(self) -> Int { max(subpixels.floor(@thickness), 1) }
@@ -135,41 +138,38 @@ fn Family.thicker(self) -> Int { max(subpixels.ceil(@thickness), 1) }
 
 pub spec fn Family.ideal(self) -> Int { max(subpixels.rounded(@thickness), 1) }
 
-// The pixels give each of the family's strokes on this axis its nearest width.
-pub spec fn Family.fits(self, axis: Int, pixels: [Int]) -> Bool {
-  0 <= axis < 2 and every span in @spans[axis] {
+// The pixels give each of the family's strokes its nearest width.
+pub spec fn Family.fits(self, pixels: [Int]) -> Bool {
+  every span in @spans {
     span.start < pixels.size
       and span.end < pixels.size
       and pixels[span.end] - pixels[span.start] == @ideal()
   }
 }
 
-pub spec fn all_fit(families: [Family], axis: Int, pixels: [Int]) -> Bool {
-  every family in families { family.fits(axis, pixels) }
+pub spec fn all_fit(families: [Family], pixels: [Int]) -> Bool {
+  every family in families { family.fits(pixels) }
 }
 
-pub spec fn has_room(solver: Solver, families: [Family], axis: Int) -> Bool {
-  any way: List<Int> { solver.allows(way) and all_fit(families, axis, way) }
+pub spec fn has_room(solver: Solver, families: [Family]) -> Bool {
+  any way: List<Int> { solver.allows(way) and all_fit(families, way) }
 }
 
-pub spec fn have_room(axes: [Axis; 2], families: [Family]) -> Bool {
-  has_room(axes[0].solver, families, 0) and has_room(axes[1].solver, families, 1)
+pub spec fn room_on_both(axes: [Axis; 2], families: [List<Family>; 2]) -> Bool {
+  has_room(axes[0].solver, families[0]) and has_room(axes[1].solver, families[1])
 }
 
-// The family fits every arrangement that the axes still allow.
-pub spec fn enforce(axes: [Axis; 2], family: Family) -> Bool {
-  every axis in 0..2 {
-    every way: List<Int> {
-      if axes[axis].solver.allows(way) { family.fits(axis, way) }
-    }
+// The width is the nearest, and the strokes have it in every arrangement that the axes still allow.
+pub spec fn holds_both_to(width: Int, axes: [Axis; 2], upright: Family, level: Family) -> Bool {
+  width == upright.ideal() and every way: List<Int> {
+    (if axes[0].solver.allows(way) { upright.fits(way) })
+      and if axes[1].solver.allows(way) { level.fits(way) }
   }
 }
 
-// The axes allow what they did before, as long as the family fits it.
-spec fn add_family(axes: [Axis; 2], earlier: [Axis; 2], family: Family) -> Bool {
-  every axis in 0..2 {
-    every way: List<Int> {
-      axes[axis].solver.allows(way) == (earlier[axis].solver.allows(way) and family.fits(axis, way))
-    }
+// The solver allows what it did before, as long as the family fits it.
+spec fn adds_family(solver: Solver, earlier: Solver, family: Family) -> Bool {
+  every way: List<Int> {
+    solver.allows(way) == (earlier.allows(way) and family.fits(way))
   }
 }
