@@ -1,4 +1,8 @@
-// The terms that the package's claims use, and the lemmas that prove them.
+// What `snap` promises. Its claims are at the top of snapping.stet, and these are the terms that
+// they use. The two promises that compare a layout with and without its requests are at the end.
+//
+// The only other terms are for exact arithmetic, in src/fraction.stet and src/subpixels.stet. The
+// files named for lemmas say why the claims hold, and you needn't read them to know what they mean.
 part of pixelsnap
 
 type Side = start | end
@@ -11,6 +15,22 @@ spec fn PixelRect.edge(self, dimension: Dimension, side: Side) -> Int {
   match dimension {
     :width => if side == :start { @x } else { @x + @width }
     :height => if side == :start { @y } else { @y + @height }
+  }
+}
+
+spec fn PixelRect.length(self, dimension: Dimension) -> Int {
+  @edge(dimension, :end) - @edge(dimension, :start)
+}
+
+// Every position and size is within 2^40 pixels of zero.
+spec fn Layout.is_in_range(self, scale: Fraction) -> Bool {
+  every item in @items {
+    every dimension: Dimension {
+      extent = item.along(dimension)
+      subpixels.is_in_range(subpixels.exactly(extent.start, scale))
+        and subpixels.is_in_range(subpixels.exactly(extent.end, scale))
+        and subpixels.is_in_range(subpixels.exactly(extent.size, scale))
+    }
   }
 }
 
@@ -134,12 +154,12 @@ spec fn Layout.has_tidy_edges(
   }
 }
 
-spec fn PixelRect.length(self, dimension: Dimension) -> Int {
-  @edge(dimension, :end) - @edge(dimension, :start)
-}
-
 spec fn Layout.is_marked(self, stroke: Stroke) -> Bool {
   Int(stroke.item) < @items.size and @items[Int(stroke.item)].along(stroke.thickness).is_stroke
+}
+
+spec fn Layout.thickness(self, stroke: Stroke) -> Fraction {
+  @items[Int(stroke.item)].along(stroke.thickness).size
 }
 
 spec fn Layout.are_as_thick(self, a: Stroke, b: Stroke) -> Bool {
@@ -185,80 +205,44 @@ spec fn Layout.reports_only_odd_strokes(self, rects: [PixelRect], reported: [Str
   }
 }
 
-spec fn Layout.thickness(self, stroke: Stroke) -> Fraction {
-  @items[Int(stroke.item)].along(stroke.thickness).size
+// The stroke is outside every panel and sheet.
+spec fn Layout.is_outside(self, stroke: Stroke) -> Bool {
+  @is_marked(stroke) and @home(Int(stroke.item), stroke.thickness) == 0
 }
 
-// Every position and size is within 2^40 pixels of zero.
-spec fn Layout.is_in_range(self, scale: Fraction) -> Bool {
-  every item in @items {
-    every dimension: Dimension {
-      extent = item.along(dimension)
-      subpixels.is_in_range(subpixels.exactly(extent.start, scale))
-        and subpixels.is_in_range(subpixels.exactly(extent.end, scale))
-        and subpixels.is_in_range(subpixels.exactly(extent.size, scale))
-    }
-  }
-}
-
-// These are the strokes' thicknesses, and no others.
-spec fn Layout.has_thicknesses(self, thicknesses: Thicknesses) -> Bool {
-  (every stroke: Stroke {
-    if @is_marked(stroke) { thicknesses.values.has(@thickness(stroke)) }
-  })
-    and every size in thicknesses.values {
-      any stroke: Stroke { @is_marked(stroke) and @thickness(stroke) == size }
-    }
-}
-
-spec fn Layout.lists_other_widths(
+// Each such stroke in this dimension has the width that's nearest to its thickness, or one pixel.
+spec fn Layout.has_nearest_widths(
   self,
   rects: [PixelRect],
-  reported: [Stroke],
-  thicknesses: Thicknesses,
-  widths: [Int],
-) -> Bool {
-  every stroke: Stroke {
-    reported.has(stroke)
-      == (@is_marked(stroke) and not @has_family_width(stroke, rects, thicknesses, widths))
-  }
-}
-
-proof fn Layout.widths_are_rounded(
-  self,
-  rects: [PixelRect],
-  reported: [Stroke],
-  thicknesses: Thicknesses,
-  widths: [Int],
+  dimension: Dimension,
   scale: Fraction,
-) {
-  require scale.numerator > 0 and rects.size == @items.size and @has_thicknesses(thicknesses)
-  require @lists_other_widths(rects, reported, thicknesses, widths)
-  require widths.size == thicknesses.values.size and every at, width in widths {
-    is_rounded(width, subpixels.exactly(thicknesses.values[at], scale))
-  }
-
-  claim @strokes_are_rounded(rects, reported, scale)
-
-  prove every stroke: Stroke {
-    if @is_marked(stroke) and not reported.has(stroke) {
-      subpixels.is_rounding(stroke.pixels(rects), @thickness(stroke), scale)
+) -> Bool {
+  rects.size == @items.size and every stroke: Stroke {
+    if @is_outside(stroke) and stroke.thickness == dimension {
+      stroke.pixels(rects) == max(nearest_pixel(@thickness(stroke), scale), 1)
     }
-  } by {
-    rank_keeps_value(thicknesses, @thickness(stroke), scale)
-    subpixels.rounds_the_exact_length(stroke.pixels(rects), @thickness(stroke), scale)
   }
 }
 
-spec fn Layout.has_family_width(
+// The root's group keeps to the rules on edges, and its strokes have their nearest widths.
+spec fn Layout.is_ideal(
   self,
-  stroke: Stroke,
   rects: [PixelRect],
-  thicknesses: Thicknesses,
-  widths: [Int],
+  dimension: Dimension,
+  scale: Fraction,
+  max_shift: Size?,
 ) -> Bool {
-  family = thicknesses.rank(@items[Int(stroke.item)].along(stroke.thickness).size)
-  family < widths.size and stroke.pixels(rects) == widths[family]
+  @stays_close(rects, 0, dimension, scale, max_shift)
+    and @keeps_order(rects, 0, dimension)
+    and @has_nearest_widths(rects, dimension, scale)
+}
+
+// Some rectangles would give each such stroke its nearest width, and keep to all of the other
+// rules.
+spec fn Layout.has_room_for_strokes(self, scale: Fraction, max_shift: Size?) -> Bool {
+  every dimension: Dimension {
+    any rects: List<PixelRect> { @is_ideal(rects, dimension, scale, max_shift) }
+  }
 }
 
 spec fn Request.is_met(self, rects: [PixelRect]) -> Bool {
@@ -280,134 +264,28 @@ spec fn Layout.lists_unmet_requests(self, rects: [PixelRect], listed: [RequestId
   }
 }
 
-// The rectangles have the group's edges where the ruler does, counting from the frame's start.
-spec fn Layout.is_measured(
-  self,
-  rects: [PixelRect],
-  frame: Int,
-  dimension: Dimension,
-  ruler: Ruler,
-) -> Bool {
-  rects.size == @items.size and 0 <= frame < @items.size and every i in 0..@items.size {
-    every side: Side {
-      origin = if frame == 0 { 0 } else { rects[frame].edge(dimension, :start) }
-      if @is_in(i, frame, dimension) {
-        ruler.puts(@items[i].along(dimension).edge(side), rects[i].edge(dimension, side) - origin)
+// Whatever shows when a layout is snapped without its requests also shows with them.
+pub proof fn Layout.requests_hide_nothing(self, scale: Fraction, max_shift: Size?) {
+  claim if @snap(scale, max_shift) returns asked
+      and @without_requests().snap(scale, max_shift) returns unasked {
+    every i in 0..@items.size {
+      every dimension: Dimension {
+        if unasked.rects[i].length(dimension) >= 1 { asked.rects[i].length(dimension) >= 1 }
       }
     }
   }
 }
 
-// These are the group's edges, and no others.
-spec fn Layout.has_edges(self, edges: Edges, frame: Int, dimension: Dimension) -> Bool {
-  0 <= frame < @items.size
-    and (every i, item in @items {
-      every side: Side {
-        if @is_in(i, frame, dimension) { edges.values.has(item.along(dimension).edge(side)) }
-      }
-    })
-    and every position in edges.values {
-      any i, item in @items {
-        @is_in(i, frame, dimension)
-          and (item.along(dimension).start == position or item.along(dimension).end == position)
+// A panel has the same size with and without the requests.
+pub proof fn Layout.requests_resize_no_panel(self, scale: Fraction, max_shift: Size?) {
+  claim if @snap(scale, max_shift) returns asked
+      and @without_requests().snap(scale, max_shift) returns unasked {
+    every i, item in @items {
+      every dimension: Dimension {
+        if item.along(dimension).role == :panel {
+          asked.rects[i].length(dimension) == unasked.rects[i].length(dimension)
+        }
       }
     }
-}
-
-spec fn Layout.can_place(
-  self,
-  pixels: [Int],
-  edges: Edges,
-  frame: Int,
-  far_edge: FarEdge,
-  dimension: Dimension,
-  scale: Fraction,
-  max_shift: Size?,
-) -> Bool {
-  require 0 <= frame < @items.size
-
-  extent = @items[frame].along(dimension)
-  origin = if frame == 0 { fraction.zero } else { extent.start }
-  exact = edges.values.map(position => subpixels.exactly_between(origin, position, scale))
-  is_arrangement(pixels, exact, extent.span(edges), far_edge, max_shift)
-}
-
-proof fn rank_keeps_value(ranking: Ranking, value: Fraction, scale: Fraction) {
-  require ranking.values.has(value) and scale.numerator > 0
-  claim ranking.rank(value) < ranking.values.size
-  claim subpixels.exactly(ranking.values[ranking.rank(value)], scale)
-    == subpixels.exactly(value, scale)
-
-  // The value at that rank may be another fraction, but each is at most the other.
-  ranking.rank_finds(value)
-  subpixels.scaling_keeps_order(ranking.values[ranking.rank(value)], value, scale)
-
-  // The same holds the other way around, so the two are equal.
-  subpixels.scaling_keeps_order(value, ranking.values[ranking.rank(value)], scale)
-}
-
-proof fn rank_keeps_offset(edges: Edges, origin: Fraction, position: Fraction, scale: Fraction) {
-  require edges.values.has(position) and scale.numerator > 0
-  claim edges.rank(position) < edges.values.size
-  claim subpixels.rounded(
-    subpixels.exactly_between(origin, edges.values[edges.rank(position)], scale)
-  ) == nearest_offset(origin, position, scale)
-
-  // As in `rank_keeps_value`, the edge at that rank and the position are each at most the other.
-  subpixels.offsets_keep_order(origin, edges.values[edges.rank(position)], position, scale)
-
-  // This is the other way around.
-  subpixels.offsets_keep_order(origin, position, edges.values[edges.rank(position)], scale)
-  subpixels.rounding_an_offset_twice_is_harmless(origin, position, scale)
-}
-
-proof fn Layout.arranging_stays_close(
-  self,
-  rects: [PixelRect],
-  frame: Int,
-  far_edge: FarEdge,
-  dimension: Dimension,
-  ruler: Ruler,
-  scale: Fraction,
-  max_shift: Size?,
-) {
-  require scale.numerator > 0
-    and @has_edges(ruler.edges, frame, dimension)
-    and @is_measured(rects, frame, dimension, ruler)
-  require @suits(far_edge, frame, dimension)
-  require if far_edge is :at(size) { size == rects[frame].length(dimension) }
-  require @can_place(ruler.pixels, ruler.edges, frame, far_edge, dimension, scale, max_shift)
-  claim @stays_close(rects, frame, dimension, scale, max_shift)
-
-  extent = @items[frame].along(dimension)
-  origin = if frame == 0 { fraction.zero } else { extent.start }
-  base = if frame == 0 { 0 } else { rects[frame].edge(dimension, :start) }
-  prove ruler.edges.values.has(extent.edge(:end))
-  prove every i in 0..@items.size {
-    every side: Side {
-      if @is_in(i, frame, dimension) {
-        @is_close(rects, i, side, frame, dimension, scale, max_shift)
-      }
-    }
-  } by {
-    position = @items[i].along(dimension).edge(side)
-    rank_keeps_offset(ruler.edges, origin, position, scale)
-    subpixels.offset_from_zero_is_position(position, scale)
-    ruler.edges.ranks_compare(position, extent.end)
-    ruler.edges.ranks_compare(extent.end, position)
-    prove ruler.pixels[ruler.edges.rank(position)] == rects[i].edge(dimension, side) - base
   }
-}
-
-proof fn Layout.measuring_keeps_order(
-  self,
-  rects: [PixelRect],
-  frame: Int,
-  dimension: Dimension,
-  ruler: Ruler,
-) {
-  require @is_measured(rects, frame, dimension, ruler)
-  claim @keeps_order(rects, frame, dimension)
-
-  ruler.keeps_order()
 }

@@ -3,7 +3,8 @@
 
 pub module
 
-part snapping, grouping, granting, building_claims, claims, group_claims, room_claims
+part snapping, grouping, granting
+part claims, building_claims, edge_lemmas, group_lemmas, stroke_lemmas
 
 import ./src/axis { Axis, AxisItem, FarEdge, hides_nothing, is_arrangement, resizes_no_panel }
 import ./src/edges { Edges, Ruler }

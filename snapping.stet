@@ -35,7 +35,7 @@ pub fn Layout.snap(self, scale: Fraction, max_shift: Size? = none) -> Snapped fa
 
   claim if succeeds { @lists_unmet_requests(result.rects, result.unmet_requests) }
 
-  // This is what `requests_hide_nothing` and `requests_resize_no_panel` follow from.
+  // This one is only a step toward the two promises at the end of claims.stet.
   claim if succeeds {
     @without_requests().draft(scale, max_shift) returns draft
       and @follows(result.rects, draft.groups[0], :width)
@@ -58,32 +58,6 @@ pub fn Layout.snap(self, scale: Fraction, max_shift: Size? = none) -> Snapped fa
   proof @room_is_used(rects, lacking_room, across, drafted, :width, scale, max_shift)
   proof @room_is_used(rects, lacking_room, down, drafted, :height, scale, max_shift)
   Snapped { rects, lacking_room, unmet_requests: @unmet_requests(rects) }
-}
-
-// Whatever shows when a layout is snapped without its requests also shows with them.
-pub proof fn Layout.requests_hide_nothing(self, scale: Fraction, max_shift: Size?) {
-  claim if @snap(scale, max_shift) returns asked
-      and @without_requests().snap(scale, max_shift) returns unasked {
-    every i in 0..@items.size {
-      every dimension: Dimension {
-        if unasked.rects[i].length(dimension) >= 1 { asked.rects[i].length(dimension) >= 1 }
-      }
-    }
-  }
-}
-
-// A panel has the same size with and without the requests.
-pub proof fn Layout.requests_resize_no_panel(self, scale: Fraction, max_shift: Size?) {
-  claim if @snap(scale, max_shift) returns asked
-      and @without_requests().snap(scale, max_shift) returns unasked {
-    every i, item in @items {
-      every dimension: Dimension {
-        if item.along(dimension).role == :panel {
-          asked.rects[i].length(dimension) == unasked.rects[i].length(dimension)
-        }
-      }
-    }
-  }
 }
 
 fn Layout.without_requests(self) -> Layout { Layout { items: @items } }

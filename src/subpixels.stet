@@ -1,6 +1,8 @@
 // Device positions in fixed point. Exact fractions decide which edges coincide and what order they
 // come in. Subpixels only decide which pixel is nearest, and rounding down to one never changes
 // that.
+part subpixels_lemmas
+
 import big { Integer }
 import ./fraction { Fraction, is_at_most }
 
@@ -72,12 +74,6 @@ pub spec fn is_near(pixels: Int, length: Fraction, scale: Fraction) -> Bool {
   (pixels - 1) * bottom <= top <= (pixels + 1) * bottom
 }
 
-proof fn quotient_floors_once(whole: Int, top: Int, bottom: Int) {
-  require bottom > 0
-  claim (whole <= (top * per_pixel).floor_div(bottom).floor_div(per_pixel))
-    == (whole * bottom <= top)
-}
-
 pub fn floor(subpixels: Int) -> Int { subpixels.floor_div(per_pixel) }
 
 pub fn ceil(subpixels: Int) -> Int { subpixels.ceil_div(per_pixel) }
@@ -116,66 +112,6 @@ pub spec fn nearest_offset(origin: Fraction, position: Fraction, scale: Fraction
 
 pub spec fn rounded(subpixels: Int) -> Int { (subpixels + per_pixel / 2).floor_div(per_pixel) }
 
-pub proof fn rounding_twice_is_harmless(position: Fraction, scale: Fraction) {
-  claim rounded(exactly(position, scale)) == nearest_pixel(position, scale)
-}
-
-pub proof fn scaling_keeps_order(a: Fraction, b: Fraction, scale: Fraction) {
-  require is_at_most(a, b) and scale.numerator > 0
-  claim exactly(a, scale) <= exactly(b, scale)
-
-  (low, factor) = (exactly(a, scale), scale.numerator * per_pixel)
-  prove low * scale.denominator * b.denominator <= b.numerator * factor
-}
-
-pub proof fn rounding_an_offset_twice_is_harmless(
-  origin: Fraction,
-  position: Fraction,
-  scale: Fraction,
-) {
-  claim rounded(exactly_between(origin, position, scale)) == nearest_offset(origin, position, scale)
-
-  difference = position.numerator * origin.denominator - origin.numerator * position.denominator
-  quotient_rounds_once(
-    difference * scale.numerator,
-    position.denominator * origin.denominator * scale.denominator,
-  )
-}
-
-proof fn quotient_rounds_once(top: Int, bottom: Int) {
-  require bottom > 0
-  claim rounded((top * per_pixel).floor_div(bottom)) == (2 * top + bottom).floor_div(2 * bottom)
-}
-
-pub proof fn offsets_keep_order(origin: Fraction, a: Fraction, b: Fraction, scale: Fraction) {
-  require is_at_most(a, b) and scale.numerator > 0
-  claim exactly_between(origin, a, scale) <= exactly_between(origin, b, scale)
-
-  a_top = a.numerator * origin.denominator - origin.numerator * a.denominator
-  b_top = b.numerator * origin.denominator - origin.numerator * b.denominator
-  quotients_keep_order(
-    a_top,
-    a.denominator,
-    b_top,
-    b.denominator,
-    scale.numerator * per_pixel,
-    origin.denominator * scale.denominator,
-  )
-}
-
-proof fn quotients_keep_order(a: Int, a_bottom: Int, b: Int, b_bottom: Int, top: Int, bottom: Int) {
-  require a_bottom > 0 and b_bottom > 0 and top > 0 and bottom > 0 and a * b_bottom <= b * a_bottom
-  claim (a * top).floor_div(a_bottom * bottom) <= (b * top).floor_div(b_bottom * bottom)
-
-  low = (a * top).floor_div(a_bottom * bottom)
-  prove low * bottom * b_bottom <= b * top
-}
-
-pub proof fn offset_from_zero_is_position(position: Fraction, scale: Fraction) {
-  claim exactly_between(fraction.zero, position, scale) == exactly(position, scale)
-  claim nearest_offset(fraction.zero, position, scale) == nearest_pixel(position, scale)
-}
-
 // The pixels are `length * scale` rounded down or up, but are at least one.
 pub spec fn is_rounding(pixels: Int, length: Fraction, scale: Fraction) -> Bool {
   (top, bottom) = (length.numerator * scale.numerator, length.denominator * scale.denominator)
@@ -187,9 +123,4 @@ pub spec fn is_rounded(pixels: Int, subpixels: Int) -> Bool {
   pixels >= 1
     and subpixels < (pixels + 1) * per_pixel
     and (pixels == 1 or (pixels - 1) * per_pixel < subpixels)
-}
-
-pub proof fn rounds_the_exact_length(pixels: Int, length: Fraction, scale: Fraction) {
-  require is_rounded(pixels, exactly(length, scale))
-  claim is_rounding(pixels, length, scale)
 }

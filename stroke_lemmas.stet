@@ -1,41 +1,64 @@
-// What it means to have room for the strokes that are outside every panel and sheet, and why none
-// of them is reported when there is.
+// Why a stroke that isn't reported has a right width, and why none of those outside the panels and
+// sheets is reported when there's room for them.
 part of pixelsnap
 
-spec fn Layout.is_outside(self, stroke: Stroke) -> Bool {
-  @is_marked(stroke) and @home(Int(stroke.item), stroke.thickness) == 0
+// These are the strokes' thicknesses, and no others.
+spec fn Layout.has_thicknesses(self, thicknesses: Thicknesses) -> Bool {
+  (every stroke: Stroke {
+    if @is_marked(stroke) { thicknesses.values.has(@thickness(stroke)) }
+  })
+    and every size in thicknesses.values {
+      any stroke: Stroke { @is_marked(stroke) and @thickness(stroke) == size }
+    }
 }
 
-// Each of them across this axis has the whole width that's nearest to its thickness, or one pixel.
-spec fn Layout.has_nearest_widths(
+spec fn Layout.has_family_width(
+  self,
+  stroke: Stroke,
+  rects: [PixelRect],
+  thicknesses: Thicknesses,
+  widths: [Int],
+) -> Bool {
+  family = thicknesses.rank(@items[Int(stroke.item)].along(stroke.thickness).size)
+  family < widths.size and stroke.pixels(rects) == widths[family]
+}
+
+spec fn Layout.lists_other_widths(
   self,
   rects: [PixelRect],
-  dimension: Dimension,
-  scale: Fraction,
+  reported: [Stroke],
+  thicknesses: Thicknesses,
+  widths: [Int],
 ) -> Bool {
-  rects.size == @items.size and every stroke: Stroke {
-    if @is_outside(stroke) and stroke.thickness == dimension {
-      stroke.pixels(rects) == max(nearest_pixel(@thickness(stroke), scale), 1)
-    }
+  every stroke: Stroke {
+    reported.has(stroke)
+      == (@is_marked(stroke) and not @has_family_width(stroke, rects, thicknesses, widths))
   }
 }
 
-spec fn Layout.is_ideal(
+proof fn Layout.widths_are_rounded(
   self,
   rects: [PixelRect],
-  dimension: Dimension,
+  reported: [Stroke],
+  thicknesses: Thicknesses,
+  widths: [Int],
   scale: Fraction,
-  max_shift: Size?,
-) -> Bool {
-  @stays_close(rects, 0, dimension, scale, max_shift)
-    and @keeps_order(rects, 0, dimension)
-    and @has_nearest_widths(rects, dimension, scale)
-}
+) {
+  require scale.numerator > 0 and rects.size == @items.size and @has_thicknesses(thicknesses)
+  require @lists_other_widths(rects, reported, thicknesses, widths)
+  require widths.size == thicknesses.values.size and every at, width in widths {
+    is_rounded(width, subpixels.exactly(thicknesses.values[at], scale))
+  }
 
-// Some rectangles would give each of them its nearest width, and keep to all of the other rules.
-spec fn Layout.has_room_for_strokes(self, scale: Fraction, max_shift: Size?) -> Bool {
-  every dimension: Dimension {
-    any rects: List<PixelRect> { @is_ideal(rects, dimension, scale, max_shift) }
+  claim @strokes_are_rounded(rects, reported, scale)
+
+  prove every stroke: Stroke {
+    if @is_marked(stroke) and not reported.has(stroke) {
+      subpixels.is_rounding(stroke.pixels(rects), @thickness(stroke), scale)
+    }
+  } by {
+    rank_keeps_value(thicknesses, @thickness(stroke), scale)
+    subpixels.rounds_the_exact_length(stroke.pixels(rects), @thickness(stroke), scale)
   }
 }
 
