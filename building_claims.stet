@@ -24,7 +24,7 @@ spec fn Layout.has_given_role(
   dimension: Dimension,
   role: Role,
 ) -> Bool {
-  @has_same_places(before) and @requests == before.requests and every at, item in @items {
+  @has_same_tree(before) and @requests == before.requests and every at, item in @items {
     every other: Dimension {
       (now, was) = (item.along(other), before.items[at].along(other))
       now.is_stroke == was.is_stroke
@@ -47,7 +47,7 @@ spec fn Extent.has_same_place(self, other: Extent) -> Bool {
   @start == other.start and @end == other.end and @size == other.size
 }
 
-spec fn Layout.has_same_places(self, other: Layout) -> Bool {
+spec fn Layout.has_same_tree(self, other: Layout) -> Bool {
   @items.size == other.items.size and every at, item in @items {
     item.parent == other.items[at].parent
       and item.horizontal.has_same_place(other.items[at].horizontal)

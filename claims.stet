@@ -189,7 +189,7 @@ spec fn Layout.strokes_are_rounded(
 ) -> Bool {
   every stroke: Stroke {
     if @is_marked(stroke) and not reported.has(stroke) {
-      subpixels.is_rounding(stroke.pixels(rects), @thickness(stroke), scale)
+      subpixels.rounds_length(stroke.pixels(rects), @thickness(stroke), scale)
     }
   }
 }

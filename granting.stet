@@ -213,12 +213,14 @@ fn Layout.members(
 
 // Returns the sizes within a pixel of a side's exact one, unless it's further off in the draft.
 fn Extent.leeway(self, drafted: Int, scale: Fraction) -> Leeway? {
-  claim (result is not none) == subpixels.is_near(drafted, @size, scale)
+  claim (result is not none) == subpixels.is_within_a_pixel(drafted, @size, scale)
   claim if result is some(leeway) {
-    every size: Int { leeway.has(size) == subpixels.is_near(size, @size, scale) }
+    every size: Int {
+      leeway.has(size) == subpixels.is_within_a_pixel(size, @size, scale)
+    }
   }
 
-  (low, high) = subpixels.near(@size, scale)
+  (low, high) = subpixels.sizes_within_a_pixel(@size, scale)
   leeway = Leeway { low, high }
   if leeway.has(drafted) { leeway } else { none }
 }

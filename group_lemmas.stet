@@ -29,7 +29,7 @@ spec fn Layout.suits(self, far_edge: FarEdge, frame: Int, dimension: Dimension) 
 }
 
 // The group's axis keeps to the rules on edges.
-spec fn Layout.is_group(
+spec fn Layout.confines_edges(
   self,
   group: Group,
   frame: Int,
@@ -65,7 +65,7 @@ spec fn Layout.are_groups(
 ) -> Bool {
   every frame, group in groups {
     group.axis.solver.pixels.size == group.edges.values.size
-      and @is_group(group, frame, dimension, scale, max_shift)
+      and @confines_edges(group, frame, dimension, scale, max_shift)
       and if group.far_edge is :at(size) {
         groups.has(@home(frame, dimension)) and size == @size_among(groups, frame, dimension)
       }
@@ -86,7 +86,7 @@ spec fn Layout.is_draft(self, draft: Draft, scale: Fraction, max_shift: Size?) -
       and @has_every_group(groups[at], dimension)
       and @are_groups(groups[at], dimension, scale, max_shift)
       and groups[at].get(0) is some(outside)
-      and @groups_strokes(families[at], thicknesses, outside.edges, dimension, scale)
+      and @are_root_families(families[at], thicknesses, outside.edges, dimension, scale)
       and if @has_room_for_strokes(scale, max_shift) {
         every way: List<Int> {
           if outside.axis.solver.allows(way) { all_fit(families[at], way) }
@@ -95,7 +95,7 @@ spec fn Layout.is_draft(self, draft: Draft, scale: Fraction, max_shift: Size?) -
   })
     and @has_thicknesses(thicknesses)
     and widths.size == families[0].size
-    and (every rank, width in widths { is_rounded(width, families[0][rank].thickness) })
+    and (every rank, width in widths { rounds_subpixels(width, families[0][rank].thickness) })
     and if @has_room_for_strokes(scale, max_shift) {
       every rank, family in families[0] { widths[rank] == family.ideal() }
     }
@@ -113,13 +113,13 @@ proof fn Layout.shares_draft(self, other: Layout, draft: Draft, scale: Fraction,
 
   prove @has_room_for_strokes(scale, max_shift) == other.has_room_for_strokes(scale, max_shift)
   prove every stroke: Stroke, rank: Int, span: Span, edges: Edges, dimension: Dimension {
-    @is_member(stroke, rank, span, draft.thicknesses, edges, dimension)
-      == other.is_member(stroke, rank, span, draft.thicknesses, edges, dimension)
+    @is_in_root_family(stroke, rank, span, draft.thicknesses, edges, dimension)
+      == other.is_in_root_family(stroke, rank, span, draft.thicknesses, edges, dimension)
   }
 
   prove every group: Group, frame: Size, dimension: Dimension {
-    if other.is_group(group, frame, dimension, scale, max_shift) {
-      @is_group(group, frame, dimension, scale, max_shift)
+    if other.confines_edges(group, frame, dimension, scale, max_shift) {
+      @confines_edges(group, frame, dimension, scale, max_shift)
     }
   }
 }
@@ -136,7 +136,12 @@ spec fn Layout.may_become(self, i: Int, dimension: Dimension, drafted: Int, size
   }
 }
 
-spec fn Layout.follows(self, rects: [PixelRect], groups: Groups, dimension: Dimension) -> Bool {
+spec fn Layout.respects_draft(
+  self,
+  rects: [PixelRect],
+  groups: Groups,
+  dimension: Dimension,
+) -> Bool {
   rects.size == @items.size and every i in 0..@items.size {
     @may_become(i, dimension, @size_among(groups, i, dimension), rects[i].length(dimension))
   }
@@ -312,7 +317,7 @@ spec fn Layout.is_snapped(
     and @is_assembled(rects, rulers, dimension, scale)
 }
 
-proof fn Layout.item_follows(
+proof fn Layout.item_respects_draft(
   self,
   i: Int,
   rects: [PixelRect],
@@ -337,7 +342,7 @@ proof fn Layout.item_follows(
   rulers[frame].keeps_order()
 }
 
-proof fn Layout.group_is_tidy(
+proof fn Layout.rules_hold_in_frame(
   self,
   frame: Size,
   rects: [PixelRect],
@@ -356,10 +361,10 @@ proof fn Layout.group_is_tidy(
   }
 
   (ruler, group) = (rulers[frame], groups[frame])
-  prove @is_group(group, frame, dimension, scale, max_shift)
+  prove @confines_edges(group, frame, dimension, scale, max_shift)
     and @may_move_to(ruler.pixels, group, frame, dimension)
   prove @has_edges(ruler.edges, frame, dimension) and @suits(group.far_edge, frame, dimension)
-  @item_follows(frame, rects, rulers, groups, dimension, scale, max_shift)
+  @item_respects_draft(frame, rects, rulers, groups, dimension, scale, max_shift)
   prove if group.far_edge is :at(size) { size == rects[frame].length(dimension) }
   if frame > 0 {
     @frame_is_pinned(ruler.pixels, ruler.edges, frame, group.far_edge, dimension, scale, max_shift)
@@ -371,7 +376,7 @@ proof fn Layout.group_is_tidy(
   @measuring_keeps_order(rects, frame, dimension, ruler)
 }
 
-proof fn Layout.groups_are_tidy(
+proof fn Layout.edges_come_out_tidy(
   self,
   rects: [PixelRect],
   rulers: Rulers,
@@ -390,15 +395,15 @@ proof fn Layout.groups_are_tidy(
           rects[i].edge(dimension, :start) == @origin_of(i, rects, dimension, scale)
         }
     } by {
-      @group_is_tidy(@home(i, dimension), rects, rulers, groups, dimension, scale, max_shift)
+      @rules_hold_in_frame(@home(i, dimension), rects, rulers, groups, dimension, scale, max_shift)
     }
   }
 
-  claim @follows(rects, groups, dimension) by {
+  claim @respects_draft(rects, groups, dimension) by {
     prove every i in 0..@items.size {
       @may_become(i, dimension, @size_among(groups, i, dimension), rects[i].length(dimension))
     } by {
-      @item_follows(i, rects, rulers, groups, dimension, scale, max_shift)
+      @item_respects_draft(i, rects, rulers, groups, dimension, scale, max_shift)
     }
   }
 }

@@ -100,7 +100,7 @@ fn Layout.draft_group(
   claim if succeeds {
     result.far_edge == far_edge
       and result.axis.solver.pixels.size == result.edges.values.size
-      and @is_group(result, frame, dimension, scale, max_shift)
+      and @confines_edges(result, frame, dimension, scale, max_shift)
   }
 
   edges = @edges(frame, items, dimension)

@@ -14,7 +14,7 @@ import ./src/matching { equalize }
 import ./src/ranking { Ranking, gather }
 import ./src/solver { Leeway, Solver, Span }
 import ./src/strokes { Family, all_fit, fix_widths, has_room, hold_to_widths, room_on_both }
-import ./src/subpixels { is_rounded, nearest_offset, nearest_pixel }
+import ./src/subpixels { rounds_subpixels, nearest_offset, nearest_pixel }
 import ./src/wishes { Member, Place }
 
 pub type Fraction = fraction.Fraction
@@ -151,7 +151,7 @@ pub fn Layout.mark_stroke(edit self, item: ItemId, thickness: Dimension) {
     @is_marked(stroke) == ((old self).is_marked(stroke) or stroke == Stroke { item, thickness })
   }
 
-  claim @has_same_places(old self) and @requests == old @requests
+  claim @has_same_tree(old self) and @requests == old @requests
   claim every at, other in @items {
     every dimension: Dimension {
       other.along(dimension).role == (old self).role(at, dimension)

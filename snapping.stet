@@ -38,8 +38,8 @@ pub fn Layout.snap(self, scale: Fraction, max_shift: Size? = none) -> Snapped fa
   // This one is only a step toward the two promises at the end of claims.stet.
   claim if succeeds {
     @without_requests().draft(scale, max_shift) returns draft
-      and @follows(result.rects, draft.groups[0], :width)
-      and @follows(result.rects, draft.groups[1], :height)
+      and @respects_draft(result.rects, draft.groups[0], :width)
+      and @respects_draft(result.rects, draft.groups[1], :height)
   }
 
   if scale.numerator <= 0 { fail :scale_not_positive }
@@ -51,8 +51,8 @@ pub fn Layout.snap(self, scale: Fraction, max_shift: Size? = none) -> Snapped fa
   Draft { groupings, groups, thicknesses, widths, .. } = take draft
   [across, down] = @grant_requests(groups, groupings, scale)
   rects = @rects(groupings, across, down, scale)
-  proof @groups_are_tidy(rects, across, drafted.groups[0], :width, scale, max_shift)
-  proof @groups_are_tidy(rects, down, drafted.groups[1], :height, scale, max_shift)
+  proof @edges_come_out_tidy(rects, across, drafted.groups[0], :width, scale, max_shift)
+  proof @edges_come_out_tidy(rects, down, drafted.groups[1], :height, scale, max_shift)
   lacking_room = @lacking_room(rects, thicknesses, widths)
   proof @widths_are_rounded(rects, lacking_room, thicknesses, widths, scale)
   proof @room_is_used(rects, lacking_room, across, drafted, :width, scale, max_shift)
@@ -134,8 +134,8 @@ fn Layout.draft(self, scale: Fraction, max_shift: Size?) -> Draft fails LayoutEr
   }
 
   prove groups[0].has(0) and groups[1].has(0)
-  prove @is_group(groups[0][0], 0, :width, scale, max_shift)
-  prove @is_group(groups[1][0], 0, :height, scale, max_shift)
+  prove @confines_edges(groups[0][0], 0, :width, scale, max_shift)
+  prove @confines_edges(groups[1][0], 0, :height, scale, max_shift)
   @draft_contents(edit groups[0], groupings[0], thicknesses, widths, :width, scale, max_shift)
   @draft_contents(edit groups[1], groupings[1], thicknesses, widths, :height, scale, max_shift)
   Draft { groupings, groups, thicknesses, families, widths }
@@ -288,7 +288,7 @@ fn Layout.families(
 ) -> List<Family> fails LayoutError {
   proved require @has_thicknesses(thicknesses) and @lists_items(items, frame, dimension)
   claim if succeeds and frame == 0 {
-    @groups_strokes(result, thicknesses, edges, dimension, scale)
+    @are_root_families(result, thicknesses, edges, dimension, scale)
   }
 
   claim if fails { not @is_in_range(scale) }
@@ -302,7 +302,7 @@ fn Layout.families(
   prove if frame == 0 {
     every rank: Size, span: Span {
       (spans.get(rank) is some(listed) and listed.has(span)) == any stroke: Stroke {
-        @is_member(stroke, rank, span, thicknesses, edges, dimension)
+        @is_in_root_family(stroke, rank, span, thicknesses, edges, dimension)
       }
     }
   }

@@ -47,18 +47,18 @@ proof fn Layout.widths_are_rounded(
   require scale.numerator > 0 and rects.size == @items.size and @has_thicknesses(thicknesses)
   require @lists_other_widths(rects, reported, thicknesses, widths)
   require widths.size == thicknesses.values.size and every at, width in widths {
-    is_rounded(width, subpixels.exactly(thicknesses.values[at], scale))
+    rounds_subpixels(width, subpixels.exactly(thicknesses.values[at], scale))
   }
 
   claim @strokes_are_rounded(rects, reported, scale)
 
   prove every stroke: Stroke {
     if @is_marked(stroke) and not reported.has(stroke) {
-      subpixels.is_rounding(stroke.pixels(rects), @thickness(stroke), scale)
+      subpixels.rounds_length(stroke.pixels(rects), @thickness(stroke), scale)
     }
   } by {
     rank_keeps_value(thicknesses, @thickness(stroke), scale)
-    subpixels.rounds_the_exact_length(stroke.pixels(rects), @thickness(stroke), scale)
+    subpixels.subpixels_round_like_their_length(stroke.pixels(rects), @thickness(stroke), scale)
   }
 }
 
@@ -78,7 +78,7 @@ spec fn Layout.belongs_at(
 }
 
 // The same, in the root's group and this dimension.
-spec fn Layout.is_member(
+spec fn Layout.is_in_root_family(
   self,
   stroke: Stroke,
   rank: Int,
@@ -93,7 +93,7 @@ spec fn Layout.is_member(
 }
 
 // There's a family for each thickness, with exactly its strokes' spans.
-spec fn Layout.groups_strokes(
+spec fn Layout.are_root_families(
   self,
   families: [Family],
   thicknesses: Thicknesses,
@@ -104,7 +104,7 @@ spec fn Layout.groups_strokes(
   families.size == thicknesses.values.size and every rank, family in families {
     family.thickness == subpixels.exactly(thicknesses.values[rank], scale) and every span: Span {
       family.spans.has(span) == any stroke: Stroke {
-        @is_member(stroke, rank, span, thicknesses, edges, dimension)
+        @is_in_root_family(stroke, rank, span, thicknesses, edges, dimension)
       }
     }
   }
@@ -147,7 +147,7 @@ proof fn Layout.solver_has_room(
   max_shift: Size?,
 ) {
   require scale.numerator > 0 and @has_edges(edges, 0, dimension) and @has_thicknesses(thicknesses)
-  require @groups_strokes(families, thicknesses, edges, dimension, scale)
+  require @are_root_families(families, thicknesses, edges, dimension, scale)
   require every way: List<Int> {
     solver.allows(way) == @can_place(way, edges, 0, :nearest, dimension, scale, max_shift)
   }
@@ -276,7 +276,7 @@ proof fn Layout.ideal_fits(
   scale: Fraction,
 ) {
   require scale.numerator > 0 and @has_thicknesses(thicknesses)
-  require @groups_strokes(families, thicknesses, edges, dimension, scale)
+  require @are_root_families(families, thicknesses, edges, dimension, scale)
   require @has_pixels(rects, way, edges, dimension) and @has_nearest_widths(rects, dimension, scale)
   claim all_fit(families, way)
 
@@ -314,7 +314,7 @@ proof fn Layout.fitting_gives_nearest_widths(
   max_shift: Size?,
 ) {
   require scale.numerator > 0 and @has_thicknesses(thicknesses)
-  require @groups_strokes(families, thicknesses, ruler.edges, dimension, scale)
+  require @are_root_families(families, thicknesses, ruler.edges, dimension, scale)
   require @is_measured(rects, 0, dimension, ruler) and all_fit(families, ruler.pixels)
   require any ideal: List<PixelRect> { @is_ideal(ideal, dimension, scale, max_shift) }
   claim @has_nearest_widths(rects, dimension, scale)
@@ -344,7 +344,7 @@ proof fn Layout.fitting_gives_nearest_widths(
     }
 
     prove extent.size.numerator != 0
-    prove @is_member(
+    prove @is_in_root_family(
       stroke,
       thicknesses.rank(extent.size),
       extent.span(ruler.edges),
@@ -378,7 +378,7 @@ proof fn Layout.room_is_used(
 
   if @has_room_for_strokes(scale, max_shift) {
     // The root's ruler measures the strokes outside, and its group held them to their widths.
-    @group_is_tidy(0, rects, rulers, groups, dimension, scale, max_shift)
+    @rules_hold_in_frame(0, rects, rulers, groups, dimension, scale, max_shift)
     prove @may_move_to(rulers[0].pixels, groups[0], 0, dimension)
     @fitting_gives_nearest_widths(
       rects,

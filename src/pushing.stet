@@ -231,7 +231,7 @@ fn Solver.apply(edit self, push: Push) {
     invariant every other, pixel in old @pixels {
       @pixels[other]
         == pixel
-          + if has_edge(push.moves[..at], other) {
+          + if lists_edge(push.moves[..at], other) {
             push.direction.sign * push.shift(other)
           } else {
             0

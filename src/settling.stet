@@ -104,7 +104,7 @@ fn Solver.closest_solution(self, positions: [Int], direction: Direction) -> List
   for edge, distance in distances {
     invariant every link in @links {
       link.tail(direction) >= edge
-        or @passes_on(link, distances, direction)
+        or @makes_room_through(link, distances, direction)
         or is_waiting(pending.items(), link.tail(direction), distances[link.tail(direction)])
     }
 
@@ -123,7 +123,7 @@ fn Solver.closest_solution(self, positions: [Int], direction: Direction) -> List
     }
 
     invariant every link in @links {
-      @passes_on(link, distances, direction)
+      @makes_room_through(link, distances, direction)
         or is_waiting(pending.items(), link.tail(direction), distances[link.tail(direction)])
     }
 
@@ -134,7 +134,7 @@ fn Solver.closest_solution(self, positions: [Int], direction: Direction) -> List
       }
 
       invariant every i, link in @links {
-        @passes_on(link, distances, direction)
+        @makes_room_through(link, distances, direction)
           or is_waiting(pending.items(), link.tail(direction), distances[link.tail(direction)])
           or (link.tail(direction) == move.edge
             and distances[move.edge] <= move.distance

@@ -105,7 +105,7 @@ pub type Solver {
   // The pixels are always in order, inside their windows, and meet every demand that was granted.
   claim orders_edges(@links, @pixels.size)
   claim is_inside(@windows, @pixels) and all_hold(@links, @pixels)
-  claim are_in_range(@windows)
+  claim have_safe_bounds(@windows)
 
   // The rest is bookkeeping.
   claim @outgoing.size == @pixels.size and is_index(@outgoing, @links, :forward)
@@ -120,7 +120,7 @@ pub type Solver {
 type Marks { search: Size = 0, grant: Grant = 0 }
 
 pub fn Solver.new(take pixels: List<Int>, take windows: List<Window>) -> Solver {
-  proved require pixels.is_sorted() and is_inside(windows, pixels) and are_in_range(windows)
+  proved require pixels.is_sorted() and is_inside(windows, pixels) and have_safe_bounds(windows)
   claim every way: List<Int> {
     result.allows(way) == (way.is_sorted() and is_inside(old windows, way))
   }

@@ -102,7 +102,12 @@ pub proof fn Solver.keeps_order(self) {
 }
 
 // The link's head moves far enough to make room for its tail. Distances are in subpixels.
-spec fn Solver.passes_on(self, link: Link, distances: [Int], direction: Direction) -> Bool {
+spec fn Solver.makes_room_through(
+  self,
+  link: Link,
+  distances: [Int],
+  direction: Direction,
+) -> Bool {
   slack = @pixels[link.to] - @pixels[link.from] - link.length
   distances[link.head(direction)] >= distances[link.tail(direction)] - slack * per_pixel
 }
@@ -118,7 +123,7 @@ spec fn Solver.is_beyond(self, positions: [Int], direction: Direction) -> Bool {
   }
 }
 
-pub spec fn are_in_range(windows: [Window]) -> Bool {
+pub spec fn have_safe_bounds(windows: [Window]) -> Bool {
   every window in windows {
     -4 * max_pixel <= window.low and window.high <= 4 * max_pixel
   }
@@ -131,10 +136,10 @@ spec data Checkpoint { pixels: List<Int>, links: List<Link> }
 spec fn restores(moved: [(Size, Int)], pixels: [Int], earlier: [Int]) -> Bool {
   pixels.size == earlier.size
     and (every entry in moved { entry.0 < earlier.size and entry.1 == earlier[entry.0] })
-    and every edge, pixel in pixels { pixel == earlier[edge] or has_edge(moved, edge) }
+    and every edge, pixel in pixels { pixel == earlier[edge] or lists_edge(moved, edge) }
 }
 
-spec fn has_edge(entries: [(Size, Int)], edge: Int) -> Bool {
+spec fn lists_edge(entries: [(Size, Int)], edge: Int) -> Bool {
   any entry in entries { entry.0 == edge }
 }
 
@@ -150,7 +155,7 @@ pub spec fn Solver.can_undo(self) -> Bool {
     and all_hold(@checkpoint.links, @checkpoint.pixels)
     and adds_only(@links, @checkpoint.links, @latest_grant)
     and restores(@moved, @pixels, @checkpoint.pixels)
-    and every edge, marks in @marks { (marks.grant == @latest_grant) == has_edge(@moved, edge) }
+    and every edge, marks in @marks { (marks.grant == @latest_grant) == lists_edge(@moved, edge) }
 }
 
 // How far a push moves an edge, once the tightest window has cut it short.
@@ -163,7 +168,7 @@ spec fn lists_distances(moves: [(Size, Int)], distances: [Int]) -> Bool {
   (every entry in moves {
     entry.0 < distances.size and entry.1 == distances[entry.0] and entry.1 > 0
   })
-    and (every edge, distance in distances { distance == 0 or has_edge(moves, edge) })
+    and (every edge, distance in distances { distance == 0 or lists_edge(moves, edge) })
     and every j in 0..moves.size {
       every i in 0..j { moves[i].0 != moves[j].0 }
     }

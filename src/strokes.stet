@@ -2,7 +2,7 @@
 import ./axes { keep_grants }
 import ./axis { Axis }
 import ./solver { Demand, Solver, Span, demands, meets_all }
-import ./subpixels { is_rounded }
+import ./subpixels { rounds_subpixels }
 
 // The strokes of one exact thickness on one axis. The thickness is in subpixels, and the rank is
 // its place among the layout's, thinnest first.
@@ -14,7 +14,7 @@ pub fn fix_widths(edit axes: [Axis; 2], families: [List<Family>; 2]) -> List<Int
   proved require families[0].size == families[1].size
     and every rank, family in families[0] { family.thickness == families[1][rank].thickness }
   claim result.size == families[0].size
-  claim every rank, width in result { is_rounded(width, families[0][rank].thickness) }
+  claim every rank, width in result { rounds_subpixels(width, families[0][rank].thickness) }
   claim keep_grants(axes, old axes)
 
   // If there's room for every stroke at its nearest width, that's what each is held to.
@@ -34,7 +34,7 @@ pub fn fix_widths(edit axes: [Axis; 2], families: [List<Family>; 2]) -> List<Int
       }
     }
 
-    widths.push(fix_width(edit axes, families[0][rank], families[1][rank]))
+    widths.push(choose_width(edit axes, families[0][rank], families[1][rank]))
   }
 
   widths
@@ -76,9 +76,9 @@ fn reserve(edit axis: Axis, take wanted: List<Demand>) {
   if axis.solver.grant(wanted) is not none { axis.solver.grant_by_nudging(wanted) }
 }
 
-fn fix_width(edit axes: [Axis; 2], upright: Family, level: Family) -> Int {
+fn choose_width(edit axes: [Axis; 2], upright: Family, level: Family) -> Int {
   proved require upright.thickness == level.thickness
-  claim is_rounded(result, upright.thickness)
+  claim rounds_subpixels(result, upright.thickness)
   claim keep_grants(axes, old axes)
   claim if room_on_both(old axes, [[upright], [level]]) {
     result == upright.ideal()

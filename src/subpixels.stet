@@ -49,9 +49,9 @@ pub fn between(origin: Fraction, position: Fraction, scale: Fraction) -> Int {
 
 // Returns the least and the greatest whole sizes that are within a pixel of `length * scale`, which
 // has to be in range.
-pub fn near(length: Fraction, scale: Fraction) -> (Int, Int) {
+pub fn sizes_within_a_pixel(length: Fraction, scale: Fraction) -> (Int, Int) {
   claim every pixels: Int {
-    (result.0 <= pixels <= result.1) == is_near(pixels, length, scale)
+    (result.0 <= pixels <= result.1) == is_within_a_pixel(pixels, length, scale)
   }
 
   // Subpixels are rounded down, so the way to round the length up is to measure it backward.
@@ -60,7 +60,8 @@ pub fn near(length: Fraction, scale: Fraction) -> (Int, Int) {
   spec top = length.numerator * scale.numerator
   spec bottom = length.denominator * scale.denominator
   prove every pixels: Int {
-    (-floor(backward) - 1 <= pixels <= floor(forward) + 1) == is_near(pixels, length, scale)
+    (-floor(backward) - 1 <= pixels <= floor(forward) + 1)
+      == is_within_a_pixel(pixels, length, scale)
   } by {
     quotient_floors_once(pixels - 1, top, bottom)
     quotient_floors_once(-pixels - 1, -top, bottom)
@@ -69,7 +70,7 @@ pub fn near(length: Fraction, scale: Fraction) -> (Int, Int) {
   (-floor(backward) - 1, floor(forward) + 1)
 }
 
-pub spec fn is_near(pixels: Int, length: Fraction, scale: Fraction) -> Bool {
+pub spec fn is_within_a_pixel(pixels: Int, length: Fraction, scale: Fraction) -> Bool {
   (top, bottom) = (length.numerator * scale.numerator, length.denominator * scale.denominator)
   (pixels - 1) * bottom <= top <= (pixels + 1) * bottom
 }
@@ -113,13 +114,13 @@ pub spec fn nearest_offset(origin: Fraction, position: Fraction, scale: Fraction
 pub spec fn rounded(subpixels: Int) -> Int { (subpixels + per_pixel / 2).floor_div(per_pixel) }
 
 // The pixels are `length * scale` rounded down or up, but are at least one.
-pub spec fn is_rounding(pixels: Int, length: Fraction, scale: Fraction) -> Bool {
+pub spec fn rounds_length(pixels: Int, length: Fraction, scale: Fraction) -> Bool {
   (top, bottom) = (length.numerator * scale.numerator, length.denominator * scale.denominator)
   pixels >= 1 and top < (pixels + 1) * bottom and (pixels == 1 or (pixels - 1) * bottom < top)
 }
 
 // The same, of a length in subpixels.
-pub spec fn is_rounded(pixels: Int, subpixels: Int) -> Bool {
+pub spec fn rounds_subpixels(pixels: Int, subpixels: Int) -> Bool {
   pixels >= 1
     and subpixels < (pixels + 1) * per_pixel
     and (pixels == 1 or (pixels - 1) * per_pixel < subpixels)

@@ -67,7 +67,7 @@ pub proof fn offset_from_zero_is_position(position: Fraction, scale: Fraction) {
   claim nearest_offset(fraction.zero, position, scale) == nearest_pixel(position, scale)
 }
 
-pub proof fn rounds_the_exact_length(pixels: Int, length: Fraction, scale: Fraction) {
-  require is_rounded(pixels, exactly(length, scale))
-  claim is_rounding(pixels, length, scale)
+pub proof fn subpixels_round_like_their_length(pixels: Int, length: Fraction, scale: Fraction) {
+  require rounds_subpixels(pixels, exactly(length, scale))
+  claim rounds_length(pixels, length, scale)
 }
