@@ -7,7 +7,7 @@ Each dimension has its own groups. A nested panel is in the group around it as w
 1. No cracks and no swaps: edges of one group that coincided still coincide, and no two swap order, even those of unrelated items. So a child that was inside its parent stays inside, unless it's a sheet.
 2. Strokes of equal width come out equal and at least a pixel wide, whichever groups they're in, or I'm told that they lack room.
 3. My request is listed exactly when its items' sizes differ, or for a square, when its item's width and height do.
-4. I'm not told that strokes of one thickness, or a request that wasn't left alone, failed if there was room for them. Room is judged with the other strokes, and the requests that were met, at the sizes that they got, and a request that would break rule 6, 7 or 8 lacks room. If every stroke outside the panels and sheets can have its nearest width at once, they all get it. Inside one, room is judged only at the width that was settled outside. A split request is judged share by share, each at the sizes that it may take.
+4. I'm not told that strokes of one thickness, or a request that wasn't left alone, failed if there was room for them. Room is judged with the other strokes, and the requests that were met, at the sizes that they got, and a request that would break rule 6, 7 or 8 lacks room. If every stroke outside the panels and sheets can have its nearest width at once, they all get it. Inside one, room is judged only at the width that was settled outside. A split request is judged share by share, and a share that has to follow another only at the size that the other got.
 5. The layout still fills its window: the root's edges go to their nearest pixels.
 6. Asking for equal sizes never hides or crushes something else. Whatever shows without my requests still shows with them. Every item, and every gap between neighboring edges of a group, keeps at least half of its whole pixels, unless the strokes took them.
 7. A request may move a panel, but never changes the size that it has with no requests.

@@ -203,7 +203,7 @@ The proofs cover calls that return or fail. They don't rule out a panic, such as
 
 ## What's only tested
 The tests in tests/ check the rest, on chosen layouts and on random ones. The random layouts have borders, items that stick out of the root, and `max_shift`. The slow, plain models that they're compared with are in tests/models.
-- There was no room for a request that's listed, unless it was left alone, or for the strokes that are reported when they can't all have their nearest widths. One thickness or one request is compared with trying every arrangement of small layouts. Among several, a plain model checks that there's no room while the other strokes, and the requests that were met, keep the sizes that they got.
+- There was no room for what's reported, as rule 4 in NOTES.md judges room. That's only tested for any request, and for strokes that can't all have their nearest widths. One thickness or one request is compared with trying every arrangement of small layouts. Among several, a plain model checks that there's no room while the other strokes, and the requests that were met, keep the sizes that they got.
 - Nothing outside a panel or a sheet changes with its contents. Scrolling a sheet moves what's on it as one and changes nothing else.
 - Strokes in a panel or on a sheet get their width if there's room, and each share of a split request takes the closest size that fits.
 - A sheet's far edge takes its rows' drift, while its headings and footer keep their sizes to within a pixel.
