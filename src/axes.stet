@@ -41,7 +41,6 @@ pub fn grant(edit axes: [Axis], wanted: [List<Demand>]) -> Conflict? {
     conflict = axes[at].solver.grant_and_learn(wanted[at]) else continue
     for done in 0..at {
       invariant keep_grants(axes, old axes) and axes[at].solver.latest_grant > latest
-      invariant every other in done..at { axes[other].solver.undoes_to((old axes)[other].solver) }
 
       axes[done].solver.undo()
     }

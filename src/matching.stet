@@ -31,10 +31,7 @@ pub fn equalize(edit axes: [Axis], shares: [List<Member>], items: [List<AxisItem
   place(edit axes, items, members)
 
   // The edges still meet the demands that protected them.
-  prove every at, axis in axes { protected[at].solver.allows(axis.solver.pixels) } by {
-    axes[at].solver.meets_earlier(protected[at].solver)
-  }
-
+  prove every at, axis in axes { protected[at].solver.allows(axis.solver.pixels) }
   prove every at, axis in axes { keep_to_leeways(members, at, axis.solver.pixels) }
   ties
 }

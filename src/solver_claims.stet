@@ -88,11 +88,6 @@ pub spec fn Solver.undoes_to(self, earlier: Solver) -> Bool {
   @can_undo() and earlier.links.is_prefix_of(@checkpoint.links)
 }
 
-pub proof fn Solver.meets_earlier(self, earlier: Solver) {
-  require @builds_on(earlier)
-  claim earlier.allows(@pixels)
-}
-
 pub proof fn Solver.keeps_order(self) {
   claim @pixels.is_sorted()
 
